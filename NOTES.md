@@ -1,0 +1,15 @@
+# Notes
+
+## Open questions about the spec
+- **Are "A" and "a" the same letter?** The spec doesn't say, and it asks for no handwritten rules. So a character is a Unicode code point, exactly as given. Nothing is folded, trimmed or normalized, and a caller who wants that does it to both the pairs and the names.
+- **Which spelling comes first if a name was recorded with several?** The one that was recorded most often, and in a tie the earliest. The others follow it, ahead of any prediction.
+- **Does a pair that's flagged as a possible mistake still come first for its name?** Yes. The spec makes no exception, and the flag may be wrong.
+
+## Rules that must always hold
+1. An alignment accounts for every character of the name and of the spelling, once and in order.
+2. An alignment uses only correspondences that were learned from my pairs.
+3. If I trained on a name, the spelling that I recorded comes first.
+4. I'm never offered the same spelling twice.
+5. If my name has a character that no training name had, I'm told which. It's never dropped.
+6. A pair that aligns badly is flagged, so that I can check it.
+7. The search is bounded: its work grows with the length of the name, and not with the number of possible spellings.
