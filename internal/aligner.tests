@@ -1,0 +1,36 @@
+// Aligns pairs that are written as "source=target", and shows each alignment as a line.
+fn aligned(written: Str) -> List<Text> {
+  pairs = written.words().map(word => {
+    (source, target) = word.cut('=')
+    Pair { source, target: target else panic("a pair has an =") }
+  })
+
+  align(pairs, 3, 10).map(alignment => alignment.map(piece => "{piece}").join(" "))
+}
+
+test "two letters that stand for one are grouped" {
+  lines = aligned("sasha=саша masha=маша shura=шура sara=сара rus=рус harum=харум mash=маш")
+  expect lines[0] == "s→с a→а sh→ш a→а"
+  expect lines[5] == "h→х a→а r→р u→у m→м"
+}
+
+test "one letter can stand for two" {
+  lines = aligned("max=макс xena=ксена rex=рекс mark=марк sara=сара kern=керн")
+  expect lines[1] == "x→кс e→е n→н a→а"
+}
+
+test "a letter can be silent" {
+  lines = aligned("ольга=olga игорь=igor лора=lora дарья=darя галя=galя ильдар=ildar")
+  expect lines[0] == "о→o л→l ь→ г→g а→a"
+}
+
+type GroupSize = Int where 1 <= it <= 4
+
+test "any pairs are cut into pieces that spell them" (given: List<Pair>, max_group: GroupSize) {
+  pairs = given.filter(pair => not pair.source.is_empty())
+  for i, alignment in align(pairs, max_group, 2) {
+    expect alignment.map(piece => piece.source).join("") == pairs[i].source
+    expect alignment.map(piece => piece.target).join("") == pairs[i].target
+    expect alignment.all(piece => 1 <= piece.source.char_count() <= max_group)
+  }
+}

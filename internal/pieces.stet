@@ -1,0 +1,21 @@
+// Pairs of spellings, and the pieces that an alignment cuts them into.
+
+// One name, spelled in the source script and in the target script.
+pub data Pair { source: Text, target: Text }
+
+// A group of source characters, and the group of target characters that it corresponds to. If the
+// target is empty, the source is silent.
+pub data Piece { source: Text, target: Text }
+
+Piece is Shown {
+  fn text(self) -> Text { "{@source}→{@target}" }
+}
+
+// What the pieces' sources spell, and what their targets spell.
+pub spec fn sources(pieces: [Piece]) -> [u8] { pieces.flat_map(piece => piece.source.bytes) }
+pub spec fn targets(pieces: [Piece]) -> [u8] { pieces.flat_map(piece => piece.target.bytes) }
+
+// Whether the pieces account for both spellings, completely and in order.
+pub spec fn covers(pieces: [Piece], source: Str, target: Str) -> Bool {
+  sources(pieces) == source.bytes and targets(pieces) == target.bytes
+}
