@@ -1,0 +1,107 @@
+// Says how likely a piece is after the pieces that came before it, which is how the model knows
+// about surroundings. What follows a piece matters too, since the next piece is judged after it.
+//
+// This is an n-gram model with interpolated Kneser-Ney smoothing. Pieces are known by number here.
+
+// How many earlier pieces are looked at.
+const history = 3
+
+// What's taken from each count, and set aside for what hasn't been seen in that context.
+const discount = 0.8
+
+// A context: the longest run of the latest pieces that training had, as an index into `runs`.
+pub type State = Size
+
+// The empty run, which is the context that says nothing.
+pub const no_context: State = 0
+
+// A run of pieces that training had.
+type Run {
+  length: Size,
+  // The same run without its first piece.
+  shorter: State,
+  // For a run that can't be made longer, how often it was seen. For any other, how many different
+  // pieces came before it.
+  count: Size = 0,
+  // The total count of the runs that add one piece to this one, and how many of those there are.
+  follower_total: Size = 0,
+  follower_kinds: Size = 0,
+}
+
+pub type Contexts {
+  runs: List<Run>,
+  followers: Map<(State, Size), State>,
+  // The number after the last piece's, which stands for the start or the end of a name.
+  boundary: Size,
+}
+
+// The context at the start of a name.
+pub const start: State = 1
+
+// Each sequence is one name's pieces, whose numbers are less than `piece_count`.
+pub fn Contexts.new(sequences: [List<Size>], piece_count: Size) -> Contexts {
+  var contexts = Contexts {
+    runs: [Run { length: 0, shorter: no_context }, Run { length: 1, shorter: no_context }],
+    followers: Map(),
+    boundary: piece_count,
+  }
+
+  for sequence in sequences {
+    var state = start
+    for piece in sequence { state = contexts.state_of(contexts.observe(state, piece)) }
+    _ = contexts.observe(state, piece_count)
+  }
+
+  contexts
+}
+
+// Counts a piece after a run, and returns the run that they make. Only the first sighting is passed
+// on to the shorter context.
+fn Contexts.observe(edit self, state: State, piece: Size) -> State {
+  max_depth history + 1
+
+  @runs[state].follower_total += 1
+  if @followers.get((state, piece)) is some(known) {
+    @runs[known].count += 1
+    return known
+  }
+
+  shorter = if state == no_context { no_context } else { @observe(@runs[state].shorter, piece) }
+  @runs[state].follower_kinds += 1
+  @followers[(state, piece)] = @runs.size
+  @runs.push(Run { length: @runs[state].length + 1, shorter, count: 1 })
+  @runs.size - 1
+}
+
+fn Contexts.state_of(self, run: State) -> State {
+  if @runs[run].length > history { @runs[run].shorter } else { run }
+}
+
+pub data Step { probability: F64, next: State }
+
+// Returns the probability that `piece` comes next, which is never zero, and the context after it.
+pub fn Contexts.step(self, state: State, piece: Size) -> Step {
+  var probability = 0.0, set_aside = 1.0, longest: State? = none, context = state
+  loop {
+    run = @runs[context]
+    if run.follower_total > 0 {
+      if @followers.get((context, piece)) is some(seen) {
+        probability += set_aside * (F64(@runs[seen].count) - discount) / F64(run.follower_total)
+        longest = longest else seen
+      }
+
+      set_aside *= discount * F64(run.follower_kinds) / F64(run.follower_total)
+    }
+
+    if context == no_context { break }
+    context = run.shorter
+  }
+
+  Step {
+    probability: probability + set_aside / F64(@boundary + 1),
+    next: @state_of(longest else no_context),
+  }
+}
+
+// Returns the probability that the name ends here.
+pub fn Contexts.end_probability(self, state: State) -> F64 { @step(state, @boundary).probability }
