@@ -19,3 +19,12 @@ pub spec fn targets(pieces: [Piece]) -> [u8] { pieces.flat_map(piece => piece.ta
 pub spec fn covers(pieces: [Piece], source: Str, target: Str) -> Bool {
   sources(pieces) == source.bytes and targets(pieces) == target.bytes
 }
+
+// Joins the pieces' targets.
+pub fn spelling_of(pieces: [Piece]) -> Text {
+  claim result.bytes == targets(pieces)
+
+  var spelling = ""
+  for piece in pieces { spelling.add(piece.target) }
+  spelling
+}

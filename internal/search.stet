@@ -1,0 +1,156 @@
+// Finds likely spellings of a name, by a beam search.
+//
+// The search goes through the name from left to right. At each position it keeps only the likeliest
+// few ways to spell the name so far, so its work is proportional to the name's length.
+
+import ./context { Contexts, State }
+import ./lattice { Positive }
+import ./pieces { Piece }
+
+pub type Speller {
+  // A piece's number is its index here.
+  pub readonly pieces: List<Piece>,
+  // For each byte, the numbers of the pieces whose source ends with it.
+  ending_in: List<List<Size>>,
+  contexts: Contexts,
+}
+
+// Learns from alignments, none of whose pieces may have an empty source.
+pub fn Speller.new(alignments: [List<Piece>]) -> Speller {
+  pieces = Set.of(alignments.flat_map(alignment => alignment)).keys()
+  var numbers = Map<Piece, Size>(), ending_in = List.filled(256, List<Size>())
+  for number, piece in pieces {
+    numbers[piece] = number
+    ending_in[piece.source[piece.source.size - 1]].push(number)
+  }
+
+  sequences = alignments.map(alignment => alignment.map(piece => numbers[piece]))
+  Speller { pieces, ending_in, contexts: Contexts(sequences, pieces.size) }
+}
+
+// `share` is this spelling's part of the probability of all that were found.
+pub data Found { alignment: List<Piece>, share: F64 }
+
+// No sequence of pieces reaches past this byte of the name.
+pub data Stuck { offset: Size }
+
+// Returns up to `width` spellings, likeliest first. None is empty, so a name whose characters are
+// always silent has none.
+pub fn Speller.search(self, name: Str, width: Positive) -> List<Found> fails Stuck {
+  // There's a beam for each byte offset. Those inside a character stay empty.
+  var beams: List<List<Partial>> = [[opening]], texts = Texts {}
+  for end in 1..=name.size {
+    beams.push(@pruned(@extensions(beams, name.bytes[..end], end == name.size), width, edit texts))
+  }
+
+  if beams[name.size].is_empty() {
+    reached = beams.find_last_where(beam => not beam.is_empty()) else panic("the first isn't empty")
+    fail Stuck { offset: reached }
+  }
+
+  var finished = beams[name.size].filter(partial => partial.text != empty_text)
+  finished.sort_by(partial => -partial.log_probability)
+  var log_total = -F64.infinity()
+  for partial in finished { log_total = log_add(log_total, partial.log_probability) }
+  finished.map(partial => Found {
+    alignment: @traced(beams, partial),
+    share: (partial.log_probability - log_total).exp(),
+  })
+}
+
+// A way to spell the start of the name. It adds `piece` to the partial that's at index `parent` in
+// the beam where that piece begins.
+type Partial { piece: Size, parent: Size, text: TextId, state: State, log_probability: F64 }
+
+// Nothing has been spelled yet, so the piece and the parent mean nothing.
+const opening = Partial {
+  piece: 0,
+  parent: 0,
+  text: empty_text,
+  state: context.start,
+  log_probability: 0.0,
+}
+
+// Returns each way to reach the end of `prefix` by adding one piece to a partial. Each still has
+// its parent's text, since most will be pruned before they need their own.
+fn Speller.extensions(self, beams: [List<Partial>], prefix: [u8], is_last: Bool) -> List<Partial> {
+  var extensions = List<Partial>()
+  for piece in @ending_in[prefix[prefix.size - 1]] {
+    source = @pieces[piece].source.bytes
+    if not prefix.ends_with(source) { continue }
+    for parent, partial in beams[prefix.size - source.size] {
+      step = @contexts.step(partial.state, piece)
+      ending = if is_last { @contexts.end_probability(step.next) } else { 1.0 }
+      extensions.push(Partial {
+        piece,
+        parent,
+        text: partial.text,
+        // Once the name has ended, the context no longer tells two partials apart.
+        state: if is_last { context.no_context } else { step.next },
+        log_probability: partial.log_probability + (step.probability * ending).ln(),
+      })
+    }
+  }
+
+  extensions
+}
+
+// Keeps the likeliest extensions. Those with the same text and context have the same future, so the
+// likeliest of them stands for all, and gets their probability.
+fn Speller.pruned(
+  self,
+  take extensions: List<Partial>,
+  width: Positive,
+  edit texts: Texts,
+) -> List<Partial> {
+  var waiting = Heap.of(extensions, is_likelier), room = Int(width)
+  var kept = List<Partial>(), places = Map<(TextId, State), Size>()
+  while room > 0 {
+    decreases waiting.size
+
+    next = waiting.pop(is_likelier) else break
+    text = texts.extended(next.text, @pieces[next.piece].target)
+    place = places.get_or_insert((text, next.state), kept.size)
+    if place < kept.size {
+      kept[place].log_probability = log_add(kept[place].log_probability, next.log_probability)
+      continue
+    }
+
+    kept.push(Partial { ..next, text })
+
+    // The one partial that's silent so far may never become a spelling, so it takes no room.
+    if text != empty_text { room -= 1 }
+  }
+
+  kept
+}
+
+fn is_likelier(a: Partial, b: Partial) -> Bool { a.log_probability > b.log_probability }
+
+// Follows a partial in the last beam back to the start of the name.
+fn Speller.traced(self, beams: [List<Partial>], last: Partial) -> List<Piece> {
+  var backward = List<Piece>(), partial = last, end = beams.size - 1
+  while end > 0 {
+    piece = @pieces[partial.piece]
+    backward.push(piece)
+    end -= piece.source.size
+    partial = beams[end][partial.parent]
+  }
+
+  backward.reversed()
+}
+
+// Adds two probabilities that are given as logarithms.
+fn log_add(a: F64, b: F64) -> F64 { max(a, b) + (1.0 + (-(a - b).abs()).exp()).ln() }
+
+// A trie that numbers texts, so that a partial's can be compared and extended without a copy.
+type Texts { children: Map<(TextId, u8), TextId> = Map() }
+type TextId = Size
+
+const empty_text: TextId = 0
+
+fn Texts.extended(edit self, text: TextId, suffix: Str) -> TextId {
+  var id = text
+  for byte in suffix.bytes { id = @children.get_or_insert((id, byte), @children.size + 1) }
+  id
+}
