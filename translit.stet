@@ -11,6 +11,7 @@ pub module
 import ./internal/aligner
 import ./internal/lattice
 import ./internal/pieces
+import ./internal/search { Speller }
 
 pub type Pair = pieces.Pair
 pub type Piece = pieces.Piece
@@ -27,13 +28,15 @@ pub data Options {
 pub data Example { pair: Pair, rows: List<Size>, alignment: List<Piece> }
 
 pub type Model {
-  // Every piece of the examples' alignments, once each. No other piece is ever used.
-  pub readonly correspondences: List<Piece>,
   // The examples of each name, with the most often recorded first.
   examples: Map<Text, List<Example>>,
   // The characters of those names.
   alphabet: Set<Char>,
+  speller: Speller,
 }
+
+// Returns every piece of the training pairs' alignments, once each. No other piece is ever used.
+pub fn Model.correspondences(self) -> [Piece] { @speller.pieces }
 
 // The pair at this index has an empty source or target, which is missing data and not a spelling.
 pub data EmptySpelling { row: Size }
@@ -50,9 +53,9 @@ pub fn learn(pairs: [Pair], options: Options = Options {}) -> Model fails EmptyS
 
   examples = aligned_examples(pairs, options)
   Model {
-    correspondences: Set.of(examples.flat_map(example => example.alignment)).keys(),
     examples: by_name(examples),
     alphabet: Set.of(pairs.flat_map(pair => pair.source.char_list())),
+    speller: Speller(examples.map(example => example.alignment)),
   }
 }
 
@@ -81,19 +84,31 @@ fn by_name(examples: [Example]) -> Map<Text, List<Example>> {
 
 pub data Candidate { spelling: Text, alignment: List<Piece>, basis: Basis }
 
-// `recorded` says how many of the training pairs gave this name this spelling.
-pub type Basis = recorded(Size)
+pub type Basis =
+  // This many of the training pairs gave the name this spelling.
+  | recorded(Size)
+  // The search proposed it. The number is its share, from 0 to 1, of the probability of all the
+  // spellings that the search found. It ranks them, and isn't the chance of being right.
+  | predicted(F64)
 
 pub type SuggestError =
   | empty_name
   // The name's characters that no training name had, once each, in order.
   | unseen(List<Char>)
+  // This character, at this index among the name's characters, was only learned as part of groups,
+  // and none of them fits there.
+  | only_in_groups(Char, Size)
+  // The only spelling is the empty one.
+  | silent
 
 pub SuggestError is Shown {
   fn text(self) -> Text {
     match self {
       :empty_name => "the name is empty"
       :unseen(characters) => "no training name has {characters.map(described).join(", ")}"
+      :only_in_groups(character, index) =>
+        "{described(character)} at index {index} was only learned in groups that don't fit there"
+      :silent => "every character of the name was learned as silent"
     }
   }
 }
@@ -104,16 +119,57 @@ fn described(character: Char) -> Text {
   if character.is_unsafe_to_print() { code } else { "'{character}' ({code})" }
 }
 
-// Returns up to `limit` spellings of a name, best first.
-pub fn Model.suggest(self, name: Str, limit: Positive = 5) -> List<Candidate> fails SuggestError {
+// Returns from 1 to `limit` different spellings of a name: those that were recorded for it, and
+// then predictions, best first.
+//
+// `beam_width` bounds the search. It's how many partial spellings are kept at each position, so
+// it's also the most predictions that there can be, whatever the limit.
+pub fn Model.suggest(
+  self,
+  name: Str,
+  limit: Positive = 5,
+  beam_width: Positive = 32,
+) -> List<Candidate> fails SuggestError {
   if name.is_empty() { fail :empty_name }
   unseen = Set.of(name.char_list().filter(character => not @alphabet.has(character)))
   if not unseen.is_empty() { fail :unseen(unseen.keys()) }
 
+  candidates = first_distinct(@recorded(name) + @predicted(name, beam_width), limit)
+  if candidates.is_empty() { fail :silent }
+  candidates
+}
+
+fn Model.recorded(self, name: Str) -> List<Candidate> {
   examples = @examples.get(name) else return []
-  examples.first_items(limit).map(example => Candidate {
+  examples.map(example => Candidate {
     spelling: example.pair.target,
     alignment: example.alignment,
     basis: :recorded(example.rows.size),
   })
+}
+
+fn Model.predicted(self, name: Str, beam_width: Positive) -> List<Candidate> fails SuggestError {
+  found = @speller.search(name, beam_width) catch stuck {
+    index = name[..stuck.offset].char_count()
+    fail :only_in_groups(name.char_list()[index], index)
+  }
+
+  found.map(each => Candidate {
+    spelling: pieces.spelling_of(each.alignment),
+    alignment: each.alignment,
+    basis: :predicted(each.share),
+  })
+}
+
+// Keeps the first candidate with each spelling, until there are `limit` of them.
+fn first_distinct(candidates: [Candidate], limit: Positive) -> List<Candidate> {
+  var kept = List<Candidate>(), spellings = Set<Text>()
+  for candidate in candidates {
+    if kept.size == limit { break }
+    if spellings.has(candidate.spelling) { continue }
+    spellings.add(candidate.spelling)
+    kept.push(candidate)
+  }
+
+  kept
 }

@@ -21,7 +21,7 @@ test "a training name gets its recorded spelling, with its alignment" {
 }
 
 test "the correspondences are listed once each" {
-  expect shown(learn(pairs_of(few)).correspondences) == "s→с a→а sh→ш m→м u→у r→р h→х"
+  expect shown(learn(pairs_of(few)).correspondences()) == "s→с a→а sh→ш m→м u→у r→р h→х"
 }
 
 test "several recorded spellings go by how often they were given, and then by which was first" {
@@ -48,3 +48,54 @@ test "every unseen character is reported, once" {
 }
 
 test "an empty name is refused" { expect learn(pairs_of(few)).suggest("") fails :empty_name }
+
+test "a new name is spelled from what was learned" {
+  best = learn(pairs_of(few)).suggest("marusha")[0]
+  expect best.spelling == "маруша" and best.basis is :predicted(_)
+  expect shown(best.alignment) == "m→м a→а r→р u→у sh→ш a→а"
+}
+
+test "the letter after a group decides how it's spelled" {
+  model = learn(pairs_of("""
+    carl=карл cora=кора oscar=оскар marco=марко nicola=никола luca=лука
+    cesar=цесар celina=целина marcel=марцел lucia=луциа cira=цира alicia=алициа
+    """))
+
+  expect model.suggest("carmen")[0].spelling == "кармен"
+  expect model.suggest("cicero")[0].spelling == "цицеро"
+  expect model.suggest("cercol")[0].spelling == "церкол"
+}
+
+test "so does its place in the name" {
+  model = learn(pairs_of("""
+    nikos=νικος sara=σαρα kostas=κοστας tasos=τασος sotiris=σοτιρις rosa=ροσα aris=αρις anna=αννα
+    sila=σιλα vasilis=βασιλις
+    """))
+
+  expect model.suggest("stasinos")[0].spelling == "στασινος"
+}
+
+test "a recorded spelling comes first even when it's irregular, and isn't offered again" {
+  model = learn(pairs_of("{few} rama=рома"))
+  expect spellings(model.suggest("rama")) == ["рома", "рама", "ромо", "рамо"]
+}
+
+test "a character that was only learned in a group is reported where the group doesn't fit" {
+  model = learn(pairs_of("sasha=саша masha=маша shura=шура sara=сара rus=рус mash=маш"))
+  expect model.suggest("shahar") fails :only_in_groups('h', 3)
+  expect "{SuggestError.only_in_groups('h', 3)}"
+    == "'h' (U+0068) at index 3 was only learned in groups that don't fit there"
+}
+
+test "a name is never spelled as nothing" {
+  model = learn(pairs_of("ольга=olga игорь=igor лора=lora дарья=darя галя=galя ильдар=ildar"))
+  expect model.suggest("ьь") fails :silent
+  expect spellings(model.suggest("ьо")) == ["o"]
+}
+
+test "the beam bounds the search, whatever the limit" {
+  model = learn(pairs_of("a=x a=y a=z"))
+  candidates = model.suggest("a".repeat(300), Int.max_value(), beam_width: 8)
+  expect candidates.size == 8
+  expect candidates.all(candidate => candidate.alignment.size == 300)
+}

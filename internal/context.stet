@@ -6,8 +6,9 @@
 // How many earlier pieces are looked at.
 const history = 3
 
-// What's taken from each count, and set aside for what hasn't been seen in that context.
-const discount = 0.8
+// What's taken from each count, and set aside for what hasn't been seen in that context. On real
+// lists of names, this did better than the usual 0.7 or 0.8.
+const discount = 0.9
 
 // A context: the longest run of the latest pieces that training had, as an index into `runs`.
 pub type State = Size
@@ -48,17 +49,18 @@ pub fn Contexts.new(sequences: [List<Size>], piece_count: Size) -> Contexts {
 
   for sequence in sequences {
     var state = start
-    for piece in sequence { state = contexts.state_of(contexts.observe(state, piece)) }
-    _ = contexts.observe(state, piece_count)
+    for piece in sequence + [piece_count] {
+      state = contexts.state_of(contexts.observe(state, contexts.runs[state].length, piece))
+    }
   }
 
   contexts
 }
 
-// Counts a piece after a run, and returns the run that they make. Only the first sighting is passed
-// on to the shorter context.
-fn Contexts.observe(edit self, state: State, piece: Size) -> State {
-  max_depth history + 1
+// Counts a piece after a run of this length, and returns the run that they make. Only the first
+// sighting is passed on to the shorter context.
+fn Contexts.observe(edit self, state: State, length: Size, piece: Size) -> State {
+  decreases length
 
   @runs[state].follower_total += 1
   if @followers.get((state, piece)) is some(known) {
@@ -66,10 +68,10 @@ fn Contexts.observe(edit self, state: State, piece: Size) -> State {
     return known
   }
 
-  shorter = if state == no_context { no_context } else { @observe(@runs[state].shorter, piece) }
+  shorter = if length == 0 { no_context } else { @observe(@runs[state].shorter, length - 1, piece) }
   @runs[state].follower_kinds += 1
   @followers[(state, piece)] = @runs.size
-  @runs.push(Run { length: @runs[state].length + 1, shorter, count: 1 })
+  @runs.push(Run { length: length + 1, shorter, count: 1 })
   @runs.size - 1
 }
 
