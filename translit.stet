@@ -9,23 +9,34 @@
 pub module
 
 import ./internal/aligner
-import ./internal/lattice
+import ./internal/fit
+import ./internal/numbers
 import ./internal/pieces
 import ./internal/search { Speller }
 
 pub type Pair = pieces.Pair
 pub type Piece = pieces.Piece
-pub type Positive = lattice.Positive
+pub type Positive = numbers.Positive
 
 pub data Options {
   // The most characters in a group, such as the four of "shch" for "щ".
-  max_group: Positive = 3,
+  max_group: Positive = 4,
   // How many times the pairs are aligned.
   rounds: Positive = 10,
 }
 
-// A pair that the model learned from. `rows` has its indexes among the pairs that were given.
-pub data Example { pair: Pair, rows: List<Size>, alignment: List<Piece> }
+// A pair that the model learned from.
+pub data Example {
+  pair: Pair,
+  // Its indexes among the pairs that were given.
+  rows: List<Size>,
+  alignment: List<Piece>,
+  // How well the other pairs bear the alignment out, in bits for each character. Below zero, the
+  // two spellings are likelier to be unrelated than to be the same name.
+  fit: F64,
+  // The pieces that count against it, since the other pairs use them less often than chance would.
+  odd_pieces: List<Piece>,
+}
 
 pub type Model {
   // The examples of each name, with the most often recorded first.
@@ -59,17 +70,21 @@ pub fn learn(pairs: [Pair], options: Options = Options {}) -> Model fails EmptyS
   }
 }
 
-// A pair that's repeated is aligned once, so that a common name doesn't outvote the others.
+// A pair that's repeated is aligned once, so that a common name doesn't outvote the others, and a
+// mistake doesn't vouch for itself.
 fn aligned_examples(pairs: [Pair], options: Options) -> List<Example> {
   var rows = Map<Pair, List<Size>>()
   for row, pair in pairs { rows.get_or_insert(pair, []).push(row) }
 
   distinct_pairs = rows.keys()
   alignments = aligner.align(distinct_pairs, options.max_group, options.rounds)
+  fits = fit.fits(alignments)
   List.filled_by(distinct_pairs.size, i => Example {
     pair: distinct_pairs[i],
     rows: rows[distinct_pairs[i]],
     alignment: alignments[i],
+    fit: fits[i].bits,
+    odd_pieces: fits[i].odd_pieces,
   })
 }
 
@@ -80,6 +95,18 @@ fn by_name(examples: [Example]) -> Map<Text, List<Example>> {
   }
 
   named
+}
+
+// Returns the training pairs that may be mistakes, worst first: those whose fit is below `min_fit`.
+// A higher one finds smaller slips, and flags more pairs that are only unusual.
+pub fn Model.suspects(self, min_fit: F64 = 0.0) -> List<Example> {
+  var suspects = List<Example>()
+  for _, examples in @examples {
+    suspects.append(examples.filter(example => example.fit < min_fit))
+  }
+
+  suspects.sort_by(example => example.fit)
+  suspects
 }
 
 pub data Candidate { spelling: Text, alignment: List<Piece>, basis: Basis }

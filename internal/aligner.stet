@@ -5,7 +5,8 @@
 // pieces that many pairs agree on win out.
 
 import unicode
-import ./lattice { Lattice, Positive, Span }
+import ./lattice { Lattice, Span }
+import ./numbers { Positive }
 import ./pieces { Pair, Piece, covers }
 
 // No piece's count falls to zero, so that no alignment becomes impossible.

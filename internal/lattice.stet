@@ -4,7 +4,7 @@
 // each. So every path from the first node to the last is an alignment. A lattice depends only on
 // the two lengths, and all the pairs with those lengths can share it.
 
-pub type Positive = Int where it >= 1
+import ./numbers { Positive }
 
 // How far an alignment may run ahead of an even pace through the target, or behind it, in
 // characters. No real name gets near this, but it keeps a very long pair from taking quadratic time

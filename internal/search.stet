@@ -4,7 +4,7 @@
 // few ways to spell the name so far, so its work is proportional to the name's length.
 
 import ./context { Contexts, State }
-import ./lattice { Positive }
+import ./numbers { Positive, log_add }
 import ./pieces { Piece }
 
 pub type Speller {
@@ -139,9 +139,6 @@ fn Speller.traced(self, beams: [List<Partial>], last: Partial) -> List<Piece> {
 
   backward.reversed()
 }
-
-// Adds two probabilities that are given as logarithms.
-fn log_add(a: F64, b: F64) -> F64 { max(a, b) + (1.0 + (-(a - b).abs()).exp()).ln() }
 
 // A trie that numbers texts, so that a partial's can be compared and extended without a copy.
 type Texts { children: Map<(TextId, u8), TextId> = Map() }

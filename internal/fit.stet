@@ -1,0 +1,75 @@
+// Measures how well each training pair's alignment agrees with the others.
+//
+// The aligner can cut up any pair, even two unrelated names, by making up pieces. So a pair can't
+// vouch for itself here, and each of its pieces is judged only by the other pairs' use of it.
+
+import ./numbers { log_add }
+import ./pieces { Piece }
+
+pub data Fit {
+  // The mean of the evidence for the pieces, in bits for each character of the pair. Below zero,
+  // it's likelier that the two spellings have nothing to do with each other.
+  bits: F64,
+  // The pieces that count against the pair, in order.
+  odd_pieces: List<Piece>,
+}
+
+// Returns the fit of each alignment. None may be empty.
+pub fn fits(alignments: [List<Piece>]) -> List<Fit> {
+  claim result.size == alignments.size
+
+  var census = Census {}
+  for alignment in alignments {
+    for piece in alignment { census.add(piece) }
+  }
+
+  alignments.map(alignment => census.fit(alignment))
+}
+
+type Tally<T: Key + Copy + Owned> { counts: Map<T, Int> = Map(), total: Int = 0 }
+
+fn Tally.add(edit self, item: T) {
+  @counts.increment(item)
+  @total += 1
+}
+
+fn Tally.frequency(self, item: T) -> F64 { F64(@counts[item]) / F64(@total) }
+
+type Census {
+  pieces: Tally<Piece> = Tally {},
+  source_characters: Tally<Char> = Tally {},
+  target_characters: Tally<Char> = Tally {},
+}
+
+fn Census.add(edit self, piece: Piece) {
+  @pieces.add(piece)
+  for character in piece.source.chars { @source_characters.add(character) }
+  for character in piece.target.chars { @target_characters.add(character) }
+}
+
+// The logarithm of the chance of getting a piece by drawing its characters at random.
+fn Census.log_chance(self, piece: Piece) -> F64 {
+  piece.source.char_list().sum(character => @source_characters.frequency(character).ln())
+    + piece.target.char_list().sum(character => @target_characters.frequency(character).ln())
+}
+
+// The evidence for a piece is how much more often the other pairs use it than chance would. As in
+// Witten-Bell smoothing, each different piece adds one use that's spread by chance. So a piece that
+// no other pair has counts against this one, and the more so if new pieces are rare.
+fn Census.fit(self, alignment: [Piece]) -> Fit {
+  var own = Tally<Piece> {}
+  for piece in alignment { own.add(piece) }
+
+  kinds = F64(@pieces.counts.size)
+  log_total = (F64(@pieces.total - own.total) + kinds).ln()
+  var evidence = 0.0, characters = 0, odd_pieces = List<Piece>()
+  for piece in alignment {
+    other_uses = F64(@pieces.counts[piece] - own.counts[piece])
+    log_ratio = log_add(other_uses.ln() - @log_chance(piece), kinds.ln()) - log_total
+    if log_ratio < 0.0 { odd_pieces.push(piece) }
+    evidence += log_ratio
+    characters += piece.source.char_count() + piece.target.char_count()
+  }
+
+  Fit { bits: evidence / F64(2).ln() / F64(characters), odd_pieces }
+}

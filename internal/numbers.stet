@@ -1,0 +1,6 @@
+// Numbers that several modules share.
+
+pub type Positive = Int where it >= 1
+
+// Adds two numbers that are given as logarithms. At least one of the logarithms has to be finite.
+pub fn log_add(a: F64, b: F64) -> F64 { max(a, b) + (1.0 + (-(a - b).abs()).exp()).ln() }
