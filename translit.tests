@@ -88,7 +88,7 @@ test "a character that was only learned in a group is reported where the group d
 }
 
 test "a name is never spelled as nothing" {
-  model = learn(pairs_of("ольга=olga игорь=igor лора=lora дарья=darя галя=galя ильдар=ildar"))
+  model = learn(pairs_of("ольга=olga игорь=igor лора=lora лань=lan гать=gat гладь=glad тина=tina"))
   expect model.suggest("ьь") fails :silent
   expect spellings(model.suggest("ьо")) == ["o"]
 }

@@ -61,8 +61,11 @@ fn Corpus.new(pairs: [Pair], max_group: Positive) -> Corpus {
 }
 
 // A piece's probability is raised to the power of its length. Otherwise long pieces would win just
-// because an alignment needs fewer of them.
-fn length(source: Span, target: Span) -> F64 { F64(source.size() + max(target.size(), 1)) / 2.0 }
+// because an alignment needs fewer of them. An extra source character counts for less than an extra
+// target character, since a group such as "shch" also has to beat one letter and three silent ones.
+fn length(source: Span, target: Span) -> F64 {
+  1.0 + 0.25 * F64(source.size() - 1) + 0.5 * F64(max(target.size() - 1, 0))
+}
 
 // Runs one round, and returns the pieces' new weights.
 fn Corpus.improved(self, log_weights: [F64]) -> List<F64> {

@@ -20,7 +20,7 @@ test "one letter can stand for two" {
 }
 
 test "a letter can be silent" {
-  lines = aligned("ольга=olga игорь=igor лора=lora дарья=darя галя=galя ильдар=ildar")
+  lines = aligned("ольга=olga игорь=igor лора=lora лань=lan гать=gat гладь=glad тина=tina")
   expect lines[0] == "о→o л→l ь→ г→g а→a"
 }
 

@@ -75,6 +75,13 @@ test "the custom is learned well enough to spell nine in ten new names" {
   expect model.suspects().is_empty()
 }
 
+test "the groups that it finds are the custom's" {
+  model = translit.learn(made_up_pairs(200, each(1, 2, 3)))
+  groups =
+    model.correspondences().filter(piece => piece.source.size + piece.target.char_count() != 2)
+  expect groups.map(piece => "{piece}").sorted().join(" ") == "ch→ч l→ль shch→щ sh→ш x→кс ya→я zh→ж"
+}
+
 test "unrelated, swapped and cut-off spellings are flagged, and nothing else is" {
   var pairs = made_up_pairs(200, each(1, 2, 3))
   pairs[10] = Pair { source: "marina", target: "чубело" }
@@ -91,6 +98,14 @@ test "a mistake can't vouch for itself by being repeated, but it's still recorde
   model = translit.learn(made_up_pairs(200, 1) + List.filled(3, mistake))
   expect model.suspects().map(suspect => suspect.rows) == [[200, 201, 202]]
   expect model.suggest("marina")[0].spelling == "чубело"
+}
+
+test "a higher threshold finds a single wrong letter, and points to it" {
+  model = translit.learn(made_up_pairs(200, 1) + [Pair { source: "marina", target: "мабина" }])
+  expect model.suspects().is_empty()
+  worst = model.suspects(min_fit: 1.5)[0]
+  expect worst.rows == [200]
+  expect worst.odd_pieces == [translit.Piece { source: "r", target: "б" }]
 }
 
 test "a pair isn't flagged when there's nothing to compare it with" {
