@@ -13,3 +13,6 @@
 5. If my name has a character that no training name had, I'm told which. It's never dropped.
 6. A pair that aligns badly is flagged, so that I can check it.
 7. The search is bounded: its work grows with the length of the name, and not with the number of possible spellings.
+
+## Other rules
+- A pair with a negative fit doesn't teach the model about surroundings, whatever threshold is later passed to `suspects`. Its pieces still count as learned, and are the least likely ones.

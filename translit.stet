@@ -38,6 +38,9 @@ pub data Example {
   odd_pieces: List<Piece>,
 }
 
+// The fit at which a pair is as likely to be two unrelated names as one.
+const break_even = 0.0
+
 pub type Model {
   // The examples of each name, with the most often recorded first.
   examples: Map<Text, List<Example>>,
@@ -63,10 +66,15 @@ pub fn learn(pairs: [Pair], options: Options = Options {}) -> Model fails EmptyS
   }
 
   examples = aligned_examples(pairs, options)
+  correspondences = Set.of(examples.flat_map(example => example.alignment)).keys()
+
+  // A likely mistake would spoil the spelling of every name that resembles it. Its pieces stay, as
+  // a last resort, since they may be all that's known about a character.
+  trusted = examples.filter(example => example.fit >= break_even)
   Model {
     examples: by_name(examples),
     alphabet: Set.of(pairs.flat_map(pair => pair.source.char_list())),
-    speller: Speller(examples.map(example => example.alignment)),
+    speller: Speller(correspondences, trusted.map(example => example.alignment)),
   }
 }
 
@@ -99,7 +107,7 @@ fn by_name(examples: [Example]) -> Map<Text, List<Example>> {
 
 // Returns the training pairs that may be mistakes, worst first: those whose fit is below `min_fit`.
 // A higher one finds smaller slips, and flags more pairs that are only unusual.
-pub fn Model.suspects(self, min_fit: F64 = 0.0) -> List<Example> {
+pub fn Model.suspects(self, min_fit: F64 = break_even) -> List<Example> {
   var suspects = List<Example>()
   for _, examples in @examples {
     suspects.append(examples.filter(example => example.fit < min_fit))

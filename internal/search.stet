@@ -15,9 +15,9 @@ pub type Speller {
   contexts: Contexts,
 }
 
-// Learns from alignments, none of whose pieces may have an empty source.
-pub fn Speller.new(alignments: [List<Piece>]) -> Speller {
-  pieces = Set.of(alignments.flat_map(alignment => alignment)).keys()
+// Makes a speller that uses these pieces, none of which may have an empty source. It learns where
+// each is likely from the alignments, which have to be made of them.
+pub fn Speller.new(take pieces: List<Piece>, alignments: [List<Piece>]) -> Speller {
   var numbers = Map<Piece, Size>(), ending_in = List.filled(256, List<Size>())
   for number, piece in pieces {
     numbers[piece] = number

@@ -15,11 +15,11 @@ table Kind | source: Str | target: Str {
 type Name = List<Bool> where 1 <= it.size <= 5
 
 fn speller_of(training: [List<Kind>]) -> Speller {
-  Speller(training.map(kinds => kinds.map(kind => Piece {
-    source: kind.source,
-    target: kind.target,
-  })))
+  alignments = training.map(kinds => kinds.map(kind => piece_of(kind)))
+  Speller(Set.of(alignments.flat_map(alignment => alignment)).keys(), alignments)
 }
+
+fn piece_of(kind: Kind) -> Piece { Piece { source: kind.source, target: kind.target } }
 
 fn text_of(name: Name) -> Text {
   name.map(is_a => if is_a { "a" } else { "é" }).join("")

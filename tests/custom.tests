@@ -100,6 +100,17 @@ test "a mistake can't vouch for itself by being repeated, but it's still recorde
   expect model.suggest("marina")[0].spelling == "чубело"
 }
 
+test "a flagged pair doesn't spoil similar names, but is used for a character that only it has" {
+  model = translit.learn(made_up_pairs(200, 1) + [Pair { source: "marinaw", target: "чубелоф" }])
+  expect model.suspects().map(suspect => suspect.rows) == [[200]]
+  expect model.suggest("marinado")[0].spelling == "маринадо"
+
+  // How the mistake is cut up is arbitrary, so the test asks the model what it made of the "w".
+  w = model.correspondences().first_where(piece => piece.source == "w") else panic("w is alone")
+  expect model.suggest("marinaw", 2).map(candidate => candidate.spelling)
+    == ["чубелоф", "марина{w.target}"]
+}
+
 test "a higher threshold finds a single wrong letter, and points to it" {
   model = translit.learn(made_up_pairs(200, 1) + [Pair { source: "marina", target: "мабина" }])
   expect model.suspects().is_empty()
