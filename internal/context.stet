@@ -68,6 +68,7 @@ fn Contexts.observe(edit self, state: State, length: Size, piece: Size) -> State
     return known
   }
 
+  // allow(deep-input): a context has at most `history` pieces.
   shorter = if length == 0 { no_context } else { @observe(@runs[state].shorter, length - 1, piece) }
   @runs[state].follower_kinds += 1
   @followers[(state, piece)] = @runs.size

@@ -5,7 +5,7 @@
 
 import ./context { Contexts, State }
 import ./numbers { Positive, log_add }
-import ./pieces { Piece }
+import ./pieces { Piece, sources }
 
 pub type Speller {
   // A piece's number is its index here.
@@ -18,6 +18,8 @@ pub type Speller {
 // Makes a speller that uses these pieces, none of which may have an empty source. It learns where
 // each is likely from the alignments, which have to be made of them.
 pub fn Speller.new(take pieces: List<Piece>, alignments: [List<Piece>]) -> Speller {
+  claim result.pieces == old pieces
+
   var numbers = Map<Piece, Size>(), ending_in = List.filled(256, List<Size>())
   for number, piece in pieces {
     numbers[piece] = number
@@ -37,9 +39,15 @@ pub data Stuck { offset: Size }
 // Returns up to `width` spellings, likeliest first. None is empty, so a name whose characters are
 // always silent has none.
 pub fn Speller.search(self, name: Str, width: Positive) -> List<Found> fails Stuck {
+  claim if succeeds {
+    every found in result { @spells(found.alignment, name) }
+  }
+
   // There's a beam for each byte offset. Those inside a character stay empty.
   var beams: List<List<Partial>> = [[opening]], texts = Texts {}
   for end in 1..=name.size {
+    invariant beams.size == end and @are_sound(beams, name.bytes)
+
     beams.push(@pruned(@extensions(beams, name.bytes[..end], end == name.size), width, edit texts))
   }
 
@@ -53,7 +61,7 @@ pub fn Speller.search(self, name: Str, width: Positive) -> List<Found> fails Stu
   var log_total = -F64.infinity()
   for partial in finished { log_total = log_add(log_total, partial.log_probability) }
   finished.map(partial => Found {
-    alignment: @traced(beams, partial),
+    alignment: @traced(beams, partial, name.bytes),
     share: (partial.log_probability - log_total).exp(),
   })
 }
@@ -74,6 +82,8 @@ const opening = Partial {
 // Returns each way to reach the end of `prefix` by adding one piece to a partial. Each still has
 // its parent's text, since most will be pruned before they need their own.
 fn Speller.extensions(self, beams: [List<Partial>], prefix: [u8], is_last: Bool) -> List<Partial> {
+  claim every partial in result { @ends(partial.piece, prefix) }
+
   var extensions = List<Partial>()
   for piece in @ending_in[prefix[prefix.size - 1]] {
     source = @pieces[piece].source.bytes
@@ -103,6 +113,10 @@ fn Speller.pruned(
   width: Positive,
   edit texts: Texts,
 ) -> List<Partial> {
+  claim every partial in result {
+    any given in old extensions { given.piece == partial.piece }
+  }
+
   var waiting = Heap.of(extensions, is_likelier), room = Int(width)
   var kept = List<Partial>(), places = Map<(TextId, State), Size>()
   while room > 0 {
@@ -128,9 +142,17 @@ fn Speller.pruned(
 fn is_likelier(a: Partial, b: Partial) -> Bool { a.log_probability > b.log_probability }
 
 // Follows a partial in the last beam back to the start of the name.
-fn Speller.traced(self, beams: [List<Partial>], last: Partial) -> List<Piece> {
-  var backward = List<Piece>(), partial = last, end = beams.size - 1
+fn Speller.traced(self, beams: [List<Partial>], last: Partial, name: [u8]) -> List<Piece> {
+  proved require beams.size == name.size + 1,
+    @are_sound(beams, name),
+    name.is_empty() or @ends(last.piece, name)
+  claim sources(result) == name and every piece in result { @pieces.has(piece) }
+
+  var backward = List<Piece>(), partial = last, end = name.size
   while end > 0 {
+    invariant 0 <= end <= name.size and sources(backward.reversed()) == name[end..]
+    invariant end == 0 or @ends(partial.piece, name[..end])
+
     piece = @pieces[partial.piece]
     backward.push(piece)
     end -= piece.source.size
@@ -138,6 +160,23 @@ fn Speller.traced(self, beams: [List<Partial>], last: Partial) -> List<Piece> {
   }
 
   backward.reversed()
+}
+
+// Whether the alignment's sources make up the name, and all of its pieces are this speller's.
+pub spec fn Speller.spells(self, alignment: [Piece], name: Str) -> Bool {
+  sources(alignment) == name.bytes and every piece in alignment { @pieces.has(piece) }
+}
+
+// Whether `prefix` ends with the source of the piece that has this number.
+spec fn Speller.ends(self, piece: Int, prefix: [u8]) -> Bool {
+  0 <= piece < @pieces.size and prefix.ends_with(@pieces[piece].source.bytes)
+}
+
+// Whether the last piece of each partial matches the name where its beam is.
+spec fn Speller.are_sound(self, beams: [List<Partial>], name: [u8]) -> Bool {
+  beams.size <= name.size + 1 and every end in 1..beams.size {
+    every partial in beams[end] { @ends(partial.piece, name[..end]) }
+  }
 }
 
 // A trie that numbers texts, so that a partial's can be compared and extended without a copy.
