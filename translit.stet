@@ -11,7 +11,7 @@ pub module
 import ./internal/aligner
 import ./internal/fit
 import ./internal/numbers
-import ./internal/pieces
+import ./internal/pieces { covers }
 import ./internal/search { Speller }
 
 pub type Pair = pieces.Pair
@@ -48,6 +48,16 @@ pub type Model {
   alphabet: Set<Char>,
   speller: Speller,
 }
+  claim every name, examples in @examples {
+    every example in examples {
+      example.pair.source == name and is_aligned(example, @speller.pieces)
+    }
+  }
+
+spec fn is_aligned(example: Example, learned: [Piece]) -> Bool {
+  covers(example.alignment, example.pair.source, example.pair.target)
+    and every piece in example.alignment { learned.has(piece) }
+}
 
 // Returns every piece of the training pairs' alignments, once each. No other piece is ever used.
 pub fn Model.correspondences(self) -> [Piece] { @speller.pieces }
@@ -81,6 +91,10 @@ pub fn learn(pairs: [Pair], options: Options = Options {}) -> Model fails EmptyS
 // A pair that's repeated is aligned once, so that a common name doesn't outvote the others, and a
 // mistake doesn't vouch for itself.
 fn aligned_examples(pairs: [Pair], options: Options) -> List<Example> {
+  claim every example in result {
+    covers(example.alignment, example.pair.source, example.pair.target)
+  }
+
   var rows = Map<Pair, List<Size>>()
   for row, pair in pairs { rows.get_or_insert(pair, []).push(row) }
 
@@ -97,6 +111,12 @@ fn aligned_examples(pairs: [Pair], options: Options) -> List<Example> {
 }
 
 fn by_name(examples: [Example]) -> Map<Text, List<Example>> {
+  claim every name, named in result {
+    every example in named {
+      example.pair.source == name and any given in examples { identical(given, example) }
+    }
+  }
+
   var named = Map<Text, List<Example>>()
   for example in examples.sorted_by(each => -each.rows.size) {
     named.get_or_insert(example.pair.source, []).push(example)
@@ -165,6 +185,11 @@ pub fn Model.suggest(
   limit: Positive = 5,
   beam_width: Positive = 32,
 ) -> List<Candidate> fails SuggestError {
+  claim if succeeds { 1 <= result.size <= limit and are_distinct(result) }
+  claim if succeeds {
+    every candidate in result { @explains(candidate, name) }
+  }
+
   if name.is_empty() { fail :empty_name }
   unseen = Set.of(name.char_list().filter(character => not @alphabet.has(character)))
   if not unseen.is_empty() { fail :unseen(unseen.keys()) }
@@ -175,6 +200,8 @@ pub fn Model.suggest(
 }
 
 fn Model.recorded(self, name: Str) -> List<Candidate> {
+  claim every candidate in result { @explains(candidate, name) }
+
   examples = @examples.get(name) else return []
   examples.map(example => Candidate {
     spelling: example.pair.target,
@@ -184,6 +211,10 @@ fn Model.recorded(self, name: Str) -> List<Candidate> {
 }
 
 fn Model.predicted(self, name: Str, beam_width: Positive) -> List<Candidate> fails SuggestError {
+  claim if succeeds {
+    every candidate in result { @explains(candidate, name) }
+  }
+
   found = @speller.search(name, beam_width) catch stuck {
     index = name[..stuck.offset].char_count()
     fail :only_in_groups(name.char_list()[index], index)
@@ -198,6 +229,13 @@ fn Model.predicted(self, name: Str, beam_width: Positive) -> List<Candidate> fai
 
 // Keeps the first candidate with each spelling, until there are `limit` of them.
 fn first_distinct(candidates: [Candidate], limit: Positive) -> List<Candidate> {
+  claim result.size <= limit and are_distinct(result)
+  claim every candidate in result {
+    any given in candidates { identical(given, candidate) }
+  }
+
+  claim if not candidates.is_empty() { result.size > 0 and identical(result[0], candidates[0]) }
+
   var kept = List<Candidate>(), spellings = Set<Text>()
   for candidate in candidates {
     if kept.size == limit { break }
@@ -207,4 +245,16 @@ fn first_distinct(candidates: [Candidate], limit: Positive) -> List<Candidate> {
   }
 
   kept
+}
+
+// Whether the candidate's alignment covers the name and the spelling, with learned pieces alone.
+pub spec fn Model.explains(self, candidate: Candidate, name: Str) -> Bool {
+  covers(candidate.alignment, name, candidate.spelling)
+    and every piece in candidate.alignment { @correspondences().has(piece) }
+}
+
+pub spec fn are_distinct(candidates: [Candidate]) -> Bool {
+  every i in 0..candidates.size {
+    every j in 0..i { candidates[i].spelling != candidates[j].spelling }
+  }
 }
