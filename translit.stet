@@ -71,21 +71,47 @@ pub EmptySpelling is Shown {
 
 // Learns to spell sources as targets. The same pairs always give the same model.
 pub fn learn(pairs: [Pair], options: Options = Options {}) -> Model fails EmptySpelling {
+  claim fails == pairs.any(pair => pair.source.is_empty() or pair.target.is_empty())
+  claim if succeeds {
+    every character: Char {
+      result.has_seen(character) == any pair in pairs { pair.source.char_list().has(character) }
+    }
+  }
+
+  claim if succeeds {
+    every pair in pairs {
+      result.usual_pair(pair.source) is some(usual)
+        and usual.source == pair.source
+        and times_given(usual, pairs) >= times_given(pair, pairs)
+    }
+  }
+
+  claim if succeeds {
+    every piece in result.correspondences() { result.learned_from(pairs, piece) }
+  }
+
   if pairs.find_where(pair => pair.source.is_empty() or pair.target.is_empty()) is some(row) {
     fail EmptySpelling { row }
   }
 
   examples = aligned_examples(pairs, options)
-  correspondences = Set.of(examples.flat_map(example => example.alignment)).keys()
 
   // A likely mistake would spoil the spelling of every name that resembles it. Its pieces stay, as
   // a last resort, since they may be all that's known about a character.
   trusted = examples.filter(example => example.fit >= break_even)
-  Model {
+  model = Model {
     examples: by_name(examples),
     alphabet: Set.of(pairs.flat_map(pair => pair.source.char_list())),
-    speller: Speller(correspondences, trusted.map(example => example.alignment)),
+    speller: Speller(pieces_of(examples), trusted.map(example => example.alignment)),
   }
+
+  prove every example in examples {
+    every piece in example.alignment { model.learned_from(pairs, piece) }
+  } by {
+    prove includes(model.examples[example.pair.source], example)
+  }
+
+  model
 }
 
 // A pair that's repeated is aligned once, so that a common name doesn't outvote the others, and a
@@ -95,8 +121,20 @@ fn aligned_examples(pairs: [Pair], options: Options) -> List<Example> {
     covers(example.alignment, example.pair.source, example.pair.target)
   }
 
+  claim every example in result { example.rows.size == times_given(example.pair, pairs) }
+  claim every example in result { pairs.has(example.pair) }
+  claim every pair in pairs {
+    any example in result { example.pair == pair }
+  }
+
   var rows = Map<Pair, List<Size>>()
-  for row, pair in pairs { rows.get_or_insert(pair, []).push(row) }
+  for row, pair in pairs {
+    invariant every each: Pair {
+      (rows.get(each)?.size else 0) == times_given(each, pairs[..row])
+    }
+
+    rows.get_or_insert(pair, []).push(row)
+  }
 
   distinct_pairs = rows.keys()
   alignments = aligner.align(distinct_pairs, options.max_group, options.rounds)
@@ -110,16 +148,41 @@ fn aligned_examples(pairs: [Pair], options: Options) -> List<Example> {
   })
 }
 
-fn by_name(examples: [Example]) -> Map<Text, List<Example>> {
-  claim every name, named in result {
-    every example in named {
-      example.pair.source == name and any given in examples { identical(given, example) }
-    }
+fn pieces_of(examples: [Example]) -> List<Piece> {
+  claim every example in examples {
+    every piece in example.alignment { result.has(piece) }
   }
 
+  claim every piece in result {
+    any example in examples { example.alignment.has(piece) }
+  }
+
+  Set.of(examples.flat_map(example => example.alignment)).keys()
+}
+
+fn by_name(examples: [Example]) -> Map<Text, List<Example>> {
+  claim every name, named in result {
+    every example in named { example.pair.source == name and includes(examples, example) }
+  }
+
+  claim every example in examples { is_listed(example, result) }
+
   var named = Map<Text, List<Example>>()
-  for example in examples.sorted_by(each => -each.rows.size) {
+  commonest_first = examples.sorted_by(each => -each.rows.size)
+  for at, example in commonest_first {
+    invariant every done in commonest_first[..at] { is_listed(done, named) }
+    invariant every _, listed in named {
+      listed.size > 0
+        and every later in commonest_first[at..] { listed[0].rows.size >= later.rows.size }
+    }
+
+    spec before = named
     named.get_or_insert(example.pair.source, []).push(example)
+    prove is_listed(example, named)
+    prove every done in commonest_first[..at] { is_listed(done, named) } by {
+      prove is_listed(done, before)
+      cases done.pair.source == example.pair.source
+    }
   }
 
   named
@@ -128,6 +191,13 @@ fn by_name(examples: [Example]) -> Map<Text, List<Example>> {
 // Returns the training pairs that may be mistakes, worst first: those whose fit is below `min_fit`.
 // A higher one finds smaller slips, and flags more pairs that are only unusual.
 pub fn Model.suspects(self, min_fit: F64 = break_even) -> List<Example> {
+  claim every suspect in result { suspect.fit < min_fit }
+  claim every _, examples in @examples {
+    every example in examples {
+      if example.fit < min_fit { includes(result, example) }
+    }
+  }
+
   var suspects = List<Example>()
   for _, examples in @examples {
     suspects.append(examples.filter(example => example.fit < min_fit))
@@ -190,9 +260,24 @@ pub fn Model.suggest(
     every candidate in result { @explains(candidate, name) }
   }
 
+  claim if succeeds and @usual_pair(name) is some(usual) { result[0].spelling == usual.target }
+  claim if fails and @usual_pair(name) is not none { fails :empty_name or fails :unseen(_) }
+  claim (fails :empty_name) == name.is_empty()
+  claim (fails :unseen(_)) == any character in name.char_list() { not @has_seen(character) }
+  claim if fails :unseen(reported) {
+    every character: Char {
+      reported.has(character) == (name.char_list().has(character) and not @has_seen(character))
+    }
+  }
+
   if name.is_empty() { fail :empty_name }
   unseen = Set.of(name.char_list().filter(character => not @alphabet.has(character)))
   if not unseen.is_empty() { fail :unseen(unseen.keys()) }
+
+  // A recorded alignment is one way to spell the name, so the search can't get stuck on it.
+  prove if @usual_pair(name) is not none { @speller.can_spell(name.bytes) } by {
+    @speller.can_spell_sources(@examples[name][0].alignment)
+  }
 
   candidates = first_distinct(@recorded(name) + @predicted(name, beam_width), limit)
   if candidates.is_empty() { fail :silent }
@@ -211,6 +296,7 @@ fn Model.recorded(self, name: Str) -> List<Candidate> {
 }
 
 fn Model.predicted(self, name: Str, beam_width: Positive) -> List<Candidate> fails SuggestError {
+  claim if @speller.can_spell(name.bytes) { succeeds } else { fails :only_in_groups(_, _) }
   claim if succeeds {
     every candidate in result { @explains(candidate, name) }
   }
@@ -257,4 +343,31 @@ pub spec fn are_distinct(candidates: [Candidate]) -> Bool {
   every i in 0..candidates.size {
     every j in 0..i { candidates[i].spelling != candidates[j].spelling }
   }
+}
+
+pub spec fn Model.has_seen(self, character: Char) -> Bool { @alphabet.has(character) }
+
+// The pair whose spelling comes first for this name, if it's a training name.
+pub spec fn Model.usual_pair(self, name: Str) -> Pair? {
+  (try (try @examples.get(name)).first()).pair
+}
+
+// Whether the piece is in this model's alignment of one of the pairs.
+pub spec fn Model.learned_from(self, pairs: [Pair], piece: Piece) -> Bool {
+  any _, examples in @examples {
+    any example in examples { pairs.has(example.pair) and example.alignment.has(piece) }
+  }
+}
+
+pub spec fn times_given(pair: Pair, pairs: [Pair]) -> Int { pairs.count(each => each == pair) }
+
+// Whether the example is listed under its name, in a list that starts with one at least as common.
+spec fn is_listed(example: Example, named: Map<Text, List<Example>>) -> Bool {
+  named.get(example.pair.source) is some(listed)
+    and includes(listed, example)
+    and listed[0].rows.size >= example.rows.size
+}
+
+spec fn includes(examples: [Example], example: Example) -> Bool {
+  any each in examples { identical(each, example) }
 }

@@ -14,6 +14,13 @@ pub type Speller {
   ending_in: List<List<Size>>,
   contexts: Contexts,
 }
+  claim are_indexed(@pieces, @ending_in)
+
+spec fn are_indexed(pieces: [Piece], ending_in: [List<Size>]) -> Bool {
+  ending_in.size == 256 and every number, piece in pieces {
+    piece.source.size > 0 and ending_in[piece.source[piece.source.size - 1]].has(number)
+  }
+}
 
 // Makes a speller that uses these pieces, none of which may have an empty source. It learns where
 // each is likely from the alignments, which have to be made of them.
@@ -22,6 +29,8 @@ pub fn Speller.new(take pieces: List<Piece>, alignments: [List<Piece>]) -> Spell
 
   var numbers = Map<Piece, Size>(), ending_in = List.filled(256, List<Size>())
   for number, piece in pieces {
+    invariant are_indexed(pieces[..number], ending_in)
+
     numbers[piece] = number
     ending_in[piece.source[piece.source.size - 1]].push(number)
   }
@@ -39,6 +48,7 @@ pub data Stuck { offset: Size }
 // Returns up to `width` spellings, likeliest first. None is empty, so a name whose characters are
 // always silent has none.
 pub fn Speller.search(self, name: Str, width: Positive) -> List<Found> fails Stuck {
+  claim fails == not @can_spell(name.bytes)
   claim if succeeds {
     every found in result { @spells(found.alignment, name) }
   }
@@ -47,6 +57,7 @@ pub fn Speller.search(self, name: Str, width: Positive) -> List<Found> fails Stu
   var beams: List<List<Partial>> = [[opening]], texts = Texts {}
   for end in 1..=name.size {
     invariant beams.size == end and @are_sound(beams, name.bytes)
+    invariant every at, beam in beams { beam.is_empty() == not @can_spell(name.bytes[..at]) }
 
     beams.push(@pruned(@extensions(beams, name.bytes[..end], end == name.size), width, edit texts))
   }
@@ -83,12 +94,19 @@ const opening = Partial {
 // its parent's text, since most will be pruned before they need their own.
 fn Speller.extensions(self, beams: [List<Partial>], prefix: [u8], is_last: Bool) -> List<Partial> {
   claim every partial in result { @ends(partial.piece, prefix) }
+  claim result.is_empty() == not any piece in 0..@pieces.size { @fits(piece, beams, prefix) }
 
   var extensions = List<Partial>()
-  for piece in @ending_in[prefix[prefix.size - 1]] {
+  numbers = @ending_in[prefix[prefix.size - 1]]
+  for at, piece in numbers {
+    invariant extensions.is_empty() == not any done in numbers[..at] { @fits(done, beams, prefix) }
+
     source = @pieces[piece].source.bytes
     if not prefix.ends_with(source) { continue }
+    spec size_before = extensions.size
     for parent, partial in beams[prefix.size - source.size] {
+      invariant extensions.size == size_before + parent
+
       step = @contexts.step(partial.state, piece)
       ending = if is_last { @contexts.end_probability(step.next) } else { 1.0 }
       extensions.push(Partial {
@@ -116,6 +134,8 @@ fn Speller.pruned(
   claim every partial in result {
     any given in old extensions { given.piece == partial.piece }
   }
+
+  claim result.is_empty() == (old extensions).is_empty()
 
   var waiting = Heap.of(extensions, is_likelier), room = Int(width)
   var kept = List<Partial>(), places = Map<(TextId, State), Size>()
@@ -167,9 +187,34 @@ pub spec fn Speller.spells(self, alignment: [Piece], name: Str) -> Bool {
   sources(alignment) == name.bytes and every piece in alignment { @pieces.has(piece) }
 }
 
+// Whether some sequence of this speller's pieces makes up the name.
+pub spec fn Speller.can_spell(self, name: [u8]) -> Bool {
+  decreases name.size
+
+  name.is_empty() or any piece in @pieces {
+    piece.source.size > 0
+      and name.ends_with(piece.source.bytes)
+      and @can_spell(name[..name.size - piece.source.size])
+  }
+}
+
+pub proof fn Speller.can_spell_sources(self, alignment: [Piece]) {
+  require every piece in alignment { @pieces.has(piece) }
+  claim @can_spell(sources(alignment))
+
+  if not alignment.is_empty() { @can_spell_sources(alignment[..alignment.size - 1]) }
+}
+
 // Whether `prefix` ends with the source of the piece that has this number.
 spec fn Speller.ends(self, piece: Int, prefix: [u8]) -> Bool {
   0 <= piece < @pieces.size and prefix.ends_with(@pieces[piece].source.bytes)
+}
+
+// Whether this piece ends `prefix`, and has a partial to follow.
+spec fn Speller.fits(self, piece: Int, beams: [List<Partial>], prefix: [u8]) -> Bool {
+  @ends(piece, prefix)
+    and beams.get(prefix.size - @pieces[piece].source.size) is some(beam)
+    and not beam.is_empty()
 }
 
 // Whether the last piece of each partial matches the name where its beam is.
