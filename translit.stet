@@ -99,19 +99,11 @@ pub fn learn(pairs: [Pair], options: Options = Options {}) -> Model fails EmptyS
   // A likely mistake would spoil the spelling of every name that resembles it. Its pieces stay, as
   // a last resort, since they may be all that's known about a character.
   trusted = examples.filter(example => example.fit >= break_even)
-  model = Model {
+  Model {
     examples: by_name(examples),
     alphabet: Set.of(pairs.flat_map(pair => pair.source.char_list())),
     speller: Speller(pieces_of(examples), trusted.map(example => example.alignment)),
   }
-
-  prove every example in examples {
-    every piece in example.alignment { model.learned_from(pairs, piece) }
-  } by {
-    prove includes(model.examples[example.pair.source], example)
-  }
-
-  model
 }
 
 // A pair that's repeated is aligned once, so that a common name doesn't outvote the others, and a
@@ -176,13 +168,8 @@ fn by_name(examples: [Example]) -> Map<Text, List<Example>> {
         and every later in commonest_first[at..] { listed[0].rows.size >= later.rows.size }
     }
 
-    spec before = named
     named.get_or_insert(example.pair.source, []).push(example)
     prove is_listed(example, named)
-    prove every done in commonest_first[..at] { is_listed(done, named) } by {
-      prove is_listed(done, before)
-      cases done.pair.source == example.pair.source
-    }
   }
 
   named

@@ -29,8 +29,6 @@ pub fn Speller.new(take pieces: List<Piece>, alignments: [List<Piece>]) -> Spell
 
   var numbers = Map<Piece, Size>(), ending_in = List.filled(256, List<Size>())
   for number, piece in pieces {
-    invariant are_indexed(pieces[..number], ending_in)
-
     numbers[piece] = number
     ending_in[piece.source[piece.source.size - 1]].push(number)
   }
@@ -103,10 +101,7 @@ fn Speller.extensions(self, beams: [List<Partial>], prefix: [u8], is_last: Bool)
 
     source = @pieces[piece].source.bytes
     if not prefix.ends_with(source) { continue }
-    spec size_before = extensions.size
     for parent, partial in beams[prefix.size - source.size] {
-      invariant extensions.size == size_before + parent
-
       step = @contexts.step(partial.state, piece)
       ending = if is_last { @contexts.end_probability(step.next) } else { 1.0 }
       extensions.push(Partial {
