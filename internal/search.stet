@@ -7,11 +7,17 @@ import ./context { Contexts, State }
 import ./numbers { Positive, log_add }
 import ./pieces { Piece, sources }
 
+// Scales the probability of a piece that none of the alignments had, so that it only wins when
+// there's no other. Smoothing alone would rank it with the pieces that were seen once.
+const last_resort = 0.001
+
 pub type Speller {
   // A piece's number is its index here.
   pub readonly pieces: List<Piece>,
   // For each byte, the numbers of the pieces whose source ends with it.
   ending_in: List<List<Size>>,
+  // The numbers of the pieces that the alignments had.
+  attested: Set<Size>,
   contexts: Contexts,
 }
   claim are_indexed(@pieces, @ending_in)
@@ -34,7 +40,8 @@ pub fn Speller.new(take pieces: List<Piece>, alignments: [List<Piece>]) -> Spell
   }
 
   sequences = alignments.map(alignment => alignment.map(piece => numbers[piece]))
-  Speller { pieces, ending_in, contexts: Contexts(sequences, pieces.size) }
+  attested = Set.of(sequences.flat_map(sequence => sequence))
+  Speller { pieces, ending_in, attested, contexts: Contexts(sequences, pieces.size) }
 }
 
 // `share` is this spelling's part of the probability of all that were found.
@@ -101,6 +108,7 @@ fn Speller.extensions(self, beams: [List<Partial>], prefix: [u8], is_last: Bool)
 
     source = @pieces[piece].source.bytes
     if not prefix.ends_with(source) { continue }
+    weight = if @attested.has(piece) { 1.0 } else { last_resort }
     for parent, partial in beams[prefix.size - source.size] {
       step = @contexts.step(partial.state, piece)
       ending = if is_last { @contexts.end_probability(step.next) } else { 1.0 }
@@ -110,7 +118,7 @@ fn Speller.extensions(self, beams: [List<Partial>], prefix: [u8], is_last: Bool)
         text: partial.text,
         // Once the name has ended, the context no longer tells two partials apart.
         state: if is_last { context.no_context } else { step.next },
-        log_probability: partial.log_probability + (step.probability * ending).ln(),
+        log_probability: partial.log_probability + (weight * step.probability * ending).ln(),
       })
     }
   }

@@ -78,3 +78,10 @@ test "a likely silence doesn't crowd out the only spelling" {
 test "it says where it got stuck" {
   expect speller_of([[:a_x, :ab_x]]).search("aaééa", 5) fails Stuck { offset: 4 }
 }
+
+test "a piece that no alignment had is a last resort" {
+  speller = Speller([piece_of(:a_xy), piece_of(:a_x), piece_of(:b_y)], [[piece_of(:a_x)]])
+  found = speller.search("aé", 5)
+  expect found.map(each => spelling_of(each.alignment)) == ["xy", "xyy"]
+  expect found[1].share < 0.001
+}
