@@ -18,8 +18,9 @@ type Choices { lattice: Size, piece_of_edge: List<u32> }
 // Every way to align every pair. `lengths` has an entry for each piece that any of them uses.
 type Corpus { lattices: List<Lattice>, pairs: List<Choices>, lengths: List<F64> }
 
-// Returns each pair's likeliest alignment. No source may be empty.
+// Returns each pair's likeliest alignment.
 pub fn align(pairs: [Pair], max_group: Positive, rounds: Positive) -> List<List<Piece>> {
+  require pairs.all(pair => not pair.source.is_empty())
   claim result.size == pairs.size
   claim every i, pair in pairs { covers(result[i], pair.source, pair.target) }
 

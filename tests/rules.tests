@@ -1,0 +1,82 @@
+// Tries the package's promises on generated pairs and names, as a caller would see them.
+
+import translit { Candidate, Model, Options, Pair }
+
+// Characters of one to four bytes, and few enough that names often overlap.
+const letters = ["a", "b", "ж", "\u{301}", "山", "😀"]
+
+type Letter = Int where 0 <= it < 6
+type Word = List<Letter> where 1 <= it.size <= 7
+type Words = List<(Word, Word)> where it.size <= 12
+type Few = Int where 1 <= it <= 4
+
+fn text_of(word: Word) -> Text { word.map(letter => letters[letter]).join("") }
+
+fn pairs_of(words: Words) -> List<Pair> {
+  words.map(((source, target)) => Pair { source: text_of(source), target: text_of(target) })
+}
+
+fn expect_sound(model: Model, name: Str, candidates: [Candidate]) {
+  expect Set.of(candidates.map(candidate => candidate.spelling)).size == candidates.size
+  for Candidate { spelling, alignment, .. } in candidates {
+    expect not spelling.is_empty()
+    expect alignment.map(piece => piece.source).join("") == name
+    expect alignment.map(piece => piece.target).join("") == spelling
+    expect alignment.all(piece => model.correspondences().has(piece))
+  }
+
+  // Recorded spellings go by their counts, and then predictions by their shares.
+  ranks = candidates.map(candidate => match candidate.basis {
+    :recorded(times) => -1.0 - F64(times)
+    :predicted(share) => -share
+  })
+
+  expect ranks.all(rank => rank.is_finite()) and ranks.is_sorted()
+}
+
+test "a training name gets all of its recorded spellings, and then others" (
+  words: Words,
+  max_group: Few,
+  beam_width: Few,
+) {
+  pairs = pairs_of(words)
+  model = translit.learn(pairs, Options { max_group, rounds: 3 })
+  for pair in pairs {
+    candidates = model.suggest(pair.source, 20, beam_width)
+    expect_sound(model, pair.source, candidates)
+    recorded = candidates.first_where(candidate => candidate.spelling == pair.target)
+    expect recorded?.basis == :recorded(pairs.count(other => other == pair))
+  }
+
+  // Every pair has a fit that can be compared, so a threshold that's high enough lists them all.
+  rows = model.suspects(F64.infinity()).flat_map(example => example.rows)
+  expect rows.sorted() == List.filled_by(pairs.size, row => row)
+}
+
+test "any name gets sound candidates, or a true reason why not" (words: Words, word: Word) {
+  (pairs, name) = (pairs_of(words), text_of(word))
+  model = translit.learn(pairs, Options { rounds: 3 })
+  unseen = name.char_list().filter(c => not pairs.any(pair => pair.source.contains("{c}")))
+  candidates = model.suggest(name) catch error {
+    expect match error {
+      :empty_name => false
+      :unseen(reported) => not reported.is_empty() and reported == Set.of(unseen).keys()
+      :only_in_groups(character, index) => name.char_list()[index] == character
+        and not model.correspondences().any(piece => piece.source == "{character}")
+      :silent => model.correspondences().all(piece => piece.target == "" or piece.source != name)
+    }
+
+    return
+  }
+
+  expect unseen.is_empty()
+  expect_sound(model, name, candidates)
+}
+
+test "a pair far longer than any name is learned and recalled" {
+  pair = Pair { source: "sasha masha ".repeat(25), target: "саша маша ".repeat(25) }
+  model = translit.learn([pair], Options { rounds: 2 })
+  candidates = model.suggest(pair.source)
+  expect candidates[0].spelling == pair.target
+  expect_sound(model, pair.source, candidates)
+}
