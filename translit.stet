@@ -87,6 +87,10 @@ pub fn learn(pairs: [Pair], options: Options = Options {}) -> Model fails EmptyS
   }
 
   claim if succeeds {
+    every pair in pairs { result.has_example_of(pair) }
+  }
+
+  claim if succeeds {
     every piece in result.correspondences() { result.learned_from(pairs, piece) }
   }
 
@@ -121,6 +125,7 @@ fn aligned_examples(pairs: [Pair], options: Options) -> List<Example> {
 
   var rows = Map<Pair, List<Size>>()
   for row, pair in pairs {
+    invariant every each, _ in rows { pairs.has(each) }
     invariant every each: Pair {
       (rows.get(each)?.size else 0) == times_given(each, pairs[..row])
     }
@@ -129,6 +134,10 @@ fn aligned_examples(pairs: [Pair], options: Options) -> List<Example> {
   }
 
   distinct_pairs = rows.keys()
+
+  // The prover finds this by itself, but slowly.
+  prove every pair in distinct_pairs { pairs.has(pair) }
+
   alignments = aligner.align(distinct_pairs, options.max_group, options.rounds)
   fits = fit.fits(alignments)
   List.filled_by(distinct_pairs.size, i => Example {
@@ -337,6 +346,10 @@ pub spec fn Model.has_seen(self, character: Char) -> Bool { @alphabet.has(charac
 // The pair whose spelling comes first for this name, if it's a training name.
 pub spec fn Model.usual_pair(self, name: Str) -> Pair? {
   (try (try @examples.get(name)).first()).pair
+}
+
+pub spec fn Model.has_example_of(self, pair: Pair) -> Bool {
+  @examples.get(pair.source) is some(examples) and any example in examples { example.pair == pair }
 }
 
 // Whether the piece is in this model's alignment of one of the pairs.
