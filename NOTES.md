@@ -17,7 +17,7 @@
 ## Other rules
 - A pair with a negative fit doesn't teach the model about surroundings, whatever threshold is later passed to `suspects`. Its pieces still count as learned, but those that only such pairs have are a last resort.
 - A pair that's given several times counts once in learning. Its repeats only decide the order of that name's recorded spellings.
-- A piece has one character on at least one side, or is one silent character. Its source is never empty, so an added letter joins its neighbor's group.
+- A piece has one character on at least one side. Its source is never empty, so an added letter joins its neighbor's group.
 - If a target is more than `max_group` times as long as its source, that pair's groups stretch to fit, so that every pair aligns.
 - An alignment of a training pair stays within 32 characters of an even pace through the target. Only a pair far longer than a name could notice.
 - A character counts as seen only if a source had it. One that only targets had is unseen.
