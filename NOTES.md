@@ -1,9 +1,7 @@
 # Notes
 
 ## Open questions about the spec
-- **Are "A" and "a" the same letter?** The spec doesn't say, and it asks for no handwritten rules. So a character is a Unicode code point, exactly as given. Nothing is folded, trimmed or normalized, and a caller who wants that does it to both the pairs and the names.
-- **Which spelling comes first if a name was recorded with several?** The one that was recorded most often, and in a tie the earliest. The others follow it, ahead of any prediction.
-- **Does a pair that's flagged as a possible mistake still come first for its name?** Yes. The spec makes no exception, and the flag may be wrong.
+None.
 
 ## Rules that must always hold
 1. An alignment accounts for every character of the name and of the spelling, once and in order.
@@ -15,6 +13,8 @@
 7. The search is bounded: its work grows with the length of the name, and not with the number of possible spellings.
 
 ## Other rules
+- Of a name's several recorded spellings, the commonest comes first, and in a tie the earliest. The others follow it, ahead of any prediction.
+- A flagged pair still comes first for its own name.
 - A pair with a negative fit doesn't teach the model about surroundings, whatever threshold is later passed to `suspects`. Its pieces still count as learned, but those that only such pairs have are a last resort.
 - A pair that's given several times counts once in learning. Its repeats only decide the order of that name's recorded spellings.
 - A piece has one character on at least one side. Its source is never empty, so an added letter joins its neighbor's group.
