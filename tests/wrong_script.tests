@@ -1,0 +1,91 @@
+// Tests on lists in which some rows were swapped, or had one column copied into the other.
+
+import translit { Model, Pair }
+import unicode
+
+const names_file: [u8] = embed "../demo/names.tsv"
+
+// The demo's 154 pairs, in lower case. Lines 61 and 121 are mistakes.
+fn demo_pairs() -> List<Pair> {
+  unicode.lower(names_file.utf8_lossy()).lines().map(line => pair_of(line, '\t'))
+}
+
+// Reads pairs that are written as "source=target,source=target".
+fn pairs_of(written: Str) -> List<Pair> { written.split(',').map(each => pair_of(each, '=')) }
+
+fn pair_of(written: Str, separator: u8) -> Pair {
+  (source, target) = written.cut(separator)
+  Pair { source, target: target else panic("a pair has two sides") }
+}
+
+fn swapped(pair: Pair) -> Pair { Pair { source: pair.target, target: pair.source } }
+fn copied(name: Str) -> Pair { Pair { source: name, target: name } }
+
+// The lines count from 1.
+fn flagged(model: Model) -> List<Int> {
+  model.suspects().flat_map(suspect => suspect.rows).map(row => row + 1).sorted()
+}
+
+fn lines(first: Int, last: Int) -> List<Int> { List.filled_by(last - first + 1, i => first + i) }
+
+fn best(model: Model, name: Str) -> Text { model.suggest(name)[0].spelling }
+
+const three_swapped = "инна=inna,карина=karina,романов=romanov"
+
+test "five copied rows are flagged, and only spell their own names" {
+  copies = "martin daniel diana robert simon".words().map(copied)
+  model = translit.learn(demo_pairs() + copies)
+  expect flagged(model) == [61, 121] + lines(155, 159)
+  expect best(model, "danilov") == "данилов"
+  expect best(model, "roberta") == "роберта"
+  expect best(model, "robert") == "robert" and model.suggest("robert")[0].basis == :recorded(1)
+}
+
+test "three swapped rows are flagged, and so is the one that was there" {
+  expect flagged(translit.learn(demo_pairs() + pairs_of(three_swapped))) == [61, 121, 155, 156, 157]
+}
+
+test "fourteen copied rows are flagged" {
+  var pairs = demo_pairs()
+  for edit pair in pairs[..14] { pair = copied(pair.source) }
+  model = translit.learn(pairs)
+  expect flagged(model) == lines(1, 14) + [61, 121]
+  expect best(model, "alisa") == "алиса"
+  expect best(model, "antonov") == "антонов"
+}
+
+test "fourteen swapped rows are flagged" {
+  var pairs = demo_pairs()
+  for edit pair in pairs[..14] { pair = swapped(pair) }
+  expect flagged(translit.learn(pairs)) == lines(1, 14) + [61, 121]
+}
+
+test "swapped rows are flagged in a list from Cyrillic to Latin" {
+  found = flagged(translit.learn((demo_pairs() + pairs_of(three_swapped)).map(swapped)))
+  expect [121, 155, 156, 157].all(line => found.has(line))
+}
+
+test "both sides may share spaces, hyphens and digits" {
+  added = "anna-maria=анна-мария,ivan petrov=иван петров,orlov-2=орлов-2,popov-2=попов-2"
+  model = translit.learn(demo_pairs() + pairs_of(added))
+  expect flagged(model) == [61, 121]
+  expect best(model, "anna-vera") == "анна-вера"
+}
+
+// The demo's pairs without its two mistakes.
+fn good_pairs() -> List<Pair> {
+  pairs = demo_pairs()
+  pairs[..60] + pairs[61..120] + pairs[121..]
+}
+
+test "in one script, many names may be the same on both sides" {
+  pairs = good_pairs().map(pair => Pair {
+    source: pair.source,
+    target: pair.source.replace("kh", "ch").replace("v", "w"),
+  })
+
+  expect pairs.count(pair => pair.source == pair.target) == 86
+  model = translit.learn(pairs)
+  expect flagged(model) == []
+  expect best(model, "volkhov") == "wolchow"
+}
