@@ -1,6 +1,6 @@
 // Tests on lists in which some rows were swapped, or had one column copied into the other.
 
-import translit { Model, Pair }
+import translit { Model, Options, Pair }
 import unicode
 
 const names_file: [u8] = embed "../demo/names.tsv"
@@ -88,4 +88,80 @@ test "in one script, many names may be the same on both sides" {
   model = translit.learn(pairs)
   expect flagged(model) == []
   expect best(model, "volkhov") == "wolchow"
+}
+
+// The last two have a character for every two letters, so most of their characters are rare.
+type Script = latin | cyrillic | han | hangul
+
+fn written(pair: Pair, script: Script) -> Text {
+  match script {
+    :latin => pair.source
+    :cyrillic => pair.target
+    :han => in_syllables(pair.target, 0x4E00)
+    :hangul => in_syllables(pair.source, 0xAC00)
+  }
+}
+
+fn in_syllables(name: Str, first_code: Int) -> Text {
+  var spelling = ""
+  for letters in name.char_list().chunks(2) {
+    var number = 0
+    for letter in letters { number = number * 64 + Int(letter) % 64 }
+    spelling.push_char(Char.of(u32(first_code + number)) else panic("these are all characters"))
+  }
+
+  spelling
+}
+
+// What both sides of every row end with.
+type Ending = nothing | number | date
+
+fn with_ending(pair: Pair, ending: Ending, row: Size) -> Pair {
+  end = match ending {
+    :nothing => ""
+    :number => " {row % 7}"
+    :date => " {1800 + row}-{row % 12 + 1}-{row % 28 + 1}"
+  }
+
+  Pair { source: pair.source + end, target: pair.target + end }
+}
+
+type Fault = swap | copy_source | copy_target
+type Row = Int where 0 <= it < 152
+
+// A list of the demo's names, of which up to a tenth are spoiled.
+type Merged { from: Script, to: Script, ending: Ending, faults: List<(Row, Fault)> }
+  where from != to and faults.size <= 14
+
+// Returns the rows that are left as they were, and those that are spoiled.
+fn Merged.rows(self) -> (List<Pair>, List<Pair>) {
+  faults = Map.of(@faults, ((row, fault)) => (Int(row), fault))
+  var good = List<Pair>(), wrong = List<Pair>()
+  for row, name in good_pairs() {
+    pair = Pair { source: written(name, @from), target: written(name, @to) }
+    match faults.get(row) {
+      none => good.push(with_ending(pair, @ending, row))
+      some(:swap) => wrong.push(with_ending(swapped(pair), @ending, row))
+      some(:copy_source) => wrong.push(with_ending(copied(pair.source), @ending, row))
+      some(:copy_target) => wrong.push(with_ending(copied(pair.target), @ending, row))
+    }
+  }
+
+  // A row with none of the good rows' letters could be anything, even a number. See README.md.
+  letters = Set.of(good.flat_map(letters_of))
+  (good, wrong.filter(pair => letters_of(pair).any(letter => letters.has(letter))))
+}
+
+fn letters_of(pair: Pair) -> List<Char> {
+  (pair.source + pair.target).char_list().filter(character => Int(character) >= Int('a'))
+}
+
+// The alignments' quality doesn't matter to the tests that draw their lists.
+const quick = Options { max_group: 2, rounds: 1 }
+
+test "between any two scripts, wrong rows are flagged and change no other flag" (list: Merged) {
+  set_time_limit(120s)
+  (good, wrong) = list.rows()
+  expect flagged(translit.learn(good + wrong, quick))
+    == flagged(translit.learn(good, quick)) + lines(good.size + 1, good.size + wrong.size)
 }
