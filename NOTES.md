@@ -11,11 +11,14 @@ None.
 5. If my name has a character that no training name had, I'm told which. It's never dropped.
 6. A pair that aligns badly is flagged, so that I can check it.
 7. The search is bounded: its work grows with the length of the name, and not with the number of possible spellings.
+8. A few swapped or copied rows in a list between two scripts are flagged: at least while they're no more than a tenth of the different pairs, and within the limit that README.md gives.
+9. A good pair isn't flagged just because its two sides share characters.
 
 ## Other rules
 - Of a name's several recorded spellings, the commonest comes first, and in a tie the earliest. The others follow it, ahead of any prediction.
 - A flagged pair still comes first for its own name.
 - A pair with a negative fit doesn't teach the model about surroundings, whatever threshold is later passed to `suspects`. Its pieces still count as learned, but those that only such pairs have are a last resort.
+- A pair in the wrong script gets the fit that it would have if no other pair used any of its pieces, and all of them are its `odd_pieces`.
 - A pair that's given several times counts once in learning. Its repeats only decide the order of that name's recorded spellings.
 - A piece has one character on at least one side. Its source is never empty, so an added letter joins its neighbor's group.
 - If a target is more than `max_group` times as long as its source, that pair's groups stretch to fit, so that every pair aligns.

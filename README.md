@@ -51,9 +51,19 @@ A candidate has a `spelling`, an `alignment` (a list of pieces) and a `basis`. T
 ## Getting good results
 - **Put pairs and names in one form first.** Characters are code points, exactly as given, so "S" and "s" are unrelated. The demo uses `unicode.lower` and `unicode.nfc`.
 - **Give it enough pairs.** A hundred or two go a long way between alphabets, and a syllabary needs more. With only a few dozen, a good pair may be flagged just because no other resembles it.
-- **The default `min_fit` finds gross mistakes,** such as an unrelated name or swapped columns. A good pair's fit is usually 1 to 2, so raise it toward that to find single wrong letters.
+- **The default `min_fit` finds gross mistakes,** such as an unrelated name or a row in the wrong script. A good pair's fit is usually 1 to 2, so raise it toward that to find single wrong letters.
 
 A model isn't saved, so keep the pairs and learn again. On one core, 9,000 names took about a second, and 100,000 longer ones half a minute and 400 MB. A suggestion took under a millisecond.
+
+## Rows in the wrong script
+In a list between two scripts, a row whose columns are swapped, or that has one column copied into the other, is flagged at the default `min_fit`. The other rows are learned as if it weren't there.
+
+**The rule: a row is flagged if one side has letters of the other column, and none of its own.** A column's letters are the characters that are only in that column, in at least three quarters of the different pairs that have them. Copies, and pairs that run against the rest of the list, are left out of that count. A character that's on both sides of a row doesn't count as that side's own letter. Spaces, hyphens and digits that the columns share are nobody's letters.
+
+**Its limit.** The rule leaves these rows to the ordinary fit, where several alike can bear each other out and go unflagged:
+- All of them, if it would flag more than one for every three that were counted. So it finds up to about a quarter of a list, and when half are swapped, it flags neither half.
+- All of them, unless each column is mostly made of its own letters. That leaves alone a list between two spellings in one script.
+- A row that has none of either column's letters. If no good row has those characters, the pairs can't tell a copied 山田/山田 from a correct 1905/1905.
 
 ## How it works
 Expectation-maximization aligns all the pairs again and again, until the pieces that they agree on win out. An n-gram model then learns which pieces follow which, so "c" can be spelled one way before "e" and another before "a". A beam search uses that to spell a name. A pair's fit is how much more often the other pairs use its pieces than chance would.
@@ -70,6 +80,7 @@ These hold for every call that returns. That no call panics is only tested.
 
 ## What's only tested
 - That the learned groups and the predictions are good, and that mistakes get a low fit. The tests use a made-up custom of spelling with planted mistakes, and the demo's names.
+- That rows in the wrong script are flagged, and that good rows aren't flagged for sharing characters. The tests spoil the demo's names in four scripts, two of them with many rare characters.
 - The order of the candidates after the first, and of the suspects.
 - That the search keeps to its beam, and that a wide beam ranks spellings as trying every alignment does.
 - The details of `:only_in_groups` and `:silent`.

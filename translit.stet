@@ -12,6 +12,7 @@ import ./internal/aligner
 import ./internal/fit
 import ./internal/numbers
 import ./internal/pieces { covers }
+import ./internal/scripts
 import ./internal/search { Speller }
 
 pub type Pair = pieces.Pair
@@ -32,7 +33,8 @@ pub data Example {
   rows: List<Size>,
   alignment: List<Piece>,
   // How well the other pairs bear the alignment out, in bits for each character. Below zero, the
-  // two spellings are likelier to be unrelated than to be the same name.
+  // two spellings are likelier to be unrelated than to be the same name. Nothing bears out a pair
+  // that's in the wrong script, so its fit is below zero and all of its pieces are odd.
   fit: F64,
   // The pieces that count against it, since the other pairs use them less often than chance would.
   odd_pieces: List<Piece>,
@@ -98,7 +100,8 @@ pub fn learn(pairs: [Pair], options: Options = Options {}) -> Model fails EmptyS
     fail EmptySpelling { row }
   }
 
-  examples = aligned_examples(pairs, options)
+  misplaced = scripts.misplaced(Set.of(pairs).keys())
+  examples = aligned_examples(pairs, misplaced, options)
 
   // A likely mistake would spoil the spelling of every name that resembles it. Its pieces stay, as
   // a last resort, since they may be all that's known about a character.
@@ -112,7 +115,7 @@ pub fn learn(pairs: [Pair], options: Options = Options {}) -> Model fails EmptyS
 
 // A pair that's repeated is aligned once, so that a common name doesn't outvote the others, and a
 // mistake doesn't vouch for itself.
-fn aligned_examples(pairs: [Pair], options: Options) -> List<Example> {
+fn aligned_examples(pairs: [Pair], misplaced: Set<Pair>, options: Options) -> List<Example> {
   claim every example in result {
     covers(example.alignment, example.pair.source, example.pair.target)
   }
@@ -133,20 +136,26 @@ fn aligned_examples(pairs: [Pair], options: Options) -> List<Example> {
     rows.get_or_insert(pair, []).push(row)
   }
 
-  distinct_pairs = rows.keys()
+  // Pairs in the wrong script are aligned apart, so that they have no say in what the others mean.
+  placed_pairs = rows.keys().filter(pair => not misplaced.has(pair))
+  misplaced_pairs = rows.keys().filter(pair => misplaced.has(pair))
+  placed = aligner.align(placed_pairs, options.max_group, options.rounds)
+  apart = aligner.align(misplaced_pairs, options.max_group, options.rounds)
+  (distinct_pairs, alignments) = (placed_pairs + misplaced_pairs, placed + apart)
 
   // The prover finds this by itself, but slowly.
   prove every pair in distinct_pairs { pairs.has(pair) }
 
-  alignments = aligner.align(distinct_pairs, options.max_group, options.rounds)
-  fits = fit.fits(alignments)
-  List.filled_by(distinct_pairs.size, i => Example {
+  fits = fit.fits(placed, apart)
+  examples = List.filled_by(distinct_pairs.size, i => Example {
     pair: distinct_pairs[i],
     rows: rows[distinct_pairs[i]],
     alignment: alignments[i],
     fit: fits[i].bits,
     odd_pieces: fits[i].odd_pieces,
   })
+
+  examples.sorted_by(example => example.rows[0])
 }
 
 fn pieces_of(examples: [Example]) -> List<Piece> {

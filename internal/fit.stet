@@ -14,9 +14,10 @@ pub data Fit {
   odd_pieces: List<Piece>,
 }
 
-// Returns the fit of each alignment. None may be empty.
-pub fn fits(alignments: [List<Piece>]) -> List<Fit> {
-  claim result.size == alignments.size
+// Returns the fit of each alignment, and then of each that's `misplaced`, in the wrong script.
+// Those bear nothing out, and nothing bears them out. No alignment may be empty.
+pub fn fits(alignments: [List<Piece>], misplaced: [List<Piece>]) -> List<Fit> {
+  claim result.size == alignments.size + misplaced.size
 
   var census = Census {}
   for alignment in alignments {
@@ -24,6 +25,7 @@ pub fn fits(alignments: [List<Piece>]) -> List<Fit> {
   }
 
   alignments.map(alignment => census.fit(alignment))
+    + misplaced.map(alignment => census.unsupported(alignment))
 }
 
 type Tally<T: Key + Copy + Owned> { counts: Map<T, Int> = Map(), total: Int = 0 }
@@ -62,14 +64,28 @@ fn Census.fit(self, alignment: [Piece]) -> Fit {
 
   kinds = F64(@pieces.counts.size)
   log_total = (F64(@pieces.total - own.total) + kinds).ln()
-  var evidence = 0.0, characters = 0, odd_pieces = List<Piece>()
+  var evidence = 0.0, odd_pieces = List<Piece>()
   for piece in alignment {
     other_uses = F64(@pieces.counts[piece] - own.counts[piece])
     log_ratio = log_add(other_uses.ln() - @log_chance(piece), kinds.ln()) - log_total
     if log_ratio < 0.0 { odd_pieces.push(piece) }
     evidence += log_ratio
-    characters += piece.source.char_count() + piece.target.char_count()
   }
 
-  Fit { bits: evidence / F64(2).ln() / F64(characters), odd_pieces }
+  Fit { bits: bits_per_character(evidence, alignment), odd_pieces }
+}
+
+// The fit that an alignment has if no other pair uses any of its pieces. It's below zero.
+fn Census.unsupported(self, alignment: [Piece]) -> Fit {
+  kinds = F64(@pieces.counts.size)
+  log_ratio = kinds.ln() - (F64(@pieces.total) + kinds).ln()
+  Fit {
+    bits: bits_per_character(F64(alignment.size) * log_ratio, alignment),
+    odd_pieces: alignment,
+  }
+}
+
+fn bits_per_character(evidence: F64, alignment: [Piece]) -> F64 {
+  characters = alignment.sum(piece => piece.source.char_count() + piece.target.char_count())
+  evidence / F64(2).ln() / F64(characters)
 }
