@@ -165,3 +165,14 @@ test "between any two scripts, wrong rows are flagged and change no other flag" 
   expect flagged(translit.learn(good + wrong, quick))
     == flagged(translit.learn(good, quick)) + lines(good.size + 1, good.size + wrong.size)
 }
+
+// "joe" is flagged too, since no other good row has a "j".
+test "a copied row doesn't spell a letter that one good row has" {
+  model = translit.learn(pairs_of("john=john,jim=jim") + demo_pairs() + pairs_of("joe=джо"))
+  expect best(model, "jana") == "джана"
+}
+
+test "a copied row is the last resort for a letter that only it has" {
+  model = translit.learn(demo_pairs() + pairs_of("john=john,jim=jim,martin=martin"))
+  expect best(model, "jana") == "jана"
+}
