@@ -176,3 +176,19 @@ test "a copied row is the last resort for a letter that only it has" {
   model = translit.learn(demo_pairs() + pairs_of("john=john,jim=jim,martin=martin"))
   expect best(model, "jana") == "jана"
 }
+
+test "wrong rows change no spelling of a new name that the good rows can spell" (list: Merged) {
+  set_time_limit(120s)
+  (good, wrong) = list.rows()
+  (clean, merged) = (translit.learn(good, quick), translit.learn(wrong + good, quick))
+
+  // These names are made of the wrong rows' characters, and no row records them.
+  for pair in wrong {
+    for side in [pair.source, pair.target] {
+      name = side + side
+      expected = clean.suggest(name, beam_width: 4) catch _ { continue }
+      found = merged.suggest(name, beam_width: 4)
+      expect found.map(each => each.spelling) == expected.map(each => each.spelling)
+    }
+  }
+}
