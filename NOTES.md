@@ -11,7 +11,7 @@ None.
 5. If my name has a character that no training name had, I'm told which. It's never dropped.
 6. A pair that aligns badly is flagged, so that I can check it.
 7. The search is bounded: its work grows with the length of the name, and not with the number of possible spellings.
-8. A few swapped or copied rows in a list between two scripts are flagged: at least while they're no more than a tenth of the different pairs, and within the limit that README.md gives.
+8. A few swapped or copied rows in a list between two scripts are flagged: at least while they're no more than a tenth of the different pairs, and within the limit that README.md gives. They don't put the wrong script into the first spelling of a name that the good rows can spell and that I didn't record.
 9. A good pair isn't flagged just because its two sides share characters.
 
 ## Other rules

@@ -56,7 +56,7 @@ A candidate has a `spelling`, an `alignment` (a list of pieces) and a `basis`. T
 A model isn't saved, so keep the pairs and learn again. On one core, 9,000 names took about a second, and 100,000 longer ones half a minute and 400 MB. A suggestion took under a millisecond.
 
 ## Rows in the wrong script
-In a list between two scripts, a row whose columns are swapped, or that has one column copied into the other, is flagged at the default `min_fit`. The other rows are learned as if it weren't there.
+In a list between two scripts, a row whose columns are swapped, or that has one column copied into the other, is flagged at the default `min_fit`. The other rows are learned as if it weren't there. It still comes first for its own name, but its pieces are only used for a name that the other rows can't spell.
 
 **The rule: a row is flagged if one side has letters of the other column, and none of its own.** A column's letters are the characters that are only in that column, in at least three quarters of the different pairs that have them. Copies, and pairs that run against the rest of the list, are left out of that count. A character that's on both sides of a row doesn't count as that side's own letter. Spaces, hyphens and digits that the columns share are nobody's letters.
 
@@ -80,7 +80,7 @@ These hold for every call that returns. That no call panics is only tested.
 
 ## What's only tested
 - That the learned groups and the predictions are good, and that mistakes get a low fit. The tests use a made-up custom of spelling with planted mistakes, and the demo's names.
-- That rows in the wrong script are flagged, and that good rows aren't flagged for sharing characters. The tests spoil the demo's names in four scripts, two of them with many rare characters.
+- That rows in the wrong script are flagged and don't change the spellings that the other rows give, and that good rows aren't flagged for sharing characters. The tests spoil the demo's names in four scripts, two of them with many rare characters.
 - The order of the candidates after the first, and of the suspects.
 - That the search keeps to its beam, and that a wide beam ranks spellings as trying every alignment does.
 - The details of `:only_in_groups` and `:silent`.

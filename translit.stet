@@ -13,7 +13,7 @@ import ./internal/fit
 import ./internal/numbers
 import ./internal/pieces { covers }
 import ./internal/scripts
-import ./internal/search { Speller }
+import ./internal/search { Found, Speller, Stuck }
 
 pub type Pair = pieces.Pair
 pub type Piece = pieces.Piece
@@ -49,7 +49,12 @@ pub type Model {
   // The characters of those names.
   alphabet: Set<Char>,
   speller: Speller,
+  // If some pairs are in the wrong script, this has only the other pairs' pieces.
+  placed_speller: Speller?,
 }
+  claim if @placed_speller is some(placed) {
+    every piece in placed.pieces { @speller.pieces.has(piece) }
+  }
   claim every name, examples in @examples {
     every example in examples {
       example.pair.source == name and is_aligned(example, @speller.pieces)
@@ -105,11 +110,13 @@ pub fn learn(pairs: [Pair], options: Options = Options {}) -> Model fails EmptyS
 
   // A likely mistake would spoil the spelling of every name that resembles it. Its pieces stay, as
   // a last resort, since they may be all that's known about a character.
-  trusted = examples.filter(example => example.fit >= break_even)
+  trusted = examples.filter(example => example.fit >= break_even).map(example => example.alignment)
+  placed = examples.filter(example => not misplaced.has(example.pair))
   Model {
     examples: by_name(examples),
     alphabet: Set.of(pairs.flat_map(pair => pair.source.char_list())),
-    speller: Speller(pieces_of(examples), trusted.map(example => example.alignment)),
+    speller: Speller(pieces_of(examples), trusted),
+    placed_speller: if misplaced.is_empty() { none } else { Speller(pieces_of(placed), trusted) },
   }
 }
 
@@ -306,7 +313,7 @@ fn Model.predicted(self, name: Str, beam_width: Positive) -> List<Candidate> fai
     every candidate in result { @explains(candidate, name) }
   }
 
-  found = @speller.search(name, beam_width) catch stuck {
+  found = @search(name, beam_width) catch stuck {
     index = name[..stuck.offset].char_count()
     fail :only_in_groups(name.char_list()[index], index)
   }
@@ -316,6 +323,25 @@ fn Model.predicted(self, name: Str, beam_width: Positive) -> List<Candidate> fai
     alignment: each.alignment,
     basis: :predicted(each.share),
   })
+}
+
+// Pairs in the wrong script only help with a name that the others can't spell. A low weight for
+// their pieces wouldn't do, since a good piece that's rare or out of context can score lower still.
+fn Model.search(self, name: Str, beam_width: Positive) -> List<Found> fails Stuck {
+  claim fails == not @speller.can_spell(name.bytes)
+  claim if succeeds {
+    every found in result { @speller.spells(found.alignment, name) }
+  }
+
+  if @placed_speller is some(placed) {
+    found = placed.search(name, beam_width) catch _ { List<Found>() }
+    if not found.is_empty() {
+      proof @speller.can_spell_sources(found[0].alignment)
+      return found
+    }
+  }
+
+  @speller.search(name, beam_width)
 }
 
 // Keeps the first candidate with each spelling, until there are `limit` of them.
