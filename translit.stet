@@ -162,6 +162,11 @@ fn aligned_examples(pairs: [Pair], misplaced: Set<Pair>, options: Options) -> Li
     odd_pieces: fits[i].odd_pieces,
   })
 
+  prove every pair in pairs { distinct_pairs.has(pair) }
+  prove every pair in pairs {
+    any example in examples { example.pair == pair }
+  }
+
   examples.sorted_by(example => example.rows[0])
 }
 
