@@ -56,7 +56,7 @@ A candidate has a `spelling`, an `alignment` (a list of pieces) and a `basis`. T
 A model isn't saved, so keep the pairs and learn again. On one core, 9,000 names took about a second, and 100,000 longer ones half a minute and 400 MB. A suggestion took under a millisecond.
 
 ## Rows in the wrong script
-In a list between two scripts, a row whose columns are swapped, or that has one column copied into the other, is flagged at the default `min_fit`. The other rows are learned as if it weren't there. It still comes first for its own name, but its pieces are only used for a name that the other rows can't spell.
+In a list between two scripts, a row whose columns are swapped, or that has one column copied into the other, is flagged at the default `min_fit`. The other rows are learned as if it weren't there. It's still a recorded spelling of its own name, but its pieces are only used for a name that the other rows can't spell.
 
 **The rule: a row is flagged if one side has letters of the other column, and none of its own.** A column's letters are the characters that are only in that column, in at least three quarters of the different pairs that have them. Copies, and pairs that run against the rest of the list, are left out of that count. A character that's on both sides of a row doesn't count as that side's own letter. Spaces, hyphens and digits that the columns share are nobody's letters.
 

@@ -72,6 +72,20 @@ test "both sides may share spaces, hyphens and digits" {
   expect best(model, "anna-vera") == "анна-вера"
 }
 
+test "a wrong row counts once however often it's given, and is reported as any suspect is" {
+  numbered = pairs_of("ki 19=ки 19,mo 91=мо 91")
+  model = translit.learn(demo_pairs() + List.filled(200, copied("li 1990")) + numbered)
+  expect flagged(model) == [61, 121] + lines(155, 354)
+  suspect = model.suspects().first_where(each => each.rows.size == 200) else panic("it's flagged")
+  expect suspect.fit.is_finite() and suspect.odd_pieces == suspect.alignment
+  expect suspect.alignment.all(piece => model.correspondences().has(piece))
+}
+
+test "in a tie the earlier recorded spelling comes first, even if it's in the wrong script" {
+  expect best(translit.learn([copied("anna")] + demo_pairs()), "anna") == "anna"
+  expect best(translit.learn(demo_pairs() + [copied("anna")]), "anna") == "анна"
+}
+
 // The demo's pairs without its two mistakes.
 fn good_pairs() -> List<Pair> {
   pairs = demo_pairs()
