@@ -110,8 +110,8 @@ pub fn learn(pairs: [Pair], options: Options = Options {}) -> Model fails EmptyS
 
   // A likely mistake would spoil the spelling of every name that resembles it. Its pieces stay, as
   // a last resort, since they may be all that's known about a character.
-  trusted = examples.filter(example => example.fit >= break_even).map(example => example.alignment)
   placed = examples.filter(example => not misplaced.has(example.pair))
+  trusted = placed.filter(example => example.fit >= break_even).map(example => example.alignment)
   Model {
     examples: by_name(examples),
     alphabet: Set.of(pairs.flat_map(pair => pair.source.char_list())),

@@ -3,6 +3,8 @@
 //
 // This is an n-gram model with interpolated Kneser-Ney smoothing. Pieces are known by number here.
 
+must only panic explicitly
+
 // How many earlier pieces are looked at.
 const history = 3
 
@@ -35,6 +37,11 @@ pub type Contexts {
   // The number after the last piece's, which stands for the start or the end of a name.
   boundary: Size,
 }
+  claim @runs.size > start
+  claim every state, run in @runs { run.length <= state and run.shorter <= max(state - 1, 0) }
+  claim every _, run in @followers { run < @runs.size }
+
+pub spec fn Contexts.has(self, state: State) -> Bool { state < @runs.size }
 
 // The context at the start of a name.
 pub const start: State = 1
@@ -50,6 +57,8 @@ pub fn Contexts.new(sequences: [List<Size>], piece_count: Size) -> Contexts {
   for sequence in sequences {
     var state = start
     for piece in sequence + [piece_count] {
+      invariant contexts.has(state)
+
       state = contexts.state_of(contexts.observe(state, contexts.runs[state].length, piece))
     }
   }
@@ -60,6 +69,8 @@ pub fn Contexts.new(sequences: [List<Size>], piece_count: Size) -> Contexts {
 // Counts a piece after a run of this length, and returns the run that they make. Only the first
 // sighting is passed on to the shorter context.
 fn Contexts.observe(edit self, state: State, length: Size, piece: Size) -> State {
+  proved require @has(state), length < @runs.size
+  claim @has(result) and @runs.size >= old @runs.size
   decreases length
 
   @runs[state].follower_total += 1
@@ -77,6 +88,9 @@ fn Contexts.observe(edit self, state: State, length: Size, piece: Size) -> State
 }
 
 fn Contexts.state_of(self, run: State) -> State {
+  proved require @has(run)
+  claim @has(result)
+
   if @runs[run].length > history { @runs[run].shorter } else { run }
 }
 
@@ -84,8 +98,15 @@ pub data Step { probability: F64, next: State }
 
 // Returns the probability that `piece` comes next, which is never zero, and the context after it.
 pub fn Contexts.step(self, state: State, piece: Size) -> Step {
+  proved require @has(state)
+  claim @has(result.next)
+  claim terminates
+
   var probability = 0.0, set_aside = 1.0, longest: State? = none, context = state
   loop {
+    invariant @has(context) and @has(longest else no_context)
+    decreases context
+
     run = @runs[context]
     if run.follower_total > 0 {
       if @followers.get((context, piece)) is some(seen) {
@@ -107,4 +128,8 @@ pub fn Contexts.step(self, state: State, piece: Size) -> Step {
 }
 
 // Returns the probability that the name ends here.
-pub fn Contexts.end_probability(self, state: State) -> F64 { @step(state, @boundary).probability }
+pub fn Contexts.end_probability(self, state: State) -> F64 {
+  proved require @has(state)
+
+  @step(state, @boundary).probability
+}

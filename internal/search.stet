@@ -3,6 +3,8 @@
 // The search goes through the name from left to right. At each position it keeps only the likeliest
 // few ways to spell the name so far, so its work is proportional to the name's length.
 
+must only panic explicitly
+
 import ./context { Contexts, State }
 import ./numbers { Positive, log_add }
 import ./pieces { Piece, sources }
@@ -21,6 +23,9 @@ pub type Speller {
   contexts: Contexts,
 }
   claim are_indexed(@pieces, @ending_in)
+  claim every numbers in @ending_in {
+    every number in numbers { number < @pieces.size }
+  }
 
 spec fn are_indexed(pieces: [Piece], ending_in: [List<Size>]) -> Bool {
   ending_in.size == 256 and every number, piece in pieces {
@@ -31,6 +36,11 @@ spec fn are_indexed(pieces: [Piece], ending_in: [List<Size>]) -> Bool {
 // Makes a speller that uses these pieces, none of which may have an empty source. It learns where
 // each is likely from the alignments, which have to be made of them.
 pub fn Speller.new(take pieces: List<Piece>, alignments: [List<Piece>]) -> Speller {
+  require pieces.all(piece => not piece.source.is_empty())
+  proved require every alignment in alignments {
+    every piece in alignment { pieces.has(piece) }
+  }
+
   claim result.pieces == old pieces
 
   var numbers = Map<Piece, Size>(), ending_in = List.filled(256, List<Size>())
@@ -54,14 +64,17 @@ pub data Stuck { offset: Size }
 // always silent has none.
 pub fn Speller.search(self, name: Str, width: Positive) -> List<Found> fails Stuck {
   claim fails == not @can_spell(name.bytes)
+  claim if fails Stuck { offset } { @stops_at(name.bytes, offset) }
   claim if succeeds {
     every found in result { @spells(found.alignment, name) }
   }
 
+  claim terminates
+
   // There's a beam for each byte offset. Those inside a character stay empty.
   var beams: List<List<Partial>> = [[opening]], texts = Texts {}
   for end in 1..=name.size {
-    invariant beams.size == end and @are_sound(beams, name.bytes)
+    invariant beams.size == end and @are_sound(beams, name.bytes) and @have_contexts(beams)
     invariant every at, beam in beams { beam.is_empty() == not @can_spell(name.bytes[..at]) }
 
     beams.push(@pruned(@extensions(beams, name.bytes[..end], end == name.size), width, edit texts))
@@ -98,7 +111,11 @@ const opening = Partial {
 // Returns each way to reach the end of `prefix` by adding one piece to a partial. Each still has
 // its parent's text, since most will be pruned before they need their own.
 fn Speller.extensions(self, beams: [List<Partial>], prefix: [u8], is_last: Bool) -> List<Partial> {
-  claim every partial in result { @ends(partial.piece, prefix) }
+  proved require beams.size == prefix.size > 0, @have_contexts(beams)
+  claim every partial in result {
+    @follows(partial, beams, prefix) and @contexts.has(partial.state)
+  }
+
   claim result.is_empty() == not any piece in 0..@pieces.size { @fits(piece, beams, prefix) }
 
   var extensions = List<Partial>()
@@ -134,8 +151,13 @@ fn Speller.pruned(
   width: Positive,
   edit texts: Texts,
 ) -> List<Partial> {
+  proved require every given in extensions { given.piece < @pieces.size }
   claim every partial in result {
-    any given in old extensions { given.piece == partial.piece }
+    any given in old extensions {
+      given.piece == partial.piece
+        and given.parent == partial.parent
+        and given.state == partial.state
+    }
   }
 
   claim result.is_empty() == (old extensions).is_empty()
@@ -168,13 +190,14 @@ fn is_likelier(a: Partial, b: Partial) -> Bool { a.log_probability > b.log_proba
 fn Speller.traced(self, beams: [List<Partial>], last: Partial, name: [u8]) -> List<Piece> {
   proved require beams.size == name.size + 1,
     @are_sound(beams, name),
-    name.is_empty() or @ends(last.piece, name)
+    name.is_empty() or @follows(last, beams, name)
   claim sources(result) == name and every piece in result { @pieces.has(piece) }
 
   var backward = List<Piece>(), partial = last, end = name.size
   while end > 0 {
     invariant 0 <= end <= name.size and sources(backward.reversed()) == name[end..]
-    invariant end == 0 or @ends(partial.piece, name[..end])
+    invariant end == 0 or @follows(partial, beams, name[..end])
+    decreases end
 
     piece = @pieces[partial.piece]
     backward.push(piece)
@@ -201,6 +224,13 @@ pub spec fn Speller.can_spell(self, name: [u8]) -> Bool {
   }
 }
 
+// Whether this speller's pieces make up the name as far as `offset`, and no further.
+pub spec fn Speller.stops_at(self, name: [u8], offset: Int) -> Bool {
+  0 <= offset < name.size
+    and @can_spell(name[..offset])
+    and every later in offset + 1..=name.size { not @can_spell(name[..later]) }
+}
+
 pub proof fn Speller.can_spell_sources(self, alignment: [Piece]) {
   require every piece in alignment { @pieces.has(piece) }
   claim @can_spell(sources(alignment))
@@ -220,10 +250,23 @@ spec fn Speller.fits(self, piece: Int, beams: [List<Partial>], prefix: [u8]) -> 
     and not beam.is_empty()
 }
 
-// Whether the last piece of each partial matches the name where its beam is.
+// Whether the partial's piece ends `prefix`, and its parent is in the beam where that piece begins.
+spec fn Speller.follows(self, partial: Partial, beams: [List<Partial>], prefix: [u8]) -> Bool {
+  @ends(partial.piece, prefix)
+    and beams.get(prefix.size - @pieces[partial.piece].source.size) is some(beam)
+    and partial.parent < beam.size
+}
+
+spec fn Speller.have_contexts(self, beams: [List<Partial>]) -> Bool {
+  every beam in beams {
+    every partial in beam { @contexts.has(partial.state) }
+  }
+}
+
+// Whether each partial matches the name where its beam is, and can be followed back.
 spec fn Speller.are_sound(self, beams: [List<Partial>], name: [u8]) -> Bool {
   beams.size <= name.size + 1 and every end in 1..beams.size {
-    every partial in beams[end] { @ends(partial.piece, name[..end]) }
+    every partial in beams[end] { @follows(partial, beams, name[..end]) }
   }
 }
 
