@@ -4,6 +4,8 @@
 // each. So every path from the first node to the last is an alignment. A lattice depends only on
 // the two lengths, and all the pairs with those lengths can share it.
 
+must only panic explicitly
+
 import ./numbers { Positive }
 
 // How far an alignment may run ahead of an even pace through the target, or behind it, in
@@ -18,57 +20,208 @@ pub fn Span.size(self) -> Int { @end - @start }
 
 pub data Edge { from: Size, to: Size, source: Span, target: Span }
 
-// The edges are in order of the node that they lead to, which is always a later node than the one
-// that they leave. Every node can be reached from node 0.
-pub data Lattice { node_count: Size, edges: List<Edge> }
+// Whether `next` takes up both spellings where this edge leaves off.
+pub spec fn Edge.meets(self, next: Edge) -> Bool {
+  @source.end == next.source.start and @target.end == next.target.start
+}
+
+// The edges are in order of the node that they lead to.
+pub type Lattice {
+  pub readonly source_size: Size,
+  pub readonly target_size: Size,
+  pub readonly node_count: Size,
+  pub readonly edges: List<Edge>,
+  places: ProofOnly<List<Place>>,
+}
+  claim @places.size == @node_count >= 2
+  claim every edge in @edges {
+    edge.joins(@places) and edge.is_within(@source_size, @target_size)
+  }
+  // Every node can be reached from node 0, so every pair has an alignment.
+  claim are_reached(@node_count, @edges)
+
+// How many characters of each spelling a node stands for.
+data Place { source: Size, target: Size }
+
+// Whether the edge leads to a later node, and takes the characters between the two.
+spec fn Edge.joins(self, places: [Place]) -> Bool {
+  @from < @to < places.size
+    and places[@from] == Place { source: @source.start, target: @target.start }
+    and places[@to] == Place { source: @source.end, target: @target.end }
+}
+
+pub spec fn Edge.is_within(self, source_size: Int, target_size: Int) -> Bool {
+  @source.start < @source.end <= source_size and @target.start <= @target.end <= target_size
+}
+
+spec fn are_reached(node_count: Int, edges: [Edge]) -> Bool {
+  every node in 1..node_count {
+    any edge in edges { edge.to == node }
+  }
+}
 
 // The nodes for one position in the source. They stand for the target's positions `low..=high`.
 type Row { first_node: Size, low: Size, high: Size }
 
-fn Row.node(self, position: Size) -> Size { @first_node + position - @low }
+inline fn Row.node(self, position: Size) -> Size { @first_node + position - @low }
+
+// Whether the row's nodes stand for this position in the source.
+spec fn Row.is_at(self, source: Int, places: [Place]) -> Bool {
+  @low <= @high
+    and @first_node + @high - @low < places.size
+    and every node in @first_node..=@first_node + @high - @low {
+      places[node].source == source and places[node].target == node - @first_node + @low
+    }
+}
+
+// The positions in the target that an alignment may be at, for each position in the source.
+type Band { source_size: Size, target_size: Size, max_target: Size }
+  claim @source_size >= 1 and @target_size <= @source_size * @max_target
+
+fn Band.even_pace(self, position: Size) -> Size {
+  require position <= @source_size
+  claim result * @source_size <= @target_size * position < (result + 1) * @source_size
+
+  @target_size.mul_div(position, @source_size, :floor) else never
+}
+
+// The most of the target that this many characters of the source can spell.
+fn Band.reach(self, characters: Size) -> Size {
+  claim result == min(characters * @max_target, @target_size)
+
+  Size(min(i128(characters) * @max_target, @target_size))
+}
+
+fn Band.low(self, position: Size) -> Size {
+  require position <= @source_size
+
+  max(@even_pace(position) - max_drift, @target_size - @reach(@source_size - position))
+}
+
+fn Band.high(self, position: Size) -> Size {
+  require position <= @source_size
+
+  min(@even_pace(position) + max_drift, @reach(position))
+}
+
+// No row is empty, and one source character can reach all of it from the row before.
+proof fn Band.is_unbroken(self, position: Size) {
+  require 1 <= position <= @source_size
+  claim @low(position - 1) <= @low(position) <= @high(position)
+  claim @high(position) <= @high(position - 1) + @max_target
+  claim @high(position) - @low(position) <= 2 * max_drift
+
+  prove @even_pace(position - 1) <= @even_pace(position)
+  prove @even_pace(position) <= @even_pace(position - 1) + @max_target
+  prove @even_pace(position) <= position * @max_target
+  prove @target_size - @even_pace(position) <= (@source_size - position) * @max_target
+}
 
 // An edge joins one source character to a group of up to `max_group` target characters, which may
 // be empty, or a group of source characters to one target character. Groups on both sides at once
 // would let the learner memorize syllables instead of finding the letters in them.
-pub fn Lattice.new(source_size: Positive, target_size: Size, max_group: Positive) -> Lattice {
+pub fn Lattice.new(source_size: Size, target_size: Size, max_group: Positive) -> Lattice {
+  require source_size >= 1
+  claim result.source_size == source_size and result.target_size == target_size
+
   // Every pair has to align somehow, so a target that's too long for the limit stretches it.
   max_target = min(max(max_group, target_size.ceil_div(source_size)), target_size)
+  band = Band { source_size, target_size, max_target }
 
   var rows: List<Row> = [Row { first_node: 0, low: 0, high: 0 }]
-  var lattice = Lattice { node_count: 1, edges: [] }
-  for source_end in 1..=source_size {
-    even_pace = source_end * target_size / source_size
-    row = Row {
-      first_node: lattice.node_count,
-      low: max(
-        max(0, even_pace - max_drift),
-        target_size - (source_size - source_end) * max_target,
-      ),
-      high: min(min(target_size, even_pace + max_drift), source_end * max_target),
+  var node_count: Size = 1, edges = List<Edge>()
+  spec var places: List<Place> = [Place { source: 0, target: 0 }]
+  for source_end in 1..source_size + 1 {
+    invariant rows.size == source_end <= node_count == places.size and node_count <= edges.size + 1
+    invariant every at, row in rows { row.is_at(at, places) }
+    invariant rows[source_end - 1].low <= band.low(source_end - 1)
+    invariant rows[source_end - 1].high == band.high(source_end - 1)
+    invariant every edge in edges {
+      edge.joins(places) and edge.is_within(source_size, target_size)
     }
 
-    for target_end in row.low..=row.high {
-      for group_size in 1..=min(max_group, source_end) {
-        source = Span { start: source_end - group_size, end: source_end }
-        before = rows[source.start]
-        (shortest, longest) = if group_size == 1 { (0, max_target) } else { (1, 1) }
-        first_start = max(before.low, target_end - longest)
-        for start in first_start..=min(before.high, target_end - shortest) {
-          lattice.edges.push(Edge {
-            from: before.node(start),
-            to: row.node(target_end),
-            source,
-            target: Span { start, end: target_end },
-          })
-        }
+    invariant are_reached(places.size, edges)
+
+    row = Row { first_node: node_count, low: band.low(source_end), high: band.high(source_end) }
+    proof band.is_unbroken(source_end)
+    for target_end in row.low..row.high + 1 {
+      invariant places.size == row.first_node + target_end - row.low <= edges.size + 1
+      invariant every at, earlier in rows { earlier.is_at(at, places) }
+      invariant every node in row.first_node..places.size {
+        places[node].source == source_end and places[node].target == node - row.first_node + row.low
       }
+
+      invariant every edge in edges {
+        edge.joins(places) and edge.is_within(source_size, target_size)
+      }
+
+      invariant are_reached(places.size, edges)
+
+      place = Place { source: source_end, target: target_end }
+      add_edges(
+        edit edges,
+        rows,
+        place,
+        row.node(target_end),
+        max_group,
+        max_target,
+        proof_only(places),
+      )
+      spec places = places + [place]
     }
 
-    lattice.node_count = row.node(row.high) + 1
+    node_count = row.node(row.high) + 1
     rows.push(row)
   }
 
-  lattice
+  Lattice { source_size, target_size, node_count, edges, places: proof_only(places) }
+}
+
+// Adds the edges that lead from the earlier rows to a new node, which stands for `end`.
+fn add_edges(
+  edit edges: List<Edge>,
+  rows: [Row],
+  end: Place,
+  node: Size,
+  max_source: Positive,
+  max_target: Size,
+  places: ProofOnly<List<Place>>,
+) {
+  require rows.size == end.source >= 1
+  proved require node == places.size, every at, row in rows { row.is_at(at, places) }
+  claim (old edges).is_prefix_of(edges)
+  claim every i in old edges.size..edges.size {
+    edges[i].to == node
+      and edges[i].joins(places + [end])
+      and edges[i].is_within(end.source, end.target)
+  }
+
+  claim if rows[end.source - 1].low <= end.target <= rows[end.source - 1].high + max_target {
+    edges.size > old edges.size
+  }
+
+  for group_size in 1..min(max_source, end.source) + 1 {
+    invariant if group_size > 1
+        and rows[end.source - 1].low <= end.target <= rows[end.source - 1].high + max_target {
+      edges.size > old edges.size
+    }
+
+    source = Span { start: end.source - group_size, end: end.source }
+    before = rows[source.start]
+    (shortest, longest) = if group_size == 1 { (0, max_target) } else { (1, 1) }
+    first_start = max(before.low, end.target - longest)
+    spec size = edges.size
+    for start in first_start..min(before.high, end.target - shortest) + 1 {
+      invariant edges.size == size + start - first_start
+
+      edges.push(Edge {
+        from: before.node(start),
+        to: node,
+        source,
+        target: Span { start, end: end.target },
+      })
+    }
+  }
 }
 
 // In the two methods below, `log_weight` gives the logarithm of an edge's weight from its index,
@@ -76,11 +229,18 @@ pub fn Lattice.new(source_size: Positive, target_size: Size, max_group: Positive
 
 // Returns the indexes of the edges along the heaviest path, in order.
 pub fn Lattice.best_path(self, log_weight: fn(Size) -> F64) -> List<Size> {
-  var best = List.filled(@node_count, -F64.infinity()), arrival = List.filled(@node_count, 0)
-  best[0] = 0.0
+  claim result.size > 0 and every index in result { index < @edges.size }
+  claim every i in 1..result.size { @edges[result[i - 1]].meets(@edges[result[i]]) }
+
+  var best = List.filled(@node_count, 0.0), arrival = List<Size?>.filled(@node_count, none)
   for index, edge in @edges {
+    invariant every done in @edges[..index] { arrival[done.to] is not none }
+    invariant every node, last in arrival {
+      if last is some(i) { i < @edges.size and @edges[i].to == node }
+    }
+
     weight = best[edge.from] + log_weight(index)
-    if weight > best[edge.to] {
+    if arrival[edge.to] is none or weight > best[edge.to] {
       best[edge.to] = weight
       arrival[edge.to] = index
     }
@@ -88,8 +248,14 @@ pub fn Lattice.best_path(self, log_weight: fn(Size) -> F64) -> List<Size> {
 
   var path = List<Size>(), node = @node_count - 1
   while node > 0 {
-    path.push(arrival[node])
-    node = @edges[arrival[node]].from
+    invariant node < @node_count and every index in path { index < @edges.size }
+    invariant if path.last() is some(next) { @edges[next].from == node } else { node > 0 }
+    invariant every i in 1..path.size { @edges[path[i]].meets(@edges[path[i - 1]]) }
+    decreases node
+
+    index = arrival[node] else never
+    path.push(index)
+    node = @edges[index].from
   }
 
   path.reversed()
