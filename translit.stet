@@ -123,8 +123,10 @@ pub fn learn(pairs: [Pair], options: Options = Options {}) -> Model fails EmptyS
 // A pair that's repeated is aligned once, so that a common name doesn't outvote the others, and a
 // mistake doesn't vouch for itself.
 fn aligned_examples(pairs: [Pair], misplaced: Set<Pair>, options: Options) -> List<Example> {
+  proved require every pair in pairs { not pair.source.is_empty() }
   claim every example in result {
     covers(example.alignment, example.pair.source, example.pair.target)
+      and every piece in example.alignment { not piece.source.is_empty() }
   }
 
   claim every example in result { example.rows.size == times_given(example.pair, pairs) }

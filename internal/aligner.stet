@@ -4,9 +4,10 @@
 // piece is expected to be used, and makes those counts the next round's probabilities. So the
 // pieces that many pairs agree on win out.
 
-import unicode
+must only panic explicitly
+
 import ./lattice { Lattice, Span }
-import ./numbers { Positive }
+import ./numbers { Positive, are_increasing }
 import ./pieces { Pair, Piece, covers }
 
 // No piece's count falls to zero, so that no alignment becomes impossible.
@@ -17,16 +18,37 @@ type Choices { lattice: Size, piece_of_edge: List<u32> }
 
 // Every way to align every pair. `lengths` has an entry for each piece that any of them uses.
 type Corpus { lattices: List<Lattice>, pairs: List<Choices>, lengths: List<F64> }
+  claim every choices in @pairs { choices.are_valid(@lattices, @lengths.size) }
+
+spec fn Choices.are_valid(self, lattices: [Lattice], piece_count: Int) -> Bool {
+  @lattice < lattices.size
+    and @piece_of_edge.size == lattices[@lattice].edges.size
+    and every piece in @piece_of_edge { piece < piece_count }
+}
+
+// Whether the lattice is the one for this pair's lengths.
+spec fn Choices.are_for(self, pair: Pair, lattices: [Lattice]) -> Bool {
+  lattices.get(@lattice) is some(lattice)
+    and lattice.source_size == pair.source.char_count()
+    and lattice.target_size == pair.target.char_count()
+}
 
 // Returns each pair's likeliest alignment.
 pub fn align(pairs: [Pair], max_group: Positive, rounds: Positive) -> List<List<Piece>> {
-  require pairs.all(pair => not pair.source.is_empty())
+  proved require every pair in pairs { not pair.source.is_empty() }
   claim result.size == pairs.size
   claim every i, pair in pairs { covers(result[i], pair.source, pair.target) }
+  claim every alignment in result {
+    every piece in alignment { not piece.source.is_empty() }
+  }
 
   corpus = Corpus(pairs, max_group)
   var log_weights = List.filled(corpus.lengths.size, 0.0)
-  for _ in 0..rounds { log_weights = corpus.improved(log_weights) }
+  for _ in 0..rounds {
+    invariant log_weights.size == corpus.lengths.size
+
+    log_weights = corpus.improved(log_weights)
+  }
 
   var alignments = List<List<Piece>>()
   for i, pair in pairs {
@@ -37,28 +59,47 @@ pub fn align(pairs: [Pair], max_group: Positive, rounds: Positive) -> List<List<
 }
 
 fn Corpus.new(pairs: [Pair], max_group: Positive) -> Corpus {
-  var corpus = Corpus { lattices: [], pairs: [], lengths: [] }
-  var lattice_of_sizes = Map<(Int, Int), Size>(), piece_numbers = Map<(Str, Str), u32>()
-  for pair in pairs {
+  proved require every pair in pairs { not pair.source.is_empty() }
+  claim result.pairs.size == pairs.size
+  claim every i, pair in pairs { result.pairs[i].are_for(pair, result.lattices) }
+
+  var lattices = List<Lattice>(), choices = List<Choices>(), lengths = List<F64>()
+  var lattice_of_sizes = Map<(Size, Size), Size>(), piece_numbers = Map<(Str, Str), u32>()
+  for at, pair in pairs {
+    invariant choices.size == at
+    invariant every i, each in choices { each.are_for(pairs[i], lattices) }
+    invariant every each in choices { each.are_valid(lattices, lengths.size) }
+    invariant every sizes, i in lattice_of_sizes {
+      i < lattices.size and sizes == (lattices[i].source_size, lattices[i].target_size)
+    }
+
+    invariant lengths.size == piece_numbers.size
+    invariant every _, number in piece_numbers { number < lengths.size }
+
     (source, target) = (Characters(pair.source), Characters(pair.target))
-    lattice = lattice_of_sizes.get_or_insert((source.count(), target.count()), corpus.lattices.size)
-    if lattice == corpus.lattices.size {
-      corpus.lattices.push(Lattice(source.count(), target.count(), max_group))
+    lattice = lattice_of_sizes.get_or_insert((source.count(), target.count()), lattices.size)
+    if lattice == lattices.size {
+      lattices.push(Lattice(source.count(), target.count(), max_group))
     }
 
     var piece_of_edge = List<u32>()
-    piece_of_edge.reserve(corpus.lattices[lattice].edges.size)
-    for edge in corpus.lattices[lattice].edges {
+    piece_of_edge.reserve(lattices[lattice].edges.size)
+    spec known = lengths.size
+    for index, edge in lattices[lattice].edges {
+      invariant piece_of_edge.size == index and known <= lengths.size == piece_numbers.size
+      invariant every _, number in piece_numbers { number < lengths.size }
+      invariant every number in piece_of_edge { number < lengths.size }
+
       groups = (source.group(edge.source), target.group(edge.target))
-      number = piece_numbers.get_or_insert(groups, u32(corpus.lengths.size))
-      if number == corpus.lengths.size { corpus.lengths.push(length(edge.source, edge.target)) }
+      number = piece_numbers.get_or_insert(groups, u32(lengths.size))
+      if number == lengths.size { lengths.push(length(edge.source, edge.target)) }
       piece_of_edge.push(number)
     }
 
-    corpus.pairs.push(Choices { lattice, piece_of_edge })
+    choices.push(Choices { lattice, piece_of_edge })
   }
 
-  corpus
+  Corpus { lattices, pairs: choices, lengths }
 }
 
 // A piece's probability is raised to the power of its length. Otherwise long pieces would win just
@@ -70,6 +111,9 @@ fn length(source: Span, target: Span) -> F64 {
 
 // Runs one round, and returns the pieces' new weights.
 fn Corpus.improved(self, log_weights: [F64]) -> List<F64> {
+  require log_weights.size == @lengths.size
+  claim result.size == @lengths.size
+
   var counts = List.filled(@lengths.size, least_count)
   for Choices { lattice, piece_of_edge } in @pairs {
     chances = @lattices[lattice].edge_chances(edge => log_weights[piece_of_edge[edge]])
@@ -84,6 +128,10 @@ fn Corpus.improved(self, log_weights: [F64]) -> List<F64> {
 data Cut { source: Size, target: Size }
 
 fn Corpus.best_cuts(self, index: Size, pair: Pair, log_weights: [F64]) -> List<Cut> {
+  require index < @pairs.size, log_weights.size == @lengths.size
+  proved require @pairs[index].are_for(pair, @lattices)
+  claim can_cut(pair, result)
+
   choices = @pairs[index]
   lattice = @lattices[choices.lattice]
   (source, target) = (Characters(pair.source), Characters(pair.target))
@@ -94,8 +142,20 @@ fn Corpus.best_cuts(self, index: Size, pair: Pair, log_weights: [F64]) -> List<C
   })
 }
 
+// Whether the cuts are between characters and in order, and leave some of the source in each piece.
+spec fn can_cut(pair: Pair, cuts: [Cut]) -> Bool {
+  every i, each in cuts {
+    0 < each.source < pair.source.size
+      and pair.source.is_boundary(each.source)
+      and pair.target.is_boundary(each.target)
+      and (i == 0 or (cuts[i - 1].source < each.source and cuts[i - 1].target <= each.target))
+  }
+}
+
 fn cut(pair: Pair, cuts: [Cut]) -> List<Piece> {
+  proved require not pair.source.is_empty(), can_cut(pair, cuts)
   claim covers(result, pair.source, pair.target)
+  claim every piece in result { not piece.source.is_empty() }
 
   var pieces = List<Piece>(), start = Cut { source: 0, target: 0 }
   for end in cuts {
@@ -113,14 +173,29 @@ fn cut(pair: Pair, cuts: [Cut]) -> List<Piece> {
 
 // A text, with the byte offset of each of its characters and of its end.
 type Characters { text: Str, offsets: List<Size> }
+  claim @offsets.size == @text.char_count() + 1
+  claim every offset in @offsets { @text.is_boundary(offset) }
+  claim are_increasing(@offsets)
 
 fn Characters.new(text: Str) -> Characters {
+  claim result.text == text
+
   var offsets = List<Size>()
-  for (offset, _) in unicode.char_indices(text) { offsets.push(offset) }
+  for offset in 0..text.size {
+    invariant offsets.size == text.bytes[..offset].char_count() and are_increasing(offsets)
+    invariant every earlier in offsets { earlier < offset and text.is_boundary(earlier) }
+
+    if text.is_boundary(offset) { offsets.push(offset) }
+  }
+
   offsets.push(text.size)
   Characters { text, offsets }
 }
 
-fn Characters.count(self) -> Int { @offsets.size - 1 }
+fn Characters.count(self) -> Size { @offsets.size - 1 }
 
-fn Characters.group(self, span: Span) -> Str { @text[@offsets[span.start]..@offsets[span.end]] }
+fn Characters.group(self, span: Span) -> Str {
+  proved require span.start <= span.end < @offsets.size
+
+  @text[@offsets[span.start]..@offsets[span.end]]
+}

@@ -264,6 +264,8 @@ pub fn Lattice.best_path(self, log_weight: fn(Size) -> F64) -> List<Size> {
 // Returns, for each edge, the chance that it's on a path that was drawn in proportion to the paths'
 // weights. This is the forward-backward algorithm.
 pub fn Lattice.edge_chances(self, log_weight: fn(Size) -> F64) -> List<F64> {
+  claim result.size == @edges.size
+
   // Going forward, find each edge's share of all the weight that arrives at its node. The totals
   // are kept as logarithms, since a long pair's would underflow.
   var log_total = List.filled(@node_count, 0.0), chances = List.filled(@edges.size, 0.0), end = 0

@@ -36,7 +36,7 @@ spec fn are_indexed(pieces: [Piece], ending_in: [List<Size>]) -> Bool {
 // Makes a speller that uses these pieces, none of which may have an empty source. It learns where
 // each is likely from the alignments, which have to be made of them.
 pub fn Speller.new(take pieces: List<Piece>, alignments: [List<Piece>]) -> Speller {
-  require pieces.all(piece => not piece.source.is_empty())
+  proved require every piece in pieces { not piece.source.is_empty() }
   proved require every alignment in alignments {
     every piece in alignment { pieces.has(piece) }
   }
