@@ -3,6 +3,8 @@
 // The aligner can cut up any pair, even two unrelated names, by making up pieces. So a pair can't
 // vouch for itself here, and each of its pieces is judged only by the other pairs' use of it.
 
+must only panic explicitly
+
 import ./numbers { log_add }
 import ./pieces { Piece }
 
@@ -20,22 +22,46 @@ pub fn fits(alignments: [List<Piece>], misplaced: [List<Piece>]) -> List<Fit> {
   claim result.size == alignments.size + misplaced.size
 
   var census = Census {}
-  for alignment in alignments {
-    for piece in alignment { census.add(piece) }
+  for at, alignment in alignments {
+    invariant every done in alignments[..at] { census.has_all(done) }
+
+    for i, piece in alignment {
+      invariant every done in alignments[..at] { census.has_all(done) }
+      invariant census.has_all(alignment[..i])
+
+      census.add(piece)
+    }
   }
 
   alignments.map(alignment => census.fit(alignment))
     + misplaced.map(alignment => census.unsupported(alignment))
 }
 
-type Tally<T: Key + Copy + Owned> { counts: Map<T, Int> = Map(), total: Int = 0 }
+type Tally<T: Key + Copy + Owned> { counts: Map<T, Int> = Map(), total: Size = 0 }
+  claim every _, count in @counts { 1 <= count <= @total }
 
 fn Tally.add(edit self, item: T) {
+  claim every other: T {
+    @counts.has(other) == (other == item or (old @counts).has(other))
+  }
+
   @counts.increment(item)
   @total += 1
 }
 
-fn Tally.frequency(self, item: T) -> F64 { F64(@counts[item]) / F64(@total) }
+fn Tally.add_all(edit self, items: [T]) {
+  claim every item: T {
+    @counts.has(item) == (items.has(item) or (old @counts).has(item))
+  }
+
+  for item in items { @add(item) }
+}
+
+fn Tally.frequency(self, item: T) -> F64 {
+  proved require @counts.has(item)
+
+  F64(@counts[item]) / F64(@total)
+}
 
 type Census {
   pieces: Tally<Piece> = Tally {},
@@ -43,14 +69,32 @@ type Census {
   target_characters: Tally<Char> = Tally {},
 }
 
+// Whether the piece and its characters have been counted.
+spec fn Census.has(self, piece: Piece) -> Bool {
+  @pieces.counts.has(piece)
+    and (every character in piece.source.char_list() { @source_characters.counts.has(character) })
+    and (every character in piece.target.char_list() { @target_characters.counts.has(character) })
+}
+
+spec fn Census.has_all(self, pieces: [Piece]) -> Bool {
+  every piece in pieces { @has(piece) }
+}
+
 fn Census.add(edit self, piece: Piece) {
+  claim @has(piece)
+  claim every other: Piece {
+    if (old self).has(other) { @has(other) }
+  }
+
   @pieces.add(piece)
-  for character in piece.source.chars { @source_characters.add(character) }
-  for character in piece.target.chars { @target_characters.add(character) }
+  @source_characters.add_all(piece.source.char_list())
+  @target_characters.add_all(piece.target.char_list())
 }
 
 // The logarithm of the chance of getting a piece by drawing its characters at random.
 fn Census.log_chance(self, piece: Piece) -> F64 {
+  proved require @has(piece)
+
   piece.source.char_list().sum(character => @source_characters.frequency(character).ln())
     + piece.target.char_list().sum(character => @target_characters.frequency(character).ln())
 }
@@ -59,8 +103,10 @@ fn Census.log_chance(self, piece: Piece) -> F64 {
 // Witten-Bell smoothing, each different piece adds one use that's spread by chance. So a piece that
 // no other pair has counts against this one, and the more so if new pieces are rare.
 fn Census.fit(self, alignment: [Piece]) -> Fit {
+  proved require @has_all(alignment)
+
   var own = Tally<Piece> {}
-  for piece in alignment { own.add(piece) }
+  own.add_all(alignment)
 
   kinds = F64(@pieces.counts.size)
   log_total = (F64(@pieces.total - own.total) + kinds).ln()
@@ -86,6 +132,6 @@ fn Census.unsupported(self, alignment: [Piece]) -> Fit {
 }
 
 fn bits_per_character(evidence: F64, alignment: [Piece]) -> F64 {
-  characters = alignment.sum(piece => piece.source.char_count() + piece.target.char_count())
-  evidence / F64(2).ln() / F64(characters)
+  characters = alignment.sum(piece => F64(piece.source.char_count() + piece.target.char_count()))
+  evidence / F64(2).ln() / characters
 }
