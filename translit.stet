@@ -8,6 +8,10 @@
 
 pub module
 
+must only panic explicitly
+must terminate
+must be proved
+
 import ./internal/aligner
 import ./internal/fit
 import ./internal/numbers
@@ -321,6 +325,7 @@ fn Model.predicted(self, name: Str, beam_width: Positive) -> List<Candidate> fai
   }
 
   found = @search(name, beam_width) catch stuck {
+    proof @speller.stops_at_a_character(name, stuck.offset)
     index = name[..stuck.offset].char_count()
     fail :only_in_groups(name.char_list()[index], index)
   }
@@ -336,6 +341,7 @@ fn Model.predicted(self, name: Str, beam_width: Positive) -> List<Candidate> fai
 // their pieces wouldn't do, since a good piece that's rare or out of context can score lower still.
 fn Model.search(self, name: Str, beam_width: Positive) -> List<Found> fails Stuck {
   claim fails == not @speller.can_spell(name.bytes)
+  claim if fails Stuck { offset } { @speller.stops_at(name.bytes, offset) }
   claim if succeeds {
     every found in result { @speller.spells(found.alignment, name) }
   }

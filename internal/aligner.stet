@@ -4,8 +4,6 @@
 // piece is expected to be used, and makes those counts the next round's probabilities. So the
 // pieces that many pairs agree on win out.
 
-must only panic explicitly
-
 import ./lattice { Lattice, Span }
 import ./numbers { Positive, are_increasing }
 import ./pieces { Pair, Piece, covers }
@@ -116,7 +114,7 @@ fn Corpus.improved(self, log_weights: [F64]) -> List<F64> {
 
   var counts = List.filled(@lengths.size, least_count)
   for Choices { lattice, piece_of_edge } in @pairs {
-    chances = @lattices[lattice].edge_chances(edge => log_weights[piece_of_edge[edge]])
+    chances = @lattices[lattice].edge_chances(piece_of_edge.map(piece => log_weights[piece]))
     for edge, chance in chances { counts[piece_of_edge[edge]] += chance }
   }
 
@@ -135,7 +133,7 @@ fn Corpus.best_cuts(self, index: Size, pair: Pair, log_weights: [F64]) -> List<C
   choices = @pairs[index]
   lattice = @lattices[choices.lattice]
   (source, target) = (Characters(pair.source), Characters(pair.target))
-  path = lattice.best_path(edge => log_weights[choices.piece_of_edge[edge]])
+  path = lattice.best_path(choices.piece_of_edge.map(piece => log_weights[piece]))
   path[1..].map(edge => Cut {
     source: source.offsets[lattice.edges[edge].source.start],
     target: target.offsets[lattice.edges[edge].target.start],

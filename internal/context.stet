@@ -3,8 +3,6 @@
 //
 // This is an n-gram model with interpolated Kneser-Ney smoothing. Pieces are known by number here.
 
-must only panic explicitly
-
 // How many earlier pieces are looked at.
 const history = 3
 
@@ -100,7 +98,6 @@ pub data Step { probability: F64, next: State }
 pub fn Contexts.step(self, state: State, piece: Size) -> Step {
   proved require @has(state)
   claim @has(result.next)
-  claim terminates
 
   var probability = 0.0, set_aside = 1.0, longest: State? = none, context = state
   loop {

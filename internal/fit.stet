@@ -3,8 +3,6 @@
 // The aligner can cut up any pair, even two unrelated names, by making up pieces. So a pair can't
 // vouch for itself here, and each of its pieces is judged only by the other pairs' use of it.
 
-must only panic explicitly
-
 import ./numbers { log_add }
 import ./pieces { Piece }
 

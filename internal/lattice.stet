@@ -4,8 +4,6 @@
 // each. So every path from the first node to the last is an alignment. A lattice depends only on
 // the two lengths, and all the pairs with those lengths can share it.
 
-must only panic explicitly
-
 import ./numbers { Positive }
 
 // How far an alignment may run ahead of an even pace through the target, or behind it, in
@@ -224,11 +222,12 @@ fn add_edges(
   }
 }
 
-// In the two methods below, `log_weight` gives the logarithm of an edge's weight from its index,
-// and a path's weight is the product of its edges' weights.
+// In the two methods below, `log_weights` has the logarithm of each edge's weight, and a path's
+// weight is the product of its edges' weights.
 
 // Returns the indexes of the edges along the heaviest path, in order.
-pub fn Lattice.best_path(self, log_weight: fn(Size) -> F64) -> List<Size> {
+pub fn Lattice.best_path(self, log_weights: [F64]) -> List<Size> {
+  require log_weights.size == @edges.size
   claim result.size > 0 and every index in result { index < @edges.size }
   claim every i in 1..result.size { @edges[result[i - 1]].meets(@edges[result[i]]) }
 
@@ -239,7 +238,7 @@ pub fn Lattice.best_path(self, log_weight: fn(Size) -> F64) -> List<Size> {
       if last is some(i) { i < @edges.size and @edges[i].to == node }
     }
 
-    weight = best[edge.from] + log_weight(index)
+    weight = best[edge.from] + log_weights[index]
     if arrival[edge.to] is none or weight > best[edge.to] {
       best[edge.to] = weight
       arrival[edge.to] = index
@@ -263,7 +262,8 @@ pub fn Lattice.best_path(self, log_weight: fn(Size) -> F64) -> List<Size> {
 
 // Returns, for each edge, the chance that it's on a path that was drawn in proportion to the paths'
 // weights. This is the forward-backward algorithm.
-pub fn Lattice.edge_chances(self, log_weight: fn(Size) -> F64) -> List<F64> {
+pub fn Lattice.edge_chances(self, log_weights: [F64]) -> List<F64> {
+  require log_weights.size == @edges.size
   claim result.size == @edges.size
 
   // Going forward, find each edge's share of all the weight that arrives at its node. The totals
@@ -273,7 +273,7 @@ pub fn Lattice.edge_chances(self, log_weight: fn(Size) -> F64) -> List<F64> {
     start = end
     var heaviest = -F64.infinity(), total = 0.0
     while end < @edges.size and @edges[end].to == node {
-      chances[end] = log_total[@edges[end].from] + log_weight(end)
+      chances[end] = log_total[@edges[end].from] + log_weights[end]
       heaviest = max(heaviest, chances[end])
       end += 1
     }

@@ -60,10 +60,10 @@ test "the best path and the chances agree with trying every path" (
   weights = List.filled_by(lattice.edges.size, _ => -5.0 * rng.float())
   paths = paths_from(lattice, 0)
   best = paths.max_by(path => weight_of(path, weights)) else panic("there's always a path")
-  expect lattice.best_path(index => weights[index]) == best
+  expect lattice.best_path(weights) == best
 
   total = paths.sum(path => weight_of(path, weights))
-  for index, chance in lattice.edge_chances(edge => weights[edge]) {
+  for index, chance in lattice.edge_chances(weights) {
     through = paths.filter(path => path.has(index)).sum(path => weight_of(path, weights))
     expect (chance - through / total).abs() < 1e-9
   }
@@ -76,12 +76,13 @@ fn weight_of(path: [Size], log_weights: [F64]) -> F64 {
 test "a long or lopsided pair aligns, in a lattice of linear size" {
   (source_size, target_size) = each((1, 900), (900, 1), (7, 900), (900, 200), (900, 900))
   lattice = Lattice(source_size, target_size, 3)
+  weights = List.filled(lattice.edges.size, -20.0)
   expect lattice.edges.size < 400 * max(source_size, target_size)
-  expect covers(lattice, lattice.best_path(_ => -20.0), source_size, target_size)
+  expect covers(lattice, lattice.best_path(weights), source_size, target_size)
 
   // Each character of the source is in exactly one group, so nothing has underflowed.
   var characters = 0.0
-  for index, chance in lattice.edge_chances(_ => -20.0) {
+  for index, chance in lattice.edge_chances(weights) {
     characters += chance * F64(lattice.edges[index].source.size())
   }
 

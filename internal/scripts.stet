@@ -3,8 +3,6 @@
 // The fit can't, since a few such pairs bear each other out. Nothing is known about scripts here.
 // The pairs vote on which characters are each column's letters.
 
-must only panic explicitly
-
 part scripts_proofs
 
 import ./lists { has_no_repeats, same_members_are_a_permutation }

@@ -3,8 +3,6 @@
 // The search goes through the name from left to right. At each position it keeps only the likeliest
 // few ways to spell the name so far, so its work is proportional to the name's length.
 
-must only panic explicitly
-
 import ./context { Contexts, State }
 import ./numbers { Positive, log_add }
 import ./pieces { Piece, sources }
@@ -68,8 +66,6 @@ pub fn Speller.search(self, name: Str, width: Positive) -> List<Found> fails Stu
   claim if succeeds {
     every found in result { @spells(found.alignment, name) }
   }
-
-  claim terminates
 
   // There's a beam for each byte offset. Those inside a character stay empty.
   var beams: List<List<Partial>> = [[opening]], texts = Texts {}
@@ -229,6 +225,29 @@ pub spec fn Speller.stops_at(self, name: [u8], offset: Int) -> Bool {
   0 <= offset < name.size
     and @can_spell(name[..offset])
     and every later in offset + 1..=name.size { not @can_spell(name[..later]) }
+}
+
+pub proof fn Speller.stops_at_a_character(self, name: Str, offset: Size) {
+  require @stops_at(name.bytes, offset)
+  claim name.is_boundary(offset) and name.bytes[..offset].char_count() < name.char_list().size
+
+  @only_spells_text(name.bytes[..offset])
+  utf8_chars_size(name.bytes)
+}
+
+proof fn Speller.only_spells_text(self, name: [u8]) {
+  require @can_spell(name)
+  claim is_utf8(name)
+  decreases name.size
+
+  prove every piece in @pieces {
+    if name.ends_with(piece.source.bytes) and @can_spell(name[..name.size - piece.source.size]) {
+      is_utf8(name)
+    }
+  } by {
+    @only_spells_text(name[..name.size - piece.source.size])
+    utf8_join(name[..name.size - piece.source.size], piece.source.bytes)
+  }
 }
 
 pub proof fn Speller.can_spell_sources(self, alignment: [Piece]) {
