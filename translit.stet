@@ -8,7 +8,7 @@
 
 pub module
 
-must only panic explicitly
+must not panic
 must terminate
 must be proved
 

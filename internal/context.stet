@@ -16,17 +16,17 @@ pub type State = Size
 // The empty run, which is the context that says nothing.
 pub const no_context: State = 0
 
-// A run of pieces that training had.
+// A run of pieces that training had. Its counts are floats, since they only go into probabilities.
 type Run {
   length: Size,
   // The same run without its first piece.
   shorter: State,
   // For a run that can't be made longer, how often it was seen. For any other, how many different
   // pieces came before it.
-  count: Size = 0,
+  count: F64 = 0.0,
   // The total count of the runs that add one piece to this one, and how many of those there are.
-  follower_total: Size = 0,
-  follower_kinds: Size = 0,
+  follower_total: F64 = 0.0,
+  follower_kinds: F64 = 0.0,
 }
 
 pub type Contexts {
@@ -35,11 +35,18 @@ pub type Contexts {
   // The number after the last piece's, which stands for the start or the end of a name.
   boundary: Size,
 }
-  claim @runs.size > start
-  claim every state, run in @runs { run.length <= state and run.shorter <= max(state - 1, 0) }
-  claim every _, run in @followers { run < @runs.size }
+  claim @runs.size > start and @runs[no_context].length == 0 and @runs[start].length == 1
+  claim every state, run in @runs {
+    run.shorter <= max(state - 1, 0)
+      and @runs[run.shorter].length == max(run.length - 1, 0) <= history
+  }
+  claim every key, run in @followers {
+    key.0 < @runs.size and run < @runs.size and @runs[run].length == @runs[key.0].length + 1
+  }
 
-pub spec fn Contexts.has(self, state: State) -> Bool { state < @runs.size }
+pub spec fn Contexts.has(self, state: State) -> Bool {
+  state < @runs.size and @runs[state].length <= history
+}
 
 // The context at the start of a name.
 pub const start: State = 1
@@ -67,26 +74,29 @@ pub fn Contexts.new(sequences: [List<Size>], piece_count: Size) -> Contexts {
 // Counts a piece after a run of this length, and returns the run that they make. Only the first
 // sighting is passed on to the shorter context.
 fn Contexts.observe(edit self, state: State, length: Size, piece: Size) -> State {
-  proved require @has(state), length < @runs.size
-  claim @has(result) and @runs.size >= old @runs.size
+  require length <= history
+  proved require @has(state), length == @runs[state].length
+  claim result < @runs.size and @runs[result].length == length + 1
+  claim @runs.size >= old @runs.size
+  claim every i, run in old @runs { @runs[i].length == run.length }
   decreases length
 
-  @runs[state].follower_total += 1
+  @runs[state].follower_total += 1.0
   if @followers.get((state, piece)) is some(known) {
-    @runs[known].count += 1
+    @runs[known].count += 1.0
     return known
   }
 
   // allow(deep-input): a context has at most `history` pieces.
   shorter = if length == 0 { no_context } else { @observe(@runs[state].shorter, length - 1, piece) }
-  @runs[state].follower_kinds += 1
+  @runs[state].follower_kinds += 1.0
   @followers[(state, piece)] = @runs.size
-  @runs.push(Run { length: length + 1, shorter, count: 1 })
+  @runs.push(Run { length: length + 1, shorter, count: 1.0 })
   @runs.size - 1
 }
 
 fn Contexts.state_of(self, run: State) -> State {
-  proved require @has(run)
+  proved require run < @runs.size
   claim @has(result)
 
   if @runs[run].length > history { @runs[run].shorter } else { run }
@@ -101,20 +111,21 @@ pub fn Contexts.step(self, state: State, piece: Size) -> Step {
 
   var probability = 0.0, set_aside = 1.0, longest: State? = none, context = state
   loop {
-    invariant @has(context) and @has(longest else no_context)
+    invariant context < @runs.size and (longest else no_context) < @runs.size
     decreases context
 
     run = @runs[context]
-    if run.follower_total > 0 {
+    if run.follower_total > 0.0 {
       if @followers.get((context, piece)) is some(seen) {
-        probability += set_aside * (F64(@runs[seen].count) - discount) / F64(run.follower_total)
+        probability += set_aside * (@runs[seen].count - discount) / run.follower_total
         longest = longest else seen
       }
 
-      set_aside *= discount * F64(run.follower_kinds) / F64(run.follower_total)
+      set_aside *= discount * run.follower_kinds / run.follower_total
     }
 
-    if context == no_context { break }
+    // Each run's shorter one comes before it, until the empty run.
+    if run.shorter >= context { break }
     context = run.shorter
   }
 

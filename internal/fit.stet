@@ -35,8 +35,8 @@ pub fn fits(alignments: [List<Piece>], misplaced: [List<Piece>]) -> List<Fit> {
     + misplaced.map(alignment => census.unsupported(alignment))
 }
 
-type Tally<T: Key + Copy + Owned> { counts: Map<T, Int> = Map(), total: Size = 0 }
-  claim every _, count in @counts { 1 <= count <= @total }
+type Tally<T: Key + Copy + Owned> { counts: Map<T, Int> = Map(), total: F64 = 0.0 }
+  claim every _, count in @counts { count >= 1 }
 
 fn Tally.add(edit self, item: T) {
   claim every other: T {
@@ -44,7 +44,7 @@ fn Tally.add(edit self, item: T) {
   }
 
   @counts.increment(item)
-  @total += 1
+  @total += 1.0
 }
 
 fn Tally.add_all(edit self, items: [T]) {
@@ -58,7 +58,7 @@ fn Tally.add_all(edit self, items: [T]) {
 fn Tally.frequency(self, item: T) -> F64 {
   proved require @counts.has(item)
 
-  F64(@counts[item]) / F64(@total)
+  F64(@counts[item]) / @total
 }
 
 type Census {
@@ -107,7 +107,7 @@ fn Census.fit(self, alignment: [Piece]) -> Fit {
   own.add_all(alignment)
 
   kinds = F64(@pieces.counts.size)
-  log_total = (F64(@pieces.total - own.total) + kinds).ln()
+  log_total = (@pieces.total - own.total + kinds).ln()
   var evidence = 0.0, odd_pieces = List<Piece>()
   for piece in alignment {
     other_uses = F64(@pieces.counts[piece] - own.counts[piece])
@@ -122,7 +122,7 @@ fn Census.fit(self, alignment: [Piece]) -> Fit {
 // The fit that an alignment has if no other pair uses any of its pieces. It's below zero.
 fn Census.unsupported(self, alignment: [Piece]) -> Fit {
   kinds = F64(@pieces.counts.size)
-  log_ratio = kinds.ln() - (F64(@pieces.total) + kinds).ln()
+  log_ratio = kinds.ln() - (@pieces.total + kinds).ln()
   Fit {
     bits: bits_per_character(F64(alignment.size) * log_ratio, alignment),
     odd_pieces: alignment,

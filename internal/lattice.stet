@@ -16,7 +16,7 @@ pub data Span { start: Size, end: Size }
 
 pub fn Span.size(self) -> Int { @end - @start }
 
-pub data Edge { from: Size, to: Size, source: Span, target: Span }
+pub data Edge { from: Size, to: Size, source: Span, target: Span } where from < to
 
 // Whether `next` takes up both spellings where this edge leaves off.
 pub spec fn Edge.meets(self, next: Edge) -> Bool {

@@ -31,12 +31,13 @@ fn Sides.new(pair: Pair) -> Sides {
     pair: proof_only(pair),
     source_only: source.difference(target).keys(),
     target_only: target.difference(source).keys(),
-    both: source.intersection(target).keys(),
+    both: source.keys().filter(character => target.has(character)),
   }
 }
 
 // How many pairs have a character, by which of their sides have it.
-type Uses { source_only: Size = 0, target_only: Size = 0, both: Size = 0 }
+type Uses { source_only: PairCount = 0, target_only: PairCount = 0, both: PairCount = 0 }
+type PairCount = Int where 0 <= it <= set_capacity
 
 type Census { pairs: ProofOnly<List<Pair>>, uses: Map<Char, Uses> }
   claim @pairs.size < set_capacity and are_uses_in(@pairs, @uses)
@@ -56,6 +57,11 @@ fn Census.new(sides: [Sides]) -> Census {
 }
 
 fn Sides.add_to(self, edit uses: Map<Char, Uses>) {
+  proved require every character: Char {
+    each = uses_of(uses, character)
+    max(each.source_only, max(each.target_only, each.both)) < set_capacity
+  }
+
   claim are_raised(old uses, uses, @source_only, @target_only, @both)
 
   for at, character in @source_only {

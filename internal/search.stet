@@ -196,6 +196,7 @@ fn Speller.traced(self, beams: [List<Partial>], last: Partial, name: [u8]) -> Li
     decreases end
 
     piece = @pieces[partial.piece]
+    if piece.source.is_empty() { never }
     backward.push(piece)
     end -= piece.source.size
     partial = beams[end][partial.parent]
