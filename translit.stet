@@ -15,7 +15,7 @@ must be proved
 import ./internal/aligner
 import ./internal/fit
 import ./internal/numbers
-import ./internal/pieces { covers }
+import ./internal/pieces { covers, sources, targets }
 import ./internal/scripts
 import ./internal/search { Found, Speller, Stuck }
 
@@ -59,6 +59,9 @@ pub type Model {
   claim if @placed_speller is some(placed) {
     every piece in placed.pieces { @speller.pieces.has(piece) }
   }
+  claim every piece in @speller.pieces {
+    every character in piece.source.char_list() { @alphabet.has(character) }
+  }
   claim every name, examples in @examples {
     every example in examples {
       example.pair.source == name and is_aligned(example, @speller.pieces)
@@ -67,6 +70,7 @@ pub type Model {
 
 spec fn is_aligned(example: Example, learned: [Piece]) -> Bool {
   covers(example.alignment, example.pair.source, example.pair.target)
+    and not example.pair.target.is_empty()
     and every piece in example.alignment { learned.has(piece) }
 }
 
@@ -111,6 +115,14 @@ pub fn learn(pairs: [Pair], options: Options = Options {}) -> Model fails EmptyS
 
   misplaced = scripts.misplaced(Set.of(pairs).keys())
   examples = aligned_examples(pairs, misplaced, options)
+
+  prove every example in examples {
+    every piece in example.alignment {
+      every character in piece.source.char_list() { example.pair.source.char_list().has(character) }
+    }
+  } by {
+    pieces.same_characters(example.alignment, example.pair.source)
+  }
 
   // A likely mistake would spoil the spelling of every name that resembles it. Its pieces stay, as
   // a last resort, since they may be all that's known about a character.
@@ -293,6 +305,25 @@ pub fn Model.suggest(
     }
   }
 
+  // However narrow the beam, a name that the learned pieces can spell isn't refused.
+  claim every alignment: List<Piece> {
+    if @makes_up(alignment, name) and not targets(alignment).is_empty() { succeeds }
+  }
+
+  claim every alignment: List<Piece> {
+    if @makes_up(alignment, name) { never (fails :only_in_groups(_, _)) }
+  }
+
+  claim if fails :only_in_groups(character, index) {
+    name.char_list().get(index) == character and @is_stuck_at(name, index)
+  }
+
+  claim if fails :silent { @can_spell(name) }
+  claim if succeeds {
+    every candidate in result { not candidate.spelling.is_empty() }
+  }
+
+  proof @knows_its_own_spellings(name)
   if name.is_empty() { fail :empty_name }
   unseen = Set.of(name.char_list().filter(character => not @alphabet.has(character)))
   if not unseen.is_empty() { fail :unseen(unseen.keys()) }
@@ -308,7 +339,9 @@ pub fn Model.suggest(
 }
 
 fn Model.recorded(self, name: Str) -> List<Candidate> {
-  claim every candidate in result { @explains(candidate, name) }
+  claim every candidate in result {
+    @explains(candidate, name) and not candidate.spelling.is_empty()
+  }
 
   examples = @examples.get(name) else return []
   examples.map(example => Candidate {
@@ -321,7 +354,14 @@ fn Model.recorded(self, name: Str) -> List<Candidate> {
 fn Model.predicted(self, name: Str, beam_width: Positive) -> List<Candidate> fails SuggestError {
   claim if @speller.can_spell(name.bytes) { succeeds } else { fails :only_in_groups(_, _) }
   claim if succeeds {
-    every candidate in result { @explains(candidate, name) }
+    every candidate in result {
+      @explains(candidate, name) and not candidate.spelling.is_empty()
+    }
+  }
+
+  claim if succeeds and @speller.can_sound(name.bytes) { not result.is_empty() }
+  claim if fails :only_in_groups(character, index) {
+    name.char_list().get(index) == character and @is_stuck_at(name, index)
   }
 
   found = @search(name, beam_width) catch stuck {
@@ -345,6 +385,8 @@ fn Model.search(self, name: Str, beam_width: Positive) -> List<Found> fails Stuc
   claim if succeeds {
     every found in result { @speller.spells(found.alignment, name) }
   }
+
+  claim if succeeds and @speller.can_sound(name.bytes) { not result.is_empty() }
 
   if @placed_speller is some(placed) {
     found = placed.search(name, beam_width) catch _ { List<Found>() }
@@ -381,6 +423,34 @@ fn first_distinct(candidates: [Candidate], limit: Positive) -> List<Candidate> {
 pub spec fn Model.explains(self, candidate: Candidate, name: Str) -> Bool {
   covers(candidate.alignment, name, candidate.spelling)
     and every piece in candidate.alignment { @correspondences().has(piece) }
+}
+
+// Whether these are learned pieces whose sources make up the name.
+pub spec fn Model.makes_up(self, alignment: [Piece], name: Str) -> Bool {
+  sources(alignment) == name.bytes and every piece in alignment { @correspondences().has(piece) }
+}
+
+// Whether any learned pieces do.
+pub spec fn Model.can_spell(self, name: Str) -> Bool { @speller.can_spell(name.bytes) }
+
+// Whether learned pieces make up the name as far as the character at this index, and no further.
+pub spec fn Model.is_stuck_at(self, name: Str, index: Size) -> Bool {
+  any offset in 0..name.size {
+    @speller.stops_at(name.bytes, offset) and name.bytes[..offset].char_count() == index
+  }
+}
+
+proof fn Model.knows_its_own_spellings(self, name: Str) {
+  claim every alignment: List<Piece> {
+    if @makes_up(alignment, name) {
+      @can_spell(name)
+        and (targets(alignment).is_empty() or @speller.can_sound(name.bytes))
+        and every character in name.char_list() { @has_seen(character) }
+    }
+  } by {
+    @speller.can_spell_sources(alignment)
+    pieces.same_characters(alignment, name)
+  }
 }
 
 pub spec fn are_distinct(candidates: [Candidate]) -> Bool {

@@ -20,6 +20,38 @@ pub spec fn covers(pieces: [Piece], source: Str, target: Str) -> Bool {
   sources(pieces) == source.bytes and targets(pieces) == target.bytes
 }
 
+proof fn characters_of_sources(pieces: [Piece]) {
+  claim is_utf8(sources(pieces))
+  claim utf8_chars(sources(pieces)) == pieces.flat_map(piece => utf8_chars(piece.source.bytes))
+
+  if pieces.last() is some(last) {
+    earlier = pieces[..pieces.size - 1]
+    characters_of_sources(earlier)
+    utf8_join(sources(earlier), last.source.bytes)
+    utf8_chars_join(sources(earlier), last.source.bytes)
+  }
+}
+
+// A name has just the characters of the sources that make it up.
+pub proof fn same_characters(pieces: [Piece], name: Str) {
+  require sources(pieces) == name.bytes
+  claim every character: Char {
+    name.char_list().has(character)
+      == any piece in pieces { piece.source.char_list().has(character) }
+  }
+
+  characters_of_sources(pieces)
+  prove every character: Char {
+    name.char_list().has(character) == utf8_chars(name.bytes).has(Int(character))
+  }
+
+  prove every piece in pieces {
+    every character: Char {
+      piece.source.char_list().has(character) == utf8_chars(piece.source.bytes).has(Int(character))
+    }
+  }
+}
+
 // Joins the pieces' targets.
 pub fn spelling_of(pieces: [Piece]) -> Text {
   claim result.bytes == targets(pieces)

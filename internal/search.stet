@@ -5,7 +5,7 @@
 
 import ./context { Contexts, State }
 import ./numbers { Positive, log_add }
-import ./pieces { Piece, sources }
+import ./pieces { Piece, sources, targets }
 
 // Scales the probability of a piece that none of the alignments had, so that it only wins when
 // there's no other. Smoothing alone would rank it with the pieces that were seen once.
@@ -67,17 +67,12 @@ pub fn Speller.search(self, name: Str, width: Positive) -> List<Found> fails Stu
     every found in result { @spells(found.alignment, name) }
   }
 
-  // There's a beam for each byte offset. Those inside a character stay empty.
-  var beams: List<List<Partial>> = [[opening]], texts = Texts {}
-  for end in 1..=name.size {
-    invariant beams.size == end and @are_sound(beams, name.bytes) and @have_contexts(beams)
-    invariant every at, beam in beams { beam.is_empty() == not @can_spell(name.bytes[..at]) }
+  claim if succeeds { result.size <= width }
+  claim if succeeds and @can_sound(name.bytes) { not result.is_empty() }
 
-    beams.push(@pruned(@extensions(beams, name.bytes[..end], end == name.size), width, edit texts))
-  }
-
+  beams = @beams(name.bytes, width)
   if beams[name.size].is_empty() {
-    reached = beams.find_last_where(beam => not beam.is_empty()) else panic("the first isn't empty")
+    reached = beams.find_last_where(beam => not beam.is_empty()) else never
     fail Stuck { offset: reached }
   }
 
@@ -89,6 +84,29 @@ pub fn Speller.search(self, name: Str, width: Positive) -> List<Found> fails Stu
     alignment: @traced(beams, partial, name.bytes),
     share: (partial.log_probability - log_total).exp(),
   })
+}
+
+// Returns a beam for each byte offset. Those inside a character stay empty.
+fn Speller.beams(self, name: [u8], width: Positive) -> List<List<Partial>> {
+  claim result.size == name.size + 1
+    and @are_traceable(result, name)
+    and @miss_nothing(result, name)
+  claim every beam in result { sounding(beam) <= width }
+
+  var beams: List<List<Partial>> = [[opening]], texts = Texts {}
+  for end in 1..name.size + 1 {
+    invariant beams.size == end and @are_traceable(beams, name) and @have_contexts(beams)
+    invariant @miss_nothing(beams, name)
+    invariant every beam in beams { sounding(beam) <= width }
+
+    beam = @pruned(@extensions(beams, name[..end], end == name.size), width, edit texts)
+    prove every partial in beam { @follows(partial, beams, name[..end]) }
+    prove beam.is_empty() == not @can_spell(name[..end])
+    prove has_sound(beam) or not @can_sound(name[..end])
+    beams.push(beam)
+  }
+
+  beams
 }
 
 // A way to spell the start of the name. It adds `piece` to the partial that's at index `parent` in
@@ -109,15 +127,21 @@ const opening = Partial {
 fn Speller.extensions(self, beams: [List<Partial>], prefix: [u8], is_last: Bool) -> List<Partial> {
   proved require beams.size == prefix.size > 0, @have_contexts(beams)
   claim every partial in result {
-    @follows(partial, beams, prefix) and @contexts.has(partial.state)
+    @parent_of(partial, beams, prefix)?.text == partial.text and @contexts.has(partial.state)
   }
 
   claim result.is_empty() == not any piece in 0..@pieces.size { @fits(piece, beams, prefix) }
+  claim if any piece in 0..@pieces.size { @sounds(piece, beams, prefix) } {
+    @will_have_sound(result)
+  }
 
   var extensions = List<Partial>()
   numbers = @ending_in[prefix[prefix.size - 1]]
   for at, piece in numbers {
     invariant extensions.is_empty() == not any done in numbers[..at] { @fits(done, beams, prefix) }
+    invariant if any done in numbers[..at] { @sounds(done, beams, prefix) } {
+      @will_have_sound(extensions)
+    }
 
     source = @pieces[piece].source.bytes
     if not prefix.ends_with(source) { continue }
@@ -153,14 +177,23 @@ fn Speller.pruned(
       given.piece == partial.piece
         and given.parent == partial.parent
         and given.state == partial.state
+        and @will_sound(given) == (partial.text != empty_text)
     }
   }
 
   claim result.is_empty() == (old extensions).is_empty()
+  claim if @will_have_sound(old extensions) { has_sound(result) }
+  claim sounding(result) <= width
 
   var waiting = Heap.of(extensions, is_likelier), room = Int(width)
   var kept = List<Partial>(), places = Map<(TextId, State), Size>()
   while room > 0 {
+    invariant 0 <= room == width - sounding(kept)
+    invariant every key, place in places { place < kept.size and kept[place].text == key.0 }
+    invariant if @will_have_sound(old extensions) {
+      has_sound(kept) or @will_have_sound(waiting.items())
+    }
+
     decreases waiting.size
 
     next = waiting.pop(is_likelier) else break
@@ -185,14 +218,18 @@ fn is_likelier(a: Partial, b: Partial) -> Bool { a.log_probability > b.log_proba
 // Follows a partial in the last beam back to the start of the name.
 fn Speller.traced(self, beams: [List<Partial>], last: Partial, name: [u8]) -> List<Piece> {
   proved require beams.size == name.size + 1,
-    @are_sound(beams, name),
-    name.is_empty() or @follows(last, beams, name)
+    @are_traceable(beams, name),
+    @follows(last, beams, name),
+    last.text != empty_text
   claim sources(result) == name and every piece in result { @pieces.has(piece) }
+  claim not targets(result).is_empty()
 
   var backward = List<Piece>(), partial = last, end = name.size
   while end > 0 {
     invariant 0 <= end <= name.size and sources(backward.reversed()) == name[end..]
     invariant end == 0 or @follows(partial, beams, name[..end])
+    invariant not targets(backward.reversed()).is_empty()
+      or (end > 0 and partial.text != empty_text)
     decreases end
 
     piece = @pieces[partial.piece]
@@ -205,9 +242,12 @@ fn Speller.traced(self, beams: [List<Partial>], last: Partial, name: [u8]) -> Li
   backward.reversed()
 }
 
-// Whether the alignment's sources make up the name, and all of its pieces are this speller's.
+// Whether the alignment's sources make up the name, it isn't all silent, and all of its pieces are
+// this speller's.
 pub spec fn Speller.spells(self, alignment: [Piece], name: Str) -> Bool {
-  sources(alignment) == name.bytes and every piece in alignment { @pieces.has(piece) }
+  sources(alignment) == name.bytes
+    and not targets(alignment).is_empty()
+    and every piece in alignment { @pieces.has(piece) }
 }
 
 // Whether some sequence of this speller's pieces makes up the name.
@@ -218,6 +258,21 @@ pub spec fn Speller.can_spell(self, name: [u8]) -> Bool {
     piece.source.size > 0
       and name.ends_with(piece.source.bytes)
       and @can_spell(name[..name.size - piece.source.size])
+  }
+}
+
+// Whether one of those sequences isn't all silent.
+pub spec fn Speller.can_sound(self, name: [u8]) -> Bool {
+  decreases name.size
+
+  any piece in @pieces {
+    piece.source.size > 0
+      and name.ends_with(piece.source.bytes)
+      and if piece.target.is_empty() {
+        @can_sound(name[..name.size - piece.source.size])
+      } else {
+        @can_spell(name[..name.size - piece.source.size])
+      }
   }
 }
 
@@ -254,6 +309,7 @@ proof fn Speller.only_spells_text(self, name: [u8]) {
 pub proof fn Speller.can_spell_sources(self, alignment: [Piece]) {
   require every piece in alignment { @pieces.has(piece) }
   claim @can_spell(sources(alignment))
+  claim targets(alignment).is_empty() or @can_sound(sources(alignment))
 
   if not alignment.is_empty() { @can_spell_sources(alignment[..alignment.size - 1]) }
 }
@@ -270,11 +326,45 @@ spec fn Speller.fits(self, piece: Int, beams: [List<Partial>], prefix: [u8]) -> 
     and not beam.is_empty()
 }
 
-// Whether the partial's piece ends `prefix`, and its parent is in the beam where that piece begins.
+// The same, where the two together aren't silent.
+spec fn Speller.sounds(self, piece: Int, beams: [List<Partial>], prefix: [u8]) -> Bool {
+  @ends(piece, prefix)
+    and beams.get(prefix.size - @pieces[piece].source.size) is some(beam)
+    and if @pieces[piece].target.is_empty() { has_sound(beam) } else { not beam.is_empty() }
+}
+
+spec fn sounding(beam: [Partial]) -> Int { beam.count(partial => partial.text != empty_text) }
+
+spec fn has_sound(beam: [Partial]) -> Bool {
+  any partial in beam { partial.text != empty_text }
+}
+
+// Whether an extension has any text once its own piece is added.
+spec fn Speller.will_sound(self, extension: Partial) -> Bool {
+  extension.text != empty_text
+    or (@pieces.get(extension.piece) is some(piece) and not piece.target.is_empty())
+}
+
+spec fn Speller.will_have_sound(self, extensions: [Partial]) -> Bool {
+  any extension in extensions { @will_sound(extension) }
+}
+
+// The partial that this one adds to, if its piece ends `prefix`.
+spec fn Speller.parent_of(
+  self,
+  partial: Partial,
+  beams: [List<Partial>],
+  prefix: [u8],
+) -> Partial? {
+  if not @ends(partial.piece, prefix) { return none }
+  (try beams.get(prefix.size - @pieces[partial.piece].source.size)).get(partial.parent)
+}
+
+// Whether the partial has a parent, and is silent just if that and its own piece are.
 spec fn Speller.follows(self, partial: Partial, beams: [List<Partial>], prefix: [u8]) -> Bool {
-  @ends(partial.piece, prefix)
-    and beams.get(prefix.size - @pieces[partial.piece].source.size) is some(beam)
-    and partial.parent < beam.size
+  @parent_of(partial, beams, prefix) is some(parent)
+    and (partial.text == empty_text)
+      == (parent.text == empty_text and @pieces[partial.piece].target.is_empty())
 }
 
 spec fn Speller.have_contexts(self, beams: [List<Partial>]) -> Bool {
@@ -284,19 +374,31 @@ spec fn Speller.have_contexts(self, beams: [List<Partial>]) -> Bool {
 }
 
 // Whether each partial matches the name where its beam is, and can be followed back.
-spec fn Speller.are_sound(self, beams: [List<Partial>], name: [u8]) -> Bool {
-  beams.size <= name.size + 1 and every end in 1..beams.size {
+spec fn Speller.are_traceable(self, beams: [List<Partial>], name: [u8]) -> Bool {
+  1 <= beams.size <= name.size + 1 and not has_sound(beams[0]) and every end in 1..beams.size {
     every partial in beams[end] { @follows(partial, beams, name[..end]) }
+  }
+}
+
+// Whether pruning has left a way to each position that has one, and one that isn't silent.
+spec fn Speller.miss_nothing(self, beams: [List<Partial>], name: [u8]) -> Bool {
+  beams.size <= name.size + 1 and every at, beam in beams {
+    beam.is_empty() == not @can_spell(name[..at])
+      and (has_sound(beam) or not @can_sound(name[..at]))
   }
 }
 
 // A trie that numbers texts, so that a partial's can be compared and extended without a copy.
 type Texts { children: Map<(TextId, u8), TextId> = Map() }
+  claim every _, child in @children { child != empty_text }
+
 type TextId = Size
 
 const empty_text: TextId = 0
 
 fn Texts.extended(edit self, text: TextId, suffix: Str) -> TextId {
+  claim (result == empty_text) == (text == empty_text and suffix.is_empty())
+
   var id = text
   for byte in suffix.bytes { id = @children.get_or_insert((id, byte), @children.size + 1) }
   id
