@@ -14,7 +14,8 @@ must be proved
 
 import ./internal/aligner
 import ./internal/fit
-import ./internal/numbers
+import ./internal/lists { has_no_repeats }
+import ./internal/numbers { are_increasing }
 import ./internal/pieces { covers, sources, targets }
 import ./internal/scripts
 import ./internal/search { Found, Speller, Stuck }
@@ -48,6 +49,7 @@ pub data Example {
 const break_even = 0.0
 
 pub type Model {
+  pairs: ProofOnly<List<Pair>>,
   // The examples of each name, with the most often recorded first.
   examples: Map<Text, List<Example>>,
   // The characters of those names.
@@ -64,8 +66,15 @@ pub type Model {
   }
   claim every name, examples in @examples {
     every example in examples {
-      example.pair.source == name and is_aligned(example, @speller.pieces)
+      example.pair.source == name
+        and is_aligned(example, @speller.pieces)
+        and example.has_its_rows(@pairs)
     }
+  }
+  claim every _, examples in @examples { are_ranked(examples) }
+  claim every pair in @pairs {
+    @examples.get(pair.source) is some(examples)
+      and any example in examples { example.pair == pair }
   }
 
 spec fn is_aligned(example: Example, learned: [Piece]) -> Bool {
@@ -87,6 +96,7 @@ pub EmptySpelling is Shown {
 // Learns to spell sources as targets. The same pairs always give the same model.
 pub fn learn(pairs: [Pair], options: Options = Options {}) -> Model fails EmptySpelling {
   claim fails == pairs.any(pair => pair.source.is_empty() or pair.target.is_empty())
+  claim if succeeds { result.training_pairs() == pairs }
   claim if succeeds {
     every character: Char {
       result.has_seen(character) == any pair in pairs { pair.source.char_list().has(character) }
@@ -129,6 +139,7 @@ pub fn learn(pairs: [Pair], options: Options = Options {}) -> Model fails EmptyS
   placed = examples.filter(example => not misplaced.has(example.pair))
   trusted = placed.filter(example => example.fit >= break_even).map(example => example.alignment)
   Model {
+    pairs: proof_only(pairs),
     examples: by_name(examples),
     alphabet: Set.of(pairs.flat_map(pair => pair.source.char_list())),
     speller: Speller(pieces_of(examples), trusted),
@@ -145,28 +156,24 @@ fn aligned_examples(pairs: [Pair], misplaced: Set<Pair>, options: Options) -> Li
       and every piece in example.alignment { not piece.source.is_empty() }
   }
 
-  claim every example in result { example.rows.size == times_given(example.pair, pairs) }
+  claim every example in result { example.has_its_rows(pairs) }
+  claim are_in_order_given(result)
   claim every example in result { pairs.has(example.pair) }
   claim every pair in pairs {
     any example in result { example.pair == pair }
   }
 
-  var rows = Map<Pair, List<Size>>()
-  for row, pair in pairs {
-    invariant every each, _ in rows { pairs.has(each) }
-    invariant every each: Pair {
-      (rows.get(each)?.size else 0) == times_given(each, pairs[..row])
-    }
-
-    rows.get_or_insert(pair, []).push(row)
-  }
+  rows = rows_by_pair(pairs)
 
   // Pairs in the wrong script are aligned apart, so that they have no say in what the others mean.
   placed_pairs = rows.keys().filter(pair => not misplaced.has(pair))
   misplaced_pairs = rows.keys().filter(pair => misplaced.has(pair))
+  prove has_no_repeats(placed_pairs) and has_no_repeats(misplaced_pairs)
   placed = aligner.align(placed_pairs, options.max_group, options.rounds)
   apart = aligner.align(misplaced_pairs, options.max_group, options.rounds)
   (distinct_pairs, alignments) = (placed_pairs + misplaced_pairs, placed + apart)
+
+  prove has_no_repeats(distinct_pairs)
 
   // The prover finds this by itself, but slowly.
   prove every pair in distinct_pairs { pairs.has(pair) }
@@ -185,7 +192,25 @@ fn aligned_examples(pairs: [Pair], misplaced: Set<Pair>, options: Options) -> Li
     any example in examples { example.pair == pair }
   }
 
+  prove examples.all_distinct(example => example.pair)
+  prove every example in examples { example.has_its_rows(pairs) }
+  prove examples.all_distinct(example => example.first_row())
   examples.sorted_by(example => example.rows[0])
+}
+
+fn rows_by_pair(pairs: [Pair]) -> Map<Pair, List<Size>> {
+  claim every pair: Pair { result.has(pair) == pairs.has(pair) }
+  claim every pair, rows in result { are_rows_of(pair, rows, pairs) }
+
+  var rows = Map<Pair, List<Size>>()
+  for row, pair in pairs {
+    invariant every each: Pair { rows.has(each) == pairs[..row].has(each) }
+    invariant every each, found in rows { are_rows_of(each, found, pairs[..row]) }
+
+    rows.get_or_insert(pair, []).push(row)
+  }
+
+  rows
 }
 
 fn pieces_of(examples: [Example]) -> List<Piece> {
@@ -201,6 +226,8 @@ fn pieces_of(examples: [Example]) -> List<Piece> {
 }
 
 fn by_name(examples: [Example]) -> Map<Text, List<Example>> {
+  proved require are_in_order_given(examples)
+  claim every _, named in result { are_ranked(named) }
   claim every name, named in result {
     every example in named { example.pair.source == name and includes(examples, example) }
   }
@@ -209,11 +236,14 @@ fn by_name(examples: [Example]) -> Map<Text, List<Example>> {
 
   var named = Map<Text, List<Example>>()
   commonest_first = examples.sorted_by(each => -each.rows.size)
+  prove are_ranked(commonest_first)
   for at, example in commonest_first {
+    invariant every _, listed in named { are_ranked(listed) }
     invariant every done in commonest_first[..at] { is_listed(done, named) }
     invariant every _, listed in named {
-      listed.size > 0
-        and every later in commonest_first[at..] { listed[0].rows.size >= later.rows.size }
+      every earlier in listed {
+        every later in commonest_first[at..] { earlier.comes_before(later) }
+      }
     }
 
     named.get_or_insert(example.pair.source, []).push(example)
@@ -297,6 +327,23 @@ pub fn Model.suggest(
 
   claim if succeeds and @usual_pair(name) is some(usual) { result[0].spelling == usual.target }
   claim if fails and @usual_pair(name) is not none { fails :empty_name or fails :unseen(_) }
+
+  // The recorded spellings come first and in order, and all that follows them is predicted.
+  spec recorded = @recorded_pairs(name)
+  claim if succeeds {
+    min(recorded.size, limit) <= result.size <= recorded.size + beam_width
+  }
+
+  claim if succeeds {
+    every i, candidate in result {
+      if i < recorded.size {
+        candidate.is_record_of(recorded[i], @training_pairs())
+      } else {
+        candidate.basis is :predicted(_)
+      }
+    }
+  }
+
   claim (fails :empty_name) == name.is_empty()
   claim (fails :unseen(_)) == any character in name.char_list() { not @has_seen(character) }
   claim if fails :unseen(reported) {
@@ -333,7 +380,7 @@ pub fn Model.suggest(
     @speller.can_spell_sources(@examples[name][0].alignment)
   }
 
-  candidates = first_distinct(@recorded(name) + @predicted(name, beam_width), limit)
+  candidates = topped_up(@recorded(name), @predicted(name, beam_width), limit)
   if candidates.is_empty() { fail :silent }
   candidates
 }
@@ -342,6 +389,9 @@ fn Model.recorded(self, name: Str) -> List<Candidate> {
   claim every candidate in result {
     @explains(candidate, name) and not candidate.spelling.is_empty()
   }
+
+  claim result.size == @recorded_pairs(name).size and are_distinct(result)
+  claim every i, candidate in result { candidate.is_record_of(@recorded_pairs(name)[i], @pairs) }
 
   examples = @examples.get(name) else return []
   examples.map(example => Candidate {
@@ -353,6 +403,10 @@ fn Model.recorded(self, name: Str) -> List<Candidate> {
 
 fn Model.predicted(self, name: Str, beam_width: Positive) -> List<Candidate> fails SuggestError {
   claim if @speller.can_spell(name.bytes) { succeeds } else { fails :only_in_groups(_, _) }
+  claim if succeeds {
+    result.size <= beam_width and result.all(each => each.basis is :predicted(_))
+  }
+
   claim if succeeds {
     every candidate in result {
       @explains(candidate, name) and not candidate.spelling.is_empty()
@@ -382,6 +436,7 @@ fn Model.predicted(self, name: Str, beam_width: Positive) -> List<Candidate> fai
 fn Model.search(self, name: Str, beam_width: Positive) -> List<Found> fails Stuck {
   claim fails == not @speller.can_spell(name.bytes)
   claim if fails Stuck { offset } { @speller.stops_at(name.bytes, offset) }
+  claim if succeeds { result.size <= beam_width }
   claim if succeeds {
     every found in result { @speller.spells(found.alignment, name) }
   }
@@ -399,17 +454,27 @@ fn Model.search(self, name: Str, beam_width: Positive) -> List<Found> fails Stuc
   @speller.search(name, beam_width)
 }
 
-// Keeps the first candidate with each spelling, until there are `limit` of them.
-fn first_distinct(candidates: [Candidate], limit: Positive) -> List<Candidate> {
-  claim result.size <= limit and are_distinct(result)
-  claim every candidate in result {
-    any given in candidates { identical(given, candidate) }
+// Follows the recorded candidates with each prediction that has a new spelling, up to `limit` in
+// all.
+fn topped_up(recorded: [Candidate], predicted: [Candidate], limit: Positive) -> List<Candidate> {
+  proved require are_distinct(recorded)
+  claim min(recorded.size, limit) <= result.size <= min(recorded.size + predicted.size, limit)
+  claim are_distinct(result) and (predicted.is_empty() or not result.is_empty())
+  claim every i, candidate in result {
+    if i < recorded.size {
+      identical(candidate, recorded[i])
+    } else {
+      any given in predicted { identical(given, candidate) }
+    }
   }
 
-  claim if not candidates.is_empty() { result.size > 0 and identical(result[0], candidates[0]) }
+  var kept = copy recorded.first_items(limit)
+  var spellings = Set.of(kept.map(candidate => candidate.spelling))
+  for candidate in predicted {
+    invariant every spelling: Text {
+      spellings.has(spelling) == any each in kept { each.spelling == spelling }
+    }
 
-  var kept = List<Candidate>(), spellings = Set<Text>()
-  for candidate in candidates {
     if kept.size == limit { break }
     if spellings.has(candidate.spelling) { continue }
     spellings.add(candidate.spelling)
@@ -459,6 +524,49 @@ pub spec fn are_distinct(candidates: [Candidate]) -> Bool {
   }
 }
 
+// The pairs that were given to `learn`.
+pub spec fn Model.training_pairs(self) -> [Pair] { @pairs }
+
+// The different training pairs that have this name: the commonest first, and in a tie the earliest.
+pub spec fn Model.recorded_pairs(self, name: Str) -> [Pair] {
+  claim every pair: Pair {
+    result.has(pair) == (@training_pairs().has(pair) and pair.source == name)
+  }
+
+  claim every j in 0..result.size {
+    every i in 0..j { outranks(result[i], result[j], @training_pairs()) }
+  }
+
+  examples = @examples.get(name) else return []
+  examples.map(example => example.pair)
+}
+
+// Whether `pair` was given more often than `other`, or as often and earlier.
+pub spec fn outranks(pair: Pair, other: Pair, pairs: [Pair]) -> Bool {
+  lead = times_given(pair, pairs) - times_given(other, pairs)
+  lead > 0 or (lead == 0 and first_given(pair, pairs) < first_given(other, pairs))
+}
+
+pub spec fn first_given(pair: Pair, pairs: [Pair]) -> Int {
+  pairs.find_where(each => each == pair) else pairs.size
+}
+
+pub spec fn Candidate.is_record_of(self, pair: Pair, pairs: [Pair]) -> Bool {
+  @spelling == pair.target and @basis is :recorded(times) and times == times_given(pair, pairs)
+}
+
+pub spec fn Example.has_its_rows(self, pairs: [Pair]) -> Bool { are_rows_of(@pair, @rows, pairs) }
+
+// Whether these are all the indexes of the pair, in order, and there's at least one.
+pub spec fn are_rows_of(pair: Pair, rows: [Size], pairs: [Pair]) -> Bool {
+  rows.size == times_given(pair, pairs) > 0
+    and are_increasing(rows)
+    and (every row in rows { pairs.get(row) == pair })
+    and every row, each in pairs {
+      each != pair or any listed in rows { listed == row }
+    }
+}
+
 pub spec fn Model.has_seen(self, character: Char) -> Bool { @alphabet.has(character) }
 
 // The pair whose spelling comes first for this name, if it's a training name.
@@ -479,11 +587,28 @@ pub spec fn Model.learned_from(self, pairs: [Pair], piece: Piece) -> Bool {
 
 pub spec fn times_given(pair: Pair, pairs: [Pair]) -> Int { pairs.count(each => each == pair) }
 
-// Whether the example is listed under its name, in a list that starts with one at least as common.
+spec fn Example.first_row(self) -> Int { @rows.first() else 0 }
+
+spec fn Example.comes_before(self, other: Example) -> Bool {
+  @rows.size > other.rows.size
+    or (@rows.size == other.rows.size and @first_row() < other.first_row())
+}
+
+spec fn are_ranked(examples: [Example]) -> Bool {
+  every j in 0..examples.size {
+    every i in 0..j { examples[i].comes_before(examples[j]) }
+  }
+}
+
+spec fn are_in_order_given(examples: [Example]) -> Bool {
+  every j in 0..examples.size {
+    every i in 0..j { examples[i].first_row() < examples[j].first_row() }
+  }
+}
+
+// Whether the example is listed under its name.
 spec fn is_listed(example: Example, named: Map<Text, List<Example>>) -> Bool {
-  named.get(example.pair.source) is some(listed)
-    and includes(listed, example)
-    and listed[0].rows.size >= example.rows.size
+  named.get(example.pair.source) is some(listed) and includes(listed, example)
 }
 
 spec fn includes(examples: [Example], example: Example) -> Bool {
