@@ -77,7 +77,8 @@ pub type Model {
       and any example in examples { example.pair == pair }
   }
 
-spec fn is_aligned(example: Example, learned: [Piece]) -> Bool {
+// Whether the example's alignment covers its pair, with learned pieces alone.
+pub spec fn is_aligned(example: Example, learned: [Piece]) -> Bool {
   covers(example.alignment, example.pair.source, example.pair.target)
     and not example.pair.target.is_empty()
     and every piece in example.alignment { learned.has(piece) }
@@ -263,9 +264,27 @@ pub fn Model.suspects(self, min_fit: F64 = break_even) -> List<Example> {
     }
   }
 
+  claim every suspect in result {
+    @has_example(suspect)
+      and suspect.has_its_rows(@training_pairs())
+      and is_aligned(suspect, @correspondences())
+  }
+
+  claim result.all_distinct(suspect => suspect.pair)
+  claim every i in 1..result.size { result[i - 1].fit <= result[i].fit }
+
   var suspects = List<Example>()
   for _, examples in @examples {
-    suspects.append(examples.filter(example => example.fit < min_fit))
+    invariant every suspect in suspects {
+      @has_example(suspect) and not _rest.has(suspect.pair.source)
+    }
+
+    invariant suspects.all_distinct(suspect => suspect.pair)
+
+    prove examples.all_distinct(example => example.pair)
+    below = examples.filter(example => example.fit < min_fit)
+    prove below.all_distinct(example => example.pair)
+    suspects.append(below)
   }
 
   suspects.sort_by(example => example.fit)
@@ -573,6 +592,8 @@ pub spec fn Model.has_seen(self, character: Char) -> Bool { @alphabet.has(charac
 pub spec fn Model.usual_pair(self, name: Str) -> Pair? {
   (try (try @examples.get(name)).first()).pair
 }
+
+pub spec fn Model.has_example(self, example: Example) -> Bool { is_listed(example, @examples) }
 
 pub spec fn Model.has_example_of(self, pair: Pair) -> Bool {
   @examples.get(pair.source) is some(examples) and any example in examples { example.pair == pair }
