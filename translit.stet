@@ -14,9 +14,10 @@ must be proved
 
 import ./internal/aligner
 import ./internal/fit
-import ./internal/lists { has_no_repeats }
+import ./internal/lists { different, has_no_repeats }
 import ./internal/numbers { are_increasing }
 import ./internal/pieces { covers, sources, targets }
+import ./internal/script_rule
 import ./internal/scripts
 import ./internal/search { Found, Speller, Stuck }
 
@@ -50,6 +51,7 @@ const break_even = 0.0
 
 pub type Model {
   pairs: ProofOnly<List<Pair>>,
+  misplaced: ProofOnly<Set<Pair>>,
   // The examples of each name, with the most often recorded first.
   examples: Map<Text, List<Example>>,
   // The characters of those names.
@@ -61,6 +63,9 @@ pub type Model {
   claim if @placed_speller is some(placed) {
     every piece in placed.pieces { @speller.pieces.has(piece) }
   }
+  claim every piece: Piece {
+    (@placed_speller else @speller).pieces.has(piece) == is_placed(piece, @examples, @misplaced)
+  }
   claim every piece in @speller.pieces {
     every character in piece.source.char_list() { @alphabet.has(character) }
   }
@@ -69,6 +74,7 @@ pub type Model {
       example.pair.source == name
         and is_aligned(example, @speller.pieces)
         and example.has_its_rows(@pairs)
+        and (example.is_unsupported() or not @misplaced.has(example.pair))
     }
   }
   claim every _, examples in @examples { are_ranked(examples) }
@@ -120,49 +126,86 @@ pub fn learn(pairs: [Pair], options: Options = Options {}) -> Model fails EmptyS
     every piece in result.correspondences() { result.learned_from(pairs, piece) }
   }
 
+  claim if succeeds {
+    every pair in pairs {
+      result.is_in_wrong_script(pair) == script_rule.is_misplaced(pair, different(pairs))
+    }
+  }
+
   if pairs.find_where(pair => pair.source.is_empty() or pair.target.is_empty()) is some(row) {
     fail EmptySpelling { row }
   }
 
-  misplaced = scripts.misplaced(Set.of(pairs).keys())
-  examples = aligned_examples(pairs, misplaced, options)
+  misplaced = scripts.misplaced(once_each(pairs))
+  model_of(pairs, misplaced, aligned_examples(pairs, misplaced, options))
+}
 
+fn model_of(pairs: [Pair], misplaced: Set<Pair>, examples: [Example]) -> Model {
+  proved require are_examples_of(pairs, misplaced, examples)
+  claim result.pairs == pairs and identical(result.misplaced, misplaced)
+  claim every character: Char {
+    result.has_seen(character) == any pair in pairs { pair.source.char_list().has(character) }
+  }
+
+  claim every piece in result.correspondences() { result.learned_from(pairs, piece) }
+
+  alphabet = Set.of(pairs.flat_map(pair => pair.source.char_list()))
   prove every example in examples {
     every piece in example.alignment {
-      every character in piece.source.char_list() { example.pair.source.char_list().has(character) }
+      every character in piece.source.char_list() { alphabet.has(character) }
     }
   } by {
     pieces.same_characters(example.alignment, example.pair.source)
+    prove example.pair.source.char_list().has(character)
   }
 
   // A likely mistake would spoil the spelling of every name that resembles it. Its pieces stay, as
   // a last resort, since they may be all that's known about a character.
   placed = examples.filter(example => not misplaced.has(example.pair))
   trusted = placed.filter(example => example.fit >= break_even).map(example => example.alignment)
+  named = by_name(examples)
+  prove every example in placed {
+    is_listed(example, named) and not misplaced.has(example.pair)
+  }
+
+  prove every example in placed {
+    every piece in example.alignment { is_placed(piece, named, misplaced) }
+  }
+
+  prove every piece: Piece {
+    if is_placed(piece, named, misplaced) {
+      any example in placed { example.alignment.has(piece) }
+    }
+  }
+
   Model {
     pairs: proof_only(pairs),
-    examples: by_name(examples),
-    alphabet: Set.of(pairs.flat_map(pair => pair.source.char_list())),
+    misplaced: proof_only(misplaced),
+    examples: named,
+    alphabet,
     speller: Speller(pieces_of(examples), trusted),
     placed_speller: if misplaced.is_empty() { none } else { Speller(pieces_of(placed), trusted) },
   }
 }
 
+fn once_each(pairs: [Pair]) -> List<Pair> {
+  claim result == different(pairs) and result.size < 1 << 32
+
+  var seen = Set<Pair>()
+  for row, pair in pairs {
+    invariant seen.keys() == different(pairs[..row])
+
+    seen.add(pair)
+  }
+
+  seen.keys()
+}
+
 // A pair that's repeated is aligned once, so that a common name doesn't outvote the others, and a
 // mistake doesn't vouch for itself.
 fn aligned_examples(pairs: [Pair], misplaced: Set<Pair>, options: Options) -> List<Example> {
-  proved require every pair in pairs { not pair.source.is_empty() }
-  claim every example in result {
-    covers(example.alignment, example.pair.source, example.pair.target)
-      and every piece in example.alignment { not piece.source.is_empty() }
-  }
-
-  claim every example in result { example.has_its_rows(pairs) }
-  claim are_in_order_given(result)
-  claim every example in result { pairs.has(example.pair) }
-  claim every pair in pairs {
-    any example in result { example.pair == pair }
-  }
+  proved require every pair in pairs { not pair.source.is_empty() and not pair.target.is_empty() }
+  claim are_examples_of(pairs, misplaced, result)
 
   rows = rows_by_pair(pairs)
 
@@ -272,6 +315,14 @@ pub fn Model.suspects(self, min_fit: F64 = break_even) -> List<Example> {
 
   claim result.all_distinct(suspect => suspect.pair)
   claim every i in 1..result.size { result[i - 1].fit <= result[i].fit }
+
+  claim every pair in @training_pairs() {
+    if @is_in_wrong_script(pair) and min_fit >= 0.0 {
+      any suspect in result {
+        suspect.pair == pair and suspect.odd_pieces == suspect.alignment
+      }
+    }
+  }
 
   var suspects = List<Example>()
   for _, examples in @examples {
@@ -389,6 +440,18 @@ pub fn Model.suggest(
     every candidate in result { not candidate.spelling.is_empty() }
   }
 
+  // If the other rows can spell a name, no prediction has a piece that only wrong-script rows have.
+  claim every alignment: List<Piece> {
+    if @are_in_right_script(alignment)
+        and sources(alignment) == name.bytes
+        and not targets(alignment).is_empty() {
+      succeeds and every candidate in result {
+        candidate.basis is :recorded(_) or @are_in_right_script(candidate.alignment)
+      }
+    }
+  }
+
+  proof @knows_its_placed_spellings(name)
   proof @knows_its_own_spellings(name)
   if name.is_empty() { fail :empty_name }
   unseen = Set.of(name.char_list().filter(character => not @alphabet.has(character)))
@@ -437,6 +500,10 @@ fn Model.predicted(self, name: Str, beam_width: Positive) -> List<Candidate> fai
     name.char_list().get(index) == character and @is_stuck_at(name, index)
   }
 
+  claim if succeeds and @first_speller().can_sound(name.bytes) {
+    every candidate in result { @are_in_right_script(candidate.alignment) }
+  }
+
   found = @search(name, beam_width) catch stuck {
     proof @speller.stops_at_a_character(name, stuck.offset)
     index = name[..stuck.offset].char_count()
@@ -461,6 +528,10 @@ fn Model.search(self, name: Str, beam_width: Positive) -> List<Found> fails Stuc
   }
 
   claim if succeeds and @speller.can_sound(name.bytes) { not result.is_empty() }
+
+  claim if succeeds and @first_speller().can_sound(name.bytes) {
+    every found in result { @are_in_right_script(found.alignment) }
+  }
 
   if @placed_speller is some(placed) {
     found = placed.search(name, beam_width) catch _ { List<Found>() }
@@ -536,6 +607,53 @@ proof fn Model.knows_its_own_spellings(self, name: Str) {
     pieces.same_characters(alignment, name)
   }
 }
+
+proof fn Model.knows_its_placed_spellings(self, name: Str) {
+  claim every alignment: List<Piece> {
+    if @are_in_right_script(alignment) and sources(alignment) == name.bytes {
+      @makes_up(alignment, name)
+        and (targets(alignment).is_empty() or @first_speller().can_sound(name.bytes))
+    }
+  } by {
+    @first_speller().can_spell_sources(alignment)
+  }
+}
+
+pub spec fn Model.is_in_wrong_script(self, pair: Pair) -> Bool { @misplaced.has(pair) }
+
+// Whether each of these pieces is in the alignment of a pair that isn't in the wrong script.
+pub spec fn Model.are_in_right_script(self, alignment: [Piece]) -> Bool {
+  every piece in alignment { is_placed(piece, @examples, @misplaced) }
+}
+
+spec fn is_placed(piece: Piece, named: Map<Text, List<Example>>, misplaced: Set<Pair>) -> Bool {
+  any _, examples in named {
+    any example in examples {
+      not misplaced.has(example.pair) and example.alignment.has(piece)
+    }
+  }
+}
+
+// The speller that's tried first.
+spec fn Model.first_speller(self) -> Speller { @placed_speller else @speller }
+
+// Whether there's one example for each different pair, aligned and in the order that they came.
+spec fn are_examples_of(pairs: [Pair], misplaced: Set<Pair>, examples: [Example]) -> Bool {
+  are_in_order_given(examples)
+    and (every pair in pairs {
+      any example in examples { example.pair == pair }
+    })
+    and every example in examples {
+      pairs.has(example.pair)
+        and example.has_its_rows(pairs)
+        and not example.pair.target.is_empty()
+        and covers(example.alignment, example.pair.source, example.pair.target)
+        and (every piece in example.alignment { not piece.source.is_empty() })
+        and (example.is_unsupported() or not misplaced.has(example.pair))
+    }
+}
+
+spec fn Example.is_unsupported(self) -> Bool { @fit < 0.0 and @odd_pieces == @alignment }
 
 pub spec fn are_distinct(candidates: [Candidate]) -> Bool {
   every i in 0..candidates.size {

@@ -18,6 +18,9 @@ pub data Fit {
 // Those bear nothing out, and nothing bears them out. No alignment may be empty.
 pub fn fits(alignments: [List<Piece>], misplaced: [List<Piece>]) -> List<Fit> {
   claim result.size == alignments.size + misplaced.size
+  claim every i, alignment in misplaced {
+    result[alignments.size + i].bits < 0.0 and result[alignments.size + i].odd_pieces == alignment
+  }
 
   var census = Census {}
   for at, alignment in alignments {
@@ -121,12 +124,15 @@ fn Census.fit(self, alignment: [Piece]) -> Fit {
 
 // The fit that an alignment has if no other pair uses any of its pieces. It's below zero.
 fn Census.unsupported(self, alignment: [Piece]) -> Fit {
+  claim result.bits < 0.0 and result.odd_pieces == alignment
+
   kinds = F64(@pieces.counts.size)
   log_ratio = kinds.ln() - (@pieces.total + kinds).ln()
-  Fit {
-    bits: bits_per_character(F64(alignment.size) * log_ratio, alignment),
-    odd_pieces: alignment,
-  }
+  bits = bits_per_character(F64(alignment.size) * log_ratio, alignment)
+
+  // That's negative once any piece has been counted, but the prover can't follow `ln`. With this
+  // ceiling, the pair is flagged whatever becomes of the formula. A test checks the formula itself.
+  Fit { bits: if bits < 0.0 { bits } else { -F64.epsilon() }, odd_pieces: alignment }
 }
 
 fn bits_per_character(evidence: F64, alignment: [Piece]) -> F64 {

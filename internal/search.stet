@@ -263,6 +263,7 @@ pub spec fn Speller.can_spell(self, name: [u8]) -> Bool {
 
 // Whether one of those sequences isn't all silent.
 pub spec fn Speller.can_sound(self, name: [u8]) -> Bool {
+  claim if result { @can_spell(name) }
   decreases name.size
 
   any piece in @pieces {
