@@ -1,7 +1,9 @@
 // Laws about learning and then suggesting. This file is only here for its proofs, and the package's
 // users can't import it.
 
-import ./translit { Candidate, Model, Options, Pair, Positive, times_given }
+import ./internal/lists { different }
+import ./internal/script_laws { Scripts }
+import ./translit { Candidate, Example, Model, Options, Pair, Positive, times_given }
 
 // A training name is never refused, and gets first a spelling that was recorded for it at least as
 // often as any other.
@@ -21,4 +23,22 @@ pub fn suggest_for_training_name(
   }
 
   translit.learn(pairs, options).suggest(pairs[row].source, limit, beam_width)
+}
+
+// In a list between two scripts with up to a quarter of its different pairs swapped or copied, each
+// of those is a suspect. `Scripts.are_spoiled` has the exact conditions.
+pub fn suspects_of_spoiled_list(
+  pairs: [Pair],
+  options: Options,
+  scripts: ProofOnly<Scripts>,
+) -> List<Example> {
+  proved require scripts.are_spoiled(different(pairs))
+  claim if succeeds {
+    every pair in pairs {
+      scripts.is_good(pair) or any suspect in result { suspect.pair == pair }
+    }
+  }
+
+  proof script_laws.finds_just_the_spoiled_rows(scripts, different(pairs))
+  translit.learn(pairs, options).suspects()
 }
