@@ -88,3 +88,10 @@ test "a long or lopsided pair aligns, in a lattice of linear size" {
 
   expect (characters - F64(source_size)).abs() < 1e-6
 }
+
+test "an alignment may drift 32 characters from an even pace, and no more" {
+  (source_size, target_size) = each((200, 200), (200, 310), (310, 200))
+  drifts = Lattice(source_size, target_size, 3).edges
+    .map(edge => edge.target.end - edge.source.end * target_size / source_size)
+  expect drifts.min() == -32 and drifts.max() == 32
+}

@@ -85,3 +85,12 @@ test "a piece that no alignment had is a last resort" {
   expect found.map(each => spelling_of(each.alignment)) == ["xy", "xyy"]
   expect found[1].share < 0.001
 }
+
+test "a beam holds at most one silent partial beyond its width" (
+  training: List<List<Kind>>,
+  name: Name,
+) {
+  width = each(1, 3)
+  beams = speller_of(training).beams(text_of(name).repeat(4).bytes, width)
+  expect beams.all(beam => beam.size <= width + 1)
+}

@@ -122,3 +122,16 @@ test "a higher threshold finds a single wrong letter, and points to it" {
 test "a pair isn't flagged when there's nothing to compare it with" {
   expect translit.learn(made_up_pairs(each(0, 1), 1)).suspects().is_empty()
 }
+
+test "a pair with a negative fit teaches nothing about surroundings, and its pieces come last" {
+  model = translit.learn(made_up_pairs(200, 1) + [Pair { source: "marina", target: "чубело" }])
+  expect model.suspects().map(suspect => suspect.rows) == [[200]]
+  best = model.suggest("marinal")[0]
+  expect best.spelling == "мариналь" and best.basis is :predicted(_)
+
+  // Had the mistake been trusted, its own run of pieces would be among the likeliest.
+  for candidate in model.suggest("marinal", 32) {
+    expect candidate.spelling.starts_with("марина")
+      or (candidate.basis is :predicted(share) and share < 0.001)
+  }
+}

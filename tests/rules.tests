@@ -80,3 +80,42 @@ test "a pair far longer than any name is learned and recalled" {
   expect candidates[0].spelling == pair.target
   expect_sound(model, pair.source, candidates)
 }
+
+test "repeating a pair changes nothing that's learned" (words: Words, word: Word, repeated: Few) {
+  pairs = pairs_of(words)
+  repeats = pairs.last_items(repeated)
+  (once, often) = (translit.learn(pairs), translit.learn(pairs + repeats + repeats))
+  expect often.correspondences() == once.correspondences()
+  expect often.suspects(F64.infinity())
+    .map(each => (each.alignment, each.fit))
+    .all(judged => once.suspects(F64.infinity()).any(each => (each.alignment, each.fit) == judged))
+
+  name = text_of(word)
+  if pairs.any(pair => pair.source == name) { return }
+  expected = once.suggest(name) catch _ { return }
+  expect often.suggest(name) == expected
+}
+
+test "a group keeps to the limit unless its pair needs more, and faces one character" (
+  words: Words,
+  max_group: Few,
+) {
+  model = translit.learn(pairs_of(words), Options { max_group, rounds: 3 })
+  for example in model.suspects(F64.infinity()) {
+    needed = example.pair.target.char_count().ceil_div(example.pair.source.char_count())
+    for piece in example.alignment {
+      (source, target) = (piece.source.char_count(), piece.target.char_count())
+      expect source == 1 or target == 1
+      expect 1 <= source <= max_group and target <= max(max_group, needed)
+    }
+  }
+}
+
+test "the options, the limit and the threshold may be as extreme as their types" {
+  most = Int.max_value()
+  pairs = [Pair { source: "abc", target: "山" }, Pair { source: "d", target: "wxyz" }]
+  model = translit.learn(pairs, Options { max_group: each(1, most), rounds: each(1, 500) })
+  expect model.suggest("dabc", most, most).map(each => each.spelling) == ["wxyz山"]
+  expect model.suspects(F64.infinity()).size == 2
+  expect model.suspects(-F64.infinity()).is_empty()
+}
