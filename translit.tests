@@ -99,3 +99,11 @@ test "the beam bounds the search, whatever the limit" {
   expect candidates.size == 8
   expect candidates.all(candidate => candidate.alignment.size == 300)
 }
+
+test "by default there are 5 candidates from a beam of 32, whose shares add up to one" {
+  model = learn(pairs_of("a=x a=y a=z"))
+  expect model.suggest("aaaaaa").size == 5
+  shares = model.suggest("aaaaaa", 100)
+    .filter_map(each => if each.basis is :predicted(share) { share } else { none })
+  expect shares.size == 32 and (shares.sum() - 1.0).abs() < 1e-9
+}

@@ -1,3 +1,5 @@
+import random
+
 // Aligns pairs that are written as "source=target", and shows each alignment as a line.
 fn aligned(written: Str) -> List<Text> {
   pairs = written.words().map(word => {
@@ -32,5 +34,21 @@ test "any pairs are cut into pieces that spell them" (given: List<Pair>, max_gro
     expect alignment.map(piece => piece.source).join("") == pairs[i].source
     expect alignment.map(piece => piece.target).join("") == pairs[i].target
     expect alignment.all(piece => 1 <= piece.source.char_count() <= max_group)
+  }
+}
+
+test "the pairs are aligned by the weights of just as many rounds as were asked for" {
+  var rng = random.new(1)
+  pairs = List.filled_by(40, _ => Pair {
+    source: "{rng.below(1_000_000)}",
+    target: "{rng.below(10_000)}",
+  })
+
+  corpus = Corpus(pairs, 3)
+  var weights = List.filled(corpus.lengths.size, 0.0)
+  for rounds in 1..=12 {
+    weights = corpus.improved(weights)
+    expect align(pairs, 3, rounds)
+      == List.filled_by(pairs.size, i => cut(pairs[i], corpus.best_cuts(i, pairs[i], weights)))
   }
 }

@@ -206,3 +206,11 @@ test "wrong rows change no spelling of a new name that the good rows can spell" 
     }
   }
 }
+
+test "a wrong row's groups keep to the limit too" {
+  wrong = pairs_of("щи=shchi,борщ=borshch,zhukov=zhukov")
+  pairs = (demo_pairs() + wrong).map(swapped)
+  model = translit.learn(pairs, Options { max_group: 1 })
+  expect lines(155, 157).all(line => flagged(model).has(line))
+  expect model.correspondences().all(piece => piece.source.char_count() == 1)
+}
