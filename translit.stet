@@ -12,6 +12,8 @@ must not panic
 must terminate
 must be proved
 
+part internal/translit_proofs
+
 import ./internal/aligner
 import ./internal/fit
 import ./internal/lists { different, has_no_repeats }
@@ -50,6 +52,7 @@ pub data Example {
 const break_even = 0.0
 
 pub type Model {
+  // The pairs that were given, and those of them that are in the wrong script.
   pairs: ProofOnly<List<Pair>>,
   misplaced: ProofOnly<Set<Pair>>,
   // The examples of each name, with the most often recorded first.
@@ -428,7 +431,7 @@ pub fn Model.suggest(
   }
 
   claim every alignment: List<Piece> {
-    if @makes_up(alignment, name) { never (fails :only_in_groups(_, _)) }
+    if @makes_up(alignment, name) { never fails :only_in_groups(_, _) }
   }
 
   claim if fails :only_in_groups(character, index) {
@@ -544,8 +547,7 @@ fn Model.search(self, name: Str, beam_width: Positive) -> List<Found> fails Stuc
   @speller.search(name, beam_width)
 }
 
-// Follows the recorded candidates with each prediction that has a new spelling, up to `limit` in
-// all.
+// Follows the recorded candidates with each prediction that has a new spelling, up to the limit.
 fn topped_up(recorded: [Candidate], predicted: [Candidate], limit: Positive) -> List<Candidate> {
   proved require are_distinct(recorded)
   claim min(recorded.size, limit) <= result.size <= min(recorded.size + predicted.size, limit)
@@ -595,30 +597,6 @@ pub spec fn Model.is_stuck_at(self, name: Str, index: Size) -> Bool {
   }
 }
 
-proof fn Model.knows_its_own_spellings(self, name: Str) {
-  claim every alignment: List<Piece> {
-    if @makes_up(alignment, name) {
-      @can_spell(name)
-        and (targets(alignment).is_empty() or @speller.can_sound(name.bytes))
-        and every character in name.char_list() { @has_seen(character) }
-    }
-  } by {
-    @speller.can_spell_sources(alignment)
-    pieces.same_characters(alignment, name)
-  }
-}
-
-proof fn Model.knows_its_placed_spellings(self, name: Str) {
-  claim every alignment: List<Piece> {
-    if @are_in_right_script(alignment) and sources(alignment) == name.bytes {
-      @makes_up(alignment, name)
-        and (targets(alignment).is_empty() or @first_speller().can_sound(name.bytes))
-    }
-  } by {
-    @first_speller().can_spell_sources(alignment)
-  }
-}
-
 pub spec fn Model.is_in_wrong_script(self, pair: Pair) -> Bool { @misplaced.has(pair) }
 
 // Whether each of these pieces is in the alignment of a pair that isn't in the wrong script.
@@ -633,27 +611,6 @@ spec fn is_placed(piece: Piece, named: Map<Text, List<Example>>, misplaced: Set<
     }
   }
 }
-
-// The speller that's tried first.
-spec fn Model.first_speller(self) -> Speller { @placed_speller else @speller }
-
-// Whether there's one example for each different pair, aligned and in the order that they came.
-spec fn are_examples_of(pairs: [Pair], misplaced: Set<Pair>, examples: [Example]) -> Bool {
-  are_in_order_given(examples)
-    and (every pair in pairs {
-      any example in examples { example.pair == pair }
-    })
-    and every example in examples {
-      pairs.has(example.pair)
-        and example.has_its_rows(pairs)
-        and not example.pair.target.is_empty()
-        and covers(example.alignment, example.pair.source, example.pair.target)
-        and (every piece in example.alignment { not piece.source.is_empty() })
-        and (example.is_unsupported() or not misplaced.has(example.pair))
-    }
-}
-
-spec fn Example.is_unsupported(self) -> Bool { @fit < 0.0 and @odd_pieces == @alignment }
 
 pub spec fn are_distinct(candidates: [Candidate]) -> Bool {
   every i in 0..candidates.size {
@@ -725,25 +682,6 @@ pub spec fn Model.learned_from(self, pairs: [Pair], piece: Piece) -> Bool {
 }
 
 pub spec fn times_given(pair: Pair, pairs: [Pair]) -> Int { pairs.count(each => each == pair) }
-
-spec fn Example.first_row(self) -> Int { @rows.first() else 0 }
-
-spec fn Example.comes_before(self, other: Example) -> Bool {
-  @rows.size > other.rows.size
-    or (@rows.size == other.rows.size and @first_row() < other.first_row())
-}
-
-spec fn are_ranked(examples: [Example]) -> Bool {
-  every j in 0..examples.size {
-    every i in 0..j { examples[i].comes_before(examples[j]) }
-  }
-}
-
-spec fn are_in_order_given(examples: [Example]) -> Bool {
-  every j in 0..examples.size {
-    every i in 0..j { examples[i].first_row() < examples[j].first_row() }
-  }
-}
 
 // Whether the example is listed under its name.
 spec fn is_listed(example: Example, named: Map<Text, List<Example>>) -> Bool {

@@ -1,0 +1,67 @@
+// Terms and lemmas for the proofs in translit.stet. No claim that a caller reads names them.
+
+part of translit
+
+// Whether there's one example for each different pair, aligned and in the order that they came.
+spec fn are_examples_of(pairs: [Pair], misplaced: Set<Pair>, examples: [Example]) -> Bool {
+  are_in_order_given(examples)
+    and (every pair in pairs {
+      any example in examples { example.pair == pair }
+    })
+    and every example in examples {
+      pairs.has(example.pair)
+        and example.has_its_rows(pairs)
+        and not example.pair.target.is_empty()
+        and covers(example.alignment, example.pair.source, example.pair.target)
+        and (every piece in example.alignment { not piece.source.is_empty() })
+        and (example.is_unsupported() or not misplaced.has(example.pair))
+    }
+}
+
+spec fn Example.is_unsupported(self) -> Bool { @fit < 0.0 and @odd_pieces == @alignment }
+
+spec fn Example.first_row(self) -> Int { @rows.first() else 0 }
+
+spec fn Example.comes_before(self, other: Example) -> Bool {
+  @rows.size > other.rows.size
+    or (@rows.size == other.rows.size and @first_row() < other.first_row())
+}
+
+spec fn are_ranked(examples: [Example]) -> Bool {
+  every j in 0..examples.size {
+    every i in 0..j { examples[i].comes_before(examples[j]) }
+  }
+}
+
+spec fn are_in_order_given(examples: [Example]) -> Bool {
+  every j in 0..examples.size {
+    every i in 0..j { examples[i].first_row() < examples[j].first_row() }
+  }
+}
+
+// The speller that's tried first.
+spec fn Model.first_speller(self) -> Speller { @placed_speller else @speller }
+
+proof fn Model.knows_its_own_spellings(self, name: Str) {
+  claim every alignment: List<Piece> {
+    if @makes_up(alignment, name) {
+      @can_spell(name)
+        and (targets(alignment).is_empty() or @speller.can_sound(name.bytes))
+        and every character in name.char_list() { @has_seen(character) }
+    }
+  } by {
+    @speller.can_spell_sources(alignment)
+    pieces.same_characters(alignment, name)
+  }
+}
+
+proof fn Model.knows_its_placed_spellings(self, name: Str) {
+  claim every alignment: List<Piece> {
+    if @are_in_right_script(alignment) and sources(alignment) == name.bytes {
+      @makes_up(alignment, name)
+        and (targets(alignment).is_empty() or @first_speller().can_sound(name.bytes))
+    }
+  } by {
+    @first_speller().can_spell_sources(alignment)
+  }
+}
