@@ -159,7 +159,6 @@ fn model_of(pairs: [Pair], misplaced: Set<Pair>, examples: [Example]) -> Model {
     }
   } by {
     pieces.same_characters(example.alignment, example.pair.source)
-    prove example.pair.source.char_list().has(character)
   }
 
   // A likely mistake would spoil the spelling of every name that resembles it. Its pieces stay, as
@@ -173,12 +172,6 @@ fn model_of(pairs: [Pair], misplaced: Set<Pair>, examples: [Example]) -> Model {
 
   prove every example in placed {
     every piece in example.alignment { is_placed(piece, named, misplaced) }
-  }
-
-  prove every piece: Piece {
-    if is_placed(piece, named, misplaced) {
-      any example in placed { example.alignment.has(piece) }
-    }
   }
 
   Model {
@@ -283,7 +276,6 @@ fn by_name(examples: [Example]) -> Map<Text, List<Example>> {
 
   var named = Map<Text, List<Example>>()
   commonest_first = examples.sorted_by(each => -each.rows.size)
-  prove are_ranked(commonest_first)
   for at, example in commonest_first {
     invariant every _, listed in named { are_ranked(listed) }
     invariant every done in commonest_first[..at] { is_listed(done, named) }
@@ -508,7 +500,6 @@ fn Model.predicted(self, name: Str, beam_width: Positive) -> List<Candidate> fai
   }
 
   found = @search(name, beam_width) catch stuck {
-    proof @speller.stops_at_a_character(name, stuck.offset)
     index = name[..stuck.offset].char_count()
     fail :only_in_groups(name.char_list()[index], index)
   }

@@ -180,9 +180,6 @@ fn Characters.new(text: Str) -> Characters {
 
   var offsets = List<Size>()
   for offset in 0..text.size {
-    invariant offsets.size == text.bytes[..offset].char_count() and are_increasing(offsets)
-    invariant every earlier in offsets { earlier < offset and text.is_boundary(earlier) }
-
     if text.is_boundary(offset) { offsets.push(offset) }
   }
 

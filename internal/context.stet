@@ -62,8 +62,6 @@ pub fn Contexts.new(sequences: [List<Size>], piece_count: Size) -> Contexts {
   for sequence in sequences {
     var state = start
     for piece in sequence + [piece_count] {
-      invariant contexts.has(state)
-
       state = contexts.state_of(contexts.observe(state, contexts.runs[state].length, piece))
     }
   }
@@ -111,7 +109,6 @@ pub fn Contexts.step(self, state: State, piece: Size) -> Step {
 
   var probability = 0.0, set_aside = 1.0, longest: State? = none, context = state
   loop {
-    invariant context < @runs.size and (longest else no_context) < @runs.size
     decreases context
 
     run = @runs[context]

@@ -26,9 +26,8 @@ pub fn fits(alignments: [List<Piece>], misplaced: [List<Piece>]) -> List<Fit> {
   for at, alignment in alignments {
     invariant every done in alignments[..at] { census.has_all(done) }
 
-    for i, piece in alignment {
+    for piece in alignment {
       invariant every done in alignments[..at] { census.has_all(done) }
-      invariant census.has_all(alignment[..i])
 
       census.add(piece)
     }

@@ -110,6 +110,8 @@ proof fn Band.is_unbroken(self, position: Size) {
   claim @high(position) - @low(position) <= 2 * max_drift
 
   prove @even_pace(position - 1) <= @even_pace(position)
+
+  // The even pace itself is a way through: it never asks too much of one character.
   prove @even_pace(position) <= @even_pace(position - 1) + @max_target
   prove @even_pace(position) <= position * @max_target
   prove @target_size - @even_pace(position) <= (@source_size - position) * @max_target
@@ -131,7 +133,6 @@ pub fn Lattice.new(source_size: Size, target_size: Size, max_group: Positive) ->
   spec var places: List<Place> = [Place { source: 0, target: 0 }]
   for source_end in 1..source_size + 1 {
     invariant rows.size == source_end <= node_count == places.size and node_count <= edges.size + 1
-    invariant every at, row in rows { row.is_at(at, places) }
     invariant rows[source_end - 1].low <= band.low(source_end - 1)
     invariant rows[source_end - 1].high == band.high(source_end - 1)
     invariant every edge in edges {
@@ -144,13 +145,8 @@ pub fn Lattice.new(source_size: Size, target_size: Size, max_group: Positive) ->
     proof band.is_unbroken(source_end)
     for target_end in row.low..row.high + 1 {
       invariant places.size == row.first_node + target_end - row.low <= edges.size + 1
-      invariant every at, earlier in rows { earlier.is_at(at, places) }
       invariant every node in row.first_node..places.size {
         places[node].source == source_end and places[node].target == node - row.first_node + row.low
-      }
-
-      invariant every edge in edges {
-        edge.joins(places) and edge.is_within(source_size, target_size)
       }
 
       invariant are_reached(places.size, edges)
@@ -208,10 +204,7 @@ fn add_edges(
     before = rows[source.start]
     (shortest, longest) = if group_size == 1 { (0, max_target) } else { (1, 1) }
     first_start = max(before.low, end.target - longest)
-    spec size = edges.size
     for start in first_start..min(before.high, end.target - shortest) + 1 {
-      invariant edges.size == size + start - first_start
-
       edges.push(Edge {
         from: before.node(start),
         to: node,
@@ -233,7 +226,6 @@ pub fn Lattice.best_path(self, log_weights: [F64]) -> List<Size> {
 
   var best = List.filled(@node_count, 0.0), arrival = List<Size?>.filled(@node_count, none)
   for index, edge in @edges {
-    invariant every done in @edges[..index] { arrival[done.to] is not none }
     invariant every node, last in arrival {
       if last is some(i) { i < @edges.size and @edges[i].to == node }
     }
@@ -247,7 +239,6 @@ pub fn Lattice.best_path(self, log_weights: [F64]) -> List<Size> {
 
   var path = List<Size>(), node = @node_count - 1
   while node > 0 {
-    invariant node < @node_count and every index in path { index < @edges.size }
     invariant if path.last() is some(next) { @edges[next].from == node } else { node > 0 }
     invariant every i in 1..path.size { @edges[path[i]].meets(@edges[path[i - 1]]) }
     decreases node

@@ -17,16 +17,4 @@ pub proof fn same_members_are_a_permutation<T: Exact>(a: [T], b: [T]) {
   require has_no_repeats(a), has_no_repeats(b)
   require every item in a { b.has(item) }, every item in b { a.has(item) }
   claim is_permutation(a, b)
-
-  prove every item in a + b { a.count_of(item) == b.count_of(item) } by {
-    counted_once(a, item)
-    counted_once(b, item)
-  }
-}
-
-proof fn counted_once<T: Exact>(items: [T], item: T) {
-  require has_no_repeats(items)
-  claim items.count_of(item) == Int(items.has(item))
-
-  if items.size > 0 { counted_once(items[..items.size - 1], item) }
 }

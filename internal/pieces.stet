@@ -28,7 +28,6 @@ proof fn characters_of_sources(pieces: [Piece]) {
     earlier = pieces[..pieces.size - 1]
     characters_of_sources(earlier)
     utf8_join(sources(earlier), last.source.bytes)
-    utf8_chars_join(sources(earlier), last.source.bytes)
   }
 }
 
@@ -41,9 +40,6 @@ pub proof fn same_characters(pieces: [Piece], name: Str) {
   }
 
   characters_of_sources(pieces)
-  prove every character: Char {
-    name.char_list().has(character) == utf8_chars(name.bytes).has(Int(character))
-  }
 
   prove every piece in pieces {
     every character: Char {

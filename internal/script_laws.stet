@@ -16,7 +16,6 @@ pub proof fn is_only_misplaced_if_contradicted(pair: Pair, pairs: [Pair]) {
     }
   } by {
     prove rule.times_only_in(side.other(), rule.counted(pairs), character) > 0
-    prove any other in pairs { has_only_in(side.other(), other, character) }
   }
 }
 
@@ -92,6 +91,8 @@ pub spec fn Scripts.are_spoiled(self, pairs: [Pair]) -> Bool {
     and @explain(pairs)
 }
 
+// Whether each pair is good, or else is swapped or copied and has a known letter, and each letter
+// that comes up more than once is more often in its own column than in the other.
 pub spec fn Scripts.explain(self, pairs: [Pair]) -> Bool {
   (every pair in pairs {
     @is_good(pair) or ((@is_swapped(pair) or is_copy(pair)) and @has_a_known_letter(pair, pairs))
@@ -118,13 +119,16 @@ pub proof fn finds_just_the_spoiled_rows(scripts: Scripts, pairs: [Pair]) {
     }
   }
 
-  filter_same(pairs, pair => rule.is_counted(pair, pairs), pair => scripts.is_good(pair))
   prove every pair in pairs { rule.is_wrong(pair, good) == not scripts.is_good(pair) } by {
     is_wrong_if_spoiled(scripts, pair, pairs)
   }
 
   prove pairs.count(pair => rule.is_wrong(pair, good)) == pairs.size - good.size
+
+  // The rule doesn't stand aside, since the sources are in a script of their own.
   is_a_script(scripts, :source, good)
+
+  // So are the targets.
   is_a_script(scripts, :target, good)
 }
 
@@ -140,8 +144,6 @@ proof fn good_is_counted(scripts: Scripts, pair: Pair, pairs: [Pair]) {
       prove scripts.has(side, character) and rule.times_only_in(side, pairs, character) > 0
     }
   }
-
-  prove rule.only_in(:source, pair).size > 0
 }
 
 proof fn spoiled_is_not_counted(scripts: Scripts, pair: Pair, pairs: [Pair]) {
@@ -249,7 +251,6 @@ proof fn is_a_script(scripts: Scripts, side: Side, good: [Pair]) {
     }
   } by {
     prove has_only_in(side, good[0], character)
-    prove rule.times_only_in(side, good, character) > 0
     rule.alphabet_has(good, character)
   }
 

@@ -122,7 +122,6 @@ fn voters_among(sides: [Sides]) -> List<Sides> {
 
   census = Census(sides)
   voters = sides.filter(pair => pair.may_vote(census))
-  prove identical(voters, sides.filter(each => rule.is_counted(each.pair, census.pairs)))
   proof counted_sides(sides, census.pairs)
   voters
 }
@@ -150,7 +149,6 @@ fn Census.lean(self, characters: [Char]) -> Int {
   var lean = 0
   for at, character in characters {
     invariant lean == characters[..at].sum(done => rule.lean(:source, @pairs, done))
-    invariant -at * set_capacity <= lean <= at * set_capacity
 
     if @uses.get(character) is some(uses) { lean += uses.source_only - uses.target_only }
   }

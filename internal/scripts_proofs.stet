@@ -74,7 +74,6 @@ proof fn sums_agree(side: Side, alone: [Char], pair: Pair, pairs: [Pair]) {
 
   are_few(alone)
   same_members_are_a_permutation(alone, rule.only_in(side, pair))
-  permutation_sum(alone, rule.only_in(side, pair), character => rule.lean(side, pairs, character))
 }
 
 proof fn weights_agree(side: Side, characters: [Char], census: Census) {

@@ -97,6 +97,7 @@ fn Speller.beams(self, name: [u8], width: Positive) -> List<List<Partial>> {
 
   var beams: List<List<Partial>> = [[opening]], texts = Texts {}
   for end in 1..name.size + 1 {
+    // The beams so far hold only real ways to spell the name, and pruning has lost no position.
     invariant beams.size == end and @are_traceable(beams, name) and @have_contexts(beams)
     invariant @miss_nothing(beams, name)
     invariant every beam in beams { sounding(beam) <= width }
@@ -174,15 +175,7 @@ fn Speller.pruned(
   edit texts: Texts,
 ) -> List<Partial> {
   proved require every given in extensions { given.piece < @pieces.size }
-  claim every partial in result {
-    any given in old extensions {
-      given.piece == partial.piece
-        and given.parent == partial.parent
-        and given.state == partial.state
-        and @will_sound(given) == (partial.text != empty_text)
-    }
-  }
-
+  claim every partial in result { @is_one_of(partial, old extensions) }
   claim result.is_empty() == (old extensions).is_empty()
   claim if @will_have_sound(old extensions) { has_sound(result) }
   claim sounding(result) <= width
@@ -190,6 +183,11 @@ fn Speller.pruned(
   var waiting = Heap.of(extensions, is_likelier), room = Int(width)
   var kept = List<Partial>(), places = Map<(TextId, State), Size>()
   while room > 0 {
+    invariant every partial in kept { @is_one_of(partial, old extensions) }
+    invariant every each in waiting.items() {
+      any given in old extensions { identical(given, each) }
+    }
+
     invariant 0 <= room == width - sounding(kept)
     invariant every key, place in places { place < kept.size and kept[place].text == key.0 }
     invariant if @will_have_sound(old extensions) {

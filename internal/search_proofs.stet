@@ -2,29 +2,6 @@
 
 part of search
 
-pub proof fn Speller.stops_at_a_character(self, name: Str, offset: Size) {
-  require @stops_at(name.bytes, offset)
-  claim name.is_boundary(offset) and name.bytes[..offset].char_count() < name.char_list().size
-
-  @only_spells_text(name.bytes[..offset])
-  utf8_chars_size(name.bytes)
-}
-
-proof fn Speller.only_spells_text(self, name: [u8]) {
-  require @can_spell(name)
-  claim is_utf8(name)
-  decreases name.size
-
-  prove every piece in @pieces {
-    if name.ends_with(piece.source.bytes) and @can_spell(name[..name.size - piece.source.size]) {
-      is_utf8(name)
-    }
-  } by {
-    @only_spells_text(name[..name.size - piece.source.size])
-    utf8_join(name[..name.size - piece.source.size], piece.source.bytes)
-  }
-}
-
 pub proof fn Speller.can_spell_sources(self, alignment: [Piece]) {
   require every piece in alignment { @pieces.has(piece) }
   claim @can_spell(sources(alignment))
@@ -104,5 +81,15 @@ spec fn Speller.miss_nothing(self, beams: [List<Partial>], name: [u8]) -> Bool {
   beams.size <= name.size + 1 and every at, beam in beams {
     beam.is_empty() == not @can_spell(name[..at])
       and (has_sound(beam) or not @can_sound(name[..at]))
+  }
+}
+
+// Whether the partial is one of these extensions, with its piece's text added.
+spec fn Speller.is_one_of(self, partial: Partial, extensions: [Partial]) -> Bool {
+  any given in extensions {
+    given.piece == partial.piece
+      and given.parent == partial.parent
+      and given.state == partial.state
+      and @will_sound(given) == (partial.text != empty_text)
   }
 }
