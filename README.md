@@ -69,19 +69,42 @@ In a list between two scripts, a row whose columns are swapped, or that has one 
 Expectation-maximization aligns all the pairs again and again, until the pieces that they agree on win out. An n-gram model then learns which pieces follow which, so "c" can be spelled one way before "e" and another before "a". A beam search uses that to spell a name. A pair's fit is how much more often the other pairs use its pieces than chance would.
 
 ## What's proved
-These hold for every call that returns. That no call panics is only tested.
-- A candidate's alignment covers the name and the spelling, completely and in order.
-- Each of its pieces is a learned correspondence, and each of those is in the alignment of a training pair.
-- A training name is never refused, and first gets a spelling that was recorded for it at least as often as any other (proved.stet).
-- No two candidates have the same spelling, and there are from 1 to `limit` of them.
-- A name fails with `:unseen` exactly when it has a character that no training name had, and the failure lists all such characters and no others.
+**No call panics, and every call ends,** unless memory runs out. That doesn't cover the demo.
+
+**Learning**
 - `learn` fails exactly when a pair has an empty side.
-- `suspects` returns every pair whose fit is below the threshold, and none whose fit isn't. Working out the fit is only tested.
+- Each learned correspondence is in the alignment of a training pair.
+
+**Candidates**
+- A candidate's alignment covers the name and the spelling, completely and in order, with learned correspondences alone. No spelling is empty.
+- No two candidates have the same spelling. There are from 1 to `limit` of them, and at most `beam_width` are predictions.
+- A training name is never refused. All of its recorded spellings, as far as `limit` allows, come before any prediction: the commonest first, and in a tie the earliest. Each says how many times it was given.
+
+**Refusals**
+- If learned pieces can give a name a spelling that isn't empty, the name isn't refused, however narrow the beam.
+- A name fails with `:unseen` exactly when it has a character that no training name had, and the failure lists all such characters and no others.
+- It fails with `:only_in_groups` only if no learned pieces make it up, and the failure gives the character and the index where the longest run of them stops. It fails with `:silent` only if some do make it up, and all such runs are silent.
+
+**Suspects**
+- `suspects` returns each training pair whose fit is below the threshold, once and worst first, and nothing else. Working out the fit is only tested.
+- A suspect's `rows` are all the indexes of its pair in your list, in order, and its alignment covers the pair with learned correspondences.
+
+**Rows in the wrong script**
+- A row counts as in the wrong script exactly when the rule above says so, with its limit. internal/script_rule.stet has the exact wording.
+- Such a row is a suspect at any `min_fit` of 0 or more, with all of its pieces odd. That holds because its fit is capped below zero. The fit's value is only tested.
+- If the other rows' pieces can give a name a spelling that isn't empty, every prediction for it is made of their pieces alone.
+- Sharing characters never puts a row in the wrong script. That takes a character on one of its sides that some row has only on the other side. The ordinary fit may still flag it.
+- If up to a quarter of a list's different pairs are swapped or copied, the rule finds all of those and no others, on these conditions (internal/script_laws.stet):
+  - Each good row has its column's letters on each side, and none of the other column's. Any other character in it, such as a space, is on both sides.
+  - Each wrong row has a letter that a good row has.
+  - A letter that's in several rows, not counting copies, is in more good rows than swapped ones.
+  - The good rows have no shared characters, or else fewer kinds of them than either column has letters that are in a tenth of those rows.
 
 ## What's only tested
-- That the learned groups and the predictions are good, and that mistakes get a low fit. The tests use a made-up custom of spelling with planted mistakes, and the demo's names.
-- That rows in the wrong script are flagged and don't change the spellings that the other rows give, and that good rows aren't flagged for sharing characters. The tests spoil the demo's names in four scripts, two of them with many rare characters.
-- The order of the candidates after the first, and of the suspects.
-- That the search keeps to its beam, and that a wide beam ranks spellings as trying every alignment does.
-- The details of `:only_in_groups` and `:silent`.
-- The chances of a pair's alignments and the n-gram probabilities, which are compared with slow, plain versions.
+- That the learned groups and the predictions are good, and that mistakes get a low fit and don't spoil similar names. The tests use a made-up custom of spelling with planted mistakes, and the demo's names.
+- That wrong rows are found in lists that don't meet the conditions above, that the other rows are learned just as they would be alone, and that the ordinary fit doesn't flag good rows for sharing characters. The tests spoil the demo's names in four scripts, two of them with many rare characters.
+- The order and the shares of the predictions. A wide beam ranks spellings as trying every alignment does.
+- That the search's time grows only with the name's length. What's proved is that it keeps at most `beam_width` partial spellings at each position, not counting those that are silent so far.
+- That groups keep to `max_group`, that `rounds` is obeyed, and that a repeated pair counts once in learning.
+- That `correspondences` and `:unseen` list each item once, the order of `:unseen`, and the row that `EmptySpelling` names.
+- The fit and the odd pieces, the chances of a pair's alignments and the n-gram probabilities, which are compared with slow, plain versions.
