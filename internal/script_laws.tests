@@ -11,7 +11,7 @@ fn latin_and_cyrillic() -> Scripts {
 
 // A law whose conditions no real list met would prove nothing.
 test "a real list with swapped and copied rows meets the law's conditions" {
-  set_max_claim_steps(500_000_000)
+  set_max_claim_steps(50_000_000)
   added = "anna-vera 2\tанна-вера 2\nинна\tinna\nджо\tjoe\nquentin\tquentin\nиван\tиван"
   pairs = unicode.lower(names_file.utf8_lossy() + added).lines().map(line => {
     (source, target) = line.cut('\t')
