@@ -1,34 +1,9 @@
 // Tests on lists in which some rows were swapped, or had one column copied into the other.
 
-import translit { Model, Options, Pair }
-import unicode
+import translit { Options, Pair }
+import ./helpers { Row, best, demo_pairs, flagged, good_pairs, lines, pairs_of, swapped }
 
-const names_file: [u8] = embed "../demo/names.tsv"
-
-// The demo's 154 pairs, in lower case. Lines 61 and 121 are mistakes.
-fn demo_pairs() -> List<Pair> {
-  unicode.lower(names_file.utf8_lossy()).lines().map(line => pair_of(line, '\t'))
-}
-
-// Reads pairs that are written as "source=target,source=target".
-fn pairs_of(written: Str) -> List<Pair> { written.split(',').map(each => pair_of(each, '=')) }
-
-fn pair_of(written: Str, separator: u8) -> Pair {
-  (source, target) = written.cut(separator)
-  Pair { source, target: target else panic("a pair has two sides") }
-}
-
-fn swapped(pair: Pair) -> Pair { Pair { source: pair.target, target: pair.source } }
 fn copied(name: Str) -> Pair { Pair { source: name, target: name } }
-
-// The lines count from 1.
-fn flagged(model: Model) -> List<Int> {
-  model.suspects().flat_map(suspect => suspect.rows).map(row => row + 1).sorted()
-}
-
-fn lines(first: Int, last: Int) -> List<Int> { List.filled_by(last - first + 1, i => first + i) }
-
-fn best(model: Model, name: Str) -> Text { model.suggest(name)[0].spelling }
 
 const three_swapped = "инна=inna,карина=karina,романов=romanov"
 
@@ -86,12 +61,6 @@ test "in a tie the earlier recorded spelling comes first, even if it's in the wr
   expect best(translit.learn(demo_pairs() + [copied("anna")]), "anna") == "анна"
 }
 
-// The demo's pairs without its two mistakes.
-fn good_pairs() -> List<Pair> {
-  pairs = demo_pairs()
-  pairs[..60] + pairs[61..120] + pairs[121..]
-}
-
 test "in one script, many names may be the same on both sides" {
   pairs = good_pairs().map(pair => Pair {
     source: pair.source,
@@ -141,7 +110,6 @@ fn with_ending(pair: Pair, ending: Ending, row: Size) -> Pair {
 }
 
 type Fault = swap | copy_source | copy_target
-type Row = Int where 0 <= it < 152
 
 // A list of the demo's names, of which up to a tenth are spoiled.
 type Merged { from: Script, to: Script, ending: Ending, faults: List<(Row, Fault)> }

@@ -1,0 +1,41 @@
+// The demo's names, and ways to add rows to them and to read the results.
+
+import translit { Model, Pair }
+import unicode
+
+const names_file: [u8] = embed "../demo/names.tsv"
+
+// The demo's 154 pairs, in lower case. Lines 61 and 121 are mistakes.
+pub fn demo_pairs() -> List<Pair> {
+  unicode.lower(names_file.utf8_lossy()).lines().map(line => pair_of(line, '\t'))
+}
+
+// The demo's pairs without its two mistakes.
+pub fn good_pairs() -> List<Pair> {
+  pairs = demo_pairs()
+  pairs[..60] + pairs[61..120] + pairs[121..]
+}
+
+// An index into `good_pairs()`.
+pub type Row = Int where 0 <= it < 152
+
+// Reads pairs that are written as "source=target,source=target".
+pub fn pairs_of(written: Str) -> List<Pair> { written.split(',').map(each => pair_of(each, '=')) }
+
+fn pair_of(written: Str, separator: u8) -> Pair {
+  (source, target) = written.cut(separator)
+  Pair { source, target: target else panic("a pair has two sides") }
+}
+
+pub fn swapped(pair: Pair) -> Pair { Pair { source: pair.target, target: pair.source } }
+
+// The lines count from 1.
+pub fn flagged(model: Model) -> List<Int> {
+  model.suspects().flat_map(suspect => suspect.rows).map(row => row + 1).sorted()
+}
+
+pub fn lines(first: Int, last: Int) -> List<Int> {
+  List.filled_by(last - first + 1, i => first + i)
+}
+
+pub fn best(model: Model, name: Str) -> Text { model.suggest(name)[0].spelling }
