@@ -446,6 +446,17 @@ pub fn Model.suggest(
     }
   }
 
+  // Nor does it have one that only flagged pairs have, if the unflagged pairs can spell the name.
+  claim every alignment: List<Piece> {
+    if @are_trusted(alignment)
+        and sources(alignment) == name.bytes
+        and not targets(alignment).is_empty() {
+      succeeds and every candidate in result {
+        candidate.basis is :recorded(_) or @are_trusted(candidate.alignment)
+      }
+    }
+  }
+
   proof @knows_its_placed_spellings(name)
   proof @knows_its_own_spellings(name)
   if name.is_empty() { fail :empty_name }
@@ -600,6 +611,17 @@ spec fn is_placed(piece: Piece, named: Map<Text, List<Example>>, misplaced: Set<
     any example in examples {
       not misplaced.has(example.pair) and example.alignment.has(piece)
     }
+  }
+}
+
+// Whether each of these pieces is in the alignment of a pair whose fit is 0 or more.
+pub spec fn Model.are_trusted(self, alignment: [Piece]) -> Bool {
+  every piece in alignment { is_trusted(piece, @examples) }
+}
+
+spec fn is_trusted(piece: Piece, named: Map<Text, List<Example>>) -> Bool {
+  any _, examples in named {
+    any example in examples { example.fit >= 0.0 and example.alignment.has(piece) }
   }
 }
 
