@@ -17,7 +17,7 @@ None.
 ## Other rules
 - Of a name's several recorded spellings, the commonest comes first, and in a tie the earliest. The others follow it, ahead of any prediction.
 - A flagged pair still comes first for its own name.
-- A pair with a negative fit doesn't teach the model about surroundings, whatever threshold is later passed to `suspects`. Its pieces still count as learned, but those that only such pairs have are a last resort.
+- A pair with a negative fit doesn't teach the model about surroundings, whatever threshold is later passed to `suspects`. Its pieces still count as learned, but those that only such pairs have are a last resort, for a name that the other pairs can't spell.
 - A pair in the wrong script gets the fit that it would have if no other pair used any of its pieces, and all of them are its `odd_pieces`.
 - A pair that's given several times counts once in learning. Its repeats only decide the order of that name's recorded spellings.
 - A piece has one character on at least one side. Its source is never empty, so an added letter joins its neighbor's group.

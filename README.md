@@ -79,6 +79,7 @@ Expectation-maximization aligns all the pairs again and again, until the pieces 
 - A candidate's alignment covers the name and the spelling, completely and in order, with learned correspondences alone. No spelling is empty.
 - No two candidates have the same spelling. There are from 1 to `limit` of them, and at most `beam_width` are predictions.
 - A training name is never refused. All of its recorded spellings, as far as `limit` allows, come before any prediction: the commonest first, and in a tie the earliest. Each says how many times it was given.
+- If the pieces of the pairs whose fit is 0 or more can give a name a spelling that isn't empty, every prediction for it is made of their pieces alone. So a pair that's flagged by default only helps with a name that the others can't spell.
 
 **Refusals**
 - If learned pieces can give a name a spelling that isn't empty, the name isn't refused, however narrow the beam.

@@ -62,7 +62,13 @@ pub type Model {
   speller: Speller,
   // If some pairs are in the wrong script, this has only the other pairs' pieces.
   placed_speller: Speller?,
+  // This has only the pieces of the pairs that aren't flagged.
+  trusted_speller: Speller,
 }
+  claim every piece in @trusted_speller.pieces { (@placed_speller else @speller).pieces.has(piece) }
+  claim every piece: Piece {
+    @trusted_speller.pieces.has(piece) == is_trusted(piece, @examples)
+  }
   claim if @placed_speller is some(placed) {
     every piece in placed.pieces { @speller.pieces.has(piece) }
   }
@@ -164,7 +170,8 @@ fn model_of(pairs: [Pair], misplaced: Set<Pair>, examples: [Example]) -> Model {
   // A likely mistake would spoil the spelling of every name that resembles it. Its pieces stay, as
   // a last resort, since they may be all that's known about a character.
   placed = examples.filter(example => not misplaced.has(example.pair))
-  trusted = placed.filter(example => example.fit >= break_even).map(example => example.alignment)
+  trusted = examples.filter(example => example.fit >= break_even)
+  alignments = trusted.map(example => example.alignment)
   named = by_name(examples)
   prove every example in placed {
     is_listed(example, named) and not misplaced.has(example.pair)
@@ -174,13 +181,23 @@ fn model_of(pairs: [Pair], misplaced: Set<Pair>, examples: [Example]) -> Model {
     every piece in example.alignment { is_placed(piece, named, misplaced) }
   }
 
+  prove every example in trusted { includes(placed, example) }
+  prove every example in trusted {
+    every piece in example.alignment { is_trusted(piece, named) }
+  }
+
   Model {
     pairs: proof_only(pairs),
     misplaced: proof_only(misplaced),
     examples: named,
     alphabet,
-    speller: Speller(pieces_of(examples), trusted),
-    placed_speller: if misplaced.is_empty() { none } else { Speller(pieces_of(placed), trusted) },
+    speller: Speller(pieces_of(examples), alignments),
+    placed_speller: if misplaced.is_empty() {
+      none
+    } else {
+      Speller(pieces_of(placed), alignments)
+    },
+    trusted_speller: Speller(pieces_of(trusted), alignments),
   }
 }
 
@@ -457,6 +474,7 @@ pub fn Model.suggest(
     }
   }
 
+  proof @knows_its_trusted_spellings(name)
   proof @knows_its_placed_spellings(name)
   proof @knows_its_own_spellings(name)
   if name.is_empty() { fail :empty_name }
@@ -506,8 +524,12 @@ fn Model.predicted(self, name: Str, beam_width: Positive) -> List<Candidate> fai
     name.char_list().get(index) == character and @is_stuck_at(name, index)
   }
 
-  claim if succeeds and @first_speller().can_sound(name.bytes) {
+  claim if succeeds and @right_script_speller().can_sound(name.bytes) {
     every candidate in result { @are_in_right_script(candidate.alignment) }
+  }
+
+  claim if succeeds and @trusted_speller.can_sound(name.bytes) {
+    every candidate in result { @are_trusted(candidate.alignment) }
   }
 
   found = @search(name, beam_width) catch stuck {
@@ -522,8 +544,9 @@ fn Model.predicted(self, name: Str, beam_width: Positive) -> List<Candidate> fai
   })
 }
 
-// Pairs in the wrong script only help with a name that the others can't spell. A low weight for
-// their pieces wouldn't do, since a good piece that's rare or out of context can score lower still.
+// Flagged pairs only help with a name that the others can't spell, and those in the wrong script
+// come last of all. A low weight for their pieces wouldn't do, since good pieces that are rare or
+// out of context can score lower still.
 fn Model.search(self, name: Str, beam_width: Positive) -> List<Found> fails Stuck {
   claim fails == not @speller.can_spell(name.bytes)
   claim if fails Stuck { offset } { @speller.stops_at(name.bytes, offset) }
@@ -534,8 +557,18 @@ fn Model.search(self, name: Str, beam_width: Positive) -> List<Found> fails Stuc
 
   claim if succeeds and @speller.can_sound(name.bytes) { not result.is_empty() }
 
-  claim if succeeds and @first_speller().can_sound(name.bytes) {
+  claim if succeeds and @right_script_speller().can_sound(name.bytes) {
     every found in result { @are_in_right_script(found.alignment) }
+  }
+
+  claim if succeeds and @trusted_speller.can_sound(name.bytes) {
+    every found in result { @are_trusted(found.alignment) }
+  }
+
+  trusted = @trusted_speller.search(name, beam_width) catch _ { List<Found>() }
+  if not trusted.is_empty() {
+    proof @speller.can_spell_sources(trusted[0].alignment)
+    return trusted
   }
 
   if @placed_speller is some(placed) {

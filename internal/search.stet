@@ -9,8 +9,8 @@ import ./context { Contexts, State }
 import ./numbers { Positive, log_add }
 import ./pieces { Piece, sources, targets }
 
-// Scales the probability of a piece that none of the alignments had, so that it only wins when
-// there's no other. Smoothing alone would rank it with the pieces that were seen once.
+// Scales the probability of a piece that none of the alignments had, so that it seldom wins where
+// there's another. Smoothing alone would rank it with the pieces that were seen once.
 const last_resort = 0.001
 
 pub type Speller {

@@ -39,8 +39,8 @@ spec fn are_in_order_given(examples: [Example]) -> Bool {
   }
 }
 
-// The speller that's tried first.
-spec fn Model.first_speller(self) -> Speller { @placed_speller else @speller }
+// The speller that has just the pieces of the pairs in the right script.
+spec fn Model.right_script_speller(self) -> Speller { @placed_speller else @speller }
 
 proof fn Model.knows_its_own_spellings(self, name: Str) {
   claim every alignment: List<Piece> {
@@ -59,9 +59,20 @@ proof fn Model.knows_its_placed_spellings(self, name: Str) {
   claim every alignment: List<Piece> {
     if @are_in_right_script(alignment) and sources(alignment) == name.bytes {
       @makes_up(alignment, name)
-        and (targets(alignment).is_empty() or @first_speller().can_sound(name.bytes))
+        and (targets(alignment).is_empty() or @right_script_speller().can_sound(name.bytes))
     }
   } by {
-    @first_speller().can_spell_sources(alignment)
+    @right_script_speller().can_spell_sources(alignment)
+  }
+}
+
+proof fn Model.knows_its_trusted_spellings(self, name: Str) {
+  claim every alignment: List<Piece> {
+    if @are_trusted(alignment) and sources(alignment) == name.bytes {
+      @makes_up(alignment, name)
+        and (targets(alignment).is_empty() or @trusted_speller.can_sound(name.bytes))
+    }
+  } by {
+    @trusted_speller.can_spell_sources(alignment)
   }
 }
