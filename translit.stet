@@ -42,7 +42,8 @@ pub data Example {
   alignment: List<Piece>,
   // How well the other pairs bear the alignment out, in bits for each character. Below zero, the
   // two spellings are likelier to be unrelated than to be the same name. Nothing bears out a pair
-  // that's in the wrong script, so its fit is below zero and all of its pieces are odd.
+  // that's in the wrong script, so its fit is below zero and all of its pieces are odd. Two pairs
+  // with the same source or the same target don't bear each other out.
   fit: F64,
   // The pieces that count against it, since the other pairs use them less often than chance would.
   odd_pieces: List<Piece>,

@@ -1,10 +1,12 @@
 // Measures how well each training pair's alignment agrees with the others.
 //
 // The aligner can cut up any pair, even two unrelated names, by making up pieces. So a pair can't
-// vouch for itself here, and each of its pieces is judged only by the other pairs' use of it.
+// vouch for itself here, and nor can a pair with the same source or the same target, which would
+// get the same made-up pieces. Its witnesses are the pairs that differ from it on both sides, and
+// each of its pieces is judged only by their use of it.
 
 import ./numbers { log_add }
-import ./pieces { Piece }
+import ./pieces { Piece, spelling_of }
 
 pub data Fit {
   // The mean of the evidence for the pieces, in bits for each character of the pair. Below zero,
@@ -15,7 +17,8 @@ pub data Fit {
 }
 
 // Returns the fit of each alignment, and then of each that's `misplaced`, in the wrong script.
-// Those bear nothing out, and nothing bears them out. No alignment may be empty.
+// Those bear nothing out, and nothing bears them out. No alignment may be empty, and no two may be
+// of the same pair.
 pub fn fits(alignments: [List<Piece>], misplaced: [List<Piece>]) -> List<Fit> {
   claim result.size == alignments.size + misplaced.size
   claim every i, alignment in misplaced {
@@ -33,8 +36,29 @@ pub fn fits(alignments: [List<Piece>], misplaced: [List<Piece>]) -> List<Fit> {
     }
   }
 
-  alignments.map(alignment => census.fit(alignment))
-    + misplaced.map(alignment => census.unsupported(alignment))
+  (by_source, by_target) =
+    (shared_sides(alignments, name_of), shared_sides(alignments, spelling_of))
+  alignments.map(
+    alignment => census.fit(
+      alignment,
+      by_source.get(name_of(alignment)),
+      by_target.get(spelling_of(alignment)),
+    )
+  ) + misplaced.map(alignment => census.unsupported(alignment))
+}
+
+fn name_of(alignment: [Piece]) -> Text { alignment.map(piece => piece.source).join("") }
+
+// For each text that several pairs have on one side, counts the pieces of those pairs.
+fn shared_sides(alignments: [List<Piece>], side: fn([Piece]) -> Text) -> Map<Text, Tally<Piece>> {
+  var sides = Tally<Text> {}, shared = Map<Text, Tally<Piece>>()
+  for alignment in alignments { sides.add(side(alignment)) }
+  for alignment in alignments {
+    text = side(alignment)
+    if sides.count(text) > 1.0 { shared.get_or_insert(text, Tally {}).add_all(alignment) }
+  }
+
+  shared
 }
 
 type Tally<T: Key + Copy + Owned> { counts: Map<T, Int> = Map(), total: F64 = 0.0 }
@@ -56,6 +80,8 @@ fn Tally.add_all(edit self, items: [T]) {
 
   for item in items { @add(item) }
 }
+
+fn Tally.count(self, item: T) -> F64 { F64(@counts.get(item) else 0) }
 
 fn Tally.frequency(self, item: T) -> F64 {
   proved require @counts.has(item)
@@ -99,21 +125,33 @@ fn Census.log_chance(self, piece: Piece) -> F64 {
     + piece.target.char_list().sum(character => @target_characters.frequency(character).ln())
 }
 
-// The evidence for a piece is how much more often the other pairs use it than chance would. As in
+// The evidence for a piece is how much more often the witnesses use it than chance would. As in
 // Witten-Bell smoothing, each different piece adds one use that's spread by chance. So a piece that
-// no other pair has counts against this one, and the more so if new pieces are rare.
-fn Census.fit(self, alignment: [Piece]) -> Fit {
+// no witness has counts against the pair, and the more so if new pieces are rare.
+//
+// The two tallies are of the pairs that have this source and this target, if there are several.
+fn Census.fit(
+  self,
+  alignment: [Piece],
+  same_source: read Tally<Piece>?,
+  same_target: read Tally<Piece>?,
+) -> Fit {
   proved require @has_all(alignment)
 
   var own = Tally<Piece> {}
   own.add_all(alignment)
 
+  // The pair's own pieces are in both of these, so they're taken away twice and put back once.
+  with_source = same_source else own
+  with_target = same_target else own
+
   kinds = F64(@pieces.counts.size)
-  log_total = (@pieces.total - own.total + kinds).ln()
+  log_total = (@pieces.total - with_source.total - with_target.total + own.total + kinds).ln()
   var evidence = 0.0, odd_pieces = List<Piece>()
   for piece in alignment {
-    other_uses = F64(@pieces.counts[piece] - own.counts[piece])
-    log_ratio = log_add(other_uses.ln() - @log_chance(piece), kinds.ln()) - log_total
+    uses =
+      @pieces.count(piece) - with_source.count(piece) - with_target.count(piece) + own.count(piece)
+    log_ratio = log_add(uses.ln() - @log_chance(piece), kinds.ln()) - log_total
     if log_ratio < 0.0 { odd_pieces.push(piece) }
     evidence += log_ratio
   }

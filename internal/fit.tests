@@ -36,15 +36,27 @@ fn characters_in(alignment: [Piece]) -> F64 {
   F64(alignment.map(piece => piece.source + piece.target).join("").char_count())
 }
 
-test "a pair's fit is what the other pairs make of its pieces" (
+fn sides_of(alignment: [Piece]) -> (Text, Text) {
+  (alignment.map(piece => piece.source).join(""), alignment.map(piece => piece.target).join(""))
+}
+
+// `learn` aligns a repeated pair only once.
+fn of_different_pairs(training: Training) -> List<List<Piece>> {
+  Map.of(training.map(alignment_of), alignment => (sides_of(alignment), alignment)).values()
+}
+
+test "a pair's fit is what the pairs that differ on both sides make of its pieces" (
   training: Training,
   wrong: List<Kinds>,
 ) {
-  alignments = training.map(alignment_of)
+  alignments = of_different_pairs(training)
   all = alignments.flat_map(alignment => alignment)
   found = fits(alignments, wrong.map(alignment_of))
   for i, alignment in alignments {
-    others = (alignments[..i] + alignments[i + 1..]).flat_map(other => other)
+    (source, target) = sides_of(alignment)
+    others = alignments
+      .filter(other => sides_of(other).0 != source and sides_of(other).1 != target)
+      .flat_map(other => other)
     bits = alignment.sum(piece => plain_ratio(piece, others, all).log2())
     expect (found[i].bits - bits / characters_in(alignment)).abs() < 1e-9
 
