@@ -1,6 +1,7 @@
 // Tests on lists whose good rows have the same spaces, hyphens or digits on both sides.
 
-import translit
+import random
+import translit { Pair }
 import ./helpers { best, good_pairs, pairs_of }
 
 test "a number that was only ever copied isn't changed" {
@@ -8,4 +9,33 @@ test "a number that was only ever copied isn't changed" {
   model = translit.learn(good_pairs() + numbered)
   expect best(model, "ufa-47") == "уфа-47"
   expect best(model, "omsk-3") == "омск-3"
+}
+
+// What a good row may have on both sides.
+const marks = " -.(0123456789"
+
+fn drawn_marks(edit rng: random.Rng, most: Size) -> Text {
+  List.filled_by(rng.below(most + 1), _ => "{Char(marks[rng.below(marks.size)])}").join("")
+}
+
+// The demo's good pairs, of which a few have marks before the name, or after it.
+fn marked_pairs(seed: u32) -> List<Pair> {
+  var rng = random.new(seed), pairs = good_pairs()
+  for _ in 0..=rng.below(4) {
+    (row, before, after) =
+      (rng.below(pairs.size), drawn_marks(edit rng, 2), drawn_marks(edit rng, 10))
+    edit pair = pairs[row]
+    pair = Pair { source: before + pair.source + after, target: before + pair.target + after }
+  }
+
+  pairs
+}
+
+test "a character that's always copied is learned as itself alone" (seed: u32) {
+  set_time_limit(120s)
+  for piece in translit.learn(marked_pairs(seed)).correspondences() {
+    if marks.chars.any(mark => (piece.source + piece.target).char_list().has(mark)) {
+      expect piece.source == piece.target
+    }
+  }
 }
