@@ -1,9 +1,10 @@
 // Finds out which groups of characters correspond, by expectation-maximization.
 //
-// At first, every alignment of a pair is as likely as any other. Each round counts how often each
-// piece is expected to be used, and makes those counts the next round's probabilities. So the
-// pieces that many pairs agree on win out.
+// At first, all that's assumed is that a kept character stands for itself. Each round counts how
+// often each piece is expected to be used, and makes those counts the next round's probabilities.
+// So the pieces that many pairs agree on win out.
 
+import ./kept { Kept }
 import ./lattice { Lattice, Span }
 import ./numbers { Positive, are_increasing }
 import ./pieces { Pair, Piece, covers }
@@ -11,11 +12,22 @@ import ./pieces { Pair, Piece, covers }
 // No piece's count falls to zero, so that no alignment becomes impossible.
 const least_count = 1e-30
 
+// Multiplies the weight of a kept character that stands for itself. Otherwise rare characters go
+// into the fewest pieces, so that "-35" is cut as "-→-3" and "35→5".
+const kept_favor = 1000.0
+
 // A pair's lattice, as an index into `Corpus.lattices`, and the number of each edge's piece.
 type Choices { lattice: Size, piece_of_edge: List<u32> }
 
-// Every way to align every pair. `lengths` has an entry for each piece that any of them uses.
-type Corpus { lattices: List<Lattice>, pairs: List<Choices>, lengths: List<F64> }
+// Every way to align every pair.
+type Corpus {
+  lattices: List<Lattice>,
+  pairs: List<Choices>,
+  // These two have an entry for each piece that any of the ways uses.
+  lengths: List<F64>,
+  log_favors: List<F64>,
+}
+  claim @log_favors.size == @lengths.size
   claim every choices in @pairs { choices.are_valid(@lattices, @lengths.size) }
 
 spec fn Choices.are_valid(self, lattices: [Lattice], piece_count: Int) -> Bool {
@@ -41,7 +53,7 @@ pub fn align(pairs: [Pair], max_group: Positive, rounds: Positive) -> List<List<
   }
 
   corpus = Corpus(pairs, max_group)
-  var log_weights = List.filled(corpus.lengths.size, 0.0)
+  var log_weights = corpus.log_favors
   for _ in 0..rounds {
     invariant log_weights.size == corpus.lengths.size
 
@@ -97,7 +109,10 @@ fn Corpus.new(pairs: [Pair], max_group: Positive) -> Corpus {
     choices.push(Choices { lattice, piece_of_edge })
   }
 
-  Corpus { lattices, pairs: choices, lengths }
+  kept = Kept(pairs)
+  log_favors = piece_numbers.keys()
+    .map(((source, target)) => if kept.has(source, target) { kept_favor.ln() } else { 0.0 })
+  Corpus { lattices, pairs: choices, lengths, log_favors }
 }
 
 // A piece's probability is raised to the power of its length. Otherwise long pieces would win just
@@ -119,7 +134,10 @@ fn Corpus.improved(self, log_weights: [F64]) -> List<F64> {
   }
 
   total = counts.sum()
-  List.filled_by(counts.size, piece => (counts[piece] / total).ln() * @lengths[piece])
+  List.filled_by(
+    counts.size,
+    piece => (counts[piece] / total).ln() * @lengths[piece] + @log_favors[piece],
+  )
 }
 
 // Where one piece ends and the next begins, in bytes.

@@ -45,7 +45,7 @@ test "the pairs are aligned by the weights of just as many rounds as were asked 
   })
 
   corpus = Corpus(pairs, 3)
-  var weights = List.filled(corpus.lengths.size, 0.0)
+  var weights = corpus.log_favors
   for rounds in 1..=12 {
     weights = corpus.improved(weights)
     expect align(pairs, 3, rounds)

@@ -11,6 +11,10 @@ test "a number that was only ever copied isn't changed" {
   expect best(model, "omsk-3") == "омск-3"
 }
 
+test "a letter that's added before a number doesn't join it" {
+  expect best(translit.learn(good_pairs() + pairs_of("lazar1=лазарь1")), "ivan1") == "иван1"
+}
+
 // What a good row may have on both sides.
 const marks = " -.(0123456789"
 
