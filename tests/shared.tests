@@ -2,7 +2,7 @@
 
 import random
 import translit { Pair }
-import ./helpers { best, good_pairs, pairs_of }
+import ./helpers { best, flagged, good_pairs, pairs_of }
 
 test "a number that was only ever copied isn't changed" {
   numbered = pairs_of("arzamas-16=арзамас-16,omsk-47=омск-47,ufa-35=уфа-35")
@@ -13,6 +13,11 @@ test "a number that was only ever copied isn't changed" {
 
 test "a letter that's added before a number doesn't join it" {
   expect best(translit.learn(good_pairs() + pairs_of("lazar1=лазарь1")), "ivan1") == "иван1"
+}
+
+test "a good pair isn't flagged for a number that no other has" {
+  numbered = each("lev 123=лев 123", "ivan 1905-12-31=иван 1905-12-31")
+  expect flagged(translit.learn(good_pairs() + pairs_of(numbered))) == []
 }
 
 // What a good row may have on both sides.
