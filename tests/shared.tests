@@ -1,7 +1,7 @@
 // Tests on lists whose good rows have the same spaces, hyphens or digits on both sides.
 
 import random
-import translit { Pair }
+import translit { Pair, Piece }
 import ./helpers { best, flagged, good_pairs, pairs_of }
 
 test "a number that was only ever copied isn't changed" {
@@ -23,6 +23,10 @@ test "a good pair isn't flagged for a number that no other has" {
 // What a good row may have on both sides.
 const marks = " -.(0123456789"
 
+fn has_a_mark(piece: Piece) -> Bool {
+  (piece.source + piece.target).chars.any(character => marks.char_list().has(character))
+}
+
 fn drawn_marks(edit rng: random.Rng, most: Size) -> Text {
   List.filled_by(rng.below(most + 1), _ => "{Char(marks[rng.below(marks.size)])}").join("")
 }
@@ -43,8 +47,18 @@ fn marked_pairs(seed: u32) -> List<Pair> {
 test "a character that's always copied is learned as itself alone" (seed: u32) {
   set_time_limit(120s)
   for piece in translit.learn(marked_pairs(seed)).correspondences() {
-    if marks.chars.any(mark => (piece.source + piece.target).char_list().has(mark)) {
-      expect piece.source == piece.target
-    }
+    expect piece.source == piece.target or not has_a_mark(piece)
   }
+}
+
+test "a character that's always copied never counts against a good pair" (seed: u32) {
+  set_time_limit(120s)
+  for example in translit.learn(marked_pairs(seed)).suspects(F64.infinity()) {
+    expect example.fit >= 0.0 and not example.odd_pieces.any(has_a_mark)
+  }
+}
+
+test "shared characters don't excuse a mistake, a half-copied name or an unknown copy" {
+  wrong = each("vadim 1905=людмила 1905", "ivan petrov=иван petrov", "山田=山田")
+  expect flagged(translit.learn(good_pairs() + pairs_of(wrong))) == [153]
 }
