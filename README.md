@@ -66,7 +66,7 @@ In a list between two scripts, a row whose columns are swapped, or that has one 
 - A row that has none of either column's letters. If no good row has those characters, the pairs can't tell a copied 山田/山田 from a correct 1905/1905.
 
 ## How it works
-Expectation-maximization aligns all the pairs again and again, until the pieces that they agree on win out. It favors spelling a *kept* character as itself: one that's in the target of at least three quarters of the pairs whose source has it, as digits and hyphens often are. An n-gram model then learns which pieces follow which, so "c" can be spelled one way before "e" and another before "a". A beam search uses that to spell a name. A pair's fit is how much more often the other pairs use its pieces than chance would. Pairs with the same source or the same target as it are left out, so rows that all say "unknown" can't bear each other out.
+Expectation-maximization aligns all the pairs again and again, until the pieces that they agree on win out. It favors spelling a *kept* character as itself: one that's in the target of at least three quarters of the pairs whose source has it, as digits and hyphens often are. An n-gram model then learns which pieces follow which, so "c" can be spelled one way before "e" and another before "a". A beam search uses that to spell a name. A pair's fit is how much more often the other pairs use its pieces than chance would. Pairs with the same source or the same target as it are left out, so rows that all say "unknown" can't bear each other out. A kept character that's spelled as itself never counts against a pair, unless the pair is a copy.
 
 ## What's proved
 **No call panics, and every call ends,** unless memory runs out. That doesn't cover the demo.

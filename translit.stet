@@ -16,6 +16,7 @@ part internal/translit_proofs
 
 import ./internal/aligner
 import ./internal/fit
+import ./internal/kept { Kept }
 import ./internal/lists { different, has_no_repeats }
 import ./internal/numbers { are_increasing }
 import ./internal/pieces { covers, sources, targets }
@@ -236,7 +237,7 @@ fn aligned_examples(pairs: [Pair], misplaced: Set<Pair>, options: Options) -> Li
   // The prover finds this by itself, but slowly.
   prove every pair in distinct_pairs { pairs.has(pair) }
 
-  fits = fit.fits(placed, apart)
+  fits = fit.fits(placed, apart, Kept(placed_pairs))
   examples = List.filled_by(distinct_pairs.size, i => Example {
     pair: distinct_pairs[i],
     rows: rows[distinct_pairs[i]],

@@ -5,6 +5,7 @@
 // get the same made-up pieces. Its witnesses are the pairs that differ from it on both sides, and
 // each of its pieces is judged only by their use of it.
 
+import ./kept { Kept }
 import ./numbers { log_add }
 import ./pieces { Piece, spelling_of }
 
@@ -19,7 +20,7 @@ pub data Fit {
 // Returns the fit of each alignment, and then of each that's `misplaced`, in the wrong script.
 // Those bear nothing out, and nothing bears them out. No alignment may be empty, and no two may be
 // of the same pair.
-pub fn fits(alignments: [List<Piece>], misplaced: [List<Piece>]) -> List<Fit> {
+pub fn fits(alignments: [List<Piece>], misplaced: [List<Piece>], kept: Kept) -> List<Fit> {
   claim result.size == alignments.size + misplaced.size
   claim every i, alignment in misplaced {
     result[alignments.size + i].bits < 0.0 and result[alignments.size + i].odd_pieces == alignment
@@ -36,15 +37,14 @@ pub fn fits(alignments: [List<Piece>], misplaced: [List<Piece>]) -> List<Fit> {
     }
   }
 
-  (by_source, by_target) =
-    (shared_sides(alignments, name_of), shared_sides(alignments, spelling_of))
-  alignments.map(
-    alignment => census.fit(
-      alignment,
-      by_source.get(name_of(alignment)),
-      by_target.get(spelling_of(alignment)),
-    )
-  ) + misplaced.map(alignment => census.unsupported(alignment))
+  by_source = shared_sides(alignments, name_of)
+  by_target = shared_sides(alignments, spelling_of)
+  judged = alignments.map(alignment => {
+    (source, target) = (name_of(alignment), spelling_of(alignment))
+    census.fit(alignment, by_source.get(source), by_target.get(target), kept)
+  })
+
+  judged + misplaced.map(alignment => census.unsupported(alignment))
 }
 
 fn name_of(alignment: [Piece]) -> Text { alignment.map(piece => piece.source).join("") }
@@ -135,6 +135,7 @@ fn Census.fit(
   alignment: [Piece],
   same_source: read Tally<Piece>?,
   same_target: read Tally<Piece>?,
+  kept: Kept,
 ) -> Fit {
   proved require @has_all(alignment)
 
@@ -147,11 +148,15 @@ fn Census.fit(
 
   kinds = F64(@pieces.counts.size)
   log_total = (@pieces.total - with_source.total - with_target.total + own.total + kinds).ln()
+  is_copy = name_of(alignment) == spelling_of(alignment)
   var evidence = 0.0, odd_pieces = List<Piece>()
   for piece in alignment {
     uses =
       @pieces.count(piece) - with_source.count(piece) - with_target.count(piece) + own.count(piece)
     log_ratio = log_add(uses.ln() - @log_chance(piece), kinds.ln()) - log_total
+
+    // A kept character needs no witness. But a copy keeps everything, so that's no excuse for one.
+    if log_ratio < 0.0 and kept.has(piece.source, piece.target) and not is_copy { continue }
     if log_ratio < 0.0 { odd_pieces.push(piece) }
     evidence += log_ratio
   }

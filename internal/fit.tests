@@ -1,10 +1,17 @@
+import ./pieces { Pair }
+
 table Kind | source: Str | target: Str {
   a_x      | "a"         | "x"
   a_xy     | "a"         | "xж"
   b_y      | "é"         | "ж"
   b_silent | "é"         | ""
   ab_x     | "aé"        | "x"
+  x_x      | "x"         | "x"
+  hyphen   | "-"         | "-"
 }
+
+// Of the two pieces that copy their character, only one is kept.
+fn kept_hyphen() -> Kept { Kept([Pair { source: "-", target: "-" }]) }
 
 type Kinds = List<Kind> where 1 <= it.size <= 6
 type Training = List<Kinds> where 1 <= it.size <= 8
@@ -51,19 +58,23 @@ test "a pair's fit is what the pairs that differ on both sides make of its piece
 ) {
   alignments = of_different_pairs(training)
   all = alignments.flat_map(alignment => alignment)
-  found = fits(alignments, wrong.map(alignment_of))
+  found = fits(alignments, wrong.map(alignment_of), kept_hyphen())
   for i, alignment in alignments {
     (source, target) = sides_of(alignment)
     others = alignments
       .filter(other => sides_of(other).0 != source and sides_of(other).1 != target)
       .flat_map(other => other)
-    bits = alignment.sum(piece => plain_ratio(piece, others, all).log2())
+    counted = alignment.filter(
+      piece => piece.source != "-" or source == target or plain_ratio(piece, others, all) >= 1.0
+    )
+
+    bits = counted.sum(piece => plain_ratio(piece, others, all).log2())
     expect (found[i].bits - bits / characters_in(alignment)).abs() < 1e-9
 
     // Rounding decides a piece that's used exactly as often as chance would use it.
     clear = alignment.filter(piece => (plain_ratio(piece, others, all) - 1.0).abs() > 1e-9)
     expect found[i].odd_pieces.filter(piece => clear.has(piece))
-      == clear.filter(piece => plain_ratio(piece, others, all) < 1.0)
+      == clear.filter(piece => counted.has(piece) and plain_ratio(piece, others, all) < 1.0)
     expect found[i].odd_pieces.all(piece => alignment.has(piece))
   }
 }
@@ -73,7 +84,7 @@ test "a misplaced pair fits as if no other used its pieces" (training: Training,
   all = alignments.flat_map(alignment => alignment)
   kinds = F64(Set.of(all).size)
   bits = F64(misplaced.size) * (kinds / (F64(all.size) + kinds)).log2()
-  for found in fits(alignments, [misplaced, misplaced])[alignments.size..] {
+  for found in fits(alignments, [misplaced, misplaced], kept_hyphen())[alignments.size..] {
     expect (found.bits - bits / characters_in(misplaced)).abs() < 1e-9
   }
 }
