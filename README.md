@@ -52,8 +52,10 @@ A candidate has a `spelling`, an `alignment` (a list of pieces) and a `basis`. T
 - **Put pairs and names in one form first.** Characters are code points, exactly as given, so "S" and "s" are unrelated. The demo uses `unicode.lower` and `unicode.nfc`.
 - **Give it enough pairs.** A hundred or two go a long way between alphabets, and a syllabary needs more. With only a few dozen, a good pair may be flagged just because no other resembles it.
 - **The default `min_fit` finds gross mistakes,** such as an unrelated name or a row in the wrong script. A good pair's fit is usually 1 to 2, so raise it toward that to find single wrong letters.
+- **The fit can miss a mistake.** It's a mean over the pair, so leave off a long part that's always right, such as a date. And mistakes that are nearly the same on both sides can bear each other out.
+- **Raise `max_group` if one character stands for more than four,** as "张" does for "zhang". Otherwise the extra letters go to its neighbors.
 
-A model isn't saved, so keep the pairs and learn again. On one core, 9,000 names took about a second, and 100,000 longer ones half a minute and 400 MB. A suggestion took under a millisecond.
+A model isn't saved, so keep the pairs and learn again. On one core, 9,000 names took about a second, and 100,000 longer ones half a minute and 600 MB. A suggestion took under a millisecond.
 
 ## Rows in the wrong script
 In a list between two scripts, a row whose columns are swapped, or that has one column copied into the other, is flagged at the default `min_fit`. The other rows are learned as if it weren't there. It's still a recorded spelling of its own name, but its pieces are only used for a name that the other rows can't spell.
@@ -66,7 +68,11 @@ In a list between two scripts, a row whose columns are swapped, or that has one 
 - A row that has none of either column's letters. If no good row has those characters, the pairs can't tell a copied 山田/山田 from a correct 1905/1905.
 
 ## How it works
-Expectation-maximization aligns all the pairs again and again, until the pieces that they agree on win out. It favors spelling a *kept* character as itself: one that's in the target of at least three quarters of the pairs whose source has it, as digits and hyphens often are. An n-gram model then learns which pieces follow which, so "c" can be spelled one way before "e" and another before "a". A beam search uses that to spell a name. A pair's fit is how much more often the other pairs use its pieces than chance would. Pairs with the same source or the same target as it are left out, so rows that all say "unknown" can't bear each other out. A kept character that's spelled as itself never counts against a pair, unless the pair is a copy.
+Expectation-maximization aligns all the pairs again and again, until the pieces that they agree on win out. An n-gram model then learns which pieces follow which, so "c" can be spelled one way before "e" and another before "a". A beam search uses that to spell a name.
+
+A pair's fit is how much more often the other pairs use its pieces than chance would. Pairs that have its source or its target are left out, so rows that all say "unknown" don't bear each other out.
+
+A character is *kept* if at least three quarters of the pairs that have it in the source have it in the target too, as often with digits and hyphens. The aligner favors spelling it as itself, and that never counts against a pair unless its two sides are the same.
 
 ## What's proved
 **No call panics, and every call ends,** unless memory runs out. That doesn't cover the demo.
@@ -79,7 +85,7 @@ Expectation-maximization aligns all the pairs again and again, until the pieces 
 - A candidate's alignment covers the name and the spelling, completely and in order, with learned correspondences alone. No spelling is empty.
 - No two candidates have the same spelling. There are from 1 to `limit` of them, and at most `beam_width` are predictions.
 - A training name is never refused. All of its recorded spellings, as far as `limit` allows, come before any prediction: the commonest first, and in a tie the earliest. Each says how many times it was given.
-- If the pieces of the pairs whose fit is 0 or more can give a name a spelling that isn't empty, every prediction for it is made of their pieces alone. So a pair that's flagged by default only helps with a name that the others can't spell.
+- If the pieces of the pairs whose fit is 0 or more can give a name a spelling that isn't empty, every prediction for it is made of their pieces alone. For any other name, the pieces that only flagged pairs have may be used anywhere in it.
 
 **Refusals**
 - If learned pieces can give a name a spelling that isn't empty, the name isn't refused, however narrow the beam.
@@ -104,6 +110,7 @@ Expectation-maximization aligns all the pairs again and again, until the pieces 
 ## What's only tested
 - That the learned groups and the predictions are good, and that mistakes get a low fit and don't spoil similar names. The tests use a made-up custom of spelling with planted mistakes, and the demo's names.
 - That wrong rows are found in lists that don't meet the conditions above, that the other rows are learned just as they would be alone, and that the ordinary fit doesn't flag good rows for sharing characters. The tests spoil the demo's names in four scripts, two of them with many rare characters.
+- That pairs with the same source or target don't bear each other out, and that a kept character is learned as itself and doesn't count against a good pair.
 - The order and the shares of the predictions. A wide beam ranks spellings as trying every alignment does.
 - That the search's time grows only with the name's length. What's proved is that it keeps at most `beam_width` partial spellings at each position, not counting those that are silent so far.
 - That groups keep to `max_group`, that `rounds` is obeyed, and that a repeated pair counts once in learning.
