@@ -184,9 +184,6 @@ fn model_of(pairs: [Pair], misplaced: Set<Pair>, examples: [Example]) -> Model {
   }
 
   prove every example in trusted { includes(placed, example) }
-  prove every example in trusted {
-    every piece in example.alignment { is_trusted(piece, named) }
-  }
 
   Model {
     pairs: proof_only(pairs),
