@@ -148,6 +148,12 @@ test "between any two scripts, wrong rows are flagged and change no other flag" 
     == flagged(translit.learn(good, quick)) + lines(good.size + 1, good.size + wrong.size)
 }
 
+test "swapped rows with similar names don't outvote the good rows on their rare characters" {
+  faults = [0, 1, 2, 3, 4, 8, 11].map(row => (Row(row), Fault.swap))
+  (good, wrong) = Merged { from: :hangul, to: :han, ending: :date, faults }.rows()
+  expect flagged(translit.learn(good + wrong, quick)) == lines(146, 152)
+}
+
 // "joe" is flagged too, since no other good row has a "j".
 test "a copied row doesn't spell a letter that one good row has" {
   model = translit.learn(pairs_of("john=john,jim=jim") + demo_pairs() + pairs_of("joe=джо"))
