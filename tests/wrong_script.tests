@@ -154,6 +154,16 @@ test "swapped rows with similar names don't outvote the good rows on their rare 
   expect flagged(translit.learn(good + wrong, quick)) == lines(146, 152)
 }
 
+// The demo's names are partly in order, so neighbors share characters that no other row has.
+test "a swapped block of neighboring rows is flagged, wherever it is" {
+  set_time_limit(120s)
+  (first, count) = (each(0..=138), each(7, 14))
+  faults = List.filled_by(count, i => (Row(first + i), Fault.swap))
+  (good, wrong) = Merged { from: :hangul, to: :han, ending: :number, faults }.rows()
+  found = flagged(translit.learn(good + wrong, quick))
+  expect lines(good.size + 1, good.size + wrong.size).all(line => found.has(line))
+}
+
 // "joe" is flagged too, since no other good row has a "j".
 test "a copied row doesn't spell a letter that one good row has" {
   model = translit.learn(pairs_of("john=john,jim=jim") + demo_pairs() + pairs_of("joe=джо"))
