@@ -1,11 +1,12 @@
 # Notes
 
 ## Open questions about the spec
-Each example adds rows to the demo's good pairs.
+The first four questions' examples add rows to the demo's good pairs.
 1. **Should mistakes that are nearly the same on both sides be caught?** Only pairs with exactly the same source or target are kept from bearing each other out. With vadim/людмила and vadima/людмилы, one goes unflagged, and "vadimov" first gets "людмов". Three half-copied rows like "ivan petrov"/"иван petrov" aren't flagged either. The alternative is a measure of likeness, which would also flag more good names that are rare.
 2. **Should one bad part flag a pair whose other parts are good?** The fit is a mean. If every row ends with a date, "vadim 1807-8-8"/"людмила 1807-8-8" isn't flagged. The alternative is to judge a pair by its worst stretch, which would also flag good names with one irregular part.
 3. **Should a good pair that looks like a copied row be flagged?** Rules 8 and 9 pull both ways, and today it is. A lone 1905/1905 is flagged, since it looks just like a copied 山田/山田. So is 1905-07/1905-07 where hyphens are otherwise only in targets, and a lone "lev xiii"/"лев xiii", since other rows spell those letters differently. The alternative is to let such rows pass, along with the real copies that look like them.
 4. **Should a flagged pair's pieces be kept to the part of a name that needs them?** Today they may be used anywhere in a name that the unflagged pairs can't spell. With manfred/юлия and joe/джо both flagged, "jalfred" first gets "джаля". The alternative is to rank by fewest such characters first, and only then by probability.
+5. **Is the limit on a swapped block acceptable?** In a made-up list of 200 names from hanja to hangul, swapping all the rows with one surname left some unflagged more often than not, since no good row has that surname. README.md gives this as a limit of the one simple rule. The alternative is to find the best split of all the characters into two scripts, which is a harder rule to state.
 
 ## Rules that must always hold
 1. An alignment accounts for every character of the name and of the spelling, once and in order.

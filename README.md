@@ -60,11 +60,12 @@ A model isn't saved, so keep the pairs and learn again. On one core, 9,000 names
 ## Rows in the wrong script
 In a list between two scripts, a row whose columns are swapped, or that has one column copied into the other, is flagged at the default `min_fit`. The other rows are learned as if it weren't there. It's still a recorded spelling of its own name, but its pieces are only used for a name that the other rows can't spell.
 
-**The rule: a row is flagged if one side has letters of the other column, and none of its own.** A column's letters are the characters that are only in that column, in at least three quarters of the different pairs that have them. Copies, and pairs that run against the rest of the list, are left out of that count. A character that's on both sides of a row doesn't count as that side's own letter. Spaces, hyphens and digits that the columns share are nobody's letters.
+**The rule: a row is flagged if one side has letters of the other column, and none of its own.** A column's letters are the characters that are only in that column, in at least three quarters of the different pairs that have them. Copies, and pairs that run against the rest of the list, are left out of that count, again and again until the rest agree. A character that's on both sides of a row doesn't count as that side's own letter. Spaces, hyphens and digits that the columns share are nobody's letters.
 
 **Its limit.** The rule leaves these rows to the ordinary fit, where several alike can bear each other out and go unflagged:
 - All of them, if it would flag more than one for every three that were counted. So it finds up to about a quarter of a list, and when half are swapped, it flags neither half.
 - All of them, unless each column is mostly made of its own letters. That leaves alone a list between two spellings in one script.
+- Swapped rows that outvote the good rows on a character of each side. That takes two scripts with many rare characters, as when all the rows with one surname are swapped in a list from hanja to hangul.
 - A row that has none of either column's letters. If no good row has those characters, the pairs can't tell a copied 山田/山田 from a correct 1905/1905.
 
 ## How it works

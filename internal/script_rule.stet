@@ -51,7 +51,16 @@ pub spec fn is_counted(pair: Pair, pairs: [Pair]) -> Bool {
     and agreement(:source, pair, pairs) + agreement(:target, pair, pairs) >= 0
 }
 
-pub spec fn counted(pairs: [Pair]) -> [Pair] { pairs.filter(pair => is_counted(pair, pairs)) }
+pub spec fn sifted(pairs: [Pair]) -> [Pair] { pairs.filter(pair => is_counted(pair, pairs)) }
+
+// What's left is sifted again, until none of it runs against the rest.
+pub spec fn counted(pairs: [Pair]) -> [Pair] {
+  claim result.size <= pairs.size
+  claim every pair in result { pairs.has(pair) }
+  decreases pairs.size
+
+  if sifted(pairs).size < pairs.size { counted(sifted(pairs)) } else { pairs }
+}
 
 // Whether the character is only in this column, in three quarters of the voters that have it.
 pub spec fn is_letter(side: Side, voters: [Pair], character: Char) -> Bool {

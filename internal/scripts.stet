@@ -116,9 +116,27 @@ pub fn misplaced(pairs: [Pair]) -> Set<Pair> {
   if 3 * wrong.size > voters.size { Set() } else { wrong }
 }
 
+// One sifting isn't enough, since a wrong pair can get through it with the support of others that
+// don't.
 fn voters_among(sides: [Sides]) -> List<Sides> {
   proved require sides.size < set_capacity
   claim whole_pairs(result) == rule.counted(whole_pairs(sides))
+
+  var voters = copy sides
+  loop {
+    invariant voters.size < set_capacity
+    invariant rule.counted(whole_pairs(voters)) == rule.counted(whole_pairs(sides))
+    decreases voters.size
+
+    left = sifted(voters)
+    if left.size == voters.size { return voters }
+    voters = left
+  }
+}
+
+fn sifted(sides: [Sides]) -> List<Sides> {
+  proved require sides.size < set_capacity
+  claim whole_pairs(result) == rule.sifted(whole_pairs(sides)) and result.size <= sides.size
 
   census = Census(sides)
   voters = sides.filter(pair => pair.may_vote(census))
