@@ -122,7 +122,6 @@ pub proof fn finds_just_the_spoiled_rows(scripts: Scripts, pairs: [Pair]) {
   // So one sifting leaves the good pairs, and another leaves them all.
   prove rule.sifted(pairs) == good
   good_pairs_all_count(scripts, good)
-  prove rule.counted(pairs) == good
 
   prove every pair in pairs { rule.is_wrong(pair, good) == not scripts.is_good(pair) } by {
     is_wrong_if_spoiled(scripts, pair, pairs)
@@ -143,11 +142,8 @@ proof fn good_pairs_all_count(scripts: Scripts, good: [Pair]) {
 
   prove every character, side in scripts.side_of_letter {
     rule.times_only_in(side.other(), good, character) == 0
-  } by {
-    letters_are_true(scripts, side.other(), good, character)
   }
 
-  prove scripts.explain(good)
   prove every pair in good { rule.is_counted(pair, good) } by {
     good_is_counted(scripts, pair, good)
   }

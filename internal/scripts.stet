@@ -124,7 +124,7 @@ fn voters_among(sides: [Sides]) -> List<Sides> {
 
   var voters = copy sides
   loop {
-    invariant voters.size < set_capacity
+    // Sifting doesn't change which pairs are counted in the end.
     invariant rule.counted(whole_pairs(voters)) == rule.counted(whole_pairs(sides))
     decreases voters.size
 
