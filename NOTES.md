@@ -1,12 +1,7 @@
 # Notes
 
 ## Open questions about the spec
-The first four questions' examples add rows to the demo's good pairs.
-1. **Should mistakes that are nearly the same on both sides be caught?** Only pairs with exactly the same source or target are kept from bearing each other out. With vadim/людмила and vadima/людмилы, one goes unflagged, and "vadimov" first gets "людмов". Three half-copied rows like "ivan petrov"/"иван petrov" aren't flagged either. The alternative is a measure of likeness, which would also flag more good names that are rare.
-2. **Should one bad part flag a pair whose other parts are good?** The fit is a mean. If every row ends with a date, "vadim 1807-8-8"/"людмила 1807-8-8" isn't flagged. The alternative is to judge a pair by its worst stretch, which would also flag good names with one irregular part.
-3. **Should a good pair that looks like a copied row be flagged?** Rules 8 and 9 pull both ways, and today it is. A lone 1905/1905 is flagged, since it looks just like a copied 山田/山田. So is 1905-07/1905-07 where hyphens are otherwise only in targets, and a lone "lev xiii"/"лев xiii", since other rows spell those letters differently. The alternative is to let such rows pass, along with the real copies that look like them.
-4. **Should a flagged pair's pieces be kept to the part of a name that needs them?** Today they may be used anywhere in a name that the unflagged pairs can't spell. With manfred/юлия and joe/джо both flagged, "jalfred" first gets "джаля". The alternative is to rank by fewest such characters first, and only then by probability.
-5. **Is the limit on a swapped block acceptable?** In a made-up list of 200 names from hanja to hangul, swapping all the rows with one surname left some unflagged more often than not, since no good row has that surname. README.md gives this as a limit of the one simple rule. The alternative is to find the best split of all the characters into two scripts, which is a harder rule to state.
+None.
 
 ## Rules that must always hold
 1. An alignment accounts for every character of the name and of the spelling, once and in order.
@@ -19,6 +14,13 @@ The first four questions' examples add rows to the demo's good pairs.
 8. A few swapped or copied rows in a list between two scripts are flagged: at least while they're no more than a tenth of the different pairs, and within the limit that README.md gives. They don't put the wrong script into the first spelling of a name that the good rows can spell and that I didn't record.
 9. A good pair isn't flagged just because its two sides share characters.
 
+When names are taken as written, those all hold apart from case and copied separators, and so do these:
+
+10. A known word keeps its spelling inside a longer name. Unless I recorded that whole name, the first candidate gives the word the spelling that ranks first among its unflagged rows.
+11. An alignment covers the name exactly as I typed it and the spelling exactly as I get it, capitals and separators included.
+12. Apart from rows that match exactly, changing a name's case changes only the case of its candidates.
+13. A separator that I named never gets a name refused. It's copied only where my unflagged rows don't teach it, the alignment marks it, and nothing else is ever copied.
+
 ## Other rules
 - Of a name's several recorded spellings, the commonest comes first, and in a tie the earliest. The others follow it, ahead of any prediction.
 - A flagged pair still comes first for its own name.
@@ -29,3 +31,14 @@ The first four questions' examples add rows to the demo's good pairs.
 - If a target is more than `max_group` times as long as its source, that pair's groups stretch to fit, so that every pair aligns.
 - An alignment of a training pair stays within 32 characters of an even pace through the target. Only a pair far longer than a name could notice.
 - A character counts as seen only if a source had it. One that only targets had is unseen.
+- Only pairs with exactly the same source or target are kept from bearing each other out. Mistakes that are nearly the same, such as vadim/людмила and vadima/людмилы, may go unflagged.
+- A good pair that looks like a copied row is flagged, such as a lone 1905/1905 or "lev xiii"/"лев xiii".
+
+When names are taken as written:
+- Rows that differ only in case are repeats of one pair, and `:recorded(times)` counts them all. Among the rows that match exactly, only those rows decide the order, and which capitals a spelling gets.
+- Each way that a flagged pair was written is a suspect of its own, with its own rows. They all have the same fit.
+- A known word's spellings are weighted by their rank alone, and not by their counts or their neighbors.
+- As few separators are copied as possible. One that's only taught as dropped is copied if the name has nothing but separators.
+- Beside a known word, a group fits only if it leaves that word's spelling alone. So " "→"ь-" doesn't fit after one, and "a "→"а" only fits if the word's own last piece is a→а.
+- A word between copied separators is never spelled as nothing, unless it has no other spelling.
+- A word of the spelling that starts in a separator follows the name's next word, or else its last.
