@@ -14,7 +14,7 @@ pub fn suggest_for_training_name(
   limit: Positive,
   beam_width: Positive,
 ) -> List<Candidate> {
-  require row < pairs.size
+  require row < pairs.size, options.names is :exact
   require pairs.all(pair => not pair.source.is_empty() and not pair.target.is_empty())
   claim succeeds
   claim if succeeds {
@@ -32,7 +32,7 @@ pub fn suspects_of_spoiled_list(
   options: Options,
   scripts: ProofOnly<Scripts>,
 ) -> List<Example> {
-  proved require scripts.are_spoiled(different(pairs))
+  proved require scripts.are_spoiled(different(pairs)), options.names is :exact
   claim if succeeds {
     every pair in pairs {
       scripts.is_good(pair) or any suspect in result { suspect.pair == pair }

@@ -4,7 +4,8 @@
 //     model = translit.learn(pairs)
 //     for candidate in model.suggest("sasha") { Console.print(candidate.spelling) }
 //
-// A character is a Unicode code point, exactly as given. Nothing is folded or normalized.
+// A character is a Unicode code point, exactly as given. Nothing is normalized, and case only
+// stops mattering if you choose to have names taken as written.
 
 pub module
 
@@ -12,11 +13,12 @@ must not panic
 must terminate
 must be proved
 
-part internal/translit_proofs
+part internal/as_written, internal/translit_proofs
 
 import ./internal/aligner
 import ./internal/fit
 import ./internal/kept { Kept }
+import ./internal/letter_case { folded_pair }
 import ./internal/lists { different, has_no_repeats }
 import ./internal/numbers { are_increasing }
 import ./internal/pieces { covers, sources, targets }
@@ -33,7 +35,15 @@ pub data Options {
   max_group: Positive = 4,
   // How many times the pairs are aligned.
   rounds: Positive = 10,
+  names: Names = :exact,
 }
+
+// How the characters of the pairs and the names are taken.
+pub type Names =
+  // Each stands for itself, so "S" and "s" are unrelated, and a space is like any letter.
+  | exact
+  // Case is ignored, and each character of this text separates words, as in " -,.".
+  | as_written(Text)
 
 // A pair that the model learned from.
 pub data Example {
@@ -54,6 +64,8 @@ pub data Example {
 const break_even = 0.0
 
 pub type Model {
+  // This is there if names are taken as written. All the other fields are then of folded pairs.
+  written: Written?,
   // The pairs that were given, and those of them that are in the wrong script.
   pairs: ProofOnly<List<Pair>>,
   misplaced: ProofOnly<Set<Pair>>,
@@ -102,6 +114,7 @@ pub spec fn is_aligned(example: Example, learned: [Piece]) -> Bool {
 }
 
 // Returns every piece of the training pairs' alignments, once each. No other piece is ever used.
+// If names are taken as written, these are in small letters, and stand for any case.
 pub fn Model.correspondences(self) -> [Piece] { @speller.pieces }
 
 // The pair at this index has an empty source or target, which is missing data and not a spelling.
@@ -114,32 +127,35 @@ pub EmptySpelling is Shown {
 // Learns to spell sources as targets. The same pairs always give the same model.
 pub fn learn(pairs: [Pair], options: Options = Options {}) -> Model fails EmptySpelling {
   claim fails == pairs.any(pair => pair.source.is_empty() or pair.target.is_empty())
-  claim if succeeds { result.training_pairs() == pairs }
+  claim if succeeds { result.is_exact() == (options.names is :exact) }
+
+  spec taught = if options.names is :exact { pairs } else { pairs.map(folded_pair) }
+  claim if succeeds { result.training_pairs() == taught }
   claim if succeeds {
     every character: Char {
-      result.has_seen(character) == any pair in pairs { pair.source.char_list().has(character) }
+      result.has_seen(character) == any pair in taught { pair.source.char_list().has(character) }
     }
   }
 
   claim if succeeds {
-    every pair in pairs {
+    every pair in taught {
       result.usual_pair(pair.source) is some(usual)
         and usual.source == pair.source
-        and times_given(usual, pairs) >= times_given(pair, pairs)
+        and times_given(usual, taught) >= times_given(pair, taught)
     }
   }
 
   claim if succeeds {
-    every pair in pairs { result.has_example_of(pair) }
+    every pair in taught { result.has_example_of(pair) }
   }
 
   claim if succeeds {
-    every piece in result.correspondences() { result.learned_from(pairs, piece) }
+    every piece in result.correspondences() { result.learned_from(taught, piece) }
   }
 
   claim if succeeds {
-    every pair in pairs {
-      result.is_in_wrong_script(pair) == script_rule.is_misplaced(pair, different(pairs))
+    every pair in taught {
+      result.is_in_wrong_script(pair) == script_rule.is_misplaced(pair, different(taught))
     }
   }
 
@@ -147,11 +163,23 @@ pub fn learn(pairs: [Pair], options: Options = Options {}) -> Model fails EmptyS
     fail EmptySpelling { row }
   }
 
-  misplaced = scripts.misplaced(once_each(pairs))
-  model_of(pairs, misplaced, aligned_examples(pairs, misplaced, options))
+  match options.names {
+    :exact => learned(pairs, options, none)
+    :as_written(_) => learned(pairs.map(folded_pair), options, Written(pairs))
+  }
 }
 
-fn model_of(pairs: [Pair], misplaced: Set<Pair>, examples: [Example]) -> Model {
+fn learned(pairs: [Pair], options: Options, take written: Written?) -> Model {
+  misplaced = scripts.misplaced(once_each(pairs))
+  model_of(pairs, misplaced, aligned_examples(pairs, misplaced, options), written)
+}
+
+fn model_of(
+  pairs: [Pair],
+  misplaced: Set<Pair>,
+  examples: [Example],
+  take written: Written?,
+) -> Model {
   proved require are_examples_of(pairs, misplaced, examples)
   claim result.pairs == pairs and identical(result.misplaced, misplaced)
   claim every character: Char {
@@ -186,6 +214,7 @@ fn model_of(pairs: [Pair], misplaced: Set<Pair>, examples: [Example]) -> Model {
   prove every example in trusted { includes(placed, example) }
 
   Model {
+    written,
     pairs: proof_only(pairs),
     misplaced: proof_only(misplaced),
     examples: named,
@@ -312,28 +341,40 @@ fn by_name(examples: [Example]) -> Map<Text, List<Example>> {
 // A higher one finds smaller slips, and flags more pairs that are only unusual.
 pub fn Model.suspects(self, min_fit: F64 = break_even) -> List<Example> {
   claim every suspect in result { suspect.fit < min_fit }
-  claim every _, examples in @examples {
-    every example in examples {
-      if example.fit < min_fit { includes(result, example) }
-    }
-  }
-
-  claim every suspect in result {
-    @has_example(suspect)
-      and suspect.has_its_rows(@training_pairs())
-      and is_aligned(suspect, @correspondences())
-  }
-
-  claim result.all_distinct(suspect => suspect.pair)
   claim every i in 1..result.size { result[i - 1].fit <= result[i].fit }
+  claim if @is_exact() { @are_suspects(result, min_fit) }
 
-  claim every pair in @training_pairs() {
-    if @is_in_wrong_script(pair) and min_fit >= 0.0 {
-      any suspect in result {
-        suspect.pair == pair and suspect.odd_pieces == suspect.alignment
+  suspects = @examples_below(min_fit)
+  written = @written else return suspects
+  suspects.flat_map(suspect => written.examples(suspect))
+}
+
+// Whether these are all the examples whose fit is below `min_fit`, once each.
+pub spec fn Model.are_suspects(self, suspects: [Example], min_fit: F64) -> Bool {
+  suspects.all_distinct(suspect => suspect.pair)
+    and (every _, examples in @examples {
+      every example in examples {
+        if example.fit < min_fit { includes(suspects, example) }
+      }
+    })
+    and (every suspect in suspects {
+      @has_example(suspect)
+        and suspect.has_its_rows(@training_pairs())
+        and is_aligned(suspect, @correspondences())
+    })
+    and every pair in @training_pairs() {
+      if @is_in_wrong_script(pair) and min_fit >= 0.0 {
+        any suspect in suspects {
+          suspect.pair == pair and suspect.odd_pieces == suspect.alignment
+        }
       }
     }
-  }
+}
+
+fn Model.examples_below(self, min_fit: F64) -> List<Example> {
+  claim every suspect in result { suspect.fit < min_fit }
+  claim every i in 1..result.size { result[i - 1].fit <= result[i].fit }
+  claim @are_suspects(result, min_fit)
 
   var suspects = List<Example>()
   for _, examples in @examples {
@@ -663,7 +704,9 @@ pub spec fn are_distinct(candidates: [Candidate]) -> Bool {
   }
 }
 
-// The pairs that were given to `learn`.
+pub spec fn Model.is_exact(self) -> Bool { @written is none }
+
+// The pairs that were given to `learn`, folded if names are taken as written.
 pub spec fn Model.training_pairs(self) -> [Pair] { @pairs }
 
 // The different training pairs that have this name: the commonest first, and in a tie the earliest.

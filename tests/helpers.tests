@@ -1,6 +1,6 @@
 // The demo's names, and ways to add rows to them and to read the results.
 
-import translit { Model, Pair }
+import translit { Model, Options, Pair }
 import unicode
 
 const names_file: [u8] = embed "../demo/names.tsv"
@@ -8,6 +8,16 @@ const names_file: [u8] = embed "../demo/names.tsv"
 // The demo's 154 pairs, in lower case. Lines 61 and 121 are mistakes.
 pub fn demo_pairs() -> List<Pair> {
   unicode.lower(names_file.utf8_lossy()).lines().map(line => pair_of(line, '\t'))
+}
+
+// The demo's 154 pairs, with their capitals.
+pub fn written_pairs() -> List<Pair> {
+  names_file.utf8_lossy().lines().map(line => pair_of(line, '\t'))
+}
+
+// Learns as the demo does.
+pub fn as_written(pairs: [Pair], separators: Str = " -,.") -> Model {
+  translit.learn(pairs, Options { names: :as_written(separators) })
 }
 
 // The demo's pairs without its two mistakes.
