@@ -16,15 +16,17 @@ must be proved
 part internal/as_written, internal/translit_proofs
 
 import ./internal/aligner
+import ./internal/capitals { Draft, Drafted, draft_of }
 import ./internal/fit
 import ./internal/kept { Kept }
-import ./internal/letter_case { folded_pair }
+import ./internal/letter_case { folded, folded_char, folded_pair }
 import ./internal/lists { different, has_no_repeats }
 import ./internal/numbers { are_increasing }
 import ./internal/pieces { covers, sources, targets }
 import ./internal/script_rule
 import ./internal/scripts
 import ./internal/search { Found, Speller, Stuck }
+import ./internal/separators { Separators }
 
 pub type Pair = pieces.Pair
 pub type Piece = pieces.Piece
@@ -165,7 +167,7 @@ pub fn learn(pairs: [Pair], options: Options = Options {}) -> Model fails EmptyS
 
   match options.names {
     :exact => learned(pairs, options, none)
-    :as_written(_) => learned(pairs.map(folded_pair), options, Written(pairs))
+    :as_written(between) => learned(pairs.map(folded_pair), options, Written(pairs, between))
   }
 }
 
@@ -444,19 +446,34 @@ pub fn Model.suggest(
 ) -> List<Candidate> fails SuggestError {
   claim if succeeds { 1 <= result.size <= limit and are_distinct(result) }
   claim if succeeds {
+    every candidate in result {
+      covers(candidate.alignment, name, candidate.spelling) and not candidate.spelling.is_empty()
+    }
+  }
+
+  claim (fails :empty_name) == name.is_empty()
+
+  // The other claims are for a model whose names are exact.
+  spec exact = @is_exact()
+  claim if exact and succeeds {
     every candidate in result { @explains(candidate, name) }
   }
 
-  claim if succeeds and @usual_pair(name) is some(usual) { result[0].spelling == usual.target }
-  claim if fails and @usual_pair(name) is not none { fails :empty_name or fails :unseen(_) }
+  claim if exact and succeeds and @usual_pair(name) is some(usual) {
+    result[0].spelling == usual.target
+  }
+
+  claim if exact and fails and @usual_pair(name) is not none {
+    fails :empty_name or fails :unseen(_)
+  }
 
   // The recorded spellings come first and in order, and all that follows them is predicted.
   spec recorded = @recorded_pairs(name)
-  claim if succeeds {
+  claim if exact and succeeds {
     min(recorded.size, limit) <= result.size <= recorded.size + beam_width
   }
 
-  claim if succeeds {
+  claim if exact and succeeds {
     every i, candidate in result {
       if i < recorded.size {
         candidate.is_record_of(recorded[i], @training_pairs())
@@ -466,9 +483,11 @@ pub fn Model.suggest(
     }
   }
 
-  claim (fails :empty_name) == name.is_empty()
-  claim (fails :unseen(_)) == any character in name.char_list() { not @has_seen(character) }
-  claim if fails :unseen(reported) {
+  claim if exact {
+    (fails :unseen(_)) == any character in name.char_list() { not @has_seen(character) }
+  }
+
+  claim if exact and fails :unseen(reported) {
     every character: Char {
       reported.has(character) == (name.char_list().has(character) and not @has_seen(character))
     }
@@ -476,25 +495,23 @@ pub fn Model.suggest(
 
   // However narrow the beam, a name that the learned pieces can spell isn't refused.
   claim every alignment: List<Piece> {
-    if @makes_up(alignment, name) and not targets(alignment).is_empty() { succeeds }
+    if exact and @makes_up(alignment, name) and not targets(alignment).is_empty() { succeeds }
   }
 
   claim every alignment: List<Piece> {
-    if @makes_up(alignment, name) { never fails :only_in_groups(_, _) }
+    if exact and @makes_up(alignment, name) { never fails :only_in_groups(_, _) }
   }
 
-  claim if fails :only_in_groups(character, index) {
+  claim if exact and fails :only_in_groups(character, index) {
     name.char_list().get(index) == character and @is_stuck_at(name, index)
   }
 
-  claim if fails :silent { @can_spell(name) }
-  claim if succeeds {
-    every candidate in result { not candidate.spelling.is_empty() }
-  }
+  claim if exact and fails :silent { @can_spell(name) }
 
   // If the other rows can spell a name, no prediction has a piece that only wrong-script rows have.
   claim every alignment: List<Piece> {
-    if @are_in_right_script(alignment)
+    if exact
+        and @are_in_right_script(alignment)
         and sources(alignment) == name.bytes
         and not targets(alignment).is_empty() {
       succeeds and every candidate in result {
@@ -505,7 +522,8 @@ pub fn Model.suggest(
 
   // Nor does it have one that only flagged pairs have, if the unflagged pairs can spell the name.
   claim every alignment: List<Piece> {
-    if @are_trusted(alignment)
+    if exact
+        and @are_trusted(alignment)
         and sources(alignment) == name.bytes
         and not targets(alignment).is_empty() {
       succeeds and every candidate in result {
@@ -518,6 +536,8 @@ pub fn Model.suggest(
   proof @knows_its_placed_spellings(name)
   proof @knows_its_own_spellings(name)
   if name.is_empty() { fail :empty_name }
+  if @written is some(written) { return @suggest_as_written(written, name, limit, beam_width) }
+
   unseen = Set.of(name.char_list().filter(character => not @alphabet.has(character)))
   if not unseen.is_empty() { fail :unseen(unseen.keys()) }
 

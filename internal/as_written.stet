@@ -4,15 +4,19 @@
 part of translit
 
 type Written {
+  separators: Separators,
   // For each folded pair, the ways that it was written, earliest first.
   variants: Map<Pair, List<Variant>>,
 }
 
 data Variant { pair: Pair, rows: List<Size> }
 
-fn Written.new(pairs: [Pair]) -> Written {
+fn Written.new(pairs: [Pair], separators: Str) -> Written {
   variants = rows_by_pair(pairs).map((pair, rows) => Variant { pair, rows })
-  Written { variants: variants.group_by(variant => folded_pair(variant.pair)) }
+  Written {
+    separators: Separators(separators),
+    variants: variants.group_by(variant => folded_pair(variant.pair)),
+  }
 }
 
 // Returns the example of a folded pair once for each way that it was written.
@@ -26,4 +30,77 @@ fn Written.examples(self, example: Example) -> List<Example> {
 
     Example { pair: variant.pair, rows: variant.rows, alignment, fit: example.fit, odd_pieces }
   })
+}
+
+fn Model.suggest_as_written(
+  self,
+  written: Written,
+  name: Str,
+  limit: Positive,
+  beam_width: Positive,
+) -> List<Candidate> fails SuggestError {
+  unseen = Set.of(name.char_list().filter(character => not @alphabet.has(folded_char(character))))
+  if not unseen.is_empty() { fail :unseen(unseen.keys()) }
+
+  var proposals = written.records(@examples_of(name), name)
+  found = @search(folded(name), beam_width) catch stuck {
+    index = folded(name)[..stuck.offset].char_count()
+    fail :only_in_groups(name.char_list()[index], index)
+  }
+
+  for Found { alignment, share } in found {
+    proposals.push(Proposal { draft: draft_of(alignment), basis: :predicted(share) })
+  }
+
+  candidates = written.candidates(proposals, name, limit)
+  if candidates.is_empty() { fail :silent }
+  candidates
+}
+
+// A candidate that doesn't have its capitals yet.
+data Proposal { draft: Draft, basis: Basis }
+
+// The examples of a name or a word, in any case.
+fn Model.examples_of(self, typed: Str) -> [Example] {
+  examples = @examples.get(folded(typed)) else return []
+  examples
+}
+
+// Ranks the recorded spellings of a name or a word, given its examples.
+fn Written.records(self, examples: [Example], typed: Str) -> List<Proposal> {
+  var exact = List<((Int, Size), Proposal)>(), others = List<Proposal>()
+  for example in examples {
+    basis = Basis.recorded(example.rows.size)
+    matches = @variants[example.pair].filter(variant => variant.pair.source == typed)
+    if matches.max_by(variant => (variant.rows.size, -variant.rows[0])) is some(usual) {
+      rank = (-matches.sum(variant => variant.rows.size), matches[0].rows[0])
+      exact.push((rank, Proposal { draft: verbatim(example.alignment, usual.pair), basis }))
+    } else {
+      others.push(Proposal { draft: draft_of(example.alignment), basis })
+    }
+  }
+
+  exact.sorted_by(each => each.0).map(each => each.1) + others
+}
+
+fn verbatim(alignment: [Piece], row: Pair) -> Draft {
+  targets = letter_case.cut_like(row.target, alignment.map(piece => piece.target))
+  List.filled_by(alignment.size, i => Drafted { piece: alignment[i], verbatim: targets[i] })
+}
+
+// Finishes the proposals in order, up to the limit. One that only differs in case from an earlier
+// one is left out.
+fn Written.candidates(self, proposals: [Proposal], name: Str, limit: Positive) -> List<Candidate> {
+  var kept = List<Candidate>(), seen = Set<Text>()
+  for Proposal { draft, basis } in proposals {
+    if kept.size == limit { break }
+    alignment = capitals.finished(draft, name, @separators)
+    spelling = pieces.spelling_of(alignment)
+    key = folded(spelling)
+    if seen.has(key) { continue }
+    seen.add(key)
+    kept.push(Candidate { spelling, alignment, basis })
+  }
+
+  kept
 }

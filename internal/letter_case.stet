@@ -37,3 +37,26 @@ pub fn cut_like(text: Str, groups: [Text]) -> List<Text> {
 
   cut
 }
+
+// Georgian has capitals in Unicode, but they're for headings, and never for the start of a name.
+fn has_case(character: Char) -> Bool { unicode.script(character) != :georgian }
+
+pub fn is_small(character: Char) -> Bool { unicode.is_lower(character) and has_case(character) }
+pub fn is_capital(character: Char) -> Bool { unicode.is_upper(character) and has_case(character) }
+
+// A folded character as it's written in a word that's all capitals.
+pub fn capital(character: Char) -> Text {
+  if not has_case(character) { return "{character}" }
+
+  // "SS" would make one spelling of "Strauß" and "Strauss".
+  if character == 'ß' { "ẞ" } else { unicode.upper("{character}") }
+}
+
+// A folded character as it's written at the start of a name, such as "ǅ" for "ǆ" or "Եւ" for "և".
+pub fn initial(character: Char) -> Text {
+  title = unicode.title_char(character)
+  if title != character and has_case(character) { return "{title}" }
+  capitals = capital(character)
+  first = capitals.first_chars(1)
+  first + unicode.lower(capitals[first.size..])
+}

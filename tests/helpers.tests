@@ -1,6 +1,6 @@
 // The demo's names, and ways to add rows to them and to read the results.
 
-import translit { Model, Options, Pair }
+import translit { Model, Options, Pair, Piece }
 import unicode
 
 const names_file: [u8] = embed "../demo/names.tsv"
@@ -49,3 +49,9 @@ pub fn lines(first: Int, last: Int) -> List<Int> {
 }
 
 pub fn best(model: Model, name: Str) -> Text { model.suggest(name)[0].spelling }
+
+pub fn spellings(model: Model, name: Str) -> List<Text> {
+  model.suggest(name).map(candidate => candidate.spelling)
+}
+
+pub fn shown(alignment: [Piece]) -> Text { alignment.map(piece => "{piece}").join(" ") }
