@@ -25,7 +25,7 @@ import ./internal/numbers { are_increasing }
 import ./internal/pieces { covers, sources, targets }
 import ./internal/script_rule
 import ./internal/scripts
-import ./internal/search { Found, Speller, Stuck }
+import ./internal/search { Found, Speller, Stuck, whole_name }
 import ./internal/separators { Separators }
 
 pub type Pair = pieces.Pair
@@ -542,7 +542,7 @@ pub fn Model.suggest(
   if not unseen.is_empty() { fail :unseen(unseen.keys()) }
 
   // A recorded alignment is one way to spell the name, so the search can't get stuck on it.
-  prove if @usual_pair(name) is not none { @speller.can_spell(name.bytes) } by {
+  prove if @usual_pair(name) is not none { @speller.can_spell(name.bytes, whole_name) } by {
     @speller.can_spell_sources(@examples[name][0].alignment)
   }
 
@@ -568,7 +568,12 @@ fn Model.recorded(self, name: Str) -> List<Candidate> {
 }
 
 fn Model.predicted(self, name: Str, beam_width: Positive) -> List<Candidate> fails SuggestError {
-  claim if @speller.can_spell(name.bytes) { succeeds } else { fails :only_in_groups(_, _) }
+  claim if @speller.can_spell(name.bytes, whole_name) {
+    succeeds
+  } else {
+    fails :only_in_groups(_, _)
+  }
+
   claim if succeeds {
     result.size <= beam_width and result.all(each => each.basis is :predicted(_))
   }
@@ -579,16 +584,16 @@ fn Model.predicted(self, name: Str, beam_width: Positive) -> List<Candidate> fai
     }
   }
 
-  claim if succeeds and @speller.can_sound(name.bytes) { not result.is_empty() }
+  claim if succeeds and @speller.can_sound(name.bytes, whole_name) { not result.is_empty() }
   claim if fails :only_in_groups(character, index) {
     name.char_list().get(index) == character and @is_stuck_at(name, index)
   }
 
-  claim if succeeds and @right_script_speller().can_sound(name.bytes) {
+  claim if succeeds and @right_script_speller().can_sound(name.bytes, whole_name) {
     every candidate in result { @are_in_right_script(candidate.alignment) }
   }
 
-  claim if succeeds and @trusted_speller.can_sound(name.bytes) {
+  claim if succeeds and @trusted_speller.can_sound(name.bytes, whole_name) {
     every candidate in result { @are_trusted(candidate.alignment) }
   }
 
@@ -608,20 +613,20 @@ fn Model.predicted(self, name: Str, beam_width: Positive) -> List<Candidate> fai
 // come last of all. A low weight for their pieces wouldn't do, since good pieces that are rare or
 // out of context can score lower still.
 fn Model.search(self, name: Str, beam_width: Positive) -> List<Found> fails Stuck {
-  claim fails == not @speller.can_spell(name.bytes)
-  claim if fails Stuck { offset } { @speller.stops_at(name.bytes, offset) }
+  claim fails == not @speller.can_spell(name.bytes, whole_name)
+  claim if fails Stuck { offset } { @speller.stops_at(name.bytes, offset, whole_name) }
   claim if succeeds { result.size <= beam_width }
   claim if succeeds {
     every found in result { @speller.spells(found.alignment, name) }
   }
 
-  claim if succeeds and @speller.can_sound(name.bytes) { not result.is_empty() }
+  claim if succeeds and @speller.can_sound(name.bytes, whole_name) { not result.is_empty() }
 
-  claim if succeeds and @right_script_speller().can_sound(name.bytes) {
+  claim if succeeds and @right_script_speller().can_sound(name.bytes, whole_name) {
     every found in result { @are_in_right_script(found.alignment) }
   }
 
-  claim if succeeds and @trusted_speller.can_sound(name.bytes) {
+  claim if succeeds and @trusted_speller.can_sound(name.bytes, whole_name) {
     every found in result { @are_trusted(found.alignment) }
   }
 
@@ -683,12 +688,12 @@ pub spec fn Model.makes_up(self, alignment: [Piece], name: Str) -> Bool {
 }
 
 // Whether any learned pieces do.
-pub spec fn Model.can_spell(self, name: Str) -> Bool { @speller.can_spell(name.bytes) }
+pub spec fn Model.can_spell(self, name: Str) -> Bool { @speller.can_spell(name.bytes, whole_name) }
 
 // Whether learned pieces make up the name as far as the character at this index, and no further.
 pub spec fn Model.is_stuck_at(self, name: Str, index: Size) -> Bool {
   any offset in 0..name.size {
-    @speller.stops_at(name.bytes, offset) and name.bytes[..offset].char_count() == index
+    @speller.stops_at(name.bytes, offset, whole_name) and name.bytes[..offset].char_count() == index
   }
 }
 

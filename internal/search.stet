@@ -54,31 +54,72 @@ pub fn Speller.new(take pieces: List<Piece>, alignments: [List<Piece>]) -> Spell
   Speller { pieces, ending_in, attested, contexts: Contexts(sequences, pieces.size) }
 }
 
+pub fn Speller.has(self, piece: Piece) -> Bool {
+  claim result == @pieces.has(piece)
+
+  last = piece.source.bytes.last() else return false
+  @ending_in[last].any(number => @pieces[number] == piece)
+}
+
+// Returns the pieces whose source is at the end of this text.
+pub fn Speller.ending(self, text: [u8]) -> List<Piece> {
+  claim every piece in result { 0 < piece.source.size <= text.size }
+
+  last = text.last() else return []
+  @ending_in[last]
+    .filter(number => text.ends_with(@pieces[number].source.bytes))
+    .map(number => @pieces[number])
+}
+
+// How a search differs from that of a whole name, when it's for one stretch of a longer name.
+pub data Setting {
+  // The pieces that mustn't be used, by the byte offset at which they would end.
+  barred: Map<Int, List<Piece>> = Map(),
+  may_be_silent: Bool = false,
+}
+
+pub const whole_name = Setting {}
+
+pub fn Setting.allows(self, piece: Piece, end: Int) -> Bool {
+  not (@barred.get(end) is some(pieces) and pieces.has(piece))
+}
+
 // `share` is this spelling's part of the probability of all that were found.
 pub data Found { alignment: List<Piece>, share: F64 }
 
 // No sequence of pieces reaches past this byte of the name.
 pub data Stuck { offset: Size }
 
-// Returns up to `width` spellings, likeliest first. None is empty, so a name whose characters are
-// always silent has none.
-pub fn Speller.search(self, name: Str, width: Positive) -> List<Found> fails Stuck {
-  claim fails == not @can_spell(name.bytes)
-  claim if fails Stuck { offset } { @stops_at(name.bytes, offset) }
+// Returns up to `width` spellings, likeliest first, and perhaps the empty one if the setting allows
+// it. Otherwise a name whose characters are always silent has none.
+pub fn Speller.search(
+  self,
+  name: Str,
+  width: Positive,
+  setting: Setting = whole_name,
+) -> List<Found> fails Stuck {
+  claim fails == not @can_spell(name.bytes, setting)
+  claim if fails Stuck { offset } { @stops_at(name.bytes, offset, setting) }
   claim if succeeds {
-    every found in result { @spells(found.alignment, name) }
+    every found in result {
+      @makes_up(found.alignment, name)
+        and (setting.may_be_silent or not targets(found.alignment).is_empty())
+    }
   }
 
-  claim if succeeds { result.size <= width }
-  claim if succeeds and @can_sound(name.bytes) { not result.is_empty() }
+  claim if succeeds and not setting.may_be_silent { result.size <= width }
+  claim if succeeds and (setting.may_be_silent or @can_sound(name.bytes, setting)) {
+    not result.is_empty()
+  }
 
-  beams = @beams(name.bytes, width)
+  beams = @beams(name.bytes, width, setting)
   if beams[name.size].is_empty() {
     reached = beams.find_last_where(beam => not beam.is_empty()) else never
     fail Stuck { offset: reached }
   }
 
-  var finished = beams[name.size].filter(partial => partial.text != empty_text)
+  var finished =
+    beams[name.size].filter(partial => setting.may_be_silent or partial.text != empty_text)
   finished.sort_by(partial => -partial.log_probability)
   var log_total = -F64.infinity()
   for partial in finished { log_total = log_add(log_total, partial.log_probability) }
@@ -89,23 +130,28 @@ pub fn Speller.search(self, name: Str, width: Positive) -> List<Found> fails Stu
 }
 
 // Returns a beam for each byte offset. Those inside a character stay empty.
-fn Speller.beams(self, name: [u8], width: Positive) -> List<List<Partial>> {
+fn Speller.beams(
+  self,
+  name: [u8],
+  width: Positive,
+  setting: Setting = whole_name,
+) -> List<List<Partial>> {
   claim result.size == name.size + 1
     and @are_traceable(result, name)
-    and @miss_nothing(result, name)
+    and @miss_nothing(result, name, setting)
   claim every beam in result { sounding(beam) <= width }
 
   var beams: List<List<Partial>> = [[opening]], texts = Texts {}
   for end in 1..name.size + 1 {
     // The beams so far hold only real ways to spell the name, and pruning has lost no position.
     invariant beams.size == end and @are_traceable(beams, name) and @have_contexts(beams)
-    invariant @miss_nothing(beams, name)
+    invariant @miss_nothing(beams, name, setting)
     invariant every beam in beams { sounding(beam) <= width }
 
-    beam = @pruned(@extensions(beams, name[..end], end == name.size), width, edit texts)
+    beam = @pruned(@extensions(beams, name[..end], end == name.size, setting), width, edit texts)
     prove every partial in beam { @follows(partial, beams, name[..end]) }
-    prove beam.is_empty() == not @can_spell(name[..end])
-    prove has_sound(beam) or not @can_sound(name[..end])
+    prove beam.is_empty() == not @can_spell(name[..end], setting)
+    prove has_sound(beam) or not @can_sound(name[..end], setting)
     beams.push(beam)
   }
 
@@ -127,27 +173,35 @@ const opening = Partial {
 
 // Returns each way to reach the end of `prefix` by adding one piece to a partial. Each still has
 // its parent's text, since most will be pruned before they need their own.
-fn Speller.extensions(self, beams: [List<Partial>], prefix: [u8], is_last: Bool) -> List<Partial> {
+fn Speller.extensions(
+  self,
+  beams: [List<Partial>],
+  prefix: [u8],
+  is_last: Bool,
+  setting: Setting,
+) -> List<Partial> {
   proved require beams.size == prefix.size > 0, @have_contexts(beams)
   claim every partial in result {
     @parent_of(partial, beams, prefix)?.text == partial.text and @contexts.has(partial.state)
   }
 
-  claim result.is_empty() == not any piece in 0..@pieces.size { @fits(piece, beams, prefix) }
-  claim if any piece in 0..@pieces.size { @sounds(piece, beams, prefix) } {
+  claim result.is_empty()
+    == not any piece in 0..@pieces.size { @fits(piece, beams, prefix, setting) }
+  claim if any piece in 0..@pieces.size { @sounds(piece, beams, prefix, setting) } {
     @will_have_sound(result)
   }
 
   var extensions = List<Partial>()
   numbers = @ending_in[prefix[prefix.size - 1]]
   for at, piece in numbers {
-    invariant extensions.is_empty() == not any done in numbers[..at] { @fits(done, beams, prefix) }
-    invariant if any done in numbers[..at] { @sounds(done, beams, prefix) } {
+    invariant extensions.is_empty()
+      == not any done in numbers[..at] { @fits(done, beams, prefix, setting) }
+    invariant if any done in numbers[..at] { @sounds(done, beams, prefix, setting) } {
       @will_have_sound(extensions)
     }
 
     source = @pieces[piece].source.bytes
-    if not prefix.ends_with(source) { continue }
+    if not prefix.ends_with(source) or not setting.allows(@pieces[piece], prefix.size) { continue }
     weight = if @attested.has(piece) { 1.0 } else { last_resort }
     for parent, partial in beams[prefix.size - source.size] {
       step = @contexts.step(partial.state, piece)
@@ -219,16 +273,17 @@ fn is_likelier(a: Partial, b: Partial) -> Bool { a.log_probability > b.log_proba
 fn Speller.traced(self, beams: [List<Partial>], last: Partial, name: [u8]) -> List<Piece> {
   proved require beams.size == name.size + 1,
     @are_traceable(beams, name),
-    @follows(last, beams, name),
-    last.text != empty_text
+    name.is_empty() or @follows(last, beams, name),
+    not name.is_empty() or last.text == empty_text
   claim sources(result) == name and every piece in result { @pieces.has(piece) }
-  claim not targets(result).is_empty()
+  claim last.text == empty_text or not targets(result).is_empty()
 
   var backward = List<Piece>(), partial = last, end = name.size
   while end > 0 {
     invariant 0 <= end <= name.size and sources(backward.reversed()) == name[end..]
     invariant end == 0 or @follows(partial, beams, name[..end])
-    invariant not targets(backward.reversed()).is_empty()
+    invariant last.text == empty_text
+      or not targets(backward.reversed()).is_empty()
       or (end > 0 and partial.text != empty_text)
     decreases end
 
@@ -244,46 +299,50 @@ fn Speller.traced(self, beams: [List<Partial>], last: Partial, name: [u8]) -> Li
   backward.reversed()
 }
 
-// Whether the alignment's sources make up the name, it isn't all silent, and all of its pieces are
-// this speller's.
+// Whether the alignment's sources make up the name, and all of its pieces are this speller's.
+pub spec fn Speller.makes_up(self, alignment: [Piece], name: Str) -> Bool {
+  sources(alignment) == name.bytes and every piece in alignment { @pieces.has(piece) }
+}
+
+// The same, where it isn't all silent.
 pub spec fn Speller.spells(self, alignment: [Piece], name: Str) -> Bool {
-  sources(alignment) == name.bytes
-    and not targets(alignment).is_empty()
-    and every piece in alignment { @pieces.has(piece) }
+  @makes_up(alignment, name) and not targets(alignment).is_empty()
 }
 
 // Whether some sequence of this speller's pieces makes up the name.
-pub spec fn Speller.can_spell(self, name: [u8]) -> Bool {
+pub spec fn Speller.can_spell(self, name: [u8], setting: Setting) -> Bool {
   decreases name.size
 
   name.is_empty() or any piece in @pieces {
     piece.source.size > 0
       and name.ends_with(piece.source.bytes)
-      and @can_spell(name[..name.size - piece.source.size])
+      and setting.allows(piece, name.size)
+      and @can_spell(name[..name.size - piece.source.size], setting)
   }
 }
 
 // Whether one of those sequences isn't all silent.
-pub spec fn Speller.can_sound(self, name: [u8]) -> Bool {
-  claim if result { @can_spell(name) }
+pub spec fn Speller.can_sound(self, name: [u8], setting: Setting) -> Bool {
+  claim if result { @can_spell(name, setting) }
   decreases name.size
 
   any piece in @pieces {
     piece.source.size > 0
       and name.ends_with(piece.source.bytes)
+      and setting.allows(piece, name.size)
       and if piece.target.is_empty() {
-        @can_sound(name[..name.size - piece.source.size])
+        @can_sound(name[..name.size - piece.source.size], setting)
       } else {
-        @can_spell(name[..name.size - piece.source.size])
+        @can_spell(name[..name.size - piece.source.size], setting)
       }
   }
 }
 
 // Whether this speller's pieces make up the name as far as `offset`, and no further.
-pub spec fn Speller.stops_at(self, name: [u8], offset: Int) -> Bool {
+pub spec fn Speller.stops_at(self, name: [u8], offset: Int, setting: Setting) -> Bool {
   0 <= offset < name.size
-    and @can_spell(name[..offset])
-    and every later in offset + 1..=name.size { not @can_spell(name[..later]) }
+    and @can_spell(name[..offset], setting)
+    and every later in offset + 1..=name.size { not @can_spell(name[..later], setting) }
 }
 
 // A trie that numbers texts, so that a partial's can be compared and extended without a copy.

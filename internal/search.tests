@@ -94,3 +94,18 @@ test "a beam holds at most one silent partial beyond its width" (
   beams = speller_of(training).beams(text_of(name).repeat(4).bytes, width)
   expect beams.all(beam => beam.size <= width + 1)
 }
+
+test "a barred piece is only kept from where it's barred" {
+  speller = speller_of([[:a_x, :a_x], [:a_xy, :b_y]])
+  setting = Setting { barred: Map.of_pairs([(1, [piece_of(:a_x)]), (4, [piece_of(:b_y)])]) }
+  expect speller.search("aa", 5, setting).map(each => spelling_of(each.alignment)).sorted()
+    == ["xyx", "xyxy"]
+  expect speller.search("aaé", 5, setting) fails Stuck { offset: 2 }
+}
+
+test "a stretch may be allowed to be silent" {
+  speller = speller_of([[:a_silent, :b_y]])
+  expect speller.search("aa", 5).is_empty()
+  expect speller.search("aa", 5, Setting { may_be_silent: true }).map(each => each.alignment)
+    == [[piece_of(:a_silent), piece_of(:a_silent)]]
+}

@@ -4,8 +4,8 @@ part of search
 
 pub proof fn Speller.can_spell_sources(self, alignment: [Piece]) {
   require every piece in alignment { @pieces.has(piece) }
-  claim @can_spell(sources(alignment))
-  claim targets(alignment).is_empty() or @can_sound(sources(alignment))
+  claim @can_spell(sources(alignment), whole_name)
+  claim targets(alignment).is_empty() or @can_sound(sources(alignment), whole_name)
 
   if not alignment.is_empty() { @can_spell_sources(alignment[..alignment.size - 1]) }
 }
@@ -16,15 +16,29 @@ spec fn Speller.ends(self, piece: Int, prefix: [u8]) -> Bool {
 }
 
 // Whether this piece ends `prefix`, and has a partial to follow.
-spec fn Speller.fits(self, piece: Int, beams: [List<Partial>], prefix: [u8]) -> Bool {
+spec fn Speller.fits(
+  self,
+  piece: Int,
+  beams: [List<Partial>],
+  prefix: [u8],
+  setting: Setting,
+) -> Bool {
   @ends(piece, prefix)
+    and setting.allows(@pieces[piece], prefix.size)
     and beams.get(prefix.size - @pieces[piece].source.size) is some(beam)
     and not beam.is_empty()
 }
 
 // The same, where the two together aren't silent.
-spec fn Speller.sounds(self, piece: Int, beams: [List<Partial>], prefix: [u8]) -> Bool {
+spec fn Speller.sounds(
+  self,
+  piece: Int,
+  beams: [List<Partial>],
+  prefix: [u8],
+  setting: Setting,
+) -> Bool {
   @ends(piece, prefix)
+    and setting.allows(@pieces[piece], prefix.size)
     and beams.get(prefix.size - @pieces[piece].source.size) is some(beam)
     and if @pieces[piece].target.is_empty() { has_sound(beam) } else { not beam.is_empty() }
 }
@@ -77,10 +91,10 @@ spec fn Speller.are_traceable(self, beams: [List<Partial>], name: [u8]) -> Bool 
 }
 
 // Whether pruning has left a way to each position that has one, and one that isn't silent.
-spec fn Speller.miss_nothing(self, beams: [List<Partial>], name: [u8]) -> Bool {
+spec fn Speller.miss_nothing(self, beams: [List<Partial>], name: [u8], setting: Setting) -> Bool {
   beams.size <= name.size + 1 and every at, beam in beams {
-    beam.is_empty() == not @can_spell(name[..at])
-      and (has_sound(beam) or not @can_sound(name[..at]))
+    beam.is_empty() == not @can_spell(name[..at], setting)
+      and (has_sound(beam) or not @can_sound(name[..at], setting))
   }
 }
 

@@ -46,7 +46,7 @@ proof fn Model.knows_its_own_spellings(self, name: Str) {
   claim every alignment: List<Piece> {
     if @makes_up(alignment, name) {
       @can_spell(name)
-        and (targets(alignment).is_empty() or @speller.can_sound(name.bytes))
+        and (targets(alignment).is_empty() or @speller.can_sound(name.bytes, whole_name))
         and every character in name.char_list() { @has_seen(character) }
     }
   } by {
@@ -59,7 +59,8 @@ proof fn Model.knows_its_placed_spellings(self, name: Str) {
   claim every alignment: List<Piece> {
     if @are_in_right_script(alignment) and sources(alignment) == name.bytes {
       @makes_up(alignment, name)
-        and (targets(alignment).is_empty() or @right_script_speller().can_sound(name.bytes))
+        and (targets(alignment).is_empty()
+          or @right_script_speller().can_sound(name.bytes, whole_name))
     }
   } by {
     @right_script_speller().can_spell_sources(alignment)
@@ -70,7 +71,7 @@ proof fn Model.knows_its_trusted_spellings(self, name: Str) {
   claim every alignment: List<Piece> {
     if @are_trusted(alignment) and sources(alignment) == name.bytes {
       @makes_up(alignment, name)
-        and (targets(alignment).is_empty() or @trusted_speller.can_sound(name.bytes))
+        and (targets(alignment).is_empty() or @trusted_speller.can_sound(name.bytes, whole_name))
     }
   } by {
     @trusted_speller.can_spell_sources(alignment)
