@@ -18,6 +18,7 @@ part internal/as_written, internal/translit_proofs
 import ./internal/aligner
 import ./internal/capitals { Draft, Drafted, draft_of }
 import ./internal/fit
+import ./internal/full_names { Name, Way }
 import ./internal/kept { Kept }
 import ./internal/letter_case { folded, folded_char, folded_pair }
 import ./internal/lists { different, has_no_repeats }

@@ -39,22 +39,43 @@ fn Model.suggest_as_written(
   limit: Positive,
   beam_width: Positive,
 ) -> List<Candidate> fails SuggestError {
-  unseen = Set.of(name.char_list().filter(character => not @alphabet.has(folded_char(character))))
+  unseen = Set.of(
+    name.char_list().filter(
+      character => not @alphabet.has(folded_char(character))
+        and not written.separators.has(character)
+    )
+  )
   if not unseen.is_empty() { fail :unseen(unseen.keys()) }
 
   var proposals = written.records(@examples_of(name), name)
-  found = @search(folded(name), beam_width) catch stuck {
-    index = folded(name)[..stuck.offset].char_count()
-    fail :only_in_groups(name.char_list()[index], index)
+  text = folded(name)
+  ways = @ways(
+    Name { text, separators: written.separators, trusted: @trusted_speller },
+    beam_width,
+  ) catch stuck {
+    // A flagged row may be all that can spell its own name.
+    index = text[..stuck.offset].char_count()
+    if proposals.is_empty() { fail :only_in_groups(name.char_list()[index], index) }
+    List<Way>()
   }
 
-  for Found { alignment, share } in found {
-    proposals.push(Proposal { draft: draft_of(alignment), basis: :predicted(share) })
-  }
+  for Way { draft, share } in ways { proposals.push(Proposal { draft, basis: :predicted(share) }) }
 
   candidates = written.candidates(proposals, name, limit)
   if candidates.is_empty() { fail :silent }
   candidates
+}
+
+// Tries the spellers in the same order as `search`, and each on the whole name.
+fn Model.ways(self, name: Name, beam_width: Positive) -> List<Way> fails Stuck {
+  trusted = name.spellings(@trusted_speller, beam_width) catch _ { List<Way>() }
+  if not trusted.is_empty() { return trusted }
+  if @placed_speller is some(placed) {
+    ways = name.spellings(placed, beam_width) catch _ { List<Way>() }
+    if not ways.is_empty() { return ways }
+  }
+
+  name.spellings(@speller, beam_width)
 }
 
 // A candidate that doesn't have its capitals yet.

@@ -56,7 +56,9 @@ pub fn finished(draft: [Drafted], name: Str, separators: Separators) -> List<Pie
       }
     }
 
-    alignment.push(Piece { source: sources[i], target: each.verbatim else target })
+    is_copied = each.piece.is_copied
+    if is_copied { target = sources[i] }
+    alignment.push(Piece { source: sources[i], target: each.verbatim else target, is_copied })
     read += sources[i].char_count()
   }
 

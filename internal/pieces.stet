@@ -5,10 +5,17 @@ pub data Pair { source: Text, target: Text }
 
 // A group of source characters, and the group of target characters that it corresponds to. If the
 // target is empty, the source is silent.
-pub data Piece { source: Text, target: Text }
+pub data Piece {
+  source: Text,
+  target: Text,
+  // Whether it's a separator that was copied from the name, and not a learned correspondence.
+  is_copied: Bool = false,
+}
 
 Piece is Shown {
-  fn text(self) -> Text { "{@source}→{@target}" }
+  fn text(self) -> Text {
+    if @is_copied { "[{@source}]" } else { "{@source}→{@target}" }
+  }
 }
 
 // What the pieces' sources spell, and what their targets spell.

@@ -55,3 +55,11 @@ pub fn spellings(model: Model, name: Str) -> List<Text> {
 }
 
 pub fn shown(alignment: [Piece]) -> Text { alignment.map(piece => "{piece}").join(" ") }
+
+// The separators that the first candidate copies.
+pub fn copied_in(model: Model, name: Str) -> Text {
+  model.suggest(name)[0].alignment
+    .filter(piece => piece.is_copied)
+    .map(piece => piece.source)
+    .join("")
+}
