@@ -4,7 +4,7 @@
 // This is an n-gram model with interpolated Kneser-Ney smoothing. Pieces are known by number here.
 
 // How many earlier pieces are looked at.
-const history = 3
+pub const history = 3
 
 // What's taken from each count, and set aside for what hasn't been seen in that context. On real
 // lists of names, this did better than the usual 0.7 or 0.8.

@@ -5,7 +5,7 @@
 
 part search_proofs
 
-import ./context { Contexts, State }
+import ./context { Contexts, State, Step }
 import ./numbers { Positive, log_add }
 import ./pieces { Piece, sources, targets }
 
@@ -57,8 +57,11 @@ pub fn Speller.new(take pieces: List<Piece>, alignments: [List<Piece>]) -> Spell
 pub fn Speller.has(self, piece: Piece) -> Bool {
   claim result == @pieces.has(piece)
 
-  last = piece.source.bytes.last() else return false
-  @ending_in[last].any(number => @pieces[number] == piece)
+  @number_of(piece) is not none
+}
+
+fn Speller.number_of(self, piece: Piece) -> Size? {
+  try @ending_in[try piece.source.bytes.last()].first_where(number => @pieces[number] == piece)
 }
 
 // Returns the pieces whose source is at the end of this text.
@@ -73,6 +76,9 @@ pub fn Speller.ending(self, text: [u8]) -> List<Piece> {
 
 // How a search differs from that of a whole name, when it's for one stretch of a longer name.
 pub data Setting {
+  // The pieces on each side of the stretch. Where there are none, it starts or ends as a name does.
+  before: List<Piece> = [],
+  after: List<Piece> = [],
   // The pieces that mustn't be used, by the byte offset at which they would end.
   barred: Map<Int, List<Piece>> = Map(),
   may_be_silent: Bool = false,
@@ -141,7 +147,8 @@ fn Speller.beams(
     and @miss_nothing(result, name, setting)
   claim every beam in result { sounding(beam) <= width }
 
-  var beams: List<List<Partial>> = [[opening]], texts = Texts {}
+  first = Partial { ..opening, state: @context_after(setting.before) }
+  var beams: List<List<Partial>> = [[first]], texts = Texts {}
   for end in 1..name.size + 1 {
     // The beams so far hold only real ways to spell the name, and pruning has lost no position.
     invariant beams.size == end and @are_traceable(beams, name) and @have_contexts(beams)
@@ -156,6 +163,33 @@ fn Speller.beams(
   }
 
   beams
+}
+
+// Returns the context of a name that starts with these pieces.
+fn Speller.context_after(self, pieces: [Piece]) -> State {
+  claim @contexts.has(result)
+
+  var state = context.start
+  for number in pieces.filter_map(piece => @number_of(piece)) {
+    state = @contexts.step(state, number).next
+  }
+
+  state
+}
+
+// Returns the probability that these pieces come next, as far as the context has a say in it. If
+// there are none, it's the probability that the name ends here.
+fn Speller.ending_probability(self, state: State, after: [Piece]) -> F64 {
+  proved require @contexts.has(state)
+
+  if after.is_empty() { return @contexts.end_probability(state) }
+  var step = Step { probability: 1.0, next: state }, probability = 1.0
+  for number in after.first_items(context.history).filter_map(piece => @number_of(piece)) {
+    step = @contexts.step(step.next, number)
+    probability *= step.probability
+  }
+
+  probability
 }
 
 // A way to spell the start of the name. It adds `piece` to the partial that's at index `parent` in
@@ -205,7 +239,7 @@ fn Speller.extensions(
     weight = if @attested.has(piece) { 1.0 } else { last_resort }
     for parent, partial in beams[prefix.size - source.size] {
       step = @contexts.step(partial.state, piece)
-      ending = if is_last { @contexts.end_probability(step.next) } else { 1.0 }
+      ending = if is_last { @ending_probability(step.next, setting.after) } else { 1.0 }
       extensions.push(Partial {
         piece,
         parent,

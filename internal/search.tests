@@ -109,3 +109,11 @@ test "a stretch may be allowed to be silent" {
   expect speller.search("aa", 5, Setting { may_be_silent: true }).map(each => each.alignment)
     == [[piece_of(:a_silent), piece_of(:a_silent)]]
 }
+
+test "the pieces on each side of a stretch decide how it's spelled" {
+  speller = speller_of([[:b_x, :a_x], [:b_y, :a_xy], [:a_x, :b_y, :b_y], [:a_xy, :b_x, :b_x]])
+  (neighbor, if_before, if_after) = each((Kind.b_x, "x", "xy"), (Kind.b_y, "xy", "x"))
+  pieces = [piece_of(neighbor)]
+  expect spelling_of(speller.search("a", 5, Setting { before: pieces })[0].alignment) == if_before
+  expect spelling_of(speller.search("a", 5, Setting { after: pieces })[0].alignment) == if_after
+}
