@@ -48,18 +48,21 @@ fn Model.suggest_as_written(
   if not unseen.is_empty() { fail :unseen(unseen.keys()) }
 
   var proposals = written.records(@examples_of(name), name)
-  text = folded(name)
-  ways = @ways(
-    Name { text, separators: written.separators, trusted: @trusted_speller },
-    beam_width,
-  ) catch stuck {
+  full_name = Name(name, written.separators, @trusted_speller, word => {
+    unflagged = @examples_of(word).filter(example => example.fit >= break_even)
+    written.records(unflagged, word).map(record => record.draft)
+  })
+
+  ways = @ways(full_name, beam_width) catch stuck {
     // A flagged row may be all that can spell its own name.
-    index = text[..stuck.offset].char_count()
+    index = full_name.text[..stuck.offset].char_count()
     if proposals.is_empty() { fail :only_in_groups(name.char_list()[index], index) }
     List<Way>()
   }
 
-  for Way { draft, share } in ways { proposals.push(Proposal { draft, basis: :predicted(share) }) }
+  for Way { draft, weight } in ways {
+    proposals.push(Proposal { draft, basis: :predicted(weight) })
+  }
 
   candidates = written.candidates(proposals, name, limit)
   if candidates.is_empty() { fail :silent }

@@ -22,17 +22,15 @@ fn style_of(word: [Char]) -> Style {
 
 // Returns the style of each character's word. A separator has the next word's, or else the last's.
 fn styles_of(name: Str, separators: Separators) -> List<Style> {
-  characters = name.char_list()
-  var styles = List<Style>(), style = Style.first_capital
-  var end = 0
-  for run in characters.chunks_by(character => separators.has(character)) {
-    end += run.size
-    if separators.has(run[0]) { continue }
-    style = style_of(run)
+  var styles = List<Style>(), style = Style.first_capital, end = 0
+  for run in separators.runs(name) {
+    end += run.char_count()
+    if separators.are_all_of(run) { continue }
+    style = style_of(run.char_list())
     styles.grow_to(end, style)
   }
 
-  styles.grow_to(characters.size, style)
+  styles.grow_to(end, style)
   styles
 }
 
