@@ -1,15 +1,19 @@
 // Learns to write Russian names in Cyrillic from names.tsv, which has two mistakes planted in it.
 // Then it spells the names on its command line, or a few of its own.
 
-import translit { Candidate, Model, Pair, Piece }
+import translit { Candidate, Example, Model, Options, Pair, Piece }
 import unicode
 
 const names_file: [u8] = embed "names.tsv"
-const sample_names: List<Text> = ["Shostakovich", "Khrushchev", "Yeltsin", "Natalia", "Joaquín"]
 
-// The model takes characters exactly as they come. Putting the pairs and the names in one form lets
-// what it learns about "sh" apply to "Sh" too.
-fn plain(name: Str) -> Text { unicode.nfc(unicode.lower(name)) }
+const sample_names: List<Text> = [
+  "Shostakovich", "Khrushchev", "Yeltsin", "Natalia", "Rimsky-Korsakov", "PETROV, Ivan", "Joaquín",
+]
+
+const options = Options { names: :as_written(" -,.") }
+
+// An accented letter can be typed as one character or two, so pairs and names are put in one form.
+fn plain(name: Str) -> Text { unicode.nfc(name) }
 
 fn read_pairs(text: Str) -> List<Pair> {
   text.lines().map(line => {
@@ -40,9 +44,9 @@ fn print_spellings(model: Model, name: Str) {
 }
 
 fn main() {
-  model = translit.learn(read_pairs(names_file.utf8() else panic("the file is UTF-8")))
-  for suspect in model.suspects() {
-    Console.print("Check line {suspect.rows[0] + 1}: {shown(suspect.alignment)}")
+  model = translit.learn(read_pairs(names_file.utf8() else panic("the file is UTF-8")), options)
+  for Example { pair, rows, alignment, .. } in model.suspects() {
+    Console.print("Check line {rows[0] + 1}: {pair.source}/{pair.target}: {shown(alignment)}")
   }
 
   if Env.args().is_empty() {

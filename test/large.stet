@@ -1,10 +1,11 @@
-// Learns from a long list and spells a huge name. It takes about a second, and a search whose beams
-// grew along the name would take far longer than the limit.
+// Learns from a long list and spells huge names. It takes a few seconds, and a search whose beams
+// grew along a name would take far longer than the limits.
 
 import random
-import translit { Pair }
+import translit { Model, Options, Pair }
 
 const time_limit = 60s
+const time_limit_for_words = 10s
 
 // Each letter has two spellings, so a name of n letters has 2^n.
 const letters = [
@@ -34,9 +35,30 @@ fn drawn_pair(edit rng: random.Rng, length: Size) -> Pair {
 fn main() {
   started = Clock.monotonic()
   var rng = random.new(1)
-  model = translit.learn(List.filled_by(5_000, _ => drawn_pair(edit rng, 8)))
+  pairs = List.filled_by(5_000, _ => drawn_pair(edit rng, 8))
+  model = translit.learn(pairs)
   name = drawn_pair(edit rng, 50_000).source
   candidates = model.suggest(name)
   if candidates.size != 5 { panic("the name has five spellings or more") }
   if Clock.monotonic() - started > time_limit { panic("it took too long") }
+
+  // The space is taught and the hyphen is copied, between words that are known and words that
+  // aren't.
+  full_names = pairs.chunks(2).list()[..100].map(two => Pair {
+    source: "{two[0].source} {two[1].source}",
+    target: "{two[0].target} {two[1].target}",
+  })
+
+  natalia = ["Наталья", "Наталия"].map(target => Pair { source: "Natalia", target })
+  written = translit.learn(pairs + full_names + natalia, Options { names: :as_written(" -") })
+  for separator in [" ", "-"] {
+    spell_words(written, List.filled(2_000, "Natalia").join(separator))
+    spell_words(written, List.filled_by(2_000, _ => drawn_pair(edit rng, 8).source).join(separator))
+  }
+}
+
+fn spell_words(model: Model, name: Str) {
+  started = Clock.monotonic()
+  if model.suggest(name).size != 5 { panic("the name has five spellings or more") }
+  if Clock.monotonic() - started > time_limit_for_words { panic("2,000 words took too long") }
 }
