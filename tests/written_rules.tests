@@ -1,0 +1,268 @@
+// Tries the promises about names that are taken as written on generated pairs and names. The
+// checks are worked out from the rules' words, and share no code with the package.
+
+import translit { Candidate, Example, Model, Options, Pair, Piece }
+import unicode
+
+// The last capital is shorter than its small letter, and the separators have one byte and three.
+const characters = ["a", "A", "ж", "Ж", "ⱥ", "Ⱥ", "山", " ", "—"]
+const separators = " —"
+
+type Character = Int where 0 <= it < 9
+type Side = List<Character> where 1 <= it.size <= 4
+type Rows = List<(Side, Side)> where it.size <= 12
+type Few = Int where 1 <= it <= 4
+
+// Names are made of the rows' sources too, so that they often have known words.
+type Part = character(Character) | source(u8) | separator(Bool)
+type Parts = List<Part> where 1 <= it.size <= 5
+
+fn text_of(side: [Character]) -> Text { side.map(index => characters[index]).join("") }
+
+fn pairs_of(rows: Rows) -> List<Pair> {
+  rows.map(((source, target)) => Pair { source: text_of(source), target: text_of(target) })
+}
+
+fn name_of(parts: Parts, pairs: [Pair]) -> Text {
+  parts
+    .map(part => match part {
+      :character(index) => "{characters[index]}"
+      :source(row) => if pairs.is_empty() { "a" } else { pairs[row % pairs.size].source }
+      :separator(is_space) => if is_space { " " } else { "—" }
+    })
+    .join("")
+}
+
+fn model_of(pairs: [Pair]) -> Model {
+  translit.learn(pairs, Options { rounds: 3, names: :as_written(separators) })
+}
+
+fn is_separator(character: Char) -> Bool { separators.char_list().has(character) }
+
+fn lowered(piece: Piece) -> Piece {
+  Piece { source: unicode.lower(piece.source), target: unicode.lower(piece.target) }
+}
+
+fn unflagged(model: Model) -> List<Example> {
+  model.suspects(F64.infinity()).filter(example => example.fit >= 0.0)
+}
+
+fn is_predicted(candidate: Candidate) -> Bool { candidate.basis is :predicted(_) }
+
+// The spellings of these rows of a name, in lower case and in the order that they should come.
+fn ranked(rows: [Pair], name: Str) -> List<Text> {
+  exact = rows.filter(row => row.source == name)
+  any_case = rows.filter(row => unicode.equals_no_case(row.source, name))
+  var spellings = Set<Text>()
+  for group in [exact, any_case] {
+    targets = group.map(row => unicode.lower(row.target))
+    spellings.extend(targets.sorted_by(target => -targets.count(other => other == target)))
+  }
+
+  spellings.keys()
+}
+
+test "candidates cover the name, and only copy separators" (rows: Rows, parts: Parts, width: Few) {
+  pairs = pairs_of(rows)
+  (model, name) = (model_of(pairs), name_of(parts, pairs))
+  candidates = model.suggest(name, 20, width) catch _ { return }
+  taught = unflagged(model).flat_map(example => example.alignment.map(lowered))
+  expect Set.of(candidates.map(each => unicode.lower(each.spelling))).size == candidates.size
+  expect candidates.count(is_predicted) <= width
+  for Candidate { spelling, alignment, basis } in candidates {
+    expect alignment.map(piece => piece.source).join("") == name
+    expect alignment.map(piece => piece.target).join("") == spelling and not spelling.is_empty()
+    for piece in alignment {
+      if piece.is_copied {
+        expect piece.source == piece.target and piece.source.chars.all(is_separator)
+      } else if basis is :predicted(_) and piece.source.chars.any(is_separator) {
+        expect taught.has(lowered(piece))
+      } else {
+        expect model.correspondences().has(lowered(piece))
+      }
+    }
+  }
+}
+
+test "a training name gets its recorded spellings first, in any case" (rows: Rows) {
+  pairs = pairs_of(rows)
+  model = model_of(pairs)
+  for pair in pairs {
+    name = each(pair.source, unicode.upper(pair.source))
+    (expected, candidates) = (ranked(pairs, name), model.suggest(name, 20))
+    expect candidates[..expected.size].map(each => unicode.lower(each.spelling)) == expected
+    expect candidates.count(each => not is_predicted(each)) == expected.size
+    if pairs.any(row => row.source == name) {
+      expect pairs.has(Pair { source: name, target: candidates[0].spelling })
+    }
+  }
+}
+
+// Each character of the name, with the target of the piece that it's the first letter of.
+fn targets_by_character(alignment: [Piece]) -> List<(Char, Text)> {
+  alignment.flat_map(piece => {
+    source = piece.source.char_list()
+    first = source.find_where(character => not is_separator(character))
+    List.filled_by(source.size, i => (source[i], if first == i { piece.target } else { "" }))
+  })
+}
+
+test "a known word keeps its spelling inside a longer name" (rows: Rows, parts: Parts, width: Few) {
+  pairs = pairs_of(rows)
+  (model, name) = (model_of(pairs), name_of(parts, pairs) + each(" ", " a"))
+  good = pairs.filter(pair => unflagged(model).any(example => example.pair == pair))
+  candidates = model.suggest(name, 20, width) catch _ { return }
+  for rank, candidate in candidates {
+    if not is_predicted(candidate) { continue }
+    for word in targets_by_character(candidate.alignment)
+        .split_where(each => is_separator(each.0)) {
+      (typed, spelled) =
+        (Text.from_chars(word.map(each => each.0)), word.map(each => each.1).join(""))
+      known = ranked(good, typed)
+      if known.is_empty() { continue }
+      expect known[..if rank == 0 { 1 } else { known.size }].has(unicode.lower(spelled))
+      exact =
+        good.filter(row => row.source == typed and unicode.equals_no_case(row.target, spelled))
+      expect exact.is_empty() or exact.any(row => row.target == spelled)
+    }
+  }
+}
+
+fn has_an_exact_row(name: Str, pairs: [Pair]) -> Bool {
+  words = unicode.split_where(name, is_separator)
+  pairs.any(pair => pair.source == name or words.has(pair.source))
+}
+
+fn outline(model: Model, name: Str) -> List<Text> {
+  candidates = model.suggest(name, 20, 4) catch :unseen(_) { return ["unseen"] }
+  candidates.map(each => "{each.alignment.map(lowered)} {each.basis}")
+}
+
+test "a name's case only changes its candidates' case" (rows: Rows, parts: Parts) {
+  // Each source has a capital and a small letter, so neither form of the name matches it exactly.
+  pairs = pairs_of(rows).map(pair => Pair { ..pair, source: "Aa" + pair.source })
+  (model, name) = (model_of(pairs), name_of(parts, pairs))
+  outlines = [unicode.lower(name), unicode.upper(name)].map(
+    typed => outline(model, typed) catch error { [unicode.lower("{error}".cut('(').0)] }
+  )
+  expect outlines[0] == outlines[1]
+}
+
+// How a word of the spelling should be written, if it starts in this word of the name.
+fn following(word: Str, spelled: Str) -> Text {
+  capitals = word.chars.filter(unicode.is_upper).size
+  if capitals >= 2 and not word.chars.any(unicode.is_lower) { return unicode.upper(spelled) }
+  if word.first_chars(1).chars.any(unicode.is_lower) { return unicode.lower(spelled) }
+  first = spelled.first_chars(1)
+  unicode.upper(first) + unicode.lower(spelled[first.size..])
+}
+
+test "each word of a spelling follows the word that it starts in" (rows: Rows, parts: Parts) {
+  pairs = pairs_of(rows)
+  (model, name) = (model_of(pairs), name_of(parts, pairs))
+  if has_an_exact_row(name, pairs) { return }
+  candidates = model.suggest(name) catch _ { return }
+  for Candidate { alignment, .. } in candidates {
+    // Each character of the spelling, with the byte of the name at which its piece starts.
+    var spelled = List<(Char, Size)>(), offset = 0
+    for piece in alignment {
+      spelled.extend(piece.target.chars.map(character => (character, offset)))
+      offset += piece.source.size
+    }
+
+    for word in spelled
+        .split_where(each => is_separator(each.0))
+        .filter(word => not word.is_empty()) {
+      text = Text.from_chars(word.map(each => each.0))
+      expect text == following(word_at(name, word[0].1), text)
+    }
+  }
+}
+
+// The word that this byte is in, or else the next, or else the last.
+fn word_at(name: Str, offset: Size) -> Text {
+  var start = 0, found = ""
+  for word in unicode.split_where(name, is_separator) {
+    if word.is_empty() { continue }
+    start += (name[start..].bytes.find_bytes(word) else panic("it's in the name")) + word.size
+    found = word
+    if start > offset { break }
+  }
+
+  found
+}
+
+test "a name is only refused for its letters" (rows: Rows, parts: Parts, width: Few) {
+  pairs = pairs_of(rows)
+  (model, name) = (model_of(pairs), name_of(parts, pairs))
+  letters = name.char_list().filter(character => not is_separator(character))
+  seen = unicode.lower(pairs.map(pair => pair.source).join(""))
+  unseen = Set.of(letters.filter(letter => not seen.contains(unicode.lower("{letter}")))).keys()
+  _ = model.suggest(name, 5, width) catch error {
+    expect match error {
+      :empty_name => false
+      :unseen(reported) => reported == unseen
+      :only_in_groups(character, index) =>
+        name.char_list()[index] == character and letters.has(character)
+      :silent => not letters.is_empty()
+    }
+
+    // One of its words has to be refused by itself too.
+    words = unicode.split_where(name, is_separator).filter(word => not word.is_empty())
+    expect words.any(word => (model.suggest(word).all(each => not is_predicted(each))) catch _ {
+      true
+    })
+
+    return
+  }
+
+  expect unseen.is_empty()
+}
+
+// Tries every way to make up the name from these pieces and copies.
+fn fewest_copies(name: Str, pieces: [Piece]) -> Int? {
+  if name.is_empty() { return 0 }
+  var counts =
+    pieces.filter_map(piece => fewest_copies(try name.strip_prefix(piece.source), pieces))
+  first = name.first_chars(1)
+  if first.chars.all(is_separator) and fewest_copies(name[first.size..], pieces) is some(count) {
+    counts.push(count + 1)
+  }
+
+  counts.min()
+}
+
+test "a separator is only copied if the unflagged rows can't spell it" (rows: Rows, side: Side) {
+  (model, name) = (model_of(pairs_of(rows)), unicode.lower(text_of(side)))
+  good = unflagged(model)
+  words = unicode.split_where(name, is_separator).filter(word => not word.is_empty())
+  if words.is_empty()
+      or words.any(word => good.any(each => unicode.lower(each.pair.source) == word)) {
+    return
+  }
+
+  taught = Set.of(good.flat_map(example => example.alignment.map(lowered))).keys()
+  expected = fewest_copies(name, taught) else return
+  sounding = fewest_copies(name, taught.filter(piece => not piece.target.is_empty()))
+  if expected == 0 and sounding != 0 { return }  // Its only spelling may be the empty one.
+  for candidate in model.suggest(name).filter(is_predicted) {
+    expect candidate.alignment.count(piece => piece.is_copied) == expected
+    expect candidate.alignment.all(piece => piece.is_copied or taught.has(lowered(piece)))
+  }
+}
+
+test "with no capitals and no separators, the choice changes nothing" (rows: Rows, parts: Parts) {
+  pairs = pairs_of(rows).map(pair => Pair {
+    source: "a" + unicode.lower(pair.source),
+    target: unicode.lower(pair.target),
+  })
+
+  name = "a" + unicode.lower(name_of(parts, pairs))
+  exact = translit.learn(pairs, Options { rounds: 3 })
+  written = translit.learn(pairs, Options { rounds: 3, names: :as_written("") })
+  expect written.suspects(F64.infinity()) == exact.suspects(F64.infinity())
+  answers = [exact, written].map(
+    model => "{model.suggest(name).map(each => each.alignment)}" catch error { "{error}" }
+  )
+  expect answers[0] == answers[1]
+}
