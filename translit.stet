@@ -16,9 +16,9 @@ must be proved
 part internal/as_written, internal/translit_proofs
 
 import ./internal/aligner
-import ./internal/capitals { Draft, Drafted, draft_of }
+import ./internal/capitals { Draft, draft_of, verbatim_draft }
 import ./internal/fit
-import ./internal/full_names { Name, Way }
+import ./internal/full_names { KnownWord, Name, Way }
 import ./internal/kept { Kept }
 import ./internal/letter_case { folded, folded_char, folded_pair }
 import ./internal/lists { different, has_no_repeats }
@@ -82,6 +82,8 @@ pub type Model {
   // This has only the pieces of the pairs that aren't flagged.
   trusted_speller: Speller,
 }
+  claim if @written is some(written) { written.has_variants_of(@pairs) }
+  claim every piece in @speller.pieces { not piece.is_copied }
   claim every piece in @trusted_speller.pieces { (@placed_speller else @speller).pieces.has(piece) }
   claim every piece: Piece {
     @trusted_speller.pieces.has(piece) == is_trusted(piece, @examples)
@@ -130,49 +132,46 @@ pub EmptySpelling is Shown {
 // Learns to spell sources as targets. The same pairs always give the same model.
 pub fn learn(pairs: [Pair], options: Options = Options {}) -> Model fails EmptySpelling {
   claim fails == pairs.any(pair => pair.source.is_empty() or pair.target.is_empty())
-  claim if succeeds { result.is_exact() == (options.names is :exact) }
-
-  spec taught = if options.names is :exact { pairs } else { pairs.map(folded_pair) }
-  claim if succeeds { result.training_pairs() == taught }
   claim if succeeds {
-    every character: Char {
-      result.has_seen(character) == any pair in taught { pair.source.char_list().has(character) }
-    }
+    result.is_exact() == (options.names is :exact) and result.given_pairs() == pairs
   }
 
-  claim if succeeds {
-    every pair in taught {
-      result.usual_pair(pair.source) is some(usual)
-        and usual.source == pair.source
-        and times_given(usual, taught) >= times_given(pair, taught)
-    }
-  }
-
-  claim if succeeds {
-    every pair in taught { result.has_example_of(pair) }
-  }
-
-  claim if succeeds {
-    every piece in result.correspondences() { result.learned_from(taught, piece) }
-  }
-
-  claim if succeeds {
-    every pair in taught {
-      result.is_in_wrong_script(pair) == script_rule.is_misplaced(pair, different(taught))
-    }
+  claim if succeeds and options.names is :exact { result.has_learned(pairs) }
+  claim if succeeds and options.names is :as_written(_) {
+    result.has_learned(pairs.map(folded_pair))
   }
 
   if pairs.find_where(pair => pair.source.is_empty() or pair.target.is_empty()) is some(row) {
     fail EmptySpelling { row }
   }
 
-  match options.names {
-    :exact => learned(pairs, options, none)
-    :as_written(between) => learned(pairs.map(folded_pair), options, Written(pairs, between))
-  }
+  :as_written(separators) = options.names else return learned(pairs, options, none)
+  learned(pairs.map(folded_pair), options, Written(pairs, separators))
+}
+
+// Whether the model is the one for these pairs.
+pub spec fn Model.has_learned(self, pairs: [Pair]) -> Bool {
+  @training_pairs() == pairs
+    and (every character: Char {
+      @has_seen(character) == any pair in pairs { pair.source.char_list().has(character) }
+    })
+    and (every pair in pairs {
+      @usual_pair(pair.source) is some(usual)
+        and usual.source == pair.source
+        and times_given(usual, pairs) >= times_given(pair, pairs)
+    })
+    and (every pair in pairs { @has_example_of(pair) })
+    and (every piece in @correspondences() { @learned_from(pairs, piece) })
+    and every pair in pairs {
+      @is_in_wrong_script(pair) == script_rule.is_misplaced(pair, different(pairs))
+    }
 }
 
 fn learned(pairs: [Pair], options: Options, take written: Written?) -> Model {
+  proved require every pair in pairs { not pair.source.is_empty() and not pair.target.is_empty() }
+  proved require if written is some(given) { given.has_variants_of(pairs) }
+  claim identical(result.written, old written) and result.has_learned(pairs)
+
   misplaced = scripts.misplaced(once_each(pairs))
   model_of(pairs, misplaced, aligned_examples(pairs, misplaced, options), written)
 }
@@ -184,7 +183,9 @@ fn model_of(
   take written: Written?,
 ) -> Model {
   proved require are_examples_of(pairs, misplaced, examples)
+  proved require if written is some(given) { given.has_variants_of(pairs) }
   claim result.pairs == pairs and identical(result.misplaced, misplaced)
+  claim identical(result.written, old written)
   claim every character: Char {
     result.has_seen(character) == any pair in pairs { pair.source.char_list().has(character) }
   }
@@ -345,11 +346,29 @@ fn by_name(examples: [Example]) -> Map<Text, List<Example>> {
 pub fn Model.suspects(self, min_fit: F64 = break_even) -> List<Example> {
   claim every suspect in result { suspect.fit < min_fit }
   claim every i in 1..result.size { result[i - 1].fit <= result[i].fit }
+  claim every suspect in result { suspect.is_shown_as_in(@given_pairs()) }
   claim if @is_exact() { @are_suspects(result, min_fit) }
 
-  suspects = @examples_below(min_fit)
-  written = @written else return suspects
-  suspects.flat_map(suspect => written.examples(suspect))
+  below = @examples_below(min_fit)
+  written = @written else return below
+  var suspects = List<Example>()
+  for at, example in below {
+    invariant every suspect in suspects {
+      suspect.fit < min_fit and suspect.is_shown_as_in(written.pairs)
+    }
+
+    invariant every i in 1..suspects.size { suspects[i - 1].fit <= suspects[i].fit }
+    invariant every suspect in suspects { at > 0 and suspect.fit <= below[at - 1].fit }
+
+    suspects.append(written.examples(example))
+  }
+
+  suspects
+}
+
+// Whether the example has one of these pairs and its rows, and an alignment that covers it.
+pub spec fn Example.is_shown_as_in(self, pairs: [Pair]) -> Bool {
+  @has_its_rows(pairs) and covers(@alignment, @pair.source, @pair.target)
 }
 
 // Whether these are all the examples whose fit is below `min_fit`, once each.
@@ -454,8 +473,32 @@ pub fn Model.suggest(
 
   claim (fails :empty_name) == name.is_empty()
 
-  // The other claims are for a model whose names are exact.
+  claim if fails :only_in_groups(character, index) { name.char_list().get(index) == character }
+
+  // These are for names that are taken as written.
   spec exact = @is_exact()
+  claim if not exact and succeeds {
+    differ_beyond_case(result)
+      and result.count(each => each.basis is :predicted(_)) <= beam_width
+      and every candidate in result { candidate.is_written_for(name) }
+  }
+
+  claim if not exact and @usual_pair(folded(name)) is not none {
+    if succeeds { result[0].basis is :recorded(_) } else { fails :empty_name or fails :unseen(_) }
+  }
+
+  claim if not exact {
+    (fails :unseen(_)) == any character in name.char_list() { @is_unseen_in_any_case(character) }
+  }
+
+  claim if not exact and fails :unseen(reported) {
+    every character: Char {
+      reported.has(character)
+        == (name.char_list().has(character) and @is_unseen_in_any_case(character))
+    }
+  }
+
+  // The rest are for names that are exact.
   claim if exact and succeeds {
     every candidate in result { @explains(candidate, name) }
   }
@@ -503,9 +546,7 @@ pub fn Model.suggest(
     if exact and @makes_up(alignment, name) { never fails :only_in_groups(_, _) }
   }
 
-  claim if exact and fails :only_in_groups(character, index) {
-    name.char_list().get(index) == character and @is_stuck_at(name, index)
-  }
+  claim if exact and fails :only_in_groups(_, index) { @is_stuck_at(name, index) }
 
   claim if exact and fails :silent { @can_spell(name) }
 
@@ -730,9 +771,37 @@ pub spec fn are_distinct(candidates: [Candidate]) -> Bool {
   }
 }
 
+pub spec fn differ_beyond_case(candidates: [Candidate]) -> Bool {
+  every i in 0..candidates.size {
+    every j in 0..i {
+      if folded(candidates[i].spelling) returns a and folded(candidates[j].spelling) returns b {
+        a != b
+      }
+    }
+  }
+}
+
+// Whether the alignment covers the name and the spelling, and a copied piece stands for itself.
+pub spec fn Candidate.is_written_for(self, name: Str) -> Bool {
+  covers(@alignment, name, @spelling)
+    and not @spelling.is_empty()
+    and every piece in @alignment { not piece.is_copied or piece.target == piece.source }
+}
+
+// Whether no source had the character in any case, and it's not a separator either.
+pub spec fn Model.is_unseen_in_any_case(self, character: Char) -> Bool {
+  not @has_seen(folded_char(character))
+    and not (@written is some(written) and written.separators.has(character))
+}
+
 pub spec fn Model.is_exact(self) -> Bool { @written is none }
 
-// The pairs that were given to `learn`, folded if names are taken as written.
+// The pairs that were given to `learn`.
+pub spec fn Model.given_pairs(self) -> [Pair] {
+  if @written is some(written) { written.pairs } else { @pairs }
+}
+
+// The same, but folded if names are taken as written.
 pub spec fn Model.training_pairs(self) -> [Pair] { @pairs }
 
 // The different training pairs that have this name: the commonest first, and in a tie the earliest.

@@ -49,7 +49,7 @@ pub fn align(pairs: [Pair], max_group: Positive, rounds: Positive) -> List<List<
   claim result.size == pairs.size
   claim every i, pair in pairs { covers(result[i], pair.source, pair.target) }
   claim every alignment in result {
-    every piece in alignment { not piece.source.is_empty() }
+    every piece in alignment { not piece.source.is_empty() and not piece.is_copied }
   }
 
   corpus = Corpus(pairs, max_group)
@@ -171,7 +171,7 @@ spec fn can_cut(pair: Pair, cuts: [Cut]) -> Bool {
 fn cut(pair: Pair, cuts: [Cut]) -> List<Piece> {
   proved require not pair.source.is_empty(), can_cut(pair, cuts)
   claim covers(result, pair.source, pair.target)
-  claim every piece in result { not piece.source.is_empty() }
+  claim every piece in result { not piece.source.is_empty() and not piece.is_copied }
 
   var pieces = List<Piece>(), start = Cut { source: 0, target: 0 }
   for end in cuts {

@@ -4,32 +4,59 @@
 part of translit
 
 type Written {
+  pairs: ProofOnly<List<Pair>>,
   separators: Separators,
   // For each folded pair, the ways that it was written, earliest first.
   variants: Map<Pair, List<Variant>>,
 }
+  claim every pair, variants in @variants {
+    every variant in variants { variant.is_of(pair, @pairs) }
+  }
 
 data Variant { pair: Pair, rows: List<Size> }
 
 fn Written.new(pairs: [Pair], separators: Str) -> Written {
-  variants = rows_by_pair(pairs).map((pair, rows) => Variant { pair, rows })
-  Written {
-    separators: Separators(separators),
-    variants: variants.group_by(variant => folded_pair(variant.pair)),
+  claim result.pairs == pairs
+  claim every pair in pairs { result.variants.has(folded_pair(pair)) }
+
+  rows_of = rows_by_pair(pairs)
+  var variants = Map<Pair, List<Variant>>()
+  for pair, rows in rows_of {
+    invariant every key, listed in variants {
+      every variant in listed { variant.is_of(key, pairs) }
+    }
+
+    invariant every given in pairs { _rest.has(given) or variants.has(folded_pair(given)) }
+
+    variants.get_or_insert(folded_pair(pair), []).push(Variant { pair, rows })
   }
+
+  Written { pairs: proof_only(pairs), separators: Separators(separators), variants }
 }
 
 // Returns the example of a folded pair once for each way that it was written.
 fn Written.examples(self, example: Example) -> List<Example> {
-  @variants[example.pair].map(variant => {
-    alignment = letter_case.unfolded(example.alignment, variant.pair)
+  proved require @can_unfold(example)
+  claim every each in result {
+    identical(each.fit, example.fit) and each.is_shown_as_in(@pairs)
+  }
+
+  var examples = List<Example>()
+  for Variant { pair, rows } in @variants[example.pair] {
+    invariant every each in examples {
+      identical(each.fit, example.fit) and each.is_shown_as_in(@pairs)
+    }
+
+    alignment = letter_case.unfolded(example.alignment, pair)
     var odd_pieces = List<Piece>()
     for i, piece in example.alignment {
       if example.odd_pieces.has(piece) { odd_pieces.push(alignment[i]) }
     }
 
-    Example { pair: variant.pair, rows: variant.rows, alignment, fit: example.fit, odd_pieces }
-  })
+    examples.push(Example { pair, rows, alignment, fit: example.fit, odd_pieces })
+  }
+
+  examples
 }
 
 fn Model.suggest_as_written(
@@ -39,38 +66,113 @@ fn Model.suggest_as_written(
   limit: Positive,
   beam_width: Positive,
 ) -> List<Candidate> fails SuggestError {
-  unseen = Set.of(
-    name.char_list().filter(
-      character => not @alphabet.has(folded_char(character))
-        and not written.separators.has(character)
-    )
-  )
+  proved require @can_use(written)
+  claim never fails :empty_name
+  claim if succeeds {
+    1 <= result.size <= limit and differ_beyond_case(result) and are_distinct(result)
+  }
+
+  claim if succeeds {
+    every candidate in result { candidate.is_written_for(name) }
+  }
+
+  claim if succeeds {
+    result.count(each => each.basis is :predicted(_)) <= beam_width
+  }
+
+  claim if @usual_pair(folded(name)) is not none {
+    if succeeds { result[0].basis is :recorded(_) } else { fails :unseen(_) }
+  }
+
+  claim (fails :unseen(_)) == any character in name.char_list() { not @accepts(written, character) }
+  claim if fails :unseen(reported) {
+    every character: Char {
+      reported.has(character)
+        == (name.char_list().has(character) and not @accepts(written, character))
+    }
+  }
+
+  claim if fails :only_in_groups(character, index) { name.char_list().get(index) == character }
+
+  unseen = Set.of(name.char_list().filter(character => not @accepts(written, character)))
   if not unseen.is_empty() { fail :unseen(unseen.keys()) }
 
-  var proposals = written.records(@examples_of(name), name)
-  full_name = Name(name, written.separators, @trusted_speller, word => {
-    unflagged = @examples_of(word).filter(example => example.fit >= break_even)
-    written.records(unflagged, word).map(record => record.draft)
-  })
-
+  text = folded(name)
+  recorded = written.records(@examples_of(written, text), typed: name)
+  full_name = Name(text, @known_words(written, name, text), written.separators, @trusted_speller)
   ways = @ways(full_name, beam_width) catch stuck {
     // A flagged row may be all that can spell its own name.
-    index = full_name.text[..stuck.offset].char_count()
-    if proposals.is_empty() { fail :only_in_groups(name.char_list()[index], index) }
+    index = text[..stuck.offset].char_count()
+    if recorded.is_empty() { fail :only_in_groups(name.char_list()[index], index) }
     List<Way>()
   }
 
-  for Way { draft, weight } in ways {
-    proposals.push(Proposal { draft, basis: :predicted(weight) })
+  predicted = ways.map(way => Proposal { draft: way.draft, basis: :predicted(way.weight) })
+  prove every proposal in recorded { proposal.is_for(name) }
+  prove every proposal in predicted { proposal.is_for(name) }
+  prove recorded.count(each => each.basis is :predicted(_)) == 0
+  proposals = recorded + predicted
+  if proposals.is_empty() { fail :silent }
+  written.candidates(proposals, name, limit)
+}
+
+fn Model.accepts(self, written: Written, character: Char) -> Bool {
+  @alphabet.has(folded_char(character)) or written.separators.has(character)
+}
+
+// Finds the known words in `text`, which is the name folded.
+fn Model.known_words(self, written: Written, name: Str, text: Str) -> List<KnownWord> {
+  proved require @can_use(written)
+  claim full_names.are_known_words(result, text, @trusted_speller)
+
+  var known = List<KnownWord>(), rest = name, done = 0
+  spans = written.separators.words(text)
+  for at, span in spans {
+    invariant done == if at == 0 { 0 } else { spans[at - 1].start }
+    invariant full_names.are_known_words(known, text, @trusted_speller)
+    invariant known.is_empty() or (at > 0 and known[known.size - 1].span.end <= spans[at - 1].end)
+
+    rest = rest[rest.first_chars(text[done..span.start].char_count()).size..]
+    done = span.start
+
+    // A name that's just one word gets other spellings after its recorded ones.
+    word = text[span.start..span.end]
+    if word.size == text.size { break }
+    spellings = @known_spellings(written, word, typed: rest.first_chars(word.char_count()))
+    if not spellings.is_empty() { known.push(KnownWord { span, spellings }) }
   }
 
-  candidates = written.candidates(proposals, name, limit)
-  if candidates.is_empty() { fail :silent }
-  candidates
+  known
+}
+
+// Returns the spellings of a word's unflagged rows, ranked.
+fn Model.known_spellings(self, written: Written, word: Str, typed: Str) -> List<Draft> {
+  proved require @can_use(written)
+  claim every draft in result {
+    sources(capitals.pieces_of(draft)) == word.bytes
+      and every each in draft { each.is_valid() and @trusted_speller.pieces.has(each.piece) }
+  }
+
+  unflagged = @examples_of(written, word).filter(example => example.fit >= break_even)
+  prove every example in unflagged {
+    every piece in example.alignment { is_trusted(piece, @examples) }
+  }
+
+  written.records(unflagged, typed).map(record => record.draft)
 }
 
 // Tries the spellers in the same order as `search`, and each on the whole name.
 fn Model.ways(self, name: Name, beam_width: Positive) -> List<Way> fails Stuck {
+  claim if fails Stuck { offset } { name.has_character_at(offset) }
+  claim if succeeds { result.size <= beam_width }
+
+  // Each piece is a learned one or a copied separator.
+  claim if succeeds {
+    every way in result {
+      name.spells(way.draft, name.text.bytes, @speller) and full_names.has_sound(way.draft)
+    }
+  }
+
   trusted = name.spellings(@trusted_speller, beam_width) catch _ { List<Way>() }
   if not trusted.is_empty() { return trusted }
   if @placed_speller is some(placed) {
@@ -84,39 +186,76 @@ fn Model.ways(self, name: Name, beam_width: Positive) -> List<Way> fails Stuck {
 // A candidate that doesn't have its capitals yet.
 data Proposal { draft: Draft, basis: Basis }
 
-// The examples of a name or a word, in any case.
-fn Model.examples_of(self, typed: Str) -> [Example] {
-  examples = @examples.get(folded(typed)) else return []
+fn Model.examples_of(self, written: Written, text: Str) -> [Example] {
+  proved require @can_use(written)
+  claim result.is_empty() == (@usual_pair(text) is none)
+  claim every example in result {
+    example.pair.source == text and written.can_unfold(example) and @has_example(example)
+  }
+
+  examples = @examples.get(text) else return []
   examples
 }
 
-// Ranks the recorded spellings of a name or a word, given its examples.
+// Ranks the recorded spellings of a name or a word, given its examples. Those that a row has for
+// just what was typed come first, and are ranked by those rows alone.
 fn Written.records(self, examples: [Example], typed: Str) -> List<Proposal> {
-  var exact = List<((Int, Size), Proposal)>(), others = List<Proposal>()
-  for example in examples {
+  proved require every example in examples { @can_unfold(example) }
+  claim result.size == examples.size
+  claim every record in result {
+    any example in examples { record.is_record_of(example) }
+  }
+
+  var records = List<(Rank, Proposal)>()
+  for at, example in examples {
+    invariant records.size == at
+      and every i, record in records { record.1.is_record_of(examples[i]) }
+
     basis = Basis.recorded(example.rows.size)
-    matches = @variants[example.pair].filter(variant => variant.pair.source == typed)
-    if matches.max_by(variant => (variant.rows.size, -variant.rows[0])) is some(usual) {
-      rank = (-matches.sum(variant => variant.rows.size), matches[0].rows[0])
-      exact.push((rank, Proposal { draft: verbatim(example.alignment, usual.pair), basis }))
+    exact = @variants[example.pair].filter(variant => variant.pair.source == typed)
+    if exact.min_by(variant => rank_of(variant.rows)) is some(usual) {
+      rank = rank_of(exact.flat_map(variant => variant.rows))
+      records.push(
+        (rank, Proposal { draft: verbatim_draft(example.alignment, usual.pair.target), basis })
+      )
     } else {
-      others.push(Proposal { draft: draft_of(example.alignment), basis })
+      records.push((rank_of([]), Proposal { draft: draft_of(example.alignment), basis }))
     }
   }
 
-  exact.sorted_by(each => each.0).map(each => each.1) + others
+  records.sorted_by(record => record.0).map(record => record.1)
 }
 
-fn verbatim(alignment: [Piece], row: Pair) -> Draft {
-  targets = letter_case.cut_like(row.target, alignment.map(piece => piece.target))
-  List.filled_by(alignment.size, i => Drafted { piece: alignment[i], verbatim: targets[i] })
-}
+// Sorts the commonest first, and in a tie the earliest.
+type Rank = (Int, Int)
+
+fn rank_of(rows: [Size]) -> Rank { (-rows.size, rows.min() else 0) }
 
 // Finishes the proposals in order, up to the limit. One that only differs in case from an earlier
 // one is left out.
 fn Written.candidates(self, proposals: [Proposal], name: Str, limit: Positive) -> List<Candidate> {
+  proved require not proposals.is_empty()
+  proved require every proposal in proposals { proposal.is_for(name) }
+  claim 1 <= result.size <= limit and differ_beyond_case(result) and are_distinct(result)
+  claim every candidate in result { candidate.is_written_for(name) }
+  claim identical(result[0].basis, proposals[0].basis)
+  claim result.count(each => each.basis is :predicted(_))
+    <= proposals.count(each => each.basis is :predicted(_))
+
   var kept = List<Candidate>(), seen = Set<Text>()
-  for Proposal { draft, basis } in proposals {
+  for at, Proposal { draft, basis } in proposals {
+    invariant kept.size <= limit and seen.size == kept.size
+    invariant every i, candidate in kept { folded(candidate.spelling) == seen.keys()[i] }
+    invariant every candidate in kept { candidate.is_written_for(name) }
+    invariant if at == 0 {
+      kept.is_empty()
+    } else {
+      kept.size > 0 and identical(kept[0].basis, proposals[0].basis)
+    }
+
+    invariant kept.count(each => each.basis is :predicted(_))
+      <= proposals[..at].count(each => each.basis is :predicted(_))
+
     if kept.size == limit { break }
     alignment = capitals.finished(draft, name, @separators)
     spelling = pieces.spelling_of(alignment)

@@ -1,17 +1,46 @@
 // Puts capitals into a spelling that was worked out in small letters.
 
 import unicode
-import ./letter_case { capital, cut_like, initial, is_capital, is_small }
-import ./pieces { Piece }
+import ./letter_case { capital, cut_like, initial, is_capital, is_small, joined }
+import ./pieces { Piece, sources, targets }
 import ./separators { Separators }
 
 // A folded piece. If it's from a row that matches exactly, `verbatim` is its target in that row.
 pub data Drafted { piece: Piece, verbatim: Text? = none }
 
+pub spec fn Drafted.is_valid(self) -> Bool {
+  not @piece.source.is_empty()
+    and if @verbatim is some(target) { target.is_empty() == @piece.target.is_empty() }
+}
+
 // An alignment of the folded name.
 pub type Draft = List<Drafted>
 
-pub fn draft_of(alignment: [Piece]) -> Draft { alignment.map(piece => Drafted { piece }) }
+pub fn draft_of(alignment: [Piece]) -> Draft {
+  proved require every piece in alignment { not piece.source.is_empty() }
+  claim is_draft_of(result, alignment)
+
+  alignment.map(piece => Drafted { piece })
+}
+
+// The draft of a row that keeps its own capitals, given its folded alignment and its target.
+pub fn verbatim_draft(alignment: [Piece], target: Str) -> Draft {
+  proved require every piece in alignment { not piece.source.is_empty() }
+  proved require targets(alignment).char_count() == target.char_count()
+  claim is_draft_of(result, alignment)
+
+  groups = alignment.map(piece => piece.target)
+  proof letter_case.joins_targets(alignment, groups)
+  written = cut_like(target, groups)
+  List.filled_by(alignment.size, i => Drafted { piece: alignment[i], verbatim: written[i] })
+}
+
+pub spec fn is_draft_of(draft: [Drafted], alignment: [Piece]) -> Bool {
+  pieces_of(draft) == alignment
+    and every each in draft { each.is_valid() and alignment.has(each.piece) }
+}
+
+pub spec fn pieces_of(draft: [Drafted]) -> [Piece] { draft.map(each => each.piece) }
 
 type Style = all_capitals | all_small | first_capital
 
@@ -22,45 +51,71 @@ fn style_of(word: [Char]) -> Style {
 
 // Returns the style of each character's word. A separator has the next word's, or else the last's.
 fn styles_of(name: Str, separators: Separators) -> List<Style> {
-  var styles = List<Style>(), style = Style.first_capital, end = 0
-  for run in separators.runs(name) {
-    end += run.char_count()
-    if separators.are_all_of(run) { continue }
-    style = style_of(run.char_list())
-    styles.grow_to(end, style)
+  claim result.size == name.char_count()
+
+  characters = name.char_list()
+  var styles = List<Style>(), style = Style.first_capital, start = 0
+  for at, character in characters {
+    if separators.has(character) {
+      start = at + 1
+    } else if at + 1 == characters.size or separators.has(characters[at + 1]) {
+      style = style_of(characters[start..at + 1])
+      styles.grow_to(at + 1, style)
+    }
   }
 
-  styles.grow_to(end, style)
+  styles.grow_to(characters.size, style)
   styles
 }
 
 // Returns the alignment of the name as it was typed, with the spelling's capitals in place.
 pub fn finished(draft: [Drafted], name: Str, separators: Separators) -> List<Piece> {
-  sources = cut_like(name, draft.map(each => each.piece.source))
+  proved require sources(pieces_of(draft)).char_count() == name.char_count()
+  proved require every each in draft { each.is_valid() }
+  claim result.size == draft.size and sources(result) == name.bytes
+  claim every i, piece in result { is_finished(piece, draft[i].piece) }
+
+  groups = draft.map(each => each.piece.source)
+  proof letter_case.joins_sources(pieces_of(draft), groups)
+  typed = cut_like(name, groups)
   styles = styles_of(name, separators)
-  spelling = draft.flat_map(each => each.piece.target.char_list())
-  var alignment = List<Piece>(), word: Word? = none, read = 0, spelled = 0
-  for i, each in draft {
+  var unwritten = draft.flat_map(each => each.piece.target.char_list()).reversed()
+  var alignment = List<Piece>(), word: Word? = none, read = 0
+  for at, Drafted { piece, verbatim } in draft {
+    invariant alignment.size == at and sources(alignment) == joined(typed[..at])
+    invariant every i, done in alignment { is_finished(done, draft[i].piece) }
+    invariant read == joined(typed[..at]).char_count() <= styles.size
+
+    prove joined(typed) == joined(typed[..at]) + typed[at].bytes + joined(typed[at + 1..])
     var target = ""
-    for character in each.piece.target.chars {
-      spelled += 1
+    for i, character in piece.target.char_list() {
+      invariant target.is_empty() == (i == 0)
+
+      _ = unwritten.pop()
       if separators.has(character) {
         word = none
         target.push_char(character)
       } else {
         var current = word else Word { style: styles[read] }
-        target.add(current.written(character, spelling.get(spelled)))
+        target.add(current.written(character, next: unwritten.last()))
         word = current
       }
     }
 
-    is_copied = each.piece.is_copied
-    if is_copied { target = sources[i] }
-    alignment.push(Piece { source: sources[i], target: each.verbatim else target, is_copied })
-    read += sources[i].char_count()
+    prove target.is_empty() == piece.target.is_empty()
+    target = if piece.is_copied { typed[at] } else { verbatim else target }
+    prove not typed[at].is_empty() and (piece.target.is_empty() or not target.is_empty())
+    alignment.push(Piece { source: typed[at], target, is_copied: piece.is_copied })
+    read += typed[at].char_count()
   }
 
   alignment
+}
+
+pub spec fn is_finished(piece: Piece, drafted: Piece) -> Bool {
+  (drafted.target.is_empty() or not piece.target.is_empty())
+    and piece.is_copied == drafted.is_copied
+    and if piece.is_copied { piece.target == piece.source }
 }
 
 // A word of the spelling, as far as it has been written.
@@ -68,6 +123,8 @@ type Word { style: Style, has_letter: Bool = false }
 
 // Adds a folded character to the word, and returns how it's written there.
 fn Word.written(edit self, character: Char, next: Char?) -> Text {
+  claim not result.is_empty()
+
   is_first = not @has_letter
   if is_letter(character) { @has_letter = true }
   if @style == :all_capitals { return capital(character) }

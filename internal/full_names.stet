@@ -4,77 +4,103 @@
 // stretches between those. Each part has a few ways to spell it, and the likeliest combinations of
 // them are returned.
 
+part full_names_proofs
+
 import unicode
-import ./capitals { Draft, Drafted, draft_of }
-import ./combinations
-import ./letter_case { folded }
+import ./capitals { Draft, Drafted, draft_of, pieces_of }
+import ./combinations { Combination }
 import ./numbers { Positive }
-import ./pieces { Piece }
-import ./search { Setting, Speller, Stuck }
-import ./separators { Separators }
+import ./pieces { Piece, sources }
+import ./search { Found, Setting, Speller, Stuck }
+import ./separators { Separators, Span }
 
 // A way to spell a name or a part of one. `weight` says how likely it is beside the other ways.
 pub data Way { draft: Draft, weight: F64 }
 
-// The ways to spell a part, likeliest first.
-type Part = List<Way>
-
-// Some of the folded name's bytes.
-data Span { start: Size, end: Size }
+// The ways to spell a span of the name, likeliest first.
+data Part { span: Span, ways: List<Way> }
 
 // A word that has to get one of these spellings, which are ranked.
-data KnownWord { span: Span, spellings: List<Draft> }
+pub data KnownWord { span: Span, spellings: List<Draft> }
 
 pub type Name {
-  pub readonly text: Text,
+  pub readonly text: Str,
   known: List<KnownWord>,
-  separators: read Separators,
+  pub readonly separators: read Separators,
   // This has the pieces of the unflagged rows. Only those teach how a separator is spelled.
-  trusted: read Speller,
+  pub readonly trusted: read Speller,
 }
+  claim are_known_words(@known, @text, @trusted)
 
-// `spellings_of` is given each word as it was typed, and returns none if it isn't known.
 pub fn Name.new(
-  typed: Str,
+  text: Str,
+  take known: List<KnownWord>,
   separators: Separators,
   trusted: Speller,
-  spellings_of: fn(Str) -> List<Draft>,
 ) -> Name {
-  text = folded(typed)
-  runs = separators.runs(typed)
-  var known = List<KnownWord>(), start = 0
-  for run in runs {
-    span = Span { start, end: start + folded(run).size }
-    start = span.end
-
-    // A name of one word gets other spellings after its recorded ones.
-    if runs.size == 1 or separators.are_all_of(run) { continue }
-    spellings = spellings_of(run)
-    if not spellings.is_empty() { known.push(KnownWord { span, spellings }) }
-  }
+  proved require are_known_words(known, text, trusted)
+  claim result.text == text
+    and identical(result.trusted, trusted)
+    and identical(result.separators, separators)
 
   Name { text, known, separators, trusted }
 }
 
 // Returns up to `width` spellings, likeliest first. None is empty, and their weights add up to one.
 pub fn Name.spellings(self, speller: Speller, width: Positive) -> List<Way> fails Stuck {
+  claim if fails Stuck { offset } { @has_character_at(offset) }
+  claim if succeeds { result.size <= width }
+  claim if succeeds {
+    every way in result {
+      @spells(way.draft, @text.bytes, speller) and has_sound(way.draft)
+    }
+  }
+
   parts = @parts(speller, width)
-  combinations.likeliest(parts.map(part => part.map(way => way.weight)), width)
-    .map(each => Way { draft: @grouped(joined(parts, each.picks)), weight: each.share })
-    .filter(way => way.draft.any(each => not each.piece.target.is_empty()))
+  choices = parts.map(part => part.ways.map(way => way.weight))
+  var ways = List<Way>()
+  for at, Combination { picks, share } in combinations.likeliest(choices, width) {
+    invariant ways.size <= at
+    invariant every way in ways {
+      @spells(way.draft, @text.bytes, speller) and has_sound(way.draft)
+    }
+
+    draft = @grouped(@joined(parts, picks, proof_only(speller)), proof_only(speller))
+    if draft.any(each => not each.piece.target.is_empty()) {
+      ways.push(Way { draft, weight: share })
+    }
+  }
+
+  ways
 }
 
-fn joined(parts: [Part], picks: [Size]) -> Draft {
+fn Name.joined(self, parts: [Part], picks: [Size], speller: ProofOnly<Speller>) -> Draft {
+  proved require @are_parts(parts, @text.size, speller)
+  proved require picks.size == parts.size, every i, pick in picks { pick < parts[i].ways.size }
+  claim @spells(result, @text.bytes, speller)
+
   var draft = Draft()
-  for i, part in parts { draft.extend(part[picks[i]].draft) }
+  for at, part in parts {
+    invariant end_of(parts[..at]) <= @text.size
+      and @spells(draft, @text.bytes[..end_of(parts[..at])], speller)
+
+    proof joins_drafts(draft, part.ways[picks[at]].draft)
+    draft.extend(part.ways[picks[at]].draft)
+  }
+
   draft
 }
 
 // The search never looks into a known word. So if the rows drop a separator in a group with that
 // word's first or last piece, as in "a "→"а", it's only found here.
-fn Name.grouped(self, draft: [Drafted]) -> Draft {
+fn Name.grouped(self, draft: [Drafted], speller: ProofOnly<Speller>) -> Draft {
+  proved require @spells(draft, @text.bytes, speller)
+  claim @spells(result, @text.bytes, speller)
+
   var grouped = Draft()
-  for each in draft {
+  for at, each in draft {
+    invariant @spells(grouped, sources(pieces_of(draft[..at])), speller)
+
     if grouped.last() is some(last) and @group_of(last, each) is some(group) {
       grouped[grouped.size - 1] = group
     } else {
@@ -86,6 +112,12 @@ fn Name.grouped(self, draft: [Drafted]) -> Draft {
 }
 
 fn Name.group_of(self, first: Drafted, second: Drafted) -> Drafted? {
+  claim if result is some(group) {
+    group.piece.source.bytes == first.piece.source.bytes + second.piece.source.bytes
+      and @trusted.pieces.has(group.piece)
+      and (group.is_valid() or not first.is_valid() or not second.is_valid())
+  }
+
   if first.piece.is_copied == second.piece.is_copied { return none }
   letters = if first.piece.is_copied { second } else { first }
   piece = Piece { source: first.piece.source + second.piece.source, target: letters.piece.target }
@@ -97,59 +129,91 @@ fn Name.group_of(self, first: Drafted, second: Drafted) -> Drafted? {
 data Stretch { span: Span, before: List<Piece> = [], after: List<Piece> = [] }
 
 fn Name.parts(self, speller: Speller, width: Positive) -> List<Part> fails Stuck {
+  claim if fails Stuck { offset } { @has_character_at(offset) }
+  claim if succeeds { @are_parts(result, @text.size, speller) }
+
   var parts = List<Part>(), start = 0, before = List<Piece>()
-  for word in @known {
+  for at, word in @known {
+    invariant start == if at == 0 { 0 } else { @known[at - 1].span.end }
+    invariant @are_parts(parts, start, speller)
+
     pieces = word.spellings[0].map(each => each.piece)
     stretch = Stretch { span: Span { start, end: word.span.start }, before, after: pieces }
-    parts.append(@parts_of(stretch, speller, width))
+    @add_parts(edit parts, stretch, speller, width)
 
     // A row's repeats only decide its rank, so the weights go by that.
-    parts.push(List.filled_by(word.spellings.size, rank => Way {
+    ways = List.filled_by(word.spellings.size, rank => Way {
       draft: word.spellings[rank],
       weight: 1.0 / F64(rank + 1),
-    }))
+    })
 
+    parts.push(Part { span: word.span, ways })
     (start, before) = (word.span.end, pieces)
   }
 
-  parts + @parts_of(Stretch { span: Span { start, end: @text.size }, before }, speller, width)
+  @add_parts(edit parts, Stretch { span: Span { start, end: @text.size }, before }, speller, width)
+  parts
 }
 
-fn Name.parts_of(self, stretch: Stretch, speller: Speller, width: Positive) -> List<Part>
+fn Name.add_parts(self, edit parts: List<Part>, stretch: Stretch, speller: Speller, width: Positive)
     fails Stuck {
-  var parts = List<Part>(), start = stretch.span.start, before = stretch.before
-  for copied in @copied_separators(stretch, speller) {
-    parts.push(
-      @searched(Stretch { span: Span { start, end: copied.start }, before }, speller, width)
-    )
-    piece = Piece { source: @text_of(copied), target: @text_of(copied), is_copied: true }
-    parts.push([Way { draft: draft_of([piece]), weight: 1.0 }])
-    (start, before) = (copied.end, [])
+  proved require stretch.span.is_in(@text), @are_parts(parts, stretch.span.start, speller)
+  claim if fails Stuck { offset } { @has_character_at(offset) }
+  claim if succeeds { @are_parts(parts, stretch.span.end, speller) }
+
+  var start = stretch.span.start, before = stretch.before
+  copies = @copied_separators(stretch, speller)
+  for at, span in copies {
+    invariant start == if at == 0 { stretch.span.start } else { copies[at - 1].end }
+    invariant @are_parts(parts, start, speller)
+
+    parts.push(@searched(Stretch { span: Span { start, end: span.start }, before }, speller, width))
+    piece = Piece { source: @text_of(span), target: @text_of(span), is_copied: true }
+    parts.push(Part { span, ways: [Way { draft: draft_of([piece]), weight: 1.0 }] })
+    (start, before) = (span.end, [])
   }
 
   rest = Stretch { span: Span { start, end: stretch.span.end }, before, after: stretch.after }
   parts.push(@searched(rest, speller, width))
-  parts
 }
 
 fn Name.searched(self, stretch: Stretch, speller: Speller, width: Positive) -> Part fails Stuck {
-  text = @text_of(stretch.span)
-  if text.is_empty() { return [Way { draft: [], weight: 1.0 }] }
-  setting = @setting(stretch, speller)
-  var found = speller.search(text, width, setting) catch stuck {
-    fail Stuck { offset: stretch.span.start + stuck.offset }
+  proved require stretch.span.is_in(@text)
+  claim if fails Stuck { offset } { @has_character_at(offset) }
+  claim if succeeds { result.span == stretch.span and @is_part(result, speller) }
+
+  (span, setting) = (stretch.span, @setting(stretch, speller))
+  found = sounding_if_possible(speller, @text_of(span), width, setting) catch stuck {
+    fail Stuck { offset: span.start + stuck.offset }
   }
 
-  // The rest of the name may still have a spelling.
-  if found.is_empty() {
-    found = speller.search(text, width, Setting { ..setting, may_be_silent: true })
+  Part {
+    span,
+    ways: found.map(each => Way { draft: draft_of(each.alignment), weight: each.share }),
+  }
+}
+
+// A stretch that can only be silent isn't refused, since the rest of the name may have a spelling.
+fn sounding_if_possible(
+  speller: Speller,
+  text: Str,
+  width: Positive,
+  setting: Setting,
+) -> List<Found> fails Stuck {
+  claim if fails Stuck { offset } { offset < text.size and text.is_boundary(offset) }
+  claim if succeeds {
+    not result.is_empty() and every found in result { speller.makes_up(found.alignment, text) }
   }
 
-  found.map(each => Way { draft: draft_of(each.alignment), weight: each.share })
+  found = speller.search(text, width, setting)
+  if not found.is_empty() { return found }
+  speller.search(text, width, Setting { ..setting, may_be_silent: true })
 }
 
 // Bars each piece that matches a separator in the stretch, but doesn't fit there.
 fn Name.setting(self, stretch: Stretch, speller: Speller) -> Setting {
+  proved require stretch.span.is_in(@text)
+
   Stretch { span, before, after } = stretch
   text = @text_of(span)
   is_wordless = span == Span { start: 0, end: @text.size } and @separators.are_all_of(text)
@@ -191,10 +255,22 @@ type Route { copies: Size, last: Span? }
 // Returns the fewest separators that have to be copied for pieces to make up the rest of the
 // stretch. If that can't be done, it returns those on the way to where the pieces stop.
 fn Name.copied_separators(self, stretch: Stretch, speller: Speller) -> List<Span> {
+  proved require stretch.span.is_in(@text)
+  claim every copied in result { @may_copy(copied, stretch.span.start, stretch.span.end) }
+  claim every i in 1..result.size { result[i - 1].end <= result[i].start }
+
   (span, setting) = (stretch.span, @setting(stretch, speller))
   var routes: List<Route?> = [Route { copies: 0, last: none }]
   var furthest: Span? = none, character_start = span.start
-  for end in span.start + 1..=span.end {
+  for end in span.start + 1..span.end + 1 {
+    invariant routes.size == end - span.start
+    invariant span.start <= character_start < end and @text.is_boundary(character_start)
+    invariant every at, each in routes {
+      if each is some(route) { @is_route(route, span.start, span.start + at) }
+    }
+
+    invariant if furthest is some(last) { @may_copy(last, span.start, span.end) }
+
     var options = speller.ending(@text.bytes[span.start..end])
       .filter(piece => setting.allows(piece, routes.size))
       .filter_map(piece => routes[routes.size - piece.source.size])
@@ -208,6 +284,7 @@ fn Name.copied_separators(self, stretch: Stretch, speller: Speller) -> List<Span
       character_start = end
     }
 
+    prove every route in options { @is_route(route, span.start, end) }
     best = options.min_by(route => route.copies)
     if best is some(route) { furthest = route.last }
     routes.push(best)
@@ -215,6 +292,14 @@ fn Name.copied_separators(self, stretch: Stretch, speller: Speller) -> List<Span
 
   var copied = List<Span>()
   while furthest is some(separator) {
+    invariant every each in copied { @may_copy(each, span.start, span.end) }
+    invariant every i in 1..copied.size { copied[i].end <= copied[i - 1].start }
+    invariant if furthest is some(next) {
+      @may_copy(next, span.start, copied.last()?.start else span.end)
+    }
+
+    decreases furthest?.end else 0
+
     copied.push(separator)
     furthest = routes[separator.start - span.start]?.last
   }
@@ -222,4 +307,8 @@ fn Name.copied_separators(self, stretch: Stretch, speller: Speller) -> List<Span
   copied.reversed()
 }
 
-fn Name.text_of(self, span: Span) -> Str { @text[span.start..span.end] }
+fn Name.text_of(self, span: Span) -> Str {
+  proved require span.is_in(@text)
+
+  @text[span.start..span.end]
+}

@@ -87,7 +87,13 @@ pub data Setting {
 pub const whole_name = Setting {}
 
 pub fn Setting.allows(self, piece: Piece, end: Int) -> Bool {
+  claim result == not @bars(piece, end)
+
   not (@barred.get(end) is some(pieces) and pieces.has(piece))
+}
+
+pub spec fn Setting.bars(self, piece: Piece, end: Int) -> Bool {
+  any offset, pieces in @barred { offset == end and pieces.has(piece) }
 }
 
 // `share` is this spelling's part of the probability of all that were found.
@@ -105,7 +111,10 @@ pub fn Speller.search(
   setting: Setting = whole_name,
 ) -> List<Found> fails Stuck {
   claim fails == not @can_spell(name.bytes, setting)
-  claim if fails Stuck { offset } { @stops_at(name.bytes, offset, setting) }
+  claim if fails Stuck { offset } {
+    @stops_at(name.bytes, offset, setting) and name.is_boundary(offset)
+  }
+
   claim if succeeds {
     every found in result {
       @makes_up(found.alignment, name)
@@ -126,6 +135,7 @@ pub fn Speller.search(
 
   var finished =
     beams[name.size].filter(partial => setting.may_be_silent or partial.text != empty_text)
+  prove setting.may_be_silent or finished.size == sounding(beams[name.size])
   finished.sort_by(partial => -partial.log_probability)
   var log_total = -F64.infinity()
   for partial in finished { log_total = log_add(log_total, partial.log_probability) }
@@ -350,7 +360,7 @@ pub spec fn Speller.can_spell(self, name: [u8], setting: Setting) -> Bool {
   name.is_empty() or any piece in @pieces {
     piece.source.size > 0
       and name.ends_with(piece.source.bytes)
-      and setting.allows(piece, name.size)
+      and not setting.bars(piece, name.size)
       and @can_spell(name[..name.size - piece.source.size], setting)
   }
 }
@@ -363,7 +373,7 @@ pub spec fn Speller.can_sound(self, name: [u8], setting: Setting) -> Bool {
   any piece in @pieces {
     piece.source.size > 0
       and name.ends_with(piece.source.bytes)
-      and setting.allows(piece, name.size)
+      and not setting.bars(piece, name.size)
       and if piece.target.is_empty() {
         @can_sound(name[..name.size - piece.source.size], setting)
       } else {

@@ -24,7 +24,7 @@ spec fn Speller.fits(
   setting: Setting,
 ) -> Bool {
   @ends(piece, prefix)
-    and setting.allows(@pieces[piece], prefix.size)
+    and not setting.bars(@pieces[piece], prefix.size)
     and beams.get(prefix.size - @pieces[piece].source.size) is some(beam)
     and not beam.is_empty()
 }
@@ -38,7 +38,7 @@ spec fn Speller.sounds(
   setting: Setting,
 ) -> Bool {
   @ends(piece, prefix)
-    and setting.allows(@pieces[piece], prefix.size)
+    and not setting.bars(@pieces[piece], prefix.size)
     and beams.get(prefix.size - @pieces[piece].source.size) is some(beam)
     and if @pieces[piece].target.is_empty() { has_sound(beam) } else { not beam.is_empty() }
 }

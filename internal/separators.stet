@@ -1,6 +1,7 @@
 // The characters that the user named as separating words.
 
 import ./letter_case { folded, folded_char }
+import ./pieces { Piece }
 
 pub type Separators { characters: Set<Char> }
 
@@ -14,7 +15,36 @@ pub fn Separators.are_all_of(self, text: Str) -> Bool {
   text.chars.all(character => @has(character))
 }
 
-// Cuts a name into its words and the runs of separators between them.
-pub fn Separators.runs(self, name: Str) -> List<Text> {
-  name.char_list().chunks_by(character => @has(character)).map(run => Text.from_chars(run))
+// Whether the piece is marked as copied, and is nothing but a separator that stands for itself.
+pub spec fn Separators.is_copy(self, piece: Piece) -> Bool {
+  piece.is_copied and piece.target == piece.source and @are_all_of(piece.source)
+}
+
+// Some of a text's bytes.
+pub data Span { start: Size, end: Size }
+
+pub spec fn Span.is_in(self, text: Str) -> Bool {
+  @start <= @end <= text.size and text.is_boundary(@start) and text.is_boundary(@end)
+}
+
+// Returns where each of a name's words is, in order.
+pub fn Separators.words(self, name: Str) -> List<Span> {
+  claim every word in result { word.is_in(name) }
+  claim every i in 1..result.size { result[i - 1].end <= result[i].start }
+
+  var words = List<Span>(), start = 0
+  for at in 0..name.size {
+    invariant 0 <= start <= name.size and name.is_boundary(start)
+    invariant every word in words { word.is_in(name) and word.end <= start }
+    invariant every i in 1..words.size { words[i - 1].end <= words[i].start }
+
+    if not name.is_boundary(at) { continue }
+    character = name[at..].first_chars(1)
+    if not @are_all_of(character) { continue }
+    if start < at { words.push(Span { start, end: at }) }
+    start = at + character.size
+  }
+
+  if start < name.size { words.push(Span { start, end: name.size }) }
+  words
 }

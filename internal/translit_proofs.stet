@@ -13,7 +13,9 @@ spec fn are_examples_of(pairs: [Pair], misplaced: Set<Pair>, examples: [Example]
         and example.has_its_rows(pairs)
         and not example.pair.target.is_empty()
         and covers(example.alignment, example.pair.source, example.pair.target)
-        and (every piece in example.alignment { not piece.source.is_empty() })
+        and (every piece in example.alignment {
+          not piece.source.is_empty() and not piece.is_copied
+        })
         and (example.is_unsupported() or not misplaced.has(example.pair))
     }
 }
@@ -76,4 +78,31 @@ proof fn Model.knows_its_trusted_spellings(self, name: Str) {
   } by {
     @trusted_speller.can_spell_sources(alignment)
   }
+}
+
+spec fn Variant.is_of(self, key: Pair, pairs: [Pair]) -> Bool {
+  letter_case.are_as_long(key, @pair) and are_rows_of(@pair, @rows, pairs)
+}
+
+spec fn Written.has_variants_of(self, pairs: [Pair]) -> Bool {
+  every pair in pairs { @variants.has(pair) }
+}
+
+spec fn Model.can_use(self, written: Written) -> Bool { written.has_variants_of(@pairs) }
+
+spec fn Written.can_unfold(self, example: Example) -> Bool {
+  @variants.has(example.pair)
+    and covers(example.alignment, example.pair.source, example.pair.target)
+    and not example.pair.target.is_empty()
+    and every piece in example.alignment { not piece.source.is_empty() }
+}
+
+spec fn Proposal.is_record_of(self, example: Example) -> Bool {
+  @basis is :recorded(_) and capitals.is_draft_of(@draft, example.alignment)
+}
+
+spec fn Proposal.is_for(self, name: Str) -> Bool {
+  sources(capitals.pieces_of(@draft)).char_count() == name.char_count()
+    and full_names.has_sound(@draft)
+    and every each in @draft { each.is_valid() }
 }
