@@ -101,3 +101,9 @@ test "failures give characters as they were typed" {
   expect model.suggest("") fails :empty_name
   expect best(model, "İNNA") == "ИННА"
 }
+
+test "two spellings that are the same in capitals aren't both offered there" {
+  model = as_written(pairs_of("a=a,y=ı,y=i"))
+  expect spellings(model, "aya").sorted() == ["aia", "aıa"]
+  expect spellings(model, "AYA") == ["AIA"]
+}
