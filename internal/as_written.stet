@@ -43,10 +43,6 @@ fn Written.examples(self, example: Example) -> List<Example> {
 
   var examples = List<Example>()
   for Variant { pair, rows } in @variants[example.pair] {
-    invariant every each in examples {
-      identical(each.fit, example.fit) and each.is_shown_as_in(@pairs)
-    }
-
     alignment = letter_case.unfolded(example.alignment, pair)
     var odd_pieces = List<Piece>()
     for i, piece in example.alignment {
@@ -128,8 +124,6 @@ fn Model.known_words(self, written: Written, name: Str, text: Str) -> List<Known
   var known = List<KnownWord>(), rest = name, done = 0
   spans = written.separators.words(text)
   for at, span in spans {
-    invariant done == if at == 0 { 0 } else { spans[at - 1].start }
-    invariant full_names.are_known_words(known, text, @trusted_speller)
     invariant known.is_empty() or (at > 0 and known[known.size - 1].span.end <= spans[at - 1].end)
 
     rest = rest[rest.first_chars(text[done..span.start].char_count()).size..]

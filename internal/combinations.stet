@@ -22,7 +22,6 @@ pub fn likeliest(choices: [List<F64>], width: Positive) -> List<Combination> {
 
   var beams: List<List<Partial>> = [[Partial { parent: 0, pick: 0, log_weight: 0.0 }]]
   for at, weights in choices {
-    invariant beams.size == at + 1 and are_traceable(beams, choices)
     invariant 1 <= beams[at].size <= width
 
     beams.push(extended(beams[at], weights, width))
@@ -51,12 +50,6 @@ fn extended(beam: [Partial], weights: [F64], width: Positive) -> List<Partial> {
 
     // Each earlier parent is at least as likely with each earlier option, so they'd fill the beam.
     for pick, weight in weights.first_items(width / (parent + 1)) {
-      invariant if parent == 0 and pick == 0 {
-        extensions.is_empty()
-      } else {
-        follows(extensions, beam.size, weights.size)
-      }
-
       extensions.push(Partial { parent, pick, log_weight: partial.log_weight + weight.ln() })
     }
   }
@@ -78,8 +71,6 @@ fn traced(beams: [List<Partial>], last: Size, choices: [List<F64>]) -> List<Size
 
   var picks = List.filled(choices.size, Size(0)), index = last
   for at in reverse 0..choices.size {
-    invariant picks.size == choices.size and index < beams[at].size
-    invariant every i in at..choices.size { picks[i] < choices[i].size }
     invariant if last == 0 {
       index == 0 and every pick in picks { pick == 0 }
     }

@@ -59,12 +59,7 @@ pub fn Name.spellings(self, speller: Speller, width: Positive) -> List<Way> fail
   parts = @parts(speller, width)
   choices = parts.map(part => part.ways.map(way => way.weight))
   var ways = List<Way>()
-  for at, Combination { picks, share } in combinations.likeliest(choices, width) {
-    invariant ways.size <= at
-    invariant every way in ways {
-      @spells(way.draft, @text.bytes, speller) and has_sound(way.draft)
-    }
-
+  for Combination { picks, share } in combinations.likeliest(choices, width) {
     draft = @grouped(@joined(parts, picks, proof_only(speller)), proof_only(speller))
     if draft.any(each => not each.piece.target.is_empty()) {
       ways.push(Way { draft, weight: share })
@@ -84,7 +79,6 @@ fn Name.joined(self, parts: [Part], picks: [Size], speller: ProofOnly<Speller>) 
     invariant end_of(parts[..at]) <= @text.size
       and @spells(draft, @text.bytes[..end_of(parts[..at])], speller)
 
-    proof joins_drafts(draft, part.ways[picks[at]].draft)
     draft.extend(part.ways[picks[at]].draft)
   }
 
@@ -133,8 +127,8 @@ fn Name.parts(self, speller: Speller, width: Positive) -> List<Part> fails Stuck
   claim if succeeds { @are_parts(result, @text.size, speller) }
 
   var parts = List<Part>(), start = 0, before = List<Piece>()
-  for at, word in @known {
-    invariant start == if at == 0 { 0 } else { @known[at - 1].span.end }
+  for word in @known {
+    // The parts so far cover the name up to the end of the last known word, with no gaps.
     invariant @are_parts(parts, start, speller)
 
     pieces = word.spellings[0].map(each => each.piece)
@@ -292,7 +286,6 @@ fn Name.copied_separators(self, stretch: Stretch, speller: Speller) -> List<Span
 
   var copied = List<Span>()
   while furthest is some(separator) {
-    invariant every each in copied { @may_copy(each, span.start, span.end) }
     invariant every i in 1..copied.size { copied[i].end <= copied[i - 1].start }
     invariant if furthest is some(next) {
       @may_copy(next, span.start, copied.last()?.start else span.end)

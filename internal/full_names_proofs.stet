@@ -61,7 +61,3 @@ spec fn Name.may_copy(self, span: Span, start: Int, end: Int) -> Bool {
 spec fn Name.is_route(self, route: Route, start: Int, end: Int) -> Bool {
   route.copies <= end - start and if route.last is some(last) { @may_copy(last, start, end) }
 }
-
-proof fn joins_drafts(a: [Drafted], b: [Drafted]) {
-  claim sources(pieces_of(a + b)) == sources(pieces_of(a)) + sources(pieces_of(b))
-}

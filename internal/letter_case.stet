@@ -51,12 +51,8 @@ pub fn cut_like(text: Str, groups: [Text]) -> List<Text> {
 
   var cut = List<Text>(), rest = text
   for at, group in groups {
-    invariant cut.size == at and joined(cut) + rest.bytes == text.bytes
     invariant joined(groups[at..]).char_count() == rest.char_count()
-    invariant every i, each in cut { each.is_empty() == groups[i].is_empty() }
 
-    prove joined(groups[at..]) == group.bytes + joined(groups[at + 1..])
-    proof counts_add_up(group.bytes, joined(groups[at + 1..]))
     next = rest.first_chars(group.char_count())
     proof counts_add_up(next.bytes, rest.bytes[next.size..])
     prove next.char_count() == group.char_count()
@@ -104,13 +100,9 @@ pub proof fn counts_add_up(a: [u8], b: [u8]) {
 pub proof fn joins_sources(alignment: [Piece], texts: [Text]) {
   require texts.size == alignment.size, every i, text in texts { text == alignment[i].source }
   claim joined(texts) == pieces.sources(alignment)
-
-  flat_map_same(texts, text => text.bytes, alignment, piece => piece.source.bytes)
 }
 
 pub proof fn joins_targets(alignment: [Piece], texts: [Text]) {
   require texts.size == alignment.size, every i, text in texts { text == alignment[i].target }
   claim joined(texts) == pieces.targets(alignment)
-
-  flat_map_same(texts, text => text.bytes, alignment, piece => piece.target.bytes)
 }

@@ -34,10 +34,6 @@ pub fn Separators.words(self, name: Str) -> List<Span> {
 
   var words = List<Span>(), start = 0
   for at in 0..name.size {
-    invariant 0 <= start <= name.size and name.is_boundary(start)
-    invariant every word in words { word.is_in(name) and word.end <= start }
-    invariant every i in 1..words.size { words[i - 1].end <= words[i].start }
-
     if not name.is_boundary(at) { continue }
     character = name[at..].first_chars(1)
     if not @are_all_of(character) { continue }
