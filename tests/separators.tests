@@ -93,3 +93,10 @@ test "the limit and the beam width are for the whole name" {
     .filter_map(each => if each.basis is :predicted(share) { share } else { none })
   expect shares.size == 8 and (shares.sum() - 1.0).abs() < 1e-9
 }
+
+test "flagged pieces are only for a name that the others can't spell, with its separators copied" {
+  model = as_written(written_pairs() + pairs_of("Manfred=Юлия,Joe=Джо"))
+  expect flagged(model) == [61, 121, 155, 156]
+  expect model.suggest("Alfred Petrova", 32).all(each => not each.spelling.starts_with("Аля"))
+  expect best(model, "Anna Joe").starts_with("Анна Дж")
+}
