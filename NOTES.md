@@ -1,7 +1,9 @@
 # Notes
 
 ## Open questions about the spec
-None.
+Both are about names that are taken as written.
+1. **Should Turkish "ı" and "i" count as one letter?** Unicode makes "I" the capital of both, so rule 12 can't hold for them while they're kept apart, and today they are. "YILDIZ" is read as "yildiz", and doesn't match "Yıldız". Two spellings that differ only in those letters are one in capitals, and there rule 4 wins. The alternative is to merge them, and lose what tells "ы" from "и", or to add an option for Turkish case.
+2. **Should words beside a taught separator also end and begin as whole names would?** The ticket only asks that beside a copied one. With the demo's rows, "Arseny Tarkovsky" first gets "Арсений Тарковский". Add the one row Natalia Orlova/Наталия Орлова, which teaches the space, and it gets "Арсены Тарковский". The alternative would be wrong for languages that spell a word differently when another follows.
 
 ## Rules that must always hold
 1. An alignment accounts for every character of the name and of the spelling, once and in order.

@@ -27,12 +27,12 @@ It prints:
 check mara
 руша [r→р, u→у, sh→ш, a→а]
 ```
-demo/main.stet is a fuller program, which learns from 154 pairs of Russian names. Build it with `stet build demo/main.stet -o tmp/demo`, and try `tmp/demo Gorbachev Zhivago`.
+demo/main.stet is a fuller program, which learns from 154 pairs of Russian names. Build it with `stet build demo/main.stet -o tmp/demo`, and try `tmp/demo Gorbachev "Anna Petrova"`.
 
 ## The calls
 | Call | What it does |
 |-|-|
-| `learn(pairs, options)` | Returns a model that spells sources as targets. For the other direction, swap them. It fails with `EmptySpelling` if a pair has an empty side. The options are `max_group`, the most characters in a group (4), and `rounds`, how many times the pairs are aligned (10). |
+| `learn(pairs, options)` | Returns a model that spells sources as targets. For the other direction, swap them. It fails with `EmptySpelling` if a pair has an empty side. The options are `max_group`, the most characters in a group (4), `rounds`, how many times the pairs are aligned (10), and `names`, which is `:exact` unless you want [names as they're written](#names-as-theyre-written). |
 | `model.suggest(name, limit, beam_width)` | Returns from 1 to `limit` (5) candidates: the name's recorded spellings, and then predictions. `beam_width` (32) bounds the search, and is also the most predictions that you can get. |
 | `model.suspects(min_fit)` | Returns the training pairs whose `fit` is below `min_fit` (0), worst first. Each has its `rows` in your list, its `alignment`, and the `odd_pieces` that count against it. |
 | `model.correspondences()` | Returns the pieces that were learned. A piece is a `source` group and its `target` group, which is empty for a silent letter. |
@@ -49,13 +49,41 @@ A candidate has a `spelling`, an `alignment` (a list of pieces) and a `basis`. T
 | `:empty_name` | The name is empty. |
 
 ## Getting good results
-- **Put pairs and names in one form first.** Characters are code points, exactly as given, so "S" and "s" are unrelated. The demo uses `unicode.lower` and `unicode.nfc`.
+- **Put pairs and names in one form first.** Characters are code points, exactly as given, so "é" and "e" with a combining accent are unrelated. The demo uses `unicode.nfc`. So are "S" and "s", unless names are taken as written.
 - **Give it enough pairs.** A hundred or two go a long way between alphabets, and a syllabary needs more. With only a few dozen, a good pair may be flagged just because no other resembles it.
 - **The default `min_fit` finds gross mistakes,** such as an unrelated name or a row in the wrong script. A good pair's fit is usually 1 to 2, so raise it toward that to find single wrong letters.
 - **The fit can miss a mistake.** It's a mean over the pair, so leave off a long part that's always right, such as a date. And mistakes that are nearly the same on both sides can bear each other out.
 - **Raise `max_group` if one character stands for more than four,** as "张" does for "zhang". Otherwise the extra letters go to its neighbors.
 
-A model isn't saved, so keep the pairs and learn again. On one core, 9,000 names took about a second, and 100,000 longer ones half a minute and 600 MB. A suggestion took under a millisecond.
+A model isn't saved, so keep the pairs and learn again. On one core, 9,000 names took about a second, and 100,000 longer ones half a minute and 700 MB, or 1 GB if taken as written. A suggestion took under a millisecond, and a name of 2,000 words a quarter of a second at most.
+
+## Names as they're written
+To spell full names with their capitals, say so when you learn, and name the characters that separate words. The demo does this. Leave it off if a capital is a different letter in your romanization.
+
+```stet
+model = translit.learn(pairs, translit.Options { names: :as_written(" -,.") })
+model.suggest("PETROV, Ivan")[0].spelling  // "ПЕТРОВ, Иван"
+```
+
+**Case.** Learning, flagging and looking up ignore it. Rows that differ only in case count once in learning, and `correspondences` are in small letters. Suspects, alignments and failures have your characters as you wrote them. A candidate that differs from an earlier one only in case is left out.
+
+**Separators.** A separator is spelled as your unflagged rows teach, so "Santa Fe"/"Санта-Фе" gives "Санта-Марта" for "Santa Marta". Where they don't teach it, or only in groups that don't fit, it's copied, and the words beside it end and begin as whole names would. Its piece then has `is_copied` set, and prints as `[ ]`. So a separator never gets a name refused, and nothing else is ever copied. Beside a separator that's taught, how words end and begin is learned from your full names, so give more than a few or none.
+
+**Known words.** A word is known if it's the whole source of an unflagged row. In a longer name, every prediction gives it the spelling of one of those rows, and the first gives it the one that ranks first. Spellings recorded for the whole name still come before any prediction. `limit` and `beam_width` are for the whole name.
+
+**Capitals.** Rows whose source is exactly what you typed come before rows that match only in another case, and their spellings keep their own capitals. That goes for known words too. Otherwise each word of the spelling follows the word of the name in which it starts:
+
+| If that word | The spelling's word | Example |
+|-|-|-|
+| has two or more capitals and no small letters | is all capitals | ЩУКИНА, SHCHUKINA |
+| or else begins with a small letter | is all small | щукина, shchukina |
+| or else | has only its first letter as a capital | Ж, Zh |
+
+So a name from a script without capitals gets one. Georgian counts as having none.
+
+**The rule's limits.**
+- A capital inside a new name, as in "McDonald", isn't carried over. Record such a name, and it keeps its capitals.
+- Case is Unicode's, one character for one, with no language's own rules. So "STRAUSS" doesn't match "Strauß", and "ß" becomes "ẞ" in capitals. "I" always counts as "i", so the Turkish "YILDIZ" doesn't match "Yıldız".
 
 ## Rows in the wrong script
 In a list between two scripts, a row whose columns are swapped, or that has one column copied into the other, is flagged at the default `min_fit`. The other rows are learned as if it weren't there. It's still a recorded spelling of its own name, but its pieces are only used for a name that the other rows can't spell.
@@ -77,6 +105,8 @@ A character is *kept* if at least three quarters of the pairs that have it in th
 
 ## What's proved
 **No call panics, and every call ends,** unless memory runs out. That doesn't cover the demo.
+
+The rest is for exact names, apart from the last list.
 
 **Learning**
 - `learn` fails exactly when a pair has an empty side.
@@ -108,7 +138,16 @@ A character is *kept* if at least three quarters of the pairs that have it in th
   - A letter that's in several rows, not counting copies, is in more good rows than swapped ones.
   - The good rows have no shared characters, or else fewer kinds of them than either column has letters that are in a tenth of those rows.
 
+**Names as they're written**
+- The two points under Learning hold for the pairs in small letters, and those count as in the wrong script exactly when the rule says so. Turning letters into small ones is only tested.
+- A candidate's alignment covers the name exactly as you typed it and the spelling exactly as you get it. No spelling is empty, and a piece that's marked as copied is the same on both sides.
+- Before its capitals are put back, each piece of a prediction is a learned one, or else a named separator that's marked as copied.
+- No two candidates have the same spelling in small letters. There are from 1 to `limit` of them, and at most `beam_width` are predictions.
+- A name fails with `:unseen` exactly when it has a character that's no separator and that no training name had in any case, and the failure lists just those, as you typed them. `:only_in_groups` gives a character as you typed it, and its index in the whole name.
+- Each suspect is one of your pairs as you wrote it, with all of its rows and an alignment that covers it. Their fits are below the threshold, and the worst comes first.
+
 ## What's only tested
+- For names as they're written: that known words keep their spellings, the order of recorded spellings, the capitals, and that case changes nothing else. Also that a separator is copied only where it isn't taught and never gets a name refused, that flagged pieces are a last resort, and that no suspect is left out. Most of these are tried on generated lists, against plain versions of the rules.
 - That the learned groups and the predictions are good, and that mistakes get a low fit and don't spoil similar names. The tests use a made-up custom of spelling with planted mistakes, and the demo's names.
 - That wrong rows are found in lists that don't meet the conditions above, that the other rows are learned just as they would be alone, and that the ordinary fit doesn't flag good rows for sharing characters. The tests spoil the demo's names in four scripts, two of them with many rare characters.
 - That pairs with the same source or target don't bear each other out, and that a kept character is learned as itself and doesn't count against a good pair.
