@@ -87,8 +87,7 @@ test "candidates cover the name, and only copy separators" (rows: Rows, parts: P
 test "a training name gets its recorded spellings first, in any case" (rows: Rows) {
   pairs = pairs_of(rows)
   model = model_of(pairs)
-  for pair in pairs {
-    name = each(pair.source, unicode.upper(pair.source))
+  for name in pairs.map(pair => pair.source) + pairs.map(pair => unicode.upper(pair.source)) {
     (expected, candidates) = (ranked(pairs, name), model.suggest(name, 20))
     expect candidates[..expected.size].map(each => unicode.lower(each.spelling)) == expected
     expect candidates.count(each => not is_predicted(each)) == expected.size
