@@ -49,7 +49,7 @@ A candidate has a `spelling`, an `alignment` (a list of pieces) and a `basis`. T
 | `:empty_name` | The name is empty. |
 
 ## Getting good results
-- **Put pairs and names in one form first.** Characters are code points, exactly as given, so "é" and "e" with a combining accent are unrelated. The demo uses `unicode.nfc`. So are "S" and "s", unless names are taken as written.
+- **Put pairs and names in one form first.** Characters are code points, exactly as given, so "é" and "e" with a combining accent are unrelated. So are "S" and "s", unless names are taken as written. The demo uses `unicode.nfc`.
 - **Give it enough pairs.** A hundred or two go a long way between alphabets, and a syllabary needs more. With only a few dozen, a good pair may be flagged just because no other resembles it.
 - **The default `min_fit` finds gross mistakes,** such as an unrelated name or a row in the wrong script. A good pair's fit is usually 1 to 2, so raise it toward that to find single wrong letters.
 - **The fit can miss a mistake.** It's a mean over the pair, so leave off a long part that's always right, such as a date. And mistakes that are nearly the same on both sides can bear each other out.

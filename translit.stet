@@ -119,7 +119,8 @@ pub spec fn is_aligned(example: Example, learned: [Piece]) -> Bool {
 }
 
 // Returns every piece of the training pairs' alignments, once each. No other piece is ever used.
-// If names are taken as written, these are in small letters, and stand for any case.
+// If names are taken as written, that's apart from case and copied separators, and these are in
+// small letters.
 pub fn Model.correspondences(self) -> [Piece] { @speller.pieces }
 
 // The pair at this index has an empty source or target, which is missing data and not a spelling.
