@@ -20,6 +20,9 @@ pub fn as_written(pairs: [Pair], separators: Str = " -,.") -> Model {
   translit.learn(pairs, Options { names: :as_written(separators) })
 }
 
+// The demo's model with more rows, which are written as `pairs_of` reads them.
+pub fn with_rows(added: Str) -> Model { as_written(written_pairs() + pairs_of(added)) }
+
 // The demo's pairs without its two mistakes.
 pub fn good_pairs() -> List<Pair> {
   pairs = demo_pairs()

@@ -1,9 +1,7 @@
 // Tests of the recorded words inside a longer name, when names are taken as written.
 
 import translit { Model, Piece }
-import ./helpers { as_written, best, copied_in, flagged, pairs_of, shown, spellings, written_pairs }
-
-fn with_rows(added: Str) -> Model { as_written(written_pairs() + pairs_of(added)) }
+import ./helpers { as_written, best, copied_in, shown, spellings, with_rows, written_pairs }
 
 fn separator_pieces(model: Model) -> Text {
   shown(model.correspondences().filter(piece => piece.source.has(' ')))
