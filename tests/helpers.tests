@@ -1,6 +1,6 @@
 // The demo's names, and ways to add rows to them and to read the results.
 
-import translit { Model, Options, Pair, Piece }
+import translit { Example, Model, Options, Pair, Piece }
 import unicode
 
 const names_file: [u8] = embed "../demo/names.tsv"
@@ -45,6 +45,10 @@ pub fn swapped(pair: Pair) -> Pair { Pair { source: pair.target, target: pair.so
 // The lines count from 1.
 pub fn flagged(model: Model) -> List<Int> {
   model.suspects().flat_map(suspect => suspect.rows).map(row => row + 1).sorted()
+}
+
+pub fn unflagged(model: Model) -> List<Example> {
+  model.suspects(F64.infinity()).filter(example => example.fit >= 0.0)
 }
 
 pub fn lines(first: Int, last: Int) -> List<Int> {

@@ -1,8 +1,9 @@
 // Tries the promises about names that are taken as written on generated pairs and names. The
 // checks are worked out from the rules' words, and share no code with the package.
 
-import translit { Candidate, Example, Model, Options, Pair, Piece }
+import translit { Candidate, Model, Options, Pair, Piece }
 import unicode
+import ./helpers { unflagged }
 
 // The last capital is shorter than its small letter, and the separators have one byte and three.
 const characters = ["a", "A", "ж", "Ж", "ⱥ", "Ⱥ", "山", " ", "—"]
@@ -41,10 +42,6 @@ fn is_separator(character: Char) -> Bool { separators.char_list().has(character)
 
 fn lowered(piece: Piece) -> Piece {
   Piece { source: unicode.lower(piece.source), target: unicode.lower(piece.target) }
-}
-
-fn unflagged(model: Model) -> List<Example> {
-  model.suspects(F64.infinity()).filter(example => example.fit >= 0.0)
 }
 
 fn is_predicted(candidate: Candidate) -> Bool { candidate.basis is :predicted(_) }
