@@ -22,6 +22,7 @@ When names are taken as written, those all hold apart from case and copied separ
 11. An alignment covers the name exactly as I typed it and the spelling exactly as I get it, capitals and separators included.
 12. Apart from rows that match exactly, changing a name's case changes only the case of its candidates.
 13. A separator that I named never gets a name refused. It's copied only where my unflagged rows don't teach it, the alignment marks it, and nothing else is ever copied.
+14. A separator by itself only turns into letters if my unflagged rows spell it so after that same word, or after at least three different words.
 
 ## Other rules
 - Of a name's several recorded spellings, the commonest comes first, and in a tie the earliest. The others follow it, ahead of any prediction.
@@ -42,5 +43,7 @@ When names are taken as written:
 - A known word's spellings are weighted by their rank alone, and not by their counts or their neighbors.
 - As few separators are copied as possible. One that's only taught as dropped is copied if the name has nothing but separators.
 - Beside a known word, a group fits only if it leaves that word's spelling alone. So " "→"ь-" doesn't fit after one, and "a "→"а" only fits if the word's own last piece is a→а.
+- A mark, such as a vowel sign, counts as a letter in rule 14, and a digit doesn't.
+- A separator that starts a name follows no word. So such a row isn't one of the three, and its letters aren't used at the start of another name unless three words teach them.
 - A word between copied separators is never spelled as nothing, unless it has no other spelling.
 - A word of the spelling that starts in a separator follows the name's next word, or else its last.

@@ -69,6 +69,8 @@ model.suggest("PETROV, Ivan")[0].spelling  // "ПЕТРОВ, Иван"
 
 **Separators.** A separator is spelled as your unflagged rows teach, so "Santa Fe"/"Санта-Фе" gives "Санта-Марта" for "Santa Marta". Where they don't teach it, or only in groups that don't fit, it's copied, and the words beside it end and begin as whole names would. Its piece then has `is_copied` set, and prints as `[ ]`. So a separator never gets a name refused, and nothing else is ever copied. Beside a separator that's taught, how words end and begin is learned from your full names, so give more than a few or none.
 
+**Separators that become letters.** A correspondence may have nothing but separators in its source, and a letter in its target, as " "→"-и-" does. If your unflagged rows use it after at least three different words, it's taught everywhere. Otherwise it's only taught after the words that it follows in those rows, and elsewhere the separator is spelled in another way that they teach, or else copied. The word that counts is the nearest one before the separator, in any case. So St. Petersburg/Санкт-Петербург gives "Санкт-Анна" for "St. Anna", and leaves "A. S. Pushkin" alone. The limit is that this only counts words: a real custom isn't followed until three words show it, and three abbreviations that happen to share their letters teach them everywhere.
+
 **Known words.** A word is known if it's the whole source of an unflagged row. In a longer name, every prediction gives it the spelling of one of those rows, and the first gives it the one that ranks first. Spellings recorded for the whole name still come before any prediction. `limit` and `beam_width` are for the whole name.
 
 **Capitals.** Rows whose source is exactly what you typed come before rows that match only in another case, and their spellings keep their own capitals. That goes for known words too. Otherwise each word of the spelling follows the word of the name in which it starts:
@@ -147,7 +149,7 @@ The rest is for exact names, apart from the last list.
 - Each suspect is one of your pairs as you wrote it, with all of its rows and an alignment that covers it. Their fits are below the threshold, and the worst comes first.
 
 ## What's only tested
-- For names as they're written: that known words keep their spellings, the order of recorded spellings, the capitals, and that case changes nothing else. Also that a separator is copied only where it isn't taught and never gets a name refused, that flagged pieces are a last resort, and that no suspect is left out. Most of these are tried on generated lists, against plain versions of the rules.
+- For names as they're written: that known words keep their spellings, the order of recorded spellings, the capitals, and that case changes nothing else. Also that a separator is copied only where it isn't taught and never gets a name refused, that it only turns into letters where the rule allows, that flagged pieces are a last resort, and that no suspect is left out. Most of these are tried on generated lists, against plain versions of the rules.
 - That the learned groups and the predictions are good, and that mistakes get a low fit and don't spoil similar names. The tests use a made-up custom of spelling with planted mistakes, and the demo's names.
 - That wrong rows are found in lists that don't meet the conditions above, that the other rows are learned just as they would be alone, and that the ordinary fit doesn't flag good rows for sharing characters. The tests spoil the demo's names in four scripts, two of them with many rare characters.
 - That pairs with the same source or target don't bear each other out, and that a kept character is learned as itself and doesn't count against a good pair.

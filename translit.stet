@@ -21,6 +21,7 @@ import ./internal/fit
 import ./internal/full_names { KnownWord, Name, Way }
 import ./internal/kept { Kept }
 import ./internal/letter_case { folded, folded_char, folded_pair }
+import ./internal/lettered { Lettered }
 import ./internal/lists { different, has_no_repeats }
 import ./internal/numbers { are_increasing }
 import ./internal/pieces { covers, sources, targets }
@@ -81,6 +82,8 @@ pub type Model {
   placed_speller: Speller?,
   // This has only the pieces of the pairs that aren't flagged.
   trusted_speller: Speller,
+  // Where those pairs spell a separator with letters. Exact names have no separators.
+  lettered: Lettered,
 }
   claim if @written is some(written) { written.has_variants_of(@pairs) }
   claim every piece in @speller.pieces { not piece.is_copied }
@@ -218,6 +221,7 @@ fn model_of(
 
   prove every example in trusted { includes(placed, example) }
 
+  separators = written?.separators else Separators("")
   Model {
     written,
     pairs: proof_only(pairs),
@@ -231,6 +235,7 @@ fn model_of(
       Speller(pieces_of(placed), alignments)
     },
     trusted_speller: Speller(pieces_of(trusted), alignments),
+    lettered: Lettered(alignments, separators),
   }
 }
 

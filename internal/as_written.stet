@@ -95,7 +95,8 @@ fn Model.suggest_as_written(
 
   text = folded(name)
   recorded = written.records(@examples_of(written, text), typed: name)
-  full_name = Name(text, @known_words(written, name, text), written.separators, @trusted_speller)
+  known = @known_words(written, name, text)
+  full_name = Name(text, known, written.separators, @trusted_speller, @lettered)
   ways = @ways(full_name, beam_width) catch stuck {
     // A flagged row may be all that can spell its own name.
     index = text[..stuck.offset].char_count()

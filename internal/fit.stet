@@ -7,7 +7,7 @@
 
 import ./kept { Kept }
 import ./numbers { log_add }
-import ./pieces { Piece, spelling_of }
+import ./pieces { Piece, name_of, spelling_of }
 
 pub data Fit {
   // The mean of the evidence for the pieces, in bits for each character of the pair. Below zero,
@@ -46,8 +46,6 @@ pub fn fits(alignments: [List<Piece>], misplaced: [List<Piece>], kept: Kept) -> 
 
   judged + misplaced.map(alignment => census.unsupported(alignment))
 }
-
-fn name_of(alignment: [Piece]) -> Text { alignment.map(piece => piece.source).join("") }
 
 // For each text that several pairs have on one side, counts the pieces of those pairs.
 fn shared_sides(alignments: [List<Piece>], side: fn([Piece]) -> Text) -> Map<Text, Tally<Piece>> {

@@ -9,10 +9,11 @@ part full_names_proofs
 import unicode
 import ./capitals { Draft, Drafted, draft_of, pieces_of }
 import ./combinations { Combination }
+import ./lettered { Lettered }
 import ./numbers { Positive }
 import ./pieces { Piece, sources }
 import ./search { Found, Setting, Speller, Stuck }
-import ./separators { Separators, Span }
+import ./separators { Separators, Span, word_before }
 
 // A way to spell a name or a part of one. `weight` says how likely it is beside the other ways.
 pub data Way { draft: Draft, weight: F64 }
@@ -25,11 +26,14 @@ pub data KnownWord { span: Span, spellings: List<Draft> }
 
 pub type Name {
   pub readonly text: Str,
+  words: List<Span>,
   known: List<KnownWord>,
   pub readonly separators: read Separators,
   // This has the pieces of the unflagged rows. Only those teach how a separator is spelled.
   pub readonly trusted: read Speller,
+  lettered: read Lettered,
 }
+  claim every word in @words { word.is_in(@text) }
   claim are_known_words(@known, @text, @trusted)
 
 pub fn Name.new(
@@ -37,13 +41,14 @@ pub fn Name.new(
   take known: List<KnownWord>,
   separators: Separators,
   trusted: Speller,
+  lettered: Lettered,
 ) -> Name {
   proved require are_known_words(known, text, trusted)
   claim result.text == text
     and identical(result.trusted, trusted)
     and identical(result.separators, separators)
 
-  Name { text, known, separators, trusted }
+  Name { text, words: separators.words(text), known, separators, trusted, lettered }
 }
 
 // Returns up to `width` spellings, likeliest first. None is empty, and their weights add up to one.
@@ -114,6 +119,9 @@ fn Name.group_of(self, first: Drafted, second: Drafted) -> Drafted? {
 
   if first.piece.is_copied == second.piece.is_copied { return none }
   letters = if first.piece.is_copied { second } else { first }
+
+  // The search did see a group of separators alone, and it may have been barred.
+  if @separators.are_all_of(letters.piece.source) { return none }
   piece = Piece { source: first.piece.source + second.piece.source, target: letters.piece.target }
   if @trusted.has(piece) { Drafted { piece, verbatim: letters.verbatim } } else { none }
 }
@@ -221,6 +229,7 @@ fn Name.setting(self, stretch: Stretch, speller: Speller) -> Setting {
       precedes_word = not after.is_empty() and end > not_trailing.size
       target = piece.target.char_list()
       if not @trusted.has(piece)
+          or not @lettered.allows(piece, after: word_before(@text, @words, span.start + end))
           or (follows_word and @adds_to_word(target))
           or (precedes_word and @adds_to_word(target.reversed()))
           or (is_wordless and target.is_empty()) {

@@ -55,6 +55,9 @@ pub proof fn same_characters(pieces: [Piece], name: Str) {
   }
 }
 
+// Joins the pieces' sources.
+pub fn name_of(pieces: [Piece]) -> Text { pieces.map(piece => piece.source).join("") }
+
 // Joins the pieces' targets.
 pub fn spelling_of(pieces: [Piece]) -> Text {
   claim result.bytes == targets(pieces)

@@ -44,3 +44,11 @@ pub fn Separators.words(self, name: Str) -> List<Span> {
   if start < name.size { words.push(Span { start, end: name.size }) }
   words
 }
+
+// Returns the nearest word that ends by this byte of the name, given where all of its words are.
+pub fn word_before(name: Str, words: [Span], offset: Int) -> Str? {
+  proved require every word in words { word.is_in(name) }
+
+  word = try words[..words.partition_point(each => each.end <= offset)].last()
+  name[word.start..word.end]
+}

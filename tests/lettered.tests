@@ -1,8 +1,9 @@
 // Tests of separators that the rows spell with letters, when names are taken as written.
 
-import translit { Pair, Piece }
+import translit { Model, Pair, Piece }
 import unicode
 import ./helpers { as_written, best, copied_in, flagged, pairs_of, unflagged, with_rows }
+import ./lettered_rule { Use, is_taught, uses_in, uses_in_rows }
 
 const petersburg = "St. Petersburg=Санкт-Петербург"
 
@@ -82,21 +83,9 @@ fn pair_of(links: Links, last: Word) -> Pair {
   pair
 }
 
-fn is_separator(character: Char) -> Bool { character is ' ' | '.' | '—' }
-
-// Each piece that turns separators alone into letters, with the nearest word before it, if any.
-fn lettered_in(alignment: [Piece]) -> List<(Text, Text?)> {
-  var found = List<(Text, Text?)>(), typed = ""
-  for piece in alignment {
-    if piece.source.chars.all(is_separator) and piece.target.chars.any(unicode.is_letter) {
-      word = unicode.split_where(typed, is_separator).filter(each => not each.is_empty()).last()
-      found.push((unicode.lower("{piece}"), word.map(each => unicode.lower(each))))
-    }
-
-    typed.add(piece.source)
-  }
-
-  found
+fn model_of(rows: Rows) -> Model {
+  full_names = List.filled_by(rows.size, i => pair_of(rows[i], i % 6))
+  as_written(pairs_of(one_word_rows) + full_names, " .—")
 }
 
 test "a separator only turns into letters after a word where rows have it, or if three words do" (
@@ -104,14 +93,53 @@ test "a separator only turns into letters after a word where rows have it, or if
   name: Links,
   last: Word,
 ) {
-  full_names = List.filled_by(rows.size, i => pair_of(rows[i], i % 6))
-  model = as_written(pairs_of(one_word_rows) + full_names, " .—")
-  taught = unflagged(model).flat_map(example => lettered_in(example.alignment))
+  model = model_of(rows)
+  taught = uses_in_rows(model)
   for candidate in model.suggest(pair_of(name, last).source, 32) {
     if candidate.basis is :recorded(_) { continue }
-    for (piece, word) in lettered_in(candidate.alignment) {
-      followed = Set.of(taught.filter(each => each.0 == piece).filter_map(each => each.1))
-      expect followed.size >= 3 or (word is some(last_word) and followed.has(last_word))
+    for use in uses_in(candidate.alignment) { expect use.piece.is_copied or is_taught(use, taught) }
+  }
+}
+
+test "where the letters are taught, the separator isn't copied" (
+  rows: Rows,
+  name: Links,
+  last: Word,
+) {
+  (model, typed) = (model_of(rows), unicode.lower(pair_of(name, last).source))
+
+  // A known word bars some pieces beside it.
+  if unflagged(model).any(each => typed.contains(unicode.lower(each.pair.source))) { return }
+  taught = uses_in_rows(model)
+  for copied in uses_in(model.suggest(typed)[0].alignment).filter(use => use.piece.is_copied) {
+    for Use { piece, .. } in taught.filter(use => use.piece.source == copied.piece.source) {
+      expect not is_taught(Use { piece, word: copied.word }, taught)
     }
   }
+}
+
+test "the word that counts is the nearest one before the separator" {
+  model = with_rows("{petersburg},.Net=Дотнет")
+  expect best(model, "Anna,St. Anna") == "Анна,Санкт-Анна"
+  expect copied_in(model, "St,.Anna") == ","
+  expect copied_in(model, "St,Anna. Vera") == ",. "
+  expect best(model, ".Vera") == ".Вера"
+}
+
+test "a flagged row isn't one of the three, and the pieces and recorded spellings are as before" {
+  model = with_rows("{catalan},Jo Wu=Яя-и-Ъъ")
+  expect flagged(model) == [61, 121, 157] and best(model, "rovira duran") == "ровира дуран"
+  expect model.correspondences().has(Piece { source: " ", target: "-и-" })
+  expect best(model, "Jo Wu") == "Яя-и-Ъъ"
+}
+
+test "elsewhere the separator is spelled in another way that the rows teach" {
+  model = with_rows("{catalan},Santa Fe=Санта-Фе")
+  expect best(model, "serra duran") == "серра-и-дуран"
+  expect best(model, "terra duran") == "терра-дуран" and copied_in(model, "terra duran") == ""
+}
+
+test "a vowel sign counts as a letter" {
+  model = as_written(pairs_of("km=कम,mk=मक,kk=कक,mm=मम,kmk=कमक,mkm=मकम,km.mk=कमामक"))
+  expect best(model, "km.kmm") == "कमाकमम" and best(model, "mk.kmm") == "मक.कमम"
 }

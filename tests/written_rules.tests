@@ -4,6 +4,7 @@
 import translit { Candidate, Model, Options, Pair, Piece }
 import unicode
 import ./helpers { unflagged }
+import ./lettered_rule { Use, is_taught, use_after, uses_in_rows }
 
 // The last capital is shorter than its small letter, and the separators have one byte and three.
 const characters = ["a", "A", "ж", "Ж", "ⱥ", "Ⱥ", "山", " ", "—"]
@@ -215,13 +216,16 @@ test "a name is only refused for its letters" (rows: Rows, parts: Parts, width: 
   expect unseen.is_empty()
 }
 
-// Tries every way to make up the name from these pieces and copies.
-fn fewest_copies(name: Str, pieces: [Piece]) -> Int? {
-  if name.is_empty() { return 0 }
-  var counts =
-    pieces.filter_map(piece => fewest_copies(try name.strip_prefix(piece.source), pieces))
-  first = name.first_chars(1)
-  if first.chars.all(is_separator) and fewest_copies(name[first.size..], pieces) is some(count) {
+// Tries every way to make up the name after its first `done` bytes, from these pieces and copies.
+fn fewest_copies(name: Str, pieces: [Piece], in_rows: [Use], done: Size = 0) -> Int? {
+  if done == name.size { return 0 }
+  var counts = pieces
+    .filter(piece => name[done..].starts_with(piece.source))
+    .filter(piece => is_taught(use_after(name[..done], piece), in_rows))
+    .filter_map(piece => fewest_copies(name, pieces, in_rows, done + piece.source.size))
+  first = name[done..].first_chars(1)
+  if first.chars.all(is_separator)
+      and fewest_copies(name, pieces, in_rows, done + first.size) is some(count) {
     counts.push(count + 1)
   }
 
@@ -238,8 +242,9 @@ test "a separator is only copied if the unflagged rows can't spell it" (rows: Ro
   }
 
   taught = Set.of(good.flat_map(example => example.alignment.map(lowered))).keys()
-  expected = fewest_copies(name, taught) else return
-  sounding = fewest_copies(name, taught.filter(piece => not piece.target.is_empty()))
+  in_rows = uses_in_rows(model)
+  expected = fewest_copies(name, taught, in_rows) else return
+  sounding = fewest_copies(name, taught.filter(piece => not piece.target.is_empty()), in_rows)
   if expected == 0 and sounding != 0 { return }  // Its only spelling may be the empty one.
   for candidate in model.suggest(name).filter(is_predicted) {
     expect candidate.alignment.count(piece => piece.is_copied) == expected
