@@ -70,3 +70,15 @@ pub fn copied_in(model: Model, name: Str) -> Text {
     .map(piece => piece.source)
     .join("")
 }
+
+// Each character of the name, with the target of the piece that it's the first letter of.
+pub fn targets_by_character(
+  alignment: [Piece],
+  is_separator: fn(Char) -> Bool,
+) -> List<(Char, Text)> {
+  alignment.flat_map(piece => {
+    source = piece.source.char_list()
+    first = source.find_where(character => not is_separator(character))
+    List.filled_by(source.size, i => (source[i], if first == i { piece.target } else { "" }))
+  })
+}

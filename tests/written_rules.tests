@@ -3,7 +3,7 @@
 
 import translit { Candidate, Model, Options, Pair, Piece }
 import unicode
-import ./helpers { unflagged }
+import ./helpers { targets_by_character, unflagged }
 import ./lettered_rule { Use, is_taught, use_after, uses_in_rows }
 
 // The last capital is shorter than its small letter, and the separators have one byte and three.
@@ -95,15 +95,6 @@ test "a training name gets its recorded spellings first, in any case" (rows: Row
   }
 }
 
-// Each character of the name, with the target of the piece that it's the first letter of.
-fn targets_by_character(alignment: [Piece]) -> List<(Char, Text)> {
-  alignment.flat_map(piece => {
-    source = piece.source.char_list()
-    first = source.find_where(character => not is_separator(character))
-    List.filled_by(source.size, i => (source[i], if first == i { piece.target } else { "" }))
-  })
-}
-
 test "a known word keeps its spelling inside a longer name" (rows: Rows, parts: Parts, width: Few) {
   pairs = pairs_of(rows)
   (model, name) = (model_of(pairs), name_of(parts, pairs) + each(" ", " a"))
@@ -111,7 +102,7 @@ test "a known word keeps its spelling inside a longer name" (rows: Rows, parts: 
   candidates = model.suggest(name, 20, width) catch _ { return }
   for rank, candidate in candidates {
     if not is_predicted(candidate) { continue }
-    for word in targets_by_character(candidate.alignment)
+    for word in targets_by_character(candidate.alignment, is_separator)
         .split_where(each => is_separator(each.0)) {
       (typed, spelled) =
         (Text.from_chars(word.map(each => each.0)), word.map(each => each.1).join(""))
