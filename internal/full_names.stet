@@ -224,7 +224,7 @@ fn Name.setting(self, stretch: Stretch, speller: Speller) -> Setting {
   var barred = Map<Int, List<Piece>>()
   for end in 1..=text.size {
     for piece in speller.ending(text.bytes[..end]) {
-      if not piece.source.chars.any(character => @separators.has(character)) { continue }
+      if not @separators.are_in(piece.source) { continue }
       follows_word = not before.is_empty() and end - piece.source.size < leading.size
       precedes_word = not after.is_empty() and end > not_trailing.size
       target = piece.target.char_list()
@@ -244,11 +244,7 @@ fn Name.setting(self, stretch: Stretch, speller: Speller) -> Setting {
 // Whether a separator's target has letters before its break, as "ь-" does. Those would change the
 // spelling of the word before it.
 fn Name.adds_to_word(self, target: [Char]) -> Bool {
-  first_break = target.find_where(
-    character => @separators.has(character)
-      or character.is_space()
-      or unicode.is_punctuation_or_symbol(character)
-  )
+  first_break = target.find_where(character => @separators.is_break(character))
   first_break is some(at) and at > 0
 }
 

@@ -56,7 +56,13 @@ pub proof fn same_characters(pieces: [Piece], name: Str) {
 }
 
 // Joins the pieces' sources.
-pub fn name_of(pieces: [Piece]) -> Text { pieces.map(piece => piece.source).join("") }
+pub fn name_of(pieces: [Piece]) -> Text {
+  claim result.bytes == sources(pieces)
+
+  var name = ""
+  for piece in pieces { name.add(piece.source) }
+  name
+}
 
 // Joins the pieces' targets.
 pub fn spelling_of(pieces: [Piece]) -> Text {

@@ -1,5 +1,6 @@
 // The characters that the user named as separating words.
 
+import unicode
 import ./letter_case { folded, folded_char }
 import ./pieces { Piece }
 
@@ -13,6 +14,13 @@ pub fn Separators.has(self, character: Char) -> Bool { @characters.has(folded_ch
 
 pub fn Separators.are_all_of(self, text: Str) -> Bool {
   text.chars.all(character => @has(character))
+}
+
+pub fn Separators.are_in(self, text: Str) -> Bool { text.chars.any(character => @has(character)) }
+
+// Whether this character of a spelling comes between its words.
+pub fn Separators.is_break(self, character: Char) -> Bool {
+  @has(character) or character.is_space() or unicode.is_punctuation_or_symbol(character)
 }
 
 // Whether the piece is marked as copied, and is nothing but a separator that stands for itself.
