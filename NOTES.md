@@ -23,6 +23,7 @@ When names are taken as written, those all hold apart from case and copied separ
 12. Apart from rows that match exactly, changing a name's case changes only the case of its candidates.
 13. A separator that I named never gets a name refused. It's copied only where my unflagged rows don't teach it, the alignment marks it, and nothing else is ever copied.
 14. A separator by itself only turns into letters if my unflagged rows spell it so after that same word, or after at least three different words.
+15. A word beside a separator ends and begins as a whole name would, unless the separator is taught and my unflagged rows show otherwise. A row whose words are spelled as they would be alone shows nothing.
 
 ## Other rules
 - Of a name's several recorded spellings, the commonest comes first, and in a tie the earliest. The others follow it, ahead of any prediction.
@@ -45,5 +46,7 @@ When names are taken as written:
 - Beside a known word, a group fits only if it leaves that word's spelling alone. So " "→"ь-" doesn't fit after one, and "a "→"а" only fits if the word's own last piece is a→а.
 - A mark, such as a vowel sign, counts as a letter in rule 14, and a digit doesn't.
 - A separator that starts a name follows no word. So such a row isn't one of the three, and its letters aren't used at the start of another name unless three words teach them.
-- A word between copied separators is never spelled as nothing, unless it has no other spelling.
+- Beside any other word, a group with some of its letters, such as "y "→"й", fits only if it leaves the word as it's spelled alone, or the rows show that change. The exception is where a word of the name has no spelling alone, and may need the group.
+- Rule 15 is judged on the first candidate. Where that keeps a group or a changed edge, the later candidates may have other endings or beginnings there.
+- A word is never spelled as nothing, unless it has no other spelling, or the rows show that change and it's beside a taught separator.
 - A word of the spelling that starts in a separator follows the name's next word, or else its last.

@@ -55,7 +55,7 @@ A candidate has a `spelling`, an `alignment` (a list of pieces) and a `basis`. T
 - **The fit can miss a mistake.** It's a mean over the pair, so leave off a long part that's always right, such as a date. And mistakes that are nearly the same on both sides can bear each other out.
 - **Raise `max_group` if one character stands for more than four,** as "张" does for "zhang". Otherwise the extra letters go to its neighbors.
 
-A model isn't saved, so keep the pairs and learn again. On one core, 9,000 names took about a second, and 100,000 longer ones half a minute and 700 MB, or 1 GB if taken as written. A suggestion took under a millisecond, and a name of 2,000 words a quarter of a second at most.
+A model isn't saved, so keep the pairs and learn again. On one core, 9,000 names took about a second, and 100,000 longer ones half a minute and 700 MB, or 1 GB if taken as written. A list with many full names takes up to two and a half times as long if they're taken as written, since their words are also spelled alone. A suggestion took about a millisecond at most, and a name of 2,000 words under a second.
 
 ## Names as they're written
 To spell full names with their capitals, say so when you learn, and name the characters that separate words. The demo does this. Leave it off if a capital is a different letter in your romanization.
@@ -67,9 +67,13 @@ model.suggest("PETROV, Ivan")[0].spelling  // "ПЕТРОВ, Иван"
 
 **Case.** Learning, flagging and looking up ignore it. Rows that differ only in case count once in learning, and `correspondences` are in small letters. Suspects, alignments and failures have your characters as you wrote them. A candidate that differs from an earlier one only in case is left out.
 
-**Separators.** A separator is spelled as your unflagged rows teach, so "Santa Fe"/"Санта-Фе" gives "Санта-Марта" for "Santa Marta". Where they don't teach it, or only in groups that don't fit, it's copied, and the words beside it end and begin as whole names would. Its piece then has `is_copied` set, and prints as `[ ]`. So a separator never gets a name refused, and nothing else is ever copied. Beside a separator that's taught, how words end and begin is learned from your full names, so give more than a few or none.
+**Separators.** A separator is spelled as your unflagged rows teach, so "Santa Fe"/"Санта-Фе" gives "Санта-Марта" for "Santa Marta". Where they don't teach it, or only in groups that don't fit, it's copied. Its piece then has `is_copied` set, and prints as `[ ]`. So a separator never gets a name refused, and nothing else is ever copied.
 
 **Separators that become letters.** A correspondence may have nothing but separators in its source, and a letter in its target, as " "→"-и-" does. If your unflagged rows use it after at least three different words, it's taught everywhere. Otherwise it's only taught after the words that it follows in those rows, and elsewhere the separator is spelled in another way that they teach, or else copied. The word that counts is the nearest one before the separator, in any case. So St. Petersburg/Санкт-Петербург gives "Санкт-Анна" for "St. Anna", and leaves "A. S. Pushkin" alone. The limit is that this only counts words: a real custom isn't followed until three words show it, and three abbreviations that happen to share their letters teach them everywhere.
+
+**Words beside a separator.** A word ends and begins as it would alone. Beside a copied separator it always does. Beside a taught one, it gets another ending or beginning if the search prefers that there, and **two of your unflagged rows show that same change beside that same separator, or one shows it for that same word.** So San Remo/სან რემო and Don Mario/დონ მარიო can give "ბენ რომანი" for "Ben Roman", though "Ben" gets "ბენი", and Natalia Orlova/Наталия Орлова changes no word. A row shows a change where it spells a word otherwise than your one-word rows would: as recorded, or else as predicted from them. The change is what differs, from the word's edge to the nearest letter that's spelled another way, such as a last "ი" left off.
+
+The limits are that one row can't teach a custom, and two rows with the same quirk are taken for one. A change that's shown before a space isn't made before a hyphen. And with few one-word rows, many words will seem changed, so more is left to the search.
 
 **Known words.** A word is known if it's the whole source of an unflagged row. In a longer name, every prediction gives it the spelling of one of those rows, and the first gives it the one that ranks first. Spellings recorded for the whole name still come before any prediction. `limit` and `beam_width` are for the whole name.
 
@@ -150,6 +154,7 @@ The rest is for exact names, apart from the last list.
 
 ## What's only tested
 - For names as they're written: that known words keep their spellings, the order of recorded spellings, the capitals, and that case changes nothing else. Also that a separator is copied only where it isn't taught and never gets a name refused, that it only turns into letters where the rule allows, that flagged pieces are a last resort, and that no suspect is left out. Most of these are tried on generated lists, against plain versions of the rules.
+- That a word beside a taught separator is spelled as it is alone, on generated lists whose full names show no change or that have just one. That several rows' changes are followed is tested on examples.
 - That the learned groups and the predictions are good, and that mistakes get a low fit and don't spoil similar names. The tests use a made-up custom of spelling with planted mistakes, and the demo's names.
 - That wrong rows are found in lists that don't meet the conditions above, that the other rows are learned just as they would be alone, and that the ordinary fit doesn't flag good rows for sharing characters. The tests spoil the demo's names in four scripts, two of them with many rare characters.
 - That pairs with the same source or target don't bear each other out, and that a kept character is learned as itself and doesn't count against a good pair.

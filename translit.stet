@@ -17,6 +17,7 @@ part internal/as_written, internal/translit_proofs
 
 import ./internal/aligner
 import ./internal/capitals { Draft, draft_of, verbatim_draft }
+import ./internal/edges { Changes }
 import ./internal/fit
 import ./internal/full_names { KnownWord, Name, Way }
 import ./internal/kept { Kept }
@@ -82,8 +83,10 @@ pub type Model {
   placed_speller: Speller?,
   // This has only the pieces of the pairs that aren't flagged.
   trusted_speller: Speller,
-  // Where those pairs spell a separator with letters. Exact names have no separators.
+  // Where those pairs spell a separator with letters, and how they change the words beside one.
+  // Exact names have no separators.
   lettered: Lettered,
+  changes: Changes,
 }
   claim if @written is some(written) { written.has_variants_of(@pairs) }
   claim every piece in @speller.pieces { not piece.is_copied }
@@ -222,6 +225,8 @@ fn model_of(
   prove every example in trusted { includes(placed, example) }
 
   separators = written?.separators else Separators("")
+  trusted_speller = Speller(pieces_of(trusted), alignments)
+  changes = Changes(alignments, separators, trusted_speller)
   Model {
     written,
     pairs: proof_only(pairs),
@@ -234,8 +239,9 @@ fn model_of(
     } else {
       Speller(pieces_of(placed), alignments)
     },
-    trusted_speller: Speller(pieces_of(trusted), alignments),
+    trusted_speller,
     lettered: Lettered(alignments, separators),
+    changes,
   }
 }
 

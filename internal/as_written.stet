@@ -96,7 +96,7 @@ fn Model.suggest_as_written(
   text = folded(name)
   recorded = written.records(@examples_of(written, text), typed: name)
   known = @known_words(written, name, text)
-  full_name = Name(text, known, written.separators, @trusted_speller, @lettered)
+  full_name = Name(text, known, written.separators, @trusted_speller, @lettered, @changes)
   ways = @ways(full_name, beam_width) catch stuck {
     // A flagged row may be all that can spell its own name.
     index = text[..stuck.offset].char_count()

@@ -1,14 +1,16 @@
 // Spells a name that may have several words, in small letters.
 //
 // The name is cut into parts: its known words, the separators that have to be copied, and the
-// stretches between those. Each part has a few ways to spell it, and the likeliest combinations of
-// them are returned.
+// stretches between those. A stretch is cut again at the edges of its words, so that they end and
+// begin as whole names do, except where the rows show otherwise. Each part has a few ways to spell
+// it, and the likeliest combinations of them are returned.
 
 part full_names_proofs
 
 import unicode
 import ./capitals { Draft, Drafted, draft_of, pieces_of }
 import ./combinations { Combination }
+import ./edges { Changes, Edge, Side, Word }
 import ./lettered { Lettered }
 import ./numbers { Positive }
 import ./pieces { Piece, sources }
@@ -32,6 +34,7 @@ pub type Name {
   // This has the pieces of the unflagged rows. Only those teach how a separator is spelled.
   pub readonly trusted: read Speller,
   lettered: read Lettered,
+  changes: read Changes,
 }
   claim every word in @words { word.is_in(@text) }
   claim are_known_words(@known, @text, @trusted)
@@ -42,13 +45,14 @@ pub fn Name.new(
   separators: Separators,
   trusted: Speller,
   lettered: Lettered,
+  changes: Changes,
 ) -> Name {
   proved require are_known_words(known, text, trusted)
   claim result.text == text
     and identical(result.trusted, trusted)
     and identical(result.separators, separators)
 
-  Name { text, words: separators.words(text), known, separators, trusted, lettered }
+  Name { text, words: separators.words(text), known, separators, trusted, lettered, changes }
 }
 
 // Returns up to `width` spellings, likeliest first. None is empty, and their weights add up to one.
@@ -90,8 +94,8 @@ fn Name.joined(self, parts: [Part], picks: [Size], speller: ProofOnly<Speller>) 
   draft
 }
 
-// The search never looks into a known word. So if the rows drop a separator in a group with that
-// word's first or last piece, as in "a "→"а", it's only found here.
+// The search never looks into another part. So if the rows drop a separator in a group with the
+// first or last piece of a word that's one, as in "a "→"а", it's only found here.
 fn Name.grouped(self, draft: [Drafted], speller: ProofOnly<Speller>) -> Draft {
   proved require @spells(draft, @text.bytes, speller)
   claim @spells(result, @text.bytes, speller)
@@ -126,21 +130,23 @@ fn Name.group_of(self, first: Drafted, second: Drafted) -> Drafted? {
   if @trusted.has(piece) { Drafted { piece, verbatim: letters.verbatim } } else { none }
 }
 
-// A span with no known word in it. If it touches one, it has the pieces of that word's first
-// spelling.
-data Stretch { span: Span, before: List<Piece> = [], after: List<Piece> = [] }
+// A span with no known word in it. On a side with no neighbor, it starts or ends as a name does.
+data Stretch { span: Span, before: Neighbor? = none, after: Neighbor? = none }
+
+// The word beyond the separator that a stretch starts or ends with, and its first spelling alone.
+data Neighbor { pieces: List<Piece>, is_known: Bool }
 
 fn Name.parts(self, speller: Speller, width: Positive) -> List<Part> fails Stuck {
   claim if fails Stuck { offset } { @has_character_at(offset) }
   claim if succeeds { @are_parts(result, @text.size, speller) }
 
-  var parts = List<Part>(), start = 0, before = List<Piece>()
+  var parts = List<Part>(), start = 0, before: Neighbor? = none
   for word in @known {
     // The parts so far cover the name up to the end of the last known word, with no gaps.
     invariant @are_parts(parts, start, speller)
 
-    pieces = word.spellings[0].map(each => each.piece)
-    stretch = Stretch { span: Span { start, end: word.span.start }, before, after: pieces }
+    neighbor = Neighbor { pieces: word.spellings[0].map(each => each.piece), is_known: true }
+    stretch = Stretch { span: Span { start, end: word.span.start }, before, after: neighbor }
     @add_parts(edit parts, stretch, speller, width)
 
     // A row's repeats only decide its rank, so the weights go by that.
@@ -150,18 +156,29 @@ fn Name.parts(self, speller: Speller, width: Positive) -> List<Part> fails Stuck
     })
 
     parts.push(Part { span: word.span, ways })
-    (start, before) = (word.span.end, pieces)
+    (start, before) = (word.span.end, neighbor)
   }
 
   @add_parts(edit parts, Stretch { span: Span { start, end: @text.size }, before }, speller, width)
   parts
 }
 
-fn Name.add_parts(self, edit parts: List<Part>, stretch: Stretch, speller: Speller, width: Positive)
-    fails Stuck {
+// A cut takes context away from the edges near it, so what's left uncut is judged again. The last
+// pass cuts every edge, which keeps the time in proportion to the name's length.
+const passes = 3
+
+fn Name.add_parts(
+  self,
+  edit parts: List<Part>,
+  stretch: Stretch,
+  speller: Speller,
+  width: Positive,
+  passes_left: Size = passes,
+) fails Stuck {
   proved require stretch.span.is_in(@text), @are_parts(parts, stretch.span.start, speller)
   claim if fails Stuck { offset } { @has_character_at(offset) }
   claim if succeeds { @are_parts(parts, stretch.span.end, speller) }
+  decreases (passes_left, 1)
 
   var start = stretch.span.start, before = stretch.before
   copies = @copied_separators(stretch, speller)
@@ -169,14 +186,111 @@ fn Name.add_parts(self, edit parts: List<Part>, stretch: Stretch, speller: Spell
     invariant start == if at == 0 { stretch.span.start } else { copies[at - 1].end }
     invariant @are_parts(parts, start, speller)
 
-    parts.push(@searched(Stretch { span: Span { start, end: span.start }, before }, speller, width))
+    taught = Stretch { span: Span { start, end: span.start }, before }
+    @add_taught(edit parts, taught, speller, width, passes_left)
     piece = Piece { source: @text_of(span), target: @text_of(span), is_copied: true }
     parts.push(Part { span, ways: [Way { draft: draft_of([piece]), weight: 1.0 }] })
-    (start, before) = (span.end, [])
+    (start, before) = (span.end, none)
   }
 
   rest = Stretch { span: Span { start, end: stretch.span.end }, before, after: stretch.after }
-  parts.push(@searched(rest, speller, width))
+  @add_taught(edit parts, rest, speller, width, passes_left)
+}
+
+// Adds a stretch in which no separator has to be copied, unless a cut parts it from its group.
+fn Name.add_taught(
+  self,
+  edit parts: List<Part>,
+  stretch: Stretch,
+  speller: Speller,
+  width: Positive,
+  passes_left: Size,
+) fails Stuck {
+  proved require stretch.span.is_in(@text), @are_parts(parts, stretch.span.start, speller)
+  claim if fails Stuck { offset } { @has_character_at(offset) }
+  claim if succeeds { @are_parts(parts, stretch.span.end, speller) }
+  decreases (passes_left, 0)
+
+  part = @searched(stretch, speller, width)
+  cuts = if passes_left == 0 {
+    List<Cut>()
+  } else {
+    @cuts(
+      stretch.span,
+      part.ways[0].draft.map(each => each.piece),
+      speller,
+      width,
+      is_last_pass: passes_left == 1,
+    )
+  }
+
+  if cuts.is_empty() {
+    parts.push(part)
+    return
+  }
+
+  var start = stretch.span.start, before = stretch.before
+  for at, cut in cuts {
+    invariant start == if at == 0 { stretch.span.start } else { cuts[at - 1].offset }
+    invariant @are_parts(parts, start, speller)
+
+    // The separator's side of the cut sees the word, and the word's side sees nothing.
+    after = if cut.side == :beginning { some(cut.word) } else { none }
+    up_to_cut = Stretch { span: Span { start, end: cut.offset }, before, after }
+    @add_parts(edit parts, up_to_cut, speller, width, passes_left - 1)
+    (start, before) = (cut.offset, if cut.side == :ending { some(cut.word) } else { none })
+  }
+
+  rest = Stretch { span: Span { start, end: stretch.span.end }, before, after: stretch.after }
+  @add_parts(edit parts, rest, speller, width, passes_left - 1)
+}
+
+// The byte of the name at which a word is to begin or end as a whole name does.
+data Cut { offset: Size, side: Side, word: Neighbor }
+
+// Given the likeliest alignment of a span, returns a cut for each edge of a word in it, but for
+// those where the rows bear that alignment out.
+fn Name.cuts(
+  self,
+  span: Span,
+  alignment: [Piece],
+  speller: Speller,
+  width: Positive,
+  is_last_pass: Bool,
+) -> List<Cut> {
+  proved require span.is_in(@text), sources(alignment) == @text.bytes[span.start..span.end]
+  claim every cut in result {
+    span.start <= cut.offset <= span.end and @text.is_boundary(cut.offset)
+  }
+
+  claim every i in 1..result.size { result[i - 1].offset <= result[i].offset }
+
+  words = edges.words_of(@text_of(span), alignment, @separators)
+  spellings = words.map(word => word.alone(speller, width))
+
+  // A word with no spelling alone may need its group, and then cutting it would refuse the name.
+  needs_groups = spellings.any(each => each is none)
+  var cuts = List<Cut>()
+  for at, word in words {
+    alone = spellings[at] else continue
+    for edge in word.edges {
+      if edge.is_in_group and needs_groups { continue }
+      if not is_last_pass and @stands(word, edge, alone) { continue }
+      offset = span.start + if edge.side == :beginning { word.span.start } else { word.span.end }
+      cuts.push(Cut { offset, side: edge.side, word: Neighbor { pieces: alone, is_known: false } })
+    }
+  }
+
+  cuts
+}
+
+// Whether the word may have this edge. A cut would lose a change that the rows show, or a group
+// that only drops the separator.
+fn Name.stands(self, word: Word, edge: Edge, alone: [Piece]) -> Bool {
+  proved require word.targets.size == sources(alone).size
+
+  @changes.bear_out(word, edge, alone, @separators)
+    or (edge.is_in_group and word.is_spelled_as(alone))
 }
 
 fn Name.searched(self, stretch: Stretch, speller: Speller, width: Positive) -> Part fails Stuck {
@@ -225,8 +339,8 @@ fn Name.setting(self, stretch: Stretch, speller: Speller) -> Setting {
   for end in 1..=text.size {
     for piece in speller.ending(text.bytes[..end]) {
       if not @separators.are_in(piece.source) { continue }
-      follows_word = not before.is_empty() and end - piece.source.size < leading.size
-      precedes_word = not after.is_empty() and end > not_trailing.size
+      follows_word = before?.is_known == true and end - piece.source.size < leading.size
+      precedes_word = after?.is_known == true and end > not_trailing.size
       target = piece.target.char_list()
       if not @trusted.has(piece)
           or not @lettered.allows(piece, after: word_before(@text, @words, span.start + end))
@@ -238,7 +352,15 @@ fn Name.setting(self, stretch: Stretch, speller: Speller) -> Setting {
     }
   }
 
-  Setting { before, after, barred, may_be_silent: @separators.are_all_of(text) }
+  Setting {
+    before: before?.pieces else [],
+    after: after?.pieces else [],
+    barred,
+    // The rows may drop a word. The name still has a spelling if it's cut from one that they don't.
+    may_be_silent: @separators.are_all_of(text)
+      or before?.is_known == false
+      or after?.is_known == false,
+  }
 }
 
 // Whether a separator's target has letters before its break, as "ь-" does. Those would change the

@@ -3,7 +3,8 @@
 import translit { Example, Model, Pair, Piece }
 import unicode
 import ./helpers {
-  as_written, best, copied_in, pairs_of, targets_by_character, unflagged, with_rows,
+  as_written, best, copied_in, pairs_of, shown, spellings, targets_by_character, unflagged,
+  with_rows,
 }
 
 test "a row whose words are spelled as they are alone doesn't change other words" {
@@ -32,6 +33,70 @@ test "new names follow several rows that agree on another ending" {
   model = as_written(georgian.lines().flat_map(pairs_of))
   expect best(model, "Ben") == "ბენი" and best(model, "Ron") == "რონი"
   expect best(model, "Ben Roman") == "ბენ რომანი" and best(model, "Ron Milan") == "რონ მილანი"
+}
+
+test "each edge of a word is judged by itself" {
+  model = with_rows("Valery Popov=Валери Попов,Yury Orlov=Юри Орлов,Savely Fomin=Савели Фомин")
+  expect best(model, "Arseny Emilia") == "Арсени Эмилия"
+  expect best(model, "Anna Emily Petrov") == "Анна Эмили Петров"
+
+  // The rows only show "ий" losing its last letter, and only before a space.
+  expect best(model, "Matvey Ivanov") == "Матвей Иванов"
+  expect best(
+    with_rows("Valery Popov=Валери Попов,Yury Orlov=Юри Орлов,Anna-Maria=Анна-Мария"),
+    "Arseny-Ivan",
+  ) == "Арсений-Иван"
+}
+
+test "new names follow several rows that agree on another beginning" {
+  // The model learns to begin two of these words with "Е" even alone. Their rows still count.
+  model = with_rows("Anna Edgar=Анна Едгар,Ivan Erik=Иван Ерик,Oleg Emil=Олег Емил")
+  expect best(model, "Edgar") == "Едгар" and best(model, "Emilia") == "Эмилия"
+  expect best(model, "Arseny Emilia") == "Арсений Емилия"
+}
+
+test "one row only changes its own word, beside the same separator" {
+  model = with_rows("Savely Popov=Савели Попов")
+  expect best(model, "Savely Ivanov") == "Савели Иванов"
+  expect best(model, "Arseny Ivanov") == "Арсений Иванов"
+  doctor = with_rows("Dr. Ivanov=Доктор Иванов")
+  expect best(doctor, "Dr. Emilia") == "Доктор Эмилия" and best(doctor, "Dr Petrov") == "Др Петров"
+}
+
+test "a word's other spellings come in the order that they do alone" {
+  (model, word) = (with_rows("Natalia Orlova=Наталия Орлова"), each("Arseny", "Emilia", "Y"))
+  expect spellings(model, "{word} Ivanov") == spellings(model, word).map(each => "{each} Иванов")
+  expect spellings(model, "Anna {word}") == spellings(model, word).map(each => "Анна {each}")
+}
+
+test "a group that drops the separator is still chosen over a space" {
+  model =
+    with_rows("De Niro=Дениро,De Vito=Девито,Natalia Orlova=Наталия Орлова,Ivan Popov=Иван Попов")
+  expect best(model, "De Emilia") == "Деэмилия" and best(model, "Arseny Emilia") == "Арсений Эмилия"
+}
+
+test "a group doesn't fit if it would change the word's ending" {
+  model = with_rows("Andrey Volkov=Андрейволков")
+  expect shown(model.correspondences().filter(piece => piece.source.has(' '))) == "y →й"
+  expect best(model, "matvey ivanov") == "матвейиванов" and copied_in(model, "matvey ivanov") == ""
+  expect best(model, "arseny ivanov") == "арсений иванов"
+    and copied_in(model, "arseny ivanov") == " "
+}
+
+test "but it stays if the next word can't be spelled without it" {
+  model = with_rows("Andrey Jr=Андрей,Natalia Orlova=Наталия Орлова")
+  expect model.suggest("Jr") fails :only_in_groups('J', 0)
+  expect shown(model.suggest("emily arseny jr")[0].alignment)
+    .ends_with("y→ий  →  a→а r→р s→с e→е n→н y jr→й")
+}
+
+test "a word that the rows drop is dropped" {
+  model = as_written(
+    pairs_of(
+      "a=а,b=б,ab=аб,ba=ба,ha=ха,hb=хб,ah=а,bh=б,a b=аб,b a=ба,a a=аа,b b=бб,h a=а,h b=б,h ab=аб,h ba=ба"
+    )
+  )
+  expect best(model, "h") == "х" and best(model, "h bab") == "баб"
 }
 
 // In these rows, "e" is "э" only at the start of a name, and "y" is "ий" or "й" only at its end.
@@ -74,8 +139,13 @@ fn word_spellings(alignment: [Piece]) -> List<Text> {
   targets_by_character(alignment, is_separator)
     .split_where(each => is_separator(each.0))
     .filter(word => not word.is_empty())
-    .map(word => word.map(each => each.1).join("").trim_chars(ascii_set(" -,")))
+    .map(word => letters_of(word.map(each => each.1).join("")))
 }
+
+// A group such as "a "→"-" may put a separator into either word.
+fn letters_of(spelling: Str) -> Text { unicode.split_where(spelling, is_separator).join("") }
+
+fn alone(model: Model, word: Str) -> Text { letters_of(best(model, word)) }
 
 fn is_separator(character: Char) -> Bool { character is ' ' | '-' | ',' }
 
@@ -90,10 +160,27 @@ test "if the rows' words are spelled as they are alone, so are a new name's" (
   // More rows can change how a word is spelled alone, or be aligned across their separators.
   for Example { pair, alignment, .. } in unflagged(model) {
     words = unicode.split_where(pair.source, is_separator).filter(word => not word.is_empty())
-    if word_spellings(alignment) != words.map(word => best(model, word)) { return }
+    if word_spellings(alignment) != words.map(word => alone(model, word)) { return }
   }
 
   first = model.suggest(name.row(before).source)[0]
-  expect word_spellings(first.alignment) == name.words().map(word => best(model, word))
+  expect word_spellings(first.alignment) == name.words().map(word => alone(model, word))
     or first.basis is :recorded(_)
+}
+
+test "one row doesn't change other words, however it spells its own" (
+  row: FullName,
+  spelled_as: FullName,
+  name: FullName,
+) {
+  pairs = one_word_rows.lines().flat_map(pairs_of)
+  before = as_written(pairs)
+  model = as_written(
+    pairs + [Pair { source: row.row(before).source, target: spelled_as.row(before).target }]
+  )
+  first = model.suggest(name.row(before).source)[0]
+  for at, spelled in word_spellings(first.alignment) {
+    word = name.words()[at]
+    expect spelled == alone(model, word) or row.words().has(word)
+  }
 }

@@ -237,8 +237,16 @@ test "a separator is only copied if the unflagged rows can't spell it" (rows: Ro
   expected = fewest_copies(name, taught, in_rows) else return
   sounding = fewest_copies(name, taught.filter(piece => not piece.target.is_empty()), in_rows)
   if expected == 0 and sounding != 0 { return }  // Its only spelling may be the empty one.
+
+  // A group with letters in it doesn't fit where it would change a word. If the name has no place
+  // for such a group, these two counts are the same.
+  ungrouped = taught.filter(piece => {
+    piece.source.chars.all(is_separator) or not piece.source.chars.any(is_separator)
+  })
+
+  most = fewest_copies(name, ungrouped, in_rows) else expected
   for candidate in model.suggest(name).filter(is_predicted) {
-    expect candidate.alignment.count(piece => piece.is_copied) == expected
+    expect expected <= candidate.alignment.count(piece => piece.is_copied) <= most
     expect candidate.alignment.all(piece => piece.is_copied or taught.has(lowered(piece)))
   }
 }
