@@ -1,9 +1,7 @@
 # Notes
 
 ## Open questions about the spec
-Both are about names that are taken as written.
-1. **Should Turkish "ı" and "i" count as one letter?** Unicode makes "I" the capital of both, so rule 12 can't hold for them while they're kept apart, and today they are. "YILDIZ" is read as "yildiz", and doesn't match "Yıldız". Two spellings that differ only in those letters are one in capitals, and there rule 4 wins. The alternative is to merge them, and lose what tells "ы" from "и", or to add an option for Turkish case.
-2. **Should words beside a taught separator also end and begin as whole names would?** The ticket only asks that beside a copied one. With the demo's rows, "Arseny Tarkovsky" first gets "Арсений Тарковский". Add the one row Natalia Orlova/Наталия Орлова, which teaches the space, and it gets "Арсены Тарковский". The alternative would be wrong for languages that spell a word differently when another follows.
+None.
 
 ## Rules that must always hold
 1. An alignment accounts for every character of the name and of the spelling, once and in order.
@@ -20,7 +18,7 @@ When names are taken as written, those all hold apart from case and copied separ
 
 10. A known word keeps its spelling inside a longer name. Unless I recorded that whole name, the first candidate gives the word the spelling that ranks first among its unflagged rows.
 11. An alignment covers the name exactly as I typed it and the spelling exactly as I get it, capitals and separators included.
-12. Apart from rows that match exactly, changing a name's case changes only the case of its candidates.
+12. Apart from rows that match exactly, changing a name's case changes only the case of its candidates. The exception is Turkish "ı" and "i", which stay different letters though "I" is the capital of both. "I" is read as "i", and where two spellings become the same in capitals, only the first is offered, as rule 4 says.
 13. A separator that I named never gets a name refused. It's copied only where my unflagged rows don't teach it, the alignment marks it, and nothing else is ever copied.
 14. A separator by itself only turns into letters if my unflagged rows spell it so after that same word, or after at least three different words.
 15. A word beside a separator ends and begins as a whole name would, unless the separator is taught and my unflagged rows show otherwise. A row whose words are spelled as they would be alone shows nothing.

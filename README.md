@@ -89,7 +89,7 @@ So a name from a script without capitals gets one. Georgian counts as having non
 
 **The rule's limits.**
 - A capital inside a new name, as in "McDonald", isn't carried over. Record such a name, and it keeps its capitals.
-- Case is Unicode's, one character for one, with no language's own rules. So "STRAUSS" doesn't match "Strauß", and "ß" becomes "ẞ" in capitals. "I" always counts as "i", so the Turkish "YILDIZ" doesn't match "Yıldız".
+- Case is Unicode's, one character for one, with no language's own rules. So "STRAUSS" doesn't match "Strauß", and "ß" becomes "ẞ" in capitals. "I" always counts as "i", so the Turkish "YILDIZ" doesn't match "Yıldız". Two spellings that differ only in "ı" and "i" are the same in capitals, and there only the first is offered.
 
 ## Rows in the wrong script
 In a list between two scripts, a row whose columns are swapped, or that has one column copied into the other, is flagged at the default `min_fit`. The other rows are learned as if it weren't there. It's still a recorded spelling of its own name, but its pieces are only used for a name that the other rows can't spell.
