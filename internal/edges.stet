@@ -22,7 +22,13 @@ pub data Edge { side: Side, separator: Char, is_in_group: Bool }
 pub data Word { span: Span, text: Text, targets: List<Text>, edges: List<Edge> }
 
 pub spec fn Word.is_in(self, name: Str) -> Bool {
-  @span.is_in(name) and @targets.size == @text.size
+  @span.is_in(name)
+    and @targets.size == @text.size
+    and every i in 1..@edges.size { @offset_of(@edges[i - 1]) <= @offset_of(@edges[i]) }
+}
+
+pub fn Word.offset_of(self, edge: Edge) -> Size {
+  if edge.side == :beginning { @span.start } else { @span.end }
 }
 
 // Returns the words of a name that are beside a separator, in order.
@@ -34,7 +40,11 @@ pub fn words_of(name: Str, alignment: [Piece], separators: Separators) -> List<W
   spans = separators.words(name)
   if spans == [Span { start: 0, end: name.size }] { return [] }
   (targets, starts) = laid_out(alignment, separators)
-  spans.map(span => {
+  var words = List<Word>()
+  for at, span in spans {
+    invariant words.size == at
+      and every i, word in words { word.span == spans[i] and word.is_in(name) }
+
     var edges = List<Edge>()
     if name[..span.start].last_bytes(4).chars.last() is some(separator) {
       edges.push(Edge { side: :beginning, separator, is_in_group: not starts.has(span.start) })
@@ -44,8 +54,11 @@ pub fn words_of(name: Str, alignment: [Piece], separators: Separators) -> List<W
       edges.push(Edge { side: :ending, separator, is_in_group: not starts.has(span.end) })
     }
 
-    Word { span, text: name[span.start..span.end], targets: targets[span.start..span.end], edges }
-  })
+    text = name[span.start..span.end]
+    words.push(Word { span, text, targets: targets[span.start..span.end], edges })
+  }
+
+  words
 }
 
 // Returns a target for each byte of the name, and the bytes at which pieces start. A piece's target

@@ -167,18 +167,20 @@ fn Name.parts(self, speller: Speller, width: Positive) -> List<Part> fails Stuck
 // pass cuts every edge, which keeps the time in proportion to the name's length.
 const passes = 3
 
+type Passes = Int where 0 <= it <= passes
+
 fn Name.add_parts(
   self,
   edit parts: List<Part>,
   stretch: Stretch,
   speller: Speller,
   width: Positive,
-  passes_left: Size = passes,
+  passes_left: Passes = passes,
 ) fails Stuck {
   proved require stretch.span.is_in(@text), @are_parts(parts, stretch.span.start, speller)
   claim if fails Stuck { offset } { @has_character_at(offset) }
   claim if succeeds { @are_parts(parts, stretch.span.end, speller) }
-  decreases (passes_left, 1)
+  decreases 2 * passes_left + 1
 
   var start = stretch.span.start, before = stretch.before
   copies = @copied_separators(stretch, speller)
@@ -204,12 +206,12 @@ fn Name.add_taught(
   stretch: Stretch,
   speller: Speller,
   width: Positive,
-  passes_left: Size,
+  passes_left: Passes,
 ) fails Stuck {
   proved require stretch.span.is_in(@text), @are_parts(parts, stretch.span.start, speller)
   claim if fails Stuck { offset } { @has_character_at(offset) }
   claim if succeeds { @are_parts(parts, stretch.span.end, speller) }
-  decreases (passes_left, 0)
+  decreases 2 * passes_left
 
   part = @searched(stretch, speller, width)
   cuts = if passes_left == 0 {
@@ -259,11 +261,7 @@ fn Name.cuts(
   is_last_pass: Bool,
 ) -> List<Cut> {
   proved require span.is_in(@text), sources(alignment) == @text.bytes[span.start..span.end]
-  claim every cut in result {
-    span.start <= cut.offset <= span.end and @text.is_boundary(cut.offset)
-  }
-
-  claim every i in 1..result.size { result[i - 1].offset <= result[i].offset }
+  claim @are_cuts(result, span.start, span.end)
 
   words = edges.words_of(@text_of(span), alignment, @separators)
   spellings = words.map(word => word.alone(speller, width))
@@ -272,11 +270,23 @@ fn Name.cuts(
   needs_groups = spellings.any(each => each is none)
   var cuts = List<Cut>()
   for at, word in words {
+    invariant @are_cuts(
+      cuts,
+      span.start,
+      span.start + if at == 0 { 0 } else { words[at - 1].span.end },
+    )
+
     alone = spellings[at] else continue
-    for edge in word.edges {
+    for i, edge in word.edges {
+      invariant @are_cuts(
+        cuts,
+        span.start,
+        span.start + if i == 0 { word.span.start } else { word.offset_of(word.edges[i - 1]) },
+      )
+
       if edge.is_in_group and needs_groups { continue }
       if not is_last_pass and @stands(word, edge, alone) { continue }
-      offset = span.start + if edge.side == :beginning { word.span.start } else { word.span.end }
+      offset = span.start + word.offset_of(edge)
       cuts.push(Cut { offset, side: edge.side, word: Neighbor { pieces: alone, is_known: false } })
     }
   }

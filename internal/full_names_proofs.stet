@@ -61,3 +61,9 @@ spec fn Name.may_copy(self, span: Span, start: Int, end: Int) -> Bool {
 spec fn Name.is_route(self, route: Route, start: Int, end: Int) -> Bool {
   route.copies <= end - start and if route.last is some(last) { @may_copy(last, start, end) }
 }
+
+// Whether the cuts are between characters and in order, from `start` to `end`.
+spec fn Name.are_cuts(self, cuts: [Cut], start: Int, end: Int) -> Bool {
+  (every cut in cuts { start <= cut.offset <= end and @text.is_boundary(cut.offset) })
+    and every i in 1..cuts.size { cuts[i - 1].offset <= cuts[i].offset }
+}
