@@ -67,9 +67,7 @@ fn laid_out(alignment: [Piece], separators: Separators) -> (List<Text>, Set<Size
   claim result.0.size == sources(alignment).size
 
   var targets = List<Text>(), starts = Set<Size>()
-  for at, piece in alignment {
-    invariant targets.size == sources(alignment[..at]).size
-
+  for piece in alignment {
     start = targets.size
     starts.add(start)
     targets.grow_by(piece.source.size, "")

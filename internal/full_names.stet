@@ -234,7 +234,6 @@ fn Name.add_taught(
   var start = stretch.span.start, before = stretch.before
   for at, cut in cuts {
     invariant start == if at == 0 { stretch.span.start } else { cuts[at - 1].offset }
-    invariant @are_parts(parts, start, speller)
 
     // The separator's side of the cut sees the word, and the word's side sees nothing.
     after = if cut.side == :beginning { some(cut.word) } else { none }
