@@ -103,22 +103,18 @@ fn Word.change(self, edge: Edge, alone: [Piece], separators: Separators) -> Chan
 
   if @is_spelled_as(alone) { return none }
   (usual, given) = (inward(laid_out(alone, separators).0, edge.side), inward(@targets, edge.side))
-  for depth in 0..usual.size {
-    if usual[depth] == given[depth] { continue }
-    var from = usual[..depth + 1].flat_map(each => each)
-    var to = given[..depth + 1].flat_map(each => each)
+  depth = try List.filled_by(usual.size, i => usual[i] == given[i]).find(false)
+  var from = usual[..depth + 1].flat_map(each => each)
+  var to = given[..depth + 1].flat_map(each => each)
 
-    // So "нъ" for "н" is the same change as "ръ" for "р".
-    while not from.is_empty() and from.last() == to.last() {
-      decreases from.size
+  // So "нъ" for "н" is the same change as "ръ" for "р".
+  while not from.is_empty() and from.last() == to.last() {
+    decreases from.size
 
-      _ = (from.pop(), to.pop())
-    }
-
-    return Change { side: edge.side, separator: edge.separator, from, to }
+    _ = (from.pop(), to.pop())
   }
 
-  none
+  Change { side: edge.side, separator: edge.separator, from, to }
 }
 
 fn inward(targets: [Text], side: Side) -> List<List<Char>> {

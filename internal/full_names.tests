@@ -1,0 +1,21 @@
+import ./pieces { spelling_of }
+
+// Each letter is a piece, with the target's letter in the same place.
+fn aligned(source: Str, target: Str) -> List<Piece> {
+  (letters, spelled) = (source.char_list(), target.char_list())
+  List.filled_by(letters.size, i => Piece { source: "{letters[i]}", target: "{spelled[i]}" })
+}
+
+test "the last pass cuts even an edge that the rows bear out" {
+  rows = [("aba", "аба"), ("ba", "ба"), ("ab", "аб"), ("ba ab", "бы аб"), ("aba ab", "абы аб")]
+  alignments = rows.map(((source, target)) => aligned(source, target))
+  (separators, speller) =
+    (Separators(" "), Speller(Set.of(alignments.flat_map(each => each)).keys(), alignments))
+  (lettered, changes) = (Lettered(alignments, separators), Changes(alignments, separators, speller))
+  name = Name("bba aab", [], separators, speller, lettered, changes)
+  (passes_left, expected) = each((passes, "ббы |ааб"), (1, "бба| |ааб"))
+  var parts = List<Part>()
+  name.add_parts(edit parts, Stretch { span: Span { start: 0, end: 7 } }, speller, 8, passes_left)
+  expect parts.map(part => spelling_of(part.ways[0].draft.map(each => each.piece))).join("|")
+    == expected
+}
