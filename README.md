@@ -55,7 +55,7 @@ A candidate has a `spelling`, an `alignment` (a list of pieces) and a `basis`. T
 - **The fit can miss a mistake.** It's a mean over the pair, so leave off a long part that's always right, such as a date. And mistakes that are nearly the same on both sides can bear each other out.
 - **Raise `max_group` if one character stands for more than four,** as "张" does for "zhang". Otherwise the extra letters go to its neighbors.
 
-A model isn't saved, so keep the pairs and learn again. On one core, 9,000 names took about a second, and 100,000 longer ones half a minute and 700 MB, or 1 GB if taken as written. A list with many full names takes up to two and a half times as long if they're taken as written, since their words are also spelled alone. A suggestion took about a millisecond at most, and a name of 2,000 words under a second.
+A model isn't saved, so keep the pairs and learn again. On one core, 9,000 names took about a second, and 100,000 longer ones half a minute and 700 MB, or 1 GB if taken as written. A list with many full names takes up to two and a half times as long if they're taken as written, since their words are also spelled alone. A suggestion took about a millisecond, and a name of 2,000 words under a second.
 
 ## Names as they're written
 To spell full names with their capitals, say so when you learn, and name the characters that separate words. The demo does this. Leave it off if a capital is a different letter in your romanization.

@@ -143,3 +143,9 @@ test "a vowel sign counts as a letter" {
   model = as_written(pairs_of("km=कम,mk=मक,kk=कक,mm=मम,kmk=कमक,mkm=मकम,km.mk=कमामक"))
   expect best(model, "km.kmm") == "कमाकमम" and best(model, "mk.kmm") == "मक.कमम"
 }
+
+test "a copy isn't joined to its neighbor to make a piece that isn't taught there" {
+  model = as_written(pairs_of("{one_word_rows},. st anna=исантианна, ivan=ииван"), " .—")
+  expect model.correspondences().has(Piece { source: ". ", target: "и" })
+  expect copied_in(model, "st. anna") == "."
+}
