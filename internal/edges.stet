@@ -21,8 +21,10 @@ pub data Edge { side: Side, separator: Char, is_in_group: Bool }
 // A word, as an alignment of a longer name spells it. It has one of `targets` for each byte.
 pub data Word { span: Span, text: Text, targets: List<Text>, edges: List<Edge> }
 
-pub spec fn Word.is_in(self, name: Str) -> Bool {
-  @span.is_in(name)
+pub spec fn Word.is_in(self, name: [u8]) -> Bool {
+  @span.start <= @span.end <= name.size
+    and name.is_boundary(@span.start)
+    and name.is_boundary(@span.end)
     and @targets.size == @text.size
     and every i in 1..@edges.size { @offset_of(@edges[i - 1]) <= @offset_of(@edges[i]) }
 }
@@ -31,19 +33,19 @@ pub fn Word.offset_of(self, edge: Edge) -> Size {
   if edge.side == :beginning { @span.start } else { @span.end }
 }
 
-// Returns the words of a name that are beside a separator, in order.
-pub fn words_of(name: Str, alignment: [Piece], separators: Separators) -> List<Word> {
-  proved require sources(alignment) == name.bytes
-  claim every word in result { word.is_in(name) }
+// Returns the words of an alignment's name that are beside a separator, in order.
+pub fn words_of(alignment: [Piece], separators: Separators) -> List<Word> {
+  claim every word in result { word.is_in(sources(alignment)) }
   claim every i in 1..result.size { result[i - 1].span.end <= result[i].span.start }
 
+  name = name_of(alignment)
   spans = separators.words(name)
   if spans == [Span { start: 0, end: name.size }] { return [] }
   (targets, starts) = laid_out(alignment, separators)
   var words = List<Word>()
   for at, span in spans {
     invariant words.size == at
-      and every i, word in words { word.span == spans[i] and word.is_in(name) }
+      and every i, word in words { word.span == spans[i] and word.is_in(name.bytes) }
 
     var edges = List<Edge>()
     if name[..span.start].last_bytes(4).chars.last() is some(separator) {
@@ -140,7 +142,7 @@ pub fn Changes.new(alignments: [List<Piece>], separators: Separators, speller: S
   one_word_rows = OneWordRows(alignments.filter(each => not separators.are_in(name_of(each))))
   for alignment in alignments {
     var shown = Set<Change>()
-    for word in words_of(name_of(alignment), alignment, separators) {
+    for word in words_of(alignment, separators) {
       var usual = one_word_rows.spellings(word)
       if usual.any(alone => word.is_spelled_as(alone)) { continue }
 

@@ -2,13 +2,12 @@
 fn aligned(written: Str) -> List<Piece> {
   written.split('|').map(each => {
     (source, target) = each.cut('=')
+    if source.is_empty() { panic("a piece has a source") }
     Piece { source, target: target else panic("a piece has an =") }
   })
 }
 
-fn words(written: Str) -> List<Word> {
-  words_of(name_of(aligned(written)), aligned(written), Separators(" —"))
-}
+fn words(written: Str) -> List<Word> { words_of(aligned(written), Separators(" —")) }
 
 test "each word gets its pieces' targets, and an edge for each separator beside it" {
   found = words("é=е|n =н-|a=а|—b=б|—=и")
@@ -24,6 +23,8 @@ test "each word gets its pieces' targets, and an edge for each separator beside 
 
 // The changes at the beginning and the ending of a word that has a space on each side.
 fn changes_from(alone: Str, beside: Str) -> List<Text> {
+  require name_of(aligned(alone)) == name_of(aligned(beside)), not name_of(aligned(alone)).has(' ')
+
   word = words(" = |{beside}| = ")[0]
   word.edges
     .filter_map(edge => word.change(edge, aligned(alone), Separators(" ")))
@@ -41,6 +42,8 @@ const one_word = ["a=а|n=н", "n=н|a=а|n=н", "b=б|a=а|n=н", "n=н|a=а|b=
 
 // Whether these rows, and the one-word ones, bear out the first word's ending in this name.
 fn is_borne_out(rows: [Str], name: Str, alone: Str) -> Bool {
+  require words(name).first()?.text == name_of(aligned(alone))
+
   alignments = one_word.map(aligned) + rows.map(aligned)
   speller = Speller(Set.of(alignments.flat_map(each => each)).keys(), alignments)
   (word, separators) = (words(name)[0], Separators(" —"))

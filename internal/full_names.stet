@@ -262,7 +262,7 @@ fn Name.cuts(
   proved require span.is_in(@text), sources(alignment) == @text.bytes[span.start..span.end]
   claim @are_cuts(result, span.start, span.end)
 
-  words = edges.words_of(@text_of(span), alignment, @separators)
+  words = edges.words_of(alignment, @separators)
   spellings = words.map(word => word.alone(speller, width))
 
   // A word with no spelling alone may need its group, and then cutting it would refuse the name.
