@@ -1,7 +1,7 @@
 # Notes
 
 ## Open questions about the spec
-None.
+- A house style can make two candidates the same, as "ё" by "е" does with Пётр and Петр, and the ticket doesn't say what happens then. Rule 4 is kept: the first is offered, with its own count or share, and later candidates move up to fill the limit. Should it get the other's count or share too? It doesn't now, since the numbers would then disagree with the order.
 
 ## Rules that must always hold
 1. An alignment accounts for every character of the name and of the spelling, once and in order.
@@ -22,6 +22,13 @@ When names are taken as written, those all hold apart from case and copied separ
 13. A separator that I named never gets a name refused. It's copied only where my unflagged rows don't teach it, the alignment marks it, and nothing else is ever copied.
 14. A separator by itself only turns into letters if my unflagged rows spell it so after that same word, or after at least three different words.
 15. A word beside a separator ends and begins as a whole name would, unless the separator is taught and my unflagged rows show otherwise. A row whose words are spelled as they would be alone shows nothing.
+
+With a house style, rules 2, 3, 8, 10, 14 and 15 are about the spellings before the replacements are made. The others hold as they are, and so do these:
+
+16. A style changes only the characters that I listed. When names are taken as written, that's in either case, and never a separator that I named.
+17. A style never changes whether a name is refused, or why.
+18. The replacements are made in every spelling and its alignment, once at most for each character. The candidates keep their order, and a recorded one still counts as recorded. Where two become the same, only the first is offered, as rule 4 says.
+19. A style is for one request, and doesn't change the model.
 
 ## Other rules
 - Of a name's several recorded spellings, the commonest comes first, and in a tie the earliest. The others follow it, ahead of any prediction.
@@ -48,3 +55,9 @@ When names are taken as written:
 - Rule 15 is judged on the first candidate. Where that keeps a group or a changed edge, the later candidates may have other endings or beginnings there.
 - A word is never spelled as nothing, unless it has no other spelling, or the rows show that change and it's beside a taught separator.
 - A word of the spelling that starts in a separator follows the name's next word, or else its last.
+
+With a house style, when names are taken as written:
+- A replacement goes by the letter, and not by how its capital looks. So the "I" that's made from "ı" is replaced with "ı" and not with "i", and the "ԵՒ" that's made from "և" is replaced whole.
+- "σ" and "ς" are one letter to replace. A sigma that a style puts in has the form that I gave, wherever it is in the word.
+- A letter that replaces a character without case, such as an apostrophe, is small, unless its word of the spelling has two or more capitals and no small letters.
+- A character may be replaced by a separator. That isn't marked as copied, and the letter after it gets no capital.
