@@ -20,6 +20,7 @@ import ./internal/capitals { Draft, draft_of, verbatim_draft }
 import ./internal/edges { Changes }
 import ./internal/fit
 import ./internal/full_names { KnownWord, Name, Way }
+import ./internal/house_style { HouseStyle }
 import ./internal/kept { Kept }
 import ./internal/letter_case { folded, folded_char, folded_pair }
 import ./internal/lettered { Lettered }
@@ -34,6 +35,7 @@ import ./internal/separators { Separators }
 pub type Pair = pieces.Pair
 pub type Piece = pieces.Piece
 pub type Positive = numbers.Positive
+pub type Replacement = house_style.Replacement
 
 pub data Options {
   // The most characters in a group, such as the four of "shch" for "щ".
@@ -470,11 +472,15 @@ fn described(character: Char) -> Text {
 //
 // `beam_width` bounds the search. It's how many partial spellings are kept at each position, so
 // it's also the most predictions that there can be, whatever the limit.
+//
+// `style` lists characters to replace in every spelling and its alignment. If that makes two
+// spellings the same, only the first is offered.
 pub fn Model.suggest(
   self,
   name: Str,
   limit: Positive = 5,
   beam_width: Positive = 32,
+  style: [Replacement] = [],
 ) -> List<Candidate> fails SuggestError {
   claim if succeeds { 1 <= result.size <= limit and are_distinct(result) }
   claim if succeeds {
@@ -600,7 +606,13 @@ pub fn Model.suggest(
     @speller.can_spell_sources(@examples[name][0].alignment)
   }
 
-  candidates = topped_up(@recorded(name), @predicted(name, beam_width), limit)
+  (records, predictions) = (@recorded(name), @predicted(name, beam_width))
+  candidates = if style.is_empty() {
+    topped_up(records, predictions, limit)
+  } else {
+    in_house_style(records + predictions, style, limit)
+  }
+
   if candidates.is_empty() { fail :silent }
   candidates
 }
@@ -728,6 +740,21 @@ fn topped_up(recorded: [Candidate], predicted: [Candidate], limit: Positive) -> 
   }
 
   kept
+}
+
+// Makes the replacements before the limit is applied, since they may make two spellings the same.
+fn in_house_style(
+  candidates: [Candidate],
+  style: [Replacement],
+  limit: Positive,
+) -> List<Candidate> {
+  house = HouseStyle(style)
+  restyled = candidates.map(candidate => {
+    alignment = house.restyled(candidate.alignment)
+    Candidate { spelling: pieces.spelling_of(alignment), alignment, basis: candidate.basis }
+  })
+
+  topped_up([], restyled, limit)
 }
 
 // Whether the candidate's alignment covers the name and the spelling, with learned pieces alone.

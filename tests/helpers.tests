@@ -1,6 +1,6 @@
 // The demo's names, and ways to add rows to them and to read the results.
 
-import translit { Example, Model, Options, Pair, Piece }
+import translit { Example, Model, Options, Pair, Piece, Replacement }
 import unicode
 
 const names_file: [u8] = embed "../demo/names.tsv"
@@ -38,6 +38,14 @@ pub fn pairs_of(written: Str) -> List<Pair> { written.split(',').map(each => pai
 fn pair_of(written: Str, separator: u8) -> Pair {
   (source, target) = written.cut(separator)
   Pair { source, target: target else panic("a pair has two sides") }
+}
+
+// Reads a house style that's written as "ёе,йи", for "ё" by "е" and "й" by "и".
+pub fn style_of(written: Str) -> List<Replacement> {
+  written.split(',').map(each => {
+    [from, to] = each.char_list() else panic("a replacement has two characters")
+    Replacement { from, to }
+  })
 }
 
 pub fn swapped(pair: Pair) -> Pair { Pair { source: pair.target, target: pair.source } }
