@@ -474,7 +474,8 @@ fn described(character: Char) -> Text {
 // it's also the most predictions that there can be, whatever the limit.
 //
 // `style` lists characters to replace in every spelling and its alignment. If that makes two
-// spellings the same, only the first is offered.
+// spellings the same, only the first is offered. If names are taken as written, a replacement
+// covers both cases, and separators are never replaced.
 pub fn Model.suggest(
   self,
   name: Str,
@@ -596,7 +597,9 @@ pub fn Model.suggest(
   proof @knows_its_placed_spellings(name)
   proof @knows_its_own_spellings(name)
   if name.is_empty() { fail :empty_name }
-  if @written is some(written) { return @suggest_as_written(written, name, limit, beam_width) }
+  if @written is some(written) {
+    return @suggest_as_written(written, name, limit, beam_width, style)
+  }
 
   unseen = Set.of(name.char_list().filter(character => not @alphabet.has(character)))
   if not unseen.is_empty() { fail :unseen(unseen.keys()) }

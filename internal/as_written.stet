@@ -61,6 +61,7 @@ fn Model.suggest_as_written(
   name: Str,
   limit: Positive,
   beam_width: Positive,
+  style: [Replacement],
 ) -> List<Candidate> fails SuggestError {
   proved require @can_use(written)
   claim never fails :empty_name
@@ -110,7 +111,7 @@ fn Model.suggest_as_written(
   prove recorded.count(each => each.basis is :predicted(_)) == 0
   proposals = recorded + predicted
   if proposals.is_empty() { fail :silent }
-  written.candidates(proposals, name, limit)
+  written.candidates(proposals, name, limit, HouseStyle.in_any_case(style, written.separators))
 }
 
 fn Model.accepts(self, written: Written, character: Char) -> Bool {
@@ -226,9 +227,15 @@ type Rank = (Int, Int)
 
 fn rank_of(rows: [Size]) -> Rank { (-rows.size, rows.min() else 0) }
 
-// Finishes the proposals in order, up to the limit. One that only differs in case from an earlier
-// one is left out.
-fn Written.candidates(self, proposals: [Proposal], name: Str, limit: Positive) -> List<Candidate> {
+// Finishes the proposals in order and in the house style, up to the limit. One that then only
+// differs in case from an earlier one is left out.
+fn Written.candidates(
+  self,
+  proposals: [Proposal],
+  name: Str,
+  limit: Positive,
+  house: HouseStyle,
+) -> List<Candidate> {
   proved require not proposals.is_empty()
   proved require every proposal in proposals { proposal.is_for(name) }
   claim 1 <= result.size <= limit and differ_beyond_case(result) and are_distinct(result)
@@ -252,7 +259,11 @@ fn Written.candidates(self, proposals: [Proposal], name: Str, limit: Positive) -
       <= proposals[..at].count(each => each.basis is :predicted(_))
 
     if kept.size == limit { break }
-    alignment = capitals.finished(draft, name, @separators)
+    var alignment = capitals.finished(draft, name, @separators)
+    if not house.is_empty() {
+      alignment = capitals.restyled(alignment, draft, house, @separators)
+    }
+
     spelling = pieces.spelling_of(alignment)
     key = folded(spelling)
     if seen.has(key) { continue }

@@ -1,8 +1,9 @@
 // Puts capitals into a spelling that was worked out in small letters.
 
 import unicode
+import ./house_style { HouseStyle }
 import ./letter_case { capital, cut_like, initial, is_capital, is_small, joined }
-import ./pieces { Piece, sources, targets }
+import ./pieces { Piece, sources, spelling_of, targets }
 import ./separators { Separators }
 
 // A folded piece. If it's from a row that matches exactly, `verbatim` is its target in that row.
@@ -139,4 +140,52 @@ fn Word.written(edit self, character: Char, next: Char?) -> Text {
 fn is_letter(character: Char) -> Bool {
   unicode.category(character) != :modifier_letter
     and (unicode.is_letter(character) or unicode.is_lower(character))
+}
+
+// Makes a house style's replacements in the draft's finished alignment, and keeps its capitals. The
+// draft says which letter a capital stands for, since "I" may be "ı", and "ԵՒ" may be "և".
+pub fn restyled(
+  alignment: [Piece],
+  draft: [Drafted],
+  house: HouseStyle,
+  separators: Separators,
+) -> List<Piece> {
+  proved require alignment.size == draft.size
+
+  styles = styles_of(spelling_of(alignment), separators)
+  var changed = List<Piece>(), read = 0
+  for at, piece in alignment {
+    var target = "", rest = piece.target[..]
+    for character in draft[at].piece.target.char_list() {
+      written = written_form(character, rest)
+      if house.replacement(character) is some(other) {
+        target.add(in_place_of(written, other, styles[read]))
+      } else {
+        target.add(written)
+      }
+
+      rest = rest[written.size..]
+      read += written.char_count()
+    }
+
+    changed.push(Piece { ..piece, target })
+  }
+
+  changed
+}
+
+// Returns the start of the text, which is this folded character as it was written.
+fn written_form(character: Char, text: Str) -> Str {
+  for form in [capital(character), initial(character)] {
+    if text.starts_with(form) { return text[..form.size] }
+  }
+
+  text.first_chars(1)
+}
+
+// Returns the character in the case of what it replaces, in a word of this style.
+fn in_place_of(written: Str, character: Char, style: Style) -> Text {
+  if style == :all_capitals { return capital(character) }
+  if unicode.lower(written) != written { return initial(character) }
+  "{unicode.lower_char(character)}"
 }
