@@ -517,12 +517,14 @@ pub fn Model.suggest(
     }
   }
 
-  // The rest are for names that are exact.
-  claim if exact and succeeds {
+  // The rest are for names that are exact. Some are about the spellings without a style, and
+  // proved.stet says what a style makes of those.
+  spec plain = exact and style.is_empty()
+  claim if plain and succeeds {
     every candidate in result { @explains(candidate, name) }
   }
 
-  claim if exact and succeeds and @usual_pair(name) is some(usual) {
+  claim if plain and succeeds and @usual_pair(name) is some(usual) {
     result[0].spelling == usual.target
   }
 
@@ -532,11 +534,9 @@ pub fn Model.suggest(
 
   // The recorded spellings come first and in order, and all that follows them is predicted.
   spec recorded = @recorded_pairs(name)
-  claim if exact and succeeds {
-    min(recorded.size, limit) <= result.size <= recorded.size + beam_width
-  }
-
-  claim if exact and succeeds {
+  claim if exact and succeeds { result.size <= recorded.size + beam_width }
+  claim if plain and succeeds { min(recorded.size, limit) <= result.size }
+  claim if plain and succeeds {
     every i, candidate in result {
       if i < recorded.size {
         candidate.is_record_of(recorded[i], @training_pairs())
@@ -571,7 +571,7 @@ pub fn Model.suggest(
 
   // If the other rows can spell a name, no prediction has a piece that only wrong-script rows have.
   claim every alignment: List<Piece> {
-    if exact
+    if plain
         and @are_in_right_script(alignment)
         and sources(alignment) == name.bytes
         and not targets(alignment).is_empty() {
@@ -583,7 +583,7 @@ pub fn Model.suggest(
 
   // Nor does it have one that only flagged pairs have, if the unflagged pairs can spell the name.
   claim every alignment: List<Piece> {
-    if exact
+    if plain
         and @are_trusted(alignment)
         and sources(alignment) == name.bytes
         and not targets(alignment).is_empty() {
@@ -721,6 +721,7 @@ fn topped_up(recorded: [Candidate], predicted: [Candidate], limit: Positive) -> 
   proved require are_distinct(recorded)
   claim min(recorded.size, limit) <= result.size <= min(recorded.size + predicted.size, limit)
   claim are_distinct(result) and (predicted.is_empty() or not result.is_empty())
+  claim if recorded.is_empty() and not predicted.is_empty() { identical(result[0], predicted[0]) }
   claim every i, candidate in result {
     if i < recorded.size {
       identical(candidate, recorded[i])
@@ -751,13 +752,26 @@ fn in_house_style(
   style: [Replacement],
   limit: Positive,
 ) -> List<Candidate> {
-  house = HouseStyle(style)
-  restyled = candidates.map(candidate => {
-    alignment = house.restyled(candidate.alignment)
-    Candidate { spelling: pieces.spelling_of(alignment), alignment, basis: candidate.basis }
-  })
+  claim result.size <= min(candidates.size, limit) and are_distinct(result)
+  claim candidates.is_empty() or (result.size > 0 and result[0].is_restyled(candidates[0], style))
+  claim every candidate in result {
+    any plain in candidates { candidate.is_restyled(plain, style) }
+  }
 
-  topped_up([], restyled, limit)
+  house = HouseStyle(style)
+  topped_up([], candidates.map(candidate => candidate.restyled(house)), limit)
+}
+
+fn Candidate.restyled(self, house: HouseStyle) -> Candidate {
+  alignment = house.restyled(@alignment)
+  Candidate { spelling: pieces.spelling_of(alignment), alignment, basis: @basis }
+}
+
+// Whether this is the other candidate, with the style's replacements and no other change.
+pub spec fn Candidate.is_restyled(self, plain: Candidate, style: [Replacement]) -> Bool {
+  identical(@basis, plain.basis)
+    and @spelling.bytes == targets(@alignment)
+    and house_style.is_restyled(@alignment, plain.alignment, style)
 }
 
 // Whether the candidate's alignment covers the name and the spelling, with learned pieces alone.

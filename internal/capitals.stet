@@ -2,7 +2,7 @@
 
 import unicode
 import ./house_style { HouseStyle }
-import ./letter_case { capital, cut_like, initial, is_capital, is_small, joined }
+import ./letter_case { capital, cut_like, folded_char, initial, is_capital, is_small, joined }
 import ./pieces { Piece, sources, spelling_of, targets }
 import ./separators { Separators }
 
@@ -142,8 +142,7 @@ fn is_letter(character: Char) -> Bool {
     and (unicode.is_letter(character) or unicode.is_lower(character))
 }
 
-// Makes a house style's replacements in the draft's finished alignment, and keeps its capitals. The
-// draft says which letter a capital stands for, since "I" may be "ı", and "ԵՒ" may be "և".
+// Makes a house style's replacements in the draft's finished alignment, and keeps its capitals.
 pub fn restyled(
   alignment: [Piece],
   draft: [Drafted],
@@ -151,40 +150,85 @@ pub fn restyled(
   separators: Separators,
 ) -> List<Piece> {
   proved require alignment.size == draft.size
+  claim result.size == alignment.size and sources(result) == sources(alignment)
+  claim every i, piece in result { keeps_shape(piece, alignment[i]) }
 
   styles = styles_of(spelling_of(alignment), separators)
   var changed = List<Piece>(), read = 0
   for at, piece in alignment {
-    var target = "", rest = piece.target[..]
-    for character in draft[at].piece.target.char_list() {
-      written = written_form(character, rest)
-      if house.replacement(character) is some(other) {
-        target.add(in_place_of(written, other, styles[read]))
-      } else {
-        target.add(written)
-      }
+    invariant changed.size == at and sources(changed) == sources(alignment[..at])
+    invariant every i, done in changed { keeps_shape(done, alignment[i]) }
+    invariant read == targets(alignment[..at]).char_count()
 
-      rest = rest[written.size..]
-      read += written.char_count()
+    prove targets(alignment)
+      == targets(alignment[..at]) + piece.target.bytes + targets(alignment[at + 1..])
+    target = if piece.is_copied {
+      piece.target
+    } else {
+      restyled_target(piece.target, draft[at].piece.target.char_list(), styles[read..], house)
     }
 
     changed.push(Piece { ..piece, target })
+    read += piece.target.char_count()
   }
 
   changed
 }
 
-// Returns the start of the text, which is this folded character as it was written.
-fn written_form(character: Char, text: Str) -> Str {
-  for form in [capital(character), initial(character)] {
-    if text.starts_with(form) { return text[..form.size] }
+pub spec fn keeps_shape(piece: Piece, plain: Piece) -> Bool {
+  piece.source == plain.source
+    and piece.is_copied == plain.is_copied
+    and piece.target.is_empty() == plain.target.is_empty()
+    and if piece.is_copied { piece.target == plain.target }
+}
+
+// `letters` are the target's folded characters, and `styles` starts with its first character's.
+fn restyled_target(target: Str, letters: [Char], styles: [Style], house: HouseStyle) -> Text {
+  proved require target.char_count() <= styles.size
+  claim result.is_empty() == target.is_empty()
+
+  var changed = "", rest = target, unread = letters.reversed(), read = 0
+  while not rest.is_empty() {
+    decreases rest.size
+    invariant read + rest.char_count() == target.char_count()
+    invariant changed.is_empty() == (rest.size == target.size) and rest.size <= target.size
+
+    (letter, size) = first_letter(rest, unread.pop())
+    written = rest[..size]
+    proof letter_case.counts_add_up(written.bytes, rest.bytes[size..])
+    if house.replacement(letter) is some(other) {
+      changed.add(in_place_of(written, other, styles[read]))
+    } else {
+      changed.add(written)
+    }
+
+    rest = rest[size..]
+    read += written.char_count()
   }
 
-  text.first_chars(1)
+  changed
+}
+
+// Returns the text's first letter, folded, and how many bytes it takes there. Folding a capital
+// doesn't always give the letter that was drafted, since "I" may be "ı", and "ԵՒ" may be "և".
+fn first_letter(text: Str, drafted: Char?) -> (Char, Size) {
+  proved require not text.is_empty()
+  claim 0 < result.1 <= text.size and text.is_boundary(result.1)
+
+  if drafted is some(letter) {
+    for form in [capital(letter), initial(letter)] {
+      if text.strip_prefix(form) is some(rest) { return (letter, text.size - rest.size) }
+    }
+  }
+
+  first = text.first_chars(1)
+  (folded_char(first.char_list()[0]), first.size)
 }
 
 // Returns the character in the case of what it replaces, in a word of this style.
 fn in_place_of(written: Str, character: Char, style: Style) -> Text {
+  claim not result.is_empty()
+
   if style == :all_capitals { return capital(character) }
   if unicode.lower(written) != written { return initial(character) }
   "{unicode.lower_char(character)}"
