@@ -3,7 +3,9 @@
 
 import ./internal/lists { different }
 import ./internal/script_laws { Scripts }
-import ./translit { Candidate, Example, Model, Options, Pair, Positive, times_given }
+import ./translit {
+  Candidate, Example, Model, Options, Pair, Positive, Replacement, SuggestError, times_given,
+}
 
 // A training name is never refused, and gets first a spelling that was recorded for it at least as
 // often as any other.
@@ -41,4 +43,42 @@ pub fn suspects_of_spoiled_list(
 
   proof script_laws.finds_just_the_spoiled_rows(scripts, different(pairs))
   translit.learn(pairs, options).suspects()
+}
+
+fn refusal(
+  model: Model,
+  name: Str,
+  limit: Positive,
+  beam_width: Positive,
+  style: [Replacement],
+) -> SuggestError? {
+  _ = model.suggest(name, limit, beam_width, style) catch error { return error }
+  none
+}
+
+// A style never changes whether a name is refused, or why.
+pub fn is_refused_alike(
+  model: Model,
+  name: Str,
+  limit: Positive,
+  beam_width: Positive,
+  style: [Replacement],
+) -> Bool {
+  claim result
+
+  refusal(model, name, limit, beam_width, style) == refusal(model, name, limit, beam_width, [])
+}
+
+// For an exact name, a style's first candidate is the usual one with the replacements made.
+pub fn first_with_and_without_style(
+  model: Model,
+  name: Str,
+  limit: Positive,
+  beam_width: Positive,
+  style: [Replacement],
+) -> (Candidate, Candidate) {
+  proved require model.is_exact()
+  claim if succeeds { result.0.is_restyled(result.1, style) }
+
+  (model.suggest(name, limit, beam_width, style)[0], model.suggest(name, limit, beam_width)[0])
 }

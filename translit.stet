@@ -494,6 +494,13 @@ pub fn Model.suggest(
 
   claim if fails :only_in_groups(character, index) { name.char_list().get(index) == character }
 
+  // Neither the style nor the limit has a say in whether a name is refused, or why.
+  claim if fails error {
+    @refusal(name, beam_width) == error
+  } else {
+    @refusal(name, beam_width) is none
+  }
+
   // These are for names that are taken as written.
   spec exact = @is_exact()
   claim if not exact and succeeds {
@@ -517,8 +524,15 @@ pub fn Model.suggest(
     }
   }
 
-  // The rest are for names that are exact. Some are about the spellings without a style, and
-  // proved.stet says what a style makes of those.
+  // The rest are for names that are exact. A style makes its replacements in the candidates that
+  // there are without one, which the claims with `plain` describe.
+  spec unstyled = @unstyled(name, beam_width)
+  claim if exact and succeeds {
+    result[0].is_restyled(unstyled[0], style) and every candidate in result {
+      any each in unstyled { candidate.is_restyled(each, style) }
+    }
+  }
+
   spec plain = exact and style.is_empty()
   claim if plain and succeeds {
     every candidate in result { @explains(candidate, name) }
@@ -598,11 +612,12 @@ pub fn Model.suggest(
   proof @knows_its_own_spellings(name)
   if name.is_empty() { fail :empty_name }
   if @written is some(written) {
-    return @suggest_as_written(written, name, limit, beam_width, style)
+    house = HouseStyle.in_any_case(style, written.separators)
+    return written.candidates(@proposals(written, name, beam_width), name, limit, house)
   }
 
-  unseen = Set.of(name.char_list().filter(character => not @alphabet.has(character)))
-  if not unseen.is_empty() { fail :unseen(unseen.keys()) }
+  unseen = @unseen_in(name)
+  if not unseen.is_empty() { fail :unseen(unseen) }
 
   // A recorded alignment is one way to spell the name, so the search can't get stuck on it.
   prove if @usual_pair(name) is not none { @speller.can_spell(name.bytes, whole_name) } by {
@@ -618,6 +633,10 @@ pub fn Model.suggest(
 
   if candidates.is_empty() { fail :silent }
   candidates
+}
+
+fn Model.unseen_in(self, name: Str) -> List<Char> {
+  Set.of(name.char_list().filter(character => not @alphabet.has(character))).keys()
 }
 
 fn Model.recorded(self, name: Str) -> List<Candidate> {
@@ -765,6 +784,27 @@ fn in_house_style(
 fn Candidate.restyled(self, house: HouseStyle) -> Candidate {
   alignment = house.restyled(@alignment)
   Candidate { spelling: pieces.spelling_of(alignment), alignment, basis: @basis }
+}
+
+// An exact name's recorded spellings and then its predictions, with no style and no limit.
+pub spec fn Model.unstyled(self, name: Str, beam_width: Positive) -> [Candidate] {
+  claim every candidate in result { @explains(candidate, name) }
+
+  @recorded(name) + (@predicted(name, beam_width) catch _ { List<Candidate>() })
+}
+
+// Why the name is refused, if it is.
+pub spec fn Model.refusal(self, name: Str, beam_width: Positive) -> SuggestError? {
+  if name.is_empty() { return :empty_name }
+  if @written is some(written) {
+    _ = @proposals(written, name, beam_width) catch error { return error }
+    return none
+  }
+
+  unseen = @unseen_in(name)
+  if not unseen.is_empty() { return :unseen(unseen) }
+  predicted = @predicted(name, beam_width) catch error { return error }
+  if predicted.is_empty() and @recorded(name).is_empty() { :silent } else { none }
 }
 
 // Whether this is the other candidate, with the style's replacements and no other change.

@@ -55,22 +55,13 @@ fn Written.examples(self, example: Example) -> List<Example> {
   examples
 }
 
-fn Model.suggest_as_written(
-  self,
-  written: Written,
-  name: Str,
-  limit: Positive,
-  beam_width: Positive,
-  style: [Replacement],
-) -> List<Candidate> fails SuggestError {
+// Returns a name's recorded spellings and then its predictions, or says why it has none.
+fn Model.proposals(self, written: Written, name: Str, beam_width: Positive) -> List<Proposal>
+    fails SuggestError {
   proved require @can_use(written)
   claim never fails :empty_name
   claim if succeeds {
-    1 <= result.size <= limit and differ_beyond_case(result) and are_distinct(result)
-  }
-
-  claim if succeeds {
-    every candidate in result { candidate.is_written_for(name) }
+    not result.is_empty() and every proposal in result { proposal.is_for(name) }
   }
 
   claim if succeeds {
@@ -111,7 +102,7 @@ fn Model.suggest_as_written(
   prove recorded.count(each => each.basis is :predicted(_)) == 0
   proposals = recorded + predicted
   if proposals.is_empty() { fail :silent }
-  written.candidates(proposals, name, limit, HouseStyle.in_any_case(style, written.separators))
+  proposals
 }
 
 fn Model.accepts(self, written: Written, character: Char) -> Bool {
