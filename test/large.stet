@@ -2,7 +2,7 @@
 // grew along a name would take far longer than the limits.
 
 import random
-import translit { Model, Options, Pair }
+import translit { Model, Options, Pair, Replacement }
 
 const time_limit = 60s
 const time_limit_for_words = 10s
@@ -32,6 +32,12 @@ fn drawn_pair(edit rng: random.Rng, length: Size) -> Pair {
   pair
 }
 
+// Lists 20,000 characters that no spelling has, and then two that they do.
+fn long_style() -> List<Replacement> {
+  unused = List.filled_by(20_000, i => Char.of(u32(0x4e00 + i)) else panic("it's a character"))
+  (unused + ['ё', 'н']).map(from => Replacement { from, to: 'е' })
+}
+
 fn main() {
   started = Clock.monotonic()
   var rng = random.new(1)
@@ -40,6 +46,7 @@ fn main() {
   name = drawn_pair(edit rng, 50_000).source
   candidates = model.suggest(name)
   if candidates.size != 5 { panic("the name has five spellings or more") }
+  if model.suggest(name, style: long_style())[0].spelling.contains("ё") { panic("ё is replaced") }
   if Clock.monotonic() - started > time_limit { panic("it took too long") }
 
   // The space is taught and the hyphen is copied, between words that are known and words that
@@ -60,5 +67,10 @@ fn main() {
 fn spell_words(model: Model, name: Str) {
   started = Clock.monotonic()
   if model.suggest(name).size != 5 { panic("the name has five spellings or more") }
+  styled = model.suggest(name, style: long_style())
+  if styled.any(each => each.spelling.contains("ё") or each.spelling.contains("Н")) {
+    panic("ё and н are replaced")
+  }
+
   if Clock.monotonic() - started > time_limit_for_words { panic("2,000 words took too long") }
 }
