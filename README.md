@@ -33,7 +33,7 @@ demo/main.stet is a fuller program, which learns from 154 pairs of Russian names
 | Call | What it does |
 |-|-|
 | `learn(pairs, options)` | Returns a model that spells sources as targets. For the other direction, swap them. It fails with `EmptySpelling` if a pair has an empty side. The options are `max_group`, the most characters in a group (4), `rounds`, how many times the pairs are aligned (10), and `names`, which is `:exact` unless you want [names as they're written](#names-as-theyre-written). |
-| `model.suggest(name, limit, beam_width)` | Returns from 1 to `limit` (5) candidates: the name's recorded spellings, and then predictions. `beam_width` (32) bounds the search, and is also the most predictions that you can get. |
+| `model.suggest(name, limit, beam_width, style)` | Returns from 1 to `limit` (5) candidates: the name's recorded spellings, and then predictions. `beam_width` (32) bounds the search, and is also the most predictions that you can get. `style` (none) is a [house style](#house-styles). |
 | `model.suspects(min_fit)` | Returns the training pairs whose `fit` is below `min_fit` (0), worst first. Each has its `rows` in your list, its `alignment`, and the `odd_pieces` that count against it. |
 | `model.correspondences()` | Returns the pieces that were learned. A piece is a `source` group and its `target` group, which is empty for a silent letter. |
 
@@ -91,6 +91,20 @@ So a name from a script without capitals gets one. Georgian counts as having non
 - A capital inside a new name, as in "McDonald", isn't carried over. Record such a name, and it keeps its capitals.
 - Case is Unicode's, one character for one, with no language's own rules. So "STRAUSS" doesn't match "Strauß", and "ß" becomes "ẞ" in capitals. "I" always counts as "i", so the Turkish "YILDIZ" doesn't match "Yıldız". Two spellings that differ only in "ı" and "i" are the same in capitals, and there only the first is offered.
 
+## House styles
+If a client prints "е" for "ё", keep your list as it is, and give a style when you ask. It's a list of replacements, each of one character by one other.
+
+```stet
+newspaper = [translit.Replacement { from: 'ё', to: 'е' }]
+model.suggest("Fyodorov", style: newspaper)[0].spelling  // "Федоров", with yo→е in its alignment
+model.suggest("Fyodorov")[0].spelling                    // "Фёдоров"
+```
+
+- The replacements are made in every candidate's spelling and alignment, whether it's recorded or predicted, and in known words too. Your name isn't touched, nor is the model, and a style never changes whether a name is refused, or why.
+- Each character is replaced once at most, so one replacement never acts on another's result. If you list a character twice, the first counts.
+- The candidates keep their order and their `basis`. **If two become the same, only the first is offered,** with its own count or share, and later ones move up to fill `limit`.
+- If names are taken as written, a replacement covers both cases, whichever you give it in, and capitals stay where they were. The separators that you named are never replaced. With exact names, only the exact character is replaced.
+
 ## Rows in the wrong script
 In a list between two scripts, a row whose columns are swapped, or that has one column copied into the other, is flagged at the default `min_fit`. The other rows are learned as if it weren't there. It's still a recorded spelling of its own name, but its pieces are only used for a name that the other rows can't spell.
 
@@ -112,7 +126,7 @@ A character is *kept* if at least three quarters of the pairs that have it in th
 ## What's proved
 **No call panics, and every call ends,** unless memory runs out. That doesn't cover the demo.
 
-The rest is for exact names, apart from the last list.
+The rest is for exact names with no house style, apart from the last two lists.
 
 **Learning**
 - `learn` fails exactly when a pair has an empty side.
@@ -152,7 +166,13 @@ The rest is for exact names, apart from the last list.
 - A name fails with `:unseen` exactly when it has a character that's no separator and that no training name had in any case, and the failure lists just those, as you typed them. `:only_in_groups` gives a character as you typed it, and its index in the whole name.
 - Each suspect is one of your pairs as you wrote it, with all of its rows and an alignment that covers it. Their fits are below the threshold, and the worst comes first.
 
+**House styles**
+- A style never changes whether a name is refused, or why, for exact names or names as they're written.
+- With any style, a candidate's alignment covers the name and the spelling, no spelling is empty, no two are the same, and there are from 1 to `limit` of them. The points under "Names as they're written" hold too, where a piece is a learned one before its replacements are made.
+- For exact names, each candidate is one of the name's recorded or predicted spellings, with the same `basis` and the same cuts. Each listed character is replaced as it's first listed, and no other changes. The first candidate is the one that's first without the style.
+
 ## What's only tested
+- With a house style: the order of the later candidates, and that only repeats are left out. For names as they're written, also which characters are replaced and in what case, and that the first candidate and each `basis` are kept. These are tried on generated lists and styles, against a plain version of the rules.
 - For names as they're written: that known words keep their spellings, the order of recorded spellings, the capitals, and that case changes nothing else. Also that a separator is copied only where it isn't taught and never gets a name refused, that it only turns into letters where the rule allows, that flagged pieces are a last resort, and that no suspect is left out. Most of these are tried on generated lists, against plain versions of the rules.
 - That a word beside a taught separator is spelled as it is alone, on generated lists whose full names show no change or that have just one. That several rows' changes are followed is tested on examples.
 - That the learned groups and the predictions are good, and that mistakes get a low fit and don't spoil similar names. The tests use a made-up custom of spelling with planted mistakes, and the demo's names.
