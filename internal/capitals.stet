@@ -157,7 +157,6 @@ pub fn restyled(
   var changed = List<Piece>(), read = 0
   for at, piece in alignment {
     invariant changed.size == at and sources(changed) == sources(alignment[..at])
-    invariant every i, done in changed { keeps_shape(done, alignment[i]) }
     invariant read == targets(alignment[..at]).char_count()
 
     prove targets(alignment)

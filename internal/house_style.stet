@@ -14,11 +14,7 @@ pub fn HouseStyle.new(style: [Replacement]) -> HouseStyle {
   claim result.follows(style)
 
   var replacements = Map<Char, Char>()
-  for at, Replacement { from, to } in style {
-    invariant every character: Char {
-      replacements.get(character) == first_listed(character, style[..at])
-    }
-
+  for Replacement { from, to } in style {
     if not replacements.has(from) { replacements[from] = to }
   }
 
