@@ -126,7 +126,7 @@ A character is *kept* if at least three quarters of the pairs that have it in th
 ## What's proved
 **No call panics, and every call ends,** unless memory runs out. That doesn't cover the demo.
 
-The rest is for exact names with no house style, apart from the last two lists.
+The first five lists below are for exact names with no house style. Less is proved for names as they're written and for house styles, which have the last two.
 
 **Learning**
 - `learn` fails exactly when a pair has an empty side.
@@ -159,22 +159,26 @@ The rest is for exact names with no house style, apart from the last two lists.
   - The good rows have no shared characters, or else fewer kinds of them than either column has letters that are in a tenth of those rows.
 
 **Names as they're written**
-- The two points under Learning hold for the pairs in small letters, and those count as in the wrong script exactly when the rule says so. Turning letters into small ones is only tested.
+
+These points rely on two jobs that are only tested: turning letters into small ones, and reading your list of separators.
+- The two points under Learning hold for the pairs in small letters. Those pairs count as in the wrong script exactly when the rule says so.
 - A candidate's alignment covers the name exactly as you typed it and the spelling exactly as you get it. No spelling is empty, and a piece that's marked as copied is the same on both sides.
-- Before its capitals are put back, each piece of a prediction is a learned one, or else a named separator that's marked as copied.
-- No two candidates have the same spelling in small letters. There are from 1 to `limit` of them, and at most `beam_width` are predictions.
-- A name fails with `:unseen` exactly when it has a character that's no separator and that no training name had in any case, and the failure lists just those, as you typed them. `:only_in_groups` gives a character as you typed it, and its index in the whole name.
-- Each suspect is one of your pairs as you wrote it, with all of its rows and an alignment that covers it. Their fits are below the threshold, and the worst comes first.
+- The search uses only learned pieces, and named separators that it marks as copied. That you get those same letters, with just their capitals changed, is only tested.
+- No two candidates differ only in case. There are from 1 to `limit` of them, and at most `beam_width` are predictions.
+- A name fails with `:unseen` exactly when it has a character that's no separator and that no training name had in any case, and the failure lists just those, as you typed them.
+- `:only_in_groups` gives one of the name's characters as you typed it, and its index in the whole name. That it's the one at fault is only tested, and so is that a name which can be spelled isn't refused.
+- Each suspect is one of your pairs as you wrote it, with all of its rows and an alignment that covers it. Their fits are below the threshold, and the worst comes first. That no suspect is left out, even a row in the wrong script, is only tested.
 
 **House styles**
 - A style never changes whether a name is refused, or why, for exact names or names as they're written.
-- With any style, a candidate's alignment covers the name and the spelling, no spelling is empty, no two are the same, and there are from 1 to `limit` of them. The points under "Names as they're written" hold too, where a piece is a learned one before its replacements are made.
-- For exact names, each candidate is one of the name's recorded or predicted spellings, with the same `basis` and the same cuts. Each listed character is replaced as it's first listed, and no other changes. The first candidate is the one that's first without the style.
+- With any style, a candidate's alignment covers the name and the spelling, no spelling is empty, no two are the same, and there are from 1 to `limit` of them.
+- For names as they're written, the list above holds with any style too. Which characters a style changes there is only tested.
+- For exact names, each candidate is one of the name's recorded or predicted spellings with the replacements made, and the first stays first. Each listed character is replaced as it's first listed. Nothing else changes in the spelling, its alignment or its `basis`.
 
 ## What's only tested
 - With a house style: the order of the later candidates, and that only repeats are left out. For names as they're written, also which characters are replaced and in what case, and that the first candidate and each `basis` are kept. These are tried on generated lists and styles, against a plain version of the rules.
-- For names as they're written: that known words keep their spellings, the order of recorded spellings, the capitals, and that case changes nothing else. Also that a separator is copied only where it isn't taught and never gets a name refused, that it only turns into letters where the rule allows, that flagged pieces are a last resort, and that no suspect is left out. Most of these are tried on generated lists, against plain versions of the rules.
-- That a word beside a taught separator is spelled as it is alone, on generated lists whose full names show no change or that have just one. That several rows' changes are followed is tested on examples.
+- For names as they're written: that a training name gets its recorded spellings first and in order, that known words keep their spellings, the capitals, and that case changes nothing else. Also that a separator is copied only where it isn't taught and never gets a name refused, that it only turns into letters where the rule allows, and that flagged pieces are a last resort. Most of these are tried on generated lists, against plain versions of the rules.
+- That a word beside a taught separator is spelled as it is alone, on generated lists whose full names show no change or that have just one. That several rows' changes are followed is tested on examples, and so is that a word beside a copied separator is spelled as it is alone.
 - That the learned groups and the predictions are good, and that mistakes get a low fit and don't spoil similar names. The tests use a made-up custom of spelling with planted mistakes, and the demo's names.
 - That wrong rows are found in lists that don't meet the conditions above, that the other rows are learned just as they would be alone, and that the ordinary fit doesn't flag good rows for sharing characters. The tests spoil the demo's names in four scripts, two of them with many rare characters.
 - That pairs with the same source or target don't bear each other out, and that a kept character is learned as itself and doesn't count against a good pair.
