@@ -1,7 +1,9 @@
 // Tests of rows that have white space at the start or the end of a side.
 
-import translit { Pair }
-import ./helpers { as_written, best, copied_in, flagged, with_rows, written_pairs }
+import translit { Model, Options, Pair }
+import ./helpers {
+  as_written, best, copied_in, flagged, lines, pairs_of, swapped, with_rows, written_pairs,
+}
 
 fn with_space_after_yury() -> List<Pair> {
   var pairs = written_pairs()
@@ -31,4 +33,65 @@ test "a space before a source or after a target is flagged too" {
   expect best(model, "Pavel Popov") == "Павел Попов"
   expect best(model, "Petrova Anna") == "Петрова Анна"
   expect best(model, "Petrova") == "Петрова "
+}
+
+// Mostly the sources have the first three and the targets the next three, but any row may be
+// swapped, so that some are in the wrong script.
+const characters = ["a", "b", "c", "а", "б", "в"]
+const spaces = ["", " ", "\t", "\r", "\u{a0}", "\u{3000}"]
+
+type Letter = Int where 0 <= it < 3
+type Word = List<Letter> where 1 <= it.size <= 3
+type Space = Int where 0 <= it < 6
+
+data Row { source: Word, target: Word, is_swapped: Bool, is_doubled: Bool }
+
+// The white space before and after each side.
+data Padding { source: (Space, Space), target: (Space, Space) }
+  where source != (0, 0) or target != (0, 0)
+
+type Rows = List<Row> where it.size <= 8
+type PaddedRows = List<(Row, Padding)> where 1 <= it.size <= 4
+
+fn Row.pair(self) -> Pair {
+  (source, target) = (@source.map(i => characters[i]), @target.map(i => characters[i + 3]))
+  var pair = Pair { source: source.join(""), target: target.join("") }
+  if @is_doubled {
+    pair = Pair { source: "{pair.source} {pair.source}", target: "{pair.target} {pair.target}" }
+  }
+
+  if @is_swapped { swapped(pair) } else { pair }
+}
+
+fn Padding.around(self, pair: Pair) -> Pair {
+  Pair {
+    source: spaces[@source.0] + pair.source + spaces[@source.1],
+    target: spaces[@target.0] + pair.target + spaces[@target.1],
+  }
+}
+
+fn model_of(pairs: [Pair], separators: Str) -> Model {
+  translit.learn(pairs, Options { rounds: 3, names: :as_written(separators) })
+}
+
+test "a padded row is flagged and recorded, and the others are learned as if it weren't there" (
+  rows: Rows,
+  padded_rows: PaddedRows,
+  name: Row,
+) {
+  separators = each(" ", "-")
+  tidy = pairs_of("ab=аб,ba=ба,aab=ааб,bba=бба,abb=абб,baa=баа") + rows.map(row => row.pair())
+  padded = padded_rows.map(((row, padding)) => padding.around(row.pair()))
+  (clean, merged) = (model_of(tidy, separators), model_of(tidy + padded, separators))
+  expect flagged(merged) == flagged(clean) + lines(tidy.size + 1, tidy.size + padded.size)
+  expect merged.suspects(F64.infinity()).filter(example => not padded.has(example.pair))
+    == clean.suspects(F64.infinity())
+  for pair in padded {
+    expect merged.suggest(pair.source, 20).any(each => each.spelling == pair.target)
+  }
+
+  typed = name.pair().source
+  if padded.any(pair => pair.source == typed) { return }
+  expected = clean.suggest(typed) catch _ { return }
+  expect merged.suggest(typed) == expected
 }
