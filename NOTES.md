@@ -30,6 +30,10 @@ With a house style, rules 2, 3, 8, 10, 14 and 15 are about the spellings before 
 18. The replacements are made in every spelling and its alignment, once at most for each character. The candidates keep their order, and a recorded one still counts as recorded. Where two become the same, only the first is offered, as rule 4 says.
 19. A style is for one request, and doesn't change the model.
 
+And when names are taken as written, with or without a style:
+
+20. A row with white space at the start or end of either side is flagged, and doesn't change the spelling of another name that the other rows can spell.
+
 ## Other rules
 - Of a name's several recorded spellings, the commonest comes first, and in a tie the earliest. The others follow it, ahead of any prediction.
 - A flagged pair still comes first for its own name.
@@ -45,6 +49,7 @@ With a house style, rules 2, 3, 8, 10, 14 and 15 are about the spellings before 
 
 When names are taken as written:
 - Rows that differ only in case are repeats of one pair, and `:recorded(times)` counts them all. Among the rows that match exactly, only those rows decide the order, and which capitals a spelling gets.
+- White space is Unicode's, so a tab or a no-break space counts, and a zero-width space doesn't.
 - Each way that a flagged pair was written is a suspect of its own, with its own rows. They all have the same fit.
 - A known word's spellings are weighted by their rank alone, and not by their counts or their neighbors.
 - As few separators are copied as possible. One that's only taught as dropped is copied if the name has nothing but separators.

@@ -67,6 +67,8 @@ model.suggest("PETROV, Ivan")[0].spelling  // "ПЕТРОВ, Иван"
 
 **Case.** Learning, flagging and looking up ignore it. Rows that differ only in case count once in learning, and `correspondences` are in small letters. Suspects, alignments and failures have your characters as you wrote them. A candidate that differs from an earlier one only in case is left out.
 
+**Stray spaces.** A row is flagged at the default `min_fit` if either side begins or ends with white space, whichever separators you named. It's treated like a [row in the wrong script](#rows-in-the-wrong-script): the others are learned as if it weren't there, it's still recorded for its own name, and its pieces are a last resort, even after those rows'. Nothing is trimmed for you, so "Yury " is recorded with its space.
+
 **Separators.** A separator is spelled as your unflagged rows teach, so "Santa Fe"/"Санта-Фе" gives "Санта-Марта" for "Santa Marta". Where they don't teach it, or only in groups that don't fit, it's copied. Its piece then has `is_copied` set, and prints as `[ ]`. So a separator never gets a name refused, and nothing else is ever copied.
 
 **Separators that become letters.** A correspondence may have nothing but separators in its source, and a letter in its target, as " "→"-и-" does. If your unflagged rows use it after at least three different words, it's taught everywhere. Otherwise it's only taught after the words that it follows in those rows, and elsewhere the separator is spelled in another way that they teach, or else copied. The word that counts is the nearest one before the separator, in any case. So St. Petersburg/Санкт-Петербург gives "Санкт-Анна" for "St. Anna", and leaves "A. S. Pushkin" alone. The limit is that this only counts words: a real custom isn't followed until three words show it, and three abbreviations that happen to share their letters teach them everywhere.

@@ -60,8 +60,9 @@ pub data Example {
   alignment: List<Piece>,
   // How well the other pairs bear the alignment out, in bits for each character. Below zero, the
   // two spellings are likelier to be unrelated than to be the same name. Nothing bears out a pair
-  // that's in the wrong script, so its fit is below zero and all of its pieces are odd. Two pairs
-  // with the same source or the same target don't bear each other out.
+  // that's in the wrong script, so its fit is below zero and all of its pieces are odd. If names
+  // are taken as written, the same goes for one with white space at the start or the end of a side.
+  // Two pairs with the same source or the same target don't bear each other out.
   fit: F64,
   // The pieces that count against it, since the other pairs use them less often than chance would.
   odd_pieces: List<Piece>,
@@ -73,7 +74,7 @@ const break_even = 0.0
 pub type Model {
   // This is there if names are taken as written. All the other fields are then of folded pairs.
   written: Written?,
-  // The pairs that were given, and those of them that are in the wrong script.
+  // The pairs that were given, and those of them that are in the wrong script or padded.
   pairs: ProofOnly<List<Pair>>,
   misplaced: ProofOnly<Set<Pair>>,
   // The examples of each name, with the most often recorded first.
@@ -81,7 +82,9 @@ pub type Model {
   // The characters of those names.
   alphabet: Set<Char>,
   speller: Speller,
-  // If some pairs are in the wrong script, this has only the other pairs' pieces.
+  // If some pairs are padded, this has only the other pairs' pieces.
+  unpadded_speller: Speller?,
+  // If some pairs are in the wrong script or padded, this has only the other pairs' pieces.
   placed_speller: Speller?,
   // This has only the pieces of the pairs that aren't flagged.
   trusted_speller: Speller,
@@ -98,6 +101,9 @@ pub type Model {
   }
   claim if @placed_speller is some(placed) {
     every piece in placed.pieces { @speller.pieces.has(piece) }
+  }
+  claim if @unpadded_speller is some(unpadded) {
+    every piece in unpadded.pieces { @speller.pieces.has(piece) }
   }
   claim every piece: Piece {
     (@placed_speller else @speller).pieces.has(piece) == is_placed(piece, @examples, @misplaced)
@@ -172,7 +178,14 @@ pub spec fn Model.has_learned(self, pairs: [Pair]) -> Bool {
     and (every pair in pairs { @has_example_of(pair) })
     and (every piece in @correspondences() { @learned_from(pairs, piece) })
     and every pair in pairs {
-      @is_in_wrong_script(pair) == script_rule.is_misplaced(pair, different(pairs))
+      if @is_exact() {
+        @is_in_wrong_script(pair) == script_rule.is_misplaced(pair, different(pairs))
+      } else if pair.is_padded() {
+        @is_set_aside(pair)
+      } else {
+        @is_in_wrong_script(pair)
+          == script_rule.is_misplaced(pair, different(pairs.filter(each => not each.is_padded())))
+      }
     }
 }
 
@@ -181,17 +194,32 @@ fn learned(pairs: [Pair], options: Options, take written: Written?) -> Model {
   proved require if written is some(given) { given.has_variants_of(pairs) }
   claim identical(result.written, old written) and result.has_learned(pairs)
 
-  misplaced = scripts.misplaced(once_each(pairs))
-  model_of(pairs, misplaced, aligned_examples(pairs, misplaced, options), written)
+  // One stray space would teach that the space between two words is dropped, or doubled.
+  padded = if written is none {
+    Set<Pair>()
+  } else {
+    Set.of(pairs.filter(pair => pair.is_padded()))
+  }
+
+  voters = if written is none {
+    once_each(pairs)
+  } else {
+    once_each(pairs.filter(each => not each.is_padded()))
+  }
+
+  misplaced = scripts.misplaced(voters).union(padded)
+  model_of(pairs, misplaced, padded, aligned_examples(pairs, misplaced, padded, options), written)
 }
 
 fn model_of(
   pairs: [Pair],
   misplaced: Set<Pair>,
+  padded: Set<Pair>,
   examples: [Example],
   take written: Written?,
 ) -> Model {
   proved require are_examples_of(pairs, misplaced, examples)
+  proved require every pair in padded { misplaced.has(pair) }
   proved require if written is some(given) { given.has_variants_of(pairs) }
   claim result.pairs == pairs and identical(result.misplaced, misplaced)
   claim identical(result.written, old written)
@@ -236,6 +264,11 @@ fn model_of(
     examples: named,
     alphabet,
     speller: Speller(pieces_of(examples), alignments),
+    unpadded_speller: if padded.is_empty() {
+      none
+    } else {
+      Speller(pieces_of(examples.filter(example => not padded.has(example.pair))), alignments)
+    },
     placed_speller: if misplaced.is_empty() {
       none
     } else {
@@ -262,18 +295,27 @@ fn once_each(pairs: [Pair]) -> List<Pair> {
 
 // A pair that's repeated is aligned once, so that a common name doesn't outvote the others, and a
 // mistake doesn't vouch for itself.
-fn aligned_examples(pairs: [Pair], misplaced: Set<Pair>, options: Options) -> List<Example> {
+fn aligned_examples(
+  pairs: [Pair],
+  misplaced: Set<Pair>,
+  padded: Set<Pair>,
+  options: Options,
+) -> List<Example> {
   proved require every pair in pairs { not pair.source.is_empty() and not pair.target.is_empty() }
   claim are_examples_of(pairs, misplaced, result)
 
   rows = rows_by_pair(pairs)
 
   // Pairs in the wrong script are aligned apart, so that they have no say in what the others mean.
+  // Padded pairs have none in what those mean either.
   placed_pairs = rows.keys().filter(pair => not misplaced.has(pair))
-  misplaced_pairs = rows.keys().filter(pair => misplaced.has(pair))
+  wrong_pairs = rows.keys().filter(pair => misplaced.has(pair) and not padded.has(pair))
+  padded_pairs = rows.keys().filter(pair => misplaced.has(pair) and padded.has(pair))
+  misplaced_pairs = wrong_pairs + padded_pairs
   prove has_no_repeats(placed_pairs) and has_no_repeats(misplaced_pairs)
   placed = aligner.align(placed_pairs, options.max_group, options.rounds)
-  apart = aligner.align(misplaced_pairs, options.max_group, options.rounds)
+  apart = aligner.align(wrong_pairs, options.max_group, options.rounds)
+    + aligner.align(padded_pairs, options.max_group, options.rounds)
   (distinct_pairs, alignments) = (placed_pairs + misplaced_pairs, placed + apart)
 
   prove has_no_repeats(distinct_pairs)
@@ -399,7 +441,7 @@ pub spec fn Model.are_suspects(self, suspects: [Example], min_fit: F64) -> Bool 
         and is_aligned(suspect, @correspondences())
     })
     and every pair in @training_pairs() {
-      if @is_in_wrong_script(pair) and min_fit >= 0.0 {
+      if @is_set_aside(pair) and min_fit >= 0.0 {
         any suspect in suspects {
           suspect.pair == pair and suspect.odd_pieces == suspect.alignment
         }
@@ -835,7 +877,12 @@ pub spec fn Model.is_stuck_at(self, name: Str, index: Size) -> Bool {
   }
 }
 
-pub spec fn Model.is_in_wrong_script(self, pair: Pair) -> Bool { @misplaced.has(pair) }
+pub spec fn Model.is_in_wrong_script(self, pair: Pair) -> Bool {
+  @is_set_aside(pair) and (@is_exact() or not pair.is_padded())
+}
+
+// Whether the pair is in the wrong script, or names are taken as written and it's padded.
+pub spec fn Model.is_set_aside(self, pair: Pair) -> Bool { @misplaced.has(pair) }
 
 // Whether each of these pieces is in the alignment of a pair that isn't in the wrong script.
 pub spec fn Model.are_in_right_script(self, alignment: [Piece]) -> Bool {

@@ -148,7 +148,8 @@ fn Model.known_spellings(self, written: Written, word: Str, typed: Str) -> List<
   written.records(unflagged, typed).map(record => record.draft)
 }
 
-// Tries the spellers in the same order as `search`, and each on the whole name.
+// Tries the spellers in the same order as `search`, and each on the whole name. Padded pairs come
+// last of all.
 fn Model.ways(self, name: Name, beam_width: Positive) -> List<Way> fails Stuck {
   claim if fails Stuck { offset } { name.has_character_at(offset) }
   claim if succeeds { result.size <= beam_width }
@@ -164,6 +165,11 @@ fn Model.ways(self, name: Name, beam_width: Positive) -> List<Way> fails Stuck {
   if not trusted.is_empty() { return trusted }
   if @placed_speller is some(placed) {
     ways = name.spellings(placed, beam_width) catch _ { List<Way>() }
+    if not ways.is_empty() { return ways }
+  }
+
+  if @unpadded_speller is some(unpadded) {
+    ways = name.spellings(unpadded, beam_width) catch _ { List<Way>() }
     if not ways.is_empty() { return ways }
   }
 

@@ -1,7 +1,14 @@
 // Pairs of spellings, and the pieces that an alignment cuts them into.
 
+import unicode
+
 // One name, spelled in the source script and in the target script.
 pub data Pair { source: Text, target: Text }
+
+// Whether either side begins or ends with white space.
+pub fn Pair.is_padded(self) -> Bool { has_space_at_edge(@source) or has_space_at_edge(@target) }
+
+fn has_space_at_edge(text: Str) -> Bool { unicode.trim(text).size < text.size }
 
 // A group of source characters, and the group of target characters that it corresponds to. If the
 // target is empty, the source is silent.

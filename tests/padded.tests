@@ -35,6 +35,19 @@ test "a space before a source or after a target is flagged too" {
   expect best(model, "Petrova") == "Петрова "
 }
 
+test "a padded row's pieces are a last resort" {
+  expect best(with_rows("Q =К ,Qa =Ка "), "Iraq Petrov") == "Ирак Петров"
+
+  // That's after those of a row in the wrong script.
+  expect best(with_rows("Wang=Wang,W =В "), "Wanda") == "Wанда"
+}
+
+test "if every row is padded, they're all flagged, and still spell names" {
+  model = as_written(written_pairs().map(pair => Pair { ..pair, source: pair.source + "\r" }))
+  expect flagged(model) == lines(1, 154)
+  expect model.suggest("Anna Petrova")[0].spelling.has(' ')
+}
+
 // Mostly the sources have the first three and the targets the next three, but any row may be
 // swapped, so that some are in the wrong script.
 const characters = ["a", "b", "c", "а", "б", "в"]

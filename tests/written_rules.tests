@@ -251,10 +251,18 @@ test "a separator is only copied if the unflagged rows can't spell it" (rows: Ro
   }
 }
 
-test "with no capitals and no separators, the choice changes nothing" (rows: Rows, parts: Parts) {
+// Puts a letter beyond a space at either end.
+fn unpadded(side: Str) -> Text {
+  (if side.starts_with(" ") { "a" } else { "" }) + side + if side.ends_with(" ") { "a" } else { "" }
+}
+
+test "with no capitals, separators or padding, the choice changes nothing" (
+  rows: Rows,
+  parts: Parts,
+) {
   pairs = pairs_of(rows).map(pair => Pair {
-    source: "a" + unicode.lower(pair.source),
-    target: unicode.lower(pair.target),
+    source: unpadded("a" + unicode.lower(pair.source)),
+    target: unpadded(unicode.lower(pair.target)),
   })
 
   name = "a" + unicode.lower(name_of(parts, pairs))
