@@ -21,7 +21,7 @@ When names are taken as written, those all hold apart from case and copied separ
 12. Apart from rows that match exactly, changing a name's case changes only the case of its candidates. The exception is Turkish "ı" and "i", which stay different letters though "I" is the capital of both. "I" is read as "i", and where two spellings become the same in capitals, only the first is offered, as rule 4 says.
 13. A separator that I named never gets a name refused. It's copied only where my unflagged rows don't teach it, the alignment marks it, and nothing else is ever copied.
 14. A separator by itself only turns into letters if my unflagged rows spell it so after that same word, or after at least three different words.
-15. A word beside a separator ends and begins as a whole name would, unless the separator is taught and my unflagged rows show otherwise. A row whose words are spelled as they would be alone shows nothing.
+15. A word beside a separator ends and begins as a whole name would, unless the separator is taught and my unflagged rows show otherwise. That's so even where another word needs a flagged row. A row whose words are spelled as they would be alone shows nothing.
 
 With a house style, rules 2, 3, 8, 10, 14 and 15 are about the spellings before the replacements are made. The others hold as they are, and so do these:
 

@@ -77,6 +77,8 @@ model.suggest("PETROV, Ivan")[0].spelling  // "ПЕТРОВ, Иван"
 
 The limits are that one row can't teach a custom, and two rows with the same quirk are taken for one. A change that's shown before a space isn't made before a hyphen. And with few one-word rows, many words will seem changed, so more is left to the search.
 
+**Words that need a flagged row.** If your unflagged rows can't spell a name, flagged rows' pieces serve only those of its words that the unflagged rows can't spell alone. So if only a flagged row has a "W", "Molise" is spelled the same in "Molise Wang" as it is by itself.
+
 **Known words.** A word is known if it's the whole source of an unflagged row. In a longer name, every prediction gives it the spelling of one of those rows, and the first gives it the one that ranks first. Spellings recorded for the whole name still come before any prediction. `limit` and `beam_width` are for the whole name.
 
 **Capitals.** Rows whose source is exactly what you typed come before rows that match only in another case, and their spellings keep their own capitals. That goes for known words too. Otherwise each word of the spelling follows the word of the name in which it starts:

@@ -88,7 +88,7 @@ fn Model.proposals(self, written: Written, name: Str, beam_width: Positive) -> L
   text = folded(name)
   recorded = written.records(@examples_of(written, text), typed: name)
   known = @known_words(written, name, text)
-  full_name = Name(text, known, written.separators, @trusted_speller, @lettered, @changes)
+  full_name = Name(text, known, written.separators, @spellers(), @lettered, @changes)
   ways = @ways(full_name, beam_width) catch stuck {
     // A flagged row may be all that can spell its own name.
     index = text[..stuck.offset].char_count()
@@ -148,32 +148,37 @@ fn Model.known_spellings(self, written: Written, word: Str, typed: Str) -> List<
   written.records(unflagged, typed).map(record => record.draft)
 }
 
-// Tries the spellers in the same order as `search`, and each on the whole name. Padded pairs come
-// last of all.
 fn Model.ways(self, name: Name, beam_width: Positive) -> List<Way> fails Stuck {
+  proved require identical(name.spellers, @spellers())
   claim if fails Stuck { offset } { name.has_character_at(offset) }
   claim if succeeds { result.size <= beam_width }
 
   // Each piece is a learned one or a copied separator.
   claim if succeeds {
     every way in result {
-      name.spells(way.draft, name.text.bytes, @speller) and full_names.has_sound(way.draft)
+      name.spells(way.draft, name.text.bytes)
+        and full_names.has_sound(way.draft)
+        and every each in way.draft {
+          @speller.pieces.has(each.piece) or name.separators.is_copy(each.piece)
+        }
     }
   }
 
-  trusted = name.spellings(@trusted_speller, beam_width) catch _ { List<Way>() }
-  if not trusted.is_empty() { return trusted }
-  if @placed_speller is some(placed) {
-    ways = name.spellings(placed, beam_width) catch _ { List<Way>() }
-    if not ways.is_empty() { return ways }
+  name.spellings(beam_width)
+}
+
+// The spellers in the order that `search` tries them. Padded pairs come last of all.
+fn Model.spellers(self) -> List<read Speller> {
+  claim not result.is_empty() and identical(result[0], @trusted_speller)
+  claim every speller in result {
+    every piece in speller.pieces { @speller.pieces.has(piece) }
   }
 
-  if @unpadded_speller is some(unpadded) {
-    ways = name.spellings(unpadded, beam_width) catch _ { List<Way>() }
-    if not ways.is_empty() { return ways }
-  }
-
-  name.spellings(@speller, beam_width)
+  var spellers: List<read Speller> = [@trusted_speller]
+  if @placed_speller is some(placed) { spellers.push(placed) }
+  if @unpadded_speller is some(unpadded) { spellers.push(unpadded) }
+  spellers.push(@speller)
+  spellers
 }
 
 // A candidate that doesn't have its capitals yet.

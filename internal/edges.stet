@@ -85,10 +85,10 @@ fn laid_out(alignment: [Piece], separators: Separators) -> (List<Text>, Set<Size
 }
 
 // Returns the likeliest alignment of the word as a whole name, if it has one.
-pub fn Word.alone(self, speller: Speller, width: Positive) -> List<Piece>? {
-  claim if result is some(alignment) { sources(alignment) == @text.bytes }
+pub fn spelled_alone(word: Str, speller: Speller, width: Positive) -> List<Piece>? {
+  claim if result is some(alignment) { sources(alignment) == word.bytes }
 
-  found = speller.search(@text, width) catch _ { return none }
+  found = speller.search(word, width) catch _ { return none }
   (try found.first()).alignment
 }
 
@@ -147,7 +147,7 @@ pub fn Changes.new(alignments: [List<Piece>], separators: Separators, speller: S
       if usual.any(alone => word.is_spelled_as(alone)) { continue }
 
       // A new name's word is compared with what all the rows would make of it, so this one is too.
-      if word.alone(speller, beam_width) is some(alone) { usual.push(alone) }
+      if spelled_alone(word.text, speller, beam_width) is some(alone) { usual.push(alone) }
       for edge in word.edges {
         for change in usual.filter_map(alone => word.change(edge, alone, separators)) {
           shown.add(change)
@@ -202,5 +202,5 @@ fn OneWordRows.spellings(self, word: Word) -> List<List<Piece>> {
   claim every alignment in result { sources(alignment) == word.text.bytes }
 
   if @recorded.get(word.text) is some(alignments) { return alignments }
-  if word.alone(@speller, beam_width) is some(alone) { [alone] } else { [] }
+  if spelled_alone(word.text, @speller, beam_width) is some(alone) { [alone] } else { [] }
 }

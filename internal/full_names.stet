@@ -4,6 +4,9 @@
 // stretches between those. A stretch is cut again at the edges of its words, so that they end and
 // begin as whole names do, except where the rows show otherwise. Each part has a few ways to spell
 // it, and the likeliest combinations of them are returned.
+//
+// Flagged rows' pieces are only for a name that the others can't spell, and there only for the
+// words that need them.
 
 part full_names_proofs
 
@@ -31,45 +34,83 @@ pub type Name {
   words: List<Span>,
   known: List<KnownWord>,
   pub readonly separators: read Separators,
-  // This has the pieces of the unflagged rows. Only those teach how a separator is spelled.
-  pub readonly trusted: read Speller,
+  // Each of these has the pieces of more rows than the one before. A speller's rank is its index.
+  pub readonly spellers: List<read Speller>,
+  // The highest rank that a word may have.
+  top_rank: Size = 0,
   lettered: read Lettered,
   changes: read Changes,
 }
   claim every word in @words { word.is_in(@text) }
-  claim are_known_words(@known, @text, @trusted)
+  claim @top_rank < @spellers.size and are_known_words(@known, @text, @spellers[0])
 
 pub fn Name.new(
   text: Str,
   take known: List<KnownWord>,
   separators: Separators,
-  trusted: Speller,
+  take spellers: List<read Speller>,
   lettered: Lettered,
   changes: Changes,
 ) -> Name {
-  proved require are_known_words(known, text, trusted)
+  proved require not spellers.is_empty(), are_known_words(known, text, spellers[0])
   claim result.text == text
-    and identical(result.trusted, trusted)
+    and identical(result.spellers, old spellers)
     and identical(result.separators, separators)
 
-  Name { text, words: separators.words(text), known, separators, trusted, lettered, changes }
+  Name { text, words: separators.words(text), known, separators, spellers, lettered, changes }
+}
+
+// This has the pieces of the unflagged rows. Only those teach how a separator is spelled.
+fn Name.trusted(self) -> read Speller { @spellers[0] }
+
+// The rank of the speller that spells the word alone, or else the highest that it may have.
+fn Name.rank_of(self, word: Str) -> Size {
+  claim result <= @top_rank
+
+  @spellers[..@top_rank].find_where(speller => edges.spelled_alone(word, speller, 1) is not none)
+    else @top_rank
+}
+
+// Returns the word's likeliest alignment as a whole name, if it has one.
+fn Name.alone(self, word: Str, width: Positive) -> List<Piece>? {
+  claim if result is some(alignment) { sources(alignment) == word.bytes }
+
+  edges.spelled_alone(word, @spellers[@rank_of(word)], width)
 }
 
 // Returns up to `width` spellings, likeliest first. None is empty, and their weights add up to one.
-pub fn Name.spellings(self, speller: Speller, width: Positive) -> List<Way> fails Stuck {
+pub fn Name.spellings(self, width: Positive) -> List<Way> fails Stuck {
   claim if fails Stuck { offset } { @has_character_at(offset) }
   claim if succeeds { result.size <= width }
   claim if succeeds {
-    every way in result {
-      @spells(way.draft, @text.bytes, speller) and has_sound(way.draft)
-    }
+    every way in result { @spells(way.draft, @text.bytes) and has_sound(way.draft) }
   }
 
-  parts = @parts(speller, width)
+  var name = copy self
+  while name.top_rank + 1 < name.spellers.size {
+    invariant identical(name, Name { ..self, top_rank: name.top_rank })
+    decreases name.spellers.size - name.top_rank
+
+    ways = name.combined(width) catch _ { List<Way>() }
+    if not ways.is_empty() { return ways }
+    name.top_rank += 1
+  }
+
+  name.combined(width)
+}
+
+fn Name.combined(self, width: Positive) -> List<Way> fails Stuck {
+  claim if fails Stuck { offset } { @has_character_at(offset) }
+  claim if succeeds { result.size <= width }
+  claim if succeeds {
+    every way in result { @spells(way.draft, @text.bytes) and has_sound(way.draft) }
+  }
+
+  parts = @parts(width)
   choices = parts.map(part => part.ways.map(way => way.weight))
   var ways = List<Way>()
   for Combination { picks, share } in combinations.likeliest(choices, width) {
-    draft = @grouped(@joined(parts, picks, proof_only(speller)), proof_only(speller))
+    draft = @grouped(@joined(parts, picks))
     if draft.any(each => not each.piece.target.is_empty()) {
       ways.push(Way { draft, weight: share })
     }
@@ -78,15 +119,15 @@ pub fn Name.spellings(self, speller: Speller, width: Positive) -> List<Way> fail
   ways
 }
 
-fn Name.joined(self, parts: [Part], picks: [Size], speller: ProofOnly<Speller>) -> Draft {
-  proved require @are_parts(parts, @text.size, speller)
+fn Name.joined(self, parts: [Part], picks: [Size]) -> Draft {
+  proved require @are_parts(parts, @text.size)
   proved require picks.size == parts.size, every i, pick in picks { pick < parts[i].ways.size }
-  claim @spells(result, @text.bytes, speller)
+  claim @spells(result, @text.bytes)
 
   var draft = Draft()
   for at, part in parts {
     invariant end_of(parts[..at]) <= @text.size
-      and @spells(draft, @text.bytes[..end_of(parts[..at])], speller)
+      and @spells(draft, @text.bytes[..end_of(parts[..at])])
 
     draft.extend(part.ways[picks[at]].draft)
   }
@@ -96,13 +137,13 @@ fn Name.joined(self, parts: [Part], picks: [Size], speller: ProofOnly<Speller>) 
 
 // The search never looks into another part. So if the rows drop a separator in a group with the
 // first or last piece of a word that's one, as in "a "→"а", it's only found here.
-fn Name.grouped(self, draft: [Drafted], speller: ProofOnly<Speller>) -> Draft {
-  proved require @spells(draft, @text.bytes, speller)
-  claim @spells(result, @text.bytes, speller)
+fn Name.grouped(self, draft: [Drafted]) -> Draft {
+  proved require @spells(draft, @text.bytes)
+  claim @spells(result, @text.bytes)
 
   var grouped = Draft()
   for at, each in draft {
-    invariant @spells(grouped, sources(pieces_of(draft[..at])), speller)
+    invariant @spells(grouped, sources(pieces_of(draft[..at])))
 
     if grouped.last() is some(last) and @group_of(last, each) is some(group) {
       grouped[grouped.size - 1] = group
@@ -117,7 +158,7 @@ fn Name.grouped(self, draft: [Drafted], speller: ProofOnly<Speller>) -> Draft {
 fn Name.group_of(self, first: Drafted, second: Drafted) -> Drafted? {
   claim if result is some(group) {
     group.piece.source.bytes == first.piece.source.bytes + second.piece.source.bytes
-      and @trusted.pieces.has(group.piece)
+      and @trusted().pieces.has(group.piece)
       and (group.is_valid() or not first.is_valid() or not second.is_valid())
   }
 
@@ -127,7 +168,7 @@ fn Name.group_of(self, first: Drafted, second: Drafted) -> Drafted? {
   // The search did see a group of separators alone, and it may have been barred.
   if @separators.are_all_of(letters.piece.source) { return none }
   piece = Piece { source: first.piece.source + second.piece.source, target: letters.piece.target }
-  if @trusted.has(piece) { Drafted { piece, verbatim: letters.verbatim } } else { none }
+  if @trusted().has(piece) { Drafted { piece, verbatim: letters.verbatim } } else { none }
 }
 
 // A span with no known word in it. On a side with no neighbor, it starts or ends as a name does.
@@ -136,18 +177,18 @@ data Stretch { span: Span, before: Neighbor? = none, after: Neighbor? = none }
 // The word beyond the separator that a stretch starts or ends with, and its first spelling alone.
 data Neighbor { pieces: List<Piece>, is_known: Bool }
 
-fn Name.parts(self, speller: Speller, width: Positive) -> List<Part> fails Stuck {
+fn Name.parts(self, width: Positive) -> List<Part> fails Stuck {
   claim if fails Stuck { offset } { @has_character_at(offset) }
-  claim if succeeds { @are_parts(result, @text.size, speller) }
+  claim if succeeds { @are_parts(result, @text.size) }
 
   var parts = List<Part>(), start = 0, before: Neighbor? = none
   for word in @known {
     // The parts so far cover the name up to the end of the last known word, with no gaps.
-    invariant @are_parts(parts, start, speller)
+    invariant @are_parts(parts, start)
 
     neighbor = Neighbor { pieces: word.spellings[0].map(each => each.piece), is_known: true }
     stretch = Stretch { span: Span { start, end: word.span.start }, before, after: neighbor }
-    @add_parts(edit parts, stretch, speller, width)
+    @add_parts(edit parts, stretch, width)
 
     // A row's repeats only decide its rank, so the weights go by that.
     ways = List.filled_by(word.spellings.size, rank => Way {
@@ -159,7 +200,7 @@ fn Name.parts(self, speller: Speller, width: Positive) -> List<Part> fails Stuck
     (start, before) = (word.span.end, neighbor)
   }
 
-  @add_parts(edit parts, Stretch { span: Span { start, end: @text.size }, before }, speller, width)
+  @add_parts(edit parts, Stretch { span: Span { start, end: @text.size }, before }, width)
   parts
 }
 
@@ -173,30 +214,29 @@ fn Name.add_parts(
   self,
   edit parts: List<Part>,
   stretch: Stretch,
-  speller: Speller,
   width: Positive,
   passes_left: Passes = passes,
 ) fails Stuck {
-  proved require stretch.span.is_in(@text), @are_parts(parts, stretch.span.start, speller)
+  proved require stretch.span.is_in(@text), @are_parts(parts, stretch.span.start)
   claim if fails Stuck { offset } { @has_character_at(offset) }
-  claim if succeeds { @are_parts(parts, stretch.span.end, speller) }
+  claim if succeeds { @are_parts(parts, stretch.span.end) }
   decreases 2 * passes_left + 1
 
   var start = stretch.span.start, before = stretch.before
-  copies = @copied_separators(stretch, speller)
+  copies = @copied_separators(stretch)
   for at, span in copies {
     invariant start == if at == 0 { stretch.span.start } else { copies[at - 1].end }
-    invariant @are_parts(parts, start, speller)
+    invariant @are_parts(parts, start)
 
     taught = Stretch { span: Span { start, end: span.start }, before }
-    @add_taught(edit parts, taught, speller, width, passes_left)
+    @add_taught(edit parts, taught, width, passes_left)
     piece = Piece { source: @text_of(span), target: @text_of(span), is_copied: true }
     parts.push(Part { span, ways: [Way { draft: draft_of([piece]), weight: 1.0 }] })
     (start, before) = (span.end, none)
   }
 
   rest = Stretch { span: Span { start, end: stretch.span.end }, before, after: stretch.after }
-  @add_taught(edit parts, rest, speller, width, passes_left)
+  @add_taught(edit parts, rest, width, passes_left)
 }
 
 // Adds a stretch in which no separator has to be copied, unless a cut parts it from its group.
@@ -204,23 +244,21 @@ fn Name.add_taught(
   self,
   edit parts: List<Part>,
   stretch: Stretch,
-  speller: Speller,
   width: Positive,
   passes_left: Passes,
 ) fails Stuck {
-  proved require stretch.span.is_in(@text), @are_parts(parts, stretch.span.start, speller)
+  proved require stretch.span.is_in(@text), @are_parts(parts, stretch.span.start)
   claim if fails Stuck { offset } { @has_character_at(offset) }
-  claim if succeeds { @are_parts(parts, stretch.span.end, speller) }
+  claim if succeeds { @are_parts(parts, stretch.span.end) }
   decreases 2 * passes_left
 
-  part = @searched(stretch, speller, width)
+  part = @searched(stretch, width)
   cuts = if passes_left == 0 {
     List<Cut>()
   } else {
     @cuts(
       stretch.span,
       part.ways[0].draft.map(each => each.piece),
-      speller,
       width,
       is_last_pass: passes_left == 1,
     )
@@ -238,12 +276,12 @@ fn Name.add_taught(
     // The separator's side of the cut sees the word, and the word's side sees nothing.
     after = if cut.side == :beginning { some(cut.word) } else { none }
     up_to_cut = Stretch { span: Span { start, end: cut.offset }, before, after }
-    @add_parts(edit parts, up_to_cut, speller, width, passes_left - 1)
+    @add_parts(edit parts, up_to_cut, width, passes_left - 1)
     (start, before) = (cut.offset, if cut.side == :ending { some(cut.word) } else { none })
   }
 
   rest = Stretch { span: Span { start, end: stretch.span.end }, before, after: stretch.after }
-  @add_parts(edit parts, rest, speller, width, passes_left - 1)
+  @add_parts(edit parts, rest, width, passes_left - 1)
 }
 
 // The byte of the name at which a word is to begin or end as a whole name does.
@@ -255,7 +293,6 @@ fn Name.cuts(
   self,
   span: Span,
   alignment: [Piece],
-  speller: Speller,
   width: Positive,
   is_last_pass: Bool,
 ) -> List<Cut> {
@@ -263,7 +300,7 @@ fn Name.cuts(
   claim @are_cuts(result, span.start, span.end)
 
   words = edges.words_of(alignment, @separators)
-  spellings = words.map(word => word.alone(speller, width))
+  spellings = words.map(word => @alone(word.text, width))
 
   // A word with no spelling alone may need its group, and then cutting it would refuse the name.
   needs_groups = spellings.any(each => each is none)
@@ -302,13 +339,13 @@ fn Name.stands(self, word: Word, edge: Edge, alone: [Piece]) -> Bool {
     or (edge.is_in_group and word.is_spelled_as(alone))
 }
 
-fn Name.searched(self, stretch: Stretch, speller: Speller, width: Positive) -> Part fails Stuck {
+fn Name.searched(self, stretch: Stretch, width: Positive) -> Part fails Stuck {
   proved require stretch.span.is_in(@text)
   claim if fails Stuck { offset } { @has_character_at(offset) }
-  claim if succeeds { result.span == stretch.span and @is_part(result, speller) }
+  claim if succeeds { result.span == stretch.span and @is_part(result) }
 
-  (span, setting) = (stretch.span, @setting(stretch, speller))
-  found = sounding_if_possible(speller, @text_of(span), width, setting) catch stuck {
+  (span, (rank, setting)) = (stretch.span, @setting(stretch))
+  found = sounding_if_possible(@spellers[rank], @text_of(span), width, setting) catch stuck {
     fail Stuck { offset: span.start + stuck.offset }
   }
 
@@ -335,23 +372,36 @@ fn sounding_if_possible(
   speller.search(text, width, Setting { ..setting, may_be_silent: true })
 }
 
-// Bars each piece that matches a separator in the stretch, but doesn't fit there.
-fn Name.setting(self, stretch: Stretch, speller: Speller) -> Setting {
+// Returns the rank of the speller that the stretch needs, and its setting. That bars each piece
+// that matches a separator but doesn't fit there, and each that's of a higher rank than its word.
+fn Name.setting(self, stretch: Stretch) -> (Size, Setting) {
   proved require stretch.span.is_in(@text)
+  claim result.0 <= @top_rank
 
   Stretch { span, before, after } = stretch
   text = @text_of(span)
   is_wordless = span == Span { start: 0, end: @text.size } and @separators.are_all_of(text)
   (leading, _) = unicode.split_prefix_where(text, character => @separators.has(character))
   (not_trailing, _) = unicode.split_suffix_where(text, character => @separators.has(character))
+  words = @separators.words(text)
+  ranks = words.map(word => @rank_of(text[word.start..word.end]))
+  rank = ranks.max() else 0
   var barred = Map<Int, List<Piece>>()
+  for at, word in words {
+    if ranks[at] == rank { continue }
+    for end in word.start + 1..=word.end {
+      barred[end] = @spellers[rank].ending(text.bytes[..end])
+        .filter(piece => not @spellers[ranks[at]].has(piece))
+    }
+  }
+
   for end in 1..=text.size {
-    for piece in speller.ending(text.bytes[..end]) {
+    for piece in @spellers[rank].ending(text.bytes[..end]) {
       if not @separators.are_in(piece.source) { continue }
       follows_word = before?.is_known == true and end - piece.source.size < leading.size
       precedes_word = after?.is_known == true and end > not_trailing.size
       target = piece.target.char_list()
-      if not @trusted.has(piece)
+      if not @trusted().has(piece)
           or not @lettered.allows(piece, after: word_before(@text, @words, span.start + end))
           or (follows_word and @adds_to_word(target))
           or (precedes_word and @adds_to_word(target.reversed()))
@@ -361,7 +411,7 @@ fn Name.setting(self, stretch: Stretch, speller: Speller) -> Setting {
     }
   }
 
-  Setting {
+  setting = Setting {
     before: before?.pieces else [],
     after: after?.pieces else [],
     barred,
@@ -370,6 +420,8 @@ fn Name.setting(self, stretch: Stretch, speller: Speller) -> Setting {
       or before?.is_known == false
       or after?.is_known == false,
   }
+
+  (rank, setting)
 }
 
 // Whether a separator's target has letters before its break, as "ь-" does. Those would change the
@@ -384,12 +436,12 @@ type Route { copies: Size, last: Span? }
 
 // Returns the fewest separators that have to be copied for pieces to make up the rest of the
 // stretch. If that can't be done, it returns those on the way to where the pieces stop.
-fn Name.copied_separators(self, stretch: Stretch, speller: Speller) -> List<Span> {
+fn Name.copied_separators(self, stretch: Stretch) -> List<Span> {
   proved require stretch.span.is_in(@text)
   claim every copied in result { @may_copy(copied, stretch.span.start, stretch.span.end) }
   claim every i in 1..result.size { result[i - 1].end <= result[i].start }
 
-  (span, setting) = (stretch.span, @setting(stretch, speller))
+  (span, (rank, setting)) = (stretch.span, @setting(stretch))
   var routes: List<Route?> = [Route { copies: 0, last: none }]
   var furthest: Span? = none, character_start = span.start
   for end in span.start + 1..span.end + 1 {
@@ -401,7 +453,7 @@ fn Name.copied_separators(self, stretch: Stretch, speller: Speller) -> List<Span
 
     invariant if furthest is some(last) { @may_copy(last, span.start, span.end) }
 
-    var options = speller.ending(@text.bytes[span.start..end])
+    var options = @spellers[rank].ending(@text.bytes[span.start..end])
       .filter(piece => setting.allows(piece, routes.size))
       .filter_map(piece => routes[routes.size - piece.source.size])
     if @text.is_boundary(end) {

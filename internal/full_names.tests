@@ -12,10 +12,10 @@ test "the last pass cuts even an edge that the rows bear out" {
   (separators, speller) =
     (Separators(" "), Speller(Set.of(alignments.flat_map(each => each)).keys(), alignments))
   (lettered, changes) = (Lettered(alignments, separators), Changes(alignments, separators, speller))
-  name = Name("bba aab", [], separators, speller, lettered, changes)
+  name = Name("bba aab", [], separators, [speller], lettered, changes)
   (passes_left, expected) = each((passes, "ббы |ааб"), (1, "бба| |ааб"))
   var parts = List<Part>()
-  name.add_parts(edit parts, Stretch { span: Span { start: 0, end: 7 } }, speller, 8, passes_left)
+  name.add_parts(edit parts, Stretch { span: Span { start: 0, end: 7 } }, 8, passes_left)
   expect parts.map(part => spelling_of(part.ways[0].draft.map(each => each.piece))).join("|")
     == expected
 }

@@ -3,11 +3,10 @@
 part of full_names
 
 // Whether the draft's sources make up the text, and each piece is learned or a copied separator.
-pub spec fn Name.spells(self, draft: [Drafted], text: [u8], speller: Speller) -> Bool {
+pub spec fn Name.spells(self, draft: [Drafted], text: [u8]) -> Bool {
   sources(pieces_of(draft)) == text and every each in draft {
     each.is_valid()
-      and (speller.pieces.has(each.piece)
-        or @trusted.pieces.has(each.piece)
+      and ((any speller in @spellers { speller.pieces.has(each.piece) })
         or @separators.is_copy(each.piece))
   }
 }
@@ -32,19 +31,17 @@ pub spec fn KnownWord.is_in(self, text: Str, trusted: Speller) -> Bool {
   }
 }
 
-spec fn Name.is_part(self, part: Part, speller: Speller) -> Bool {
+spec fn Name.is_part(self, part: Part) -> Bool {
   part.span.is_in(@text) and not part.ways.is_empty() and every way in part.ways {
-    @spells(way.draft, @text.bytes[part.span.start..part.span.end], speller)
+    @spells(way.draft, @text.bytes[part.span.start..part.span.end])
   }
 }
 
 // Whether the parts follow each other from the start of the name to `end`.
-spec fn Name.are_parts(self, parts: [Part], end: Int, speller: Speller) -> Bool {
-  end_of(parts) == end
-    and (every part in parts { @is_part(part, speller) })
-    and every i, part in parts {
-      part.span.start == if i == 0 { 0 } else { parts[i - 1].span.end }
-    }
+spec fn Name.are_parts(self, parts: [Part], end: Int) -> Bool {
+  end_of(parts) == end and (every part in parts { @is_part(part) }) and every i, part in parts {
+    part.span.start == if i == 0 { 0 } else { parts[i - 1].span.end }
+  }
 }
 
 spec fn end_of(parts: [Part]) -> Int {

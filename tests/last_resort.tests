@@ -11,6 +11,11 @@ test "a word that needs a flagged row doesn't change the name's other words" {
     == ["Молис", "Молис Wанг", "Wанг Молис"]
 }
 
+test "the other words still follow what the rows show, and so does that word" {
+  model = with_rows("Anna Maria=Анн Мария,Marina Popova=Марин Попова,Wang=Wang")
+  expect best(model, "Karina Wang") == "Карин Wанг" and best(model, "Warina Popov") == "Wарин Попов"
+}
+
 // Only a row with a low fit has "j", only one in the wrong script has "w", and only a padded one
 // has "q". They also spell other letters in ways of their own.
 const rows = """
