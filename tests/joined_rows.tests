@@ -1,5 +1,6 @@
 // Tests of full-name rows in which the aligner gives some of a word's letters to a separator.
 
+import translit { Pair }
 import ./helpers { as_written, best, flagged, pairs_of }
 
 const places =
@@ -34,4 +35,55 @@ test "rows that put one ending in place of another don't add it to any word" {
   )
   expect ["Dalan Irak", "Dalat Irak", "Malta Irak"].map(name => best(model, name))
     == ["Dalano Irakas", "Dalatas Irakas", "Malta Irakas"]
+}
+
+const letters = ["a", "i", "k", "l", "m", "n", "r", "t"]
+
+// How a separator is typed, and how it's spelled.
+const joints = [(" ", " "), ("-", "-"), (" ", "-"), (", ", ", "), (" ", "")]
+
+type Letter = Int where 0 <= it < 8
+type Word = List<Letter> where 2 <= it.size <= 5
+type Words = List<Word> where 2 <= it.size <= 3
+type Joint = Int where 0 <= it < 5
+type Recorded = Int where 0 <= it < 8
+type Joins = List<(Recorded, Recorded)> where 2 <= it.size <= 6
+
+const recorded = ["irak", "manila", "takar", "kalin", "maram", "rakat", "natal", "lima"]
+
+// Each custom adds letters to a word that has a consonant at one of its edges.
+type Custom = ending | beginning
+
+fn Custom.spelled(self, word: Str) -> Text {
+  match self {
+    :ending => if word.ends_with("a") or word.ends_with("i") { word } else { word + "os" }
+    :beginning => if word.starts_with("a") or word.starts_with("i") { word } else { "eh" + word }
+  }
+}
+
+fn letters_of(spelling: Str) -> Text { spelling.replace(" ", "").replace("-", "").replace(",", "") }
+
+// This reads the spellings and not the alignments, as a user does.
+test "if the full names only join recorded words, each word is spelled as it is alone" (
+  custom: Custom,
+  joint: Joint,
+  joins: Joins,
+  drawn: Words,
+  is_first_recorded: Bool,
+) {
+  (typed, spelled) = joints[joint]
+  one_word = recorded.map(word => Pair { source: word, target: custom.spelled(word) })
+  joined = joins.map(((first, second)) => Pair {
+    source: one_word[first].source + typed + one_word[second].source,
+    target: one_word[first].target + spelled + one_word[second].target,
+  })
+
+  model = as_written(one_word + joined)
+  var words = drawn.map(word => word.map(letter => letters[letter]).join(""))
+  if is_first_recorded { words[0] = one_word[joins[0].0].source }
+
+  // A flagged word isn't known, though it's still recorded for itself.
+  if flagged(model).any(line => line <= one_word.size) { return }
+  alone = words.map(word => best(model, word)) catch _ { return }
+  expect letters_of(best(model, words.join(typed))) == letters_of(alone.join(""))
 }
