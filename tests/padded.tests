@@ -1,6 +1,6 @@
 // Tests of rows that have white space at the start or the end of a side.
 
-import translit { Model, Options, Pair }
+import translit { Example, Model, Options, Pair }
 import ./helpers {
   as_written, best, copied_in, flagged, lines, pairs_of, swapped, with_rows, written_pairs,
 }
@@ -87,6 +87,10 @@ fn model_of(pairs: [Pair], separators: Str) -> Model {
   translit.learn(pairs, Options { rounds: 3, names: :as_written(separators) })
 }
 
+fn examples_of(model: Model) -> List<Example> {
+  model.suspects(F64.infinity()).sorted_by(example => example.rows[0])
+}
+
 test "a padded row is flagged and recorded, and the others are learned as if it weren't there" (
   rows: Rows,
   padded_rows: PaddedRows,
@@ -97,8 +101,7 @@ test "a padded row is flagged and recorded, and the others are learned as if it 
   padded = padded_rows.map(((row, padding)) => padding.around(row.pair()))
   (clean, merged) = (model_of(tidy, separators), model_of(tidy + padded, separators))
   expect flagged(merged) == flagged(clean) + lines(tidy.size + 1, tidy.size + padded.size)
-  expect merged.suspects(F64.infinity()).filter(example => not padded.has(example.pair))
-    == clean.suspects(F64.infinity())
+  expect examples_of(merged).filter(example => not padded.has(example.pair)) == examples_of(clean)
   for pair in padded {
     expect merged.suggest(pair.source, 20).any(each => each.spelling == pair.target)
   }
