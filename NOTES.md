@@ -57,6 +57,7 @@ When names are taken as written:
 - A mark, such as a vowel sign, counts as a letter in rule 14, and a digit doesn't.
 - A separator that starts a name follows no word. So such a row isn't one of the three, and its letters aren't used at the start of another name unless three words teach them.
 - Beside any other word, a group with some of its letters, such as "y "→"й", fits only if it leaves the word as it's spelled alone, or the rows show that change. The exception is where a word of the name has no spelling alone, and may need the group.
+- Letters that a separator puts against a word, as " "→"as " does, are part of that word's ending or beginning in rule 15. With no white space, punctuation or separator among them, they go to the word before. Where they don't fit, the separator is spelled in another way, or else copied.
 - Rule 15 is judged on the first candidate. Where that keeps a group or a changed edge, the later candidates may have other endings or beginnings there.
 - A word is never spelled as nothing, unless it has no other spelling, or the rows show that change and it's beside a taught separator.
 - A word of the spelling that starts in a separator follows the name's next word, or else its last.

@@ -71,9 +71,9 @@ model.suggest("PETROV, Ivan")[0].spelling  // "ПЕТРОВ, Иван"
 
 **Separators.** A separator is spelled as your unflagged rows teach, so "Santa Fe"/"Санта-Фе" gives "Санта-Марта" for "Santa Marta". Where they don't teach it, or only in groups that don't fit, it's copied. Its piece then has `is_copied` set, and prints as `[ ]`. So a separator never gets a name refused, and nothing else is ever copied.
 
-**Separators that become letters.** A correspondence may have nothing but separators in its source, and a letter in its target, as " "→"-и-" does. If your unflagged rows use it after at least three different words, it's taught everywhere. Otherwise it's only taught after the words that it follows in those rows, and elsewhere the separator is spelled in another way that they teach, or else copied. The word that counts is the nearest one before the separator, in any case. So St. Petersburg/Санкт-Петербург gives "Санкт-Анна" for "St. Anna", and leaves "A. S. Pushkin" alone. The limit is that this only counts words: a real custom isn't followed until three words show it, and three abbreviations that happen to share their letters teach them everywhere.
+**Separators that become letters.** A correspondence may have nothing but separators in its source, and a letter in its target, as " "→"-и-" does. If your unflagged rows use it after at least three different words, it's taught everywhere. Otherwise it's only taught after the words that it follows in those rows, and elsewhere the separator is spelled in another way that they teach, or else copied. The word that counts is the nearest one before the separator, in any case. So St. Petersburg/Санкт-Петербург gives "Санкт-Анна" for "St. Anna", and leaves "A. S. Pushkin" alone. The limit is that this only counts words: a real custom isn't followed until three words show it, and three abbreviations that happen to share their letters teach them everywhere. Also, an abbreviation that's typed otherwise than in its row, such as "St Anna" here, can get stray letters until you add a row that's typed that way.
 
-**Words beside a separator.** A word ends and begins as it would alone. Beside a copied separator it always does. Beside a taught one, it gets another ending or beginning if the search prefers that there, and **two of your unflagged rows show that same change beside that same separator, or one shows it for that same word.** So San Remo/სან რემო and Don Mario/დონ მარიო can give "ბენ რომანი" for "Ben Roman", though "Ben" gets "ბენი", and Natalia Orlova/Наталия Орлова changes no word. A row shows a change where it spells a word otherwise than your one-word rows would: as recorded, or else as predicted from them. The change is what differs, from the word's edge to the nearest letter that's spelled another way, such as a last "ი" left off.
+**Words beside a separator.** A word ends and begins as it would alone. Beside a copied separator it always does. Beside a taught one, it gets another ending or beginning if the search prefers that there, and **two of your unflagged rows show that same change beside that same separator, or one shows it for that same word.** So San Remo/სან რემო and Don Mario/დონ მარიო can give "ბენ რომანი" for "Ben Roman", though "Ben" gets "ბენი", and Natalia Orlova/Наталия Орлова changes no word. A row shows a change where it spells a word otherwise than your one-word rows would: as recorded, or else as predicted from them. The change is what differs, from the word's edge to the nearest letter that's spelled another way, such as a last "ი" left off. Letters that a separator puts against a word count as that word's, so rows that only join recorded words, such as Dakar Irak/Dakaras Irakas, show nothing even if they're aligned with " "→"as ". That correspondence then only fits where the word comes out as it does alone.
 
 The limits are that one row can't teach a custom, and two rows with the same quirk are taken for one. A change that's shown before a space isn't made before a hyphen. And with few one-word rows, many words will seem changed, so more is left to the search.
 

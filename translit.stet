@@ -256,7 +256,9 @@ fn model_of(
 
   separators = written?.separators else Separators("")
   trusted_speller = Speller(pieces_of(trusted), alignments)
-  changes = Changes(alignments, separators, trusted_speller)
+  lettered = Lettered(alignments, separators)
+  doubtful = placed.filter(example => example.fit < break_even).map(example => example.alignment)
+  changes = Changes(alignments, doubtful, separators, trusted_speller, lettered)
   Model {
     written,
     pairs: proof_only(pairs),
@@ -275,7 +277,7 @@ fn model_of(
       Speller(pieces_of(placed), alignments)
     },
     trusted_speller,
-    lettered: Lettered(alignments, separators),
+    lettered,
     changes,
   }
 }

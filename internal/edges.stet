@@ -2,6 +2,7 @@
 // from the ones that the words have alone.
 
 import unicode
+import ./lettered { Lettered }
 import ./numbers { Positive }
 import ./pieces { Piece, name_of, sources, spelling_of }
 import ./search { Speller }
@@ -15,8 +16,9 @@ const beam_width = 32
 
 pub type Side = beginning | ending
 
-// Where a word meets a separator. It's `is_in_group` if one piece reaches across it.
-pub data Edge { side: Side, separator: Char, is_in_group: Bool }
+// Where a word meets a separator. It's `is_in_group` if one piece reaches across it, and `added`
+// is the letters that the word gets from the separator.
+pub data Edge { side: Side, separator: Char, is_in_group: Bool, added: Text = "" }
 
 // A word, as an alignment of a longer name spells it. It has one of `targets` for each byte.
 pub data Word { span: Span, text: Text, targets: List<Text>, edges: List<Edge> }
@@ -41,7 +43,7 @@ pub fn words_of(alignment: [Piece], separators: Separators) -> List<Word> {
   name = name_of(alignment)
   spans = separators.words(name)
   if spans == [Span { start: 0, end: name.size }] { return [] }
-  (targets, starts) = laid_out(alignment, separators)
+  layout = laid_out(alignment, separators)
   var words = List<Word>()
   for at, span in spans {
     invariant words.size == at
@@ -49,39 +51,78 @@ pub fn words_of(alignment: [Piece], separators: Separators) -> List<Word> {
 
     var edges = List<Edge>()
     if name[..span.start].last_bytes(4).chars.last() is some(separator) {
-      edges.push(Edge { side: :beginning, separator, is_in_group: not starts.has(span.start) })
+      edges.push(layout.edge(span.start, :beginning, separator))
     }
 
     if name[span.end..].chars.first() is some(separator) {
-      edges.push(Edge { side: :ending, separator, is_in_group: not starts.has(span.end) })
+      edges.push(layout.edge(span.end, :ending, separator))
     }
 
     text = name[span.start..span.end]
-    words.push(Word { span, text, targets: targets[span.start..span.end], edges })
+    words.push(Word { span, text, targets: layout.targets[span.start..span.end], edges })
   }
 
   words
 }
 
-// Returns a target for each byte of the name, and the bytes at which pieces start. A piece's target
-// goes to its first letter, less any break that's for a separator in its group.
-fn laid_out(alignment: [Piece], separators: Separators) -> (List<Text>, Set<Size>) {
-  claim result.0.size == sources(alignment).size
+// An alignment, by the bytes of its name.
+data Layout {
+  // A piece's target goes to its first letter, less any break that's for a separator in its group.
+  targets: List<Text> = [],
+  starts: Set<Size> = Set(),
+  // What the separators add to the words' edges. It's in those words' targets too, since a reader
+  // can't tell "t"→"t" and " "→"as " from "t"→"tas" and " "→" ".
+  added: Map<(Size, Side), Text> = Map(),
+}
 
-  var targets = List<Text>(), starts = Set<Size>()
+fn laid_out(alignment: [Piece], separators: Separators) -> Layout {
+  claim result.targets.size == sources(alignment).size
+
+  var layout = Layout {}, last_letters: Span? = none, beginning = ""
   for piece in alignment {
-    start = targets.size
-    starts.add(start)
-    targets.grow_by(piece.source.size, "")
+    invariant if last_letters is some(span) { span.start < layout.targets.size }
+
+    start = layout.targets.size
+    layout.starts.add(start)
+    layout.targets.grow_by(piece.source.size, "")
     (leading, _) = unicode.split_prefix_where(piece.source, each => separators.has(each))
-    if leading.size >= piece.source.size { continue }
-    is_mixed = separators.are_in(piece.source)
-    targets[start + leading.size] = Text.from_chars(
-      piece.target.chars.filter(each => not (is_mixed and separators.is_break(each)))
-    )
+    (not_trailing, _) = unicode.split_suffix_where(piece.source, each => separators.has(each))
+    if leading.size < piece.source.size {
+      letters = Span { start: start + leading.size, end: start + not_trailing.size }
+      is_mixed = separators.are_in(piece.source)
+      own = if is_mixed { separators.without_breaks(piece.target) } else { piece.target }
+      layout.targets[letters.start] = beginning + own
+      if not beginning.is_empty() { layout.added[(letters.start, :beginning)] = beginning }
+      (last_letters, beginning) = (letters, "")
+      continue
+    }
+
+    ending = added_by(piece, :ending, separators)
+    if last_letters is some(letters) and not ending.is_empty() {
+      layout.targets[letters.start].add(ending)
+      layout.added.get_or_insert((letters.end, :ending), "").add(ending)
+    }
+
+    beginning.add(added_by(piece, :beginning, separators))
   }
 
-  (targets, starts)
+  layout
+}
+
+fn Layout.edge(self, offset: Size, side: Side, separator: Char) -> Edge {
+  added = @added.get((offset, side)) else ""
+  Edge { side, separator, is_in_group: not @starts.has(offset), added }
+}
+
+// The letters that a piece of separators alone adds to the word before it, or to the one after.
+// If it has no break, they all go to the one before.
+pub fn added_by(piece: Piece, side: Side, separators: Separators) -> Str {
+  if not separators.are_all_of(piece.source) { return "" }
+  (ending, rest) = unicode.split_prefix_where(piece.target, each => not separators.is_break(each))
+  match side {
+    :ending => ending
+    :beginning => unicode.split_suffix_where(rest, each => not separators.is_break(each)).1
+  }
 }
 
 // Returns the likeliest alignment of the word as a whole name, if it has one.
@@ -92,8 +133,10 @@ pub fn spelled_alone(word: Str, speller: Speller, width: Positive) -> List<Piece
   (try found.first()).alignment
 }
 
+fn Word.spelling(self) -> Text { @targets.join("") }
+
 // Whether the word is spelled as it is in this alignment of it.
-pub fn Word.is_spelled_as(self, alone: [Piece]) -> Bool { @targets.join("") == spelling_of(alone) }
+pub fn Word.is_spelled_as(self, alone: [Piece]) -> Bool { @spelling() == spelling_of(alone) }
 
 // At one edge, a word has `to` where it would have `from` alone. Both are read from the edge
 // inward.
@@ -104,7 +147,8 @@ fn Word.change(self, edge: Edge, alone: [Piece], separators: Separators) -> Chan
   proved require @targets.size == sources(alone).size
 
   if @is_spelled_as(alone) { return none }
-  (usual, given) = (inward(laid_out(alone, separators).0, edge.side), inward(@targets, edge.side))
+  (usual, given) =
+    (inward(laid_out(alone, separators).targets, edge.side), inward(@targets, edge.side))
   depth = try List.filled_by(usual.size, i => usual[i] == given[i]).find(false)
   var from = usual[..depth + 1].flat_map(each => each)
   var to = given[..depth + 1].flat_map(each => each)
@@ -129,24 +173,53 @@ fn inward(targets: [Text], side: Side) -> List<List<Char>> {
 }
 
 // How many rows show each change, and the words that have it there.
-pub type Changes { rows: Map<Change, Int>, words: Set<(Text, Change)> }
+pub type Changes {
+  rows: Map<Change, Int> = Map(),
+  words: Set<(Text, Change)> = Set(),
+  // The changes that enough rows show and that only add letters, beside whichever separator.
+  additions: Set<(Side, List<Char>)> = Set(),
+  // The words after which a separator has letters that are neither its own nor the word's ending
+  // alone, as in "St."/"Санкт". `Lettered` alone says where those may be used.
+  abbreviations: Set<Text> = Set(),
+}
 
 // The alignments are those of the unflagged rows, in small letters, and the speller is theirs.
-pub fn Changes.new(alignments: [List<Piece>], separators: Separators, speller: Speller) -> Changes {
+// `doubtful` has those of the rows that are only flagged for their fit.
+pub fn Changes.new(
+  alignments: [List<Piece>],
+  doubtful: [List<Piece>],
+  separators: Separators,
+  speller: Speller,
+  lettered: Lettered,
+) -> Changes {
   proved require every alignment in alignments {
     every piece in alignment { not piece.source.is_empty() }
   }
 
-  var changes = Changes { rows: Map(), words: Set() }
+  var changes = Changes {}
   if not speller.pieces.any(piece => separators.are_in(piece.source)) { return changes }
   one_word_rows = OneWordRows(alignments.filter(each => not separators.are_in(name_of(each))))
+  doubtful_by_name = doubtful.group_by(alignment => name_of(alignment))
   for alignment in alignments {
+    words = words_of(alignment, separators)
+    usuals = words.map(word => one_word_rows.spellings(word))
+
+    // A flagged row still spells its own word alone, so a full name that agrees shows nothing.
+    unchanged = List.filled_by(words.size, at => {
+      (usuals[at] + (doubtful_by_name.get(words[at].text) else [])).map(alone => spelling_of(alone))
+    })
+
+    if words.is_empty() or only_joins(spelling_of(alignment), unchanged, separators) { continue }
+    has_limited_letters = alignment.any(piece => lettered.is_limited(piece))
     var shown = Set<Change>()
-    for word in words_of(alignment, separators) {
-      var usual = one_word_rows.spellings(word)
-      if usual.any(alone => word.is_spelled_as(alone)) { continue }
+    for at, word in words {
+      if unchanged[at].has(word.spelling()) { continue }
+      if has_limited_letters and word.has_new_ending(unchanged[at]) {
+        changes.abbreviations.add(word.text)
+      }
 
       // A new name's word is compared with what all the rows would make of it, so this one is too.
+      var usual = copy usuals[at]
       if spelled_alone(word.text, speller, beam_width) is some(alone) { usual.push(alone) }
       for edge in word.edges {
         for change in usual.filter_map(alone => word.change(edge, alone, separators)) {
@@ -159,7 +232,44 @@ pub fn Changes.new(alignments: [List<Piece>], separators: Separators, speller: S
     for change in shown { changes.rows.increment(change) }
   }
 
+  changes.additions = Set.of(changes.rows.filter_map((change, rows) => {
+    if change.from.is_empty() and rows >= enough_rows { (change.side, change.to) } else { none }
+  }))
+
   changes
+}
+
+// Whether a row's spelling is just one of each word's, apart from breaks. That doesn't depend on
+// how the row was aligned.
+fn only_joins(spelling: Str, words: [List<Text>], separators: Separators) -> Bool {
+  letters = separators.without_breaks(spelling)
+
+  // What may be left of the letters after the words so far.
+  var rests: List<Str> = [letters]
+  for spellings in words {
+    choices = spellings.map(each => separators.without_breaks(each))
+    rests = rests.flat_map(rest => choices.filter_map(each => rest.strip_prefix(each)))
+    rests.sort_by(rest => rest.size)
+    rests.dedup_by(rest => rest.size)
+  }
+
+  rests.any(rest => rest.is_empty())
+}
+
+// Whether the separator after the word gives it letters that none of these spellings ends with.
+fn Word.has_new_ending(self, spellings: [Text]) -> Bool {
+  @edges.any(
+    edge => edge.is_lettered_ending() and not spellings.any(each => each.ends_with(edge.added))
+  )
+}
+
+fn Edge.is_lettered_ending(self) -> Bool { @side == :ending and not @added.is_empty() }
+
+pub fn Changes.is_abbreviation(self, word: Str) -> Bool { @abbreviations.has(word) }
+
+// Whether enough rows put just these letters at the edge of a word that's otherwise as it is alone.
+pub fn Changes.allow_adding(self, letters: Str, side: Side) -> Bool {
+  @additions.has((side, inward([Text(letters)], side)[0]))
 }
 
 // Whether the word differs at this edge from how it's spelled alone, and the rows bear that out.
@@ -173,7 +283,9 @@ pub fn Changes.bear_out(
   proved require word.targets.size == sources(alone).size
 
   change = word.change(edge, alone, separators) else return false
-  (@rows.get(change) else 0) >= enough_rows or @words.has((word.text, change))
+  (@rows.get(change) else 0) >= enough_rows
+    or @words.has((word.text, change))
+    or (edge.is_lettered_ending() and @is_abbreviation(word.text))
 }
 
 // Says how a row's word would be spelled alone. The speller of all the rows can't, since it has

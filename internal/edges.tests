@@ -11,14 +11,19 @@ fn words(written: Str) -> List<Word> { words_of(aligned(written), Separators(" �
 
 test "each word gets its pieces' targets, and an edge for each separator beside it" {
   found = words("é=е|n =н-|a=а|—b=б|—=и")
-  expect found.map(word => "{word.text}={word.targets.join("")}") == ["én=ен", "a=а", "b=б"]
+  expect found.map(word => "{word.text}={word.targets.join("")}") == ["én=ен", "a=а", "b=би"]
   expect found[0].edges == [Edge { side: :ending, separator: ' ', is_in_group: true }]
   expect found[2].edges == [
     Edge { side: :beginning, separator: '—', is_in_group: true },
-    Edge { side: :ending, separator: '—', is_in_group: false },
+    Edge { side: :ending, separator: '—', is_in_group: false, added: "и" },
   ]
 
   expect words("a=а|b=б").is_empty()
+}
+
+test "a separator's letters go to the word that they're against, and not those between breaks" {
+  found = words("a=а| =с-и-д|b=б| =-| =т |c=ц")
+  expect found.map(word => word.spelling()) == ["ас", "дбт", "ц"]
 }
 
 // The changes at the beginning and the ending of a word that has a space on each side.
@@ -41,13 +46,14 @@ test "a change is read from the edge to the nearest letter that differs" {
 const one_word = ["a=а|n=н", "n=н|a=а|n=н", "b=б|a=а|n=н", "n=н|a=а|b=б", "n=н|a=я"]
 
 // Whether these rows, and the one-word ones, bear out the first word's ending in this name.
-fn is_borne_out(rows: [Str], name: Str, alone: Str) -> Bool {
+fn is_borne_out(rows: [Str], name: Str, alone: Str, doubtful: [Str] = []) -> Bool {
   require words(name).first()?.text == name_of(aligned(alone))
 
   alignments = one_word.map(aligned) + rows.map(aligned)
   speller = Speller(Set.of(alignments.flat_map(each => each)).keys(), alignments)
   (word, separators) = (words(name)[0], Separators(" —"))
-  Changes(alignments, separators, speller).bear_out(word, word.edges[0], aligned(alone), separators)
+  Changes(alignments, doubtful.map(aligned), separators, speller, Lettered(alignments, separators))
+    .bear_out(word, word.edges[0], aligned(alone), separators)
 }
 
 const dropped = "b=б|a=а|n=| = |a=а|n=н"
@@ -71,4 +77,14 @@ test "a row counts once, however many of its words have the change" {
 test "a word with one of its recorded spellings shows nothing" {
   rows = ["n=н|a=а", "n=н|a=я| = |a=а|n=н", "n=н|a=я| = |b=б|a=а|n=н"]
   expect not is_borne_out(rows, "b=б|a=я| = ", "b=б|a=а")
+}
+
+test "nor does one that's spelled as its own row is, even if that's flagged" {
+  rows = [dropped, also_dropped]
+  expect not is_borne_out(rows, "b=б|n=| = ", "b=б|n=н", doubtful: ["b=б|a=а|n="])
+}
+
+test "nor does a row that's aligned across its words, if they're spelled as they are alone" {
+  rows = ["b=б|a=а|n=| =|a=н а|n=н", "a=а|n=| =|a=н а|n=н"]
+  expect not is_borne_out(rows, "b=б|n=| = ", "b=б|n=н")
 }

@@ -331,12 +331,12 @@ fn Name.cuts(
 }
 
 // Whether the word may have this edge. A cut would lose a change that the rows show, or a group
-// that only drops the separator.
+// that only drops the separator, or a separator that has some of the word's own letters.
 fn Name.stands(self, word: Word, edge: Edge, alone: [Piece]) -> Bool {
   proved require word.targets.size == sources(alone).size
 
   @changes.bear_out(word, edge, alone, @separators)
-    or (edge.is_in_group and word.is_spelled_as(alone))
+    or ((edge.is_in_group or not edge.added.is_empty()) and word.is_spelled_as(alone))
 }
 
 fn Name.searched(self, stretch: Stretch, width: Positive) -> Part fails Stuck {
@@ -395,16 +395,20 @@ fn Name.setting(self, stretch: Stretch) -> (Size, Setting) {
     }
   }
 
+  word_edges = Set.of(words.flat_map(word => [Int(word.start), Int(word.end)]))
   for end in 1..=text.size {
     for piece in @spellers[rank].ending(text.bytes[..end]) {
       if not @separators.are_in(piece.source) { continue }
-      follows_word = before?.is_known == true and end - piece.source.size < leading.size
+      (start, word) = (end - piece.source.size, word_before(@text, @words, span.start + end))
+      follows_word = before?.is_known == true and start < leading.size
       precedes_word = after?.is_known == true and end > not_trailing.size
       target = piece.target.char_list()
       if not @trusted().has(piece)
-          or not @lettered.allows(piece, after: word_before(@text, @words, span.start + end))
+          or not @lettered.allows(piece, after: word)
           or (follows_word and @adds_to_word(target))
           or (precedes_word and @adds_to_word(target.reversed()))
+          or not (word_edges.has(start) or @may_add(piece, :ending, after: word))
+          or not (word_edges.has(end) or @may_add(piece, :beginning, after: word))
           or (is_wordless and target.is_empty()) {
         barred.get_or_insert(end, []).push(piece)
       }
@@ -429,6 +433,17 @@ fn Name.setting(self, stretch: Stretch) -> (Size, Setting) {
 fn Name.adds_to_word(self, target: [Char]) -> Bool {
   first_break = target.find_where(character => @separators.is_break(character))
   first_break is some(at) and at > 0
+}
+
+// Whether a piece may add its letters on this side, where no cut can judge what they make of a
+// word.
+fn Name.may_add(self, piece: Piece, side: Side, after: Str?) -> Bool {
+  letters = edges.added_by(piece, side, @separators)
+  if letters.is_empty() or @changes.allow_adding(letters, side) { return true }
+  side == :ending
+    and @lettered.is_limited(piece)
+    and after is some(word)
+    and @changes.is_abbreviation(word)
 }
 
 // A way to get to some byte of a stretch, and the last separator that it copies.

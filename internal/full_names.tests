@@ -11,7 +11,8 @@ test "the last pass cuts even an edge that the rows bear out" {
   alignments = rows.map(((source, target)) => aligned(source, target))
   (separators, speller) =
     (Separators(" "), Speller(Set.of(alignments.flat_map(each => each)).keys(), alignments))
-  (lettered, changes) = (Lettered(alignments, separators), Changes(alignments, separators, speller))
+  lettered = Lettered(alignments, separators)
+  changes = Changes(alignments, [], separators, speller, lettered)
   name = Name("bba aab", [], separators, [speller], lettered, changes)
   (passes_left, expected) = each((passes, "ббы |ааб"), (1, "бба| |ааб"))
   var parts = List<Part>()

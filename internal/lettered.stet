@@ -43,6 +43,9 @@ pub fn Lettered.allows(self, piece: Piece, after: Str?) -> Bool {
   after is some(word) and words.any(each => each == word)
 }
 
+// Whether the piece is only taught after some words.
+pub fn Lettered.is_limited(self, piece: Piece) -> Bool { @limited.has(piece) }
+
 fn is_lettered(piece: Piece, separators: Separators) -> Bool {
   separators.are_all_of(piece.source) and piece.target.chars.any(is_letter)
 }

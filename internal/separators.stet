@@ -23,6 +23,10 @@ pub fn Separators.is_break(self, character: Char) -> Bool {
   @has(character) or character.is_space() or unicode.is_punctuation_or_symbol(character)
 }
 
+pub fn Separators.without_breaks(self, spelling: Str) -> Text {
+  Text.from_chars(spelling.chars.filter(character => not @is_break(character)))
+}
+
 // Whether the piece is marked as copied, and is nothing but a separator that stands for itself.
 pub spec fn Separators.is_copy(self, piece: Piece) -> Bool {
   piece.is_copied and piece.target == piece.source and @are_all_of(piece.source)

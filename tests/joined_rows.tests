@@ -1,17 +1,16 @@
 // Tests of full-name rows in which the aligner gives some of a word's letters to a separator.
 
 import translit { Pair }
-import ./helpers { as_written, best, flagged, pairs_of }
+import ./helpers { as_written, best, flagged, pairs_of, with_rows }
 
 const places =
   "Irak=Irakas,Panama=Panama,Dakar=Dakaras,Berlin=Berlynas,Amsterdam=Amsterdamas,Rabat=Rabatas"
 
+const joined_places =
+  "Berlin Dakar=Berlynas Dakaras,Amsterdam Irak=Amsterdamas Irakas,Dakar Irak=Dakaras Irakas"
+
 test "rows that only join recorded words don't add an ending to other words" {
-  model = as_written(
-    pairs_of(
-      "{places},Berlin Dakar=Berlynas Dakaras,Amsterdam Irak=Amsterdamas Irakas,Dakar Irak=Dakaras Irakas"
-    )
-  )
+  model = as_written(pairs_of("{places},{joined_places}"))
   expect flagged(model) == []
   expect ["Dalat Irak", "Malta Irak"].map(name => best(model, name))
     == ["Dalatas Irakas", "Malta Irakas"]
@@ -33,8 +32,18 @@ test "rows that put one ending in place of another don't add it to any word" {
       "{places},Berlin Dakar=Berlyno Dakaras,Amsterdam Irak=Amsterdamo Irakas,Dakar Irak=Dakaro Irakas"
     )
   )
-  expect ["Dalan Irak", "Dalat Irak", "Malta Irak"].map(name => best(model, name))
-    == ["Dalano Irakas", "Dalatas Irakas", "Malta Irakas"]
+  expect ["Dalar Irak", "Dalat Irak", "Malta Irak"].map(name => best(model, name))
+    == ["Dalaro Irakas", "Dalatas Irakas", "Malta Irakas"]
+}
+
+test "a separator's letters don't stray from their word when another separator comes between" {
+  model = as_written(pairs_of("{places},{joined_places}"))
+  expect best(model, each("Dalat, Irak", "Dalar, Irak")).ends_with("as, Irakas")
+}
+
+test "a word that's cut from the separator still gets the letters that the rows add" {
+  model = with_rows("Lev Ter=Левъ-Тер,Petr Ter=Петръ-Тер,Gleb Ali=Глебъ-Али")
+  expect best(model, "Arseny Emilia") == "Арсенийъ-Эмилия"
 }
 
 const letters = ["a", "i", "k", "l", "m", "n", "r", "t"]
@@ -83,7 +92,7 @@ test "if the full names only join recorded words, each word is spelled as it is 
   if is_first_recorded { words[0] = one_word[joins[0].0].source }
 
   // A flagged word isn't known, though it's still recorded for itself.
-  if flagged(model).any(line => line <= one_word.size) { return }
+  if model.suspects().any(suspect => words.has(suspect.pair.source)) { return }
   alone = words.map(word => best(model, word)) catch _ { return }
   expect letters_of(best(model, words.join(typed))) == letters_of(alone.join(""))
 }

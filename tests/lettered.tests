@@ -21,6 +21,11 @@ test "one row's letters for a separator aren't used after other words" {
   expect best(model, name) == spelling and copied_in(model, name) == copied
 }
 
+test "an abbreviation that's typed in another way gets stray letters, until a row is typed so" {
+  expect best(with_rows(petersburg), "St Anna") == "Стт-Анна"
+  expect best(with_rows("{petersburg},St Petersburg=Санкт-Петербург"), "St Anna") == "Санкт-Анна"
+}
+
 test "that row's other separators are still taught" {
   model = with_rows("Dr. Ivanov=Доктор Иванов")
   expect best(model, "A. Ivanov") == "А. Иванов" and copied_in(model, "A. Ivanov") == "."
