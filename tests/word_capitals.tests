@@ -1,5 +1,7 @@
 // Tests of which word of the name a word of the spelling takes its capitals from.
 
+import translit { Pair }
+import unicode
 import ./helpers { as_written, best, pairs_of, with_rows, written_pairs }
 
 const katakana =
@@ -25,4 +27,54 @@ test "where a group takes in a whole word and the start of the next, the next de
   expect ["Anna de Luna", "Anna De Luna", "Anna DE luna", "Anna da Luna"].map(
     name => best(model, name)
   ) == ["Анна Луна", "Анна Луна", "Анна луна", "Анна да Луна"]
+}
+
+const one_word_rows = "ana=ана,nina=нина,mina=мина,imam=имам,mani=мани,ami=ами,inam=инам"
+const letters = ["a", "i", "m", "n"]
+
+// How the rows spell the one separator, and a word that they leave out after it.
+const joints = [" ", "-", "·", "\u{3000}", " / "]
+const particles = ["", "d_", "de_"]
+
+type Letter = Int where 0 <= it < 4
+type Case = small | initial | capitals
+data Word { spelled: List<Letter>, case: Case } where 2 <= spelled.size <= 4
+type Words = List<Word> where 2 <= it.size <= 3
+type Joint = Int where 0 <= it < 5
+type Particle = Int where 0 <= it < 3
+
+fn Case.applied(self, word: Str) -> Text {
+  first = word.first_chars(1)
+  match self {
+    :small => word
+    :initial => unicode.upper(first) + word[first.size..]
+    :capitals => unicode.upper(word)
+  }
+}
+
+test "each word has the capitals that it was typed with, however the rows spell the separator" (
+  words: Words,
+  joint: Joint,
+  particle: Particle,
+  particle_case: Case,
+) {
+  recorded = pairs_of(one_word_rows)
+  rows = [(0, 2), (1, 5), (3, 1), (4, 6)].map(((first, second)) => Pair {
+    source: "{recorded[first].source}_{particles[particle]}{recorded[second].source}",
+    target: recorded[first].target + joints[joint] + recorded[second].target,
+  })
+
+  model = as_written(recorded + rows, "_")
+  typed = words.map(word => word.case.applied(word.spelled.map(i => letters[i]).join("")))
+  name = typed.join("_" + particle_case.applied(particles[particle]))
+  spelling = best(model, name) catch _ { return }
+  found = unicode
+    .split_where(spelling, each => not unicode.is_letter(each))
+    .filter(each => not each.is_empty())
+
+  // The search may keep the particle or join two words, and then they can't be matched up.
+  if found.size != words.size { return }
+  for at, word in words {
+    expect found[at] == word.case.applied(unicode.lower(found[at]))
+  }
 }
