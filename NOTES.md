@@ -61,6 +61,8 @@ When names are taken as written:
 - Rule 15 is judged on the first candidate. Where that keeps a group or a changed edge, the later candidates may have other endings or beginnings there.
 - A word is never spelled as nothing, unless it has no other spelling, or the rows show that change and it's beside a taught separator.
 - A word of the spelling that starts in a separator follows the name's next word, or else its last.
+- A group counts as taking in a whole word if that word's earlier letters are all silent, so the next word decides the capitals there too.
+- Punctuation is Unicode's, so a separator that's spelled with a symbol such as "+" only divides the spelling's words if I named that too.
 
 With a house style, when names are taken as written:
 - A replacement goes by the letter, and not by how its capital looks. So the "I" that's made from "ı" is replaced with "ı" and not with "i", and the "ԵՒ" that's made from "և" is replaced whole.

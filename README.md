@@ -91,6 +91,8 @@ The limits are that one row can't teach a custom, and two rows with the same qui
 
 So a name from a script without capitals gets one. Georgian counts as having none.
 
+The spelling's words are divided by the separators that you named, and by any white space or punctuation that one of the name's separators is spelled with. So with only the space named, Santa Fe/Санта-Фе gives "Санта-Марта" for "Santa Marta". Elsewhere, a character that you didn't name divides nothing, as in "Min-ji". Where a group takes in a whole word and the start of the next, as "de L"→"Л" does, the next decides the capitals.
+
 **The rule's limits.**
 - A capital inside a new name, as in "McDonald", isn't carried over. Record such a name, and it keeps its capitals.
 - Case is Unicode's, one character for one, with no language's own rules. So "STRAUSS" doesn't match "Strauß", and "ß" becomes "ẞ" in capitals. "I" always counts as "i", so the Turkish "YILDIZ" doesn't match "Yıldız". Two spellings that differ only in "ı" and "i" are the same in capitals, and there only the first is offered.

@@ -3,7 +3,8 @@
 import unicode
 import ./house_style { HouseStyle }
 import ./letter_case { capital, cut_like, folded_char, initial, is_capital, is_small, joined }
-import ./pieces { Piece, sources, spelling_of, targets }
+import ./owners { owners }
+import ./pieces { Piece, sources, targets }
 import ./separators { Separators }
 
 // A folded piece. If it's from a row that matches exactly, `verbatim` is its target in that row.
@@ -50,16 +51,32 @@ fn style_of(word: [Char]) -> Style {
   if word.first() is some(first) and is_small(first) { :all_small } else { :first_capital }
 }
 
-// Returns the style of each character's word. A separator has the next word's, or else the last's.
-fn styles_of(name: Str, separators: Separators) -> List<Style> {
-  claim result.size == name.char_count()
+// Whether this character of the piece's target comes between two words of the spelling.
+fn divides(character: Char, piece: Piece, separators: Separators) -> Bool {
+  separators.has(character)
+    or (separators.are_in(piece.source) and (character.is_space() or is_punctuation(character)))
+}
 
-  characters = name.char_list()
+fn is_punctuation(character: Char) -> Bool { unicode.category(character).label.starts_with("P") }
+
+// Returns the style of the word that each character of the spelling is in. One that divides words
+// has the next word's, or else the last's.
+fn styles_of(alignment: [Piece], separators: Separators) -> List<Style> {
+  claim result.size == targets(alignment).char_count()
+
+  var characters = List<Char>(), divisions = List<Bool>()
+  for at, piece in alignment {
+    invariant characters.size == divisions.size == targets(alignment[..at]).char_count()
+
+    characters.extend(piece.target.char_list())
+    divisions.extend(piece.target.char_list().map(each => divides(each, piece, separators)))
+  }
+
   var styles = List<Style>(), style = Style.first_capital, start = 0
-  for at, character in characters {
-    if separators.has(character) {
+  for at, is_division in divisions {
+    if is_division {
       start = at + 1
-    } else if at + 1 == characters.size or separators.has(characters[at + 1]) {
+    } else if at + 1 == divisions.size or divisions[at + 1] {
       style = style_of(characters[start..at + 1])
       styles.grow_to(at + 1, style)
     }
@@ -79,13 +96,14 @@ pub fn finished(draft: [Drafted], name: Str, separators: Separators) -> List<Pie
   groups = draft.map(each => each.piece.source)
   proof letter_case.joins_sources(pieces_of(draft), groups)
   typed = cut_like(name, groups)
-  styles = styles_of(name, separators)
+  styles = separators.words(name).map(span => style_of(name[span.start..span.end].char_list()))
+  last_style = styles.last() else Style.first_capital
+  owned_by = owners(draft.map(each => each.piece), separators)
   var unwritten = draft.flat_map(each => each.piece.target.char_list()).reversed()
-  var alignment = List<Piece>(), word: Word? = none, read = 0
+  var alignment = List<Piece>(), word: Word? = none
   for at, Drafted { piece, verbatim } in draft {
     invariant alignment.size == at and sources(alignment) == joined(typed[..at])
     invariant every i, done in alignment { is_finished(done, draft[i].piece) }
-    invariant read == joined(typed[..at]).char_count() <= styles.size
 
     prove joined(typed) == joined(typed[..at]) + typed[at].bytes + joined(typed[at + 1..])
     var target = ""
@@ -93,11 +111,11 @@ pub fn finished(draft: [Drafted], name: Str, separators: Separators) -> List<Pie
       invariant target.is_empty() == (i == 0)
 
       _ = unwritten.pop()
-      if separators.has(character) {
+      if divides(character, piece, separators) {
         word = none
         target.push_char(character)
       } else {
-        var current = word else Word { style: styles[read] }
+        var current = word else Word { style: styles.get(owned_by[at]) else last_style }
         target.add(current.written(character, next: unwritten.last()))
         word = current
       }
@@ -107,7 +125,6 @@ pub fn finished(draft: [Drafted], name: Str, separators: Separators) -> List<Pie
     target = if piece.is_copied { typed[at] } else { verbatim else target }
     prove not typed[at].is_empty() and (piece.target.is_empty() or not target.is_empty())
     alignment.push(Piece { source: typed[at], target, is_copied: piece.is_copied })
-    read += typed[at].char_count()
   }
 
   alignment
@@ -153,7 +170,7 @@ pub fn restyled(
   claim result.size == alignment.size and sources(result) == sources(alignment)
   claim every i, piece in result { keeps_shape(piece, alignment[i]) }
 
-  styles = styles_of(spelling_of(alignment), separators)
+  styles = styles_of(alignment, separators)
   var changed = List<Piece>(), read = 0
   for at, piece in alignment {
     invariant changed.size == at and sources(changed) == sources(alignment[..at])

@@ -2,7 +2,7 @@
 
 import translit { Pair }
 import unicode
-import ./helpers { as_written, best, pairs_of, with_rows, written_pairs }
+import ./helpers { as_written, best, pairs_of, style_of, with_rows, written_pairs }
 
 const katakana =
   "アンナ=Anna,マリア=Maria,マリナ=Marina,リナ=Rina,アリア=Aria,ナナ=Nana,マリア・アンナ=Maria Anna"
@@ -27,6 +27,11 @@ test "where a group takes in a whole word and the start of the next, the next de
   expect ["Anna de Luna", "Anna De Luna", "Anna DE luna", "Anna da Luna"].map(
     name => best(model, name)
   ) == ["Анна Луна", "Анна Луна", "Анна луна", "Анна да Луна"]
+}
+
+test "a house style sees the same words in the spelling" {
+  model = as_written(pairs_of("и=i,л=l,ь=',я=a,ли_ля=li la,ля_ли=la li,ли=li,ля=la"), "_")
+  expect model.suggest("ИЛЬЯ_Илья", style: style_of("'y"))[0].spelling == "ILYA Ilya"
 }
 
 const one_word_rows = "ana=ана,nina=нина,mina=мина,imam=имам,mani=мани,ami=ами,inam=инам"

@@ -151,10 +151,11 @@ test "each word of a spelling follows the word that it starts in" (rows: Rows, p
   if has_an_exact_row(name, pairs) { return }
   candidates = model.suggest(name) catch _ { return }
   for Candidate { alignment, .. } in candidates {
-    // Each character of the spelling, with the byte of the name at which its piece starts.
+    // Each character of the spelling, with the byte of the name that decides its capitals.
     var spelled = List<(Char, Size)>(), offset = 0
-    for piece in alignment {
-      spelled.extend(piece.target.chars.map(character => (character, offset)))
+    for at, piece in alignment {
+      deciding = offset + deciding_byte(piece, after: alignment[..at])
+      spelled.extend(piece.target.chars.map(character => (character, deciding)))
       offset += piece.source.size
     }
 
@@ -165,6 +166,23 @@ test "each word of a spelling follows the word that it starts in" (rows: Rows, p
       expect text == following(word_at(name, word[0].1), text)
     }
   }
+}
+
+// That's a piece's first byte, unless it takes in all that's left to spell of a word with no
+// letters so far, and goes on into another.
+fn deciding_byte(piece: Piece, after: [Piece]) -> Size {
+  (in_last_word, _) = unicode.split_suffix_where(piece.source, is_separator)
+  (earlier_words, _) = unicode.split_suffix_where(in_last_word, each => not is_separator(each))
+  if piece.source.chars.first() is some(first) and is_separator(first) { return earlier_words.size }
+  for earlier in after.reversed() {
+    (before_word, in_word) =
+      unicode.split_suffix_where(earlier.source, each => not is_separator(each))
+    if in_word.is_empty() { break }
+    if not earlier.target.is_empty() { return 0 }
+    if not before_word.is_empty() { break }
+  }
+
+  earlier_words.size
 }
 
 // The word that this byte is in, or else the next, or else the last.
