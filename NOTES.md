@@ -1,6 +1,7 @@
 # Notes
 
 ## Open questions about the spec
+- A word may be silent in every row but one that's padded or in the wrong script, as "ь" is beside a copied Игорь/Игорь. It then has a spelling alone, so rule 21 would have it spelled in "ь гора". But the other rows can spell that name, so rules 8 and 20 say that the row mustn't change it. Those two are kept, and the word is left out unless the name needs such rows anyway. Should rule 21 win instead?
 - A house style can make two candidates the same, as "ё" by "е" does with Пётр and Петр, and the ticket doesn't say what happens then. Rule 4 is kept: the first is offered, with its own count or share, and later candidates move up to fill the limit. Should it get the other's count or share too? It doesn't now, since the numbers would then disagree with the order.
 
 ## Rules that must always hold
@@ -33,6 +34,7 @@ With a house style, rules 2, 3, 8, 10, 14 and 15 are about the spellings before 
 And when names are taken as written, with or without a style:
 
 20. A row with white space at the start or end of either side is flagged, and doesn't change the spelling of another name that the other rows can spell.
+21. A word that has a spelling alone is never left out of a prediction, unless an unflagged row leaves out that same word, ignoring case. Rules 8 and 20 come first, as the open question says.
 
 ## Other rules
 - Of a name's several recorded spellings, the commonest comes first, and in a tie the earliest. The others follow it, ahead of any prediction.
@@ -59,7 +61,9 @@ When names are taken as written:
 - Beside any other word, a group with some of its letters, such as "y "→"й", fits only if it leaves the word as it's spelled alone, or the rows show that change. The exception is where a word of the name has no spelling alone, and may need the group.
 - Letters that a separator puts against a word, as " "→"as " does, are part of that word's ending or beginning in rule 15. With no white space, punctuation or separator among them, they go to the word before. Where they don't fit, the separator is spelled in another way, or else copied.
 - Rule 15 is judged on the first candidate. Where that keeps a group or a changed edge, the later candidates may have other endings or beginnings there.
-- A word is never spelled as nothing, unless it has no other spelling, or the rows show that change and it's beside a taught separator.
+- A row leaves out a word if its alignment spells that word as nothing, and its target has fewer words than its source. Even then, a new name only leaves it out beside a taught separator.
+- In rule 21, a word that's spelled with only white space or separators counts as left out, and so does one whose group belongs to the next word. A name is refused if one word could only be spelled by a group that loses another.
+- A recorded spelling of the whole name is offered as it is, even from a flagged row that leaves out a word.
 - A word of the spelling that starts in a separator follows the name's next word, or else its last.
 - A group counts as taking in a whole word if that word's earlier letters are all silent, so the next word decides the capitals there too.
 - Punctuation is Unicode's, so a separator that's spelled with a symbol such as "+" only divides the spelling's words if I named that too.

@@ -77,6 +77,8 @@ model.suggest("PETROV, Ivan")[0].spelling  // "ПЕТРОВ, Иван"
 
 The limits are that one row can't teach a custom, and two rows with the same quirk are taken for one. A change that's shown before a space isn't made before a hyphen. And with few one-word rows, many words will seem changed, so more is left to the search.
 
+**Words that are left out.** No prediction spells a word as nothing if it has a spelling alone, unless an unflagged row leaves out that same word, in any case. So rows that leave off a last "а" don't lose the "A" of "Ivan A Petrov", but Pedro de Luna/Педро Луна can give "Анна Луна" for "Anna de Luna". The limit is that a word stays silent if its only spelling is from a row with a stray space or in the wrong script, since those don't change a name that the others can spell.
+
 **Words that need a flagged row.** If your unflagged rows can't spell a name, flagged rows' pieces serve only those of its words that the unflagged rows can't spell alone. So if only a flagged row has a "W", "Molise" is spelled the same in "Molise Wang" as it is by itself.
 
 **Known words.** A word is known if it's the whole source of an unflagged row. In a longer name, every prediction gives it the spelling of one of those rows, and the first gives it the one that ranks first. Spellings recorded for the whole name still come before any prediction. `limit` and `beam_width` are for the whole name.

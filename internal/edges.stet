@@ -4,6 +4,7 @@
 import unicode
 import ./lettered { Lettered }
 import ./numbers { Positive }
+import ./owners
 import ./pieces { Piece, name_of, sources, spelling_of }
 import ./search { Speller }
 import ./separators { Separators, Span }
@@ -89,9 +90,7 @@ fn laid_out(alignment: [Piece], separators: Separators) -> Layout {
     (not_trailing, _) = unicode.split_suffix_where(piece.source, each => separators.has(each))
     if leading.size < piece.source.size {
       letters = Span { start: start + leading.size, end: start + not_trailing.size }
-      is_mixed = separators.are_in(piece.source)
-      own = if is_mixed { separators.without_breaks(piece.target) } else { piece.target }
-      layout.targets[letters.start] = beginning + own
+      layout.targets[letters.start] = beginning + separators.own_target(piece)
       if not beginning.is_empty() { layout.added[(letters.start, :beginning)] = beginning }
       (last_letters, beginning) = (letters, "")
       continue
@@ -181,6 +180,7 @@ pub type Changes {
   // The words after which a separator has letters that are neither its own nor the word's ending
   // alone, as in "St."/"Санкт". `Lettered` alone says where those may be used.
   abbreviations: Set<Text> = Set(),
+  left_out: Set<Text> = Set(),
 }
 
 // The alignments are those of the unflagged rows, in small letters, and the speller is theirs.
@@ -211,9 +211,11 @@ pub fn Changes.new(
 
     if words.is_empty() or only_joins(spelling_of(alignment), unchanged, separators) { continue }
     has_limited_letters = alignment.any(piece => lettered.is_limited(piece))
+    silent = left_out_by(alignment, separators)
     var shown = Set<Change>()
     for at, word in words {
       if unchanged[at].has(word.spelling()) { continue }
+      if silent.has(word.text) { changes.left_out.add(word.text) }
       if has_limited_letters and word.has_new_ending(unchanged[at]) {
         changes.abbreviations.add(word.text)
       }
@@ -255,6 +257,21 @@ fn only_joins(spelling: Str, words: [List<Text>], separators: Separators) -> Boo
 
   rests.any(rest => rest.is_empty())
 }
+
+// The words that a row spells as nothing. If its target has as many words as its source, that's
+// only the aligner's doing.
+fn left_out_by(alignment: [Piece], separators: Separators) -> Set<Text> {
+  (source, target) = (name_of(alignment), spelling_of(alignment))
+  if word_count(target, separators) >= word_count(source, separators) { return Set() }
+  words = owners.word_spellings(alignment, separators)
+  Set.of(words.filter(word => separators.is_blank(word.1)).map(word => word.0))
+}
+
+fn word_count(text: Str, separators: Separators) -> Int {
+  unicode.split_where(text, each => separators.is_break(each)).count(word => not word.is_empty())
+}
+
+pub fn Changes.leave_out(self, word: Str) -> Bool { @left_out.has(word) }
 
 // Whether the separator after the word gives it letters that none of these spellings ends with.
 fn Word.has_new_ending(self, spellings: [Text]) -> Bool {

@@ -16,7 +16,8 @@ import ./combinations { Combination }
 import ./edges { Changes, Edge, Side, Word }
 import ./lettered { Lettered }
 import ./numbers { Positive }
-import ./pieces { Piece, sources }
+import ./owners
+import ./pieces { Piece, sources, spelling_of }
 import ./search { Found, Setting, Speller, Stuck }
 import ./separators { Separators, Span, word_before }
 
@@ -28,6 +29,9 @@ data Part { span: Span, ways: List<Way> }
 
 // A word that has to get one of these spellings, which are ranked.
 pub data KnownWord { span: Span, spellings: List<Draft> }
+
+// The rank of the speller of every row that's neither in the wrong script nor padded.
+const placed_rank = 1
 
 pub type Name {
   pub readonly text: Str,
@@ -252,20 +256,27 @@ fn Name.add_taught(
   claim if succeeds { @are_parts(parts, stretch.span.end) }
   decreases 2 * passes_left
 
-  part = @searched(stretch, width)
+  if stretch.span.start == stretch.span.end { return }
+  found = @searched(stretch, width)
+  first = found.ways[0]
   cuts = if passes_left == 0 {
     List<Cut>()
   } else {
     @cuts(
       stretch.span,
-      part.ways[0].draft.map(each => each.piece),
+      first.draft.map(each => each.piece),
+      @lost_words(first.draft, width),
       width,
       is_last_pass: passes_left == 1,
     )
   }
 
   if cuts.is_empty() {
-    parts.push(part)
+    // All of them lose a word only at too low a rank, or in a group that another word needs.
+    var whole = found.ways
+    whole.retain(way => @lost_words(way.draft, width).is_empty())
+    if whole.is_empty() { fail Stuck { offset: stretch.span.start } }
+    parts.push(Part { span: stretch.span, ways: whole })
     return
   }
 
@@ -284,15 +295,40 @@ fn Name.add_taught(
   @add_parts(edit parts, rest, width, passes_left - 1)
 }
 
+// Returns the words that the draft spells as nothing, though they have a spelling alone and no row
+// leaves them out.
+fn Name.lost_words(self, draft: [Drafted], width: Positive) -> Set<Text> {
+  var lost = Set<Text>()
+  is_one_word = @words.first() == Span { start: 0, end: @text.size }
+  if is_one_word or not draft.any(each => @may_lose_word(each.piece)) { return lost }
+
+  // Rows that are set aside have no say in a name that the others can spell.
+  spellers = @spellers.first_items(max(@top_rank, placed_rank) + 1)
+  for (word, spelled) in owners.word_spellings(draft.map(each => each.piece), @separators) {
+    if not @separators.is_blank(spelled) or @changes.leave_out(word) { continue }
+    alone = spellers.filter_map(speller => edges.spelled_alone(word, speller, width)).first()
+      else continue
+    if spelled.is_empty() or not @separators.is_blank(spelling_of(alone)) { lost.add(word) }
+  }
+
+  lost
+}
+
+fn Name.may_lose_word(self, piece: Piece) -> Bool {
+  not @separators.are_all_of(piece.source)
+    and (@separators.is_blank(piece.target) or @separators.are_in(piece.source))
+}
+
 // The byte of the name at which a word is to begin or end as a whole name does.
 data Cut { offset: Size, side: Side, word: Neighbor }
 
 // Given the likeliest alignment of a span, returns a cut for each edge of a word in it, but for
-// those where the rows bear that alignment out.
+// those where the rows bear that alignment out. Nothing bears out a word that it has lost.
 fn Name.cuts(
   self,
   span: Span,
   alignment: [Piece],
+  lost: Set<Text>,
   width: Positive,
   is_last_pass: Bool,
 ) -> List<Cut> {
@@ -320,8 +356,9 @@ fn Name.cuts(
         span.start + if i == 0 { word.span.start } else { word.offset_of(word.edges[i - 1]) },
       )
 
-      if edge.is_in_group and needs_groups { continue }
-      if not is_last_pass and @stands(word, edge, alone) { continue }
+      may_stay =
+        (edge.is_in_group and needs_groups) or (not is_last_pass and @stands(word, edge, alone))
+      if may_stay and not lost.has(word.text) { continue }
       offset = span.start + word.offset_of(edge)
       cuts.push(Cut { offset, side: edge.side, word: Neighbor { pieces: alone, is_known: false } })
     }

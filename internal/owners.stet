@@ -1,6 +1,6 @@
 // Says which word of a name each piece of its alignment spells.
 
-import ./pieces { Piece }
+import ./pieces { Piece, name_of }
 import ./separators { Separators }
 
 // Returns the number of each piece's word, counting from 0. That's the word in which the piece
@@ -26,4 +26,18 @@ pub fn owners(alignment: [Piece], separators: Separators) -> List<Size> {
   }
 
   owners
+}
+
+// Returns each of the name's words with what its own pieces spell, apart from any separator's.
+pub fn word_spellings(alignment: [Piece], separators: Separators) -> List<(Text, Text)> {
+  var spelled = Map<Size, Text>()
+  for at, owner in owners(alignment, separators) {
+    piece = alignment[at]
+    if separators.are_all_of(piece.source) { continue }
+    spelled.get_or_insert(owner, "").add(separators.own_target(piece))
+  }
+
+  name = name_of(alignment)
+  spans = separators.words(name)
+  List.filled_by(spans.size, at => (name[spans[at].start..spans[at].end], spelled.get(at) else ""))
 }

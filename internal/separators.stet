@@ -27,6 +27,16 @@ pub fn Separators.without_breaks(self, spelling: Str) -> Text {
   Text.from_chars(spelling.chars.filter(character => not @is_break(character)))
 }
 
+// The target of a piece with letters, less any break that's for a separator in its group.
+pub fn Separators.own_target(self, piece: Piece) -> Text {
+  if @are_in(piece.source) { @without_breaks(piece.target) } else { piece.target }
+}
+
+// Whether a reader would find no word in this spelling.
+pub fn Separators.is_blank(self, spelling: Str) -> Bool {
+  spelling.chars.all(character => @has(character) or character.is_space())
+}
+
 // Whether the piece is marked as copied, and is nothing but a separator that stands for itself.
 pub spec fn Separators.is_copy(self, piece: Piece) -> Bool {
   piece.is_copied and piece.target == piece.source and @are_all_of(piece.source)

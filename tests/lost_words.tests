@@ -7,11 +7,30 @@ const without_last_a = "Anna Maria=Анн Мария,Marina Popova=Марин П
 
 test "rows that leave off a last letter don't leave out a whole word" {
   model = with_rows(without_last_a)
-  expect ["Ivan A Petrov", "A Petrov", "Karina Petrov"].map(name => best(model, name))
-    == ["Иван А Петров", "А Петров", "Карин Петров"]
+  expect ["Ivan A Petrov", "A Petrov", "Karina Petrov", "Ivan Ha Petrov"].map(
+    name => best(model, name)
+  ) == ["Иван А Петров", "А Петров", "Карин Петров", "Иван Ха Петров"]
   for candidate in model.suggest("Ivan Ha Petrov", 32) {
     expect candidate.spelling.words().count() == 3
   }
+}
+
+test "a word that the rows leave out is still left out, in any case" {
+  model = with_rows("Maria de Molina=Мария Молина,Ivan de Soto=Иван Сото,Pedro de Luna=Педро Луна")
+  expect best(model, each("Anna de Luna", "Anna DE Luna")) == "Анна Луна"
+}
+
+test "a name of many short words keeps them all" {
+  found = best(with_rows(without_last_a), List.filled(300, "A").join(" "))
+  expect found == List.filled(300, "А").join(" ")
+}
+
+const soft_signs = "ольга=olga,игорь=igor,лора=lora,лань=lan,гать=gat,гладь=glad,тина=tina"
+
+test "a silent word gets a doubtful row's letters, but not a copied or a padded row's" {
+  expect best(as_written(pairs_of("{soft_signs},ьь=yy")), "ь гора") == "y gora"
+  row = each("ьь=ьь", "ьь=yy ")
+  expect best(as_written(pairs_of("{soft_signs},{row}")), "ь гора") == " gora"
 }
 
 // "h" is often silent, and "x" always is, but for one flagged row.
