@@ -317,7 +317,7 @@ fn aligned_examples(
   prove has_no_repeats(placed_pairs) and has_no_repeats(misplaced_pairs)
   placed = aligner.align(placed_pairs, options.max_group, options.rounds)
   apart = aligner.align(wrong_pairs, options.max_group, options.rounds)
-    + aligner.align(padded_pairs, options.max_group, options.rounds)
+    + aligned_among(padded_pairs, placed_pairs, options)
   (distinct_pairs, alignments) = (placed_pairs + misplaced_pairs, placed + apart)
 
   prove has_no_repeats(distinct_pairs)
@@ -343,6 +343,24 @@ fn aligned_examples(
   prove every example in examples { example.has_its_rows(pairs) }
   prove examples.all_distinct(example => example.first_row())
   examples.sorted_by(example => example.rows[0])
+}
+
+// This many pairs are enough to show what most letters mean, and are soon aligned again.
+const enough_company = 1_000
+
+// Aligns some pairs with the help of others. A few by themselves would be cut up anyhow.
+fn aligned_among(pairs: [Pair], others: [Pair], options: Options) -> List<List<Piece>> {
+  proved require every pair in pairs { not pair.source.is_empty() }
+  proved require every pair in others { not pair.source.is_empty() }
+  claim result.size == pairs.size
+  claim every i, pair in pairs { covers(result[i], pair.source, pair.target) }
+  claim every alignment in result {
+    every piece in alignment { not piece.source.is_empty() and not piece.is_copied }
+  }
+
+  if pairs.is_empty() { return [] }
+  together = pairs + others.first_items(enough_company)
+  aligner.align(together, options.max_group, options.rounds)[..pairs.size]
 }
 
 fn rows_by_pair(pairs: [Pair]) -> Map<Pair, List<Size>> {

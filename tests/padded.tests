@@ -37,6 +37,7 @@ test "a space before a source or after a target is flagged too" {
 
 test "a padded row's pieces are a last resort" {
   expect best(with_rows("Q =К ,Qa =Ка "), "Iraq Petrov") == "Ирак Петров"
+  expect best(with_rows(each("Jana =Джана", "Jana=Джана ")), "Anna Jonas") == "Анна Джонас"
 
   // That's after those of a row in the wrong script.
   expect best(with_rows("Wang=Wang,W =В "), "Wanda") == "Wанда"
