@@ -57,10 +57,17 @@ fn main() {
   })
 
   natalia = ["Наталья", "Наталия"].map(target => Pair { source: "Natalia", target })
-  written = translit.learn(pairs + full_names + natalia, Options { names: :as_written(" -") })
+  flagged = [Pair { source: "wow", target: "wow" }, Pair { source: "qoq ", target: "кок" }]
+  written =
+    translit.learn(pairs + full_names + natalia + flagged, Options { names: :as_written(" -") })
   for separator in [" ", "-"] {
     spell_words(written, List.filled(2_000, "Natalia").join(separator))
     spell_words(written, List.filled_by(2_000, _ => drawn_pair(edit rng, 8).source).join(separator))
+
+    // Some of these words need a copied row, and some a padded one.
+    endings = ["", "w", "q"]
+    words = List.filled_by(2_000, i => drawn_pair(edit rng, 7).source + endings[i % 3])
+    spell_words(written, words.join(separator))
   }
 }
 
