@@ -2,7 +2,6 @@
 
 ## Open questions about the spec
 - A word may be silent in every row but one that's padded or in the wrong script, as "ь" is beside a copied Игорь/Игорь. It then has a spelling alone, so rule 21 would have it spelled in "ь гора". But the other rows can spell that name, so rules 8 and 20 say that the row mustn't change it. Those two are kept, and the word is left out unless the name needs such rows anyway. Should rule 21 win instead?
-- A house style can make two candidates the same, as "ё" by "е" does with Пётр and Петр, and the ticket doesn't say what happens then. Rule 4 is kept: the first is offered, with its own count or share, and later candidates move up to fill the limit. Should it get the other's count or share too? It doesn't now, since the numbers would then disagree with the order.
 
 ## Rules that must always hold
 1. An alignment accounts for every character of the name and of the spelling, once and in order.
@@ -28,7 +27,7 @@ With a house style, rules 2, 3, 8, 10, 14 and 15 are about the spellings before 
 
 16. A style changes only the characters that I listed. When names are taken as written, that's in either case, and never a separator that I named.
 17. A style never changes whether a name is refused, or why.
-18. The replacements are made in every spelling and its alignment, once at most for each character. The candidates keep their order, and a recorded one still counts as recorded. Where two become the same, only the first is offered, as rule 4 says.
+18. The replacements are made in every spelling and its alignment, once at most for each character. The candidates keep their order, and a recorded one still counts as recorded. Where two become the same, only the first is offered, as rule 4 says, and it doesn't get the other's count or share.
 19. A style is for one request, and doesn't change the model.
 
 And when names are taken as written, with or without a style:

@@ -169,13 +169,13 @@ The first five lists below are for exact names with no house style. Less is prov
 **Names as they're written**
 
 These points rely on two jobs that are only tested: turning letters into small ones, and reading your list of separators.
-- The two points under Learning hold for the pairs in small letters. Those pairs count as in the wrong script exactly when the rule says so.
+- The two points under Learning hold for the pairs in small letters. A pair with white space at the start or end of a side is set aside with a fit below zero. The rest count as in the wrong script exactly when the rule says so of them alone. Finding the white space is only tested.
 - A candidate's alignment covers the name exactly as you typed it and the spelling exactly as you get it. No spelling is empty, and a piece that's marked as copied is the same on both sides.
 - The search uses only learned pieces, and named separators that it marks as copied. That you get those same letters, with just their capitals changed, is only tested.
 - No two candidates differ only in case. There are from 1 to `limit` of them, and at most `beam_width` are predictions.
 - A name fails with `:unseen` exactly when it has a character that's no separator and that no training name had in any case, and the failure lists just those, as you typed them.
 - `:only_in_groups` gives one of the name's characters as you typed it, and its index in the whole name. That it's the one at fault is only tested, and so is that a name which can be spelled isn't refused.
-- Each suspect is one of your pairs as you wrote it, with all of its rows and an alignment that covers it. Their fits are below the threshold, and the worst comes first. That no suspect is left out, even a row in the wrong script, is only tested.
+- Each suspect is one of your pairs as you wrote it, with all of its rows and an alignment that covers it. Their fits are below the threshold, and the worst comes first. That no suspect is left out, even a row in the wrong script or with a stray space, is only tested.
 
 **House styles**
 - A style never changes whether a name is refused, or why, for exact names or names as they're written.
@@ -186,7 +186,8 @@ These points rely on two jobs that are only tested: turning letters into small o
 ## What's only tested
 - With a house style: the order of the later candidates, and that only repeats are left out. For names as they're written, also which characters are replaced and in what case, and that the first candidate and each `basis` are kept. These are tried on generated lists and styles, against a plain version of the rules.
 - For names as they're written: that a training name gets its recorded spellings first and in order, that known words keep their spellings, the capitals, and that case changes nothing else. Also that a separator is copied only where it isn't taught and never gets a name refused, that it only turns into letters where the rule allows, and that flagged pieces are a last resort. Most of these are tried on generated lists, against plain versions of the rules.
-- That a word beside a taught separator is spelled as it is alone, on generated lists whose full names show no change or that have just one. That several rows' changes are followed is tested on examples, and so is that a word beside a copied separator is spelled as it is alone.
+- That a word beside a taught separator is spelled as it is alone, on generated lists whose full names show no change or that have just one. That several rows' changes are followed is tested on examples.
+- That a row with a stray space changes nothing for the others, that no word is left out unless a row leaves it out, and that flagged rows' pieces serve only the words that need them, with each word beside a copied separator as it is alone. These are tried on generated lists or names.
 - That the learned groups and the predictions are good, and that mistakes get a low fit and don't spoil similar names. The tests use a made-up custom of spelling with planted mistakes, and the demo's names.
 - That wrong rows are found in lists that don't meet the conditions above, that the other rows are learned just as they would be alone, and that the ordinary fit doesn't flag good rows for sharing characters. The tests spoil the demo's names in four scripts, two of them with many rare characters.
 - That pairs with the same source or target don't bear each other out, and that a kept character is learned as itself and doesn't count against a good pair.
