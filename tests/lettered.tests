@@ -2,7 +2,7 @@
 
 import translit { Model, Pair, Piece }
 import unicode
-import ./helpers { as_written, best, copied_in, flagged, pairs_of, unflagged, with_rows }
+import ./helpers { as_written, best, copied_in, flagged, pairs_of, shown, unflagged, with_rows }
 import ./lettered_rule { Use, is_taught, uses_in, uses_in_rows }
 
 const petersburg = "St. Petersburg=Санкт-Петербург"
@@ -106,7 +106,23 @@ test "a separator only turns into letters after a word where rows have it, or if
   }
 }
 
-test "where the letters are taught, the separator isn't copied" (
+// Whether the piece can't give a word an edge that the rows don't show. That's so if it has no
+// letter at either end, or two rows just add its letters to a recorded word.
+fn fits_any_word(piece: Piece, model: Model) -> Bool {
+  target = piece.target.char_list()
+  if target.last() is some(last) and unicode.is_letter(last) and not target.all(unicode.is_letter) {
+    return false
+  }
+
+  if not target.first_items(1).any(unicode.is_letter) { return true }
+  starts = ["a→а n→н n→н a→а", "i→и v→в a→а n→н"].map(word => "{word} {piece} ")
+  rows = unflagged(model).map(example => unicode.lower(shown(example.alignment)))
+  Set.of(rows).count(row => starts.any(start => {
+    row.strip_prefix(start) is some(rest) and rest.first_chars(1).chars.any(unicode.is_letter)
+  })) >= 2
+}
+
+test "where the letters are taught and fit, the separator isn't copied" (
   rows: Rows,
   name: Links,
   last: Word,
@@ -118,9 +134,15 @@ test "where the letters are taught, the separator isn't copied" (
   taught = uses_in_rows(model)
   for copied in uses_in(model.suggest(typed)[0].alignment).filter(use => use.piece.is_copied) {
     for Use { piece, .. } in taught.filter(use => use.piece.source == copied.piece.source) {
-      expect not is_taught(Use { piece, word: copied.word }, taught)
+      expect not (is_taught(Use { piece, word: copied.word }, taught)
+        and fits_any_word(piece, model))
     }
   }
+}
+
+test "letters that follow three words don't fit elsewhere, if only one row just adds them" {
+  rows = "anna .anna=анна ованна,st. ivan=сантовииван,ivan.st=ивановсант"
+  expect copied_in(as_written(pairs_of("{one_word_rows},{rows}"), " .—"), ".st") == "."
 }
 
 test "the word that counts is the nearest one before the separator" {
