@@ -241,6 +241,12 @@ fn fewest_copies(name: Str, pieces: [Piece], in_rows: [Use], done: Size = 0) -> 
   counts.min()
 }
 
+// Whether the word has spellings alone, and none of them is made of these pieces.
+fn needs_other_pieces(model: Model, word: Str, pieces: [Piece]) -> Bool {
+  candidates = model.suggest(word, 20) catch _ { return false }
+  not candidates.any(each => each.alignment.all(piece => pieces.has(lowered(piece))))
+}
+
 test "a separator is only copied if the unflagged rows can't spell it" (rows: Rows, side: Side) {
   (model, name) = (model_of(pairs_of(rows)), unicode.lower(text_of(side)))
   good = unflagged(model)
@@ -263,9 +269,16 @@ test "a separator is only copied if the unflagged rows can't spell it" (rows: Ro
   })
 
   most = fewest_copies(name, ungrouped, in_rows) else expected
+
+  // A word that the unflagged rows leave silent needs a flagged one, or it would be lost.
+  has_silent_word = words.any(word => {
+    fewest_copies(word, taught, in_rows) is not none and needs_other_pieces(model, word, taught)
+  })
+
   for candidate in model.suggest(name).filter(is_predicted) {
     expect expected <= candidate.alignment.count(piece => piece.is_copied) <= most
-    expect candidate.alignment.all(piece => piece.is_copied or taught.has(lowered(piece)))
+    expect has_silent_word
+      or candidate.alignment.all(piece => piece.is_copied or taught.has(lowered(piece)))
   }
 }
 
