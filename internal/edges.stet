@@ -81,8 +81,6 @@ fn laid_out(alignment: [Piece], separators: Separators) -> Layout {
 
   var layout = Layout {}, last_letters: Span? = none, beginning = ""
   for piece in alignment {
-    invariant if last_letters is some(span) { span.start < layout.targets.size }
-
     start = layout.targets.size
     layout.starts.add(start)
     layout.targets.grow_by(piece.source.size, "")

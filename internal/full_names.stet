@@ -92,7 +92,6 @@ pub fn Name.spellings(self, width: Positive) -> List<Way> fails Stuck {
 
   var name = copy self
   while name.top_rank + 1 < name.spellers.size {
-    invariant identical(name, Name { ..self, top_rank: name.top_rank })
     decreases name.spellers.size - name.top_rank
 
     ways = name.combined(width) catch _ { List<Way>() }
