@@ -1,5 +1,5 @@
 // Finds the endings and beginnings that the rows give words beside a separator, where those differ
-// from the ones that the words have alone.
+// from the ones that the words have alone, and the words that the rows leave out.
 
 import unicode
 import ./lettered { Lettered }
@@ -178,6 +178,7 @@ pub type Changes {
   // The words after which a separator has letters that are neither its own nor the word's ending
   // alone, as in "St."/"Санкт". `Lettered` alone says where those may be used.
   abbreviations: Set<Text> = Set(),
+  // The words that a new name may spell as nothing.
   left_out: Set<Text> = Set(),
 }
 

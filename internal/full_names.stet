@@ -38,7 +38,7 @@ pub type Name {
   words: List<Span>,
   known: List<KnownWord>,
   pub readonly separators: read Separators,
-  // Each of these has the pieces of more rows than the one before. A speller's rank is its index.
+  // Each of these has all the pieces of the one before. A speller's rank is its index.
   pub readonly spellers: List<read Speller>,
   // The highest rank that a word may have.
   top_rank: Size = 0,
