@@ -1,0 +1,69 @@
+// Tests of rows whose target lacks a word of the source, when names are taken as written.
+
+import translit { Model }
+import ./helpers { best, copied_in, flagged, pairs_of, with_rows, written_pairs }
+
+fn is_recorded(model: Model, name: Str, spelling: Str) -> Bool {
+  first = model.suggest(name)[0]
+  first.spelling == spelling and first.basis == :recorded(1)
+}
+
+const mr_popov = "Mr. Ivan Popov=Иван Попов"
+
+test "a row that lacks a title is flagged, and puts no stray letter on other names" {
+  model = with_rows(mr_popov)
+  expect best(model, "Mr. Oleg Orlov") == "Мр. Олег Орлов"
+  expect best(model, "Mr. Arseny Tarkovsky") == "Мр. Арсений Тарковский"
+  expect copied_in(model, each("Mr. Oleg Orlov", "Mr. Arseny Tarkovsky")) == ".  "
+  expect flagged(model) == [61, 121, 155]
+  expect is_recorded(model, "Mr. Ivan Popov", "Иван Попов")
+}
+
+test "the word may be at either end, and in any case" {
+  model = with_rows("Anna Akhmatova Sr.=Анна Ахматова,MR. POPOV=Попов")
+  expect best(model, "Oleg Lebedev Sr.") == "Олег Лебедев Ср."
+  expect best(model, "Mr. Orlov") == "Мр. Орлов"
+  expect flagged(model) == [61, 121, 155, 156]
+}
+
+test "the row's other words needn't be recorded" {
+  model = with_rows("Pedro van Luna=Педро Луна")
+  expect best(model, "Anna van Luna") == "Анна ван Луна" and best(model, "Pedro") == "Педро"
+  expect flagged(model) == [61, 121, 155]
+}
+
+test "rows that lack the same word don't bear each other out" {
+  model = with_rows("Omsk Oblast=Омск,Tomsk Oblast=Томск,Kursk Oblast=Курск")
+  expect ["Omsk", "Tomsk", "Pskov Oblast"].map(name => best(model, name))
+    == ["Омск", "Томск", "Псков Област"]
+  expect flagged(model) == [61, 121, 155, 156, 157]
+  expect is_recorded(model, "Omsk Oblast", "Омск")
+}
+
+test "a new name keeps a word that such rows lack" {
+  model = with_rows("Maria de Molina=Мария Молина,Ivan de Soto=Иван Сото,Pedro de Luna=Педро Луна")
+  expect ["Anna de Luna", "Anna De Luna", "Anna da Luna"].map(name => best(model, name))
+    == ["Анна де Луна", "Анна Де Луна", "Анна да Луна"]
+  expect flagged(model) == [61, 121, 155, 156, 157]
+}
+
+test "a word that needs such a row's pieces leaves the other words whole" {
+  model = with_rows("Ivan Petrov Jr.=Иван Петров")
+  expect best(model, "Oleg Orlov Jr.").starts_with("Олег Орлов ")
+  expect flagged(model) == [61, 121, 155]
+  expect is_recorded(model, "Ivan Petrov Jr.", "Иван Петров")
+}
+
+test "a row that joins its words or spells one out lacks none" {
+  (row, name, spelling) = each(
+    ("De Niro=Дениро", "De Nora", "Денора"),
+    ("Dr. Ivanov=Доктор Иванов", "Dr. Petrov", "Доктор Петров"),
+  )
+
+  model = with_rows(row)
+  expect flagged(model) == [61, 121] and best(model, name) == spelling
+}
+
+test "exact names have no words to lack" {
+  expect not flagged(translit.learn(written_pairs() + pairs_of(mr_popov))).has(155)
+}
