@@ -1,7 +1,7 @@
 # Notes
 
 ## Open questions about the spec
-- A word may be silent in every row but one that's padded or in the wrong script, as "ь" is beside a copied Игорь/Игорь. It then has a spelling alone, so rule 21 would have it spelled in "ь гора". But the other rows can spell that name, so rules 8 and 20 say that the row mustn't change it. Those two are kept, and the word is left out unless the name needs such rows anyway. Should rule 21 win instead?
+None.
 
 ## Rules that must always hold
 1. An alignment accounts for every character of the name and of the spelling, once and in order.
@@ -33,7 +33,8 @@ With a house style, rules 2, 3, 8, 10, 14 and 15 are about the spellings before 
 And when names are taken as written, with or without a style:
 
 20. A row with white space at the start or end of either side is flagged, and doesn't change the spelling of another name that the other rows can spell.
-21. A word that has a spelling alone is never left out of a prediction, unless an unflagged row leaves out that same word, ignoring case. Rules 8 and 20 come first, as the open question says.
+21. A word that has a spelling alone is never left out of a prediction, unless an unflagged row leaves out that same word, ignoring case. Rules 8, 20 and 22 come first.
+22. A row that lacks a word, as README.md defines it, is flagged, and doesn't change the spelling of another name that the other rows can spell. It still comes first for its own name.
 
 ## Other rules
 - Of a name's several recorded spellings, the commonest comes first, and in a tie the earliest. The others follow it, ahead of any prediction.

@@ -22,6 +22,7 @@ import ./internal/fit
 import ./internal/full_names { KnownWord, Name, Way }
 import ./internal/house_style { HouseStyle }
 import ./internal/kept { Kept }
+import ./internal/lacking_words { are_learnable }
 import ./internal/letter_case { folded, folded_char, folded_pair }
 import ./internal/lettered { Lettered }
 import ./internal/lists { different, has_no_repeats }
@@ -61,7 +62,8 @@ pub data Example {
   // How well the other pairs bear the alignment out, in bits for each character. Below zero, the
   // two spellings are likelier to be unrelated than to be the same name. Nothing bears out a pair
   // that's in the wrong script, so its fit is below zero and all of its pieces are odd. If names
-  // are taken as written, the same goes for one with white space at the start or the end of a side.
+  // are taken as written, the same goes for one with white space at the start or the end of a side,
+  // and for one whose target lacks a word.
   // Two pairs with the same source or the same target don't bear each other out.
   fit: F64,
   // The pieces that count against it, since the other pairs use them less often than chance would.
@@ -74,17 +76,20 @@ const break_even = 0.0
 pub type Model {
   // This is there if names are taken as written. All the other fields are then of folded pairs.
   written: Written?,
-  // The pairs that were given, and those of them that are in the wrong script or padded.
+  // The pairs that were given, those of them that are set aside (in the wrong script, padded or
+  // lacking a word), and those that lack a word.
   pairs: ProofOnly<List<Pair>>,
   misplaced: ProofOnly<Set<Pair>>,
+  lacking: ProofOnly<Set<Pair>>,
   // The examples of each name, with the most often recorded first.
   examples: Map<Text, List<Example>>,
   // The characters of those names.
   alphabet: Set<Char>,
   speller: Speller,
-  // If some pairs are padded, this has only the other pairs' pieces.
-  unpadded_speller: Speller?,
-  // If some pairs are in the wrong script or padded, this has only the other pairs' pieces.
+  // These do without the padded pairs and those that lack a word, and then without just the latter.
+  // Each is only there if it has fewer pairs than the next, or than `speller`.
+  fallback_spellers: List<Speller>,
+  // If some pairs are set aside, this has only the other pairs' pieces.
   placed_speller: Speller?,
   // This has only the pieces of the pairs that aren't flagged.
   trusted_speller: Speller,
@@ -102,8 +107,8 @@ pub type Model {
   claim if @placed_speller is some(placed) {
     every piece in placed.pieces { @speller.pieces.has(piece) }
   }
-  claim if @unpadded_speller is some(unpadded) {
-    every piece in unpadded.pieces { @speller.pieces.has(piece) }
+  claim every fallback in @fallback_spellers {
+    every piece in fallback.pieces { @speller.pieces.has(piece) }
   }
   claim every piece: Piece {
     (@placed_speller else @speller).pieces.has(piece) == is_placed(piece, @examples, @misplaced)
@@ -177,14 +182,17 @@ pub spec fn Model.has_learned(self, pairs: [Pair]) -> Bool {
     })
     and (every pair in pairs { @has_example_of(pair) })
     and (every piece in @correspondences() { @learned_from(pairs, piece) })
+    and (every pair in pairs { not @lacks_a_word(pair) or @has_fewer_words_in_target(pair) })
     and every pair in pairs {
       if @is_exact() {
         @is_in_wrong_script(pair) == script_rule.is_misplaced(pair, different(pairs))
-      } else if pair.is_padded() {
+      } else if pair.is_padded() or @lacks_a_word(pair) {
         @is_set_aside(pair)
       } else {
-        @is_in_wrong_script(pair)
-          == script_rule.is_misplaced(pair, different(pairs.filter(each => not each.is_padded())))
+        @is_in_wrong_script(pair) == script_rule.is_misplaced(
+          pair,
+          different(pairs.filter(each => not each.is_padded() and not @lacks_a_word(each))),
+        )
       }
     }
 }
@@ -201,28 +209,50 @@ fn learned(pairs: [Pair], options: Options, take written: Written?) -> Model {
     Set.of(pairs.filter(pair => pair.is_padded()))
   }
 
+  // A word that isn't in the target would be given its neighbors' letters.
+  lacking_rows = if written is some(given) {
+    rows_that_lack_a_word(pairs, given.separators, options)
+  } else {
+    Alignments()
+  }
+
+  lacking = Set.of(lacking_rows.keys())
   voters = if written is none {
     once_each(pairs)
   } else {
-    once_each(pairs.filter(each => not each.is_padded()))
+    once_each(pairs.filter(each => not each.is_padded() and not lacking.has(each)))
   }
 
-  misplaced = scripts.misplaced(voters).union(padded)
-  model_of(pairs, misplaced, padded, aligned_examples(pairs, misplaced, padded, options), written)
+  misplaced = scripts.misplaced(voters).union(padded).union(lacking)
+  examples = aligned_examples(pairs, misplaced, padded, lacking_rows, options)
+  model = model_of(pairs, misplaced, padded, lacking, examples, written)
+  prove every pair in lacking { model.has_fewer_words_in_target(pair) }
+  prove pairs.filter(each => not each.is_padded() and not lacking.has(each))
+    == pairs.filter(each => not each.is_padded() and not model.lacks_a_word(each))
+  proof model.knows_its_usual_pairs()
+  prove every pair in pairs {
+    if not padded.has(pair) and not lacking.has(pair) {
+      model.is_in_wrong_script(pair) == script_rule.is_misplaced(pair, voters)
+    }
+  }
+
+  model
 }
 
 fn model_of(
   pairs: [Pair],
   misplaced: Set<Pair>,
   padded: Set<Pair>,
+  lacking: Set<Pair>,
   examples: [Example],
   take written: Written?,
 ) -> Model {
   proved require are_examples_of(pairs, misplaced, examples)
   proved require every pair in padded { misplaced.has(pair) }
+  proved require every pair in lacking { misplaced.has(pair) }
   proved require if written is some(given) { given.has_variants_of(pairs) }
   claim result.pairs == pairs and identical(result.misplaced, misplaced)
-  claim identical(result.written, old written)
+  claim identical(result.lacking, lacking) and identical(result.written, old written)
   claim every character: Char {
     result.has_seen(character) == any pair in pairs { pair.source.char_list().has(character) }
   }
@@ -259,18 +289,26 @@ fn model_of(
   lettered = Lettered(alignments, separators)
   doubtful = placed.filter(example => example.fit < break_even).map(example => example.alignment)
   changes = Changes(alignments, doubtful, separators, trusted_speller, lettered)
+  var fallback_spellers = List<Speller>()
+  if not padded.is_empty() {
+    others = examples.filter(each => not padded.has(each.pair) and not lacking.has(each.pair))
+    fallback_spellers.push(Speller(pieces_of(others), alignments))
+  }
+
+  if not lacking.is_empty() {
+    others = examples.filter(each => not lacking.has(each.pair))
+    fallback_spellers.push(Speller(pieces_of(others), alignments))
+  }
+
   Model {
     written,
     pairs: proof_only(pairs),
     misplaced: proof_only(misplaced),
+    lacking: proof_only(lacking),
     examples: named,
     alphabet,
     speller: Speller(pieces_of(examples), alignments),
-    unpadded_speller: if padded.is_empty() {
-      none
-    } else {
-      Speller(pieces_of(examples.filter(example => not padded.has(example.pair))), alignments)
-    },
+    fallback_spellers,
     placed_speller: if misplaced.is_empty() {
       none
     } else {
@@ -301,23 +339,21 @@ fn aligned_examples(
   pairs: [Pair],
   misplaced: Set<Pair>,
   padded: Set<Pair>,
+  lacking_rows: Alignments,
   options: Options,
 ) -> List<Example> {
   proved require every pair in pairs { not pair.source.is_empty() and not pair.target.is_empty() }
+  proved require are_alignments(lacking_rows)
   claim are_examples_of(pairs, misplaced, result)
 
   rows = rows_by_pair(pairs)
 
-  // Pairs in the wrong script are aligned apart, so that they have no say in what the others mean.
-  // Padded pairs have none in what those mean either.
+  // Pairs that are set aside are aligned apart, so that they have no say in what the others mean.
   placed_pairs = rows.keys().filter(pair => not misplaced.has(pair))
-  wrong_pairs = rows.keys().filter(pair => misplaced.has(pair) and not padded.has(pair))
-  padded_pairs = rows.keys().filter(pair => misplaced.has(pair) and padded.has(pair))
-  misplaced_pairs = wrong_pairs + padded_pairs
+  misplaced_pairs = rows.keys().filter(pair => misplaced.has(pair))
   prove has_no_repeats(placed_pairs) and has_no_repeats(misplaced_pairs)
   placed = aligner.align(placed_pairs, options.max_group, options.rounds)
-  apart = aligner.align(wrong_pairs, options.max_group, options.rounds)
-    + aligned_among(padded_pairs, placed_pairs, options)
+  apart = aligned_apart(misplaced_pairs, padded, lacking_rows, placed_pairs, options)
   (distinct_pairs, alignments) = (placed_pairs + misplaced_pairs, placed + apart)
 
   prove has_no_repeats(distinct_pairs)
@@ -343,6 +379,57 @@ fn aligned_examples(
   prove every example in examples { example.has_its_rows(pairs) }
   prove examples.all_distinct(example => example.first_row())
   examples.sorted_by(example => example.rows[0])
+}
+
+// Aligns the pairs that are set aside. Those that lack a word come aligned, and padded ones have no
+// say in what those in the wrong script mean.
+fn aligned_apart(
+  pairs: [Pair],
+  padded: Set<Pair>,
+  lacking_rows: Alignments,
+  placed: [Pair],
+  options: Options,
+) -> List<List<Piece>> {
+  proved require every pair in pairs { not pair.source.is_empty() }
+  proved require every pair in placed { not pair.source.is_empty() }
+  proved require are_alignments(lacking_rows)
+  claim result.size == pairs.size
+  claim every i, pair in pairs { covers(result[i], pair.source, pair.target) }
+  claim every alignment in result { are_learnable(alignment) }
+
+  wrong_pairs = pairs.filter(pair => not padded.has(pair) and not lacking_rows.has(pair))
+  padded_pairs = pairs.filter(pair => padded.has(pair))
+  var alignments = copy lacking_rows
+  record(
+    edit alignments,
+    wrong_pairs,
+    aligner.align(wrong_pairs, options.max_group, options.rounds),
+  )
+  record(edit alignments, padded_pairs, aligned_among(padded_pairs, placed, options))
+  pairs.map(pair => alignments[pair])
+}
+
+type Alignments = Map<Pair, List<Piece>>
+
+fn record(edit alignments: Alignments, pairs: [Pair], found: [List<Piece>]) {
+  proved require are_alignments(alignments), found.size == pairs.size
+  proved require every i, pair in pairs {
+    covers(found[i], pair.source, pair.target) and are_learnable(found[i])
+  }
+
+  claim are_alignments(alignments)
+  claim every pair: Pair {
+    alignments.has(pair) == ((old alignments).has(pair) or pairs.has(pair))
+  }
+
+  for at, pair in pairs {
+    invariant are_alignments(alignments)
+    invariant every each: Pair {
+      alignments.has(each) == ((old alignments).has(each) or pairs[..at].has(each))
+    }
+
+    alignments[pair] = found[at]
+  }
 }
 
 // This many pairs are enough to show what most letters mean, and are soon aligned again.
@@ -898,10 +985,18 @@ pub spec fn Model.is_stuck_at(self, name: Str, index: Size) -> Bool {
 }
 
 pub spec fn Model.is_in_wrong_script(self, pair: Pair) -> Bool {
-  @is_set_aside(pair) and (@is_exact() or not pair.is_padded())
+  @is_set_aside(pair) and (@is_exact() or not (pair.is_padded() or @lacks_a_word(pair)))
 }
 
-// Whether the pair is in the wrong script, or names are taken as written and it's padded.
+// Whether the pair was found to lack a word, when names are taken as written.
+pub spec fn Model.lacks_a_word(self, pair: Pair) -> Bool { @lacking.has(pair) }
+
+pub spec fn Model.has_fewer_words_in_target(self, pair: Pair) -> Bool {
+  @written is some(written) and lacking_words.surplus(pair, written.separators) > 0
+}
+
+// Whether the pair is in the wrong script, or names are taken as written and it's padded or lacks a
+// word.
 pub spec fn Model.is_set_aside(self, pair: Pair) -> Bool { @misplaced.has(pair) }
 
 // Whether each of these pieces is in the alignment of a pair that isn't in the wrong script.

@@ -45,7 +45,7 @@ spec fn Choices.are_for(self, pair: Pair, lattices: [Lattice]) -> Bool {
 
 // Returns each pair's likeliest alignment.
 pub fn align(pairs: [Pair], max_group: Positive, rounds: Positive) -> List<List<Piece>> {
-  require pairs.all(pair => not pair.source.is_empty())
+  proved require every pair in pairs { not pair.source.is_empty() }
   claim result.size == pairs.size
   claim every i, pair in pairs { covers(result[i], pair.source, pair.target) }
   claim every alignment in result {
@@ -141,7 +141,7 @@ fn Corpus.improved(self, log_weights: [F64]) -> List<F64> {
 }
 
 // Where one piece ends and the next begins, in bytes.
-data Cut { source: Size, target: Size }
+pub data Cut { source: Size, target: Size }
 
 fn Corpus.best_cuts(self, index: Size, pair: Pair, log_weights: [F64]) -> List<Cut> {
   require index < @pairs.size, log_weights.size == @lengths.size
@@ -159,7 +159,7 @@ fn Corpus.best_cuts(self, index: Size, pair: Pair, log_weights: [F64]) -> List<C
 }
 
 // Whether the cuts are between characters and in order, and leave some of the source in each piece.
-spec fn can_cut(pair: Pair, cuts: [Cut]) -> Bool {
+pub spec fn can_cut(pair: Pair, cuts: [Cut]) -> Bool {
   every i, each in cuts {
     0 < each.source < pair.source.size
       and pair.source.is_boundary(each.source)
@@ -168,7 +168,7 @@ spec fn can_cut(pair: Pair, cuts: [Cut]) -> Bool {
   }
 }
 
-fn cut(pair: Pair, cuts: [Cut]) -> List<Piece> {
+pub fn cut(pair: Pair, cuts: [Cut]) -> List<Piece> {
   proved require not pair.source.is_empty(), can_cut(pair, cuts)
   claim covers(result, pair.source, pair.target)
   claim every piece in result { not piece.source.is_empty() and not piece.is_copied }

@@ -13,7 +13,7 @@ import ./separators { Separators, Span }
 const enough_rows = 2
 
 // The rows' words are spelled alone with the beam that `suggest` has by default.
-const beam_width = 32
+pub const beam_width = 32
 
 pub type Side = beginning | ending
 

@@ -30,7 +30,7 @@ data Part { span: Span, ways: List<Way> }
 // A word that has to get one of these spellings, which are ranked.
 pub data KnownWord { span: Span, spellings: List<Draft> }
 
-// The rank of the speller of every row that's neither in the wrong script nor padded.
+// The rank of the speller of every row that isn't in the wrong script, padded or lacking a word.
 const placed_rank = 1
 
 pub type Name {

@@ -49,6 +49,12 @@ pub spec fn Span.is_in(self, text: Str) -> Bool {
   @start <= @end <= text.size and text.is_boundary(@start) and text.is_boundary(@end)
 }
 
+pub fn Span.of(self, text: Str) -> Str {
+  proved require @is_in(text)
+
+  text[@start..@end]
+}
+
 // Returns where each of a name's words is, in order.
 pub fn Separators.words(self, name: Str) -> List<Span> {
   claim every word in result { word.is_in(name) }

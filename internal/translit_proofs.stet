@@ -20,6 +20,12 @@ spec fn are_examples_of(pairs: [Pair], misplaced: Set<Pair>, examples: [Example]
     }
 }
 
+spec fn are_alignments(alignments: Alignments) -> Bool {
+  every pair, alignment in alignments {
+    covers(alignment, pair.source, pair.target) and are_learnable(alignment)
+  }
+}
+
 spec fn Example.is_unsupported(self) -> Bool { @fit < 0.0 and @odd_pieces == @alignment }
 
 spec fn Example.first_row(self) -> Int { @rows.first() else 0 }
@@ -43,6 +49,14 @@ spec fn are_in_order_given(examples: [Example]) -> Bool {
 
 // The speller that has just the pieces of the pairs in the right script.
 spec fn Model.right_script_speller(self) -> Speller { @placed_speller else @speller }
+
+proof fn Model.knows_its_usual_pairs(self) {
+  claim every pair in @pairs {
+    @usual_pair(pair.source) is some(usual)
+      and usual.source == pair.source
+      and times_given(usual, @pairs) >= times_given(pair, @pairs)
+  }
+}
 
 proof fn Model.knows_its_own_spellings(self, name: Str) {
   claim every alignment: List<Piece> {

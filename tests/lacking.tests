@@ -1,7 +1,7 @@
 // Tests of rows whose target lacks a word of the source, when names are taken as written.
 
 import translit { Model }
-import ./helpers { best, copied_in, flagged, pairs_of, with_rows, written_pairs }
+import ./helpers { best, copied_in, flagged, pairs_of, shown, with_rows, written_pairs }
 
 fn is_recorded(model: Model, name: Str, spelling: Str) -> Bool {
   first = model.suggest(name)[0]
@@ -62,6 +62,33 @@ test "a row that joins its words or spells one out lacks none" {
 
   model = with_rows(row)
   expect flagged(model) == [61, 121] and best(model, name) == spelling
+}
+
+test "nor is a row found if its other words are spelled in another way" {
+  expect flagged(with_rows("Mr. Sidorov=Сидороф")) == [61, 121]
+}
+
+test "any of a word's recorded spellings counts, with or without a separator at its edge" {
+  expect flagged(with_rows("Mrs. Natalia Orlova={each("Наталья", "Наталия")} Орлова"))
+    == [61, 121, 155]
+  expect flagged(with_rows("Senior=Сениор.,Mr. Popov Senior=Попов Сениор.")) == [61, 121, 156]
+}
+
+test "a padded or a copied row has no say in how a word is spelled alone" {
+  row = each("Petrova=Петрофа ", "Petrova=Petrova")
+  expect flagged(with_rows("{row},Mrs. Petrova=Петрова")) == [61, 121, 155, 156]
+}
+
+test "such a row's pieces come after those of a padded or a copied row" {
+  row = each("Jana =Джана", "Jana=Jana")
+  expect with_rows("Ivan Petrov Jr.=Иван Петров,{row}").suggest("Anna Jonas")
+    == with_rows(row).suggest("Anna Jonas")
+}
+
+test "the word that's lacking is aligned with nothing, so the others keep their own capitals" {
+  model = with_rows("Van Vasin=Васин")
+  expect best(model, "van Vasin") == "Васин" and best(model, "VAN vasin") == "васин"
+  expect shown(model.suggest("Van Vasin")[0].alignment) == "V→ a→ n→  → V→В a→а s→с i→и n→н"
 }
 
 test "exact names have no words to lack" {

@@ -1,7 +1,7 @@
 // Tests that no word of a name is spelled as nothing, unless a row leaves it out.
 
 import translit { Pair, Piece }
-import ./helpers { as_written, best, pairs_of, with_rows }
+import ./helpers { as_written, best, pairs_of, with_rows, without_de }
 
 const without_last_a = "Anna Maria=Анн Мария,Marina Popova=Марин Попова,Doha=Доха,Martha=Марта"
 
@@ -15,8 +15,8 @@ test "rows that leave off a last letter don't leave out a whole word" {
   }
 }
 
-test "a word that the rows leave out is still left out, in any case" {
-  model = with_rows("Maria de Molina=Мария Молина,Ivan de Soto=Иван Сото,Pedro de Luna=Педро Луна")
+test "a word that unflagged rows leave out is still left out, in any case" {
+  model = with_rows(without_de)
   expect best(model, each("Anna de Luna", "Anna DE Luna")) == "Анна Луна"
 }
 

@@ -2,7 +2,7 @@
 
 import translit { Pair }
 import unicode
-import ./helpers { as_written, best, pairs_of, style_of, with_rows, written_pairs }
+import ./helpers { as_written, best, pairs_of, style_of, with_rows, without_de, written_pairs }
 
 const katakana =
   "アンナ=Anna,マリア=Maria,マリナ=Marina,リナ=Rina,アリア=Aria,ナナ=Nana,マリア・アンナ=Maria Anna"
@@ -23,7 +23,7 @@ test "elsewhere, a character that isn't named divides nothing" {
 }
 
 test "where a group takes in a whole word and the start of the next, the next decides" {
-  model = with_rows("Maria de Molina=Мария Молина,Ivan de Soto=Иван Сото,Pedro de Luna=Педро Луна")
+  model = with_rows(without_de)
   expect ["Anna de Luna", "Anna De Luna", "Anna DE luna", "Anna da Luna"].map(
     name => best(model, name)
   ) == ["Анна Луна", "Анна Луна", "Анна луна", "Анна да Луна"]

@@ -84,7 +84,7 @@ test "a group doesn't fit if it would change the word's ending" {
 }
 
 test "but it stays if the next word can't be spelled without it" {
-  model = with_rows("Andrey Jr=Андрей,Natalia Orlova=Наталия Орлова")
+  model = with_rows("Andrey Jr=Андрэй,Natalia Orlova=Наталия Орлова")
   expect model.suggest("Jr") fails :only_in_groups('J', 0)
   expect shown(model.suggest("emily arseny jr")[0].alignment)
     .ends_with("y→ий  →  a→а r→р s→с e→е n→н y jr→й")
@@ -93,7 +93,7 @@ test "but it stays if the next word can't be spelled without it" {
 test "a word that the rows drop is dropped" {
   model = as_written(
     pairs_of(
-      "a=а,b=б,ab=аб,ba=ба,ha=ха,hb=хб,ah=а,bh=б,a b=аб,b a=ба,a a=аа,b b=бб,h a=а,h b=б,h ab=аб,h ba=ба"
+      "a=а,b=б,ab=аб,ba=ба,ha=ха,hb=хб,ah=а,bh=б,a b=аб,b a=ба,a a=аа,b b=бб,h a b=аб,h b a=ба,h a a=аа,h b b=бб"
     )
   )
   expect best(model, "h") == "х" and best(model, "h bab") == "баб"

@@ -1,0 +1,118 @@
+// Finds whether a row's target lacks a word of its source, and aligns such a row.
+//
+// The aligner has to account for the word that isn't there, so it would spread the other words'
+// letters over it. Here each word that's kept is aligned as it is alone.
+
+import ./aligner { Cut }
+import ./numbers { Positive }
+import ./pieces { Pair, Piece, covers, name_of, sources, spelling_of, targets }
+import ./separators { Separators, Span }
+
+// How many more words the source has than the target.
+pub fn surplus(pair: Pair, separators: Separators) -> Int {
+  separators.words(pair.source).size - separators.words(pair.target).size
+}
+
+// The alignments that each word of the sources gets alone.
+pub type Alone = Map<Text, List<List<Piece>>>
+
+// If the row lacks a word, returns its alignment.
+pub fn alignment_of(
+  pair: Pair,
+  separators: Separators,
+  alone: Alone,
+  max_group: Positive,
+  rounds: Positive,
+) -> List<Piece>? {
+  proved require not pair.source.is_empty()
+  proved require every _, alignments in alone {
+    every alignment in alignments { are_learnable(alignment) }
+  }
+
+  claim if result is some(alignment) {
+    covers(alignment, pair.source, pair.target) and are_learnable(alignment)
+  }
+
+  kept = try kept_words(pair, separators, alone)
+  var alignment = List<Piece>()
+  parts = parts_of(pair, kept)
+  for at, part in parts {
+    invariant sources(alignment) == sources(parts[..at])
+    invariant targets(alignment) == targets(parts[..at])
+    invariant are_learnable(alignment)
+
+    usual = alone.get(part.source)?.first_where(each => {
+      name_of(each) == part.source and spelling_of(each) == part.target
+    })
+
+    by_itself = Pair { source: part.source, target: part.target }
+    alignment.extend(usual else aligner.align([by_itself], max_group, rounds)[0])
+  }
+
+  alignment
+}
+
+pub spec fn are_learnable(alignment: [Piece]) -> Bool {
+  every piece in alignment { not piece.source.is_empty() and not piece.is_copied }
+}
+
+// A word of the source, and the word of the target that spells it.
+data KeptWord { source: Span, target: Span }
+
+spec fn are_in_order(kept: [KeptWord], pair: Pair) -> Bool {
+  every i, word in kept {
+    word.source.is_in(pair.source)
+      and word.target.is_in(pair.target)
+      and (i == 0 or kept[i - 1].target.end <= word.target.start)
+  }
+}
+
+// Returns the words that the row keeps, if they make up its target and another is left over.
+fn kept_words(pair: Pair, separators: Separators, alone: Alone) -> List<KeptWord>? {
+  claim if result is some(kept) { are_in_order(kept, pair) }
+
+  (words, spelled) = (separators.words(pair.source), separators.words(pair.target))
+  if not 0 < spelled.size < words.size { return none }
+
+  // Taking the earliest word that fits leaves the most for the rest of the target.
+  var kept = List<KeptWord>()
+  for source in words {
+    invariant kept.size <= spelled.size
+      and every i, word in kept { word.source.is_in(pair.source) and word.target == spelled[i] }
+
+    target = spelled.get(kept.size) else break
+    alignments = alone.get(source.of(pair.source)) else continue
+    if alignments.any(each => is_one_word(spelling_of(each), target.of(pair.target), separators)) {
+      kept.push(KeptWord { source, target })
+    }
+  }
+
+  if kept.size == spelled.size { kept } else { none }
+}
+
+// Whether the spelling is just this word, as "ср." is "ср".
+fn is_one_word(spelling: Str, word: Str, separators: Separators) -> Bool {
+  separators.words(spelling) is [only] and only.of(spelling) == word
+}
+
+// Cuts the pair at each edge of a kept word, so long as every part has some of the source.
+fn parts_of(pair: Pair, kept: [KeptWord]) -> List<Piece> {
+  proved require not pair.source.is_empty(), are_in_order(kept, pair)
+  claim covers(result, pair.source, pair.target) and are_learnable(result)
+
+  var cuts = List<Cut>()
+  for at, KeptWord { source, target } in kept {
+    invariant aligner.can_cut(pair, cuts)
+    invariant if cuts.last() is some(last) { at > 0 and last.target <= kept[at - 1].target.end }
+
+    if (cuts.last()?.source else 0) < source.start < pair.source.size {
+      cuts.push(Cut { source: source.start, target: target.start })
+    }
+
+    if (cuts.last()?.source else 0) < source.end < pair.source.size {
+      cuts.push(Cut { source: source.end, target: target.end })
+    }
+  }
+
+  aligner.cut(pair, cuts)
+}
