@@ -41,10 +41,13 @@ fn rows_that_lack_a_word(pairs: [Pair], separators: Separators, options: Options
   claim are_alignments(result)
   claim every pair, _ in result { lacking_words.surplus(pair, separators) > 0 }
 
+  if pairs.all(pair => lacking_words.surplus(pair, separators) <= 0) { return Alignments() }
   tidy = once_each(pairs.filter(pair => not pair.is_padded()))
-  shorter = tidy.filter(pair => lacking_words.surplus(pair, separators) > 0)
+  dividers = lacking_words.Dividers(tidy, separators)
+  shorter =
+    tidy.filter(pair => lacking_words.surplus(pair, separators) > 0 and dividers.surplus(pair) > 0)
   if shorter.is_empty() { return Alignments() }
-  even = word_model(tidy.filter(pair => lacking_words.surplus(pair, separators) == 0), options)
+  even = word_model(tidy.filter(pair => dividers.surplus(pair) == 0), options)
   var alone = lacking_words.Alone(), found = Alignments()
   for pair in shorter {
     for span in separators.words(pair.source) {
@@ -52,9 +55,8 @@ fn rows_that_lack_a_word(pairs: [Pair], separators: Separators, options: Options
       if not alone.has(word) { alone[word] = even.alignments_alone(word) }
     }
 
-    alignment = lacking_words.alignment_of(
-      pair, separators, alone, options.max_group, options.rounds,
-    ) else continue
+    alignment = lacking_words.alignment_of(pair, dividers, alone, options.max_group, options.rounds)
+      else continue
     found[pair] = alignment
   }
 

@@ -5,7 +5,7 @@ import ./house_style { HouseStyle }
 import ./letter_case { capital, cut_like, folded_char, initial, is_capital, is_small, joined }
 import ./owners { owners }
 import ./pieces { Piece, sources, targets }
-import ./separators { Separators }
+import ./separators { Separators, may_divide }
 
 // A folded piece. If it's from a row that matches exactly, `verbatim` is its target in that row.
 pub data Drafted { piece: Piece, verbatim: Text? = none }
@@ -53,11 +53,8 @@ fn style_of(word: [Char]) -> Style {
 
 // Whether this character of the piece's target comes between two words of the spelling.
 fn divides(character: Char, piece: Piece, separators: Separators) -> Bool {
-  separators.has(character)
-    or (separators.are_in(piece.source) and (character.is_space() or is_punctuation(character)))
+  separators.has(character) or (separators.are_in(piece.source) and may_divide(character))
 }
-
-fn is_punctuation(character: Char) -> Bool { unicode.category(character).label.starts_with("P") }
 
 // Returns the style of the word that each character of the spelling is in. One that divides words
 // has the next word's, or else the last's.

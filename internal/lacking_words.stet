@@ -6,11 +6,40 @@
 import ./aligner { Cut }
 import ./numbers { Positive }
 import ./pieces { Pair, Piece, covers, name_of, sources, spelling_of, targets }
-import ./separators { Separators, Span }
+import ./separators { Separators, Span, may_divide }
 
-// How many more words the source has than the target.
+// How many more words the source has than the target, going by the named separators alone.
 pub fn surplus(pair: Pair, separators: Separators) -> Int {
   separators.words(pair.source).size - separators.words(pair.target).size
+}
+
+// What divides the words of a list's rows. A separator may be spelled with white space or
+// punctuation that wasn't named, and the rows haven't been aligned yet to show which.
+pub type Dividers {
+  named: Separators,
+  // The named ones, and all of the targets' white space and punctuation.
+  possible: Separators,
+  // The same, less any that a row has inside a word.
+  likely: Separators,
+}
+
+pub fn Dividers.new(pairs: [Pair], named: Separators) -> Dividers {
+  var marks = Set<Char>(), inner = Set<Char>()
+  for pair in pairs {
+    found = Set.of(pair.target.chars.filter(each => may_divide(each) and not named.has(each)))
+    marks.add_all(found)
+    if found.is_empty() or surplus(pair, named) != 0 { continue }
+
+    // The hyphen of "Min-jun" is part of a word, but "New York" for one word is still two.
+    inner.add_all(found.filter(mark => not mark.is_space() or pair.source.char_list().has(mark)))
+  }
+
+  Dividers { named, possible: named.plus(marks), likely: named.plus(marks.difference(inner)) }
+}
+
+// How many more words the source has than the target is likely to.
+pub fn Dividers.surplus(self, pair: Pair) -> Int {
+  @named.words(pair.source).size - @likely.words(pair.target).size
 }
 
 // The alignments that each word of the sources gets alone.
@@ -19,7 +48,7 @@ pub type Alone = Map<Text, List<List<Piece>>>
 // If the row lacks a word, returns its alignment.
 pub fn alignment_of(
   pair: Pair,
-  separators: Separators,
+  dividers: Dividers,
   alone: Alone,
   max_group: Positive,
   rounds: Positive,
@@ -33,7 +62,9 @@ pub fn alignment_of(
     covers(alignment, pair.source, pair.target) and are_learnable(alignment)
   }
 
-  kept = try kept_words(pair, separators, alone)
+  // A hyphen that's inside some rows' words may still be between this one's.
+  kept = try (kept_words(pair, dividers.named, dividers.likely, alone)
+    else kept_words(pair, dividers.named, dividers.possible, alone))
   var alignment = List<Piece>()
   parts = parts_of(pair, kept)
   for at, part in parts {
@@ -68,10 +99,15 @@ spec fn are_in_order(kept: [KeptWord], pair: Pair) -> Bool {
 }
 
 // Returns the words that the row keeps, if they make up its target and another is left over.
-fn kept_words(pair: Pair, separators: Separators, alone: Alone) -> List<KeptWord>? {
+fn kept_words(
+  pair: Pair,
+  in_source: Separators,
+  in_target: Separators,
+  alone: Alone,
+) -> List<KeptWord>? {
   claim if result is some(kept) { are_in_order(kept, pair) }
 
-  (words, spelled) = (separators.words(pair.source), separators.words(pair.target))
+  (words, spelled) = (in_source.words(pair.source), in_target.words(pair.target))
   if not 0 < spelled.size < words.size { return none }
 
   // Taking the earliest word that fits leaves the most for the rest of the target.
@@ -82,7 +118,7 @@ fn kept_words(pair: Pair, separators: Separators, alone: Alone) -> List<KeptWord
 
     target = spelled.get(kept.size) else break
     alignments = alone.get(source.of(pair.source)) else continue
-    if alignments.any(each => is_one_word(spelling_of(each), target.of(pair.target), separators)) {
+    if alignments.any(each => is_one_word(spelling_of(each), target.of(pair.target), in_target)) {
       kept.push(KeptWord { source, target })
     }
   }

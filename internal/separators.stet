@@ -10,6 +10,10 @@ pub fn Separators.new(characters: Str) -> Separators {
   Separators { characters: Set.of(folded(characters).char_list()) }
 }
 
+pub fn Separators.plus(self, more: Set<Char>) -> Separators {
+  Separators { characters: @characters.union(more) }
+}
+
 pub fn Separators.has(self, character: Char) -> Bool { @characters.has(folded_char(character)) }
 
 pub fn Separators.are_all_of(self, text: Str) -> Bool {
@@ -21,6 +25,11 @@ pub fn Separators.are_in(self, text: Str) -> Bool { text.chars.any(character => 
 // Whether this character of a spelling comes between its words.
 pub fn Separators.is_break(self, character: Char) -> Bool {
   @has(character) or character.is_space() or unicode.is_punctuation_or_symbol(character)
+}
+
+// Whether the character divides a spelling's words if a separator is spelled with it.
+pub fn may_divide(character: Char) -> Bool {
+  character.is_space() or unicode.category(character).label.starts_with("P")
 }
 
 pub fn Separators.without_breaks(self, spelling: Str) -> Text {

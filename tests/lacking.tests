@@ -1,7 +1,7 @@
 // Tests of rows whose target lacks a word of the source, when names are taken as written.
 
 import translit { Model }
-import ./helpers { best, copied_in, flagged, pairs_of, shown, with_rows, written_pairs }
+import ./helpers { as_written, best, copied_in, flagged, pairs_of, shown, with_rows, written_pairs }
 
 fn is_recorded(model: Model, name: Str, spelling: Str) -> Bool {
   first = model.suggest(name)[0]
@@ -89,6 +89,30 @@ test "the word that's lacking is aligned with nothing, so the others keep their 
   model = with_rows("Van Vasin=Васин")
   expect best(model, "van Vasin") == "Васин" and best(model, "VAN vasin") == "васин"
   expect shown(model.suggest("Van Vasin")[0].alignment) == "V→ a→ n→  → V→В a→а s→с i→и n→н"
+}
+
+const katakana = """
+  アンナ=Anna,マリア=Maria,マリナ=Marina,リナ=Rina,アリア=Aria,ナナ=Nana,マリア・アンナ=Maria Anna
+  アンナマリア=Anna Maria
+  """
+
+test "white space divides a target's words, though it isn't named" {
+  pairs = katakana.lines().flat_map(pairs_of)
+  (model, without) =
+    (as_written(pairs + pairs_of("ア・リナ・マリ=Rina Mari"), "・"), as_written(pairs, "・"))
+  expect flagged(model) == flagged(without) + [9]
+  expect model.suggest("ア・アンナ・マリ") == without.suggest("ア・アンナ・マリ")
+}
+
+test "punctuation doesn't, if the rows have it inside their words" {
+  korean = "민준=Min-jun,서준=Seo-jun,민서=Min-seo,지민=Ji-min,서지=Seo-ji,지서=Ji-seo"
+  model = as_written(pairs_of("{korean},민준 씨=Min-jun,민지 씨=Min-ji"), " ")
+  expect flagged(model) == [7, 8] and best(model, "민지") == "Min-ji"
+}
+
+test "but even then a row is found if that's what joins its words" {
+  rows = pairs_of("Anna-Maria=Анна-Мария,Ivan Popov=Иван-Попов,Mr. Oleg Orlov=Олег-Орлов")
+  expect flagged(as_written(written_pairs() + rows, " ")) == [61, 121, 157]
 }
 
 test "exact names have no words to lack" {

@@ -13,13 +13,13 @@ const one_word_rows = """
 
 const letters = [("a", "а"), ("i", "и"), ("m", "м"), ("n", "н"), ("y", "ы"), ("h", "")]
 
-// How a list's separator is typed, and how it's spelled.
-const joints = [(" ", " "), (" ", "-"), (". ", " "), (", ", ", ")]
+// How a list's separator is typed, and how it's spelled. The last two spellings aren't named.
+const joints = [(" ", " "), (" ", "-"), (". ", " "), (", ", ", "), (" ", "·"), ("-", "\u{3000}")]
 const separators = " -,."
 
 type Letter = Int where 0 <= it < 6
 type Word = List<Letter> where 1 <= it.size <= 3
-type Joint = Int where 0 <= it < 4
+type Joint = Int where 0 <= it < 6
 
 // What a row's target does with one of the words.
 type Treatment = kept | in_capitals | respelled | put_first | left_out

@@ -62,11 +62,14 @@ test "each word has the capitals that it was typed with, however the rows spell 
   joint: Joint,
   particle: Particle,
   particle_case: Case,
+  is_respelled: Bool,
 ) {
+  // Rows that leave out the particle are flagged, unless another word isn't spelled as it is alone.
+  prefix = if is_respelled { "н" } else { "" }
   recorded = pairs_of(one_word_rows)
   rows = [(0, 2), (1, 5), (3, 1), (4, 6)].map(((first, second)) => Pair {
     source: "{recorded[first].source}_{particles[particle]}{recorded[second].source}",
-    target: recorded[first].target + joints[joint] + recorded[second].target,
+    target: prefix + recorded[first].target + joints[joint] + recorded[second].target,
   })
 
   model = as_written(recorded + rows, "_")
