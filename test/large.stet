@@ -58,15 +58,23 @@ fn main() {
 
   natalia = ["Наталья", "Наталия"].map(target => Pair { source: "Natalia", target })
   flagged = [Pair { source: "wow", target: "wow" }, Pair { source: "qoq ", target: "кок" }]
-  written =
-    translit.learn(pairs + full_names + natalia + flagged, Options { names: :as_written(" -") })
+  lacking = Pair {
+    source: "jo " + pairs[..2_000].map(pair => pair.source).join(" "),
+    target: pairs[..2_000].map(pair => pair.target).join(" "),
+  }
+
+  written = translit.learn(pairs + full_names + natalia + flagged + [lacking], Options {
+    names: :as_written(" -"),
+  })
+
+  if not written.suspects().any(each => each.pair == lacking) { panic("the long row lacks a word") }
   for separator in [" ", "-"] {
     spell_words(written, List.filled(2_000, "Natalia").join(separator))
     spell_words(written, List.filled_by(2_000, _ => drawn_pair(edit rng, 8).source).join(separator))
 
-    // Some of these words need a copied row, and some a padded one.
-    endings = ["", "w", "q"]
-    words = List.filled_by(2_000, i => drawn_pair(edit rng, 7).source + endings[i % 3])
+    // Some of these words need a copied row, some a padded one, and some the one that lacks a word.
+    endings = ["", "w", "q", "j"]
+    words = List.filled_by(2_000, i => drawn_pair(edit rng, 7).source + endings[i % 4])
     spell_words(written, words.join(separator))
   }
 }
