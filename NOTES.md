@@ -1,7 +1,8 @@
 # Notes
 
 ## Open questions about the spec
-None.
+- A letter may only be in a word that a row lacks, as "J" is in Ivan Petrov Jr./Иван Петров. That row's pieces are a last resort and the letter is silent there, so "Jonas" gets "Онас". Should such a name be refused instead?
+- If a padded row has that letter too, each row could spell the name without the other, so rules 20 and 22 can't both hold. The padded row's pieces are used, since they spell the letter. Is that the right order?
 
 ## Rules that must always hold
 1. An alignment accounts for every character of the name and of the spelling, once and in order.
@@ -52,6 +53,10 @@ And when names are taken as written, with or without a style:
 When names are taken as written:
 - Rows that differ only in case are repeats of one pair, and `:recorded(times)` counts them all. Among the rows that match exactly, only those rows decide the order, and which capitals a spelling gets.
 - White space is Unicode's, so a tab or a no-break space counts, and a zero-width space doesn't.
+- In rule 22, any of a word's recorded spellings counts, even one with a low fit, and a separator at the spelling's edge is ignored. Rows that are padded or in the wrong script have no say in what a word gets alone.
+- In rule 22, a target's words are also divided by white space and punctuation that I didn't name, unless a row has that character inside a word, as 민준/Min-jun has the hyphen. White space is only inside a word if that row's source has it too. A row with fewer words is also flagged if it lacks one when all such characters divide.
+- A target with no word at all, as in Ivan/-, is left to the ordinary fit.
+- A row that lacks a word is aligned word by word, with the left-over words silent. It gets its fit and `odd_pieces` as a row in the wrong script does.
 - Each way that a flagged pair was written is a suspect of its own, with its own rows. They all have the same fit.
 - A known word's spellings are weighted by their rank alone, and not by their counts or their neighbors.
 - As few separators are copied as possible. One that's only taught as dropped is copied if the name has nothing but separators.
@@ -61,7 +66,7 @@ When names are taken as written:
 - Beside any other word, a group with some of its letters, such as "y "→"й", fits only if it leaves the word as it's spelled alone, or the rows show that change. The exception is where a word of the name has no spelling alone, and may need the group.
 - Letters that a separator puts against a word, as " "→"as " does, are part of that word's ending or beginning in rule 15. With no white space, punctuation or separator among them, they go to the word before. Where they don't fit, the separator is spelled in another way, or else copied.
 - Rule 15 is judged on the first candidate. Where that keeps a group or a changed edge, the later candidates may have other endings or beginnings there.
-- A row leaves out a word if its alignment spells that word as nothing, and its target has fewer words than its source. Even then, a new name only leaves it out beside a taught separator.
+- In rule 21, a row leaves out a word if its alignment spells that word as nothing, and its target has fewer words than its source. Even then, a new name only leaves it out beside a taught separator.
 - In rule 21, a word that's spelled with only white space or separators counts as left out, and so does one whose group belongs to the next word. A name is refused if one word could only be spelled by a group that loses another.
 - A recorded spelling of the whole name is offered as it is, even from a flagged row that leaves out a word.
 - A word of the spelling that starts in a separator follows the name's next word, or else its last.

@@ -55,7 +55,7 @@ A candidate has a `spelling`, an `alignment` (a list of pieces) and a `basis`. T
 - **The fit can miss a mistake.** It's a mean over the pair, so leave off a long part that's always right, such as a date. And mistakes that are nearly the same on both sides can bear each other out.
 - **Raise `max_group` if one character stands for more than four,** as "张" does for "zhang". Otherwise the extra letters go to its neighbors.
 
-A model isn't saved, so keep the pairs and learn again. On one core, 9,000 names took about a second, and 100,000 longer ones half a minute and 700 MB, or 1 GB if taken as written. A list with many full names takes up to two and a half times as long if they're taken as written, since their words are also spelled alone. A suggestion took about a millisecond, and a name of 2,000 words under a second.
+A model isn't saved, so keep the pairs and learn again. On one core, 9,000 names took about a second, and 100,000 longer ones half a minute and 700 MB, or 1 GB if taken as written. A list with many full names takes up to two and a half times as long if they're taken as written, since their words are also spelled alone. If any row then has fewer words in its target, learning takes up to about twice as long again, to find the rows that lack a word. A suggestion took about a millisecond, and a name of 2,000 words under a second.
 
 ## Names as they're written
 To spell full names with their capitals, say so when you learn, and name the characters that separate words. The demo does this. Leave it off if a capital is a different letter in your romanization.
@@ -69,6 +69,10 @@ model.suggest("PETROV, Ivan")[0].spelling  // "ПЕТРОВ, Иван"
 
 **Stray spaces.** A row is flagged at the default `min_fit` if either side begins or ends with white space, whichever separators you named. It's treated like a [row in the wrong script](#rows-in-the-wrong-script): the others are learned as if it weren't there, it's still recorded for its own name, and its pieces are a last resort, even after those rows'. Nothing is trimmed for you, so "Yury " is recorded with its space.
 
+**Rows that lack a word.** Some targets leave out a word such as "Mr.", "van" or "Oblast". **A row lacks a word if its target's words are just what some of its source's words get alone, in order, and at least one source word is left over.** Case is ignored. "Alone" means as recorded, or else as first predicted, from the rows whose two sides have equally many words. Such a row is flagged at the default `min_fit`, and treated like one with a stray space: the others are learned as if it weren't there, it's still recorded for its own name, and its pieces are the very last resort. So after Mr. Ivan Popov/Иван Попов, "Mr. Oleg Orlov" gets "Мр. Олег Орлов".
+
+The limit is that a row whose remaining words are spelled in another way, such as Mr. Sidorov/Сидороф, isn't found, and can still give stray letters. And a letter that only the left-over words have is learned as silent, so if Ivan Petrov Jr./Иван Петров has your only "J", "Jonas" gets "Онас".
+
 **Separators.** A separator is spelled as your unflagged rows teach, so "Santa Fe"/"Санта-Фе" gives "Санта-Марта" for "Santa Marta". Where they don't teach it, or only in groups that don't fit, it's copied. Its piece then has `is_copied` set, and prints as `[ ]`. So a separator never gets a name refused, and nothing else is ever copied.
 
 **Separators that become letters.** A correspondence may have nothing but separators in its source, and a letter in its target, as " "→"-и-" does. If your unflagged rows use it after at least three different words, it's taught everywhere. Otherwise it's only taught after the words that it follows in those rows, and elsewhere the separator is spelled in another way that they teach, or else copied. The word that counts is the nearest one before the separator, in any case. So St. Petersburg/Санкт-Петербург gives "Санкт-Анна" for "St. Anna", and leaves "A. S. Pushkin" alone. The limit is that this only counts words: a real custom isn't followed until three words show it, and three abbreviations that happen to share their letters teach them everywhere. Also, an abbreviation that's typed otherwise than in its row, such as "St Anna" here, can get stray letters until you add a row that's typed that way.
@@ -77,7 +81,7 @@ model.suggest("PETROV, Ivan")[0].spelling  // "ПЕТРОВ, Иван"
 
 The limits are that one row can't teach a custom, and two rows with the same quirk are taken for one. A change that's shown before a space isn't made before a hyphen. And with few one-word rows, many words will seem changed, so more is left to the search.
 
-**Words that are left out.** No prediction spells a word as nothing if it has a spelling alone, unless an unflagged row leaves out that same word, in any case. So rows that leave off a last "а" don't lose the "A" of "Ivan A Petrov", but Pedro de Luna/Педро Луна can give "Анна Луна" for "Anna de Luna". The limit is that a word stays silent if its only spelling is from a row with a stray space or in the wrong script, since those don't change a name that the others can spell.
+**Words that are left out.** No prediction spells a word as nothing if it has a spelling alone, unless an unflagged row leaves out that same word, in any case. So rows that leave off a last "а" don't lose the "A" of "Ivan A Petrov", and "Anna de Luna" keeps its "de" after Pedro de Luna/Педро Луна, which is flagged for lacking a word. A row that isn't found, such as Pedro de Luna/Петро Луна, can give it "Анна Луна". The limit is that a word stays silent if its only spelling is from a row that has a stray space, lacks a word or is in the wrong script, since those don't change a name that the others can spell.
 
 **Words that need a flagged row.** If your unflagged rows can't spell a name, flagged rows' pieces serve only those of its words that the unflagged rows can't spell alone. So if only a flagged row has a "W", "Molise" is spelled the same in "Molise Wang" as it is by itself.
 
@@ -169,13 +173,13 @@ The first five lists below are for exact names with no house style. Less is prov
 **Names as they're written**
 
 These points rely on two jobs that are only tested: turning letters into small ones, and reading your list of separators.
-- The two points under Learning hold for the pairs in small letters. A pair with white space at the start or end of a side is set aside with a fit below zero. The rest count as in the wrong script exactly when the rule says so of them alone. Finding the white space is only tested.
+- The two points under Learning hold for the pairs in small letters. A pair with white space at the start or end of a side is set aside with a fit below zero. So is one that's found to lack a word, which only happens if its target has fewer words than its source, going by your separators. The rest count as in the wrong script exactly when the rule says so of them alone. Finding the white space, and which rows lack a word, is only tested.
 - A candidate's alignment covers the name exactly as you typed it and the spelling exactly as you get it. No spelling is empty, and a piece that's marked as copied is the same on both sides.
 - The search uses only learned pieces, and named separators that it marks as copied. That you get those same letters, with just their capitals changed, is only tested.
 - No two candidates differ only in case. There are from 1 to `limit` of them, and at most `beam_width` are predictions.
 - A name fails with `:unseen` exactly when it has a character that's no separator and that no training name had in any case, and the failure lists just those, as you typed them.
 - `:only_in_groups` gives one of the name's characters as you typed it, and its index in the whole name. That it's the one at fault is only tested, and so is that a name which can be spelled isn't refused.
-- Each suspect is one of your pairs as you wrote it, with all of its rows and an alignment that covers it. Their fits are below the threshold, and the worst comes first. That no suspect is left out, even a row in the wrong script or with a stray space, is only tested.
+- Each suspect is one of your pairs as you wrote it, with all of its rows and an alignment that covers it. Their fits are below the threshold, and the worst comes first. That no suspect is left out, even a row that has a stray space, lacks a word or is in the wrong script, is only tested.
 
 **House styles**
 - A style never changes whether a name is refused, or why, for exact names or names as they're written.
@@ -188,6 +192,7 @@ These points rely on two jobs that are only tested: turning letters into small o
 - For names as they're written: that a training name gets its recorded spellings first and in order, that known words keep their spellings, the capitals, and that case changes nothing else. Also that a separator is copied only where it isn't taught and never gets a name refused, that it only turns into letters where the rule allows, and that flagged pieces are a last resort. Most of these are tried on generated lists, against plain versions of the rules.
 - That a word beside a taught separator is spelled as it is alone, on generated lists whose full names show no change or that have just one. That several rows' changes are followed is tested on examples.
 - That a row with a stray space changes nothing for the others, that no word is left out unless a row leaves it out, and that flagged rows' pieces serve only the words that need them, with each word beside a copied separator as it is alone. These are tried on generated lists or names.
+- That just the rows that lack a word are found, and that they change nothing for the others. That's tried on generated lists, against a plain version of the rule. The time that it adds was only measured by hand.
 - That the learned groups and the predictions are good, and that mistakes get a low fit and don't spoil similar names. The tests use a made-up custom of spelling with planted mistakes, and the demo's names.
 - That wrong rows are found in lists that don't meet the conditions above, that the other rows are learned just as they would be alone, and that the ordinary fit doesn't flag good rows for sharing characters. The tests spoil the demo's names in four scripts, two of them with many rare characters.
 - That pairs with the same source or target don't bear each other out, and that a kept character is learned as itself and doesn't count against a good pair.
