@@ -422,14 +422,7 @@ fn record(edit alignments: Alignments, pairs: [Pair], found: [List<Piece>]) {
     alignments.has(pair) == ((old alignments).has(pair) or pairs.has(pair))
   }
 
-  for at, pair in pairs {
-    invariant are_alignments(alignments)
-    invariant every each: Pair {
-      alignments.has(each) == ((old alignments).has(each) or pairs[..at].has(each))
-    }
-
-    alignments[pair] = found[at]
-  }
+  for at, pair in pairs { alignments[pair] = found[at] }
 }
 
 // This many pairs are enough to show what most letters mean, and are soon aligned again.

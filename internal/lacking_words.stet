@@ -138,7 +138,6 @@ fn parts_of(pair: Pair, kept: [KeptWord]) -> List<Piece> {
 
   var cuts = List<Cut>()
   for at, KeptWord { source, target } in kept {
-    invariant aligner.can_cut(pair, cuts)
     invariant if cuts.last() is some(last) { at > 0 and last.target <= kept[at - 1].target.end }
 
     if (cuts.last()?.source else 0) < source.start < pair.source.size {
