@@ -45,7 +45,7 @@ spec fn Choices.are_for(self, pair: Pair, lattices: [Lattice]) -> Bool {
 
 // Returns each pair's likeliest alignment.
 pub fn align(pairs: [Pair], max_group: Positive, rounds: Positive) -> List<List<Piece>> {
-  proved require every pair in pairs { not pair.source.is_empty() }
+  require pairs.all(pair => not pair.source.is_empty())
   claim result.size == pairs.size
   claim every i, pair in pairs { covers(result[i], pair.source, pair.target) }
   claim every alignment in result {
