@@ -56,11 +56,17 @@ fn model_of(pairs: [Pair]) -> Model {
   translit.learn(pairs, Options { rounds: 3, names: :as_written(separators) })
 }
 
-// The word's recorded spellings, or else its first prediction, in small letters.
+fn is_in_joint(character: Char) -> Bool { not unicode.is_letter(character) }
+
+// The word's recorded spellings, or else its first prediction, in small letters and with no
+// separator's spelling at either edge.
 fn alone(model: Model, word: Str) -> List<Text> {
   candidates = model.suggest(word, 20) catch _ { return [] }
   recorded = candidates.count(each => each.basis is :recorded(_))
-  candidates[..max(recorded, 1)].map(each => unicode.lower(each.spelling))
+  candidates[..max(recorded, 1)].map(each => {
+    (_, rest) = unicode.split_prefix_where(each.spelling, is_in_joint)
+    unicode.lower(unicode.split_suffix_where(rest, is_in_joint).0)
+  })
 }
 
 // Tries every way to pick some of the source's words for the target's.
@@ -117,6 +123,13 @@ test "the rows that lack a word are flagged, and the others are learned as if th
   for pair, expected in learned_by(translit.learn(others.map(lowered), Options { rounds: 3 })) {
     expect learned[pair] == expected
   }
+}
+
+test "a separator's spelling at the edge of a prediction isn't part of the word" {
+  even = one_word_rows.lines().flat_map(pairs_of) + pairs_of("i ha=иа·А")
+  expect model_of(even).suggest("ha")[0].spelling == "·а"
+  suspects = model_of(even + pairs_of("ha i=а")).suspects()
+  expect suspects.any(each => each.pair.source == "ha i" and each.odd_pieces == each.alignment)
 }
 
 test "such a row is recorded for its own name, and changes no other that the rest can spell" (
