@@ -1,7 +1,9 @@
 // Tests of house styles, on examples.
 
 import translit { Model, Pair, Piece }
-import ./helpers { as_written, best, pairs_of, shown, spellings, style_of, written_pairs }
+import ./helpers {
+  as_written, best, flagged, pairs_of, shown, spellings, style_of, with_rows, written_pairs,
+}
 
 fn pairs_with_yo() -> List<Pair> {
   written_pairs() + pairs_of("Pyotr=Пётр,Fyodor=Фёдор,Semyon=Семён,Artyom=Артём,Yolkin=Ёлкин")
@@ -33,6 +35,14 @@ test "a known word is in the style, and a copied separator is still marked" {
   first = as_written(pairs_with_yo()).suggest("Pyotr Fyodorov", style: style_of("ёе"))[0]
   expect first.spelling == "Петр Федоров"
   expect first.alignment.filter(piece => piece.is_copied).map(piece => piece.source) == [" "]
+}
+
+test "a row that lacks a word is in the style, and so is a name with that word" {
+  model = with_rows("Pyotr=Пётр,Fyodor=Фёдор,Mr. Pyotr Popov=Пётр Попов")
+  expect flagged(model) == [61, 121, 157]
+  first = model.suggest("Mr. Pyotr Popov", style: style_of("ёе"))[0]
+  expect first.spelling == "Петр Попов" and first.basis == :recorded(1)
+  expect styled(model, "Mr. Fyodor Orlov")[0] == "Мр. Федор Орлов"
 }
 
 test "a replacement covers both cases, whichever it's given in" {

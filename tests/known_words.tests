@@ -1,7 +1,9 @@
 // Tests of the recorded words inside a longer name, when names are taken as written.
 
 import translit { Model, Piece }
-import ./helpers { as_written, best, copied_in, shown, spellings, with_rows, written_pairs }
+import ./helpers {
+  as_written, best, copied_in, flagged, shown, spellings, with_rows, written_pairs,
+}
 
 fn separator_pieces(model: Model) -> Text {
   shown(model.correspondences().filter(piece => piece.source.has(' ')))
@@ -14,6 +16,18 @@ test "a known word only gets its recorded spellings, in their order" {
   expect model.suggest("Natalia Ivanov", beam_width: 1).map(each => each.spelling)
     == ["Наталья Иванов"]
   expect spellings(model, "Natalia").size == 5
+}
+
+test "a known word's spellings are weighted by their rank" {
+  model = as_written(written_pairs())
+  candidates = model.suggest("Natalia Natalia")
+  expect flagged(model) == [61, 121] and candidates.size == 4
+  expect candidates[0].spelling == "Наталья Наталья" and candidates[3].spelling == "Наталия Наталия"
+  expect candidates[1..3].map(each => each.spelling).sorted()
+    == ["Наталия Наталья", "Наталья Наталия"]
+  for at, ninths in [4.0, 2.0, 2.0, 1.0] {
+    expect candidates[at].basis is :predicted(share) and (share - ninths / 9.0).abs() < 1e-9
+  }
 }
 
 test "a flagged row doesn't make a word known" {

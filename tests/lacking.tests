@@ -26,6 +26,23 @@ test "the word may be at either end, and in any case" {
   expect flagged(model) == [61, 121, 155, 156]
 }
 
+test "each way that such a row was written is a suspect, and they're all recorded" {
+  model = with_rows("{mr_popov},MR. IVAN POPOV=ИВАН ПОПОВ,{mr_popov}")
+  expect flagged(model) == [61, 121, 155, 156, 157]
+  suspects = model.suspects().filter(suspect => suspect.rows[0] >= 154)
+  expect suspects.map(suspect => suspect.rows) == [[154, 156], [155]]
+  expect suspects[0].fit == suspects[1].fit
+  first = model.suggest("mr. ivan popov")[0]
+  expect first.spelling == "иван попов" and first.basis == :recorded(3)
+}
+
+test "a correct row is flagged too, if its language does without a word" {
+  model = with_rows("Republic=Республика,Cuba=Куба,Republic of Cuba=Республика Куба")
+  expect flagged(model) == [61, 121, 157]
+  expect is_recorded(model, "Republic of Cuba", "Республика Куба")
+  expect best(model, "Republic of Peru") == "Республика оф Перу"
+}
+
 test "the row's other words needn't be recorded" {
   model = with_rows("Pedro van Luna=Педро Луна")
   expect best(model, "Anna van Luna") == "Анна ван Луна" and best(model, "Pedro") == "Педро"

@@ -16,6 +16,12 @@ test "the other words still follow what the rows show, and so does that word" {
   expect best(model, "Karina Wang") == "Карин Wанг" and best(model, "Warina Popov") == "Wарин Попов"
 }
 
+test "each word of one name may need a different kind of row" {
+  model = with_rows("Wang=Wang,Jana =Джана,Ivan Petrov Esq.=Иван Петров")
+  expect flagged(model) == [61, 121, 155, 156, 157]
+  expect best(model, "Anna Wanda Jonas Esq.") == "Анна Wанда Джонас Эс."
+}
+
 // Only a row with a low fit has "j", only one in the wrong script has "w", and only a padded one
 // has "q". They also spell other letters in ways of their own.
 const rows = """

@@ -35,6 +35,11 @@ test "a space before a source or after a target is flagged too" {
   expect best(model, "Petrova") == "Петрова "
 }
 
+test "a no-break space is white space, and a zero-width space isn't" {
+  expect flagged(with_rows("Yury\u{a0}=Юрий")) == [61, 121, 155]
+  expect flagged(with_rows("Yury\u{200b}=Юрий")) == [61, 121]
+}
+
 test "a padded row's pieces are a last resort" {
   expect best(with_rows("Q =К ,Qa =Ка "), "Iraq Petrov") == "Ирак Петров"
   expect best(with_rows(each("Jana =Джана", "Jana=Джана ")), "Anna Jonas") == "Анна Джонас"

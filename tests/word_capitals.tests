@@ -2,7 +2,9 @@
 
 import translit { Pair }
 import unicode
-import ./helpers { as_written, best, pairs_of, style_of, with_rows, without_de, written_pairs }
+import ./helpers {
+  as_written, best, flagged, pairs_of, style_of, with_rows, without_de, written_pairs,
+}
 
 const katakana =
   "アンナ=Anna,マリア=Maria,マリナ=Marina,リナ=Rina,アリア=Aria,ナナ=Nana,マリア・アンナ=Maria Anna"
@@ -12,6 +14,12 @@ test "a separator's space or punctuation divides the spelling's words, though it
   model = as_written(written_pairs() + pairs_of("Santa Fe=Санта-Фе"), " ")
   expect ["Santa Marta", "Santa MARTA", "SANTA Marta"].map(name => best(model, name))
     == ["Санта-Марта", "Санта-МАРТА", "САНТА-Марта"]
+}
+
+test "a symbol isn't punctuation, so it only divides them if it's named" {
+  (separators, spelling) = each((" ", "Санта+марта"), (" +", "Санта+Марта"))
+  model = as_written(written_pairs() + pairs_of("Santa Fe=Санта+Фе"), separators)
+  expect flagged(model) == [61, 121] and best(model, "Santa Marta") == spelling
 }
 
 test "elsewhere, a character that isn't named divides nothing" {
