@@ -22,15 +22,15 @@ import ./internal/fit
 import ./internal/full_names { KnownWord, Name, Way }
 import ./internal/house_style { HouseStyle }
 import ./internal/kept { Kept }
-import ./internal/lacking_words { are_learnable }
+import ./internal/lacking_words
 import ./internal/letter_case { folded, folded_char, folded_pair }
 import ./internal/lettered { Lettered }
 import ./internal/lists { different, has_no_repeats }
 import ./internal/numbers { are_increasing }
-import ./internal/pieces { covers, sources, targets }
+import ./internal/pieces { are_learnable, covers, sources, targets }
 import ./internal/script_rule
 import ./internal/scripts
-import ./internal/search { Found, Speller, Stuck, whole_name }
+import ./internal/search { Found, Speller, Stuck, default_beam_width, whole_name }
 import ./internal/separators { Separators }
 
 pub type Pair = pieces.Pair
@@ -434,9 +434,7 @@ fn aligned_among(pairs: [Pair], others: [Pair], options: Options) -> List<List<P
   proved require every pair in others { not pair.source.is_empty() }
   claim result.size == pairs.size
   claim every i, pair in pairs { covers(result[i], pair.source, pair.target) }
-  claim every alignment in result {
-    every piece in alignment { not piece.source.is_empty() and not piece.is_copied }
-  }
+  claim every alignment in result { are_learnable(alignment) }
 
   if pairs.is_empty() { return [] }
   together = pairs + others.first_items(enough_company)
@@ -613,7 +611,7 @@ fn described(character: Char) -> Text {
 // then predictions, best first.
 //
 // `beam_width` bounds the search. It's how many partial spellings are kept at each position, so
-// it's also the most predictions that there can be, whatever the limit.
+// it's also the most predictions that there can be, whatever the limit. By default it's 32.
 //
 // `style` lists characters to replace in every spelling and its alignment. If that makes two
 // spellings the same, only the first is offered. If names are taken as written, a replacement
@@ -622,7 +620,7 @@ pub fn Model.suggest(
   self,
   name: Str,
   limit: Positive = 5,
-  beam_width: Positive = 32,
+  beam_width: Positive = default_beam_width,
   style: [Replacement] = [],
 ) -> List<Candidate> fails SuggestError {
   claim if succeeds { 1 <= result.size <= limit and are_distinct(result) }

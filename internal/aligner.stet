@@ -7,7 +7,7 @@
 import ./kept { Kept }
 import ./lattice { Lattice, Span }
 import ./numbers { Positive, are_increasing }
-import ./pieces { Pair, Piece, covers }
+import ./pieces { Pair, Piece, are_learnable, covers }
 
 // No piece's count falls to zero, so that no alignment becomes impossible.
 const least_count = 1e-30
@@ -48,9 +48,7 @@ pub fn align(pairs: [Pair], max_group: Positive, rounds: Positive) -> List<List<
   require pairs.all(pair => not pair.source.is_empty())
   claim result.size == pairs.size
   claim every i, pair in pairs { covers(result[i], pair.source, pair.target) }
-  claim every alignment in result {
-    every piece in alignment { not piece.source.is_empty() and not piece.is_copied }
-  }
+  claim every alignment in result { are_learnable(alignment) }
 
   corpus = Corpus(pairs, max_group)
   var log_weights = corpus.log_favors
@@ -171,7 +169,7 @@ pub spec fn can_cut(pair: Pair, cuts: [Cut]) -> Bool {
 pub fn cut(pair: Pair, cuts: [Cut]) -> List<Piece> {
   proved require not pair.source.is_empty(), can_cut(pair, cuts)
   claim covers(result, pair.source, pair.target)
-  claim every piece in result { not piece.source.is_empty() and not piece.is_copied }
+  claim are_learnable(result)
 
   var pieces = List<Piece>(), start = Cut { source: 0, target: 0 }
   for end in cuts {

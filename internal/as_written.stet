@@ -80,7 +80,7 @@ fn Model.alignments_alone(self, word: Str) -> List<List<Piece>> {
   claim every alignment in result { are_learnable(alignment) }
 
   if @examples.get(word) is some(examples) { return examples.map(example => example.alignment) }
-  found = @search(word, edges.beam_width) catch _ { return [] }
+  found = @search(word, default_beam_width) catch _ { return [] }
   found.first_items(1).map(each => each.alignment)
 }
 

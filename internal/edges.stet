@@ -6,14 +6,11 @@ import ./lettered { Lettered }
 import ./numbers { Positive }
 import ./owners
 import ./pieces { Piece, name_of, sources, spelling_of }
-import ./search { Speller }
+import ./search { Speller, default_beam_width }
 import ./separators { Separators, Span }
 
 // One row's change may be a quirk of its word, so it takes this many to change other words.
 const enough_rows = 2
-
-// The rows' words are spelled alone with the beam that `suggest` has by default.
-pub const beam_width = 32
 
 pub type Side = beginning | ending
 
@@ -221,7 +218,7 @@ pub fn Changes.new(
 
       // A new name's word is compared with what all the rows would make of it, so this one is too.
       var usual = copy usuals[at]
-      if spelled_alone(word.text, speller, beam_width) is some(alone) { usual.push(alone) }
+      if spelled_alone(word.text, speller, default_beam_width) is some(alone) { usual.push(alone) }
       for edge in word.edges {
         for change in usual.filter_map(alone => word.change(edge, alone, separators)) {
           shown.add(change)
@@ -330,5 +327,5 @@ fn OneWordRows.spellings(self, word: Word) -> List<List<Piece>> {
   claim every alignment in result { sources(alignment) == word.text.bytes }
 
   if @recorded.get(word.text) is some(alignments) { return alignments }
-  if spelled_alone(word.text, @speller, beam_width) is some(alone) { [alone] } else { [] }
+  if spelled_alone(word.text, @speller, default_beam_width) is some(alone) { [alone] } else { [] }
 }

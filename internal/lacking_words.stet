@@ -5,7 +5,7 @@
 
 import ./aligner { Cut }
 import ./numbers { Positive }
-import ./pieces { Pair, Piece, covers, name_of, sources, spelling_of, targets }
+import ./pieces { Pair, Piece, are_learnable, covers, name_of, sources, spelling_of, targets }
 import ./separators { Separators, Span, may_divide }
 
 // How many more words the source has than the target, going by the named separators alone.
@@ -81,10 +81,6 @@ pub fn alignment_of(
   }
 
   alignment
-}
-
-pub spec fn are_learnable(alignment: [Piece]) -> Bool {
-  every piece in alignment { not piece.source.is_empty() and not piece.is_copied }
 }
 
 // A word of the source, and the word of the target that spells it.

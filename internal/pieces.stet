@@ -34,6 +34,11 @@ pub spec fn covers(pieces: [Piece], source: Str, target: Str) -> Bool {
   sources(pieces) == source.bytes and targets(pieces) == target.bytes
 }
 
+// Whether each piece is one that a training pair's alignment may have.
+pub spec fn are_learnable(alignment: [Piece]) -> Bool {
+  every piece in alignment { not piece.source.is_empty() and not piece.is_copied }
+}
+
 proof fn characters_of_sources(pieces: [Piece]) {
   claim is_utf8(sources(pieces))
   claim utf8_chars(sources(pieces)) == pieces.flat_map(piece => utf8_chars(piece.source.bytes))

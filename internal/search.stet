@@ -9,6 +9,10 @@ import ./context { Contexts, State, Step }
 import ./numbers { Positive, log_add }
 import ./pieces { Piece, sources, targets }
 
+// `suggest` has this beam unless it's given another. Learning uses it too, so that a row's word is
+// spelled alone as a caller would get it.
+pub const default_beam_width = 32
+
 // Scales the probability of a piece that none of the alignments had, so that it seldom wins where
 // there's another. Smoothing alone would rank it with the pieces that were seen once.
 const last_resort = 0.001

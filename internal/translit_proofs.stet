@@ -13,9 +13,7 @@ spec fn are_examples_of(pairs: [Pair], misplaced: Set<Pair>, examples: [Example]
         and example.has_its_rows(pairs)
         and not example.pair.target.is_empty()
         and covers(example.alignment, example.pair.source, example.pair.target)
-        and (every piece in example.alignment {
-          not piece.source.is_empty() and not piece.is_copied
-        })
+        and are_learnable(example.alignment)
         and (example.is_unsupported() or not misplaced.has(example.pair))
     }
 }
