@@ -28,10 +28,12 @@ import ./internal/lettered { Lettered }
 import ./internal/lists { different, has_no_repeats }
 import ./internal/numbers { are_increasing }
 import ./internal/pieces { are_learnable, covers, sources, targets }
+import ./internal/row_kinds { AlignedRow, RowKind, alignments_of, break_even }
 import ./internal/script_rule
 import ./internal/scripts
-import ./internal/search { Found, Speller, Stuck, default_beam_width, whole_name }
+import ./internal/search { Stuck, default_beam_width, whole_name }
 import ./internal/separators { Separators }
+import ./internal/spellers { Spellers }
 
 pub type Pair = pieces.Pair
 pub type Piece = pieces.Piece
@@ -70,9 +72,6 @@ pub data Example {
   odd_pieces: List<Piece>,
 }
 
-// The fit at which a pair is as likely to be two unrelated names as one.
-const break_even = 0.0
-
 pub type Model {
   // This is there if names are taken as written. All the other fields are then of folded pairs.
   written: Written?,
@@ -85,41 +84,26 @@ pub type Model {
   examples: Map<Text, List<Example>>,
   // The characters of those names.
   alphabet: Set<Char>,
-  speller: Speller,
-  // These do without the padded pairs and those that lack a word, and then without just the latter.
-  // Each is only there if it has fewer pairs than the next, or than `speller`.
-  fallback_spellers: List<Speller>,
-  // If some pairs are set aside, this has only the other pairs' pieces.
-  placed_speller: Speller?,
-  // This has only the pieces of the pairs that aren't flagged.
-  trusted_speller: Speller,
-  // Where those pairs spell a separator with letters, and how they change the words beside one.
-  // Exact names have no separators.
+  spellers: Spellers,
+  // Where the unflagged pairs spell a separator with letters, and how they change the words beside
+  // one. Exact names have no separators.
   lettered: Lettered,
   changes: Changes,
 }
   claim if @written is some(written) { written.has_variants_of(@pairs) }
-  claim every piece in @speller.pieces { not piece.is_copied }
-  claim every piece in @trusted_speller.pieces { (@placed_speller else @speller).pieces.has(piece) }
   claim every piece: Piece {
-    @trusted_speller.pieces.has(piece) == is_trusted(piece, @examples)
-  }
-  claim if @placed_speller is some(placed) {
-    every piece in placed.pieces { @speller.pieces.has(piece) }
-  }
-  claim every fallback in @fallback_spellers {
-    every piece in fallback.pieces { @speller.pieces.has(piece) }
+    @spellers.up_to(:unflagged).pieces.has(piece) == is_trusted(piece, @examples)
   }
   claim every piece: Piece {
-    (@placed_speller else @speller).pieces.has(piece) == is_placed(piece, @examples, @misplaced)
+    @spellers.up_to(:doubtful).pieces.has(piece) == is_placed(piece, @examples, @misplaced)
   }
-  claim every piece in @speller.pieces {
+  claim every piece in @spellers.of_all().pieces {
     every character in piece.source.char_list() { @alphabet.has(character) }
   }
   claim every name, examples in @examples {
     every example in examples {
       example.pair.source == name
-        and is_aligned(example, @speller.pieces)
+        and is_aligned(example, @spellers.of_all().pieces)
         and example.has_its_rows(@pairs)
         and (example.is_unsupported() or not @misplaced.has(example.pair))
     }
@@ -140,7 +124,7 @@ pub spec fn is_aligned(example: Example, learned: [Piece]) -> Bool {
 // Returns every piece of the training pairs' alignments, once each. No other piece is ever used.
 // If names are taken as written, that's apart from case and copied separators, and these are in
 // small letters.
-pub fn Model.correspondences(self) -> [Piece] { @speller.pieces }
+pub fn Model.correspondences(self) -> [Piece] { @spellers.of_all().pieces }
 
 // The pair at this index has an empty source or target, which is missing data and not a spelling.
 pub data EmptySpelling { row: Size }
@@ -268,53 +252,32 @@ fn model_of(
     pieces.same_characters(example.alignment, example.pair.source)
   }
 
-  // A likely mistake would spoil the spelling of every name that resembles it. Its pieces stay, as
-  // a last resort, since they may be all that's known about a character.
-  placed = examples.filter(example => not misplaced.has(example.pair))
-  trusted = examples.filter(example => example.fit >= break_even)
-  alignments = trusted.map(example => example.alignment)
-  named = by_name(examples)
-  prove every example in placed {
-    is_listed(example, named) and not misplaced.has(example.pair)
-  }
+  rows = examples.map(example => AlignedRow {
+    kind: if padded.has(example.pair) {
+      :padded
+    } else if lacking.has(example.pair) {
+      :lacking
+    } else if misplaced.has(example.pair) {
+      :wrong_script
+    } else {
+      RowKind.by_fit(example.fit)
+    },
+    alignment: example.alignment,
+  })
 
-  prove every example in placed {
-    every piece in example.alignment { is_placed(piece, named, misplaced) }
-  }
-
-  prove every example in trusted { includes(placed, example) }
-
+  spellers = Spellers(rows)
   separators = written?.separators else Separators("")
-  trusted_speller = Speller(pieces_of(trusted), alignments)
-  lettered = Lettered(alignments, separators)
-  doubtful = placed.filter(example => example.fit < break_even).map(example => example.alignment)
-  changes = Changes(alignments, doubtful, separators, trusted_speller, lettered)
-  var fallback_spellers = List<Speller>()
-  if not padded.is_empty() {
-    others = examples.filter(each => not padded.has(each.pair) and not lacking.has(each.pair))
-    fallback_spellers.push(Speller(pieces_of(others), alignments))
-  }
-
-  if not lacking.is_empty() {
-    others = examples.filter(each => not lacking.has(each.pair))
-    fallback_spellers.push(Speller(pieces_of(others), alignments))
-  }
-
+  (unflagged, doubtful) = (alignments_of(rows, :unflagged), alignments_of(rows, :doubtful))
+  lettered = Lettered(unflagged, separators)
+  changes = Changes(unflagged, doubtful, separators, spellers.up_to(:unflagged), lettered)
   Model {
     written,
     pairs: proof_only(pairs),
     misplaced: proof_only(misplaced),
     lacking: proof_only(lacking),
-    examples: named,
+    examples: by_name(examples),
     alphabet,
-    speller: Speller(pieces_of(examples), alignments),
-    fallback_spellers,
-    placed_speller: if misplaced.is_empty() {
-      none
-    } else {
-      Speller(pieces_of(placed), alignments)
-    },
-    trusted_speller,
+    spellers,
     lettered,
     changes,
   }
@@ -454,18 +417,6 @@ fn rows_by_pair(pairs: [Pair]) -> Map<Pair, List<Size>> {
   }
 
   rows
-}
-
-fn pieces_of(examples: [Example]) -> List<Piece> {
-  claim every example in examples {
-    every piece in example.alignment { result.has(piece) }
-  }
-
-  claim every piece in result {
-    any example in examples { example.alignment.has(piece) }
-  }
-
-  Set.of(examples.flat_map(example => example.alignment)).keys()
 }
 
 fn by_name(examples: [Example]) -> Map<Text, List<Example>> {
@@ -760,8 +711,10 @@ pub fn Model.suggest(
   if not unseen.is_empty() { fail :unseen(unseen) }
 
   // A recorded alignment is one way to spell the name, so the search can't get stuck on it.
-  prove if @usual_pair(name) is not none { @speller.can_spell(name.bytes, whole_name) } by {
-    @speller.can_spell_sources(@examples[name][0].alignment)
+  prove if @usual_pair(name) is not none {
+    @spellers.of_all().can_spell(name.bytes, whole_name)
+  } by {
+    @spellers.of_all().can_spell_sources(@examples[name][0].alignment)
   }
 
   (records, predictions) = (@recorded(name), @predicted(name, beam_width))
@@ -796,7 +749,7 @@ fn Model.recorded(self, name: Str) -> List<Candidate> {
 }
 
 fn Model.predicted(self, name: Str, beam_width: Positive) -> List<Candidate> fails SuggestError {
-  claim if @speller.can_spell(name.bytes, whole_name) {
+  claim if @spellers.of_all().can_spell(name.bytes, whole_name) {
     succeeds
   } else {
     fails :only_in_groups(_, _)
@@ -812,20 +765,23 @@ fn Model.predicted(self, name: Str, beam_width: Positive) -> List<Candidate> fai
     }
   }
 
-  claim if succeeds and @speller.can_sound(name.bytes, whole_name) { not result.is_empty() }
+  claim if succeeds and @spellers.of_all().can_sound(name.bytes, whole_name) {
+    not result.is_empty()
+  }
+
   claim if fails :only_in_groups(character, index) {
     name.char_list().get(index) == character and @is_stuck_at(name, index)
   }
 
-  claim if succeeds and @right_script_speller().can_sound(name.bytes, whole_name) {
+  claim if succeeds and @spellers.up_to(:doubtful).can_sound(name.bytes, whole_name) {
     every candidate in result { @are_in_right_script(candidate.alignment) }
   }
 
-  claim if succeeds and @trusted_speller.can_sound(name.bytes, whole_name) {
+  claim if succeeds and @spellers.up_to(:unflagged).can_sound(name.bytes, whole_name) {
     every candidate in result { @are_trusted(candidate.alignment) }
   }
 
-  found = @search(name, beam_width) catch stuck {
+  found = @spellers.search(name, beam_width) catch stuck {
     index = name[..stuck.offset].char_count()
     fail :only_in_groups(name.char_list()[index], index)
   }
@@ -835,44 +791,6 @@ fn Model.predicted(self, name: Str, beam_width: Positive) -> List<Candidate> fai
     alignment: each.alignment,
     basis: :predicted(each.share),
   })
-}
-
-// Flagged pairs only help with a name that the others can't spell, and those in the wrong script
-// come last of all. A low weight for their pieces wouldn't do, since good pieces that are rare or
-// out of context can score lower still.
-fn Model.search(self, name: Str, beam_width: Positive) -> List<Found> fails Stuck {
-  claim fails == not @speller.can_spell(name.bytes, whole_name)
-  claim if fails Stuck { offset } { @speller.stops_at(name.bytes, offset, whole_name) }
-  claim if succeeds { result.size <= beam_width }
-  claim if succeeds {
-    every found in result { @speller.spells(found.alignment, name) }
-  }
-
-  claim if succeeds and @speller.can_sound(name.bytes, whole_name) { not result.is_empty() }
-
-  claim if succeeds and @right_script_speller().can_sound(name.bytes, whole_name) {
-    every found in result { @are_in_right_script(found.alignment) }
-  }
-
-  claim if succeeds and @trusted_speller.can_sound(name.bytes, whole_name) {
-    every found in result { @are_trusted(found.alignment) }
-  }
-
-  trusted = @trusted_speller.search(name, beam_width) catch _ { List<Found>() }
-  if not trusted.is_empty() {
-    proof @speller.can_spell_sources(trusted[0].alignment)
-    return trusted
-  }
-
-  if @placed_speller is some(placed) {
-    found = placed.search(name, beam_width) catch _ { List<Found>() }
-    if not found.is_empty() {
-      proof @speller.can_spell_sources(found[0].alignment)
-      return found
-    }
-  }
-
-  @speller.search(name, beam_width)
 }
 
 // Follows the recorded candidates with each prediction that has a new spelling, up to the limit.
@@ -966,12 +884,15 @@ pub spec fn Model.makes_up(self, alignment: [Piece], name: Str) -> Bool {
 }
 
 // Whether any learned pieces do.
-pub spec fn Model.can_spell(self, name: Str) -> Bool { @speller.can_spell(name.bytes, whole_name) }
+pub spec fn Model.can_spell(self, name: Str) -> Bool {
+  @spellers.of_all().can_spell(name.bytes, whole_name)
+}
 
 // Whether learned pieces make up the name as far as the character at this index, and no further.
 pub spec fn Model.is_stuck_at(self, name: Str, index: Size) -> Bool {
   any offset in 0..name.size {
-    @speller.stops_at(name.bytes, offset, whole_name) and name.bytes[..offset].char_count() == index
+    @spellers.of_all().stops_at(name.bytes, offset, whole_name)
+      and name.bytes[..offset].char_count() == index
   }
 }
 

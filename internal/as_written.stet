@@ -80,7 +80,7 @@ fn Model.alignments_alone(self, word: Str) -> List<List<Piece>> {
   claim every alignment in result { are_learnable(alignment) }
 
   if @examples.get(word) is some(examples) { return examples.map(example => example.alignment) }
-  found = @search(word, default_beam_width) catch _ { return [] }
+  found = @spellers.search(word, default_beam_width) catch _ { return [] }
   found.first_items(1).map(each => each.alignment)
 }
 
@@ -138,7 +138,7 @@ fn Model.proposals(self, written: Written, name: Str, beam_width: Positive) -> L
   text = folded(name)
   recorded = written.records(@examples_of(written, text), typed: name)
   known = @known_words(written, name, text)
-  full_name = Name(text, known, written.separators, @spellers(), @lettered, @changes)
+  full_name = Name(text, known, written.separators, @spellers, @lettered, @changes)
   ways = @ways(full_name, beam_width) catch stuck {
     // A flagged row may be all that can spell its own name.
     index = text[..stuck.offset].char_count()
@@ -162,7 +162,7 @@ fn Model.accepts(self, written: Written, character: Char) -> Bool {
 // Finds the known words in `text`, which is the name folded.
 fn Model.known_words(self, written: Written, name: Str, text: Str) -> List<KnownWord> {
   proved require @can_use(written)
-  claim full_names.are_known_words(result, text, @trusted_speller)
+  claim full_names.are_known_words(result, text, @spellers.up_to(:unflagged))
 
   var known = List<KnownWord>(), rest = name, done = 0
   spans = written.separators.words(text)
@@ -186,8 +186,9 @@ fn Model.known_words(self, written: Written, name: Str, text: Str) -> List<Known
 fn Model.known_spellings(self, written: Written, word: Str, typed: Str) -> List<Draft> {
   proved require @can_use(written)
   claim every draft in result {
-    sources(capitals.pieces_of(draft)) == word.bytes
-      and every each in draft { each.is_valid() and @trusted_speller.pieces.has(each.piece) }
+    sources(capitals.pieces_of(draft)) == word.bytes and every each in draft {
+      each.is_valid() and @spellers.up_to(:unflagged).pieces.has(each.piece)
+    }
   }
 
   unflagged = @examples_of(written, word).filter(example => example.fit >= break_even)
@@ -199,7 +200,7 @@ fn Model.known_spellings(self, written: Written, word: Str, typed: Str) -> List<
 }
 
 fn Model.ways(self, name: Name, beam_width: Positive) -> List<Way> fails Stuck {
-  proved require identical(name.spellers, @spellers())
+  proved require identical(name.spellers, @spellers)
   claim if fails Stuck { offset } { name.has_character_at(offset) }
   claim if succeeds { result.size <= beam_width }
 
@@ -209,27 +210,12 @@ fn Model.ways(self, name: Name, beam_width: Positive) -> List<Way> fails Stuck {
       name.spells(way.draft, name.text.bytes)
         and full_names.has_sound(way.draft)
         and every each in way.draft {
-          @speller.pieces.has(each.piece) or name.separators.is_copy(each.piece)
+          @spellers.of_all().pieces.has(each.piece) or name.separators.is_copy(each.piece)
         }
     }
   }
 
   name.spellings(beam_width)
-}
-
-// The spellers in the order that `search` tries them. Padded pairs come after those in the wrong
-// script, and those that lack a word come last of all.
-fn Model.spellers(self) -> List<read Speller> {
-  claim not result.is_empty() and identical(result[0], @trusted_speller)
-  claim every speller in result {
-    every piece in speller.pieces { @speller.pieces.has(piece) }
-  }
-
-  var spellers: List<read Speller> = [@trusted_speller]
-  if @placed_speller is some(placed) { spellers.push(placed) }
-  for fallback in @fallback_spellers { spellers.push(fallback) }
-  spellers.push(@speller)
-  spellers
 }
 
 // A candidate that doesn't have its capitals yet.

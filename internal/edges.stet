@@ -3,7 +3,6 @@
 
 import unicode
 import ./lettered { Lettered }
-import ./numbers { Positive }
 import ./owners
 import ./pieces { Piece, name_of, sources, spelling_of }
 import ./search { Speller, default_beam_width }
@@ -119,14 +118,6 @@ pub fn added_by(piece: Piece, side: Side, separators: Separators) -> Str {
   }
 }
 
-// Returns the likeliest alignment of the word as a whole name, if it has one.
-pub fn spelled_alone(word: Str, speller: Speller, width: Positive) -> List<Piece>? {
-  claim if result is some(alignment) { sources(alignment) == word.bytes }
-
-  found = speller.search(word, width) catch _ { return none }
-  (try found.first()).alignment
-}
-
 fn Word.spelling(self) -> Text { @targets.join("") }
 
 // Whether the word is spelled as it is in this alignment of it.
@@ -218,7 +209,7 @@ pub fn Changes.new(
 
       // A new name's word is compared with what all the rows would make of it, so this one is too.
       var usual = copy usuals[at]
-      if spelled_alone(word.text, speller, default_beam_width) is some(alone) { usual.push(alone) }
+      if speller.likeliest(word.text, default_beam_width) is some(alone) { usual.push(alone) }
       for edge in word.edges {
         for change in usual.filter_map(alone => word.change(edge, alone, separators)) {
           shown.add(change)
@@ -327,5 +318,5 @@ fn OneWordRows.spellings(self, word: Word) -> List<List<Piece>> {
   claim every alignment in result { sources(alignment) == word.text.bytes }
 
   if @recorded.get(word.text) is some(alignments) { return alignments }
-  if spelled_alone(word.text, @speller, default_beam_width) is some(alone) { [alone] } else { [] }
+  if @speller.likeliest(word.text, default_beam_width) is some(alone) { [alone] } else { [] }
 }

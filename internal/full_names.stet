@@ -18,8 +18,10 @@ import ./lettered { Lettered }
 import ./numbers { Positive }
 import ./owners
 import ./pieces { Piece, sources, spelling_of }
+import ./row_kinds { RowKind }
 import ./search { Found, Setting, Speller, Stuck }
 import ./separators { Separators, Span, word_before }
+import ./spellers { Spellers }
 
 // A way to spell a name or a part of one. `weight` says how likely it is beside the other ways.
 pub data Way { draft: Draft, weight: F64 }
@@ -30,57 +32,38 @@ data Part { span: Span, ways: List<Way> }
 // A word that has to get one of these spellings, which are ranked.
 pub data KnownWord { span: Span, spellings: List<Draft> }
 
-// The rank of the speller of every row that isn't in the wrong script, padded or lacking a word.
-const placed_rank = 1
-
 pub type Name {
   pub readonly text: Str,
   words: List<Span>,
   known: List<KnownWord>,
   pub readonly separators: read Separators,
-  // Each of these has all the pieces of the one before. A speller's rank is its index.
-  pub readonly spellers: List<read Speller>,
-  // The highest rank that a word may have.
-  top_rank: Size = 0,
+  pub readonly spellers: read Spellers,
+  // The last kind of row whose pieces a word may have.
+  last_kind: RowKind = :unflagged,
   lettered: read Lettered,
   changes: read Changes,
 }
   claim every word in @words { word.is_in(@text) }
-  claim @top_rank < @spellers.size and are_known_words(@known, @text, @spellers[0])
+  claim are_known_words(@known, @text, @spellers.up_to(:unflagged))
 
 pub fn Name.new(
   text: Str,
   take known: List<KnownWord>,
   separators: Separators,
-  take spellers: List<read Speller>,
+  spellers: Spellers,
   lettered: Lettered,
   changes: Changes,
 ) -> Name {
-  proved require not spellers.is_empty(), are_known_words(known, text, spellers[0])
+  proved require are_known_words(known, text, spellers.up_to(:unflagged))
   claim result.text == text
-    and identical(result.spellers, old spellers)
+    and identical(result.spellers, spellers)
     and identical(result.separators, separators)
 
   Name { text, words: separators.words(text), known, separators, spellers, lettered, changes }
 }
 
 // This has the pieces of the unflagged rows. Only those teach how a separator is spelled.
-fn Name.trusted(self) -> read Speller { @spellers[0] }
-
-// The rank of the speller that spells the word alone, or else the highest that it may have.
-fn Name.rank_of(self, word: Str) -> Size {
-  claim result <= @top_rank
-
-  @spellers[..@top_rank].find_where(speller => edges.spelled_alone(word, speller, 1) is not none)
-    else @top_rank
-}
-
-// Returns the word's likeliest alignment as a whole name, if it has one.
-fn Name.alone(self, word: Str, width: Positive) -> List<Piece>? {
-  claim if result is some(alignment) { sources(alignment) == word.bytes }
-
-  edges.spelled_alone(word, @spellers[@rank_of(word)], width)
-}
+fn Name.trusted(self) -> read Speller { @spellers.up_to(:unflagged) }
 
 // Returns up to `width` spellings, likeliest first. None is empty, and their weights add up to one.
 pub fn Name.spellings(self, width: Positive) -> List<Way> fails Stuck {
@@ -91,14 +74,14 @@ pub fn Name.spellings(self, width: Positive) -> List<Way> fails Stuck {
   }
 
   var name = copy self
-  while name.top_rank + 1 < name.spellers.size {
-    decreases name.spellers.size - name.top_rank
-
-    ways = name.combined(width) catch _ { List<Way>() }
+  kinds = @spellers.kinds()
+  for kind in kinds[..kinds.size - 1] {
+    name.last_kind = kind
+    ways = name.combined(width) catch _ { continue }
     if not ways.is_empty() { return ways }
-    name.top_rank += 1
   }
 
+  name.last_kind = kinds[kinds.size - 1]
   name.combined(width)
 }
 
@@ -271,7 +254,8 @@ fn Name.add_taught(
   }
 
   if cuts.is_empty() {
-    // All of them lose a word only at too low a rank, or in a group that another word needs.
+    // All of them lose a word only for want of a flagged row, or in a group that another word
+    // needs.
     var whole = found.ways
     whole.retain(way => @lost_words(way.draft, width).is_empty())
     if whole.is_empty() { fail Stuck { offset: stretch.span.start } }
@@ -302,11 +286,10 @@ fn Name.lost_words(self, draft: [Drafted], width: Positive) -> Set<Text> {
   if is_one_word or not draft.any(each => @may_lose_word(each.piece)) { return lost }
 
   // Rows that are set aside have no say in a name that the others can spell.
-  spellers = @spellers.first_items(max(@top_rank, placed_rank) + 1)
+  last = if @last_kind == :unflagged { RowKind.doubtful } else { @last_kind }
   for (word, spelled) in owners.word_spellings(draft.map(each => each.piece), @separators) {
     if not @separators.is_blank(spelled) or @changes.leave_out(word) { continue }
-    alone = spellers.filter_map(speller => edges.spelled_alone(word, speller, width)).first()
-      else continue
+    alone = @spellers.likeliest(word, last, width) else continue
     if spelled.is_empty() or not @separators.is_blank(spelling_of(alone)) { lost.add(word) }
   }
 
@@ -335,7 +318,7 @@ fn Name.cuts(
   claim @are_cuts(result, span.start, span.end)
 
   words = edges.words_of(alignment, @separators)
-  spellings = words.map(word => @alone(word.text, width))
+  spellings = words.map(word => @spellers.likeliest(word.text, @last_kind, width))
 
   // A word with no spelling alone may need its group, and then cutting it would refuse the name.
   needs_groups = spellings.any(each => each is none)
@@ -380,8 +363,8 @@ fn Name.searched(self, stretch: Stretch, width: Positive) -> Part fails Stuck {
   claim if fails Stuck { offset } { @has_character_at(offset) }
   claim if succeeds { result.span == stretch.span and @is_part(result) }
 
-  (span, (rank, setting)) = (stretch.span, @setting(stretch))
-  found = sounding_if_possible(@spellers[rank], @text_of(span), width, setting) catch stuck {
+  (span, (speller, setting)) = (stretch.span, @setting(stretch))
+  found = sounding_if_possible(speller, @text_of(span), width, setting) catch stuck {
     fail Stuck { offset: span.start + stuck.offset }
   }
 
@@ -408,11 +391,11 @@ fn sounding_if_possible(
   speller.search(text, width, Setting { ..setting, may_be_silent: true })
 }
 
-// Returns the rank of the speller that the stretch needs, and its setting. That bars each piece
-// that matches a separator but doesn't fit there, and each that's of a higher rank than its word.
-fn Name.setting(self, stretch: Stretch) -> (Size, Setting) {
+// Returns the speller that the stretch needs, and its setting. That bars each piece that matches a
+// separator but doesn't fit there, and each that's from a later kind of row than its word needs.
+fn Name.setting(self, stretch: Stretch) -> (read Speller, Setting) {
   proved require stretch.span.is_in(@text)
-  claim result.0 <= @top_rank
+  claim every piece in result.0.pieces { @spellers.of_all().pieces.has(piece) }
 
   Stretch { span, before, after } = stretch
   text = @text_of(span)
@@ -420,20 +403,21 @@ fn Name.setting(self, stretch: Stretch) -> (Size, Setting) {
   (leading, _) = unicode.split_prefix_where(text, character => @separators.has(character))
   (not_trailing, _) = unicode.split_suffix_where(text, character => @separators.has(character))
   words = @separators.words(text)
-  ranks = words.map(word => @rank_of(text[word.start..word.end]))
-  rank = ranks.max() else 0
+  kinds = words.map(word => @spellers.kind_for(text[word.start..word.end], @last_kind))
+  last = kinds.max_by(kind => Int(kind)) else RowKind.unflagged
+  speller = @spellers.up_to(last)
   var barred = Map<Int, List<Piece>>()
   for at, word in words {
-    if ranks[at] == rank { continue }
+    if kinds[at] == last { continue }
+    own = @spellers.up_to(kinds[at])
     for end in word.start + 1..=word.end {
-      barred[end] = @spellers[rank].ending(text.bytes[..end])
-        .filter(piece => not @spellers[ranks[at]].has(piece))
+      barred[end] = speller.ending(text.bytes[..end]).filter(piece => not own.has(piece))
     }
   }
 
   word_edges = Set.of(words.flat_map(word => [Int(word.start), Int(word.end)]))
   for end in 1..=text.size {
-    for piece in @spellers[rank].ending(text.bytes[..end]) {
+    for piece in speller.ending(text.bytes[..end]) {
       if not @separators.are_in(piece.source) { continue }
       (start, word) = (end - piece.source.size, word_before(@text, @words, span.start + end))
       follows_word = before?.is_known == true and start < leading.size
@@ -461,7 +445,7 @@ fn Name.setting(self, stretch: Stretch) -> (Size, Setting) {
       or after?.is_known == false,
   }
 
-  (rank, setting)
+  (speller, setting)
 }
 
 // Whether a separator's target has letters before its break, as "ь-" does. Those would change the
@@ -492,7 +476,7 @@ fn Name.copied_separators(self, stretch: Stretch) -> List<Span> {
   claim every copied in result { @may_copy(copied, stretch.span.start, stretch.span.end) }
   claim every i in 1..result.size { result[i - 1].end <= result[i].start }
 
-  (span, (rank, setting)) = (stretch.span, @setting(stretch))
+  (span, (speller, setting)) = (stretch.span, @setting(stretch))
   var routes: List<Route?> = [Route { copies: 0, last: none }]
   var furthest: Span? = none, character_start = span.start
   for end in span.start + 1..span.end + 1 {
@@ -504,7 +488,7 @@ fn Name.copied_separators(self, stretch: Stretch) -> List<Span> {
 
     invariant if furthest is some(last) { @may_copy(last, span.start, span.end) }
 
-    var options = @spellers[rank].ending(@text.bytes[span.start..end])
+    var options = speller.ending(@text.bytes[span.start..end])
       .filter(piece => setting.allows(piece, routes.size))
       .filter_map(piece => routes[routes.size - piece.source.size])
     if @text.is_boundary(end) {

@@ -1,4 +1,5 @@
 import ./pieces { spelling_of }
+import ./row_kinds { AlignedRow }
 
 // Each letter is a piece, with the target's letter in the same place.
 fn aligned(source: Str, target: Str) -> List<Piece> {
@@ -9,11 +10,11 @@ fn aligned(source: Str, target: Str) -> List<Piece> {
 test "the last pass cuts even an edge that the rows bear out" {
   rows = [("aba", "аба"), ("ba", "ба"), ("ab", "аб"), ("ba ab", "бы аб"), ("aba ab", "абы аб")]
   alignments = rows.map(((source, target)) => aligned(source, target))
-  (separators, speller) =
-    (Separators(" "), Speller(Set.of(alignments.flat_map(each => each)).keys(), alignments))
+  separators = Separators(" ")
+  spellers = Spellers(alignments.map(alignment => AlignedRow { kind: :unflagged, alignment }))
   lettered = Lettered(alignments, separators)
-  changes = Changes(alignments, [], separators, speller, lettered)
-  name = Name("bba aab", [], separators, [speller], lettered, changes)
+  changes = Changes(alignments, [], separators, spellers.of_all(), lettered)
+  name = Name("bba aab", [], separators, spellers, lettered, changes)
   (passes_left, expected) = each((passes, "ббы |ааб"), (1, "бба| |ааб"))
   var parts = List<Part>()
   name.add_parts(edit parts, Stretch { span: Span { start: 0, end: 7 } }, 8, passes_left)

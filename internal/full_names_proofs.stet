@@ -6,8 +6,7 @@ part of full_names
 pub spec fn Name.spells(self, draft: [Drafted], text: [u8]) -> Bool {
   sources(pieces_of(draft)) == text and every each in draft {
     each.is_valid()
-      and ((any speller in @spellers { speller.pieces.has(each.piece) })
-        or @separators.is_copy(each.piece))
+      and (@spellers.of_all().pieces.has(each.piece) or @separators.is_copy(each.piece))
   }
 }
 

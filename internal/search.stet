@@ -149,6 +149,14 @@ pub fn Speller.search(
   })
 }
 
+// Returns the likeliest alignment of a whole name, if it has one.
+pub fn Speller.likeliest(self, name: Str, width: Positive) -> List<Piece>? {
+  claim if result is some(alignment) { sources(alignment) == name.bytes }
+
+  found = @search(name, width) catch _ { return none }
+  (try found.first()).alignment
+}
+
 // Returns a beam for each byte offset. Those inside a character stay empty.
 fn Speller.beams(
   self,

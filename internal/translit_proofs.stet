@@ -45,9 +45,6 @@ spec fn are_in_order_given(examples: [Example]) -> Bool {
   }
 }
 
-// The speller that has just the pieces of the pairs in the right script.
-spec fn Model.right_script_speller(self) -> Speller { @placed_speller else @speller }
-
 proof fn Model.knows_its_usual_pairs(self) {
   claim every pair in @pairs {
     @usual_pair(pair.source) is some(usual)
@@ -60,11 +57,11 @@ proof fn Model.knows_its_own_spellings(self, name: Str) {
   claim every alignment: List<Piece> {
     if @makes_up(alignment, name) {
       @can_spell(name)
-        and (targets(alignment).is_empty() or @speller.can_sound(name.bytes, whole_name))
+        and (targets(alignment).is_empty() or @spellers.of_all().can_sound(name.bytes, whole_name))
         and every character in name.char_list() { @has_seen(character) }
     }
   } by {
-    @speller.can_spell_sources(alignment)
+    @spellers.of_all().can_spell_sources(alignment)
     pieces.same_characters(alignment, name)
   }
 }
@@ -74,10 +71,10 @@ proof fn Model.knows_its_placed_spellings(self, name: Str) {
     if @are_in_right_script(alignment) and sources(alignment) == name.bytes {
       @makes_up(alignment, name)
         and (targets(alignment).is_empty()
-          or @right_script_speller().can_sound(name.bytes, whole_name))
+          or @spellers.up_to(:doubtful).can_sound(name.bytes, whole_name))
     }
   } by {
-    @right_script_speller().can_spell_sources(alignment)
+    @spellers.up_to(:doubtful).can_spell_sources(alignment)
   }
 }
 
@@ -85,10 +82,11 @@ proof fn Model.knows_its_trusted_spellings(self, name: Str) {
   claim every alignment: List<Piece> {
     if @are_trusted(alignment) and sources(alignment) == name.bytes {
       @makes_up(alignment, name)
-        and (targets(alignment).is_empty() or @trusted_speller.can_sound(name.bytes, whole_name))
+        and (targets(alignment).is_empty()
+          or @spellers.up_to(:unflagged).can_sound(name.bytes, whole_name))
     }
   } by {
-    @trusted_speller.can_spell_sources(alignment)
+    @spellers.up_to(:unflagged).can_spell_sources(alignment)
   }
 }
 
