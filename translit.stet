@@ -22,12 +22,12 @@ import ./internal/fit
 import ./internal/full_names { KnownWord, Name, Way }
 import ./internal/house_style { HouseStyle }
 import ./internal/kept { Kept }
-import ./internal/lacking_words
+import ./internal/lacking_words { Alignments, are_alignments }
 import ./internal/letter_case { folded, folded_char, folded_pair }
 import ./internal/lettered { Lettered }
 import ./internal/lists { different, has_no_repeats }
 import ./internal/numbers { are_increasing }
-import ./internal/pieces { are_learnable, covers, sources, targets }
+import ./internal/pieces { are_learnable, covers, once_each, sources, targets }
 import ./internal/row_kinds { AlignedRow, RowKind, alignments_of, break_even }
 import ./internal/script_rule
 import ./internal/scripts
@@ -195,7 +195,7 @@ fn learned(pairs: [Pair], options: Options, take written: Written?) -> Model {
 
   // A word that isn't in the target would be given its neighbors' letters.
   lacking_rows = if written is some(given) {
-    rows_that_lack_a_word(pairs, given.separators, options)
+    lacking_words.rows_that_lack_a_word(pairs, given.separators, options.max_group, options.rounds)
   } else {
     Alignments()
   }
@@ -283,19 +283,6 @@ fn model_of(
   }
 }
 
-fn once_each(pairs: [Pair]) -> List<Pair> {
-  claim result == different(pairs) and result.size < 1 << 32
-
-  var seen = Set<Pair>()
-  for row, pair in pairs {
-    invariant seen.keys() == different(pairs[..row])
-
-    seen.add(pair)
-  }
-
-  seen.keys()
-}
-
 // A pair that's repeated is aligned once, so that a common name doesn't outvote the others, and a
 // mistake doesn't vouch for itself.
 fn aligned_examples(
@@ -371,8 +358,6 @@ fn aligned_apart(
   record(edit alignments, padded_pairs, aligned_among(padded_pairs, placed, options))
   pairs.map(pair => alignments[pair])
 }
-
-type Alignments = Map<Pair, List<Piece>>
 
 fn record(edit alignments: Alignments, pairs: [Pair], found: [List<Piece>]) {
   proved require are_alignments(alignments), found.size == pairs.size

@@ -34,56 +34,6 @@ fn Written.new(pairs: [Pair], separators: Str) -> Written {
   Written { pairs: proof_only(pairs), separators: Separators(separators), variants }
 }
 
-// Returns the folded pairs whose target is just some of the source's words, each as it's spelled
-// alone. Padded pairs are already set aside, so they have no part in this.
-fn rows_that_lack_a_word(pairs: [Pair], separators: Separators, options: Options) -> Alignments {
-  proved require every pair in pairs { not pair.source.is_empty() and not pair.target.is_empty() }
-  claim are_alignments(result)
-  claim every pair, _ in result { lacking_words.surplus(pair, separators) > 0 }
-
-  if pairs.all(pair => lacking_words.surplus(pair, separators) <= 0) { return Alignments() }
-  tidy = once_each(pairs.filter(pair => not pair.is_padded()))
-  dividers = lacking_words.Dividers(tidy, separators)
-  shorter =
-    tidy.filter(pair => lacking_words.surplus(pair, separators) > 0 and dividers.surplus(pair) > 0)
-  if shorter.is_empty() { return Alignments() }
-  even = word_model(tidy.filter(pair => dividers.surplus(pair) == 0), options)
-  var alone = lacking_words.Alone(), found = Alignments()
-  for pair in shorter {
-    for span in separators.words(pair.source) {
-      word = span.of(pair.source)
-      if not alone.has(word) { alone[word] = even.alignments_alone(word) }
-    }
-
-    alignment = lacking_words.alignment_of(pair, dividers, alone, options.max_group, options.rounds)
-      else continue
-    found[pair] = alignment
-  }
-
-  found
-}
-
-// Learns just enough from these different pairs to spell single words. Any that are in the wrong
-// script are left out, since they mustn't change what's learned from the others.
-fn word_model(pairs: [Pair], options: Options) -> Model {
-  proved require every pair in pairs { not pair.source.is_empty() and not pair.target.is_empty() }
-  proved require has_no_repeats(pairs), pairs.size < 1 << 32
-
-  wrong = scripts.misplaced(pairs)
-  (placed, nothing) = (pairs.filter(pair => not wrong.has(pair)), Set<Pair>())
-  examples = aligned_examples(placed, nothing, nothing, Alignments(), options)
-  model_of(placed, nothing, nothing, nothing, examples, none)
-}
-
-// Returns the word's recorded alignments, or else its first predicted one, if it has any.
-fn Model.alignments_alone(self, word: Str) -> List<List<Piece>> {
-  claim every alignment in result { are_learnable(alignment) }
-
-  if @examples.get(word) is some(examples) { return examples.map(example => example.alignment) }
-  found = @spellers.search(word, default_beam_width) catch _ { return [] }
-  found.first_items(1).map(each => each.alignment)
-}
-
 // Returns the example of a folded pair once for each way that it was written.
 fn Written.examples(self, example: Example) -> List<Example> {
   proved require @can_unfold(example)

@@ -2,9 +2,11 @@
 // from the ones that the words have alone, and the words that the rows leave out.
 
 import unicode
+import ./alone { Alone }
 import ./lettered { Lettered }
 import ./owners
-import ./pieces { Piece, name_of, sources, spelling_of }
+import ./pieces { Piece, are_learnable, name_of, sources, spelling_of }
+import ./row_kinds { AlignedRow }
 import ./search { Speller, default_beam_width }
 import ./separators { Separators, Span }
 
@@ -179,17 +181,19 @@ pub fn Changes.new(
   speller: Speller,
   lettered: Lettered,
 ) -> Changes {
-  proved require every alignment in alignments {
-    every piece in alignment { not piece.source.is_empty() }
-  }
+  proved require every alignment in alignments { are_learnable(alignment) }
 
   var changes = Changes {}
   if not speller.pieces.any(piece => separators.are_in(piece.source)) { return changes }
-  one_word_rows = OneWordRows(alignments.filter(each => not separators.are_in(name_of(each))))
+  one_word_rows = Alone(
+    alignments
+      .filter(alignment => not separators.are_in(name_of(alignment)))
+      .map(alignment => AlignedRow { kind: :unflagged, alignment })
+  )
   doubtful_by_name = doubtful.group_by(alignment => name_of(alignment))
   for alignment in alignments {
     words = words_of(alignment, separators)
-    usuals = words.map(word => one_word_rows.spellings(word))
+    usuals = words.map(word => one_word_rows.alignments(word.text))
 
     // A flagged row still spells its own word alone, so a full name that agrees shows nothing.
     unchanged = List.filled_by(words.size, at => {
@@ -290,33 +294,4 @@ pub fn Changes.bear_out(
   (@rows.get(change) else 0) >= enough_rows
     or @words.has((word.text, change))
     or (edge.is_lettered_ending() and @is_abbreviation(word.text))
-}
-
-// Says how a row's word would be spelled alone. The speller of all the rows can't, since it has
-// learned from that row, and often repeats it.
-type OneWordRows { recorded: Map<Text, List<List<Piece>>>, speller: Speller }
-  claim every name, alignments in @recorded {
-    every alignment in alignments { sources(alignment) == name.bytes }
-  }
-
-fn OneWordRows.new(alignments: [List<Piece>]) -> OneWordRows {
-  proved require every alignment in alignments {
-    every piece in alignment { not piece.source.is_empty() }
-  }
-
-  var recorded = Map<Text, List<List<Piece>>>()
-  for alignment in alignments {
-    recorded.get_or_insert(name_of(alignment), []).push(alignment)
-  }
-
-  used = Set.of(alignments.flat_map(alignment => alignment)).keys()
-  OneWordRows { recorded, speller: Speller(used, alignments) }
-}
-
-// Returns the word's recorded alignments, or else its likeliest one, if it has any.
-fn OneWordRows.spellings(self, word: Word) -> List<List<Piece>> {
-  claim every alignment in result { sources(alignment) == word.text.bytes }
-
-  if @recorded.get(word.text) is some(alignments) { return alignments }
-  if @speller.likeliest(word.text, default_beam_width) is some(alone) { [alone] } else { [] }
 }

@@ -1,12 +1,76 @@
-// Finds whether a row's target lacks a word of its source, and aligns such a row.
+// Finds the rows whose target lacks a word of the source, and aligns them.
 //
 // The aligner has to account for the word that isn't there, so it would spread the other words'
 // letters over it. Here each word that's kept is aligned as it is alone.
 
 import ./aligner { Cut }
+import ./alone { Alone }
+import ./fit
+import ./kept { Kept }
+import ./lists { has_no_repeats }
 import ./numbers { Positive }
-import ./pieces { Pair, Piece, are_learnable, covers, name_of, sources, spelling_of, targets }
+import ./pieces {
+  Pair, Piece, are_learnable, covers, name_of, once_each, sources, spelling_of, targets,
+}
+import ./row_kinds { AlignedRow, RowKind }
+import ./scripts
 import ./separators { Separators, Span, may_divide }
+
+pub type Alignments = Map<Pair, List<Piece>>
+
+pub spec fn are_alignments(alignments: Alignments) -> Bool {
+  every pair, alignment in alignments {
+    covers(alignment, pair.source, pair.target) and are_learnable(alignment)
+  }
+}
+
+// Returns the folded pairs whose target is just some of the source's words, each as it's spelled
+// alone. Padded pairs are already set aside, so they have no part in this.
+pub fn rows_that_lack_a_word(
+  pairs: [Pair],
+  separators: Separators,
+  max_group: Positive,
+  rounds: Positive,
+) -> Alignments {
+  proved require every pair in pairs { not pair.source.is_empty() }
+  claim are_alignments(result)
+  claim every pair, _ in result { surplus(pair, separators) > 0 }
+
+  if pairs.all(pair => surplus(pair, separators) <= 0) { return Alignments() }
+  tidy = once_each(pairs.filter(pair => not pair.is_padded()))
+  dividers = Dividers(tidy, separators)
+  shorter = tidy.filter(pair => surplus(pair, separators) > 0 and dividers.surplus(pair) > 0)
+  if shorter.is_empty() { return Alignments() }
+  even = learned_alone(tidy.filter(pair => dividers.surplus(pair) == 0), max_group, rounds)
+  var alone = WordAlignments(), found = Alignments()
+  for pair in shorter {
+    for span in separators.words(pair.source) {
+      word = span.of(pair.source)
+      if not alone.has(word) { alone[word] = even.alignments(word) }
+    }
+
+    alignment = alignment_of(pair, dividers, alone, max_group, rounds) else continue
+    found[pair] = alignment
+  }
+
+  found
+}
+
+// Learns just enough from these different pairs to spell single words. Any that are in the wrong
+// script are left out, since they mustn't change what's learned from the others.
+fn learned_alone(pairs: [Pair], max_group: Positive, rounds: Positive) -> Alone {
+  proved require every pair in pairs { not pair.source.is_empty() }
+  proved require has_no_repeats(pairs), pairs.size < 1 << 32
+
+  wrong = scripts.misplaced(pairs)
+  others = pairs.filter(pair => not wrong.has(pair))
+  alignments = aligner.align(others, max_group, rounds)
+  fits = fit.fits(alignments, [], Kept(others))
+  Alone(List.filled_by(others.size, i => AlignedRow {
+    kind: RowKind.by_fit(fits[i].bits),
+    alignment: alignments[i],
+  }))
+}
 
 // How many more words the source has than the target, going by the named separators alone.
 pub fn surplus(pair: Pair, separators: Separators) -> Int {
@@ -43,13 +107,13 @@ pub fn Dividers.surplus(self, pair: Pair) -> Int {
 }
 
 // The alignments that each word of the sources gets alone.
-pub type Alone = Map<Text, List<List<Piece>>>
+type WordAlignments = Map<Text, List<List<Piece>>>
 
 // If the row lacks a word, returns its alignment.
-pub fn alignment_of(
+fn alignment_of(
   pair: Pair,
   dividers: Dividers,
-  alone: Alone,
+  alone: WordAlignments,
   max_group: Positive,
   rounds: Positive,
 ) -> List<Piece>? {
@@ -99,7 +163,7 @@ fn kept_words(
   pair: Pair,
   in_source: Separators,
   in_target: Separators,
-  alone: Alone,
+  alone: WordAlignments,
 ) -> List<KeptWord>? {
   claim if result is some(kept) { are_in_order(kept, pair) }
 

@@ -1,6 +1,7 @@
 // Pairs of spellings, and the pieces that an alignment cuts them into.
 
 import unicode
+import ./lists { different }
 
 // One name, spelled in the source script and in the target script.
 pub data Pair { source: Text, target: Text }
@@ -9,6 +10,20 @@ pub data Pair { source: Text, target: Text }
 pub fn Pair.is_padded(self) -> Bool { has_space_at_edge(@source) or has_space_at_edge(@target) }
 
 fn has_space_at_edge(text: Str) -> Bool { unicode.trim(text).size < text.size }
+
+// The different pairs, in the order that they first come.
+pub fn once_each(pairs: [Pair]) -> List<Pair> {
+  claim result == different(pairs) and result.size < 1 << 32
+
+  var seen = Set<Pair>()
+  for row, pair in pairs {
+    invariant seen.keys() == different(pairs[..row])
+
+    seen.add(pair)
+  }
+
+  seen.keys()
+}
 
 // A group of source characters, and the group of target characters that it corresponds to. If the
 // target is empty, the source is silent.

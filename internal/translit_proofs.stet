@@ -18,12 +18,6 @@ spec fn are_examples_of(pairs: [Pair], misplaced: Set<Pair>, examples: [Example]
     }
 }
 
-spec fn are_alignments(alignments: Alignments) -> Bool {
-  every pair, alignment in alignments {
-    covers(alignment, pair.source, pair.target) and are_learnable(alignment)
-  }
-}
-
 spec fn Example.is_unsupported(self) -> Bool { @fit < 0.0 and @odd_pieces == @alignment }
 
 spec fn Example.first_row(self) -> Int { @rows.first() else 0 }
