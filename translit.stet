@@ -22,18 +22,18 @@ import ./internal/fit
 import ./internal/full_names { KnownWord, Name, Way }
 import ./internal/house_style { HouseStyle }
 import ./internal/kept { Kept }
-import ./internal/lacking_words { Alignments, are_alignments }
+import ./internal/lacking_words
 import ./internal/letter_case { folded, folded_char, folded_pair }
 import ./internal/lettered { Lettered }
 import ./internal/lists { different, has_no_repeats }
 import ./internal/numbers { are_increasing }
-import ./internal/pieces { are_learnable, covers, once_each, sources, targets }
+import ./internal/pieces { are_learnable, covers, sources, targets }
 import ./internal/row_kinds { AlignedRow, RowKind, alignments_of, break_even }
 import ./internal/script_rule
-import ./internal/scripts
 import ./internal/search { Stuck, default_beam_width, whole_name }
 import ./internal/separators { Separators }
-import ./internal/spellers { Spellers }
+import ./internal/set_aside { SetAside, are_set_aside }
+import ./internal/spellers { Spellers, is_used }
 
 pub type Pair = pieces.Pair
 pub type Piece = pieces.Piece
@@ -75,11 +75,9 @@ pub data Example {
 pub type Model {
   // This is there if names are taken as written. All the other fields are then of folded pairs.
   written: Written?,
-  // The pairs that were given, those of them that are set aside (in the wrong script, padded or
-  // lacking a word), and those that lack a word.
+  // The pairs that were given, and those of them that are set aside.
   pairs: ProofOnly<List<Pair>>,
-  misplaced: ProofOnly<Set<Pair>>,
-  lacking: ProofOnly<Set<Pair>>,
+  aside: ProofOnly<SetAside>,
   // The examples of each name, with the most often recorded first.
   examples: Map<Text, List<Example>>,
   // The characters of those names.
@@ -95,7 +93,7 @@ pub type Model {
     @spellers.up_to(:unflagged).pieces.has(piece) == is_trusted(piece, @examples)
   }
   claim every piece: Piece {
-    @spellers.up_to(:doubtful).pieces.has(piece) == is_placed(piece, @examples, @misplaced)
+    @spellers.up_to(:doubtful).pieces.has(piece) == is_from_other_rows(piece, @examples, @aside)
   }
   claim every piece in @spellers.of_all().pieces {
     every character in piece.source.char_list() { @alphabet.has(character) }
@@ -105,7 +103,7 @@ pub type Model {
       example.pair.source == name
         and is_aligned(example, @spellers.of_all().pieces)
         and example.has_its_rows(@pairs)
-        and (example.is_unsupported() or not @misplaced.has(example.pair))
+        and (example.is_unsupported() or not @aside.has(example.pair))
     }
   }
   claim every _, examples in @examples { are_ranked(examples) }
@@ -186,57 +184,22 @@ fn learned(pairs: [Pair], options: Options, take written: Written?) -> Model {
   proved require if written is some(given) { given.has_variants_of(pairs) }
   claim identical(result.written, old written) and result.has_learned(pairs)
 
-  // One stray space would teach that the space between two words is dropped, or doubled.
-  padded = if written is none {
-    Set<Pair>()
+  aside = if written is some(given) {
+    set_aside.of_every_kind(pairs, given.separators, options.max_group, options.rounds)
   } else {
-    Set.of(pairs.filter(pair => pair.is_padded()))
+    set_aside.in_wrong_script(pairs, options.max_group, options.rounds)
   }
 
-  // A word that isn't in the target would be given its neighbors' letters.
-  lacking_rows = if written is some(given) {
-    lacking_words.rows_that_lack_a_word(pairs, given.separators, options.max_group, options.rounds)
-  } else {
-    Alignments()
-  }
-
-  lacking = Set.of(lacking_rows.keys())
-  voters = if written is none {
-    once_each(pairs)
-  } else {
-    once_each(pairs.filter(each => not each.is_padded() and not lacking.has(each)))
-  }
-
-  misplaced = scripts.misplaced(voters).union(padded).union(lacking)
-  examples = aligned_examples(pairs, misplaced, padded, lacking_rows, options)
-  model = model_of(pairs, misplaced, padded, lacking, examples, written)
-  prove every pair in lacking { model.has_fewer_words_in_target(pair) }
-  prove pairs.filter(each => not each.is_padded() and not lacking.has(each))
-    == pairs.filter(each => not each.is_padded() and not model.lacks_a_word(each))
+  model = model_of(pairs, aside, aligned_examples(pairs, aside, options), written)
   proof model.knows_its_usual_pairs()
-  prove every pair in pairs {
-    if not padded.has(pair) and not lacking.has(pair) {
-      model.is_in_wrong_script(pair) == script_rule.is_misplaced(pair, voters)
-    }
-  }
-
   model
 }
 
-fn model_of(
-  pairs: [Pair],
-  misplaced: Set<Pair>,
-  padded: Set<Pair>,
-  lacking: Set<Pair>,
-  examples: [Example],
-  take written: Written?,
-) -> Model {
-  proved require are_examples_of(pairs, misplaced, examples)
-  proved require every pair in padded { misplaced.has(pair) }
-  proved require every pair in lacking { misplaced.has(pair) }
+fn model_of(pairs: [Pair], aside: SetAside, examples: [Example], take written: Written?) -> Model {
+  proved require are_set_aside(aside), are_examples_of(pairs, aside, examples)
   proved require if written is some(given) { given.has_variants_of(pairs) }
-  claim result.pairs == pairs and identical(result.misplaced, misplaced)
-  claim identical(result.lacking, lacking) and identical(result.written, old written)
+  claim result.pairs == pairs and identical(result.aside, aside)
+  claim identical(result.written, old written)
   claim every character: Char {
     result.has_seen(character) == any pair in pairs { pair.source.char_list().has(character) }
   }
@@ -253,17 +216,22 @@ fn model_of(
   }
 
   rows = examples.map(example => AlignedRow {
-    kind: if padded.has(example.pair) {
-      :padded
-    } else if lacking.has(example.pair) {
-      :lacking
-    } else if misplaced.has(example.pair) {
-      :wrong_script
-    } else {
-      RowKind.by_fit(example.fit)
-    },
+    kind: aside.get(example.pair)?.kind else RowKind.by_fit(example.fit),
     alignment: example.alignment,
   })
+
+  named = by_name(examples)
+  prove every i, example in examples {
+    is_listed(example, named)
+      and rows[i].alignment == example.alignment
+      and rows[i].kind.is_up_to(:doubtful) == not aside.has(example.pair)
+      and rows[i].kind.is_up_to(:unflagged) == (example.fit >= 0.0)
+  }
+
+  prove every piece: Piece { is_used(piece, rows, :unflagged) == is_trusted(piece, named) }
+  prove every piece: Piece {
+    is_used(piece, rows, :doubtful) == is_from_other_rows(piece, named, aside)
+  }
 
   spellers = Spellers(rows)
   separators = written?.separators else Separators("")
@@ -273,9 +241,8 @@ fn model_of(
   Model {
     written,
     pairs: proof_only(pairs),
-    misplaced: proof_only(misplaced),
-    lacking: proof_only(lacking),
-    examples: by_name(examples),
+    aside: proof_only(aside),
+    examples: named,
     alphabet,
     spellers,
     lettered,
@@ -285,33 +252,25 @@ fn model_of(
 
 // A pair that's repeated is aligned once, so that a common name doesn't outvote the others, and a
 // mistake doesn't vouch for itself.
-fn aligned_examples(
-  pairs: [Pair],
-  misplaced: Set<Pair>,
-  padded: Set<Pair>,
-  lacking_rows: Alignments,
-  options: Options,
-) -> List<Example> {
+fn aligned_examples(pairs: [Pair], aside: SetAside, options: Options) -> List<Example> {
   proved require every pair in pairs { not pair.source.is_empty() and not pair.target.is_empty() }
-  proved require are_alignments(lacking_rows)
-  claim are_examples_of(pairs, misplaced, result)
+  proved require are_set_aside(aside)
+  claim are_examples_of(pairs, aside, result)
 
   rows = rows_by_pair(pairs)
-
-  // Pairs that are set aside are aligned apart, so that they have no say in what the others mean.
-  placed_pairs = rows.keys().filter(pair => not misplaced.has(pair))
-  misplaced_pairs = rows.keys().filter(pair => misplaced.has(pair))
-  prove has_no_repeats(placed_pairs) and has_no_repeats(misplaced_pairs)
-  placed = aligner.align(placed_pairs, options.max_group, options.rounds)
-  apart = aligned_apart(misplaced_pairs, padded, lacking_rows, placed_pairs, options)
-  (distinct_pairs, alignments) = (placed_pairs + misplaced_pairs, placed + apart)
+  other_pairs = rows.keys().filter(pair => not aside.has(pair))
+  aside_pairs = rows.keys().filter(pair => aside.has(pair))
+  prove has_no_repeats(other_pairs) and has_no_repeats(aside_pairs)
+  together = aligner.align(other_pairs, options.max_group, options.rounds)
+  apart = aside_pairs.map(pair => aside[pair].alignment)
+  (distinct_pairs, alignments) = (other_pairs + aside_pairs, together + apart)
 
   prove has_no_repeats(distinct_pairs)
 
   // The prover finds this by itself, but slowly.
   prove every pair in distinct_pairs { pairs.has(pair) }
 
-  fits = fit.fits(placed, apart, Kept(placed_pairs))
+  fits = fit.fits(together, apart, Kept(other_pairs))
   examples = List.filled_by(distinct_pairs.size, i => Example {
     pair: distinct_pairs[i],
     rows: rows[distinct_pairs[i]],
@@ -329,64 +288,6 @@ fn aligned_examples(
   prove every example in examples { example.has_its_rows(pairs) }
   prove examples.all_distinct(example => example.first_row())
   examples.sorted_by(example => example.rows[0])
-}
-
-// Aligns the pairs that are set aside. Those that lack a word come aligned, and padded ones have no
-// say in what those in the wrong script mean.
-fn aligned_apart(
-  pairs: [Pair],
-  padded: Set<Pair>,
-  lacking_rows: Alignments,
-  placed: [Pair],
-  options: Options,
-) -> List<List<Piece>> {
-  proved require every pair in pairs { not pair.source.is_empty() }
-  proved require every pair in placed { not pair.source.is_empty() }
-  proved require are_alignments(lacking_rows)
-  claim result.size == pairs.size
-  claim every i, pair in pairs { covers(result[i], pair.source, pair.target) }
-  claim every alignment in result { are_learnable(alignment) }
-
-  wrong_pairs = pairs.filter(pair => not padded.has(pair) and not lacking_rows.has(pair))
-  padded_pairs = pairs.filter(pair => padded.has(pair))
-  var alignments = copy lacking_rows
-  record(
-    edit alignments,
-    wrong_pairs,
-    aligner.align(wrong_pairs, options.max_group, options.rounds),
-  )
-  record(edit alignments, padded_pairs, aligned_among(padded_pairs, placed, options))
-  pairs.map(pair => alignments[pair])
-}
-
-fn record(edit alignments: Alignments, pairs: [Pair], found: [List<Piece>]) {
-  proved require are_alignments(alignments), found.size == pairs.size
-  proved require every i, pair in pairs {
-    covers(found[i], pair.source, pair.target) and are_learnable(found[i])
-  }
-
-  claim are_alignments(alignments)
-  claim every pair: Pair {
-    alignments.has(pair) == ((old alignments).has(pair) or pairs.has(pair))
-  }
-
-  for at, pair in pairs { alignments[pair] = found[at] }
-}
-
-// This many pairs are enough to show what most letters mean, and are soon aligned again.
-const enough_company = 1_000
-
-// Aligns some pairs with the help of others. A few by themselves would be cut up anyhow.
-fn aligned_among(pairs: [Pair], others: [Pair], options: Options) -> List<List<Piece>> {
-  proved require every pair in pairs { not pair.source.is_empty() }
-  proved require every pair in others { not pair.source.is_empty() }
-  claim result.size == pairs.size
-  claim every i, pair in pairs { covers(result[i], pair.source, pair.target) }
-  claim every alignment in result { are_learnable(alignment) }
-
-  if pairs.is_empty() { return [] }
-  together = pairs + others.first_items(enough_company)
-  aligner.align(together, options.max_group, options.rounds)[..pairs.size]
 }
 
 fn rows_by_pair(pairs: [Pair]) -> Map<Pair, List<Size>> {
@@ -684,7 +585,7 @@ pub fn Model.suggest(
   }
 
   proof @knows_its_trusted_spellings(name)
-  proof @knows_its_placed_spellings(name)
+  proof @knows_its_right_script_spellings(name)
   proof @knows_its_own_spellings(name)
   if name.is_empty() { fail :empty_name }
   if @written is some(written) {
@@ -886,7 +787,7 @@ pub spec fn Model.is_in_wrong_script(self, pair: Pair) -> Bool {
 }
 
 // Whether the pair was found to lack a word, when names are taken as written.
-pub spec fn Model.lacks_a_word(self, pair: Pair) -> Bool { @lacking.has(pair) }
+pub spec fn Model.lacks_a_word(self, pair: Pair) -> Bool { set_aside.lacks_a_word(pair, @aside) }
 
 pub spec fn Model.has_fewer_words_in_target(self, pair: Pair) -> Bool {
   @written is some(written) and lacking_words.surplus(pair, written.separators) > 0
@@ -894,18 +795,17 @@ pub spec fn Model.has_fewer_words_in_target(self, pair: Pair) -> Bool {
 
 // Whether the pair is in the wrong script, or names are taken as written and it's padded or lacks a
 // word.
-pub spec fn Model.is_set_aside(self, pair: Pair) -> Bool { @misplaced.has(pair) }
+pub spec fn Model.is_set_aside(self, pair: Pair) -> Bool { @aside.has(pair) }
 
-// Whether each of these pieces is in the alignment of a pair that isn't in the wrong script.
+// Whether each of these pieces is in the alignment of a pair that isn't set aside. With exact
+// names, those are just the pairs in the right script.
 pub spec fn Model.are_in_right_script(self, alignment: [Piece]) -> Bool {
-  every piece in alignment { is_placed(piece, @examples, @misplaced) }
+  every piece in alignment { is_from_other_rows(piece, @examples, @aside) }
 }
 
-spec fn is_placed(piece: Piece, named: Map<Text, List<Example>>, misplaced: Set<Pair>) -> Bool {
+spec fn is_from_other_rows(piece: Piece, named: Map<Text, List<Example>>, aside: SetAside) -> Bool {
   any _, examples in named {
-    any example in examples {
-      not misplaced.has(example.pair) and example.alignment.has(piece)
-    }
+    any example in examples { not aside.has(example.pair) and example.alignment.has(piece) }
   }
 }
 

@@ -17,12 +17,11 @@ pub data Fit {
   odd_pieces: List<Piece>,
 }
 
-// Returns the fit of each alignment, and then of each that's `misplaced`, in the wrong script.
-// Those bear nothing out, and nothing bears them out. No alignment may be empty, and no two may be
-// of the same pair.
-pub fn fits(alignments: [List<Piece>], misplaced: [List<Piece>], kept: Kept) -> List<Fit> {
-  claim result.size == alignments.size + misplaced.size
-  claim every i, alignment in misplaced {
+// Returns the fit of each alignment, and then of each that's set aside. Those bear nothing out, and
+// nothing bears them out. No alignment may be empty, and no two may be of the same pair.
+pub fn fits(alignments: [List<Piece>], set_aside: [List<Piece>], kept: Kept) -> List<Fit> {
+  claim result.size == alignments.size + set_aside.size
+  claim every i, alignment in set_aside {
     result[alignments.size + i].bits < 0.0 and result[alignments.size + i].odd_pieces == alignment
   }
 
@@ -44,7 +43,7 @@ pub fn fits(alignments: [List<Piece>], misplaced: [List<Piece>], kept: Kept) -> 
     census.fit(alignment, by_source.get(source), by_target.get(target), kept)
   })
 
-  judged + misplaced.map(alignment => census.unsupported(alignment))
+  judged + set_aside.map(alignment => census.unsupported(alignment))
 }
 
 // For each text that several pairs have on one side, counts the pieces of those pairs.

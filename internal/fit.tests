@@ -79,12 +79,12 @@ test "a pair's fit is what the pairs that differ on both sides make of its piece
   }
 }
 
-test "a misplaced pair fits as if no other used its pieces" (training: Training, wrong: Kinds) {
-  (alignments, misplaced) = (training.map(alignment_of), alignment_of(wrong))
+test "a pair set aside fits as if no other used its pieces" (training: Training, wrong: Kinds) {
+  (alignments, aside) = (training.map(alignment_of), alignment_of(wrong))
   all = alignments.flat_map(alignment => alignment)
   kinds = F64(Set.of(all).size)
-  bits = F64(misplaced.size) * (kinds / (F64(all.size) + kinds)).log2()
-  for found in fits(alignments, [misplaced, misplaced], kept_hyphen())[alignments.size..] {
-    expect (found.bits - bits / characters_in(misplaced)).abs() < 1e-9
+  bits = F64(aside.size) * (kinds / (F64(all.size) + kinds)).log2()
+  for found in fits(alignments, [aside, aside], kept_hyphen())[alignments.size..] {
+    expect (found.bits - bits / characters_in(aside)).abs() < 1e-9
   }
 }

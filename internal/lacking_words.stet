@@ -16,14 +16,6 @@ import ./row_kinds { AlignedRow, RowKind }
 import ./scripts
 import ./separators { Separators, Span, may_divide }
 
-pub type Alignments = Map<Pair, List<Piece>>
-
-pub spec fn are_alignments(alignments: Alignments) -> Bool {
-  every pair, alignment in alignments {
-    covers(alignment, pair.source, pair.target) and are_learnable(alignment)
-  }
-}
-
 // Returns the folded pairs whose target is just some of the source's words, each as it's spelled
 // alone. Padded pairs are already set aside, so they have no part in this.
 pub fn rows_that_lack_a_word(
@@ -31,18 +23,21 @@ pub fn rows_that_lack_a_word(
   separators: Separators,
   max_group: Positive,
   rounds: Positive,
-) -> Alignments {
+) -> Map<Pair, List<Piece>> {
   proved require every pair in pairs { not pair.source.is_empty() }
-  claim are_alignments(result)
+  claim every pair, alignment in result {
+    covers(alignment, pair.source, pair.target) and are_learnable(alignment)
+  }
+
   claim every pair, _ in result { surplus(pair, separators) > 0 }
 
-  if pairs.all(pair => surplus(pair, separators) <= 0) { return Alignments() }
+  if pairs.all(pair => surplus(pair, separators) <= 0) { return Map() }
   tidy = once_each(pairs.filter(pair => not pair.is_padded()))
   dividers = Dividers(tidy, separators)
   shorter = tidy.filter(pair => surplus(pair, separators) > 0 and dividers.surplus(pair) > 0)
-  if shorter.is_empty() { return Alignments() }
+  if shorter.is_empty() { return Map() }
   even = learned_alone(tidy.filter(pair => dividers.surplus(pair) == 0), max_group, rounds)
-  var alone = WordAlignments(), found = Alignments()
+  var alone = WordAlignments(), found = Map<Pair, List<Piece>>()
   for pair in shorter {
     for span in separators.words(pair.source) {
       word = span.of(pair.source)

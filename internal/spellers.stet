@@ -44,7 +44,9 @@ fn pieces_up_to(last: RowKind, rows: [AlignedRow]) -> List<Piece> {
   claim every piece: Piece { result.has(piece) == is_used(piece, rows, last) }
 
   var used = Set<Piece>()
-  for row in rows {
+  for at, row in rows {
+    invariant every piece: Piece { used.has(piece) == is_used(piece, rows[..at], last) }
+
     if row.kind.is_up_to(last) { used.extend(row.alignment) }
   }
 

@@ -3,7 +3,7 @@
 part of translit
 
 // Whether there's one example for each different pair, aligned and in the order that they came.
-spec fn are_examples_of(pairs: [Pair], misplaced: Set<Pair>, examples: [Example]) -> Bool {
+spec fn are_examples_of(pairs: [Pair], aside: SetAside, examples: [Example]) -> Bool {
   are_in_order_given(examples)
     and (every pair in pairs {
       any example in examples { example.pair == pair }
@@ -14,7 +14,7 @@ spec fn are_examples_of(pairs: [Pair], misplaced: Set<Pair>, examples: [Example]
         and not example.pair.target.is_empty()
         and covers(example.alignment, example.pair.source, example.pair.target)
         and are_learnable(example.alignment)
-        and (example.is_unsupported() or not misplaced.has(example.pair))
+        and (example.is_unsupported() or not aside.has(example.pair))
     }
 }
 
@@ -60,7 +60,7 @@ proof fn Model.knows_its_own_spellings(self, name: Str) {
   }
 }
 
-proof fn Model.knows_its_placed_spellings(self, name: Str) {
+proof fn Model.knows_its_right_script_spellings(self, name: Str) {
   claim every alignment: List<Piece> {
     if @are_in_right_script(alignment) and sources(alignment) == name.bytes {
       @makes_up(alignment, name)
