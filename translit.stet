@@ -6,6 +6,10 @@
 //
 // A character is a Unicode code point, exactly as given. Nothing is normalized, and case only
 // stops mattering if you choose to have names taken as written.
+//
+// This file has the public types, and the four calls with their claims: `learn`, `suggest`,
+// `suspects` and `correspondences`. The claims' terms are in internal/terms.stet, and the work is
+// done in the other parts that are listed below.
 
 pub module
 
@@ -13,7 +17,11 @@ must not panic
 must terminate
 must be proved
 
-part internal/as_written, internal/learning, internal/terms, internal/translit_proofs
+part internal/as_written
+part internal/exact_names
+part internal/learning
+part internal/terms
+part internal/translit_proofs
 
 import ./internal/aligner
 import ./internal/capitals { Draft, draft_of, verbatim_draft }
@@ -55,75 +63,6 @@ pub type Names =
   // Case is ignored, and each character of this text separates words, as in " -,.".
   | as_written(Text)
 
-// A pair that the model learned from.
-pub data Example {
-  pair: Pair,
-  // Its indexes among the pairs that were given.
-  rows: List<Size>,
-  alignment: List<Piece>,
-  // How well the other pairs bear the alignment out, in bits for each character. Below zero, the
-  // two spellings are likelier to be unrelated than to be the same name. Nothing bears out a pair
-  // that's in the wrong script, so its fit is below zero and all of its pieces are odd. If names
-  // are taken as written, the same goes for one with white space at the start or the end of a side,
-  // and for one whose target lacks a word.
-  // Two pairs with the same source or the same target don't bear each other out.
-  fit: F64,
-  // The pieces that count against it, since the other pairs use them less often than chance would.
-  odd_pieces: List<Piece>,
-}
-
-pub type Model {
-  // This is there if names are taken as written. All the other fields are then of folded pairs.
-  written: Written?,
-  // The pairs that were given, and those of them that are set aside.
-  pairs: ProofOnly<List<Pair>>,
-  aside: ProofOnly<SetAside>,
-  // The examples of each name, with the most often recorded first.
-  examples: Map<Text, List<Example>>,
-  // The characters of those names.
-  alphabet: Set<Char>,
-  spellers: Spellers,
-  // Where the unflagged pairs spell a separator with letters, and how they change the words beside
-  // one. Exact names have no separators.
-  lettered: Lettered,
-  changes: Changes,
-}
-  claim if @written is some(written) { written.has_variants_of(@pairs) }
-  claim every piece: Piece {
-    @spellers.up_to(:unflagged).pieces.has(piece) == is_trusted(piece, @examples)
-  }
-  claim every piece: Piece {
-    @spellers.up_to(:doubtful).pieces.has(piece) == is_from_other_rows(piece, @examples, @aside)
-  }
-  claim every piece in @spellers.of_all().pieces {
-    every character in piece.source.char_list() { @alphabet.has(character) }
-  }
-  claim every name, examples in @examples {
-    every example in examples {
-      example.pair.source == name
-        and is_aligned(example, @spellers.of_all().pieces)
-        and example.has_its_rows(@pairs)
-        and (example.is_unsupported() or not @aside.has(example.pair))
-    }
-  }
-  claim every _, examples in @examples { are_ranked(examples) }
-  claim every pair in @pairs {
-    @examples.get(pair.source) is some(examples)
-      and any example in examples { example.pair == pair }
-  }
-
-// Returns every piece of the training pairs' alignments, once each. No other piece is ever used.
-// If names are taken as written, that's apart from case and copied separators, and these are in
-// small letters.
-pub fn Model.correspondences(self) -> [Piece] { @spellers.of_all().pieces }
-
-// The pair at this index has an empty source or target, which is missing data and not a spelling.
-pub data EmptySpelling { row: Size }
-
-pub EmptySpelling is Shown {
-  fn text(self) -> Text { "the pair at index {@row} has an empty spelling" }
-}
-
 // Learns to spell sources as targets. The same pairs always give the same model.
 pub fn learn(pairs: [Pair], options: Options = Options {}) -> Model fails EmptySpelling {
   claim fails == pairs.any(pair => pair.source.is_empty() or pair.target.is_empty())
@@ -144,29 +83,11 @@ pub fn learn(pairs: [Pair], options: Options = Options {}) -> Model fails EmptyS
   learned(pairs.map(folded_pair), options, Written(pairs, separators))
 }
 
-// Returns the training pairs that may be mistakes, worst first: those whose fit is below `min_fit`.
-// A higher one finds smaller slips, and flags more pairs that are only unusual.
-pub fn Model.suspects(self, min_fit: F64 = break_even) -> List<Example> {
-  claim every suspect in result { suspect.fit < min_fit }
-  claim every i in 1..result.size { result[i - 1].fit <= result[i].fit }
-  claim every suspect in result { suspect.is_shown_as_in(@given_pairs()) }
-  claim if @is_exact() { @are_suspects(result, min_fit) }
+// The pair at this index has an empty source or target, which is missing data and not a spelling.
+pub data EmptySpelling { row: Size }
 
-  below = @examples_below(min_fit)
-  written = @written else return below
-  var suspects = List<Example>()
-  for at, example in below {
-    invariant every suspect in suspects {
-      suspect.fit < min_fit and suspect.is_shown_as_in(written.pairs)
-    }
-
-    invariant every i in 1..suspects.size { suspects[i - 1].fit <= suspects[i].fit }
-    invariant every suspect in suspects { at > 0 and suspect.fit <= below[at - 1].fit }
-
-    suspects.append(written.examples(example))
-  }
-
-  suspects
+pub EmptySpelling is Shown {
+  fn text(self) -> Text { "the pair at index {@row} has an empty spelling" }
 }
 
 pub data Candidate { spelling: Text, alignment: List<Piece>, basis: Basis }
@@ -177,34 +98,6 @@ pub type Basis =
   // The search proposed it. The number is its share, from 0 to 1, of the probability of all the
   // spellings that the search found. It ranks them, and isn't the chance of being right.
   | predicted(F64)
-
-pub type SuggestError =
-  | empty_name
-  // The name's characters that no training name had, once each, in order.
-  | unseen(List<Char>)
-  // This character, at this index among the name's characters, was only learned as part of groups,
-  // and none of them fits there.
-  | only_in_groups(Char, Size)
-  // The only spelling is the empty one.
-  | silent
-
-pub SuggestError is Shown {
-  fn text(self) -> Text {
-    match self {
-      :empty_name => "the name is empty"
-      :unseen(characters) => "no training name has {characters.map(described).join(", ")}"
-      :only_in_groups(character, index) =>
-        "{described(character)} at index {index} was only learned in groups that don't fit there"
-      :silent => "every character of the name was learned as silent"
-    }
-  }
-}
-
-// The code point tells apart characters that look alike, and shows those that can't be seen.
-fn described(character: Char) -> Text {
-  code = "U+{Int(character).hex(4).upper_ascii()}"
-  if character.is_unsafe_to_print() { code } else { "'{character}' ({code})" }
-}
 
 // Returns from 1 to `limit` different spellings of a name: those that were recorded for it, and
 // then predictions, best first.
@@ -376,118 +269,117 @@ pub fn Model.suggest(
   candidates
 }
 
-fn Model.unseen_in(self, name: Str) -> List<Char> {
-  Set.of(name.char_list().filter(character => not @alphabet.has(character))).keys()
-}
+pub type SuggestError =
+  | empty_name
+  // The name's characters that no training name had, once each, in order.
+  | unseen(List<Char>)
+  // This character, at this index among the name's characters, was only learned as part of groups,
+  // and none of them fits there.
+  | only_in_groups(Char, Size)
+  // The only spelling is the empty one.
+  | silent
 
-fn Model.recorded(self, name: Str) -> List<Candidate> {
-  claim every candidate in result {
-    @explains(candidate, name) and not candidate.spelling.is_empty()
-  }
-
-  claim result.size == @recorded_pairs(name).size and are_distinct(result)
-  claim every i, candidate in result { candidate.is_record_of(@recorded_pairs(name)[i], @pairs) }
-
-  examples = @examples.get(name) else return []
-  examples.map(example => Candidate {
-    spelling: example.pair.target,
-    alignment: example.alignment,
-    basis: :recorded(example.rows.size),
-  })
-}
-
-fn Model.predicted(self, name: Str, beam_width: Positive) -> List<Candidate> fails SuggestError {
-  claim if @spellers.of_all().can_spell(name.bytes, whole_name) {
-    succeeds
-  } else {
-    fails :only_in_groups(_, _)
-  }
-
-  claim if succeeds {
-    result.size <= beam_width and result.all(each => each.basis is :predicted(_))
-  }
-
-  claim if succeeds {
-    every candidate in result {
-      @explains(candidate, name) and not candidate.spelling.is_empty()
+pub SuggestError is Shown {
+  fn text(self) -> Text {
+    match self {
+      :empty_name => "the name is empty"
+      :unseen(characters) => "no training name has {characters.map(described).join(", ")}"
+      :only_in_groups(character, index) =>
+        "{described(character)} at index {index} was only learned in groups that don't fit there"
+      :silent => "every character of the name was learned as silent"
     }
   }
-
-  claim if succeeds and @spellers.of_all().can_sound(name.bytes, whole_name) {
-    not result.is_empty()
-  }
-
-  claim if fails :only_in_groups(character, index) {
-    name.char_list().get(index) == character and @is_stuck_at(name, index)
-  }
-
-  claim if succeeds and @spellers.up_to(:doubtful).can_sound(name.bytes, whole_name) {
-    every candidate in result { @are_in_right_script(candidate.alignment) }
-  }
-
-  claim if succeeds and @spellers.up_to(:unflagged).can_sound(name.bytes, whole_name) {
-    every candidate in result { @are_trusted(candidate.alignment) }
-  }
-
-  found = @spellers.search(name, beam_width) catch stuck {
-    index = name[..stuck.offset].char_count()
-    fail :only_in_groups(name.char_list()[index], index)
-  }
-
-  found.map(each => Candidate {
-    spelling: pieces.spelling_of(each.alignment),
-    alignment: each.alignment,
-    basis: :predicted(each.share),
-  })
 }
 
-// Follows the recorded candidates with each prediction that has a new spelling, up to the limit.
-fn topped_up(recorded: [Candidate], predicted: [Candidate], limit: Positive) -> List<Candidate> {
-  proved require are_distinct(recorded)
-  claim min(recorded.size, limit) <= result.size <= min(recorded.size + predicted.size, limit)
-  claim are_distinct(result) and (predicted.is_empty() or not result.is_empty())
-  claim if recorded.is_empty() and not predicted.is_empty() { identical(result[0], predicted[0]) }
-  claim every i, candidate in result {
-    if i < recorded.size {
-      identical(candidate, recorded[i])
-    } else {
-      any given in predicted { identical(given, candidate) }
-    }
-  }
+// The code point tells apart characters that look alike, and shows those that can't be seen.
+fn described(character: Char) -> Text {
+  code = "U+{Int(character).hex(4).upper_ascii()}"
+  if character.is_unsafe_to_print() { code } else { "'{character}' ({code})" }
+}
 
-  var kept = copy recorded.first_items(limit)
-  var spellings = Set.of(kept.map(candidate => candidate.spelling))
-  for candidate in predicted {
-    invariant every spelling: Text {
-      spellings.has(spelling) == any each in kept { each.spelling == spelling }
+// A pair that the model learned from.
+pub data Example {
+  pair: Pair,
+  // Its indexes among the pairs that were given.
+  rows: List<Size>,
+  alignment: List<Piece>,
+  // How well the other pairs bear the alignment out, in bits for each character. Below zero, the
+  // two spellings are likelier to be unrelated than to be the same name. Two pairs with the same
+  // source or the same target don't bear each other out. Nothing bears out a pair that's set aside,
+  // so its fit is below zero and all of its pieces are odd. That's one in the wrong script, or if
+  // names are taken as written, one that has white space at an edge or whose target lacks a word.
+  fit: F64,
+  // The pieces that count against it, since the other pairs use them less often than chance would.
+  odd_pieces: List<Piece>,
+}
+
+// Returns the training pairs that may be mistakes, worst first: those whose fit is below `min_fit`.
+// A higher one finds smaller slips, and flags more pairs that are only unusual.
+pub fn Model.suspects(self, min_fit: F64 = break_even) -> List<Example> {
+  claim every suspect in result { suspect.fit < min_fit }
+  claim every i in 1..result.size { result[i - 1].fit <= result[i].fit }
+  claim every suspect in result { suspect.is_shown_as_in(@given_pairs()) }
+  claim if @is_exact() { @are_suspects(result, min_fit) }
+
+  below = @examples_below(min_fit)
+  written = @written else return below
+  var suspects = List<Example>()
+  for at, example in below {
+    invariant every suspect in suspects {
+      suspect.fit < min_fit and suspect.is_shown_as_in(written.pairs)
     }
 
-    if kept.size == limit { break }
-    if spellings.has(candidate.spelling) { continue }
-    spellings.add(candidate.spelling)
-    kept.push(candidate)
+    invariant every i in 1..suspects.size { suspects[i - 1].fit <= suspects[i].fit }
+    invariant every suspect in suspects { at > 0 and suspect.fit <= below[at - 1].fit }
+
+    suspects.append(written.examples(example))
   }
 
-  kept
+  suspects
 }
 
-// Makes the replacements before the limit is applied, since they may make two spellings the same.
-fn in_house_style(
-  candidates: [Candidate],
-  style: [Replacement],
-  limit: Positive,
-) -> List<Candidate> {
-  claim result.size <= min(candidates.size, limit) and are_distinct(result)
-  claim candidates.is_empty() or (result.size > 0 and result[0].is_restyled(candidates[0], style))
-  claim every candidate in result {
-    any plain in candidates { candidate.is_restyled(plain, style) }
+// Returns every piece of the training pairs' alignments, once each. No other piece is ever used.
+// If names are taken as written, that's apart from case and copied separators, and these are in
+// small letters.
+pub fn Model.correspondences(self) -> [Piece] { @spellers.of_all().pieces }
+
+// What `learn` returns. Nothing changes it afterward.
+pub type Model {
+  // This is there if names are taken as written. All the other fields are then of folded pairs.
+  written: Written?,
+  // The pairs that were given, and those of them that are set aside.
+  pairs: ProofOnly<List<Pair>>,
+  aside: ProofOnly<SetAside>,
+  // The examples of each name, with the most often recorded first.
+  examples: Map<Text, List<Example>>,
+  // The characters of those names.
+  alphabet: Set<Char>,
+  spellers: Spellers,
+  // Where the unflagged pairs spell a separator with letters, and how they change the words beside
+  // one. Exact names have no separators.
+  lettered: Lettered,
+  changes: Changes,
+}
+  claim if @written is some(written) { written.has_variants_of(@pairs) }
+  claim every piece: Piece {
+    @spellers.up_to(:unflagged).pieces.has(piece) == is_trusted(piece, @examples)
   }
-
-  house = HouseStyle(style)
-  topped_up([], candidates.map(candidate => candidate.restyled(house)), limit)
-}
-
-fn Candidate.restyled(self, house: HouseStyle) -> Candidate {
-  alignment = house.restyled(@alignment)
-  Candidate { spelling: pieces.spelling_of(alignment), alignment, basis: @basis }
-}
+  claim every piece: Piece {
+    @spellers.up_to(:doubtful).pieces.has(piece) == is_from_other_rows(piece, @examples, @aside)
+  }
+  claim every piece in @spellers.of_all().pieces {
+    every character in piece.source.char_list() { @alphabet.has(character) }
+  }
+  claim every name, examples in @examples {
+    every example in examples {
+      example.pair.source == name
+        and is_aligned(example, @spellers.of_all().pieces)
+        and example.has_its_rows(@pairs)
+        and (example.is_unsupported() or not @aside.has(example.pair))
+    }
+  }
+  claim every _, examples in @examples { are_ranked(examples) }
+  claim every pair in @pairs {
+    @examples.get(pair.source) is some(examples)
+      and any example in examples { example.pair == pair }
+  }
