@@ -8,7 +8,7 @@
 // Flagged rows' pieces are only for a name that the others can't spell, and there only for the
 // words that need them.
 
-part full_names_proofs
+part full_names_proofs, full_names_setting
 
 import unicode
 import ./capitals { Draft, Drafted, draft_of, pieces_of }
@@ -389,81 +389,6 @@ fn sounding_if_possible(
   found = speller.search(text, width, setting)
   if not found.is_empty() { return found }
   speller.search(text, width, Setting { ..setting, may_be_silent: true })
-}
-
-// Returns the speller that the stretch needs, and its setting. That bars each piece that matches a
-// separator but doesn't fit there, and each that's from a later kind of row than its word needs.
-fn Name.setting(self, stretch: Stretch) -> (read Speller, Setting) {
-  proved require stretch.span.is_in(@text)
-  claim every piece in result.0.pieces { @spellers.of_all().pieces.has(piece) }
-
-  Stretch { span, before, after } = stretch
-  text = @text_of(span)
-  is_wordless = span == Span { start: 0, end: @text.size } and @separators.are_all_of(text)
-  (leading, _) = unicode.split_prefix_where(text, character => @separators.has(character))
-  (not_trailing, _) = unicode.split_suffix_where(text, character => @separators.has(character))
-  words = @separators.words(text)
-  kinds = words.map(word => @spellers.kind_for(text[word.start..word.end], @last_kind))
-  last = kinds.max_by(kind => Int(kind)) else RowKind.unflagged
-  speller = @spellers.up_to(last)
-  var barred = Map<Int, List<Piece>>()
-  for at, word in words {
-    if kinds[at] == last { continue }
-    own = @spellers.up_to(kinds[at])
-    for end in word.start + 1..=word.end {
-      barred[end] = speller.ending(text.bytes[..end]).filter(piece => not own.has(piece))
-    }
-  }
-
-  word_edges = Set.of(words.flat_map(word => [Int(word.start), Int(word.end)]))
-  for end in 1..=text.size {
-    for piece in speller.ending(text.bytes[..end]) {
-      if not @separators.are_in(piece.source) { continue }
-      (start, word) = (end - piece.source.size, word_before(@text, @words, span.start + end))
-      follows_word = before?.is_known == true and start < leading.size
-      precedes_word = after?.is_known == true and end > not_trailing.size
-      target = piece.target.char_list()
-      if not @trusted().has(piece)
-          or not @lettered.allows(piece, after: word)
-          or (follows_word and @adds_to_word(target))
-          or (precedes_word and @adds_to_word(target.reversed()))
-          or not (word_edges.has(start) or @may_add(piece, :ending, after: word))
-          or not (word_edges.has(end) or @may_add(piece, :beginning, after: word))
-          or (is_wordless and target.is_empty()) {
-        barred.get_or_insert(end, []).push(piece)
-      }
-    }
-  }
-
-  setting = Setting {
-    before: before?.pieces else [],
-    after: after?.pieces else [],
-    barred,
-    // The rows may drop a word. The name still has a spelling if it's cut from one that they don't.
-    may_be_silent: @separators.are_all_of(text)
-      or before?.is_known == false
-      or after?.is_known == false,
-  }
-
-  (speller, setting)
-}
-
-// Whether a separator's target has letters before its break, as "ь-" does. Those would change the
-// spelling of the word before it.
-fn Name.adds_to_word(self, target: [Char]) -> Bool {
-  first_break = target.find_where(character => @separators.is_break(character))
-  first_break is some(at) and at > 0
-}
-
-// Whether a piece may add its letters on this side, where no cut can judge what they make of a
-// word.
-fn Name.may_add(self, piece: Piece, side: Side, after: Str?) -> Bool {
-  letters = edges.added_by(piece, side, @separators)
-  if letters.is_empty() or @changes.allow_adding(letters, side) { return true }
-  side == :ending
-    and @lettered.is_limited(piece)
-    and after is some(word)
-    and @changes.is_abbreviation(word)
 }
 
 // A way to get to some byte of a stretch, and the last separator that it copies.
