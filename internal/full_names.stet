@@ -206,7 +206,7 @@ fn Name.add_parts(
   proved require stretch.span.is_in(@text), @are_parts(parts, stretch.span.start)
   claim if fails Stuck { offset } { @has_character_at(offset) }
   claim if succeeds { @are_parts(parts, stretch.span.end) }
-  decreases 2 * passes_left + 1
+  decreases 3 * passes_left + 2
 
   var start = stretch.span.start, before = stretch.before
   copies = @copied_separators(stretch)
@@ -236,32 +236,34 @@ fn Name.add_taught(
   proved require stretch.span.is_in(@text), @are_parts(parts, stretch.span.start)
   claim if fails Stuck { offset } { @has_character_at(offset) }
   claim if succeeds { @are_parts(parts, stretch.span.end) }
-  decreases 2 * passes_left
+  decreases 3 * passes_left + 1
 
   if stretch.span.start == stretch.span.end { return }
   found = @searched(stretch, width)
-  first = found.ways[0]
-  cuts = if passes_left == 0 {
-    List<Cut>()
-  } else {
-    @cuts(
-      stretch.span,
-      first.draft.map(each => each.piece),
-      @lost_words(first.draft, width),
-      width,
-      is_last_pass: passes_left == 1,
-    )
+  if passes_left > 0 {
+    cuts = @cuts(stretch.span, found.ways[0].draft, width, is_last_pass: passes_left == 1)
+    if not cuts.is_empty() {
+      return @add_cut_up(edit parts, stretch, cuts, width, passes_left - 1)
+    }
   }
 
-  if cuts.is_empty() {
-    // All of them lose a word only for want of a flagged row, or in a group that another word
-    // needs.
-    var whole = found.ways
-    whole.retain(way => @lost_words(way.draft, width).is_empty())
-    if whole.is_empty() { fail Stuck { offset: stretch.span.start } }
-    parts.push(Part { span: stretch.span, ways: whole })
-    return
-  }
+  parts.push(@without_lost_words(found, width))
+}
+
+// Adds the stretches between the cuts, each of which is searched by itself.
+fn Name.add_cut_up(
+  self,
+  edit parts: List<Part>,
+  stretch: Stretch,
+  cuts: [Cut],
+  width: Positive,
+  passes_left: Passes,
+) fails Stuck {
+  proved require stretch.span.is_in(@text), @are_parts(parts, stretch.span.start)
+  proved require @are_cuts(cuts, stretch.span.start, stretch.span.end)
+  claim if fails Stuck { offset } { @has_character_at(offset) }
+  claim if succeeds { @are_parts(parts, stretch.span.end) }
+  decreases 3 * passes_left + 3
 
   var start = stretch.span.start, before = stretch.before
   for at, cut in cuts {
@@ -270,12 +272,24 @@ fn Name.add_taught(
     // The separator's side of the cut sees the word, and the word's side sees nothing.
     after = if cut.side == :beginning { some(cut.word) } else { none }
     up_to_cut = Stretch { span: Span { start, end: cut.offset }, before, after }
-    @add_parts(edit parts, up_to_cut, width, passes_left - 1)
+    @add_parts(edit parts, up_to_cut, width, passes_left)
     (start, before) = (cut.offset, if cut.side == :ending { some(cut.word) } else { none })
   }
 
   rest = Stretch { span: Span { start, end: stretch.span.end }, before, after: stretch.after }
-  @add_parts(edit parts, rest, width, passes_left - 1)
+  @add_parts(edit parts, rest, width, passes_left)
+}
+
+// Drops each way that loses a word. All of them do only for want of a flagged row, or in a group
+// that another word needs.
+fn Name.without_lost_words(self, take part: Part, width: Positive) -> Part fails Stuck {
+  proved require @is_part(part), part.span.start < part.span.end
+  claim if fails Stuck { offset } { @has_character_at(offset) }
+  claim if succeeds { result.span == old part.span and @is_part(result) }
+
+  part.ways.retain(way => @lost_words(way.draft, width).is_empty())
+  if part.ways.is_empty() { fail Stuck { offset: part.span.start } }
+  part
 }
 
 // Returns the words that the draft spells as nothing, though they have a spelling alone and no row
@@ -304,20 +318,14 @@ fn Name.may_lose_word(self, piece: Piece) -> Bool {
 // The byte of the name at which a word is to begin or end as a whole name does.
 data Cut { offset: Size, side: Side, word: Neighbor }
 
-// Given the likeliest alignment of a span, returns a cut for each edge of a word in it, but for
-// those where the rows bear that alignment out. Nothing bears out a word that it has lost.
-fn Name.cuts(
-  self,
-  span: Span,
-  alignment: [Piece],
-  lost: Set<Text>,
-  width: Positive,
-  is_last_pass: Bool,
-) -> List<Cut> {
-  proved require span.is_in(@text), sources(alignment) == @text.bytes[span.start..span.end]
+// Given the likeliest draft of a span, returns a cut for each edge of a word in it, but for those
+// where the rows bear that draft out. Nothing bears out a word that it has lost.
+fn Name.cuts(self, span: Span, draft: [Drafted], width: Positive, is_last_pass: Bool) -> List<Cut> {
+  proved require span.is_in(@text), sources(pieces_of(draft)) == @text.bytes[span.start..span.end]
   claim @are_cuts(result, span.start, span.end)
 
-  words = edges.words_of(alignment, @separators)
+  lost = @lost_words(draft, width)
+  words = edges.words_of(draft.map(each => each.piece), @separators)
   spellings = words.map(word => @spellers.likeliest(word.text, @last_kind, width))
 
   // A word with no spelling alone may need its group, and then cutting it would refuse the name.
