@@ -1,28 +1,22 @@
 import random
+import ../tests/notation { pairs_of, shown }
 
-// Aligns pairs that are written as "source=target", and shows each alignment as a line.
-fn aligned(written: Str) -> List<Text> {
-  pairs = written.words().map(word => {
-    (source, target) = word.cut('=')
-    Pair { source, target: target else panic("a pair has an =") }
-  })
-
-  align(pairs, 3, 10).map(alignment => alignment.map(piece => "{piece}").join(" "))
-}
+fn shown_alignments(written: Str) -> List<Text> { align(pairs_of(written), 3, 10).map(shown) }
 
 test "two letters that stand for one are grouped" {
-  lines = aligned("sasha=саша masha=маша shura=шура sara=сара rus=рус harum=харум mash=маш")
+  lines =
+    shown_alignments("sasha=саша,masha=маша,shura=шура,sara=сара,rus=рус,harum=харум,mash=маш")
   expect lines[0] == "s→с a→а sh→ш a→а"
   expect lines[5] == "h→х a→а r→р u→у m→м"
 }
 
 test "one letter can stand for two" {
-  lines = aligned("max=макс xena=ксена rex=рекс mark=марк sara=сара kern=керн")
+  lines = shown_alignments("max=макс,xena=ксена,rex=рекс,mark=марк,sara=сара,kern=керн")
   expect lines[1] == "x→кс e→е n→н a→а"
 }
 
 test "a letter can be silent" {
-  lines = aligned("ольга=olga игорь=igor лора=lora лань=lan гать=gat гладь=glad тина=tina")
+  lines = shown_alignments("ольга=olga,игорь=igor,лора=lora,лань=lan,гать=gat,гладь=glad,тина=tina")
   expect lines[0] == "о→o л→l ь→ г→g а→a"
 }
 

@@ -1,11 +1,4 @@
-// Reads an alignment that's written as "source=target|source=target".
-fn aligned(written: Str) -> List<Piece> {
-  written.split('|').map(each => {
-    (source, target) = each.cut('=')
-    if source.is_empty() { panic("a piece has a source") }
-    Piece { source, target: target else panic("a piece has an =") }
-  })
-}
+import ../tests/notation { aligned }
 
 fn words(written: Str) -> List<Word> { words_of(aligned(written), Separators(" —")) }
 

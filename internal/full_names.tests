@@ -2,14 +2,14 @@ import ./pieces { spelling_of }
 import ./row_kinds { AlignedRow }
 
 // Each letter is a piece, with the target's letter in the same place.
-fn aligned(source: Str, target: Str) -> List<Piece> {
+fn letter_by_letter(source: Str, target: Str) -> List<Piece> {
   (letters, spelled) = (source.char_list(), target.char_list())
   List.filled_by(letters.size, i => Piece { source: "{letters[i]}", target: "{spelled[i]}" })
 }
 
 test "the last pass cuts even an edge that the rows bear out" {
   rows = [("aba", "аба"), ("ba", "ба"), ("ab", "аб"), ("ba ab", "бы аб"), ("aba ab", "абы аб")]
-  alignments = rows.map(((source, target)) => aligned(source, target))
+  alignments = rows.map(((source, target)) => letter_by_letter(source, target))
   separators = Separators(" ")
   spellers = Spellers(alignments.map(alignment => AlignedRow { kind: :unflagged, alignment }))
   lettered = Lettered(alignments, separators)

@@ -1,11 +1,8 @@
-// Reads an alignment that's written as "source=target|source=target", and shows its words.
-fn spelled(written: Str) -> Text {
-  alignment = written.split('|').map(each => {
-    (source, target) = each.cut('=')
-    Piece { source, target: target else "" }
-  })
+import ../tests/notation { aligned }
 
-  word_spellings(alignment, Separators(" ")).map(word => "{word.0}={word.1}").join(",")
+// Shows each word of an alignment with what it's spelled as.
+fn spelled(written: Str) -> Text {
+  word_spellings(aligned(written), Separators(" ")).map(word => "{word.0}={word.1}").join(",")
 }
 
 test spelled {

@@ -1,4 +1,5 @@
 import unicode
+import ../tests/notation { pairs_in_table }
 
 const names_file: [u8] = embed "../demo/names.tsv"
 
@@ -13,10 +14,6 @@ fn latin_and_cyrillic() -> Scripts {
 test "a real list with swapped and copied rows meets the law's conditions" {
   set_max_claim_steps(50_000_000)
   added = "anna-vera 2\tанна-вера 2\nинна\tinna\nджо\tjoe\nquentin\tquentin\nиван\tиван"
-  pairs = unicode.lower(names_file.utf8_lossy() + added).lines().map(line => {
-    (source, target) = line.cut('\t')
-    Pair { source, target: target else panic("each line has a tab") }
-  })
-
+  pairs = pairs_in_table(unicode.lower(names_file.utf8_lossy() + added))
   claim latin_and_cyrillic().are_spoiled(pairs)
 }

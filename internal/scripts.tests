@@ -1,18 +1,10 @@
-// Reads pairs that are written as "source=target,source=target".
-fn pairs_of(written: Str) -> List<Pair> {
-  written.split(',').map(each => {
-    (source, target) = each.cut('=')
-    Pair { source, target: target else panic("a pair has an =") }
-  })
-}
+import ../tests/notation { pairs_of, swapped }
 
 const russian = "ivan=иван,petr=петр,lev=лев,maxim=максим,boris=борис,olga=ольга,vera=вера,"
   + "nina=нина,denis=денис,artur=артур,oksana=оксана,roman=роман,gleb=глеб,timur=тимур"
 
 const chinese = "山口=yamaguchi,田中=tanaka,木村=kimura,佐藤=sato,高橋=takahashi,渡辺=watanabe,"
   + "小林=kobayashi,森=mori,清水=shimizu,石川=ishikawa"
-
-fn swapped(pair: Pair) -> Pair { Pair { source: pair.target, target: pair.source } }
 
 // Expects that just the `wrong` rows are misplaced, in either direction.
 fn expect_misplaced(good: Str, wrong: [Pair]) {

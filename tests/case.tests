@@ -1,9 +1,8 @@
 // Tests of case and capitals, when names are taken as written.
 
 import translit { Options, Pair }
-import ./helpers {
-  as_written, best, demo_pairs, flagged, pairs_of, shown, spellings, swapped, written_pairs,
-}
+import ./helpers { as_written, best, demo_pairs, flagged, spellings, written_pairs }
+import ./notation { pairs_of, shown, swapped }
 
 test "the demo's mistakes are flagged, and shown as they were written" {
   model = as_written(written_pairs())

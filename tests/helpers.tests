@@ -1,19 +1,16 @@
 // The demo's names, and ways to add rows to them and to read the results.
 
-import translit { Example, Model, Options, Pair, Piece, Replacement }
+import translit { Example, Model, Options, Pair, Piece }
 import unicode
+import ./notation { pairs_in_table, pairs_of }
 
 const names_file: [u8] = embed "../demo/names.tsv"
 
 // The demo's 154 pairs, in lower case. Lines 61 and 121 are mistakes.
-pub fn demo_pairs() -> List<Pair> {
-  unicode.lower(names_file.utf8_lossy()).lines().map(line => pair_of(line, '\t'))
-}
+pub fn demo_pairs() -> List<Pair> { pairs_in_table(unicode.lower(names_file.utf8_lossy())) }
 
 // The demo's 154 pairs, with their capitals.
-pub fn written_pairs() -> List<Pair> {
-  names_file.utf8_lossy().lines().map(line => pair_of(line, '\t'))
-}
+pub fn written_pairs() -> List<Pair> { pairs_in_table(names_file.utf8_lossy()) }
 
 // Learns as the demo does.
 pub fn as_written(pairs: [Pair], separators: Str = " -,.") -> Model {
@@ -37,24 +34,6 @@ pub fn good_pairs() -> List<Pair> {
 // An index into `good_pairs()`.
 pub type Row = Int where 0 <= it < 152
 
-// Reads pairs that are written as "source=target,source=target".
-pub fn pairs_of(written: Str) -> List<Pair> { written.split(',').map(each => pair_of(each, '=')) }
-
-fn pair_of(written: Str, separator: u8) -> Pair {
-  (source, target) = written.cut(separator)
-  Pair { source, target: target else panic("a pair has two sides") }
-}
-
-// Reads a house style that's written as "ёе,йи", for "ё" by "е" and "й" by "и".
-pub fn style_of(written: Str) -> List<Replacement> {
-  written.split(',').map(each => {
-    [from, to] = each.char_list() else panic("a replacement has two characters")
-    Replacement { from, to }
-  })
-}
-
-pub fn swapped(pair: Pair) -> Pair { Pair { source: pair.target, target: pair.source } }
-
 // The lines count from 1.
 pub fn flagged(model: Model) -> List<Int> {
   model.suspects().flat_map(suspect => suspect.rows).map(row => row + 1).sorted()
@@ -73,8 +52,6 @@ pub fn best(model: Model, name: Str) -> Text { model.suggest(name)[0].spelling }
 pub fn spellings(model: Model, name: Str) -> List<Text> {
   model.suggest(name).map(candidate => candidate.spelling)
 }
-
-pub fn shown(alignment: [Piece]) -> Text { alignment.map(piece => "{piece}").join(" ") }
 
 // The separators that the first candidate copies.
 pub fn copied_in(model: Model, name: Str) -> Text {

@@ -1,9 +1,8 @@
 // Tests of house styles, on examples.
 
 import translit { Model, Pair, Piece }
-import ./helpers {
-  as_written, best, flagged, pairs_of, shown, spellings, style_of, with_rows, written_pairs,
-}
+import ./helpers { as_written, best, flagged, spellings, with_rows, written_pairs }
+import ./notation { pairs_of, shown, style_of }
 
 fn pairs_with_yo() -> List<Pair> {
   written_pairs() + pairs_of("Pyotr=Пётр,Fyodor=Фёдор,Semyon=Семён,Artyom=Артём,Yolkin=Ёлкин")

@@ -1,7 +1,8 @@
 // Tests of full-name rows in which the aligner gives some of a word's letters to a separator.
 
 import translit { Pair }
-import ./helpers { as_written, best, flagged, pairs_of, with_rows }
+import ./helpers { as_written, best, flagged, with_rows }
+import ./notation { pairs_of }
 
 const places =
   "Irak=Irakas,Panama=Panama,Dakar=Dakaras,Berlin=Berlynas,Amsterdam=Amsterdamas,Rabat=Rabatas"
@@ -22,7 +23,7 @@ const hyphenated = """
   """
 
 test "nor do they take one away" {
-  model = as_written(hyphenated.lines().flat_map(pairs_of))
+  model = as_written(pairs_of(hyphenated))
   expect best(model, "Belgrad") == "Belgradas" and best(model, "Belgrad-Lima") == "Belgradas-Lima"
 }
 

@@ -1,9 +1,8 @@
 // Tests of the recorded words inside a longer name, when names are taken as written.
 
 import translit { Model, Piece }
-import ./helpers {
-  as_written, best, copied_in, flagged, shown, spellings, with_rows, written_pairs,
-}
+import ./helpers { as_written, best, copied_in, flagged, spellings, with_rows, written_pairs }
+import ./notation { shown }
 
 fn separator_pieces(model: Model) -> Text {
   shown(model.correspondences().filter(piece => piece.source.has(' ')))

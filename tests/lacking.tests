@@ -1,7 +1,8 @@
 // Tests of rows whose target lacks a word of the source, when names are taken as written.
 
 import translit { Model }
-import ./helpers { as_written, best, copied_in, flagged, pairs_of, shown, with_rows, written_pairs }
+import ./helpers { as_written, best, copied_in, flagged, with_rows, written_pairs }
+import ./notation { pairs_of, shown }
 
 fn is_recorded(model: Model, name: Str, spelling: Str) -> Bool {
   first = model.suggest(name)[0]
@@ -114,7 +115,7 @@ const katakana = """
   """
 
 test "white space divides a target's words, though it isn't named" {
-  pairs = katakana.lines().flat_map(pairs_of)
+  pairs = pairs_of(katakana)
   (model, without) =
     (as_written(pairs + pairs_of("ア・リナ・マリ=Rina Mari"), "・"), as_written(pairs, "・"))
   expect flagged(model) == flagged(without) + [9]

@@ -3,7 +3,7 @@
 
 import translit { Model, Options, Pair, Piece }
 import unicode
-import ./helpers { pairs_of }
+import ./notation { pairs_of }
 
 // "y" has no usual spelling, "h" is silent, one word has two spellings, and one row is a mistake.
 const one_word_rows = """
@@ -86,7 +86,7 @@ fn can_pick(source: [Text], target: [Text], even: Model) -> Bool {
 data Lists { whole: List<Pair>, others: List<Pair>, lacking: List<Pair> }
 
 fn lists_of(rows: Rows, joint: Joint) -> Lists {
-  recorded = one_word_rows.lines().flat_map(pairs_of)
+  recorded = pairs_of(one_word_rows)
   drawn = rows.map(words_of).filter(row => not row.target.is_empty())
   even = model_of(
     recorded + drawn.filter(row => row.source.size == row.target.size).map(row => row.pair(joint))
@@ -126,7 +126,7 @@ test "the rows that lack a word are flagged, and the others are learned as if th
 }
 
 test "a separator's spelling at the edge of a prediction isn't part of the word" {
-  even = one_word_rows.lines().flat_map(pairs_of) + pairs_of("i ha=иа·А")
+  even = pairs_of(one_word_rows) + pairs_of("i ha=иа·А")
   expect model_of(even).suggest("ha")[0].spelling == "·а"
   suspects = model_of(even + pairs_of("ha i=а")).suspects()
   expect suspects.any(each => each.pair.source == "ha i" and each.odd_pieces == each.alignment)

@@ -1,6 +1,7 @@
 // Tests of names in which one word needs a flagged row, when names are taken as written.
 
-import ./helpers { as_written, best, flagged, pairs_of, unflagged, with_rows }
+import ./helpers { as_written, best, flagged, unflagged, with_rows }
+import ./notation { pairs_of }
 
 const with_wang = "Raseon=Расон,Hiiumaa=Хийумаа,Kihnu=Кихну,Wang=Wang"
 
@@ -38,7 +39,7 @@ type Words = List<Word> where 2 <= it.size <= 3
 
 test "each word is spelled as it is alone, whichever rows the others need" (drawn: Words) {
   taught = each("", ",vera nora=вера нора")
-  model = as_written(pairs_of(rows.lines().join(",") + taught))
+  model = as_written(pairs_of(rows + taught))
   expect flagged(model) == [17, 18, 19]
   words = drawn.map(word => word.map(letter => letters[letter]).join(""))
   alone = words.map(word => model.suggest(word, 32).map(each => each.spelling)) catch _ { return }

@@ -2,8 +2,9 @@
 
 import translit { Model, Pair, Piece }
 import unicode
-import ./helpers { as_written, best, copied_in, flagged, pairs_of, shown, unflagged, with_rows }
+import ./helpers { as_written, best, copied_in, flagged, unflagged, with_rows }
 import ./lettered_rule { Use, is_taught, uses_in, uses_in_rows }
+import ./notation { pairs_of, shown }
 
 const petersburg = "St. Petersburg=Санкт-Петербург"
 

@@ -1,7 +1,8 @@
 // Tests that no word of a name is spelled as nothing, unless a row leaves it out.
 
 import translit { Pair, Piece }
-import ./helpers { as_written, best, pairs_of, with_rows, without_de }
+import ./helpers { as_written, best, with_rows, without_de }
+import ./notation { pairs_of }
 
 const without_last_a = "Anna Maria=Анн Мария,Marina Popova=Марин Попова,Doha=Доха,Martha=Марта"
 

@@ -1,7 +1,8 @@
 // Tests on lists in which some rows pair a name with something unrelated.
 
 import translit { Example, Pair }
-import ./helpers { best, flagged, good_pairs, lines, pairs_of, swapped }
+import ./helpers { best, flagged, good_pairs, lines }
+import ./notation { pairs_of, swapped }
 
 test "a flagged pair doesn't spell a name that the good pairs can" {
   model = translit.learn(good_pairs() + pairs_of("manfred=юлия"))

@@ -1,9 +1,8 @@
 // Tests of rows that have white space at the start or the end of a side.
 
 import translit { Example, Model, Options, Pair }
-import ./helpers {
-  as_written, best, copied_in, flagged, lines, pairs_of, swapped, with_rows, written_pairs,
-}
+import ./helpers { as_written, best, copied_in, flagged, lines, with_rows, written_pairs }
+import ./notation { pairs_of, swapped }
 
 fn with_space_after_yury() -> List<Pair> {
   var pairs = written_pairs()

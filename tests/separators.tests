@@ -1,9 +1,8 @@
 // Tests of the characters that separate words, when names are taken as written.
 
 import translit
-import ./helpers {
-  as_written, best, copied_in, flagged, pairs_of, shown, spellings, swapped, written_pairs,
-}
+import ./helpers { as_written, best, copied_in, flagged, spellings, written_pairs }
+import ./notation { pairs_of, shown, swapped }
 
 test "a separator that no row has is copied, and marked" {
   model = as_written(written_pairs())

@@ -2,7 +2,8 @@
 
 import random
 import translit { Pair, Piece }
-import ./helpers { best, flagged, good_pairs, pairs_of }
+import ./helpers { best, flagged, good_pairs }
+import ./notation { pairs_of }
 
 test "a number that was only ever copied isn't changed" {
   numbered = pairs_of("arzamas-16=арзамас-16,omsk-47=омск-47,ufa-35=уфа-35")

@@ -2,9 +2,8 @@
 
 import translit { Pair }
 import unicode
-import ./helpers {
-  as_written, best, flagged, pairs_of, style_of, with_rows, without_de, written_pairs,
-}
+import ./helpers { as_written, best, flagged, with_rows, without_de, written_pairs }
+import ./notation { pairs_of, style_of }
 
 const katakana =
   "アンナ=Anna,マリア=Maria,マリナ=Marina,リナ=Rina,アリア=Aria,ナナ=Nana,マリア・アンナ=Maria Anna"

@@ -3,9 +3,9 @@
 import translit { Example, Model, Pair, Piece }
 import unicode
 import ./helpers {
-  as_written, best, copied_in, pairs_of, shown, spellings, targets_by_character, unflagged,
-  with_rows,
+  as_written, best, copied_in, spellings, targets_by_character, unflagged, with_rows,
 }
+import ./notation { pairs_of, shown }
 
 test "a row whose words are spelled as they are alone doesn't change other words" {
   (row, name, spelling) = each(
@@ -30,7 +30,7 @@ const georgian = """
   """
 
 test "new names follow several rows that agree on another ending" {
-  model = as_written(georgian.lines().flat_map(pairs_of))
+  model = as_written(pairs_of(georgian))
   expect best(model, "Ben") == "ბენი" and best(model, "Ron") == "რონი"
   expect best(model, "Ben Roman") == "ბენ რომანი" and best(model, "Ron Milan") == "რონ მილანი"
 }
@@ -153,7 +153,7 @@ test "if the rows' words are spelled as they are alone, so are a new name's" (
   rows: FullNames,
   name: FullName,
 ) {
-  pairs = one_word_rows.lines().flat_map(pairs_of)
+  pairs = pairs_of(one_word_rows)
   before = as_written(pairs)
   model = as_written(pairs + rows.map(row => row.row(before)))
 
@@ -173,7 +173,7 @@ test "one row doesn't change other words, however it spells its own" (
   spelled_as: FullName,
   name: FullName,
 ) {
-  pairs = one_word_rows.lines().flat_map(pairs_of)
+  pairs = pairs_of(one_word_rows)
   before = as_written(pairs)
   model = as_written(
     pairs + [Pair { source: row.row(before).source, target: spelled_as.row(before).target }]

@@ -1,7 +1,8 @@
 // Tests on lists in which some rows were swapped, or had one column copied into the other.
 
 import translit { Options, Pair }
-import ./helpers { Row, best, demo_pairs, flagged, good_pairs, lines, pairs_of, swapped }
+import ./helpers { Row, best, demo_pairs, flagged, good_pairs, lines }
+import ./notation { pairs_of, swapped }
 
 fn copied(name: Str) -> Pair { Pair { source: name, target: name } }
 
