@@ -25,7 +25,7 @@ part internal/translit_proofs
 
 import ./internal/aligner
 import ./internal/capitals { Draft, draft_of, verbatim_draft }
-import ./internal/edges { Changes }
+import ./internal/changes { Changes }
 import ./internal/fit
 import ./internal/full_names { KnownWord, Name, Way }
 import ./internal/house_style { HouseStyle }
@@ -36,6 +36,7 @@ import ./internal/lettered { Lettered }
 import ./internal/lists { different, has_no_repeats }
 import ./internal/numbers { are_increasing }
 import ./internal/pieces { are_learnable, covers, sources, targets }
+import ./internal/respelled { respelled_rows }
 import ./internal/row_kinds { AlignedRow, RowKind, alignments_of, break_even }
 import ./internal/script_rule
 import ./internal/search { Stuck, default_beam_width, whole_name }

@@ -12,8 +12,9 @@ part full_names_proofs, full_names_setting
 
 import unicode
 import ./capitals { Draft, Drafted, draft_of, pieces_of }
+import ./changes { Changes }
 import ./combinations { Combination }
-import ./edges { Changes, Edge, Side, Word }
+import ./edges { Edge, Side, Word }
 import ./lettered { Lettered }
 import ./numbers { Positive }
 import ./owners

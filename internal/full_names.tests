@@ -1,4 +1,5 @@
 import ./pieces { spelling_of }
+import ./respelled { respelled_rows }
 import ./row_kinds { AlignedRow }
 
 // Each letter is a piece, with the target's letter in the same place.
@@ -13,7 +14,8 @@ test "the last pass cuts even an edge that the rows bear out" {
   separators = Separators(" ")
   spellers = Spellers(alignments.map(alignment => AlignedRow { kind: :unflagged, alignment }))
   lettered = Lettered(alignments, separators)
-  changes = Changes(alignments, [], separators, spellers.of_all(), lettered)
+  changes =
+    Changes(respelled_rows(alignments, [], separators, spellers.of_all()), separators, lettered)
   name = Name("bba aab", [], separators, spellers, lettered, changes)
   (passes_left, expected) = each((passes, "ббы |ааб"), (1, "бба| |ааб"))
   var parts = List<Part>()

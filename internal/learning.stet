@@ -116,7 +116,8 @@ fn model_of(pairs: [Pair], aside: SetAside, examples: [Example], take written: W
   separators = written?.separators else Separators("")
   (unflagged, doubtful) = (alignments_of(rows, :unflagged), alignments_of(rows, :doubtful))
   lettered = Lettered(unflagged, separators)
-  changes = Changes(unflagged, doubtful, separators, spellers.up_to(:unflagged), lettered)
+  respelled = respelled_rows(unflagged, doubtful, separators, spellers.up_to(:unflagged))
+  changes = Changes(respelled, separators, lettered)
   Model {
     written,
     pairs: proof_only(pairs),
