@@ -3,7 +3,6 @@
 
 import unicode
 import ./edges { Change, Edge, Side, Word, inward }
-import ./lettered { Lettered }
 import ./owners
 import ./pieces { Piece, name_of, sources, spelling_of }
 import ./respelled { RespelledRow }
@@ -18,18 +17,11 @@ pub type Changes {
   words: Set<(Text, Change)>,
   // The changes that enough rows show and that only add letters, beside whichever separator.
   additions: Set<(Side, List<Char>)>,
-  // The words after which a separator has letters that are neither its own nor the word's ending
-  // alone, as in "St."/"Санкт". `Lettered` alone says where those may be used.
-  abbreviations: Set<Text>,
   // The words that a new name may spell as nothing.
   left_out: Set<Text>,
 }
 
-pub fn Changes.new(
-  respelled: [RespelledRow],
-  separators: Separators,
-  lettered: Lettered,
-) -> Changes {
+pub fn Changes.new(respelled: [RespelledRow], separators: Separators) -> Changes {
   var rows = Map<Change, Int>(), words = Set<(Text, Change)>()
   for row in respelled {
     shown = shown_by(row, separators)
@@ -41,7 +33,6 @@ pub fn Changes.new(
     rows,
     words,
     additions: additions_among(rows),
-    abbreviations: Set.of(respelled.flat_map(row => abbreviations_in(row, lettered))),
     left_out: Set.of(respelled.flat_map(row => left_out_by(row, separators))),
   }
 }
@@ -64,11 +55,6 @@ fn additions_among(rows: Map<Change, Int>) -> Set<(Side, List<Char>)> {
   Set.of(rows.filter_map((change, count) => {
     if change.from.is_empty() and count >= enough_rows { (change.side, change.to) } else { none }
   }))
-}
-
-fn abbreviations_in(row: RespelledRow, lettered: Lettered) -> List<Text> {
-  if not row.alignment.any(piece => lettered.is_limited(piece)) { return [] }
-  row.words.filter(each => each.word.has_new_ending(each.unchanged)).map(each => each.word.text)
 }
 
 // The words that a row spells as nothing. If its target has as many words as its source, that's
@@ -96,9 +82,7 @@ pub fn Changes.bear_out(
   proved require word.targets.size == sources(alone).size
 
   change = word.change(edge, alone, separators) else return false
-  (@rows.get(change) else 0) >= enough_rows
-    or @words.has((word.text, change))
-    or (edge.is_lettered_ending() and @is_abbreviation(word.text))
+  (@rows.get(change) else 0) >= enough_rows or @words.has((word.text, change))
 }
 
 // Whether enough rows put just these letters at the edge of a word that's otherwise as it is alone.
@@ -107,5 +91,3 @@ pub fn Changes.allow_adding(self, letters: Str, side: Side) -> Bool {
 }
 
 pub fn Changes.leave_out(self, word: Str) -> Bool { @left_out.has(word) }
-
-pub fn Changes.is_abbreviation(self, word: Str) -> Bool { @abbreviations.has(word) }

@@ -14,8 +14,7 @@ fn is_borne_out(rows: [Str], name: Str, alone: Str, doubtful: [Str] = []) -> Boo
   separators = Separators(" —")
   word = words_of(aligned(name), separators)[0]
   respelled = respelled_rows(alignments, doubtful.map(aligned), separators, speller)
-  Changes(respelled, separators, Lettered(alignments, separators))
-    .bear_out(word, word.edges[0], aligned(alone), separators)
+  Changes(respelled, separators).bear_out(word, word.edges[0], aligned(alone), separators)
 }
 
 const dropped = "b=б|a=а|n=| = |a=а|n=н"

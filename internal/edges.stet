@@ -151,12 +151,3 @@ pub fn inward(targets: [Text], side: Side) -> List<List<Char>> {
     :ending => targets.reversed().map(target => target.char_list().reversed())
   }
 }
-
-// Whether the separator after the word gives it letters that none of these spellings ends with.
-pub fn Word.has_new_ending(self, spellings: [Text]) -> Bool {
-  @edges.any(
-    edge => edge.is_lettered_ending() and not spellings.any(each => each.ends_with(edge.added))
-  )
-}
-
-pub fn Edge.is_lettered_ending(self) -> Bool { @side == :ending and not @added.is_empty() }

@@ -358,12 +358,14 @@ fn Name.cuts(self, span: Span, draft: [Drafted], width: Positive, is_last_pass: 
   cuts
 }
 
-// Whether the word may have this edge. A cut would lose a change that the rows show, or a group
-// that only drops the separator, or a separator that has some of the word's own letters.
+// Whether the word may have this edge. A cut would lose a change that the rows show, or the rest of
+// an abbreviation, or a group that only drops the separator, or a separator that has some of the
+// word's own letters.
 fn Name.stands(self, word: Word, edge: Edge, alone: [Piece]) -> Bool {
   proved require word.targets.size == sources(alone).size
 
   @changes.bear_out(word, edge, alone, @separators)
+    or @lettered.spells_out(word, edge)
     or ((edge.is_in_group or not edge.added.is_empty()) and word.is_spelled_as(alone))
 }
 

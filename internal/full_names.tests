@@ -13,9 +13,9 @@ test "the last pass cuts even an edge that the rows bear out" {
   alignments = rows.map(((source, target)) => letter_by_letter(source, target))
   separators = Separators(" ")
   spellers = Spellers(alignments.map(alignment => AlignedRow { kind: :unflagged, alignment }))
-  lettered = Lettered(alignments, separators)
-  changes =
-    Changes(respelled_rows(alignments, [], separators, spellers.of_all()), separators, lettered)
+  respelled = respelled_rows(alignments, [], separators, spellers.of_all())
+  (lettered, changes) =
+    (Lettered(alignments, respelled, separators), Changes(respelled, separators))
   name = Name("bba aab", [], separators, spellers, lettered, changes)
   (passes_left, expected) = each((passes, "ббы |ааб"), (1, "бба| |ааб"))
   var parts = List<Part>()

@@ -119,18 +119,16 @@ fn Name.adds_to_word(self, target: [Char]) -> Bool {
 
 // Where no cut can judge what a piece's letters make of a word, they have to suit any word.
 fn Name.adds_stray_letters(self, piece: Piece, spot: Spot) -> Bool {
-  (not spot.starts_at_word and not @may_add(piece, :ending, after: spot.word))
-    or (not spot.ends_at_word and not @may_add(piece, :beginning, after: spot.word))
+  ending_fits = spot.starts_at_word
+    or @suits_any_word(piece, :ending)
+    or @lettered.piece_spells_out(piece, after: spot.word)
+  beginning_fits = spot.ends_at_word or @suits_any_word(piece, :beginning)
+  not (ending_fits and beginning_fits)
 }
 
-// Whether a piece may add its letters to that side of a word, however the word is spelled.
-fn Name.may_add(self, piece: Piece, side: Side, after: Str?) -> Bool {
+fn Name.suits_any_word(self, piece: Piece, side: Side) -> Bool {
   letters = edges.added_by(piece, side, @separators)
-  if letters.is_empty() or @changes.allow_adding(letters, side) { return true }
-  side == :ending
-    and @lettered.is_limited(piece)
-    and after is some(word)
-    and @changes.is_abbreviation(word)
+  letters.is_empty() or @changes.allow_adding(letters, side)
 }
 
 // A name with nothing but separators would have no spelling if they were dropped.

@@ -115,9 +115,7 @@ fn model_of(pairs: [Pair], aside: SetAside, examples: [Example], take written: W
   spellers = Spellers(rows)
   separators = written?.separators else Separators("")
   (unflagged, doubtful) = (alignments_of(rows, :unflagged), alignments_of(rows, :doubtful))
-  lettered = Lettered(unflagged, separators)
   respelled = respelled_rows(unflagged, doubtful, separators, spellers.up_to(:unflagged))
-  changes = Changes(respelled, separators, lettered)
   Model {
     written,
     pairs: proof_only(pairs),
@@ -125,8 +123,8 @@ fn model_of(pairs: [Pair], aside: SetAside, examples: [Example], take written: W
     examples: named,
     alphabet,
     spellers,
-    lettered,
-    changes,
+    lettered: Lettered(unflagged, respelled, separators),
+    changes: Changes(respelled, separators),
   }
 }
 

@@ -1,20 +1,44 @@
 // Finds where the rows teach a separator that they spell with letters.
 //
 // Such letters often belong to one word, as the "ктор" of "Dr."/"Доктор" does. So they're only
-// taught after the words that they follow in the rows, unless there are enough of those.
+// taught after the words that they follow in the rows, unless there are enough of those. After an
+// abbreviation such as "Dr", that rule alone decides, and the letters needn't also be a change that
+// the rows show for the word's ending.
 
 import unicode
+import ./edges { Edge, Word }
 import ./pieces { Piece, name_of }
+import ./respelled { Respelled, RespelledRow }
 import ./separators { Separators, word_before }
 
 // After this many different words, the letters count as the separator's own.
 const enough_words = 3
 
-// Has the pieces that follow too few words, with those words.
-pub type Lettered { limited: Map<Piece, Set<Text>> }
+pub type Lettered {
+  // The pieces that follow too few words, with those words.
+  limited: Map<Piece, Set<Text>>,
+  // The words that a row with such a piece spells out, by giving the separator after them letters
+  // that aren't their ending alone.
+  abbreviations: Set<Text>,
+}
 
 // The alignments are those of the unflagged rows, in small letters.
-pub fn Lettered.new(alignments: [List<Piece>], separators: Separators) -> Lettered {
+pub fn Lettered.new(
+  alignments: [List<Piece>],
+  respelled: [RespelledRow],
+  separators: Separators,
+) -> Lettered {
+  limited = limited_pieces(alignments, separators)
+  var abbreviations = Set<Text>()
+  for row in respelled {
+    if not row.alignment.any(piece => limited.has(piece)) { continue }
+    abbreviations.extend(row.words.filter(has_new_ending).map(each => each.word.text))
+  }
+
+  Lettered { limited, abbreviations }
+}
+
+fn limited_pieces(alignments: [List<Piece>], separators: Separators) -> Map<Piece, Set<Text>> {
   var followed = Map<Piece, Set<Text>>()
   for alignment in alignments {
     if not alignment.any(piece => is_lettered(piece, separators)) { continue }
@@ -32,8 +56,17 @@ pub fn Lettered.new(alignments: [List<Piece>], separators: Separators) -> Letter
   }
 
   followed.retain((_, words) => words.size < enough_words)
-  Lettered { limited: followed }
+  followed
 }
+
+// Whether the separator after the word gives it letters that it doesn't end with alone.
+fn has_new_ending(each: Respelled) -> Bool {
+  each.word.edges.any(edge => {
+    is_lettered_ending(edge) and not each.unchanged.any(alone => alone.ends_with(edge.added))
+  })
+}
+
+fn is_lettered_ending(edge: Edge) -> Bool { edge.side == :ending and not edge.added.is_empty() }
 
 // Whether a piece of those rows may be used where this is the nearest word before it.
 pub fn Lettered.allows(self, piece: Piece, after: Str?) -> Bool {
@@ -43,8 +76,15 @@ pub fn Lettered.allows(self, piece: Piece, after: Str?) -> Bool {
   after is some(word) and words.any(each => each == word)
 }
 
-// Whether the piece is only taught after some words.
-pub fn Lettered.is_limited(self, piece: Piece) -> Bool { @limited.has(piece) }
+// Whether the separator at this edge spells out the word, as an abbreviation.
+pub fn Lettered.spells_out(self, word: Word, edge: Edge) -> Bool {
+  is_lettered_ending(edge) and @abbreviations.has(word.text)
+}
+
+// The same for one piece, where the word before it is in another stretch or beyond a separator.
+pub fn Lettered.piece_spells_out(self, piece: Piece, after: Str?) -> Bool {
+  @limited.has(piece) and after is some(word) and @abbreviations.has(word)
+}
 
 fn is_lettered(piece: Piece, separators: Separators) -> Bool {
   separators.are_all_of(piece.source) and piece.target.chars.any(is_letter)
