@@ -30,7 +30,6 @@ import ./internal/fit
 import ./internal/full_names { KnownWord, Name, Way }
 import ./internal/house_style { HouseStyle }
 import ./internal/kept { Kept }
-import ./internal/lacking_words
 import ./internal/letter_case { folded, folded_char, folded_pair }
 import ./internal/lettered { Lettered }
 import ./internal/lists { different, has_no_repeats }

@@ -5,7 +5,7 @@ import ./house_style { HouseStyle }
 import ./letter_case { capital, cut_like, folded_char, initial, is_capital, is_small, joined }
 import ./owners { owners }
 import ./pieces { Piece, sources, targets }
-import ./separators { Separators, may_divide }
+import ./separators { Separators }
 
 // A folded piece. If it's from a row that matches exactly, `verbatim` is its target in that row.
 pub data Drafted { piece: Piece, verbatim: Text? = none }
@@ -51,11 +51,6 @@ fn style_of(word: [Char]) -> Style {
   if word.first() is some(first) and is_small(first) { :all_small } else { :first_capital }
 }
 
-// Whether this character of the piece's target comes between two words of the spelling.
-fn divides(character: Char, piece: Piece, separators: Separators) -> Bool {
-  separators.has(character) or (separators.are_in(piece.source) and may_divide(character))
-}
-
 // Returns the style of the word that each character of the spelling is in. One that divides words
 // has the next word's, or else the last's.
 fn styles_of(alignment: [Piece], separators: Separators) -> List<Style> {
@@ -66,7 +61,7 @@ fn styles_of(alignment: [Piece], separators: Separators) -> List<Style> {
     invariant characters.size == divisions.size == targets(alignment[..at]).char_count()
 
     characters.extend(piece.target.char_list())
-    divisions.extend(piece.target.char_list().map(each => divides(each, piece, separators)))
+    divisions.extend(piece.target.char_list().map(each => separators.divides_capitals(each, piece)))
   }
 
   var styles = List<Style>(), style = Style.first_capital, start = 0
@@ -108,7 +103,7 @@ pub fn finished(draft: [Drafted], name: Str, separators: Separators) -> List<Pie
       invariant target.is_empty() == (i == 0)
 
       _ = unwritten.pop()
-      if divides(character, piece, separators) {
+      if separators.divides_capitals(character, piece) {
         word = none
         target.push_char(character)
       } else {

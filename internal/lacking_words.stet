@@ -14,7 +14,7 @@ import ./pieces {
 }
 import ./row_kinds { AlignedRow, RowKind }
 import ./scripts
-import ./separators { Separators, Span, may_divide }
+import ./separators { Dividers, Separators, Span }
 
 // Returns the folded pairs whose target is just some of the source's words, each as it's spelled
 // alone. Padded pairs are already set aside, so they have no part in this.
@@ -29,14 +29,14 @@ pub fn rows_that_lack_a_word(
     covers(alignment, pair.source, pair.target) and are_learnable(alignment)
   }
 
-  claim every pair, _ in result { surplus(pair, separators) > 0 }
+  claim every pair, _ in result { separators.surplus(pair) > 0 }
 
-  if pairs.all(pair => surplus(pair, separators) <= 0) { return Map() }
+  if pairs.all(pair => separators.surplus(pair) <= 0) { return Map() }
   tidy = once_each(pairs.filter(pair => not pair.is_padded()))
   dividers = Dividers(tidy, separators)
-  shorter = tidy.filter(pair => surplus(pair, separators) > 0 and dividers.surplus(pair) > 0)
+  shorter = tidy.filter(pair => separators.surplus(pair) > 0 and dividers.likely_surplus(pair) > 0)
   if shorter.is_empty() { return Map() }
-  even = learned_alone(tidy.filter(pair => dividers.surplus(pair) == 0), max_group, rounds)
+  even = learned_alone(tidy.filter(pair => dividers.likely_surplus(pair) == 0), max_group, rounds)
   var alone = WordAlignments(), found = Map<Pair, List<Piece>>()
   for pair in shorter {
     for span in separators.words(pair.source) {
@@ -65,40 +65,6 @@ fn learned_alone(pairs: [Pair], max_group: Positive, rounds: Positive) -> Alone 
     kind: RowKind.by_fit(fits[i].bits),
     alignment: alignments[i],
   }))
-}
-
-// How many more words the source has than the target, going by the named separators alone.
-pub fn surplus(pair: Pair, separators: Separators) -> Int {
-  separators.words(pair.source).size - separators.words(pair.target).size
-}
-
-// What divides the words of a list's rows. A separator may be spelled with white space or
-// punctuation that wasn't named, and the rows haven't been aligned yet to show which.
-pub type Dividers {
-  named: Separators,
-  // The named ones, and all of the targets' white space and punctuation.
-  possible: Separators,
-  // The same, less any that a row has inside a word.
-  likely: Separators,
-}
-
-pub fn Dividers.new(pairs: [Pair], named: Separators) -> Dividers {
-  var marks = Set<Char>(), inner = Set<Char>()
-  for pair in pairs {
-    found = Set.of(pair.target.chars.filter(each => may_divide(each) and not named.has(each)))
-    marks.add_all(found)
-    if found.is_empty() or surplus(pair, named) != 0 { continue }
-
-    // The hyphen of "Min-jun" is part of a word, but "New York" for one word is still two.
-    inner.add_all(found.filter(mark => not mark.is_space() or pair.source.char_list().has(mark)))
-  }
-
-  Dividers { named, possible: named.plus(marks), likely: named.plus(marks.difference(inner)) }
-}
-
-// How many more words the source has than the target is likely to.
-pub fn Dividers.surplus(self, pair: Pair) -> Int {
-  @named.words(pair.source).size - @likely.words(pair.target).size
 }
 
 // The alignments that each word of the sources gets alone.

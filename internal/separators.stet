@@ -1,17 +1,15 @@
 // The characters that the user named as separating words.
 
+part word_breaks
+
 import unicode
 import ./letter_case { folded, folded_char }
-import ./pieces { Piece }
+import ./pieces { Pair, Piece }
 
 pub type Separators { characters: Set<Char> }
 
 pub fn Separators.new(characters: Str) -> Separators {
   Separators { characters: Set.of(folded(characters).char_list()) }
-}
-
-pub fn Separators.plus(self, more: Set<Char>) -> Separators {
-  Separators { characters: @characters.union(more) }
 }
 
 pub fn Separators.has(self, character: Char) -> Bool { @characters.has(folded_char(character)) }
@@ -21,30 +19,6 @@ pub fn Separators.are_all_of(self, text: Str) -> Bool {
 }
 
 pub fn Separators.are_in(self, text: Str) -> Bool { text.chars.any(character => @has(character)) }
-
-// Whether this character of a spelling comes between its words.
-pub fn Separators.is_break(self, character: Char) -> Bool {
-  @has(character) or character.is_space() or unicode.is_punctuation_or_symbol(character)
-}
-
-// Whether the character divides a spelling's words if a separator is spelled with it.
-pub fn may_divide(character: Char) -> Bool {
-  character.is_space() or unicode.category(character).label.starts_with("P")
-}
-
-pub fn Separators.without_breaks(self, spelling: Str) -> Text {
-  Text.from_chars(spelling.chars.filter(character => not @is_break(character)))
-}
-
-// The target of a piece with letters, less any break that's for a separator in its group.
-pub fn Separators.own_target(self, piece: Piece) -> Text {
-  if @are_in(piece.source) { @without_breaks(piece.target) } else { piece.target }
-}
-
-// Whether a reader would find no word in this spelling.
-pub fn Separators.is_blank(self, spelling: Str) -> Bool {
-  spelling.chars.all(character => @has(character) or character.is_space())
-}
 
 // Whether the piece is marked as copied, and is nothing but a separator that stands for itself.
 pub spec fn Separators.is_copy(self, piece: Piece) -> Bool {

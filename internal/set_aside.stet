@@ -45,7 +45,7 @@ pub fn of_every_kind(
   proved require every pair in pairs { not pair.source.is_empty() }
   claim are_set_aside(result)
   claim every pair in pairs {
-    not lacks_a_word(pair, result) or lacking_words.surplus(pair, separators) > 0
+    not lacks_a_word(pair, result) or separators.surplus(pair) > 0
   }
 
   claim every pair in pairs {

@@ -111,7 +111,7 @@ pub spec fn Model.is_in_wrong_script(self, pair: Pair) -> Bool {
 pub spec fn Model.lacks_a_word(self, pair: Pair) -> Bool { set_aside.lacks_a_word(pair, @aside) }
 
 pub spec fn Model.has_fewer_words_in_target(self, pair: Pair) -> Bool {
-  @written is some(written) and lacking_words.surplus(pair, written.separators) > 0
+  @written is some(written) and written.separators.surplus(pair) > 0
 }
 
 // Whether each of these pieces is in the alignment of a pair that isn't set aside. With exact
