@@ -5,7 +5,7 @@
 // So the pieces that many pairs agree on win out.
 
 import ./kept { Kept }
-import ./lattice { Lattice, Span }
+import ./lattice { Group, Lattice }
 import ./numbers { Positive, are_increasing }
 import ./pieces { Pair, Piece, are_learnable, covers }
 
@@ -116,7 +116,7 @@ fn Corpus.new(pairs: [Pair], max_group: Positive) -> Corpus {
 // A piece's probability is raised to the power of its length. Otherwise long pieces would win just
 // because an alignment needs fewer of them. An extra source character counts for less than an extra
 // target character, since a group such as "shch" also has to beat one letter and three silent ones.
-fn length(source: Span, target: Span) -> F64 {
+fn length(source: Group, target: Group) -> F64 {
   1.0 + 0.25 * F64(source.size() - 1) + 0.5 * F64(max(target.size() - 1, 0))
 }
 
@@ -205,8 +205,8 @@ fn Characters.new(text: Str) -> Characters {
 
 fn Characters.count(self) -> Size { @offsets.size - 1 }
 
-fn Characters.group(self, span: Span) -> Str {
-  proved require span.start <= span.end < @offsets.size
+fn Characters.group(self, group: Group) -> Str {
+  proved require group.start <= group.end < @offsets.size
 
-  @text[@offsets[span.start]..@offsets[span.end]]
+  @text[@offsets[group.start]..@offsets[group.end]]
 }

@@ -44,16 +44,16 @@ pub spec fn is_draft_of(draft: [Drafted], alignment: [Piece]) -> Bool {
 
 pub spec fn pieces_of(draft: [Drafted]) -> [Piece] { draft.map(each => each.piece) }
 
-type Style = all_capitals | all_small | first_capital
+type Casing = all_capitals | all_small | first_capital
 
-fn style_of(word: [Char]) -> Style {
+fn casing_of(word: [Char]) -> Casing {
   if word.count(is_capital) >= 2 and not word.any(is_small) { return :all_capitals }
   if word.first() is some(first) and is_small(first) { :all_small } else { :first_capital }
 }
 
-// Returns the style of the word that each character of the spelling is in. One that divides words
+// Returns the casing of the word that each character of the spelling is in. One that divides words
 // has the next word's, or else the last's.
-fn styles_of(alignment: [Piece], separators: Separators) -> List<Style> {
+fn casings_of(alignment: [Piece], separators: Separators) -> List<Casing> {
   claim result.size == targets(alignment).char_count()
 
   var characters = List<Char>(), divisions = List<Bool>()
@@ -64,18 +64,18 @@ fn styles_of(alignment: [Piece], separators: Separators) -> List<Style> {
     divisions.extend(piece.target.char_list().map(each => separators.divides_capitals(each, piece)))
   }
 
-  var styles = List<Style>(), style = Style.first_capital, start = 0
+  var casings = List<Casing>(), casing = Casing.first_capital, start = 0
   for at, is_division in divisions {
     if is_division {
       start = at + 1
     } else if at + 1 == divisions.size or divisions[at + 1] {
-      style = style_of(characters[start..at + 1])
-      styles.grow_to(at + 1, style)
+      casing = casing_of(characters[start..at + 1])
+      casings.grow_to(at + 1, casing)
     }
   }
 
-  styles.grow_to(characters.size, style)
-  styles
+  casings.grow_to(characters.size, casing)
+  casings
 }
 
 // Returns the alignment of the name as it was typed, with the spelling's capitals in place.
@@ -88,11 +88,11 @@ pub fn finished(draft: [Drafted], name: Str, separators: Separators) -> List<Pie
   groups = draft.map(each => each.piece.source)
   proof letter_case.joins_sources(pieces_of(draft), groups)
   typed = cut_like(name, groups)
-  styles = separators.words(name).map(span => style_of(name[span.start..span.end].char_list()))
-  last_style = styles.last() else Style.first_capital
+  casings = separators.words(name).map(span => casing_of(name[span.start..span.end].char_list()))
+  last_casing = casings.last() else Casing.first_capital
   owned_by = owners(draft.map(each => each.piece), separators)
   var unwritten = draft.flat_map(each => each.piece.target.char_list()).reversed()
-  var alignment = List<Piece>(), word: Word? = none
+  var alignment = List<Piece>(), word: WordWriter? = none
   for at, Drafted { piece, verbatim } in draft {
     invariant alignment.size == at and sources(alignment) == joined(typed[..at])
     invariant every i, done in alignment { is_finished(done, draft[i].piece) }
@@ -107,7 +107,7 @@ pub fn finished(draft: [Drafted], name: Str, separators: Separators) -> List<Pie
         word = none
         target.push_char(character)
       } else {
-        var current = word else Word { style: styles.get(owned_by[at]) else last_style }
+        var current = word else WordWriter { casing: casings.get(owned_by[at]) else last_casing }
         target.add(current.written(character, next: unwritten.last()))
         word = current
       }
@@ -129,24 +129,24 @@ pub spec fn is_finished(piece: Piece, drafted: Piece) -> Bool {
 }
 
 // A word of the spelling, as far as it has been written.
-type Word { style: Style, has_letter: Bool = false }
+type WordWriter { casing: Casing, has_letter: Bool = false }
 
 // Adds a folded character to the word, and returns how it's written there.
-fn Word.written(edit self, character: Char, next: Char?) -> Text {
+fn WordWriter.written(edit self, character: Char, next: Char?) -> Text {
   claim not result.is_empty()
 
   is_first = not @has_letter
-  if is_letter(character) { @has_letter = true }
-  if @style == :all_capitals { return capital(character) }
-  if @style == :first_capital and is_first { return initial(character) }
+  if is_full_letter(character) { @has_letter = true }
+  if @casing == :all_capitals { return capital(character) }
+  if @casing == :first_capital and is_first { return initial(character) }
 
   // Folding made one letter of the two small sigmas.
-  is_last = not (next is some(following) and is_letter(following))
+  is_last = not (next is some(following) and is_full_letter(following))
   if character == 'σ' and is_last and not is_first { "ς" } else { "{character}" }
 }
 
 // A sign such as the "ʿ" of "ʿAbd" isn't a word's first letter, though Unicode counts it as one.
-fn is_letter(character: Char) -> Bool {
+fn is_full_letter(character: Char) -> Bool {
   unicode.category(character) != :modifier_letter
     and (unicode.is_letter(character) or unicode.is_lower(character))
 }
@@ -162,7 +162,7 @@ pub fn restyled(
   claim result.size == alignment.size and sources(result) == sources(alignment)
   claim every i, piece in result { keeps_shape(piece, alignment[i]) }
 
-  styles = styles_of(alignment, separators)
+  casings = casings_of(alignment, separators)
   var changed = List<Piece>(), read = 0
   for at, piece in alignment {
     invariant changed.size == at and sources(changed) == sources(alignment[..at])
@@ -173,7 +173,7 @@ pub fn restyled(
     target = if piece.is_copied {
       piece.target
     } else {
-      restyled_target(piece.target, draft[at].piece.target.char_list(), styles[read..], house)
+      restyled_target(piece.target, draft[at].piece.target.char_list(), casings[read..], house)
     }
 
     changed.push(Piece { ..piece, target })
@@ -190,9 +190,9 @@ pub spec fn keeps_shape(piece: Piece, plain: Piece) -> Bool {
     and if piece.is_copied { piece.target == plain.target }
 }
 
-// `letters` are the target's folded characters, and `styles` starts with its first character's.
-fn restyled_target(target: Str, letters: [Char], styles: [Style], house: HouseStyle) -> Text {
-  proved require target.char_count() <= styles.size
+// `letters` are the target's folded characters, and `casings` starts with its first character's.
+fn restyled_target(target: Str, letters: [Char], casings: [Casing], house: HouseStyle) -> Text {
+  proved require target.char_count() <= casings.size
   claim result.is_empty() == target.is_empty()
 
   var changed = "", rest = target, unread = letters.reversed(), read = 0
@@ -205,7 +205,7 @@ fn restyled_target(target: Str, letters: [Char], styles: [Style], house: HouseSt
     written = rest[..size]
     proof letter_case.counts_add_up(written.bytes, rest.bytes[size..])
     if house.replacement(letter) is some(other) {
-      changed.add(in_place_of(written, other, styles[read]))
+      changed.add(in_place_of(written, other, casings[read]))
     } else {
       changed.add(written)
     }
@@ -233,11 +233,11 @@ fn first_letter(text: Str, drafted: Char?) -> (Char, Size) {
   (folded_char(first.char_list()[0]), first.size)
 }
 
-// Returns the character in the case of what it replaces, in a word of this style.
-fn in_place_of(written: Str, character: Char, style: Style) -> Text {
+// Returns the character in the case of what it replaces, in a word of this casing.
+fn in_place_of(written: Str, character: Char, casing: Casing) -> Text {
   claim not result.is_empty()
 
-  if style == :all_capitals { return capital(character) }
+  if casing == :all_capitals { return capital(character) }
   if unicode.lower(written) != written { return initial(character) }
   "{unicode.lower_char(character)}"
 }

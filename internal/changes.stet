@@ -2,7 +2,7 @@
 // change, and which words they leave out.
 
 import unicode
-import ./edges { Change, Edge, Side, Word, inward }
+import ./edges { Change, Edge, Word, WordSide, inward }
 import ./owners
 import ./pieces { Piece, name_of, sources, spelling_of }
 import ./respelled { RespelledRow }
@@ -16,7 +16,7 @@ pub type Changes {
   rows: Map<Change, Int>,
   words: Set<(Text, Change)>,
   // The changes that enough rows show and that only add letters, beside whichever separator.
-  additions: Set<(Side, List<Char>)>,
+  additions: Set<(WordSide, List<Char>)>,
   // The words that a new name may spell as nothing.
   left_out: Set<Text>,
 }
@@ -51,7 +51,7 @@ fn shown_by(row: RespelledRow, separators: Separators) -> List<(Text, Change)> {
   shown
 }
 
-fn additions_among(rows: Map<Change, Int>) -> Set<(Side, List<Char>)> {
+fn additions_among(rows: Map<Change, Int>) -> Set<(WordSide, List<Char>)> {
   Set.of(rows.filter_map((change, count) => {
     if change.from.is_empty() and count >= enough_rows { (change.side, change.to) } else { none }
   }))
@@ -86,7 +86,7 @@ pub fn Changes.bear_out(
 }
 
 // Whether enough rows put just these letters at the edge of a word that's otherwise as it is alone.
-pub fn Changes.allow_adding(self, letters: Str, side: Side) -> Bool {
+pub fn Changes.allow_adding(self, letters: Str, side: WordSide) -> Bool {
   @additions.has((side, inward([Text(letters)], side)[0]))
 }
 

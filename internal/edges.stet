@@ -5,11 +5,11 @@ import unicode
 import ./pieces { Piece, name_of, sources, spelling_of }
 import ./separators { Separators, Span }
 
-pub type Side = beginning | ending
+pub type WordSide = beginning | ending
 
 // Where a word meets a separator. It's `is_in_group` if one piece reaches across it, and `added`
 // is the letters that the word gets from the separator.
-pub data Edge { side: Side, separator: Char, is_in_group: Bool, added: Text = "" }
+pub data Edge { side: WordSide, separator: Char, is_in_group: Bool, added: Text = "" }
 
 // A word, as an alignment of a longer name spells it. It has one of `targets` for each byte.
 pub data Word { span: Span, text: Text, targets: List<Text>, edges: List<Edge> }
@@ -63,7 +63,7 @@ data Layout {
   starts: Set<Size> = Set(),
   // What the separators add to the words' edges. It's in those words' targets too, since a reader
   // can't tell "t"→"t" and " "→"as " from "t"→"tas" and " "→" ".
-  added: Map<(Size, Side), Text> = Map(),
+  added: Map<(Size, WordSide), Text> = Map(),
 }
 
 fn laid_out(alignment: [Piece], separators: Separators) -> Layout {
@@ -96,14 +96,14 @@ fn laid_out(alignment: [Piece], separators: Separators) -> Layout {
   layout
 }
 
-fn Layout.edge(self, offset: Size, side: Side, separator: Char) -> Edge {
+fn Layout.edge(self, offset: Size, side: WordSide, separator: Char) -> Edge {
   added = @added.get((offset, side)) else ""
   Edge { side, separator, is_in_group: not @starts.has(offset), added }
 }
 
 // The letters that a piece of separators alone adds to the word before it, or to the one after.
 // If it has no break, they all go to the one before.
-pub fn added_by(piece: Piece, side: Side, separators: Separators) -> Str {
+pub fn added_by(piece: Piece, side: WordSide, separators: Separators) -> Str {
   if not separators.are_all_of(piece.source) { return "" }
   (ending, rest) = unicode.split_prefix_where(piece.target, each => not separators.is_break(each))
   match side {
@@ -119,7 +119,7 @@ pub fn Word.is_spelled_as(self, alone: [Piece]) -> Bool { @spelling() == spellin
 
 // At one edge, a word has `to` where it would have `from` alone. Both are read from the edge
 // inward.
-pub data Change { side: Side, separator: Char, from: List<Char>, to: List<Char> }
+pub data Change { side: WordSide, separator: Char, from: List<Char>, to: List<Char> }
 
 // The change reaches from the edge to the nearest letter that's spelled in another way.
 pub fn Word.change(self, edge: Edge, alone: [Piece], separators: Separators) -> Change? {
@@ -143,7 +143,7 @@ pub fn Word.change(self, edge: Edge, alone: [Piece], separators: Separators) -> 
 }
 
 // Reverses the targets of an ending, so that either side is read from its edge.
-pub fn inward(targets: [Text], side: Side) -> List<List<Char>> {
+pub fn inward(targets: [Text], side: WordSide) -> List<List<Char>> {
   claim result.size == targets.size
 
   match side {

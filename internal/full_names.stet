@@ -14,7 +14,7 @@ import unicode
 import ./capitals { Draft, Drafted, draft_of, pieces_of }
 import ./changes { Changes }
 import ./combinations { Combination }
-import ./edges { Edge, Side, Word }
+import ./edges { Edge, Word, WordSide }
 import ./lettered { Lettered }
 import ./numbers { Positive }
 import ./owners
@@ -317,7 +317,7 @@ fn Name.may_lose_word(self, piece: Piece) -> Bool {
 }
 
 // The byte of the name at which a word is to begin or end as a whole name does.
-data Cut { offset: Size, side: Side, word: Neighbor }
+data Cut { offset: Size, side: WordSide, word: Neighbor }
 
 // Given the likeliest draft of a span, returns a cut for each edge of a word in it, but for those
 // where the rows bear that draft out. Nothing bears out a word that it has lost.

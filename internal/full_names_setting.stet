@@ -126,7 +126,7 @@ fn Name.adds_stray_letters(self, piece: Piece, spot: Spot) -> Bool {
   not (ending_fits and beginning_fits)
 }
 
-fn Name.suits_any_word(self, piece: Piece, side: Side) -> Bool {
+fn Name.suits_any_word(self, piece: Piece, side: WordSide) -> Bool {
   letters = edges.added_by(piece, side, @separators)
   letters.is_empty() or @changes.allow_adding(letters, side)
 }

@@ -12,11 +12,11 @@ import ./numbers { Positive }
 const max_drift = 32
 
 // The characters from `start` up to `end`, which is left out.
-pub data Span { start: Size, end: Size }
+pub data Group { start: Size, end: Size }
 
-pub fn Span.size(self) -> Int { @end - @start }
+pub fn Group.size(self) -> Int { @end - @start }
 
-pub data Edge { from: Size, to: Size, source: Span, target: Span } where from < to
+pub data Edge { from: Size, to: Size, source: Group, target: Group } where from < to
 
 // Whether `next` takes up both spellings where this edge leaves off.
 pub spec fn Edge.meets(self, next: Edge) -> Bool {
@@ -200,7 +200,7 @@ fn add_edges(
       edges.size > old edges.size
     }
 
-    source = Span { start: end.source - group_size, end: end.source }
+    source = Group { start: end.source - group_size, end: end.source }
     before = rows[source.start]
     (shortest, longest) = if group_size == 1 { (0, max_target) } else { (1, 1) }
     first_start = max(before.low, end.target - longest)
@@ -209,7 +209,7 @@ fn add_edges(
         from: before.node(start),
         to: node,
         source,
-        target: Span { start, end: end.target },
+        target: Group { start, end: end.target },
       })
     }
   }

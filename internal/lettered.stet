@@ -87,10 +87,10 @@ pub fn Lettered.piece_spells_out(self, piece: Piece, after: Str?) -> Bool {
 }
 
 fn is_lettered(piece: Piece, separators: Separators) -> Bool {
-  separators.are_all_of(piece.source) and piece.target.chars.any(is_letter)
+  separators.are_all_of(piece.source) and piece.target.chars.any(is_letter_or_mark)
 }
 
 // Many scripts write their vowels as marks.
-fn is_letter(character: Char) -> Bool {
+fn is_letter_or_mark(character: Char) -> Bool {
   unicode.is_letter(character) or unicode.category(character) is :nonspacing_mark | :spacing_mark
 }

@@ -10,7 +10,7 @@ pub proof fn is_only_misplaced_if_contradicted(pair: Pair, pairs: [Pair]) {
 
   prove every side: Side {
     every character in characters(side, pair) {
-      if rule.is_letter(side.other(), rule.counted(pairs), character) {
+      if rule.is_letter_of(side.other(), rule.counted(pairs), character) {
         is_contradicted(pair, pairs)
       }
     }
@@ -200,8 +200,8 @@ proof fn sum_is_less(items: [Char], amount: fn(Char) -> Int) {
 
 proof fn letters_are_true(scripts: Scripts, side: Side, good: [Pair], character: Char) {
   require every pair in good { scripts.is_good(pair) }
-  claim rule.is_letter(side, good, character) == (rule.times_only_in(side, good, character) > 0)
-  claim if rule.is_letter(side, good, character) { scripts.has(side, character) }
+  claim rule.is_letter_of(side, good, character) == (rule.times_only_in(side, good, character) > 0)
+  claim if rule.is_letter_of(side, good, character) { scripts.has(side, character) }
   claim if scripts.side_of_letter.has(character) { rule.times_in_both(good, character) == 0 }
 
   prove every each: Side {
@@ -216,8 +216,8 @@ proof fn is_wrong_if_spoiled(scripts: Scripts, pair: Pair, pairs: [Pair]) {
   good = scripts.good(pairs)
   prove every side: Side {
     every character: Char {
-      rule.is_letter(side, good, character) == (rule.times_only_in(side, good, character) > 0)
-        and (scripts.has(side, character) or not rule.is_letter(side, good, character))
+      rule.is_letter_of(side, good, character) == (rule.times_only_in(side, good, character) > 0)
+        and (scripts.has(side, character) or not rule.is_letter_of(side, good, character))
     }
   } by {
     letters_are_true(scripts, side, good, character)
@@ -228,14 +228,14 @@ proof fn is_wrong_if_spoiled(scripts: Scripts, pair: Pair, pairs: [Pair]) {
     prove not rule.is_wrong_in(:target, pair, good)
   } else {
     prove every side: Side {
-      every character in rule.only_in(side, pair) { not rule.is_letter(side, good, character) }
+      every character in rule.only_in(side, pair) { not rule.is_letter_of(side, good, character) }
     } by {
       prove has_only_in(side, pair, character)
     }
 
     prove every side: Side {
       every character in characters(:source, pair) + characters(:target, pair) {
-        if rule.is_letter(side, good, character) { rule.is_wrong_in(side.other(), pair, good) }
+        if rule.is_letter_of(side, good, character) { rule.is_wrong_in(side.other(), pair, good) }
       }
     } by {
       prove characters(side.other(), pair).has(character)

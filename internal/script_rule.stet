@@ -63,7 +63,7 @@ pub spec fn counted(pairs: [Pair]) -> [Pair] {
 }
 
 // Whether the character is only in this column, in three quarters of the voters that have it.
-pub spec fn is_letter(side: Side, voters: [Pair], character: Char) -> Bool {
+pub spec fn is_letter_of(side: Side, voters: [Pair], character: Char) -> Bool {
   here = times_only_in(side, voters, character)
   all = here + times_only_in(side.other(), voters, character) + times_in_both(voters, character)
   all > 0 and 4 * here >= 3 * all
@@ -86,7 +86,7 @@ pub proof fn alphabet_has(pairs: [Pair], character: Char) {
 pub spec fn weight(side: Side, voters: [Pair], character: Char) -> Int {
   uses = times_only_in(side, voters, character) + times_in_both(voters, character)
   capped = min(uses, voters.size.ceil_div(10))
-  if is_letter(side, voters, character) { capped } else { -capped }
+  if is_letter_of(side, voters, character) { capped } else { -capped }
 }
 
 // Whether the column is mostly made of its own letters.
@@ -96,8 +96,8 @@ pub spec fn is_a_script(side: Side, voters: [Pair]) -> Bool {
 
 // Whether this side has letters of the other column, and none of its own.
 pub spec fn is_wrong_in(side: Side, pair: Pair, voters: [Pair]) -> Bool {
-  (any character in characters(side, pair) { is_letter(side.other(), voters, character) })
-    and not any character in only_in(side, pair) { is_letter(side, voters, character) }
+  (any character in characters(side, pair) { is_letter_of(side.other(), voters, character) })
+    and not any character in only_in(side, pair) { is_letter_of(side, voters, character) }
 }
 
 pub spec fn is_wrong(pair: Pair, voters: [Pair]) -> Bool {

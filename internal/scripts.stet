@@ -192,7 +192,7 @@ fn Column.new(census: Census, side: Side, voters: Size) -> Column {
   for at, character in characters {
     invariant every other: Char {
       letters.has(other)
-        == (characters[..at].has(other) and rule.is_letter(side, census.pairs, other))
+        == (characters[..at].has(other) and rule.is_letter_of(side, census.pairs, other))
     }
 
     invariant balance == characters[..at].sum(done => rule.weight(side, census.pairs, done))

@@ -44,7 +44,7 @@ spec fn are_raised(
 
 spec fn are_letters(letters: Set<Char>, side: Side, voters: [Pair]) -> Bool {
   every character: Char {
-    letters.has(character) == rule.is_letter(side, voters, character)
+    letters.has(character) == rule.is_letter_of(side, voters, character)
   }
 }
 

@@ -5,7 +5,8 @@
 // and they differ because each is asked for another purpose:
 //
 // - `is_break` tells a separator's own spelling from the letters that it adds to a word. It's the
-//   widest, and takes in symbols too, since " "→"+" gives neither word a letter.
+//   widest, and takes in symbols too, since " "→"+" gives neither word a letter. It also counts an
+//   aligned row's words, so that no word seems left out just because of how a separator is spelled.
 // - `is_blank` says whether a word was left out. It's the narrowest, since a word that's spelled
 //   with only punctuation, as "ь" may be with "'", is still there to be read.
 // - `divides_capitals` says where a new word, and so a new capital, begins. Punctuation only does
