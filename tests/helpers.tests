@@ -1,6 +1,6 @@
 // The demo's names, and ways to add rows to them and to read the results.
 
-import translit { Example, Model, Options, Pair, Piece }
+import translit { Example, Model, Names, Options, Pair, Piece }
 import unicode
 import ./notation { pairs_in_table, pairs_of }
 
@@ -15,6 +15,11 @@ pub fn written_pairs() -> List<Pair> { pairs_in_table(names_file.utf8_lossy()) }
 // Learns as the demo does.
 pub fn as_written(pairs: [Pair], separators: Str = " -,.") -> Model {
   translit.learn(pairs, Options { names: :as_written(separators) })
+}
+
+// Learns in few rounds, for the tests that draw their lists.
+pub fn learned_quickly(pairs: [Pair], names: Names) -> Model {
+  translit.learn(pairs, Options { rounds: 3, names })
 }
 
 // The demo's model with more rows, which are written as `pairs_of` reads them.
@@ -33,6 +38,9 @@ pub fn good_pairs() -> List<Pair> {
 
 // An index into `good_pairs()`.
 pub type Row = Int where 0 <= it < 152
+
+// A small limit, beam or group.
+pub type Few = Int where 1 <= it <= 4
 
 // The lines count from 1.
 pub fn flagged(model: Model) -> List<Int> {

@@ -3,50 +3,24 @@
 
 import translit { Candidate, Model, Options, Pair, Piece, Replacement }
 import unicode
-
-// The last capital is shorter than its small letter, and the last two are the separators.
-const characters = ['a', 'A', 'ж', 'Ж', 'ⱥ', 'Ⱥ', '山', ' ', '—']
-const separators = " —"
-
-type Character = Int where 0 <= it < 9
-type Side = List<Character> where 1 <= it.size <= 4
-type Rows = List<(Side, Side)> where 1 <= it.size <= 10
-type Listed = List<(Character, Character)> where it.size <= 5
-type Few = Int where 1 <= it <= 4
-
-// Names are mostly made of the rows' sources, so that they're often recorded or have known words.
-type Part = character(Character) | source(u8) | word(u8)
-type Parts = List<Part> where 1 <= it.size <= 3
-
-fn text_of(side: [Character], alphabet: [Char]) -> Text {
-  Text.from_chars(side.map(index => alphabet[index]))
+import ./drawn {
+  Character, DrawnRow, Part, Spelling, characters, drawn_name, drawn_pairs, is_separator,
+  separators, text_of,
 }
+import ./helpers { Few, learned_quickly }
+
+// There's always a row, and names are short, so that they're often recorded.
+type Rows = List<DrawnRow> where 1 <= it.size <= 10
+type Parts = List<Part> where 1 <= it.size <= 3
+type Listed = List<(Character, Character)> where it.size <= 5
 
 fn model_of(rows: Rows, is_exact: Bool) -> Model {
-  pairs = rows.map(((source, target)) => Pair {
-    source: text_of(source, characters),
-    target: text_of(target, characters),
-  })
-
-  names = if is_exact { translit.Names.exact } else { :as_written(separators) }
-  translit.learn(pairs, Options { rounds: 3, names })
+  learned_quickly(drawn_pairs(rows), if is_exact { :exact } else { :as_written(separators) })
 }
 
-fn name_of(parts: Parts, rows: Rows) -> Text {
-  parts
-    .map(part => match part {
-      :character(index) => text_of([index], characters)
-      :source(row) => text_of(rows[row % rows.size].0, characters)
-      :word(row) => text_of(rows[row % rows.size].0, characters) + " "
-    })
-    .join("")
-}
-
-fn style_of(listed: Listed, alphabet: [Char]) -> List<Replacement> {
+fn drawn_style(listed: Listed, alphabet: [Char] = characters) -> List<Replacement> {
   listed.map(((from, to)) => Replacement { from: alphabet[from], to: alphabet[to] })
 }
-
-fn is_separator(character: Char) -> Bool { separators.char_list().has(character) }
 
 // The replacement that counts for a character of a spelling.
 fn listed_for(character: Char, style: [Replacement], is_exact: Bool) -> Char? {
@@ -87,8 +61,8 @@ test "the candidates are those without the style, replaced, in order and once ea
   limit: Few,
 ) {
   is_exact = each(true, false)
-  (model, name) = (model_of(rows, is_exact), name_of(parts, rows))
-  style = style_of(listed, characters)
+  (model, name) = (model_of(rows, is_exact), drawn_name(parts, drawn_pairs(rows)))
+  style = drawn_style(listed)
   plain = model.suggest(name, 100, 8) catch _ { return }
   var expected = List<Candidate>()
   for candidate in plain.map(each => in_style(each, style, is_exact)) {
@@ -110,11 +84,11 @@ fn outcome(model: Model, name: Str, style: [Replacement]) -> Text {
 
 test "a style never changes whether a name is refused, or why" (
   rows: Rows,
-  side: Side,
+  side: Spelling,
   listed: Listed,
 ) {
-  (model, name) = (model_of(rows, each(true, false)), text_of(side, characters))
-  expect outcome(model, name, style_of(listed, characters)) == outcome(model, name, [])
+  (model, name) = (model_of(rows, each(true, false)), text_of(side))
+  expect outcome(model, name, drawn_style(listed)) == outcome(model, name, [])
 }
 
 // These have a capital of two letters, of two forms, or that another letter has too.
@@ -130,10 +104,10 @@ fn awkward_model() -> Model {
 }
 
 test "in any case, just the listed letters are replaced, however odd their capitals" (
-  side: Side,
+  side: Spelling,
   listed: Listed,
 ) {
-  (model, style) = (awkward_model(), style_of(listed, awkward))
+  (model, style) = (awkward_model(), drawn_style(listed, awkward))
   small = text_of(side, "abcdefghi".char_list())
   expected = Text.from_chars(side.map(i => listed_for(awkward[i], style, false) else awkward[i]))
   for name in [small, small.upper_ascii(), small[..1].upper_ascii() + small[1..]] {

@@ -1,8 +1,9 @@
 // Tries the rule about rows that lack a word on generated lists. Which rows those are is worked out
 // from the rule's words, by asking a model of the rows that have equally many words on each side.
 
-import translit { Model, Options, Pair, Piece }
+import translit { Model, Pair, Piece }
 import unicode
+import ./helpers { learned_quickly }
 import ./notation { pairs_of }
 
 // "y" has no usual spelling, "h" is silent, one word has two spellings, and one row is a mistake.
@@ -52,9 +53,7 @@ fn Words.pair(self, joint: Joint) -> Pair {
   Pair { source: @source.join(joints[joint].0), target: @target.join(joints[joint].1) }
 }
 
-fn model_of(pairs: [Pair]) -> Model {
-  translit.learn(pairs, Options { rounds: 3, names: :as_written(separators) })
-}
+fn model_of(pairs: [Pair]) -> Model { learned_quickly(pairs, :as_written(separators)) }
 
 fn is_in_joint(character: Char) -> Bool { not unicode.is_letter(character) }
 
@@ -120,7 +119,7 @@ test "the rows that lack a word are flagged, and the others are learned as if th
 
   // With exact names no row lacks a word, so this also shows that no other is taken for one.
   learned = learned_by(model)
-  for pair, expected in learned_by(translit.learn(others.map(lowered), Options { rounds: 3 })) {
+  for pair, expected in learned_by(learned_quickly(others.map(lowered), :exact)) {
     expect learned[pair] == expected
   }
 }

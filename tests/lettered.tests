@@ -74,7 +74,7 @@ data Link { word: Word?, joint: Joint?, is_in_capitals: Bool }
 type Links = List<Link> where 1 <= it.size <= 3
 type Rows = List<Links> where it.size <= 8
 
-fn pair_of(links: Links, last: Word) -> Pair {
+fn drawn_pair(links: Links, last: Word) -> Pair {
   var pair = Pair { source: "", target: "" }
   for link in links + [Link { word: last, joint: none, is_in_capitals: false }] {
     for (source, target) in [
@@ -90,7 +90,7 @@ fn pair_of(links: Links, last: Word) -> Pair {
 }
 
 fn model_of(rows: Rows) -> Model {
-  full_names = List.filled_by(rows.size, i => pair_of(rows[i], i % 6))
+  full_names = List.filled_by(rows.size, i => drawn_pair(rows[i], i % 6))
   as_written(pairs_of(one_word_rows) + full_names, " .—")
 }
 
@@ -101,7 +101,7 @@ test "a separator only turns into letters after a word where rows have it, or if
 ) {
   model = model_of(rows)
   taught = uses_in_rows(model)
-  for candidate in model.suggest(pair_of(name, last).source, 32) {
+  for candidate in model.suggest(drawn_pair(name, last).source, 32) {
     if candidate.basis is :recorded(_) { continue }
     for use in uses_in(candidate.alignment) { expect use.piece.is_copied or is_taught(use, taught) }
   }
@@ -128,7 +128,7 @@ test "where the letters are taught and fit, the separator isn't copied" (
   name: Links,
   last: Word,
 ) {
-  (model, typed) = (model_of(rows), unicode.lower(pair_of(name, last).source))
+  (model, typed) = (model_of(rows), unicode.lower(drawn_pair(name, last).source))
 
   // A known word bars some pieces beside it.
   if unflagged(model).any(each => typed.contains(unicode.lower(each.pair.source))) { return }

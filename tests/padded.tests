@@ -1,7 +1,9 @@
 // Tests of rows that have white space at the start or the end of a side.
 
-import translit { Example, Model, Options, Pair }
-import ./helpers { as_written, best, copied_in, flagged, lines, with_rows, written_pairs }
+import translit { Example, Model, Names, Pair }
+import ./helpers {
+  as_written, best, copied_in, flagged, learned_quickly, lines, with_rows, written_pairs,
+}
 import ./notation { pairs_of, swapped }
 
 fn with_space_after_yury() -> List<Pair> {
@@ -88,10 +90,6 @@ fn Padding.around(self, pair: Pair) -> Pair {
   }
 }
 
-fn model_of(pairs: [Pair], separators: Str) -> Model {
-  translit.learn(pairs, Options { rounds: 3, names: :as_written(separators) })
-}
-
 fn examples_of(model: Model) -> List<Example> {
   model.suspects(F64.infinity()).sorted_by(example => example.rows[0])
 }
@@ -101,10 +99,10 @@ test "a padded row is flagged and recorded, and the others are learned as if it 
   padded_rows: PaddedRows,
   name: Row,
 ) {
-  separators = each(" ", "-")
+  names = Names.as_written(each(" ", "-"))
   tidy = pairs_of("ab=аб,ba=ба,aab=ааб,bba=бба,abb=абб,baa=баа") + rows.map(row => row.pair())
   padded = padded_rows.map(((row, padding)) => padding.around(row.pair()))
-  (clean, merged) = (model_of(tidy, separators), model_of(tidy + padded, separators))
+  (clean, merged) = (learned_quickly(tidy, names), learned_quickly(tidy + padded, names))
   expect flagged(merged) == flagged(clean) + lines(tidy.size + 1, tidy.size + padded.size)
   expect examples_of(merged).filter(example => not padded.has(example.pair)) == examples_of(clean)
   for pair in padded {

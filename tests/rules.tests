@@ -1,6 +1,7 @@
 // Tries the package's promises on generated pairs and names, as a caller would see them.
 
 import translit { Candidate, Model, Options, Pair }
+import ./helpers { Few, learned_quickly }
 
 // Characters of one to four bytes, and few enough that names often overlap.
 const letters = ["a", "b", "ж", "\u{301}", "山", "😀"]
@@ -8,11 +9,10 @@ const letters = ["a", "b", "ж", "\u{301}", "山", "😀"]
 type Letter = Int where 0 <= it < 6
 type Word = List<Letter> where 1 <= it.size <= 7
 type Words = List<(Word, Word)> where it.size <= 12
-type Few = Int where 1 <= it <= 4
 
 fn text_of(word: Word) -> Text { word.map(letter => letters[letter]).join("") }
 
-fn pairs_of(words: Words) -> List<Pair> {
+fn drawn_pairs(words: Words) -> List<Pair> {
   words.map(((source, target)) => Pair { source: text_of(source), target: text_of(target) })
 }
 
@@ -39,7 +39,7 @@ test "a training name gets all of its recorded spellings, and then others" (
   max_group: Few,
   beam_width: Few,
 ) {
-  pairs = pairs_of(words)
+  pairs = drawn_pairs(words)
   model = translit.learn(pairs, Options { max_group, rounds: 3 })
   for pair in pairs {
     candidates = model.suggest(pair.source, 20, beam_width)
@@ -54,8 +54,8 @@ test "a training name gets all of its recorded spellings, and then others" (
 }
 
 test "any name gets sound candidates, or a true reason why not" (words: Words, word: Word) {
-  (pairs, name) = (pairs_of(words), text_of(word))
-  model = translit.learn(pairs, Options { rounds: 3 })
+  (pairs, name) = (drawn_pairs(words), text_of(word))
+  model = learned_quickly(pairs, :exact)
   unseen = name.char_list().filter(c => not pairs.any(pair => pair.source.contains("{c}")))
   candidates = model.suggest(name) catch error {
     expect match error {
@@ -82,7 +82,7 @@ test "a pair far longer than any name is learned and recalled" {
 }
 
 test "repeating a pair changes nothing that's learned" (words: Words, word: Word, repeated: Few) {
-  pairs = pairs_of(words)
+  pairs = drawn_pairs(words)
   repeats = pairs.last_items(repeated)
   (once, often) = (translit.learn(pairs), translit.learn(pairs + repeats + repeats))
   expect often.correspondences() == once.correspondences()
@@ -100,7 +100,7 @@ test "a group keeps to the limit unless its pair needs more, and faces one chara
   words: Words,
   max_group: Few,
 ) {
-  model = translit.learn(pairs_of(words), Options { max_group, rounds: 3 })
+  model = translit.learn(drawn_pairs(words), Options { max_group, rounds: 3 })
   for example in model.suspects(F64.infinity()) {
     needed = example.pair.target.char_count().ceil_div(example.pair.source.char_count())
     for piece in example.alignment {

@@ -1,45 +1,18 @@
 // Tries the promises about names that are taken as written on generated pairs and names. The
 // checks are worked out from the rules' words, and share no code with the package.
 
-import translit { Candidate, Model, Options, Pair, Piece }
+import translit { Candidate, Model, Pair, Piece }
 import unicode
-import ./helpers { targets_by_character, unflagged }
+import ./drawn {
+  DrawnRow, Part, Spelling, drawn_name, drawn_pairs, is_separator, separators, text_of,
+}
+import ./helpers { Few, learned_quickly, targets_by_character, unflagged }
 import ./lettered_rule { Use, is_taught, use_after, uses_in_rows }
 
-// The last capital is shorter than its small letter, and the separators have one byte and three.
-const characters = ["a", "A", "ж", "Ж", "ⱥ", "Ⱥ", "山", " ", "—"]
-const separators = " —"
-
-type Character = Int where 0 <= it < 9
-type Side = List<Character> where 1 <= it.size <= 4
-type Rows = List<(Side, Side)> where it.size <= 12
-type Few = Int where 1 <= it <= 4
-
-// Names are made of the rows' sources too, so that they often have known words.
-type Part = character(Character) | source(u8) | separator(Bool)
+type Rows = List<DrawnRow> where it.size <= 12
 type Parts = List<Part> where 1 <= it.size <= 5
 
-fn text_of(side: [Character]) -> Text { side.map(index => characters[index]).join("") }
-
-fn pairs_of(rows: Rows) -> List<Pair> {
-  rows.map(((source, target)) => Pair { source: text_of(source), target: text_of(target) })
-}
-
-fn name_of(parts: Parts, pairs: [Pair]) -> Text {
-  parts
-    .map(part => match part {
-      :character(index) => "{characters[index]}"
-      :source(row) => if pairs.is_empty() { "a" } else { pairs[row % pairs.size].source }
-      :separator(is_space) => if is_space { " " } else { "—" }
-    })
-    .join("")
-}
-
-fn model_of(pairs: [Pair]) -> Model {
-  translit.learn(pairs, Options { rounds: 3, names: :as_written(separators) })
-}
-
-fn is_separator(character: Char) -> Bool { separators.char_list().has(character) }
+fn model_of(pairs: [Pair]) -> Model { learned_quickly(pairs, :as_written(separators)) }
 
 fn lowered(piece: Piece) -> Piece {
   Piece { source: unicode.lower(piece.source), target: unicode.lower(piece.target) }
@@ -61,8 +34,8 @@ fn ranked(rows: [Pair], name: Str) -> List<Text> {
 }
 
 test "candidates cover the name, and only copy separators" (rows: Rows, parts: Parts, width: Few) {
-  pairs = pairs_of(rows)
-  (model, name) = (model_of(pairs), name_of(parts, pairs))
+  pairs = drawn_pairs(rows)
+  (model, name) = (model_of(pairs), drawn_name(parts, pairs))
   candidates = model.suggest(name, 20, width) catch _ { return }
   taught = unflagged(model).flat_map(example => example.alignment.map(lowered))
   expect Set.of(candidates.map(each => unicode.lower(each.spelling))).size == candidates.size
@@ -83,7 +56,7 @@ test "candidates cover the name, and only copy separators" (rows: Rows, parts: P
 }
 
 test "a training name gets its recorded spellings first, in any case" (rows: Rows) {
-  pairs = pairs_of(rows)
+  pairs = drawn_pairs(rows)
   model = model_of(pairs)
   for name in pairs.map(pair => pair.source) + pairs.map(pair => unicode.upper(pair.source)) {
     (expected, candidates) = (ranked(pairs, name), model.suggest(name, 20))
@@ -96,8 +69,8 @@ test "a training name gets its recorded spellings first, in any case" (rows: Row
 }
 
 test "a known word keeps its spelling inside a longer name" (rows: Rows, parts: Parts, width: Few) {
-  pairs = pairs_of(rows)
-  (model, name) = (model_of(pairs), name_of(parts, pairs) + each(" ", " a"))
+  pairs = drawn_pairs(rows)
+  (model, name) = (model_of(pairs), drawn_name(parts, pairs) + each(" ", " a"))
   good = pairs.filter(pair => unflagged(model).any(example => example.pair == pair))
   candidates = model.suggest(name, 20, width) catch _ { return }
   for rank, candidate in candidates {
@@ -128,8 +101,8 @@ fn outline(model: Model, name: Str) -> List<Text> {
 
 test "a name's case only changes its candidates' case" (rows: Rows, parts: Parts) {
   // Each source has a capital and a small letter, so neither form of the name matches it exactly.
-  pairs = pairs_of(rows).map(pair => Pair { ..pair, source: "Aa" + pair.source })
-  (model, name) = (model_of(pairs), name_of(parts, pairs))
+  pairs = drawn_pairs(rows).map(pair => Pair { ..pair, source: "Aa" + pair.source })
+  (model, name) = (model_of(pairs), drawn_name(parts, pairs))
   outlines = [unicode.lower(name), unicode.upper(name)].map(
     typed => outline(model, typed) catch error { [unicode.lower("{error}".cut('(').0)] }
   )
@@ -146,8 +119,8 @@ fn following(word: Str, spelled: Str) -> Text {
 }
 
 test "each word of a spelling follows the word that it starts in" (rows: Rows, parts: Parts) {
-  pairs = pairs_of(rows)
-  (model, name) = (model_of(pairs), name_of(parts, pairs))
+  pairs = drawn_pairs(rows)
+  (model, name) = (model_of(pairs), drawn_name(parts, pairs))
   if has_an_exact_row(name, pairs) { return }
   candidates = model.suggest(name) catch _ { return }
   for Candidate { alignment, .. } in candidates {
@@ -199,8 +172,8 @@ fn word_at(name: Str, offset: Size) -> Text {
 }
 
 test "a name is only refused for its letters" (rows: Rows, parts: Parts, width: Few) {
-  pairs = pairs_of(rows)
-  (model, name) = (model_of(pairs), name_of(parts, pairs))
+  pairs = drawn_pairs(rows)
+  (model, name) = (model_of(pairs), drawn_name(parts, pairs))
   letters = name.char_list().filter(character => not is_separator(character))
   seen = unicode.lower(pairs.map(pair => pair.source).join(""))
   unseen = Set.of(letters.filter(letter => not seen.contains(unicode.lower("{letter}")))).keys()
@@ -247,8 +220,11 @@ fn needs_other_pieces(model: Model, word: Str, pieces: [Piece]) -> Bool {
   not candidates.any(each => each.alignment.all(piece => pieces.has(lowered(piece))))
 }
 
-test "a separator is only copied if the unflagged rows can't spell it" (rows: Rows, side: Side) {
-  (model, name) = (model_of(pairs_of(rows)), unicode.lower(text_of(side)))
+test "a separator is only copied if the unflagged rows can't spell it" (
+  rows: Rows,
+  spelling: Spelling,
+) {
+  (model, name) = (model_of(drawn_pairs(rows)), unicode.lower(text_of(spelling)))
   good = unflagged(model)
   words = unicode.split_where(name, is_separator).filter(word => not word.is_empty())
   if words.is_empty()
@@ -291,14 +267,14 @@ test "with no capitals, separators or padding, the choice changes nothing" (
   rows: Rows,
   parts: Parts,
 ) {
-  pairs = pairs_of(rows).map(pair => Pair {
+  pairs = drawn_pairs(rows).map(pair => Pair {
     source: unpadded("a" + unicode.lower(pair.source)),
     target: unpadded(unicode.lower(pair.target)),
   })
 
-  name = "a" + unicode.lower(name_of(parts, pairs))
-  exact = translit.learn(pairs, Options { rounds: 3 })
-  written = translit.learn(pairs, Options { rounds: 3, names: :as_written("") })
+  name = "a" + unicode.lower(drawn_name(parts, pairs))
+  exact = learned_quickly(pairs, :exact)
+  written = learned_quickly(pairs, :as_written(""))
   expect written.suspects(F64.infinity()) == exact.suspects(F64.infinity())
   answers = [exact, written].map(
     model => "{model.suggest(name).map(each => each.alignment)}" catch error { "{error}" }
