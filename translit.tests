@@ -1,4 +1,5 @@
 import ./tests/notation { pairs_of, shown }
+import ./tests/sample_rows { soft_signs }
 
 fn spellings(candidates: [Candidate]) -> List<Text> {
   candidates.map(candidate => candidate.spelling)
@@ -80,7 +81,7 @@ test "a character that was only learned in a group is reported where the group d
 }
 
 test "a name is never spelled as nothing" {
-  model = learn(pairs_of("ольга=olga,игорь=igor,лора=lora,лань=lan,гать=gat,гладь=glad,тина=tina"))
+  model = learn(pairs_of(soft_signs))
   expect model.suggest("ьь") fails :silent
   expect spellings(model.suggest("ьо")) == ["o"]
 }

@@ -1,5 +1,6 @@
 import random
 import ../tests/notation { pairs_of, shown }
+import ../tests/sample_rows { soft_signs }
 
 fn shown_alignments(written: Str) -> List<Text> { align(pairs_of(written), 3, 10).map(shown) }
 
@@ -16,7 +17,7 @@ test "one letter can stand for two" {
 }
 
 test "a letter can be silent" {
-  lines = shown_alignments("ольга=olga,игорь=igor,лора=lora,лань=lan,гать=gat,гладь=glad,тина=tina")
+  lines = shown_alignments(soft_signs)
   expect lines[0] == "о→o л→l ь→ г→g а→a"
 }
 

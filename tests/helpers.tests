@@ -25,11 +25,6 @@ pub fn learned_quickly(pairs: [Pair], names: Names) -> Model {
 // The demo's model with more rows, which are written as `pairs_of` reads them.
 pub fn with_rows(added: Str) -> Model { as_written(written_pairs() + pairs_of(added)) }
 
-// These leave out "de", but aren't flagged, since their first words aren't spelled as they are
-// alone.
-pub const without_de =
-  "Maria de Molina=Марья Молина,Ivan de Soto=Иоан Сото,Pedro de Luna=Петро Луна"
-
 // The demo's pairs without its two mistakes.
 pub fn good_pairs() -> List<Pair> {
   pairs = demo_pairs()

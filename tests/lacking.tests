@@ -3,6 +3,7 @@
 import translit { Model }
 import ./helpers { as_written, best, copied_in, flagged, with_rows, written_pairs }
 import ./notation { pairs_of, shown }
+import ./sample_rows { katakana, korean }
 
 fn is_recorded(model: Model, name: Str, spelling: Str) -> Bool {
   first = model.suggest(name)[0]
@@ -109,13 +110,8 @@ test "the word that's lacking is aligned with nothing, so the others keep their 
   expect shown(model.suggest("Van Vasin")[0].alignment) == "V→ a→ n→  → V→В a→а s→с i→и n→н"
 }
 
-const katakana = """
-  アンナ=Anna,マリア=Maria,マリナ=Marina,リナ=Rina,アリア=Aria,ナナ=Nana,マリア・アンナ=Maria Anna
-  アンナマリア=Anna Maria
-  """
-
 test "white space divides a target's words, though it isn't named" {
-  pairs = pairs_of(katakana)
+  pairs = pairs_of("{katakana},アンナマリア=Anna Maria")
   (model, without) =
     (as_written(pairs + pairs_of("ア・リナ・マリ=Rina Mari"), "・"), as_written(pairs, "・"))
   expect flagged(model) == flagged(without) + [9]
@@ -123,7 +119,6 @@ test "white space divides a target's words, though it isn't named" {
 }
 
 test "punctuation doesn't, if the rows have it inside their words" {
-  korean = "민준=Min-jun,서준=Seo-jun,민서=Min-seo,지민=Ji-min,서지=Seo-ji,지서=Ji-seo"
   model = as_written(pairs_of("{korean},민준 씨=Min-jun,민지 씨=Min-ji"), " ")
   expect flagged(model) == [7, 8] and best(model, "민지") == "Min-ji"
 }

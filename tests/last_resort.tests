@@ -2,6 +2,7 @@
 
 import ./helpers { as_written, best, flagged, unflagged, with_rows }
 import ./notation { pairs_of }
+import ./sample_rows { edge_letters }
 
 const with_wang = "Raseon=Расон,Hiiumaa=Хийумаа,Kihnu=Кихну,Wang=Wang"
 
@@ -25,11 +26,7 @@ test "each word of one name may need a different kind of row" {
 
 // Only a row with a low fit has "j", only one in the wrong script has "w", and only a padded one
 // has "q". They also spell other letters in ways of their own.
-const rows = """
-  emma=эмма,erna=эрна,ena=эна,vera=вера,rema=рема,neva=нева,mera=мера,roman=роман,anna=анна
-  mary=марий,vany=ваний,myra=мыра,marey=марей,nora=нора,omar=омар,rene=рен,jamyn=ъюшщц,wenya=wenya
-  qerna =кирнъ
-  """
+const rows = edge_letters + ",rene=рен,jamyn=ъюшщц,wenya=wenya,qerna =кирнъ"
 
 const letters = ["a", "e", "y", "m", "n", "r", "j", "w", "q"]
 

@@ -1,8 +1,9 @@
 // Tests that no word of a name is spelled as nothing, unless a row leaves it out.
 
 import translit { Pair, Piece }
-import ./helpers { as_written, best, with_rows, without_de }
+import ./helpers { as_written, best, with_rows }
 import ./notation { pairs_of }
+import ./sample_rows { soft_signs, without_de }
 
 const without_last_a = "Anna Maria=Анн Мария,Marina Popova=Марин Попова,Doha=Доха,Martha=Марта"
 
@@ -25,8 +26,6 @@ test "a name of many short words keeps them all" {
   found = best(with_rows(without_last_a), List.filled(300, "A").join(" "))
   expect found == List.filled(300, "А").join(" ")
 }
-
-const soft_signs = "ольга=olga,игорь=igor,лора=lora,лань=lan,гать=gat,гладь=glad,тина=tina"
 
 test "a silent word gets a doubtful row's letters, but not a copied or a padded row's" {
   expect best(as_written(pairs_of("{soft_signs},ьь=yy")), "ь гора") == "y gora"

@@ -3,6 +3,7 @@
 import translit
 import ./helpers { as_written, best, copied_in, flagged, spellings, written_pairs }
 import ./notation { pairs_of, shown, swapped }
+import ./sample_rows { soft_signs }
 
 test "a separator that no row has is copied, and marked" {
   model = as_written(written_pairs())
@@ -66,8 +67,7 @@ test "the words beside a copy are spelled as whole names are" {
 test "a word is only silent if it has no other spelling" {
   model = as_written(written_pairs().map(swapped))
   expect model.suggest("Ж Ь", 100).all(each => each.spelling != "Zh ")
-  silent =
-    as_written(pairs_of("ольга=olga,игорь=igor,лора=lora,лань=lan,гать=gat,гладь=glad,тина=tina"))
+  silent = as_written(pairs_of(soft_signs))
   expect best(silent, "ь гора") == " gora"
   expect silent.suggest("Ьь") fails :silent
 }

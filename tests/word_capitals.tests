@@ -2,11 +2,9 @@
 
 import translit { Pair }
 import unicode
-import ./helpers { as_written, best, flagged, with_rows, without_de, written_pairs }
+import ./helpers { as_written, best, flagged, with_rows, written_pairs }
 import ./notation { pairs_of, style_of }
-
-const katakana =
-  "アンナ=Anna,マリア=Maria,マリナ=Marina,リナ=Rina,アリア=Aria,ナナ=Nana,マリア・アンナ=Maria Anna"
+import ./sample_rows { katakana, korean, without_de }
 
 test "a separator's space or punctuation divides the spelling's words, though it isn't named" {
   expect best(as_written(pairs_of(katakana), "・"), "アンナ・マリ") == "Anna Mari"
@@ -22,10 +20,7 @@ test "a symbol isn't punctuation, so it only divides them if it's named" {
 }
 
 test "elsewhere, a character that isn't named divides nothing" {
-  model = as_written(
-    pairs_of("민준=Min-jun,서준=Seo-jun,민서=Min-seo,지민=Ji-min,서지=Seo-ji,지서=Ji-seo"),
-    " ",
-  )
+  model = as_written(pairs_of(korean), " ")
   expect best(model, "민지") == "Min-ji" and best(model, "민지 민지") == "Min-ji Min-ji"
 }
 

@@ -6,6 +6,7 @@ import ./helpers {
   as_written, best, copied_in, spellings, targets_by_character, unflagged, with_rows,
 }
 import ./notation { pairs_of, shown }
+import ./sample_rows { edge_letters }
 
 test "a row whose words are spelled as they are alone doesn't change other words" {
   (row, name, spelling) = each(
@@ -99,12 +100,7 @@ test "a word that the rows drop is dropped" {
   expect best(model, "h") == "х" and best(model, "h bab") == "баб"
 }
 
-// In these rows, "e" is "э" only at the start of a name, and "y" is "ий" or "й" only at its end.
-const one_word_rows = """
-  emma=эмма,erna=эрна,ena=эна,vera=вера,rema=рема,neva=нева,mera=мера,roman=роман,anna=анна
-  mary=марий,vany=ваний,romy=ромий,navy=навий,myra=мыра,ryman=рыман,vyna=вына,marey=марей
-  avrey=аврей,nora=нора,omar=омар
-  """
+const one_word_rows = edge_letters + ",romy=ромий,navy=навий,ryman=рыман,vyna=вына,avrey=аврей"
 
 const letters = ["a", "e", "y", "m", "n", "r", "v"]
 
