@@ -1,43 +1,52 @@
 # translit
-A Stet package that learns how names are spelled in another script from pairs that you give it, with no handwritten rules. It proposes ranked spellings for new names, shows how each lines up with the name, and flags training pairs that look like mistakes.
+This Stet package learns how names are spelled in another script from pairs that you give it, with no handwritten rules. It proposes ranked spellings for a new name, shows how each lines up with the name, and flags the pairs that look like mistakes.
 
-Add it to your program with `stet add PATH/TO/THIS/FOLDER local/translit`.
+## Spelling full names
+Add the package with `stet add PATH/TO/THIS/FOLDER local/translit`. Then learn from your list, check the rows that it flags, and ask for a name.
 
 ```stet
-import local/translit { Pair }
+import local/translit { Options, Pair }
 
 fn main() {
-  model = translit.learn([
-    Pair { source: "sasha", target: "саша" },
-    Pair { source: "masha", target: "маша" },
-    Pair { source: "shura", target: "шура" },
-    Pair { source: "sara", target: "сара" },
-    Pair { source: "rus", target: "рус" },
-    Pair { source: "mara", target: "юлий" },  // A mistake.
-  ])
+  pairs = [
+    Pair { source: "Sasha", target: "Саша" },
+    Pair { source: "Masha", target: "Маша" },
+    Pair { source: "Shura", target: "Шура" },
+    Pair { source: "Sara", target: "Сара" },
+    Pair { source: "Rus", target: "Рус" },
+    Pair { source: "Mara", target: "Юлий" },  // A mistake.
+  ]
 
-  for suspect in model.suspects() { Console.print("check {suspect.pair.source}") }
+  // A space, a hyphen, a comma and a period separate words.
+  model = translit.learn(pairs, Options { names: :as_written(" -,.") })
+  for suspect in model.suspects() {
+    Console.print("Check {suspect.pair.source}/{suspect.pair.target}")
+  }
 
-  best = model.suggest("rusha")[0]
-  Console.print("{best.spelling} {best.alignment}")
+  best = model.suggest("RUSHA, Masha")[0]
+  Console.print(best.spelling)
+  Console.print("{best.alignment}")
 }
 ```
 It prints:
 ```text
-check mara
-руша [r→р, u→у, sh→ш, a→а]
+Check Mara/Юлий
+РУША, Маша
+[R→Р, U→У, SH→Ш, A→А, [,], [ ], M→М, a→а, sh→ш, a→а]
 ```
-demo/main.stet is a fuller program, which learns from 154 pairs of Russian names. Build it with `stet build demo/main.stet -o tmp/demo`, and try `tmp/demo Gorbachev "Anna Petrova"`.
+The last line is the *alignment*. Each *piece* of it is a group of the name's characters and what they became, and one in brackets is a separator that was copied.
+
+This takes names **as written**: case is ignored in learning, the spelling gets the name's capitals, and the separators that you name divide words. Without that option, names are **exact**, so "S" and "s" are unrelated and a space is like any letter. Use exact names if a capital is a different letter in your romanization.
+
+The demo learns from 154 Russian names. Build it with `stet build demo/main.stet -o tmp/demo`, and try `tmp/demo Gorbachev "Anna Petrova"`. Most examples below add a row to its list.
 
 ## The calls
-| Call | What it does |
-|-|-|
-| `learn(pairs, options)` | Returns a model that spells sources as targets. For the other direction, swap them. It fails with `EmptySpelling` if a pair has an empty side. The options are `max_group`, the most characters in a group (4), `rounds`, how many times the pairs are aligned (10), and `names`, which is `:exact` unless you want [names as they're written](#names-as-theyre-written). |
-| `model.suggest(name, limit, beam_width, style)` | Returns from 1 to `limit` (5) candidates: the name's recorded spellings, and then predictions. `beam_width` (32) bounds the search, and is also the most predictions that you can get. `style` (none) is a [house style](#house-styles). |
-| `model.suspects(min_fit)` | Returns the training pairs whose `fit` is below `min_fit` (0), worst first. Each has its `rows` in your list, its `alignment`, and the `odd_pieces` that count against it. |
-| `model.correspondences()` | Returns the pieces that were learned. A piece is a `source` group and its `target` group, which is empty for a silent letter. |
+- **`learn(pairs, options)`** returns a model that spells sources as targets. For the other direction, swap them. It fails with `EmptySpelling` if a pair has an empty side. Besides `names`, the options are `max_group`, the most characters in a group (4), and `rounds`, how often the pairs are aligned (10). A model isn't saved, so keep the pairs and learn again.
+- **`model.suggest(name, limit, beam_width, style)`** returns from 1 to `limit` (5) candidates. The name's recorded spellings come first, the commonest first and in a tie the earliest, and then come predictions. `beam_width` (32) bounds the search, and is the most predictions that you can get. `style` is a [house style](#house-styles).
+- **`model.suspects(min_fit)`** returns the pairs whose `fit` is below `min_fit` (0), worst first. Each has its `rows` in your list, its `alignment`, and the `odd_pieces` that count against it. A row is *flagged* if its fit is below 0.
+- **`model.correspondences()`** returns the pieces that were learned. A silent letter's has an empty `target`.
 
-A candidate has a `spelling`, an `alignment` (a list of pieces) and a `basis`. That's `:recorded(times)`, or `:predicted(share)` with its share of the probability of all that the search found. A share ranks spellings, and isn't the chance of being right.
+A candidate has a `spelling`, an `alignment` and a `basis`, which is `:recorded(times)` or `:predicted(share)`. A share ranks the spellings that were found, and isn't the chance of being right.
 
 `suggest` fails rather than skip any part of a name:
 
@@ -49,45 +58,49 @@ A candidate has a `spelling`, an `alignment` (a list of pieces) and a `basis`. T
 | `:empty_name` | The name is empty. |
 
 ## Getting good results
-- **Put pairs and names in one form first.** Characters are code points, exactly as given, so "é" and "e" with a combining accent are unrelated. So are "S" and "s", unless names are taken as written. The demo uses `unicode.nfc`.
-- **Give it enough pairs.** A hundred or two go a long way between alphabets, and a syllabary needs more. With only a few dozen, a good pair may be flagged just because no other resembles it.
-- **The default `min_fit` finds gross mistakes,** such as an unrelated name or a row in the wrong script. A good pair's fit is usually 1 to 2, so raise it toward that to find single wrong letters.
-- **The fit can miss a mistake.** It's a mean over the pair, so leave off a long part that's always right, such as a date. And mistakes that are nearly the same on both sides can bear each other out.
+- **Put pairs and names in one form first,** as the demo does with `unicode.nfc`. Characters are code points, so "é" and "e" with a combining accent are unrelated.
+- **Give it enough pairs.** A hundred or two go a long way between alphabets, and a syllabary needs more. With only a few dozen, a good pair may be flagged just because no other resembles it. A repeated pair counts once in learning.
+- **Raise `min_fit` to find single wrong letters.** A good pair's fit is usually 1 to 2, and the default only finds gross mistakes.
 - **Raise `max_group` if one character stands for more than four,** as "张" does for "zhang". Otherwise the extra letters go to its neighbors.
+- **Don't count on the fit to find every mistake.** It's a mean over the pair, so leave off a long part that's always right, such as a date. Mistakes that are nearly the same on both sides, such as vadim/людмила and vadima/людмилы, can bear each other out. A look-alike letter from the other script, or a row's quotation marks, can spread to other names unflagged.
 
-A model isn't saved, so keep the pairs and learn again. On one core, 9,000 names took about a second, and 100,000 longer ones half a minute and 700 MB, or 1 GB if taken as written. A list with many full names takes up to two and a half times as long if they're taken as written, since their words are also spelled alone. If any row then has fewer words in its target, learning takes up to about twice as long again, to find the rows that lack a word. A suggestion took about a millisecond, and a name of 2,000 words under a second.
+These times were measured by hand, on one core:
 
-## Names as they're written
-To spell full names with their capitals, say so when you learn, and name the characters that separate words. The demo does this. Leave it off if a capital is a different letter in your romanization.
+| List | Time |
+|-|-|
+| 9,000 made-up single words of 8 letters, with regular spellings | Learning took about a second, and a name of 2,000 words under a second. |
+| 100,000 such words of 14 letters | Learning took half a minute and up to 1 GB. |
+| 4,944 real place names, taken as written | A new two-word name took about 4 ms, and 2,000 words over 5 s. |
+| 5,000 rows of 32 characters | Learning took 26 s and 0.9 GB. |
 
-```stet
-model = translit.learn(pairs, translit.Options { names: :as_written(" -,.") })
-model.suggest("PETROV, Ivan")[0].spelling  // "ПЕТРОВ, Иван"
-```
+A list with many full names takes up to two and a half times as long to learn if they're taken as written, and up to about twice that if any row has fewer words in its target.
 
-**Case.** Learning, flagging and looking up ignore it. Rows that differ only in case count once in learning, and `correspondences` are in small letters. Suspects, alignments and failures have your characters as you wrote them. A candidate that differs from an earlier one only in case is left out.
+## Flagged rows
+A flagged row still comes first for its own name. Its pieces are a last resort, for a name that the unflagged rows can't spell. With names as written, they only serve the words that need them, so "Molise" is the same in "Molise Wang" as it is alone.
 
-**Stray spaces.** A row is flagged at the default `min_fit` if either side begins or ends with white space, whichever separators you named. It's treated like a [row in the wrong script](#rows-in-the-wrong-script): the others are learned as if it weren't there, it's still recorded for its own name, and its pieces are a last resort, even after those rows'. Nothing is trimmed for you, so "Yury " is recorded with its space.
+Most rows are flagged for a low fit. Three kinds are also **set aside**, which means that the other rows are learned as if they weren't there, and all of their pieces are odd. Their pieces are tried after those of rows with a low fit, in this order. Exact names only have the first kind.
 
-**Rows that lack a word.** Some targets leave out a word such as "Mr.", "van" or "Oblast". **A row lacks a word if its target's words are just what some of its source's words get alone, in order, and at least one source word is left over.** Case is ignored. "Alone" means as recorded, or else as first predicted, from the rows whose two sides have equally many words. Such a row is flagged at the default `min_fit`, and treated like one with a stray space: the others are learned as if it weren't there, it's still recorded for its own name, and its pieces are the very last resort. So after Mr. Ivan Popov/Иван Попов, "Mr. Oleg Orlov" gets "Мр. Олег Орлов".
+1. **A row in the wrong script** has its columns swapped, or one copied into the other. That is, one side has letters of the other column, and none of its own. A column's letters are the characters that are only in that column, in at least three quarters of the different pairs that have them. Copies and pairs that run against the rest are left out of that count, until the rest agree. A character that's on both sides of a row isn't that side's own letter.
+2. **A padded row** has white space at the start or the end of a side, whichever separators you named. Nothing is trimmed for you, so "Yury " is recorded with its space.
+3. **A row that lacks a word,** such as Mr. Ivan Popov/Иван Попов, has a target whose words are just what some of its source's words get alone, in order and in any case, with at least one left over. "Alone" means as recorded, or else as first predicted, from the rows whose two sides have equally many words. After that row, "Mr. Oleg Orlov" gets "Мр. Олег Орлов".
 
-The limit is that a row whose remaining words are spelled in another way, such as Mr. Sidorov/Сидороф, isn't found, and can still give stray letters. And a letter that only the left-over words have is learned as silent, so if Ivan Petrov Jr./Иван Петров has your only "J", "Jonas" gets "Онас".
+Some rows in the wrong script are left to the ordinary fit, where several alike can go unflagged:
+- None is set aside if more than one would be for every three that were counted. So up to about a quarter of a list is found, and when half are swapped, neither half is.
+- None is set aside unless each column is mostly made of its own letters, which leaves alone a list within one script.
+- Swapped rows can outvote the good rows on a character of each side. That takes two scripts with many rare characters, such as hanja and hangul.
+- A row with none of either column's letters isn't found, since the pairs can't tell a copied 山田/山田 from a correct 1905/1905.
 
-**Separators.** A separator is spelled as your unflagged rows teach, so "Santa Fe"/"Санта-Фе" gives "Санта-Марта" for "Santa Marta". Where they don't teach it, or only in groups that don't fit, it's copied. Its piece then has `is_copied` set, and prints as `[ ]`. So a separator never gets a name refused, and nothing else is ever copied.
+The rule about lacking a word has limits too:
+- A correct row may be flagged, such as Republic of Cuba/Республика Куба.
+- A row whose other words are spelled in another way, such as Mr. Sidorov/Сидороф, isn't found, and can give other names stray letters.
+- A letter that only a left-over word has is silent. If Ivan Petrov Jr./Иван Петров has your only "J", "Jonas" gets "Онас".
 
-**Separators that become letters.** A correspondence may have nothing but separators in its source, and a letter in its target, as " "→"-и-" does. If your unflagged rows use it after at least three different words, it's taught everywhere. Otherwise it's only taught after the words that it follows in those rows, and elsewhere the separator is spelled in another way that they teach, or else copied. The word that counts is the nearest one before the separator, in any case. So St. Petersburg/Санкт-Петербург gives "Санкт-Анна" for "St. Anna", and leaves "A. S. Pushkin" alone. The limit is that this only counts words: a real custom isn't followed until three words show it, and three abbreviations that happen to share their letters teach them everywhere. Also, an abbreviation that's typed otherwise than in its row, such as "St Anna" here, can get stray letters until you add a row that's typed that way.
+## More on names as written
+Rows that differ only in case count as one pair, and so do candidates. `correspondences` are in small letters, while suspects, alignments and failures have your characters as you wrote them. `limit` and `beam_width` are for the whole name.
 
-**Words beside a separator.** A word ends and begins as it would alone. Beside a copied separator it always does. Beside a taught one, it gets another ending or beginning if the search prefers that there, and **two of your unflagged rows show that same change beside that same separator, or one shows it for that same word.** So San Remo/სან რემო and Don Mario/დონ მარიო can give "ბენ რომანი" for "Ben Roman", though "Ben" gets "ბენი", and Natalia Orlova/Наталия Орлова changes no word. A row shows a change where it spells a word otherwise than your one-word rows would: as recorded, or else as predicted from them. The change is what differs, from the word's edge to the nearest letter that's spelled another way, such as a last "ი" left off. Letters that a separator puts against a word count as that word's, so rows that only join recorded words, such as Dakar Irak/Dakaras Irakas, show nothing even if they're aligned with " "→"as ". That correspondence then only fits where the word comes out as it does alone.
+**Known words.** A word is known if it's the whole source of an unflagged row. In a longer name, every prediction gives it the spelling of one of those rows, and the first gives it the one that ranks first.
 
-The limits are that one row can't teach a custom, and two rows with the same quirk are taken for one. A change that's shown before a space isn't made before a hyphen. And with few one-word rows, many words will seem changed, so more is left to the search.
-
-**Words that are left out.** No prediction spells a word as nothing if it has a spelling alone, unless an unflagged row leaves out that same word, in any case. So rows that leave off a last "а" don't lose the "A" of "Ivan A Petrov", and "Anna de Luna" keeps its "de" after Pedro de Luna/Педро Луна, which is flagged for lacking a word. A row that isn't found, such as Pedro de Luna/Петро Луна, can give it "Анна Луна". The limit is that a word stays silent if its only spelling is from a row that has a stray space, lacks a word or is in the wrong script, since those don't change a name that the others can spell.
-
-**Words that need a flagged row.** If your unflagged rows can't spell a name, flagged rows' pieces serve only those of its words that the unflagged rows can't spell alone. So if only a flagged row has a "W", "Molise" is spelled the same in "Molise Wang" as it is by itself.
-
-**Known words.** A word is known if it's the whole source of an unflagged row. In a longer name, every prediction gives it the spelling of one of those rows, and the first gives it the one that ranks first. Spellings recorded for the whole name still come before any prediction. `limit` and `beam_width` are for the whole name.
-
-**Capitals.** Rows whose source is exactly what you typed come before rows that match only in another case, and their spellings keep their own capitals. That goes for known words too. Otherwise each word of the spelling follows the word of the name in which it starts:
+**Capitals.** Rows whose source is exactly what you typed come first and keep their own capitals, for a whole name or a known word. Otherwise each word of the spelling follows the word of the name in which it starts:
 
 | If that word | The spelling's word | Example |
 |-|-|-|
@@ -95,109 +108,81 @@ The limits are that one row can't teach a custom, and two rows with the same qui
 | or else begins with a small letter | is all small | щукина, shchukina |
 | or else | has only its first letter as a capital | Ж, Zh |
 
-So a name from a script without capitals gets one. Georgian counts as having none.
+So a name from a script without capitals gets one, and Georgian counts as having none. The spelling's words are divided by the separators that you named, and by white space or punctuation that spells one of the name's separators, but not by the hyphen of "Min-ji" unless you named it. Where a group takes in a whole word and the start of the next, as "de L"→"Л" does, the next decides.
+- A capital inside a new name, as in "McDonald", isn't carried over unless you record that name.
+- A word that starts with a digit can get a capital inside it, so "2nd" gets "2Нд".
+- Case is Unicode's, one character for one. So "STRAUSS" doesn't match "Strauß", and "ß" becomes "ẞ". "I" always counts as "i", so the Turkish "YILDIZ" doesn't match "Yıldız". Of two spellings that differ only in "ı" and "i", only the first is offered in capitals.
 
-The spelling's words are divided by the separators that you named, and by any white space or punctuation that one of the name's separators is spelled with. So with only the space named, Santa Fe/Санта-Фе gives "Санта-Марта" for "Santa Marta". Elsewhere, a character that you didn't name divides nothing, as in "Min-ji". Where a group takes in a whole word and the start of the next, as "de L"→"Л" does, the next decides the capitals.
+**Separators.** A separator is spelled as your unflagged rows teach. Where they don't teach it, or only in groups that don't fit, it's copied and its piece has `is_copied` set. So it never gets a name refused, and nothing else is ever copied.
+- One row can decide how every space is spelled. After Santa Fe/Санта-Фе, "Ivan Petrov" gets "Иван-Петров".
 
-**The rule's limits.**
-- A capital inside a new name, as in "McDonald", isn't carried over. Record such a name, and it keeps its capitals.
-- Case is Unicode's, one character for one, with no language's own rules. So "STRAUSS" doesn't match "Strauß", and "ß" becomes "ẞ" in capitals. "I" always counts as "i", so the Turkish "YILDIZ" doesn't match "Yıldız". Two spellings that differ only in "ı" and "i" are the same in capitals, and there only the first is offered.
+**Separators that become letters.** A piece such as " "→"-и-" is taught everywhere if your unflagged rows use it after three different words. Otherwise it's only taught after the words that it follows there, going by the nearest word before it, in any case. So St. Petersburg/Санкт-Петербург gives "Санкт-Анна" for "St. Anna", and leaves "A. S. Pushkin" alone.
+- A real custom isn't followed until three words show it, and three abbreviations that happen to share their letters teach them everywhere.
+- An abbreviation that's typed in another way, such as "St Anna", can get stray letters until you add a row that's typed so.
+
+**Words beside a separator.** A word ends and begins as it would alone. Beside a taught separator, the search may change that edge if two unflagged rows show the same change beside the same separator, or one shows it for the same word. So San Remo/სან რემო and Don Mario/დონ მარიო can give "ბენ რომანი" for "Ben Roman", though "Ben" gets "ბენი". A row shows a change where it spells a word otherwise than your one-word rows record or predict it, so one that only joins recorded words shows nothing. The change is what differs, from the edge to the nearest letter that's spelled another way.
+- One row can't teach a custom, and two rows with the same quirk are taken for one.
+- A change that's shown before a space isn't made before a hyphen.
+- With few one-word rows, many words will seem changed, so more is left to the search.
+
+**Words that are left out.** No prediction spells a word as nothing if it has a spelling alone, unless an unflagged row leaves out that same word. So "Anna de Luna" keeps its "de" after Pedro de Luna/Педро Луна, which is flagged, but can lose it after Pedro de Luna/Петро Луна, which isn't.
+- A word stays silent if its only spelling is from a row that's set aside, since those don't change a name that the others can spell.
 
 ## House styles
-If a client prints "е" for "ё", keep your list as it is, and give a style when you ask. It's a list of replacements, each of one character by one other.
+If a client prints "е" for "ё", keep your list as it is, and give a style when you ask. A style is a list of replacements, each of one character by one other.
 
 ```stet
 newspaper = [translit.Replacement { from: 'ё', to: 'е' }]
-model.suggest("Fyodorov", style: newspaper)[0].spelling  // "Федоров", with yo→е in its alignment
-model.suggest("Fyodorov")[0].spelling                    // "Фёдоров"
+model.suggest("Fyodorov", style: newspaper)[0].spelling  // "Федоров" in place of "Фёдоров"
 ```
 
-- The replacements are made in every candidate's spelling and alignment, whether it's recorded or predicted, and in known words too. Your name isn't touched, nor is the model, and a style never changes whether a name is refused, or why.
-- Each character is replaced once at most, so one replacement never acts on another's result. If you list a character twice, the first counts.
-- The candidates keep their order and their `basis`. **If two become the same, only the first is offered,** with its own count or share, and later ones move up to fill `limit`.
-- If names are taken as written, a replacement covers both cases, whichever you give it in, and capitals stay where they were. The separators that you named are never replaced. With exact names, only the exact character is replaced.
-
-## Rows in the wrong script
-In a list between two scripts, a row whose columns are swapped, or that has one column copied into the other, is flagged at the default `min_fit`. The other rows are learned as if it weren't there. It's still a recorded spelling of its own name, but its pieces are only used for a name that the other rows can't spell.
-
-**The rule: a row is flagged if one side has letters of the other column, and none of its own.** A column's letters are the characters that are only in that column, in at least three quarters of the different pairs that have them. Copies, and pairs that run against the rest of the list, are left out of that count, again and again until the rest agree. A character that's on both sides of a row doesn't count as that side's own letter. Spaces, hyphens and digits that the columns share are nobody's letters.
-
-**Its limit.** The rule leaves these rows to the ordinary fit, where several alike can bear each other out and go unflagged:
-- All of them, if it would flag more than one for every three that were counted. So it finds up to about a quarter of a list, and when half are swapped, it flags neither half.
-- All of them, unless each column is mostly made of its own letters. That leaves alone a list between two spellings in one script.
-- Swapped rows that outvote the good rows on a character of each side. That takes two scripts with many rare characters, as when all the rows with one surname are swapped in a list from hanja to hangul.
-- A row that has none of either column's letters. If no good row has those characters, the pairs can't tell a copied 山田/山田 from a correct 1905/1905.
+The replacements are made in every candidate's spelling and alignment, but not in your name or the model. Each character is replaced once at most, as it's first listed. The candidates keep their order and their `basis`. If two become the same, only the first is offered, with its own count or share, and later ones move up. With names as written, a replacement covers both cases, capitals stay where they were, and named separators are never replaced.
 
 ## How it works
-Expectation-maximization aligns all the pairs again and again, until the pieces that they agree on win out. An n-gram model then learns which pieces follow which, so "c" can be spelled one way before "e" and another before "a". A beam search uses that to spell a name.
+Expectation-maximization aligns the pairs again and again, until the pieces that they agree on win out. An n-gram model then learns which pieces follow which, and a beam search uses that to spell a name.
 
-A pair's fit is how much more often the other pairs use its pieces than chance would. Pairs that have its source or its target are left out, so rows that all say "unknown" don't bear each other out.
+A pair's fit is how much more often the other pairs use its pieces than chance would. Pairs with the same source or target don't bear each other out. A character that at least three quarters of its pairs pass on, such as a digit, is *kept*. The aligner favors spelling it as itself, and that only counts against a pair whose two sides are the same.
 
-A character is *kept* if at least three quarters of the pairs that have it in the source have it in the target too, as often with digits and hyphens. The aligner favors spelling it as itself, and that never counts against a pair unless its two sides are the same.
+To change the package, start with translit.stet, which has the calls and their claims. NOTES.md has the rules that must always hold, and the finer ones.
 
 ## What's proved
-**No call panics, and every call ends,** unless memory runs out. That doesn't cover the demo.
+No call panics, and every call ends, unless memory runs out. That doesn't cover the demo.
 
-The first five lists below are for exact names with no house style. Less is proved for names as they're written and for house styles, which have the last two.
-
-**Learning**
-- `learn` fails exactly when a pair has an empty side.
-- Each learned correspondence is in the alignment of a training pair.
-
-**Candidates**
-- A candidate's alignment covers the name and the spelling, completely and in order, with learned correspondences alone. No spelling is empty.
-- No two candidates have the same spelling. There are from 1 to `limit` of them, and at most `beam_width` are predictions.
-- A training name is never refused. All of its recorded spellings, as far as `limit` allows, come before any prediction: the commonest first, and in a tie the earliest. Each says how many times it was given.
-- If the pieces of the pairs whose fit is 0 or more can give a name a spelling that isn't empty, every prediction for it is made of their pieces alone. For any other name, the pieces that only flagged pairs have may be used anywhere in it.
-
-**Refusals**
-- If learned pieces can give a name a spelling that isn't empty, the name isn't refused, however narrow the beam.
-- A name fails with `:unseen` exactly when it has a character that no training name had, and the failure lists all such characters and no others.
-- It fails with `:only_in_groups` only if no learned pieces make it up, and the failure gives the character and the index where the longest run of them stops. It fails with `:silent` only if some do make it up, and all such runs are silent.
-
-**Suspects**
-- `suspects` returns each training pair whose fit is below the threshold, once and worst first, and nothing else. Working out the fit is only tested.
-- A suspect's `rows` are all the indexes of its pair in your list, in order, and its alignment covers the pair with learned correspondences.
-
-**Rows in the wrong script**
-- A row counts as in the wrong script exactly when the rule above says so, with its limit. internal/script_rule.stet has the exact wording.
-- Such a row is a suspect at any `min_fit` of 0 or more, with all of its pieces odd. That holds because its fit is capped below zero. The fit's value is only tested.
-- If the other rows' pieces can give a name a spelling that isn't empty, every prediction for it is made of their pieces alone.
-- Sharing characters never puts a row in the wrong script. That takes a character on one of its sides that some row has only on the other side. The ordinary fit may still flag it.
-- If up to a quarter of a list's different pairs are swapped or copied, the rule finds all of those and no others, on these conditions (internal/script_laws.stet):
-  - Each good row has its column's letters on each side, and none of the other column's. Any other character in it, such as a space, is on both sides.
+**For exact names, with no house style**
+- `learn` fails exactly when a pair has an empty side, and each correspondence is in the alignment of a training pair.
+- A candidate's alignment covers the name and the spelling, completely and in order, with learned correspondences alone. No spelling is empty, and no two are the same. There are from 1 to `limit` of them, and at most `beam_width` are predictions.
+- A training name is never refused. Its recorded spellings come first and in order, as far as `limit` allows, each with the right count.
+- A name isn't refused if learned pieces can give it a spelling that isn't empty, however narrow the beam. If the unflagged rows' pieces can, every prediction is made of those alone. The same goes for the rows that aren't in the wrong script.
+- A name fails with `:unseen` exactly when it has a character that no training name had, and the failure lists just those. It fails with `:only_in_groups` only if no learned pieces make it up, at the place where the longest run of them stops. It fails with `:silent` only if some do, and all such runs are silent.
+- `suspects` returns just the pairs whose fit is below the threshold, once each and worst first, with all of their rows and an alignment of learned pieces that covers them. Working out the fit is only tested.
+- A row counts as in the wrong script exactly when the rule above says so, as internal/script_rule.stet words it. It's then flagged with all of its pieces odd, which holds because its fit is capped below zero.
+- Sharing characters never puts a row in the wrong script, though the ordinary fit may still flag it.
+- If up to a quarter of a list's different pairs are swapped or copied, the rule finds those and no others, on four conditions (internal/script_laws.stet):
+  - Each good row has its column's letters on each side and none of the other's, and any other character in it is on both sides.
   - Each wrong row has a letter that a good row has.
   - A letter that's in several rows, not counting copies, is in more good rows than swapped ones.
-  - The good rows have no shared characters, or else fewer kinds of them than either column has letters that are in a tenth of those rows.
+  - The good rows share no characters, or fewer kinds than either column has letters that are in a tenth of those rows.
 
-**Names as they're written**
+**For names as written, with any house style**
 
-These points rely on two jobs that are only tested: turning letters into small ones, and reading your list of separators.
-- The two points under Learning hold for the pairs in small letters. A pair with white space at the start or end of a side is set aside with a fit below zero. So is one that's found to lack a word, which only happens if its target has fewer words than its source, going by your separators. The rest count as in the wrong script exactly when the rule says so of them alone. Finding the white space, and which rows lack a word, is only tested.
-- A candidate's alignment covers the name exactly as you typed it and the spelling exactly as you get it. No spelling is empty, and a piece that's marked as copied is the same on both sides.
-- The search uses only learned pieces, and named separators that it marks as copied. That you get those same letters, with just their capitals changed, is only tested.
-- No two candidates differ only in case. There are from 1 to `limit` of them, and at most `beam_width` are predictions.
-- A name fails with `:unseen` exactly when it has a character that's no separator and that no training name had in any case, and the failure lists just those, as you typed them.
-- `:only_in_groups` gives one of the name's characters as you typed it, and its index in the whole name. That it's the one at fault is only tested, and so is that a name which can be spelled isn't refused.
-- Each suspect is one of your pairs as you wrote it, with all of its rows and an alignment that covers it. Their fits are below the threshold, and the worst comes first. That no suspect is left out, even a row that has a stray space, lacks a word or is in the wrong script, is only tested.
+These rely on two jobs that are only tested: turning letters into small ones, and reading your separators.
+- The first point above holds for the pairs in small letters.
+- A padded row is set aside with a fit below zero. So is one that's found to lack a word, which only happens if its target has fewer words, going by your separators. The rest count as in the wrong script exactly when the rule says so of them alone. Finding the white space, and which rows lack a word, is only tested.
+- An alignment covers the name as you typed it and the spelling as you get it, and a copied piece is the same on both sides. No spelling is empty, and no two differ only in case. There are from 1 to `limit` of them, and at most `beam_width` are predictions.
+- The search uses only learned pieces and copied separators. That you get those same letters, with just their capitals changed, is only tested.
+- A name fails with `:unseen` exactly when it has a character that's no separator and that no training name had in any case, and the failure lists just those. `:only_in_groups` gives one of the name's characters and its index. That it's the one at fault is only tested, and so is that a name which can be spelled isn't refused.
+- Each suspect is one of your pairs as you wrote it, with all of its rows and an alignment that covers it. Their fits are below the threshold, worst first. That none is left out is only tested.
 
-**House styles**
-- A style never changes whether a name is refused, or why, for exact names or names as they're written.
-- With any style, a candidate's alignment covers the name and the spelling, no spelling is empty, no two are the same, and there are from 1 to `limit` of them.
-- For names as they're written, the list above holds with any style too. Which characters a style changes there is only tested.
-- For exact names, each candidate is one of the name's recorded or predicted spellings with the replacements made, and the first stays first. Each listed character is replaced as it's first listed. Nothing else changes in the spelling, its alignment or its `basis`.
+**For house styles**
+- A style never changes whether a name is refused, or why. The alignments still cover the name and the spelling, no spelling is empty, no two are the same, and there are from 1 to `limit` of them.
+- For exact names, each candidate is one of the name's spellings with just the replacements made, and the first stays first.
 
 ## What's only tested
-- With a house style: the order of the later candidates, and that only repeats are left out. For names as they're written, also which characters are replaced and in what case, and that the first candidate and each `basis` are kept. These are tried on generated lists and styles, against a plain version of the rules.
-- For names as they're written: that a training name gets its recorded spellings first and in order, that known words keep their spellings, the capitals, and that case changes nothing else. Also that a separator is copied only where it isn't taught and never gets a name refused, that it only turns into letters where the rule allows, and that flagged pieces are a last resort. Most of these are tried on generated lists, against plain versions of the rules.
-- That a word beside a taught separator is spelled as it is alone, on generated lists whose full names show no change or that have just one. That several rows' changes are followed is tested on examples.
-- That a row with a stray space changes nothing for the others, that no word is left out unless a row leaves it out, and that flagged rows' pieces serve only the words that need them, with each word beside a copied separator as it is alone. These are tried on generated lists or names.
-- That just the rows that lack a word are found, and that they change nothing for the others. That's tried on generated lists, against a plain version of the rule. The time that it adds was only measured by hand.
-- That the learned groups and the predictions are good, and that mistakes get a low fit and don't spoil similar names. The tests use a made-up custom of spelling with planted mistakes, and the demo's names.
-- That wrong rows are found in lists that don't meet the conditions above, that the other rows are learned just as they would be alone, and that the ordinary fit doesn't flag good rows for sharing characters. The tests spoil the demo's names in four scripts, two of them with many rare characters.
-- That pairs with the same source or target don't bear each other out, and that a kept character is learned as itself and doesn't count against a good pair.
-- The order and the shares of the predictions. A wide beam ranks spellings as trying every alignment does.
-- That the search's time grows only with the name's length. What's proved is that it keeps at most `beam_width` partial spellings at each position, not counting those that are silent so far.
-- That groups keep to `max_group`, that `rounds` is obeyed, and that a repeated pair counts once in learning.
-- That `correspondences` and `:unseen` list each item once, the order of `:unseen`, and the row that `EmptySpelling` names.
-- The fit and the odd pieces, the chances of a pair's alignments and the n-gram probabilities, which are compared with slow, plain versions.
+Most of these are tried on generated lists, many of them against a plain version of the rule.
+- It's only tested that the groups and the predictions are good, and that mistakes get a low fit and don't spoil similar names. The tests use a made-up custom of spelling, and the demo's names.
+- For names as written, so are the order of recorded spellings, known words, capitals, that case changes nothing else, and all the rules about separators, the edges of words and words that are left out. That several rows' changes are followed is only tried on examples.
+- So is that rows which are set aside change nothing for the others, that wrong-script rows are found in lists outside the four conditions, and that good rows aren't flagged for sharing characters. For names as written, so is the order of the last resorts, and that they only serve the words that need them.
+- With a house style, so are the order of the later candidates and that only repeats are left out. For names as written, so are which characters are replaced and in what case, and that the first candidate and each `basis` are kept.
+- The fit, the odd pieces, kept characters, the chances of alignments, the n-gram probabilities, and the order and shares of predictions are only tested.
+- So is that the search's time grows only with the name's length. What's proved is that it keeps at most `beam_width` partial spellings at each position, besides silent ones.
+- So are `max_group`, `rounds`, that a repeated pair counts once, that `correspondences` and `:unseen` list each item once, the order of `:unseen`, and the row that `EmptySpelling` names.
