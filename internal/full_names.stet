@@ -267,9 +267,7 @@ fn Name.add_cut_up(
   decreases 3 * passes_left + 3
 
   var start = stretch.span.start, before = stretch.before
-  for at, cut in cuts {
-    invariant start == if at == 0 { stretch.span.start } else { cuts[at - 1].offset }
-
+  for cut in cuts {
     // The separator's side of the cut sees the word, and the word's side sees nothing.
     after = if cut.side == :beginning { some(cut.word) } else { none }
     up_to_cut = Stretch { span: Span { start, end: cut.offset }, before, after }
