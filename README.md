@@ -76,7 +76,7 @@ These times were measured by hand, on one core:
 A list with many full names takes up to two and a half times as long to learn if they're taken as written, and up to about twice that if any row has fewer words in its target.
 
 ## Flagged rows
-A flagged row still comes first for its own name. Its pieces are a last resort, for a name that the unflagged rows can't spell. With names as written, they only serve the words that need them, so "Molise" is the same in "Molise Wang" as it is alone.
+A flagged row still comes first for its own name. Its pieces are a last resort, for a name that the unflagged rows can't spell. In an exact name they may then be used anywhere. With names as written, they only serve the words that need them, so "Molise" is the same in "Molise Wang" as it is alone.
 
 Most rows are flagged for a low fit. Three kinds are also **set aside**, which means that the other rows are learned as if they weren't there, and all of their pieces are odd. Their pieces are tried after those of rows with a low fit, in this order. Exact names only have the first kind.
 
@@ -96,7 +96,7 @@ The rule about lacking a word has limits too:
 - A letter that only a left-over word has is silent. If Ivan Petrov Jr./Иван Петров has your only "J", "Jonas" gets "Онас".
 
 ## More on names as written
-Rows that differ only in case count as one pair, and so do candidates. `correspondences` are in small letters, while suspects, alignments and failures have your characters as you wrote them. `limit` and `beam_width` are for the whole name.
+Rows that differ only in case count as one pair, and a candidate that differs from an earlier one only in case is left out. `correspondences` are in small letters, while suspects, alignments and failures have your characters as you wrote them. `limit` and `beam_width` are for the whole name.
 
 **Known words.** A word is known if it's the whole source of an unflagged row. In a longer name, every prediction gives it the spelling of one of those rows, and the first gives it the one that ranks first.
 
@@ -136,7 +136,7 @@ newspaper = [translit.Replacement { from: 'ё', to: 'е' }]
 model.suggest("Fyodorov", style: newspaper)[0].spelling  // "Федоров" in place of "Фёдоров"
 ```
 
-The replacements are made in every candidate's spelling and alignment, but not in your name or the model. Each character is replaced once at most, as it's first listed. The candidates keep their order and their `basis`. If two become the same, only the first is offered, with its own count or share, and later ones move up. With names as written, a replacement covers both cases, capitals stay where they were, and named separators are never replaced.
+The replacements are made in every candidate's spelling and alignment, but not in your name or the model. Each character is replaced once at most, as it's first listed. The candidates keep their order and their `basis`. If two become the same, only the first is offered, with its own count or share, and later ones move up. With names as written, a replacement covers both cases, capitals stay where they were, and named separators are never replaced. With exact names, only the exact character is replaced.
 
 ## How it works
 Expectation-maximization aligns the pairs again and again, until the pieces that they agree on win out. An n-gram model then learns which pieces follow which, and a beam search uses that to spell a name.
@@ -178,11 +178,12 @@ These rely on two jobs that are only tested: turning letters into small ones, an
 - For exact names, each candidate is one of the name's spellings with just the replacements made, and the first stays first.
 
 ## What's only tested
-Most of these are tried on generated lists, many of them against a plain version of the rule.
-- It's only tested that the groups and the predictions are good, and that mistakes get a low fit and don't spoil similar names. The tests use a made-up custom of spelling, and the demo's names.
-- For names as written, so are the order of recorded spellings, known words, capitals, that case changes nothing else, and all the rules about separators, the edges of words and words that are left out. That several rows' changes are followed is only tried on examples.
-- So is that rows which are set aside change nothing for the others, that wrong-script rows are found in lists outside the four conditions, and that good rows aren't flagged for sharing characters. For names as written, so is the order of the last resorts, and that they only serve the words that need them.
-- With a house style, so are the order of the later candidates and that only repeats are left out. For names as written, so are which characters are replaced and in what case, and that the first candidate and each `basis` are kept.
-- The fit, the odd pieces, kept characters, the chances of alignments, the n-gram probabilities, and the order and shares of predictions are only tested.
-- So is that the search's time grows only with the name's length. What's proved is that it keeps at most `beam_width` partial spellings at each position, besides silent ones.
-- So are `max_group`, `rounds`, that a repeated pair counts once, that `correspondences` and `:unseen` list each item once, the order of `:unseen`, and the row that `EmptySpelling` names.
+None of the following is proved. Most of it is tried on generated lists, often against a plain version of the rule.
+- The groups and the predictions are good, and mistakes get a low fit and don't spoil similar names. These tests use a made-up custom of spelling, and the demo's names.
+- Rows that are set aside change nothing for the others. Rows in the wrong script are found in lists outside the four conditions, and good rows aren't flagged for sharing characters.
+- For names as written, recorded spellings come first and in order, known words keep their spellings, the capitals follow the table, and case changes nothing else. Flagged rows' pieces are tried in order, and only serve the words that need them.
+- Separators, the edges of words and words that are left out follow the rules above. That several rows' changes are followed is only tried on examples.
+- With a house style, the later candidates keep their order, and only repeats are left out. For names as written, the right characters are replaced in the right case, and the first candidate and each `basis` are kept.
+- The fit, the odd pieces, the kept characters, the chances of alignments, the n-gram probabilities, and the order and shares of predictions are worked out correctly.
+- The search's time grows only with the name's length. What's proved is that it keeps at most `beam_width` partial spellings at each position, besides silent ones.
+- `max_group` and `rounds` are obeyed, and a repeated pair counts once. `correspondences` and `:unseen` list each item once, `:unseen` is in order, and `EmptySpelling` names the right row.
